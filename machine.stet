@@ -1,0 +1,81 @@
+// The machine that plans are written for.
+//
+// It has registers of any mix of widths, and a stack that grows toward lower addresses. Both are
+// addressed by the byte and are little-endian, and nothing has to be aligned. As on most real
+// machines, a value can only get from one stack slot to another by way of a register.
+
+pub module
+
+pub const max_registers = 64
+pub const max_width = 64
+
+// The most bytes of a constant that one instruction can hold.
+pub const max_immediate = 8
+
+// A register's position in its machine.
+pub type Register = Int where 0 <= it < max_registers
+
+// The size in bytes of a register, or of what one instruction moves.
+pub type Width = Int where 1 <= it <= max_width and it.is_power_of_two()
+
+// A place in a register. The offset counts bytes from the least significant one.
+pub data Lane { register: Register, offset: Size = 0 }
+
+// Where a value starts. A stack offset counts bytes up from the stack pointer.
+pub type Place = register(Lane) | stack(Size)
+
+// An instruction reads all of its bytes before it writes any, and leaves every other byte alone,
+// even in the same register.
+pub type Instruction =
+  | move(from: Lane, to: Lane, width: Width)
+  | load(from: Size, to: Lane, width: Width)
+  | store(from: Lane, to: Size, width: Width)
+  | set(value: u64, to: Place, width: Width)
+  | adjust_stack(bytes: Int)  // Adds to the stack pointer, so a negative number makes room.
+
+pub type Machine { pub readonly widths: List<Width> } where widths.size <= max_registers
+
+// Describes a machine by the width of each of its registers.
+pub fn Machine.new(widths: [Width]) -> Machine {
+  require widths.size <= max_registers
+
+  Machine { widths: copy widths }
+}
+
+// Whether the machine has a register with all of these bytes.
+pub fn Machine.has(self, lane: Lane, width: Size) -> Bool {
+  lane.register < @widths.size and lane.offset + width <= @widths[lane.register]
+}
+
+pub fn register(number: Register, offset: Size = 0) -> Place {
+  :register(Lane { register: number, offset })
+}
+
+pub fn stack(offset: Size) -> Place { :stack(offset) }
+
+Lane is Shown {
+  fn text(self) -> Text {
+    if @offset == 0 { "r{@register}" } else { "r{@register}+{@offset}" }
+  }
+}
+
+Place is Shown {
+  fn text(self) -> Text {
+    match self {
+      :register(lane) => "{lane}"
+      :stack(offset) => "[sp+{offset}]"
+    }
+  }
+}
+
+Instruction is Shown {
+  fn text(self) -> Text {
+    match self {
+      :move(from, to, width) => "move.{width} {from} -> {to}"
+      :load(from, to, width) => "load.{width} {stack(from)} -> {to}"
+      :store(from, to, width) => "store.{width} {from} -> {stack(to)}"
+      :set(value, to, width) => "set.{width} 0x{value.hex(1)} -> {to}"
+      :adjust_stack(bytes) => if bytes < 0 { "sp -= {-i128(bytes)}" } else { "sp += {bytes}" }
+    }
+  }
+}

@@ -1,0 +1,83 @@
+// Runs instructions on a simulated machine.
+
+pub module
+
+import ./machine { Instruction, Machine, Place, max_immediate }
+
+// Why an instruction couldn't run. It has changed nothing.
+pub type Fault = no_such_place(Place) | bad_constant | stack_exhausted
+
+Fault is Shown {
+  fn text(self) -> Text {
+    match self {
+      :no_such_place(place) => "the value at {place} isn't inside a register or the stack"
+      :bad_constant => "the constant doesn't fit its instruction"
+      :stack_exhausted => "the stack pointer would leave the stack"
+    }
+  }
+}
+
+// What the stack holds where it has been given up. On a real machine, an interrupt or a signal
+// handler may write anything below the stack pointer.
+pub const junk: u8 = 0xdd
+
+pub type Simulator {
+  pub readonly registers: List<List<u8>>,
+  pub readonly memory: List<u8>,
+  pub readonly stack_pointer: Size,  // A position in memory.
+} where stack_pointer <= memory.size
+
+// Starts with zeros in the registers and in the `used` bytes from the stack pointer up. The stack
+// can grow by `room` bytes.
+pub fn Simulator.new(machine: Machine, used: Size, room: Size) -> Simulator {
+  var memory = List.filled(room, junk)
+  memory.grow_by(used, 0)
+  registers = machine.widths.map(width => List.filled(width, u8(0)))
+  Simulator { registers, memory, stack_pointer: room }
+}
+
+pub fn Simulator.read(self, place: Place, width: Size) -> List<u8> fails Fault {
+  bytes = match place {
+    :register(lane) => @registers.get(lane.register)?.slice(lane.offset, lane.offset + width)
+    :stack(offset) => @memory[@stack_pointer..].slice(offset, offset + width)
+  }
+
+  copy (bytes else fail :no_such_place(place))
+}
+
+pub fn Simulator.write(edit self, place: Place, bytes: [u8]) fails Fault {
+  match place {
+    :register(lane) => {
+      edit register = @registers.get(lane.register) else fail :no_such_place(place)
+      if lane.offset + bytes.size > register.size { fail :no_such_place(place) }
+      register[lane.offset..lane.offset + bytes.size].copy_from(bytes)
+    }
+    :stack(offset) => {
+      start = @stack_pointer + offset
+      if start + bytes.size > @memory.size { fail :no_such_place(place) }
+      @memory[start..start + bytes.size].copy_from(bytes)
+    }
+  }
+}
+
+// Runs the instructions in order, and stops at the first fault.
+pub fn Simulator.run(edit self, instructions: [Instruction]) fails Fault {
+  for instruction in instructions { @step(instruction) }
+}
+
+pub fn Simulator.step(edit self, instruction: Instruction) fails Fault {
+  match instruction {
+    :move(from, to, width) => @write(:register(to), @read(:register(from), width))
+    :load(from, to, width) => @write(:register(to), @read(:stack(from), width))
+    :store(from, to, width) => @write(:stack(to), @read(:register(from), width))
+    :set(value, to, width) => {
+      if width > max_immediate or value.bit_width() > 8 * width { fail :bad_constant }
+      @write(to, value.le_bytes()[..width])
+    }
+    :adjust_stack(bytes) => {
+      if not (-@stack_pointer <= bytes <= @memory.size - @stack_pointer) { fail :stack_exhausted }
+      if bytes > 0 { @memory[@stack_pointer..@stack_pointer + bytes].fill(junk) }
+      @stack_pointer += bytes
+    }
+  }
+}

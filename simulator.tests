@@ -1,0 +1,66 @@
+import ./machine { Lane, register, stack }
+
+const r0 = Lane { register: 0 }
+const r1 = Lane { register: 1 }
+
+fn small() -> Simulator { Simulator.new(Machine.new([4, 16]), used: 8, room: 4) }
+
+test "a value goes through both registers and the stack" {
+  var simulator = small()
+  simulator.run([
+    :set(0x0403_0201, register(0), 4),
+    :store(r0, 3, 4),
+    :load(4, r1, 2),
+    :move(r1, Lane { register: 1, offset: 14 }, 2),
+  ])
+
+  expect simulator.read(stack(0), 8) == [0, 0, 0, 1, 2, 3, 4, 0]
+  expect simulator.read(register(1, offset: 13), 3) == [0, 2, 3]
+}
+
+test "a move within a register reads before it writes, and keeps the other bytes" {
+  var simulator = small()
+  simulator.write(register(0), [1, 2, 3, 4])
+  simulator.step(:move(r0, Lane { register: 0, offset: 1 }, 2))
+  expect simulator.read(register(0), 4) == [1, 1, 2, 4]
+}
+
+test "what's left below the stack pointer is lost" {
+  var simulator = small()
+  simulator.write(stack(0), [1, 2, 3])
+  simulator.run([:adjust_stack(2), :adjust_stack(-2)])
+  expect simulator.read(stack(0), 3) == [junk, junk, 3]
+}
+
+test "an instruction that the machine can't run is a fault" {
+  var simulator = small()
+  expect simulator.step(:move(r1, r0, 8)) fails :no_such_place(:register(_))
+  expect simulator.step(:move(r0, r1, 8)) fails :no_such_place(:register(_))
+  expect simulator.step(:set(0, register(2), 1)) fails :no_such_place(:register(_))
+  expect simulator.step(:load(5, r0, 4)) fails :no_such_place(:stack(5))
+  expect simulator.step(:store(r0, 5, 4)) fails :no_such_place(:stack(5))
+  expect simulator.step(:set(256, register(0), 1)) fails :bad_constant
+  expect simulator.step(:set(0, register(1), 16)) fails :bad_constant
+  expect simulator.step(:adjust_stack(each(-5, 9, Int.min_value()))) fails :stack_exhausted
+  expect simulator == small()
+}
+
+test "instructions print as a listing" {
+  instructions: List<Instruction> = [
+    :adjust_stack(-16),
+    :move(r0, Lane { register: 1, offset: 4 }, 4),
+    :load(8, r1, 16),
+    :store(r0, 0, 2),
+    :set(255, stack(2), 1),
+    :adjust_stack(8),
+  ]
+
+  expect instructions.map(instruction => "{instruction}") == [
+    "sp -= 16",
+    "move.4 r0 -> r1+4",
+    "load.16 [sp+8] -> r1",
+    "store.2 r0 -> [sp+0]",
+    "set.1 0xff -> [sp+2]",
+    "sp += 8",
+  ]
+}
