@@ -1,0 +1,65 @@
+// What a caller asks for, and why it may be refused.
+
+pub module
+
+import ./machine { Place, Register }
+
+// A constant is stored with its least significant byte first. It has to fit its move's width, and
+// is padded with zeros if that's more than eight bytes.
+pub type Source = place(Place) | constant(u64)
+
+// An argument, or one piece of an argument that's spread over several places. A source on the stack
+// is measured from the old stack pointer, and a destination from the new one.
+pub data Move { from: Source, to: Place, width: Size }
+
+// The old and new argument areas end at the same address, and the caller's own bytes start there.
+// Those can be a source, but are never written.
+//
+//                   old stack pointer
+//                   v
+//                   |    old_stack    | the caller's own bytes
+//   | spare_stack |     new_stack     |
+//                 ^
+//                 new stack pointer
+pub data Request {
+  // They all take effect at once, so their order doesn't matter. To keep a value where it is, list
+  // it with the same place as its source and its destination.
+  moves: List<Move>,
+
+  // Any register that's neither protected nor a destination may be used as scratch space.
+  protected: List<Register>,
+
+  old_stack: Size = 0,
+  new_stack: Size = 0,
+
+  // How many bytes below both areas may be used as scratch space.
+  spare_stack: Size = 0,
+}
+
+// A `move` is a position in the request's list of moves.
+pub type Refusal =
+  | unknown_protected(register: Register)
+  | outside_register(move: Size)
+  | constant_too_wide(move: Size)
+  | writes_protected(move: Size)
+  | writes_callers_stack(move: Size)
+  | conflict(move: Size, other_move: Size)
+
+Refusal is Shown {
+  fn text(self) -> Text {
+    match self {
+      :unknown_protected(register) => "r{register} is protected, but the machine doesn't have it"
+      :outside_register(move) => "move {move} names register bytes that the machine doesn't have"
+      :constant_too_wide(move) => "the constant of move {move} doesn't fit its width"
+      :writes_protected(move) => "move {move} would write a protected register"
+      :writes_callers_stack(move) => "move {move} would write past the new argument area"
+      :conflict(move, other) => "moves {move} and {other} put different values in the same place"
+    }
+  }
+}
+
+pub fn move(from: Place, to: Place, width: Size) -> Move { Move { from: :place(from), to, width } }
+
+pub fn constant(value: u64, to: Place, width: Size) -> Move {
+  Move { from: :constant(value), to, width }
+}
