@@ -5,3 +5,17 @@ pub type Bits = u64
 pub fn only(member: Int) -> Bits { u64(1) << member }
 
 pub fn has(bits: Bits, member: Int) -> Bool { (bits >> member) & 1 == 1 }
+
+// The `count` members from `start` on.
+pub fn span(start: Int, count: Int) -> Bits {
+  require 0 <= start, 0 <= count, start + count <= 64
+
+  if count == 0 { 0 } else { (u64.max_value() >> (64 - count)) <<% start }
+}
+
+// The largest power of two that's no more than `limit`.
+pub fn widest_within(limit: Int) -> Int {
+  require limit >= 1
+
+  1 << (u64(limit).bit_width() - 1)
+}

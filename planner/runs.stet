@@ -3,7 +3,7 @@
 import ../machine { Machine, Place, max_immediate }
 import ../request { Move, Refusal, Request }
 import ./address { Address, address_of, floor, is_register, register_at }
-import ./bits { Bits, has, only }
+import ./bits { Bits, has, only, span }
 
 pub type Origin = address(Address) | constant(u64)
 
@@ -48,8 +48,7 @@ pub fn prepare(machine: Machine, request: Request) -> Job fails Refusal {
 }
 
 fn writable_registers(machine: Machine, request: Request) -> Bits {
-  var writable: Bits = 0
-  for register in 0..machine.widths.size { writable |= only(register) }
+  var writable = span(0, machine.widths.size)
   for register in request.protected {
     if register >= machine.widths.size { fail Refusal.unknown_protected(register) }
     writable &= ~only(register)
