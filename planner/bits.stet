@@ -19,3 +19,10 @@ pub fn widest_within(limit: Int) -> Int {
 
   1 << (u64(limit).bit_width() - 1)
 }
+
+// Adds `distance` to each member, and drops those that leave the range.
+pub fn shifted(bits: Bits, distance: Int) -> Bits {
+  require -64 < distance < 64
+
+  if distance >= 0 { bits <<% distance } else { bits >> -distance }
+}

@@ -1,0 +1,164 @@
+// Cuts a job's copies into pieces that fit a register, and tracks which of them are in whose way.
+//
+// A piece is ready when no other piece still has to read its destination. Sets of a piece's bytes
+// are counted from its first.
+
+import ../machine { Width, max_width }
+import ./address { Address, is_register }
+import ./bits { Bits, only, shifted, span, widest_within }
+import ./runs { Job }
+
+// A store goes from a register to the stack, and a relay from stack to stack, by way of a register.
+// A fill goes from anywhere to a register.
+pub type Kind = store | relay | fill
+
+pub data Piece {
+  from: Address,
+  to: Address,
+  width: Width,
+  kind: Kind,
+
+  // The bytes whose source hasn't been read yet.
+  unread: Bits,
+
+  // The bytes of the destination that another piece still has to read, and those that several do.
+  // For each of the latter, the graph's `extra_readers` has a count, starting at `counts_at`.
+  needed: Bits = 0,
+  shared: Bits = 0,
+  counts_at: Int = nobody,
+
+  // The first piece whose destination may overlap this one's source.
+  first_target: Int = 0,
+
+  // A fill that's in nobody's way is left until the end, so its register can be scratch till then.
+  is_late: Bool = false,
+
+  next_ready: Int = nobody,
+}
+
+const nobody = -1
+
+pub type Graph {
+  // In order of destination.
+  pub readonly pieces: List<Piece>,
+
+  extra_readers: List<Int> = [],
+
+  // For each Kind, the start of a linked list of the pieces that are ready.
+  ready: [Int; 3] = [nobody; 3],
+}
+
+pub fn Graph.new(job: Job, relay_width: Width) -> Graph {
+  var graph = Graph { pieces: cut(job, relay_width) }
+  for index in 0..graph.pieces.size { graph.link(index) }
+  for index in reverse 0..graph.pieces.size {
+    if graph.pieces[index].needed == 0 { graph.add_ready(index) }
+  }
+
+  graph
+}
+
+fn cut(job: Job, relay_width: Width) -> List<Piece> {
+  var pieces = List<Piece>()
+  pieces.reserve(job.runs.size + 2)
+  for run in job.runs {
+    :address(from) = run.from else continue
+    kind: Kind = if is_register(run.to) {
+      :fill
+    } else if is_register(from) {
+      :store
+    } else {
+      :relay
+    }
+
+    limit = if kind == :relay { relay_width } else { max_width }
+    var done = 0
+    while done < run.width {
+      width = widest_within(min(run.width - done, limit))
+      pieces.push(Piece {
+        from: from + done,
+        to: run.to + done,
+        width,
+        kind,
+        unread: span(0, width),
+      })
+
+      done += width
+    }
+  }
+
+  pieces
+}
+
+// Marks the bytes that a piece reads in the destinations of the others.
+fn Graph.link(edit self, index: Int) {
+  from = @pieces[index].from
+  end = from + @pieces[index].width
+  bytes = @pieces[index].unread
+  first = @pieces.partition_point(piece => piece.to + piece.width <= from)
+  var is_late = @pieces[index].kind == :fill
+  for at in first..@pieces.size {
+    edit target = @pieces[at]
+    if target.to >= end { break }
+    if at == index { continue }
+    is_late = false
+    overlap = target.bytes_at(from, bytes)
+    var again = overlap & target.needed
+    target.needed |= overlap
+    target.shared |= again
+    if again != 0 and target.counts_at == nobody {
+      target.counts_at = @extra_readers.size
+      @extra_readers.grow_by(target.width, 0)
+    }
+
+    while again != 0 {
+      @extra_readers[target.counts_at + again.trailing_zeros()] += 1
+      again &= again - 1
+    }
+  }
+
+  @pieces[index].first_target = first
+  @pieces[index].is_late = is_late
+}
+
+// The bytes of this piece's destination that are among `bytes`, which are counted from `start`.
+fn Piece.bytes_at(self, start: Address, bytes: Bits) -> Bits {
+  shifted(bytes, start - @to) & span(0, @width)
+}
+
+// Records that the source of these bytes of a piece has been read, and may be overwritten.
+pub fn Graph.mark_read(edit self, index: Int, bytes: Bits) {
+  from = @pieces[index].from
+  end = from + @pieces[index].width
+  @pieces[index].unread &= ~bytes
+  for at in @pieces[index].first_target..@pieces.size {
+    edit target = @pieces[at]
+    if target.to >= end { break }
+    overlap = target.bytes_at(from, bytes)
+    if at == index or overlap == 0 { continue }
+    var still_needed = overlap & target.shared
+    target.needed &= ~overlap | still_needed
+    while still_needed != 0 {
+      byte = still_needed.trailing_zeros()
+      @extra_readers[target.counts_at + byte] -= 1
+      if @extra_readers[target.counts_at + byte] == 0 { target.shared &= ~only(byte) }
+      still_needed &= still_needed - 1
+    }
+
+    if target.needed == 0 { @add_ready(at) }
+  }
+}
+
+fn Graph.add_ready(edit self, index: Int) {
+  edit piece = @pieces[index]
+  if piece.is_late { return }
+  piece.next_ready = @ready[Int(piece.kind)]
+  @ready[Int(piece.kind)] = index
+}
+
+pub fn Graph.pop_ready(edit self, kind: Kind) -> Int? {
+  index = @ready[Int(kind)]
+  if index == nobody { return none }
+  @ready[Int(kind)] = @pieces[index].next_ready
+  index
+}
