@@ -33,13 +33,23 @@ pub type Instruction =
   | set(value: u64, to: Place, width: Width)
   | adjust_stack(bytes: Int)  // Adds to the stack pointer, so a negative number makes room.
 
-pub type Machine { pub readonly widths: List<Width> } where widths.size <= max_registers
+pub type Machine {
+  pub readonly widths: List<Width>,
+
+  // For each n, a bit for each register of at least 2^n bytes.
+  internal at_least: [u64; 7],
+} where widths.size <= max_registers
 
 // Describes a machine by the width of each of its registers.
 pub fn Machine.new(widths: [Width]) -> Machine {
   require widths.size <= max_registers
 
-  Machine { widths: copy widths }
+  var at_least = [u64(0); 7]
+  for number, width in widths {
+    for n in 0..=width.trailing_zeros() { at_least[n] |= u64(1) << number }
+  }
+
+  Machine { widths: copy widths, at_least }
 }
 
 // Whether the machine has a register with all of these bytes.

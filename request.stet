@@ -44,6 +44,7 @@ pub type Refusal =
   | writes_protected(move: Size)
   | writes_callers_stack(move: Size)
   | conflict(move: Size, other_move: Size)
+  | not_enough_scratch
 
 Refusal is Shown {
   fn text(self) -> Text {
@@ -54,6 +55,7 @@ Refusal is Shown {
       :writes_protected(move) => "move {move} would write a protected register"
       :writes_callers_stack(move) => "move {move} would write past the new argument area"
       :conflict(move, other) => "moves {move} and {other} put different values in the same place"
+      :not_enough_scratch => "the plan needs a register that isn't protected, or more spare stack"
     }
   }
 }

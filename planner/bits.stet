@@ -1,10 +1,22 @@
 // Sets of up to 64 registers or bytes, with a bit for each.
 
+import ../machine { Register }
+
 pub type Bits = u64
 
 pub fn only(member: Int) -> Bits { u64(1) << member }
 
 pub fn has(bits: Bits, member: Int) -> Bool { (bits >> member) & 1 == 1 }
+
+pub fn members(bits: Bits) -> List<Register> {
+  var found = List<Register>(), rest = bits
+  while rest != 0 {
+    found.push(rest.trailing_zeros())
+    rest &= rest - 1
+  }
+
+  found
+}
 
 // The `count` members from `start` on.
 pub fn span(start: Int, count: Int) -> Bits {

@@ -12,8 +12,6 @@ pub type Code {
 
   // The stack pointer is lowered to here once, before the first move, and raised after the last.
   stack_pointer: Address = floor,
-
-  pub readonly written_registers: Bits = 0,
 }
 
 pub fn Code.new(job: Job) -> Code {
@@ -24,7 +22,8 @@ pub fn Code.new(job: Job) -> Code {
 
 // Copies bytes in one instruction, so at least one end has to be in a register.
 pub fn Code.transfer(edit self, from: Address, to: Address, width: Width) {
-  @note_write(to, width)
+  require @may_write(to, width)
+
   @instructions.push(
     if not is_register(from) {
       :load(from - @stack_pointer, lane_at(to), width)
@@ -63,11 +62,12 @@ pub fn Code.set_constants(edit self, job: Job) {
 }
 
 fn Code.set(edit self, value: u64, to: Address, count: Int) {
+  require count == 0 or @may_write(to, count)
+
   var done = 0
   while done < count {
     width = widest_within(count - done)
     part = without_low_bytes(value, done) & (u64.max_value() >> (64 - 8 * width))
-    @note_write(to + done, width)
     @instructions.push(:set(part, @place_at(to + done), width))
     done += width
   }
@@ -77,17 +77,11 @@ fn Code.place_at(self, address: Address) -> Place {
   if is_register(address) { :register(lane_at(address)) } else { :stack(address - @stack_pointer) }
 }
 
-fn Code.note_write(edit self, to: Address, width: Width) {
-  require @may_write(to, width)
-
-  if is_register(to) { @written_registers |= only(register_at(to)) }
-}
-
-fn Code.may_write(self, to: Address, width: Width) -> Bool {
+fn Code.may_write(self, to: Address, count: Int) -> Bool {
   if is_register(to) {
     has(@writable, register_at(to))
   } else {
-    @stack_pointer <= to and to + width <= @callers_stack
+    @stack_pointer <= to and to + count <= @callers_stack
   }
 }
 

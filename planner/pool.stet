@@ -1,0 +1,73 @@
+// Tracks which registers hold nothing that's needed, and chooses among them.
+
+import ../machine { Machine, Register, Width, max_registers }
+import ./address { Address, is_register, register_at, start_of }
+import ./bits { Bits, has, only }
+import ./runs { Job }
+
+// Scratch bytes at an address.
+pub data Slot { at: Address, width: Width }
+
+pub type Pool {
+  at_least: [Bits; 7],
+
+  // The registers that may be overwritten at some point.
+  pub readonly usable: Bits,
+
+  // Those that the plan overwrites anyway. Choosing one of them adds nothing to its scratch space.
+  overwritten: Bits,
+  destinations: Bits,
+
+  // Those that have yet to be read, and how many pieces will read each.
+  sources: Bits = 0,
+  readers: [Size; max_registers] = [0; max_registers],
+
+  // Those that have been given some of their final bytes.
+  filled: Bits = 0,
+}
+
+pub fn Pool.new(machine: Machine, job: Job) -> Pool {
+  var destinations: Bits = 0
+  for run in job.runs {
+    if not is_register(run.to) { break }
+    destinations |= only(register_at(run.to))
+  }
+
+  usable = job.writable & ~job.in_place
+  Pool { at_least: machine.at_least, usable, overwritten: destinations, destinations }
+}
+
+pub fn Pool.add_reader(edit self, from: Address) {
+  if not is_register(from) { return }
+  @readers[register_at(from)] += 1
+  @sources |= only(register_at(from))
+}
+
+pub fn Pool.remove_reader(edit self, from: Address) {
+  if not is_register(from) { return }
+  @readers[register_at(from)] -= 1
+  if @readers[register_at(from)] == 0 { @sources &= ~only(register_at(from)) }
+}
+
+pub fn Pool.mark_filled(edit self, to: Address) {
+  if is_register(to) { @filled |= only(register_at(to)) }
+}
+
+pub fn Pool.free(self) -> Bits { @usable & ~(@sources | @filled) }
+
+// Finds room for `width` bytes in one of the candidates, or else for as many as any of them holds.
+pub fn Pool.choose(self, candidates: Bits, width: Width) -> Slot? {
+  for n in reverse 0..width.trailing_zeros() + 1 {
+    fitting = candidates & @at_least[n]
+    if fitting == 0 { continue }
+    best = if fitting & @overwritten != 0 { fitting & @overwritten } else { fitting }
+    return Slot { at: start_of(best.trailing_zeros()), width: 1 << n }
+  }
+
+  none
+}
+
+pub fn Pool.mark_used(edit self, slot: Slot) { @overwritten |= only(register_at(slot.at)) }
+
+// The registers that have been used, and aren't destinations.
+pub fn Pool.scratch(self) -> Bits { @overwritten & ~@destinations }

@@ -1,0 +1,68 @@
+// Puts a job's pieces in an order that overwrites nothing that's still needed.
+
+import ../machine { Machine, max_width }
+import ../request { Refusal }
+import ../shuffle { Plan, Scratch }
+import ./bits { Bits, members }
+import ./code { Code }
+import ./graph { Graph }
+import ./mover { Mover }
+import ./pool { Pool }
+import ./runs { Job }
+
+type Scheduler {
+  graph: Graph,
+  mover: Mover,
+
+  // How many pieces have yet to be finished, apart from the late ones.
+  pending: Size = 0,
+}
+
+pub fn plan(machine: Machine, job: Job) -> Plan fails Refusal {
+  pool = Pool.new(machine, job)
+  relay_width = pool.choose(pool.usable, max_width)?.width else max_width
+  var scheduler = Scheduler {
+    graph: Graph.new(job, relay_width),
+    mover: Mover { code: Code.new(job), pool },
+  }
+
+  scheduler.move_pieces()
+
+  // Constants read nothing, so they're in nobody's way if they go last.
+  scheduler.mover.code.set_constants(job)
+  scratch = Scratch { registers: members(scheduler.mover.pool.scratch()), stack_bytes: 0 }
+  Plan { instructions: (take scheduler.mover.code).finish(job), scratch }
+}
+
+fn Scheduler.move_pieces(edit self) {
+  for piece in @graph.pieces {
+    @mover.pool.add_reader(piece.from)
+    if not piece.is_late { @pending += 1 }
+  }
+
+  while @pending > 0 {
+    index = @next_ready() else fail Refusal.not_enough_scratch
+    @write(index)
+  }
+
+  for piece in @graph.pieces {
+    if piece.kind != :fill { break }
+    if piece.is_late { @mover.copy_bytes(piece.from, piece.to, piece.width) }
+  }
+}
+
+// A store may free a register and a fill takes one up, so relays, which need one, go between them.
+fn Scheduler.next_ready(edit self) -> Int? {
+  if @graph.pop_ready(:store) is some(index) { return index }
+  if @mover.can_relay() and @graph.pop_ready(:relay) is some(index) { return index }
+  @graph.pop_ready(:fill) else @graph.pop_ready(:relay)
+}
+
+fn Scheduler.write(edit self, index: Int) {
+  piece = @graph.pieces[index]
+  @mover.copy_bytes(piece.from, piece.to, piece.width)
+  @mover.pool.mark_filled(piece.to)
+  @mover.pool.remove_reader(piece.from)
+  @graph.mark_read(index, piece.unread)
+  @pending -= 1
+}

@@ -1,0 +1,61 @@
+import ./machine { register, stack }
+import ./request { Move, constant, move }
+import ./tests/model { expect_right }
+
+// Four general registers, and a vector register.
+fn small_machine() -> Machine { Machine.new([8, 8, 8, 8, 16]) }
+
+fn checked(request: Request) -> Plan {
+  made = plan(small_machine(), request)
+  expect_right(small_machine(), request, made)
+  made
+}
+
+fn Plan.listing(self) -> List<Text> { @instructions.map(instruction => "{instruction}") }
+
+fn same_size(moves: [Move], protected: [Register] = [], spare_stack: Size = 0) -> Request {
+  Request { moves, protected, old_stack: 64, new_stack: 64, spare_stack }
+}
+
+test "a constant is inserted before the other arguments" {
+  made = checked(same_size([
+    constant(42, register(0), 8),
+    move(register(0), register(1), 8),
+    move(register(1), register(2), 8),
+  ]))
+
+  expect made.listing() == ["move.8 r1 -> r2", "move.8 r0 -> r1", "set.8 0x2a -> r0"]
+  expect made.scratch == Scratch { registers: [], stack_bytes: 0 }
+}
+
+test "arguments that are in place cost nothing, though the stack shrinks" {
+  moves = [move(register(0), register(0), 8), move(stack(16), stack(0), 8)]
+  expect checked(Request { moves, protected: [], old_stack: 24, new_stack: 8 }).listing()
+    == ["sp += 16"]
+}
+
+test "an adapter copies adjacent arguments out of its caller's stack together" {
+  moves = [move(stack(8), stack(0), 4), move(stack(12), stack(4), 4), move(stack(16), stack(8), 8)]
+  made = checked(Request { moves, protected: [], new_stack: 16 })
+  expect made.listing() == ["sp -= 16", "load.16 [sp+24] -> r4", "store.16 r4 -> [sp+0]"]
+  expect made.scratch.registers == [4]
+}
+
+test "a block slides over itself, in either direction" {
+  distance = each(1, 3, 8, 17)
+  (from, to) = each((0, distance), (distance, 0))
+  _ = checked(same_size([move(stack(from), stack(to), 47)], protected: each([], [4])))
+}
+
+test "a register carries a copy before it gets its own argument" {
+  moves = [move(stack(32), register(0), 8), move(stack(8), stack(0), 8)]
+  expect checked(same_size(moves, protected: [1, 2, 3, 4])).listing()
+    == ["load.8 [sp+8] -> r0", "store.8 r0 -> [sp+0]", "load.8 [sp+32] -> r0"]
+}
+
+test "a copy between stack slots is refused if no register may be written" {
+  moves = [move(register(0), register(0), 8), move(stack(8), stack(0), 8)]
+  expect checked(
+    same_size(moves, protected: [1, 2, 3, 4], spare_stack: 64)
+  ) fails :not_enough_scratch
+}

@@ -1,0 +1,119 @@
+// Says what a right plan is, one byte at a time. It calls nothing of the planner's. It follows
+// where each byte came from, so one run of a plan covers every value that the machine could hold.
+
+import ../machine { Instruction, Machine, Place }
+import ../request { Move, Request }
+import ../shuffle { Plan }
+
+// A byte of the machine. One on the stack is counted from the old stack pointer.
+pub type Cell = register(Int, Int) | stack(Int)
+pub type Value = original(Cell) | constant(u8) | lost
+
+pub fn cell(place: Place, stack_pointer: Int, byte: Int) -> Cell {
+  match place {
+    :register(lane) => :register(lane.register, lane.offset + byte)
+    :stack(offset) => :stack(stack_pointer + offset + byte)
+  }
+}
+
+fn byte_of(value: u64, byte: Int) -> Value { :constant(value.le_bytes().get(byte) else 0) }
+
+// Each byte of a move's destination, and what it should end up with.
+pub fn wishes(request: Request, move: Move) -> List<(Cell, Value)> {
+  List.filled_by(move.width, byte => {
+    value: Value = match move.from {
+      :place(place) => :original(cell(place, 0, byte))
+      :constant(number) => byte_of(number, byte)
+    }
+
+    (cell(move.to, request.old_stack - request.new_stack, byte), value)
+  })
+}
+
+type Trace {
+  values: Map<Cell, Value> = Map(),
+  stack_pointer: Int = 0,
+  lowest_stack_pointer: Int = 0,
+}
+
+fn Trace.value(self, at: Cell) -> Value {
+  @values.get(at) else if at is :stack(offset) and offset < 0 { :lost } else { :original(at) }
+}
+
+fn Trace.step(edit self, machine: Machine, instruction: Instruction) {
+  match instruction {
+    :move(from, to, width) => @move(machine, :register(from), :register(to), width)
+    :load(from, to, width) => @move(machine, :stack(from), :register(to), width)
+    :store(from, to, width) => @move(machine, :register(from), :stack(to), width)
+    :set(value, to, width) => {
+      expect width <= 8 and (width == 8 or value >> (8 * width) == 0)
+      @write(machine, to, List.filled_by(width, byte => byte_of(value, byte)))
+    }
+    :adjust_stack(bytes) => {
+      expect bytes != 0
+      @stack_pointer += bytes
+      @lowest_stack_pointer = min(@lowest_stack_pointer, @stack_pointer)
+    }
+  }
+}
+
+fn Trace.move(edit self, machine: Machine, from: Place, to: Place, width: Size) {
+  expect exists(machine, from, width)
+  @write(machine, to, List.filled_by(width, byte => @value(cell(from, @stack_pointer, byte))))
+}
+
+fn Trace.write(edit self, machine: Machine, to: Place, values: [Value]) {
+  expect exists(machine, to, values.size)
+  for byte, value in values { @values[cell(to, @stack_pointer, byte)] = value }
+}
+
+pub fn exists(machine: Machine, place: Place, width: Size) -> Bool {
+  :register(lane) = place else return true
+  machine.widths.get(lane.register) is some(size) and lane.offset + width <= size
+}
+
+pub fn expect_right(machine: Machine, request: Request, plan: Plan) {
+  var trace = Trace {}
+  for index, instruction in plan.instructions {
+    // The stack pointer only falls at the start and rises at the end, so it never exposes a value.
+    if instruction is :adjust_stack(bytes) {
+      expect index == if bytes < 0 { 0 } else { plan.instructions.size - 1 }
+    }
+
+    trace.step(machine, instruction)
+  }
+
+  new_stack_pointer = request.old_stack - request.new_stack
+  floor = min(0, new_stack_pointer)
+  expect trace.stack_pointer == new_stack_pointer
+  expect trace.lowest_stack_pointer == floor - plan.scratch.stack_bytes
+  expect plan.scratch.stack_bytes <= request.spare_stack
+
+  var moved = Set<Cell>(), destination_registers = Set<Int>(), settled_registers = Set<Int>()
+  for move in request.moves {
+    for wish in wishes(request, move) {
+      (to, value) = wish
+      expect trace.value(to) == value
+      is_in_place = value == :original(to)
+      if is_in_place { expect not trace.values.has(to) } else { moved.add(to) }
+      if to is :register(number, _) {
+        destination_registers.add(number)
+        if is_in_place { settled_registers.add(number) }
+      }
+    }
+  }
+
+  var scratch_registers = Set<Int>()
+  for written, _ in trace.values {
+    match written {
+      :register(number, _) => {
+        expect not request.protected.any(protected => protected == number)
+        expect moved.has(written) or not settled_registers.has(number)
+        if not destination_registers.has(number) { scratch_registers.add(number) }
+      }
+      :stack(offset) => expect offset < request.old_stack and (moved.has(written) or offset < floor)
+    }
+  }
+
+  expect plan.scratch.registers.map(number => Int(number)) == scratch_registers.keys().sorted()
+}
