@@ -1,4 +1,4 @@
-import ./machine { register, stack }
+import ./machine { Place, register, stack }
 import ./request { Move, constant, move }
 import ./tests/model { expect_right }
 
@@ -58,4 +58,37 @@ test "a copy between stack slots is refused if no register may be written" {
   expect checked(
     same_size(moves, protected: [1, 2, 3, 4], spare_stack: 64)
   ) fails :not_enough_scratch
+}
+
+fn swap_of(a: Place, b: Place, width: Size) -> List<Move> { [move(a, b, width), move(b, a, width)] }
+
+test "two registers are swapped through a third" {
+  made = checked(same_size(swap_of(register(0), register(1), 8), protected: [2]))
+  expect made.listing() == ["move.8 r1 -> r3", "move.8 r0 -> r1", "move.8 r3 -> r0"]
+  expect made.scratch == Scratch { registers: [3], stack_bytes: 0 }
+}
+
+test "a swap with no scratch space is refused" {
+  expect checked(same_size(swap_of(register(0), register(1), 8), protected: [
+    2, 3, 4,
+  ])) fails :not_enough_scratch
+  expect checked(same_size(swap_of(register(0), stack(0), 8), protected: [
+    1, 2, 3, 4,
+  ])) fails :not_enough_scratch
+}
+
+test "a register that's waiting for a constant breaks a cycle" {
+  moves = swap_of(register(0), register(1), 8) + [constant(1, register(3), 8)]
+  expect checked(same_size(moves)).scratch.registers == []
+}
+
+test "a cycle is broken at a copy between stack slots, which costs nothing more" {
+  moves = [
+    move(register(0), stack(0), 8),
+    move(stack(0), stack(8), 8),
+    move(stack(8), register(0), 8),
+  ]
+
+  made = checked(same_size(moves, protected: [2, 3, 4]))
+  expect made.instructions.size == 4 and made.scratch.registers == [1]
 }

@@ -2,7 +2,7 @@
 
 import ../machine { Instruction, Place, Width, max_immediate }
 import ./address { Address, floor, is_register, lane_at, register_at }
-import ./bits { Bits, has, only, widest_within }
+import ./bits { Bits, has, widest_within }
 import ./runs { Job, without_low_bytes }
 
 pub type Code {

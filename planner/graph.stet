@@ -18,8 +18,11 @@ pub data Piece {
   width: Width,
   kind: Kind,
 
-  // The bytes whose source hasn't been read yet.
+  // Each byte that has yet to be written is in one of these sets. An unread byte is still at its
+  // source, and a held byte is at `held_at`, plus its position in the piece.
   unread: Bits,
+  held: Bits = 0,
+  held_at: Address = 0,
 
   // The bytes of the destination that another piece still has to read, and those that several do.
   // For each of the latter, the graph's `extra_readers` has a count, starting at `counts_at`.
@@ -30,13 +33,18 @@ pub data Piece {
   // The first piece whose destination may overlap this one's source.
   first_target: Int = 0,
 
-  // A fill that's in nobody's way is left until the end, so its register can be scratch till then.
-  is_late: Bool = false,
+  // Whether it reads the destination of another piece.
+  is_in_the_way: Bool = false,
 
   next_ready: Int = nobody,
 }
 
 const nobody = -1
+
+pub fn Piece.unwritten(self) -> Bits { @unread | @held }
+
+// A fill that's in nobody's way is left until the end, so its register can be scratch till then.
+pub fn Piece.is_late(self) -> Bool { @kind == :fill and not @is_in_the_way }
 
 pub type Graph {
   // In order of destination.
@@ -46,6 +54,10 @@ pub type Graph {
 
   // For each Kind, the start of a linked list of the pieces that are ready.
   ready: [Int; 3] = [nobody; 3],
+
+  // How far `first_in_the_way` has searched, among the relays and among all of the pieces.
+  relays_searched: Size = 0,
+  pieces_searched: Size = 0,
 }
 
 pub fn Graph.new(job: Job, relay_width: Width) -> Graph {
@@ -96,12 +108,12 @@ fn Graph.link(edit self, index: Int) {
   end = from + @pieces[index].width
   bytes = @pieces[index].unread
   first = @pieces.partition_point(piece => piece.to + piece.width <= from)
-  var is_late = @pieces[index].kind == :fill
+  var is_in_the_way = false
   for at in first..@pieces.size {
     edit target = @pieces[at]
     if target.to >= end { break }
     if at == index { continue }
-    is_late = false
+    is_in_the_way = true
     overlap = target.bytes_at(from, bytes)
     var again = overlap & target.needed
     target.needed |= overlap
@@ -118,7 +130,7 @@ fn Graph.link(edit self, index: Int) {
   }
 
   @pieces[index].first_target = first
-  @pieces[index].is_late = is_late
+  @pieces[index].is_in_the_way = is_in_the_way
 }
 
 // The bytes of this piece's destination that are among `bytes`, which are counted from `start`.
@@ -149,9 +161,39 @@ pub fn Graph.mark_read(edit self, index: Int, bytes: Bits) {
   }
 }
 
+// Records that these bytes of a piece now have a copy, in which its first byte would be at `at`.
+pub fn Graph.mark_held(edit self, index: Int, bytes: Bits, at: Address) {
+  require @pieces[index].held == 0
+
+  @pieces[index].held = bytes
+  @pieces[index].held_at = at
+  @mark_read(index, bytes)
+}
+
+// Records that these bytes of a piece have gone from where they were held to their destination.
+pub fn Graph.mark_delivered(edit self, index: Int, bytes: Bits) { @pieces[index].held &= ~bytes }
+
+// Finds a piece to break a cycle at. A relay is best, since it has to be loaded anyway.
+pub fn Graph.first_in_the_way(edit self) -> Int? {
+  while @pieces.get(@relays_searched) is some(piece) {
+    if piece.kind == :relay and piece.is_in_the_way and piece.unread != 0 {
+      return @relays_searched
+    }
+
+    @relays_searched += 1
+  }
+
+  while @pieces.get(@pieces_searched) is some(piece) {
+    if piece.is_in_the_way and piece.unread != 0 { return @pieces_searched }
+    @pieces_searched += 1
+  }
+
+  none
+}
+
 fn Graph.add_ready(edit self, index: Int) {
   edit piece = @pieces[index]
-  if piece.is_late { return }
+  if piece.is_late() { return }
   piece.next_ready = @ready[Int(piece.kind)]
   @ready[Int(piece.kind)] = index
 }

@@ -29,5 +29,5 @@ test "a piece is ready once the last reader of its destination is done" {
 
 test "a fill is late unless another piece waits for it" {
   graph = graph_for([move(stack(0), register(0), 8), move(register(0), register(1), 8)])
-  expect graph.pieces.map(piece => piece.is_late) == [true, false]
+  expect graph.pieces.map(piece => piece.is_late()) == [true, false]
 }

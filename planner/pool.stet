@@ -2,7 +2,7 @@
 
 import ../machine { Machine, Register, Width, max_registers }
 import ./address { Address, is_register, register_at, start_of }
-import ./bits { Bits, has, only }
+import ./bits { Bits, only }
 import ./runs { Job }
 
 // Scratch bytes at an address.
@@ -24,6 +24,9 @@ pub type Pool {
 
   // Those that have been given some of their final bytes.
   filled: Bits = 0,
+
+  // Those that hold a value that was taken out of a cycle.
+  pub readonly holding: Bits = 0,
 }
 
 pub fn Pool.new(machine: Machine, job: Job) -> Pool {
@@ -53,7 +56,7 @@ pub fn Pool.mark_filled(edit self, to: Address) {
   if is_register(to) { @filled |= only(register_at(to)) }
 }
 
-pub fn Pool.free(self) -> Bits { @usable & ~(@sources | @filled) }
+pub fn Pool.free(self) -> Bits { @usable & ~(@sources | @filled | @holding) }
 
 // Finds room for `width` bytes in one of the candidates, or else for as many as any of them holds.
 pub fn Pool.choose(self, candidates: Bits, width: Width) -> Slot? {
@@ -68,6 +71,13 @@ pub fn Pool.choose(self, candidates: Bits, width: Width) -> Slot? {
 }
 
 pub fn Pool.mark_used(edit self, slot: Slot) { @overwritten |= only(register_at(slot.at)) }
+
+pub fn Pool.hold(edit self, slot: Slot) {
+  @mark_used(slot)
+  @holding |= only(register_at(slot.at))
+}
+
+pub fn Pool.release(edit self, at: Address) { @holding &= ~only(register_at(at)) }
 
 // The registers that have been used, and aren't destinations.
 pub fn Pool.scratch(self) -> Bits { @overwritten & ~@destinations }
