@@ -92,3 +92,15 @@ test "a cycle is broken at a copy between stack slots, which costs nothing more"
   made = checked(same_size(moves, protected: [2, 3, 4]))
   expect made.instructions.size == 4 and made.scratch.registers == [1]
 }
+
+test "two values in one register trade places" {
+  made = checked(same_size(swap_of(register(0), register(0, offset: 4), 4)))
+  expect made.listing() == ["move.4 r0+4 -> r1", "move.4 r0 -> r0+4", "move.4 r1 -> r0"]
+}
+
+test "two blocks of any sizes trade places, with two registers" {
+  first = each(1..32)
+  second = each(1..32)
+  moves = [move(stack(0), stack(second), first), move(stack(first), stack(0), second)]
+  _ = checked(same_size(moves, protected: each([0, 1, 2], [0, 1, 4])))
+}

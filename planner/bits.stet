@@ -38,3 +38,18 @@ pub fn shifted(bits: Bits, distance: Int) -> Bits {
 
   if distance >= 0 { bits <<% distance } else { bits >> -distance }
 }
+
+// The start and the size of the lowest range of consecutive members.
+pub fn first_range(bits: Bits) -> (Int, Int) {
+  require bits != 0
+
+  start = bits.trailing_zeros()
+  (start, (~(bits >> start)).trailing_zeros())
+}
+
+pub fn last_range(bits: Bits) -> (Int, Int) {
+  require bits != 0
+
+  (gap, count) = first_range(bits.reverse_bits())
+  (64 - gap - count, count)
+}

@@ -30,6 +30,11 @@ pub data Piece {
   shared: Bits = 0,
   counts_at: Int = nobody,
 
+  // How many other pieces still have to read the destination, and the xor of their positions, which
+  // names the reader when there's only one.
+  reader_count: Size = 0,
+  readers_xor: Int = 0,
+
   // The first piece whose destination may overlap this one's source.
   first_target: Int = 0,
 
@@ -58,6 +63,11 @@ pub type Graph {
   // How far `first_in_the_way` has searched, among the relays and among all of the pieces.
   relays_searched: Size = 0,
   pieces_searched: Size = 0,
+
+  // Pieces that aren't ready, but may have some bytes that can be written. These are the ones in
+  // `loosened`, and those from `pieces_examined` on.
+  loosened: List<Int> = [],
+  pieces_examined: Size = 0,
 }
 
 pub fn Graph.new(job: Job, relay_width: Width) -> Graph {
@@ -116,6 +126,8 @@ fn Graph.link(edit self, index: Int) {
     is_in_the_way = true
     overlap = target.bytes_at(from, bytes)
     var again = overlap & target.needed
+    target.reader_count += 1
+    target.readers_xor ^= index
     target.needed |= overlap
     target.shared |= again
     if again != 0 and target.counts_at == nobody {
@@ -138,16 +150,36 @@ fn Piece.bytes_at(self, start: Address, bytes: Bits) -> Bits {
   shifted(bytes, start - @to) & span(0, @width)
 }
 
+fn Piece.overlaps_itself(self) -> Bool { (@from - @to).abs() < @width }
+
+// The bytes that can be written now, in one go. Those that the piece itself has to read are only
+// free if they're read in the same go.
+fn Piece.free_bytes(self) -> Bits {
+  var free = @unwritten() & ~@needed
+  if not @overlaps_itself() { return free }
+  loop {
+    blocked = free & @bytes_at(@from, @unread & ~free)
+    if blocked == 0 { return free }
+    free &= ~blocked
+  }
+}
+
 // Records that the source of these bytes of a piece has been read, and may be overwritten.
 pub fn Graph.mark_read(edit self, index: Int, bytes: Bits) {
   from = @pieces[index].from
   end = from + @pieces[index].width
-  @pieces[index].unread &= ~bytes
+  unread = @pieces[index].unread & ~bytes
+  @pieces[index].unread = unread
   for at in @pieces[index].first_target..@pieces.size {
     edit target = @pieces[at]
     if target.to >= end { break }
     overlap = target.bytes_at(from, bytes)
     if at == index or overlap == 0 { continue }
+    if target.bytes_at(from, unread) == 0 {
+      target.reader_count -= 1
+      target.readers_xor ^= index
+    }
+
     var still_needed = overlap & target.shared
     target.needed &= ~overlap | still_needed
     while still_needed != 0 {
@@ -157,7 +189,7 @@ pub fn Graph.mark_read(edit self, index: Int, bytes: Bits) {
       still_needed &= still_needed - 1
     }
 
-    if target.needed == 0 { @add_ready(at) }
+    if target.needed == 0 { @add_ready(at) } else { @loosened.push(at) }
   }
 }
 
@@ -168,6 +200,9 @@ pub fn Graph.mark_held(edit self, index: Int, bytes: Bits, at: Address) {
   @pieces[index].held = bytes
   @pieces[index].held_at = at
   @mark_read(index, bytes)
+
+  // It may have been in its own way.
+  if @pieces[index].overlaps_itself() { @loosened.push(index) }
 }
 
 // Records that these bytes of a piece have gone from where they were held to their destination.
@@ -189,6 +224,29 @@ pub fn Graph.first_in_the_way(edit self) -> Int? {
   }
 
   none
+}
+
+// Finds the one piece that's still in the way of the piece that was last loosened. Parking that
+// carries on with the same tangle, and makes a whole piece ready.
+pub fn Graph.last_in_the_way(self) -> Int? {
+  piece = @pieces[try @loosened.last()]
+  if piece.reader_count != 1 or piece.is_late() { return none }
+  if @pieces[piece.readers_xor].held == 0 { piece.readers_xor } else { none }
+}
+
+// When no piece is ready, finds one of which some bytes are, and returns it with those bytes.
+pub fn Graph.pop_partly_ready(edit self) -> (Int, Bits)? {
+  loop {
+    index = @loosened.pop() else {
+      if @pieces_examined == @pieces.size { return none }
+      @pieces_examined += 1
+      @pieces_examined - 1
+    }
+
+    piece = @pieces[index]
+    free = piece.free_bytes()
+    if free != 0 and not piece.is_late() { return (index, free) }
+  }
 }
 
 fn Graph.add_ready(edit self, index: Int) {

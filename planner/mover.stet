@@ -30,15 +30,6 @@ pub fn Mover.copy_bytes(edit self, from: Address, to: Address, count: Int) fails
   }
 }
 
-// Takes a whole free register to hold `width` bytes, unless the relays would be left without one.
-pub fn Mover.take_register(edit self, width: Width, has_relays: Bool) -> Slot? {
-  free = @pool.free()
-  if has_relays and free.count_ones() < 2 { return none }
-  slot = try @pool.choose(free, width)
-  @pool.hold(slot)
-  slot
-}
-
 pub fn Mover.can_relay(self) -> Bool { @pool.free() != 0 }
 
 // Finds a register to carry up to `width` bytes from one stack slot to another.

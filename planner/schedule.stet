@@ -2,16 +2,26 @@
 //
 // When no piece is ready, the rest are in cycles or waiting on them. One is then parked: its source
 // is copied to scratch space, where it's held until its destination is free.
+//
+// Pieces that don't line up can form a tangle, which would take any number of registers to move
+// whole. There, the bytes of a piece that are free are written ahead of the rest. That always gets
+// on while anything is held: each byte has one source, so if every unwritten byte were needed, all
+// of their sources would be unwritten bytes, and none could be in scratch space. So one held byte
+// is enough for any request.
 
-import ../machine { Machine, max_width }
+import ../machine { Machine, Width, max_width }
 import ../request { Refusal }
 import ../shuffle { Plan, Scratch }
-import ./bits { Bits, members, span }
+import ./address { Address }
+import ./bits { Bits, first_range, last_range, members, span, widest_within }
 import ./code { Code }
 import ./graph { Graph }
 import ./mover { Mover }
 import ./pool { Pool, Slot }
 import ./runs { Job }
+
+// Holding more values at once splits fewer pieces, but takes more registers.
+const max_held = 3
 
 type Scheduler {
   graph: Graph,
@@ -46,7 +56,11 @@ fn Scheduler.move_pieces(edit self) {
   }
 
   while @pending > 0 {
-    if @next_ready() is some(index) { @write(index) } else { @break_cycle() }
+    if @next_ready() is some(index) {
+      @write(index, @graph.pieces[index].unwritten())
+    } else {
+      @unblock()
+    }
   }
 
   for piece in @graph.pieces {
@@ -62,30 +76,78 @@ fn Scheduler.next_ready(edit self) -> Int? {
   @graph.pop_ready(:fill) else @graph.pop_ready(:relay)
 }
 
-fn Scheduler.write(edit self, index: Int) {
+fn Scheduler.write(edit self, index: Int, bytes: Bits) {
   piece = @graph.pieces[index]
-  if piece.held == 0 {
-    @mover.copy_bytes(piece.from, piece.to, piece.width)
-    @graph.mark_read(index, piece.unread)
-    @mover.pool.remove_reader(piece.from)
-  } else {
-    @mover.copy_bytes(piece.held_at, piece.to, piece.width)
-    @graph.mark_delivered(index, piece.held)
-    @mover.pool.release(piece.held_at)
+
+  // The unread bytes go first, since the held ones may overwrite their source.
+  if bytes & piece.unread != 0 {
+    @copy_ranges(piece.from, piece.to, bytes & piece.unread)
+    @graph.mark_read(index, bytes & piece.unread)
+    if piece.unread & ~bytes == 0 { @mover.pool.remove_reader(piece.from) }
+  }
+
+  if bytes & piece.held != 0 {
+    @copy_ranges(piece.held_at, piece.to, bytes & piece.held)
+    @graph.mark_delivered(index, bytes)
+    if piece.held & ~bytes == 0 {
+      @mover.pool.release(piece.held_at + piece.held.trailing_zeros())
+    }
   }
 
   @mover.pool.mark_filled(piece.to)
-  @pending -= 1
-  if piece.kind == :relay { @pending_relays -= 1 }
+  if bytes == piece.unwritten() {
+    @pending -= 1
+    if piece.kind == :relay { @pending_relays -= 1 }
+  }
 }
 
-fn Scheduler.break_cycle(edit self) {
-  index = @graph.first_in_the_way() else panic("no piece is ready, so one is in the way")
+fn Scheduler.copy_ranges(edit self, from: Address, to: Address, bytes: Bits) {
+  var left = bytes
+  while left != 0 {
+    // Bytes that move up go last first, in case they land on their own source.
+    (start, count) = if from < to { last_range(left) } else { first_range(left) }
+    @mover.copy_bytes(from + start, to + start, count)
+    left &= ~span(start, count)
+  }
+}
+
+// Makes some progress when no piece is ready, in the cheapest way that there's room for.
+fn Scheduler.unblock(edit self) {
+  if @next_to_park() is some(index) and @take_register(index) is some(slot) {
+    return @park(index, slot)
+  }
+
+  (index, bytes) = @graph.pop_partly_ready() else fail Refusal.not_enough_scratch
+  @write(index, bytes)
+}
+
+fn Scheduler.next_to_park(edit self) -> Int? {
+  held = @mover.pool.holding.count_ones()
+  if held == 0 { return @graph.first_in_the_way() }
+  if held < max_held { @graph.last_in_the_way() } else { none }
+}
+
+// Takes a whole free register for a piece, unless the relays would be left without one.
+fn Scheduler.take_register(edit self, index: Int) -> Slot? {
+  free = @mover.pool.free()
+  slot = try @mover.pool.choose(free, @parkable_width(index))
   piece = @graph.pieces[index]
-  other_relays = @pending_relays - Int(piece.kind == :relay)
-  slot = @mover.take_register(piece.width, other_relays > 0) else fail Refusal.not_enough_scratch
-  if slot.width < piece.width { fail Refusal.not_enough_scratch }
-  @mover.copy_bytes(piece.from, slot.at, slot.width)
-  @graph.mark_held(index, span(0, slot.width), slot.at)
-  @mover.pool.remove_reader(piece.from)
+  ends_a_relay = piece.kind == :relay and piece.unread.count_ones() == slot.width
+  if free.count_ones() == 1 and @pending_relays > Int(ends_a_relay) { return none }
+  @mover.pool.hold(slot)
+  slot
+}
+
+fn Scheduler.parkable_width(self, index: Int) -> Width {
+  widest_within(first_range(@graph.pieces[index].unread).1)
+}
+
+// Copies as many of a piece's first unread bytes as the slot holds.
+fn Scheduler.park(edit self, index: Int, slot: Slot) {
+  piece = @graph.pieces[index]
+  start = piece.unread.trailing_zeros()
+  bytes = span(start, slot.width)
+  @mover.copy_bytes(piece.from + start, slot.at, slot.width)
+  @graph.mark_held(index, bytes, slot.at - start)
+  if bytes == piece.unread { @mover.pool.remove_reader(piece.from) }
 }

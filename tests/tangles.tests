@@ -1,0 +1,114 @@
+// Crowded requests, whose pieces have any width and overlap in any way.
+
+import random { Rng }
+import ../machine { Machine, Place, Register, Width, register, stack }
+import ../request { Move, Request, constant, move }
+import ../shuffle { Plan, plan }
+import ../simulator { Simulator }
+import ./model { expect_right }
+
+data Case { widths: List<Width>, request: Request }
+
+fn pick<T: Copy>(edit rng: Rng, choices: [T]) -> T { rng.choice(choices) else panic("no choices") }
+
+// A number of bytes in a row, in one register or on the stack.
+data Gap { place: Place, size: Size }
+
+fn Gap.skip(self, count: Size) -> Gap {
+  place = match @place {
+    :register(lane) => register(lane.register, lane.offset + count)
+    :stack(offset) => stack(offset + count)
+  }
+
+  Gap { place, size: @size - count }
+}
+
+// Cuts the registers and an area of the stack at random, and shuffles the parts.
+fn parts(edit rng: Rng, widths: [Width], stack_size: Size, grain: Int) -> List<Gap> {
+  var wholes = List.filled_by(widths.size, n => Gap { place: register(n), size: widths[n] })
+  wholes.push(Gap { place: stack(0), size: stack_size })
+  longest = pick(edit rng, [2, 8, 40, 200])
+  var gaps = List<Gap>()
+  for whole in wholes {
+    var rest = whole
+    while rest.size > 0 {
+      size = min(rest.size, (1 + rng.below(longest)).round_up(grain))
+      gaps.push(Gap { place: rest.place, size })
+      rest = rest.skip(size)
+    }
+  }
+
+  rng.shuffle(edit gaps)
+  gaps
+}
+
+// Starts from a permutation of all the bytes, which is nothing but cycles, and spoils some moves.
+fn random_case(edit rng: Rng) -> Case {
+  choices: List<Width> = pick(edit rng, [[8], [8, 8, 16], [1, 2, 4], [1, 2, 4, 8, 16, 32, 64]])
+  var widths = List<Width>()
+  for _ in 0..rng.below(6) { widths.push(pick(edit rng, choices)) }
+  grain = pick(edit rng, [1, 4, 8])
+  old_stack = rng.below(pick(edit rng, [1, 20, 60, 200])).round_up(grain)
+  new_stack = if rng.chance(0.5) { old_stack } else { rng.below(80).round_up(grain) }
+  all_sources =
+    parts(edit rng, widths, max(old_stack, new_stack) + pick(edit rng, [0, 0, 8]), grain)
+  var sources = copy all_sources, destinations = parts(edit rng, widths, new_stack, grain)
+  odds = pick(edit rng, [1000, 20, 6])
+  var moves = List<Move>()
+  while destinations.pop() is some(to) and sources.pop() is some(from) {
+    width = min(from.size, to.size)
+    if from.size > width { sources.push(from.skip(width)) }
+    if to.size > width { destinations.push(to.skip(width)) }
+    other = pick(edit rng, all_sources)
+    match rng.below(odds) {
+      0 => {}
+      1 => moves.push(constant(rng.next() >> max(0, 64 - 8 * width), to.place, width))
+      2 => moves.push(move(other.place, to.place, min(width, other.size)))
+      3 => moves.push(move(to.place, to.place, width))
+      else => moves.push(move(from.place, to.place, width))
+    }
+  }
+
+  // These may be read, but not written.
+  var protected = List<Register>()
+  for number in 0..widths.size {
+    if rng.below(8) == 0 {
+      protected.push(number)
+      moves.retain(kept => not (kept.to is :register(lane) and lane.register == number))
+    }
+  }
+
+  Case { widths, request: Request { moves, protected, old_stack, new_stack } }
+}
+
+// Checks a plan against the model, and then by running it on random bytes.
+fn Case.checked(self, edit rng: Rng) -> Plan {
+  machine = Machine.new(@widths)
+  made = plan(machine, @request)
+  expect_right(machine, @request, made)
+
+  used = max(@request.old_stack, @request.new_stack) + 8
+  var before = Simulator.new(machine, used, room: @request.new_stack + @request.spare_stack)
+  before.write(stack(0), rng.bytes(used))
+  for number, width in @widths { before.write(register(number), rng.bytes(width)) }
+  var after = copy before
+  after.run(made.instructions)
+  for wanted in @request.moves {
+    if wanted.from is :place(from) {
+      expect after.read(wanted.to, wanted.width) == before.read(from, wanted.width)
+    }
+  }
+
+  made
+}
+
+const cases_per_seed = 20
+
+test "with registers to spare, any request is met, and takes no stack" (seed: u64) {
+  var rng = random.new(seed)
+  for _ in 0..cases_per_seed {
+    var case = random_case(edit rng)
+    for _ in 0..rng.between(2, 9) { case.widths.push(1 << rng.below(7)) }
+    expect case.checked(edit rng).scratch.stack_bytes == 0
+  }
+}
