@@ -104,3 +104,13 @@ test "two blocks of any sizes trade places, with two registers" {
   moves = [move(stack(0), stack(second), first), move(stack(first), stack(0), second)]
   _ = checked(same_size(moves, protected: each([0, 1, 2], [0, 1, 4])))
 }
+
+test "two stack slots are swapped through the halves of one register" {
+  made = checked(same_size(swap_of(stack(0), stack(16), 8), protected: [0, 1, 2, 3]))
+  expect made.listing() == [
+    "load.8 [sp+16] -> r4+8",
+    "load.8 [sp+0] -> r4",
+    "store.8 r4 -> [sp+16]",
+    "store.8 r4+8 -> [sp+0]",
+  ]
+}

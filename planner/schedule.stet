@@ -37,7 +37,7 @@ pub fn plan(machine: Machine, job: Job) -> Plan fails Refusal {
   relay_width = pool.choose(pool.usable, max_width)?.width else max_width
   var scheduler = Scheduler {
     graph: Graph.new(job, relay_width),
-    mover: Mover { code: Code.new(job), pool },
+    mover: Mover.new(Code.new(job), pool),
   }
 
   scheduler.move_pieces()
@@ -89,9 +89,7 @@ fn Scheduler.write(edit self, index: Int, bytes: Bits) {
   if bytes & piece.held != 0 {
     @copy_ranges(piece.held_at, piece.to, bytes & piece.held)
     @graph.mark_delivered(index, bytes)
-    if piece.held & ~bytes == 0 {
-      @mover.pool.release(piece.held_at + piece.held.trailing_zeros())
-    }
+    if piece.held & ~bytes == 0 { @mover.release(piece.held_at + piece.held.trailing_zeros()) }
   }
 
   @mover.pool.mark_filled(piece.to)
@@ -117,12 +115,14 @@ fn Scheduler.unblock(edit self) {
     return @park(index, slot)
   }
 
-  (index, bytes) = @graph.pop_partly_ready() else fail Refusal.not_enough_scratch
-  @write(index, bytes)
+  if @graph.pop_partly_ready() is some((index, bytes)) { return @write(index, bytes) }
+
+  index = @graph.first_in_the_way() else panic("no byte is free, so they're all in cycles")
+  @park(index, @mover.squeeze_in(@parkable_width(index)))
 }
 
 fn Scheduler.next_to_park(edit self) -> Int? {
-  held = @mover.pool.holding.count_ones()
+  held = @mover.held_count()
   if held == 0 { return @graph.first_in_the_way() }
   if held < max_held { @graph.last_in_the_way() } else { none }
 }

@@ -112,3 +112,12 @@ test "with registers to spare, any request is met, and takes no stack" (seed: u6
     expect case.checked(edit rng).scratch.stack_bytes == 0
   }
 }
+
+test "one spare register of two bytes or more is enough for any request" (seed: u64) {
+  var rng = random.new(seed)
+  for _ in 0..cases_per_seed {
+    var case = random_case(edit rng)
+    case.widths.push(2 << rng.below(6))
+    _ = case.checked(edit rng)
+  }
+}
