@@ -114,3 +114,27 @@ test "two stack slots are swapped through the halves of one register" {
     "store.8 r4+8 -> [sp+0]",
   ]
 }
+
+test "with no free register, a cycle is broken on the spare stack" {
+  made = checked(same_size(swap_of(register(0), register(1), 8), [2, 3, 4], spare_stack: 64))
+  expect made.listing()
+    == ["sp -= 8", "store.8 r1 -> [sp+0]", "move.8 r0 -> r1", "load.8 [sp+0] -> r0", "sp += 8"]
+  expect made.scratch == Scratch { registers: [], stack_bytes: 8 }
+}
+
+test "a register that's in use is saved once for several copies, and restored" {
+  // r0 can't wait for its argument, since the copies overwrite that.
+  moves = [move(stack(0), register(0), 8), move(stack(8), stack(0), 16)]
+  expect checked(same_size(moves, [1, 2, 3, 4])) fails :not_enough_scratch
+  expect checked(same_size(moves, [1, 2, 3, 4], spare_stack: 8)).listing() == [
+    "sp -= 8",
+    "load.8 [sp+8] -> r0",
+    "store.8 r0 -> [sp+0]",
+    "load.8 [sp+16] -> r0",
+    "store.8 r0 -> [sp+8]",
+    "load.8 [sp+24] -> r0",
+    "store.8 r0 -> [sp+16]",
+    "load.8 [sp+0] -> r0",
+    "sp += 8",
+  ]
+}

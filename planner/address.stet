@@ -25,6 +25,10 @@ pub fn is_register(address: Address) -> Bool { address < registers_end }
 
 pub fn register_at(address: Address) -> Register { address / register_stride }
 
+pub fn same_register(a: Address, b: Address) -> Bool {
+  is_register(a) and is_register(b) and register_at(a) == register_at(b)
+}
+
 pub fn lane_at(address: Address) -> Lane {
   Lane { register: register_at(address), offset: address % register_stride }
 }

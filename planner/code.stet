@@ -12,12 +12,18 @@ pub type Code {
 
   // The stack pointer is lowered to here once, before the first move, and raised after the last.
   stack_pointer: Address = floor,
+  lowest_allowed: Address,
 }
 
 pub fn Code.new(job: Job) -> Code {
   var instructions = List<Instruction>()
   instructions.reserve(2 * job.runs.size + 2)
-  Code { instructions, writable: job.writable, callers_stack: job.callers_stack }
+  Code {
+    instructions,
+    writable: job.writable,
+    callers_stack: job.callers_stack,
+    lowest_allowed: floor - job.spare_stack,
+  }
 }
 
 // Copies bytes in one instruction, so at least one end has to be in a register.
@@ -84,6 +90,26 @@ fn Code.may_write(self, to: Address, count: Int) -> Bool {
     @stack_pointer <= to and to + count <= @callers_stack
   }
 }
+
+// Makes sure that the stack reaches down to `address`. If the stack pointer has to be lower for
+// that, the offsets that have been written so far grow to match.
+pub fn Code.extend_stack(edit self, address: Address) {
+  require address >= @lowest_allowed
+
+  growth = @stack_pointer - address
+  if growth <= 0 { return }
+  @stack_pointer = address
+  for edit instruction in @instructions {
+    instruction = match instruction {
+      :load(from, to, width) => :load(from + growth, to, width)
+      :store(from, to, width) => :store(from, to + growth, width)
+      :set(value, :stack(to), width) => :set(value, :stack(to + growth), width)
+      :set(_, :register(_), _) | :move(_, _, _) | :adjust_stack(_) => instruction
+    }
+  }
+}
+
+pub fn Code.scratch_bytes(self) -> Size { floor - @stack_pointer }
 
 // Adds the changes to the stack pointer.
 pub fn Code.finish(take self, job: Job) -> List<Instruction> {

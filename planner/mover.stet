@@ -2,23 +2,39 @@
 
 import ../machine { Width, max_width }
 import ../request { Refusal }
-import ./address { Address, is_register, register_at }
+import ./address { Address, floor, is_register, same_register }
 import ./bits { widest_within }
 import ./code { Code }
 import ./pool { Pool, Slot }
+import ./runs { Job }
 
+// The low bytes of a register that's in use, and where they're saved while it carries relays.
+data Loan { slot: Slot, saved_at: Address }
+
+// Its scratch space on the stack has at most one held value, and a loan's bytes below that.
 pub type Mover {
   pub code: Code,
   pub pool: Pool,
 
   // When the only free register holds a value in its upper half, relays use this lower one.
   half: Slot? = none,
+
+  spare_stack: Size,
+  held_on_stack: Size = 0,
+  loan: Loan? = none,
 }
 
-pub fn Mover.new(take code: Code, pool: Pool) -> Mover { Mover { code, pool } }
+pub fn Mover.new(job: Job, pool: Pool) -> Mover {
+  Mover { code: Code.new(job), pool, spare_stack: job.spare_stack }
+}
 
 // Copies up to a register's width of bytes. The two ranges may overlap.
 pub fn Mover.copy_bytes(edit self, from: Address, to: Address, count: Int) fails Refusal {
+  if @loan is some(loan)
+      and (same_register(loan.slot.at, from) or same_register(loan.slot.at, to)) {
+    @end_loan()
+  }
+
   var left = count
   while left > 0 {
     var width = widest_within(left)
@@ -47,26 +63,65 @@ fn Mover.relay_slot(edit self, width: Width) -> Slot {
     return slot
   }
 
-  half = @half else fail Refusal.not_enough_scratch
-  Slot { at: half.at, width: min(half.width, width) }
+  if @half is some(half) {
+    Slot { at: half.at, width: min(half.width, width) }
+  } else {
+    @borrow(width)
+  }
 }
 
-pub fn Mover.held_count(self) -> Int { @pool.holding.count_ones() }
+// Saves a register that's in use. It stays on loan until it's next read or written.
+fn Mover.borrow(edit self, width: Width) -> Slot {
+  room = @spare_stack - @held_on_stack
+  if room == 0 { fail Refusal.not_enough_scratch }
+  slot =
+    @pool.choose(@pool.usable, min(width, widest_within(room))) else fail Refusal.not_enough_scratch
+  if @loan is some(loan) and loan.slot.width >= slot.width {
+    return Slot { at: loan.slot.at, width: slot.width }
+  }
+
+  @end_loan()
+  saved_at = floor - @held_on_stack - slot.width
+  @code.extend_stack(saved_at)
+  @code.transfer(slot.at, saved_at, slot.width)
+  @pool.mark_used(slot)
+  @loan = Loan { slot, saved_at }
+  slot
+}
+
+pub fn Mover.end_loan(edit self) {
+  if @loan.take() is some(loan) { @code.transfer(loan.saved_at, loan.slot.at, loan.slot.width) }
+}
+
+pub fn Mover.held_count(self) -> Int { @pool.holding.count_ones() + Int(@held_on_stack > 0) }
 
 // Finds room for up to `width` bytes, when nothing is held and no register can be spared for them.
-pub fn Mover.squeeze_in(edit self, width: Width) -> Slot fails Refusal {
+// `may_relay` says whether bytes may have to go from stack to stack if these are held there.
+pub fn Mover.squeeze_in(edit self, width: Width, may_relay: Bool) -> Slot fails Refusal {
   require @held_count() == 0
 
-  whole = @pool.choose(@pool.free(), max_width) else fail Refusal.not_enough_scratch
-  if whole.width == 1 { fail Refusal.not_enough_scratch }
+  whole = @pool.choose(@pool.free(), max_width) else return @hold_on_stack(width, may_relay)
   @pool.hold(whole)
+
+  // If the bytes need more than half of the register, a loan is shorter than going round twice.
+  if whole.width == 1 or whole.width <= min(width, @spare_stack) { return whole }
   half = whole.width / 2
   @half = Slot { at: whole.at, width: half }
   Slot { at: whole.at + half, width: min(half, width) }
 }
 
+fn Mover.hold_on_stack(edit self, width: Width, may_relay: Bool) -> Slot {
+  // A relay would need a loan, so half of the room is left for that.
+  room = if may_relay { @spare_stack / 2 } else { @spare_stack }
+  if room == 0 { fail Refusal.not_enough_scratch }
+  @end_loan()
+  @held_on_stack = min(width, widest_within(room))
+  @code.extend_stack(floor - @held_on_stack)
+  Slot { at: floor - @held_on_stack, width: @held_on_stack }
+}
+
 // Frees the scratch space that includes this address.
 pub fn Mover.release(edit self, at: Address) {
-  @pool.release(at)
-  if @half is some(half) and register_at(half.at) == register_at(at) { @half = none }
+  if is_register(at) { @pool.release(at) } else { @held_on_stack = 0 }
+  if @half is some(half) and same_register(half.at, at) { @half = none }
 }

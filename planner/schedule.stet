@@ -12,9 +12,8 @@
 import ../machine { Machine, Width, max_width }
 import ../request { Refusal }
 import ../shuffle { Plan, Scratch }
-import ./address { Address }
+import ./address { Address, is_register }
 import ./bits { Bits, first_range, last_range, members, span, widest_within }
-import ./code { Code }
 import ./graph { Graph }
 import ./mover { Mover }
 import ./pool { Pool, Slot }
@@ -35,16 +34,17 @@ type Scheduler {
 pub fn plan(machine: Machine, job: Job) -> Plan fails Refusal {
   pool = Pool.new(machine, job)
   relay_width = pool.choose(pool.usable, max_width)?.width else max_width
-  var scheduler = Scheduler {
-    graph: Graph.new(job, relay_width),
-    mover: Mover.new(Code.new(job), pool),
-  }
+  var scheduler = Scheduler { graph: Graph.new(job, relay_width), mover: Mover.new(job, pool) }
 
   scheduler.move_pieces()
 
   // Constants read nothing, so they're in nobody's way if they go last.
   scheduler.mover.code.set_constants(job)
-  scratch = Scratch { registers: members(scheduler.mover.pool.scratch()), stack_bytes: 0 }
+  scratch = Scratch {
+    registers: members(scheduler.mover.pool.scratch()),
+    stack_bytes: scheduler.mover.code.scratch_bytes(),
+  }
+
   Plan { instructions: (take scheduler.mover.code).finish(job), scratch }
 }
 
@@ -63,6 +63,7 @@ fn Scheduler.move_pieces(edit self) {
     }
   }
 
+  @mover.end_loan()
   for piece in @graph.pieces {
     if piece.kind != :fill { break }
     if piece.is_late() { @mover.copy_bytes(piece.from, piece.to, piece.width) }
@@ -118,7 +119,9 @@ fn Scheduler.unblock(edit self) {
   if @graph.pop_partly_ready() is some((index, bytes)) { return @write(index, bytes) }
 
   index = @graph.first_in_the_way() else panic("no byte is free, so they're all in cycles")
-  @park(index, @mover.squeeze_in(@parkable_width(index)))
+  piece = @graph.pieces[index]
+  may_relay = @pending_relays > 0 or not (is_register(piece.from) and is_register(piece.to))
+  @park(index, @mover.squeeze_in(@parkable_width(index), may_relay))
 }
 
 fn Scheduler.next_to_park(edit self) -> Int? {

@@ -88,7 +88,8 @@ fn Case.checked(self, edit rng: Rng) -> Plan {
   expect_right(machine, @request, made)
 
   used = max(@request.old_stack, @request.new_stack) + 8
-  var before = Simulator.new(machine, used, room: @request.new_stack + @request.spare_stack)
+  room = @request.new_stack + made.scratch.stack_bytes
+  var before = Simulator.new(machine, used, room)
   before.write(stack(0), rng.bytes(used))
   for number, width in @widths { before.write(register(number), rng.bytes(width)) }
   var after = copy before
@@ -119,5 +120,31 @@ test "one spare register of two bytes or more is enough for any request" (seed: 
     var case = random_case(edit rng)
     case.widths.push(2 << rng.below(6))
     _ = case.checked(edit rng)
+  }
+}
+
+// Whether a register is neither protected nor holding an argument that's in place.
+fn Case.has_usable_register(self) -> Bool {
+  var unusable = Set.of(@request.protected)
+  for wanted in @request.moves {
+    if wanted.from == :place(wanted.to) and wanted.to is :register(lane) {
+      unusable.add(lane.register)
+    }
+  }
+
+  unusable.size < @widths.size
+}
+
+test "two bytes of stack are enough, if any register may be written" (seed: u64) {
+  var rng = random.new(seed)
+  for _ in 0..cases_per_seed {
+    var case = random_case(edit rng)
+    case.request.spare_stack = pick(edit rng, [0, 1, 2, 3, 8, 12, 16, 1 << 56])
+    made = case.checked(edit rng) catch :not_enough_scratch {
+      expect case.request.spare_stack < 2 or not case.has_usable_register()
+      continue
+    }
+
+    expect made.scratch.stack_bytes <= 2 * (case.widths.max() else 0)
   }
 }
