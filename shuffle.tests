@@ -138,3 +138,9 @@ test "a register that's in use is saved once for several copies, and restored" {
     "sp += 8",
   ]
 }
+
+test "a value that goes to two places breaks its own cycle" {
+  moves = swap_of(register(0), register(1), 8) + [move(register(0), stack(0), 8)]
+  expect checked(same_size(moves, protected: [2, 3, 4])).listing()
+    == ["store.8 r0 -> [sp+0]", "move.8 r1 -> r0", "load.8 [sp+0] -> r1"]
+}

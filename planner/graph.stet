@@ -68,6 +68,9 @@ pub type Graph {
   // `loosened`, and those from `pieces_examined` on.
   loosened: List<Int> = [],
   pieces_examined: Size = 0,
+
+  // Finished pieces whose source another piece may want too.
+  finished: List<Int> = [],
 }
 
 pub fn Graph.new(job: Job, relay_width: Width) -> Graph {
@@ -207,6 +210,34 @@ pub fn Graph.mark_held(edit self, index: Int, bytes: Bits, at: Address) {
 
 // Records that these bytes of a piece have gone from where they were held to their destination.
 pub fn Graph.mark_delivered(edit self, index: Int, bytes: Bits) { @pieces[index].held &= ~bytes }
+
+pub fn Graph.mark_finished(edit self, index: Int) {
+  if @pieces[index].is_in_the_way and not @extra_readers.is_empty() { @finished.push(index) }
+}
+
+// Finds a piece that's in the way, and whose source has already been copied to some other
+// destination. Returns it with the address of that copy, which it can read instead.
+pub fn Graph.pop_copied(edit self) -> (Int, Address)? {
+  loop {
+    done = @pieces[try @finished.last()]
+    for target in @pieces[done.first_target..] {
+      if target.to >= done.from + done.width { break }
+      if target.reader_count != 1 { continue }
+      reader = @pieces[target.readers_xor]
+      if done.has_copy_for(reader) {
+        return (target.readers_xor, done.to + reader.from - done.from)
+      }
+    }
+
+    _ = @finished.pop()
+  }
+}
+
+fn Piece.has_copy_for(self, reader: Piece) -> Bool {
+  // A store that read from the stack would become a relay, and need a register after all.
+  if reader.held != 0 or (reader.kind == :store and @kind != :fill) { return false }
+  @from <= reader.from and reader.from + reader.width <= @from + @width
+}
 
 // Finds a piece to break a cycle at. A relay is best, since it has to be loaded anyway.
 pub fn Graph.first_in_the_way(edit self) -> Int? {

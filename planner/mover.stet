@@ -120,8 +120,8 @@ fn Mover.hold_on_stack(edit self, width: Width, may_relay: Bool) -> Slot {
   Slot { at: floor - @held_on_stack, width: @held_on_stack }
 }
 
-// Frees the scratch space that includes this address.
+// Frees the scratch space that includes this address, if it's in any.
 pub fn Mover.release(edit self, at: Address) {
-  if is_register(at) { @pool.release(at) } else { @held_on_stack = 0 }
+  if is_register(at) { @pool.release(at) } else if at < floor { @held_on_stack = 0 }
   if @half is some(half) and same_register(half.at, at) { @half = none }
 }

@@ -95,6 +95,7 @@ fn Scheduler.write(edit self, index: Int, bytes: Bits) {
 
   @mover.pool.mark_filled(piece.to)
   if bytes == piece.unwritten() {
+    @graph.mark_finished(index)
     @pending -= 1
     if piece.kind == :relay { @pending_relays -= 1 }
   }
@@ -112,6 +113,11 @@ fn Scheduler.copy_ranges(edit self, from: Address, to: Address, bytes: Bits) {
 
 // Makes some progress when no piece is ready, in the cheapest way that there's room for.
 fn Scheduler.unblock(edit self) {
+  if @graph.pop_copied() is some((index, copy_at)) {
+    @graph.mark_held(index, @graph.pieces[index].unread, copy_at)
+    return @mover.pool.remove_reader(@graph.pieces[index].from)
+  }
+
   if @next_to_park() is some(index) and @take_register(index) is some(slot) {
     return @park(index, slot)
   }

@@ -40,6 +40,24 @@ fn Shuffle.textbook_length(self) -> Int {
   length
 }
 
+// Whether one of a cycle's values also goes somewhere outside it.
+fn Shuffle.branches(self, cycle: [Int]) -> Bool { @sources.count(at => cycle.has(at)) > cycle.size }
+
+fn Shuffle.has_branching_cycle(self) -> Bool {
+  @sources.any(at => @cycle_from(at) is some(cycle) and @branches(cycle))
+}
+
+// Among registers, a cycle that branches needs nothing extra.
+fn Shuffle.best_length_in_registers(self) -> Int {
+  var length = 0
+  for to, from in @sources {
+    if to != from { length += 1 }
+    if @cycle_from(to) is some(cycle) and not @branches(cycle) { length += 1 }
+  }
+
+  length
+}
+
 // Plans it with two spare registers.
 fn Shuffle.planned_length(self) -> Int {
   machine = Machine.new(List.filled(@registers + 2, 8))
@@ -55,6 +73,9 @@ test "every shuffle of five words is as short as the textbook's" {
   registers = each(0..=5)
   for number in 0..5.pow(5) {
     shuffle = Shuffle { sources: List.filled_by(5, at => number / 5.pow(at) % 5), registers }
-    expect shuffle.planned_length() == shuffle.textbook_length()
+    length = shuffle.planned_length()
+    expect length <= shuffle.textbook_length()
+    expect length == shuffle.textbook_length() or shuffle.has_branching_cycle()
+    if registers == 5 { expect length == shuffle.best_length_in_registers() }
   }
 }
