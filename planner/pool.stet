@@ -18,6 +18,9 @@ pub type Pool {
   overwritten: Bits,
   destinations: Bits,
 
+  // Those that can carry the widest relay. One of these can do every job, so fewer are taken.
+  wide: Bits = u64.max_value(),
+
   // Those that have yet to be read, and how many pieces will read each.
   sources: Bits = 0,
   readers: [Size; max_registers] = [0; max_registers],
@@ -39,6 +42,8 @@ pub fn Pool.new(machine: Machine, job: Job) -> Pool {
   usable = job.writable & ~job.in_place
   Pool { at_least: machine.at_least, usable, overwritten: destinations, destinations }
 }
+
+pub fn Pool.expect_relay(edit self, width: Width) { @wide &= @at_least[width.trailing_zeros()] }
 
 pub fn Pool.add_reader(edit self, from: Address) {
   if not is_register(from) { return }
@@ -63,7 +68,9 @@ pub fn Pool.choose(self, candidates: Bits, width: Width) -> Slot? {
   for n in reverse 0..width.trailing_zeros() + 1 {
     fitting = candidates & @at_least[n]
     if fitting == 0 { continue }
-    best = if fitting & @overwritten != 0 { fitting & @overwritten } else { fitting }
+    var best = fitting & @overwritten
+    if best == 0 { best = fitting & @wide }
+    if best == 0 { best = fitting }
     return Slot { at: start_of(best.trailing_zeros()), width: 1 << n }
   }
 

@@ -52,7 +52,10 @@ fn Scheduler.move_pieces(edit self) {
   for piece in @graph.pieces {
     @mover.pool.add_reader(piece.from)
     if not piece.is_late() { @pending += 1 }
-    if piece.kind == :relay { @pending_relays += 1 }
+    if piece.kind == :relay {
+      @pending_relays += 1
+      @mover.pool.expect_relay(piece.width)
+    }
   }
 
   while @pending > 0 {

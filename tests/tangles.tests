@@ -148,3 +148,13 @@ test "two bytes of stack are enough, if any register may be written" (seed: u64)
     expect made.scratch.stack_bytes <= 2 * (case.widths.max() else 0)
   }
 }
+
+test "however many registers are free, a tangle on the stack takes at most four" (seed: u64) {
+  var rng = random.new(seed)
+  for _ in 0..cases_per_seed {
+    var case = random_case(edit rng)
+    case.request.moves.retain(wanted => wanted.to is :stack(_) and wanted.from is :place(:stack(_)))
+    for width in [1, 4, 16, 64] { case.widths.grow_by(8, width) }
+    expect case.checked(edit rng).scratch.registers.size <= 4
+  }
+}
