@@ -1,0 +1,123 @@
+// Requests that may be wrong in any way, and requests at the limits.
+
+import ../machine { Machine, Place, Register, Width, register, stack }
+import ../request { Move, Refusal, Request, constant, move }
+import ../shuffle { plan }
+import ./model { Cell, Value, exists, expect_right, wishes }
+
+// With so few places, moves often overlap.
+type Few = Int where 0 <= it <= 3
+type Spot = register(Few, Few) | stack(Few)
+type Wish = copy_of(Spot, Spot, Few) | number(u16, Spot, Few)
+
+fn Spot.place(self) -> Place {
+  match self {
+    :register(number, offset) => register(number, offset)
+    :stack(offset) => stack(offset)
+  }
+}
+
+fn Wish.move(self) -> Move {
+  match self {
+    :copy_of(from, to, width) => move(from.place(), to.place(), width)
+    :number(value, to, width) => constant(value, to.place(), width)
+  }
+}
+
+// Everything that's wrong with a request, found one byte at a time.
+fn faults(machine: Machine, request: Request) -> List<Refusal> {
+  var found = List<Refusal>(), earlier = List<(Size, Cell, Value)>()
+  for number in request.protected {
+    if number >= machine.widths.size { found.push(:unknown_protected(number)) }
+  }
+
+  for index, wanted in request.moves {
+    if not exists(machine, wanted.to, wanted.width) { found.push(:outside_register(index)) }
+    match wanted.from {
+      :place(from) => if not exists(machine, from, wanted.width) {
+        found.push(:outside_register(index))
+      }
+      :constant(value) => if value >= u64(256).pow(wanted.width) {
+        found.push(:constant_too_wide(index))
+      }
+    }
+
+    for wish in wishes(request, wanted) {
+      (to, value) = wish
+      for other in earlier {
+        if other.1 == to and other.2 != value { found.push(:conflict(other.0, index)) }
+      }
+
+      earlier.push((index, to, value))
+      if value == :original(to) { continue }
+      match to {
+        :register(number, _) => if request.protected.any(protected => protected == number) {
+          found.push(:writes_protected(index))
+        }
+        :stack(offset) => if offset >= request.old_stack {
+          found.push(:writes_callers_stack(index))
+        }
+      }
+    }
+  }
+
+  found
+}
+
+test "a request is refused only for a fault that it has, and otherwise met" (
+  wanted: List<Wish>,
+  protected: Few?,
+  old_stack: Few,
+  new_stack: Few,
+) {
+  // No move can name the last register, so it's always spare.
+  machine = Machine.new([4, 4, 8, 2, 2])
+  var request = Request { moves: [], protected: [], old_stack, new_stack: new_stack + 2 }
+  if protected is some(number) { request.protected.push(number) }
+
+  // A move that's refused is taken back, so that the request can go on growing.
+  for wish in wanted {
+    request.moves.push(wish.move())
+    found = faults(machine, request)
+    made = plan(machine, request) catch refusal {
+      expect found.has(refusal)
+      _ = request.moves.pop()
+      continue
+    }
+
+    expect found == []
+    expect_right(machine, request, made)
+    expect plan(machine, Request { ..request, moves: request.moves.reversed() }) == made
+  }
+}
+
+test "the largest machine rotates all of its bytes by one" {
+  machine = Machine.new(List.filled(64, Width(64)))
+  var moves = List<Move>()
+  for number in 0..64 {
+    moves.push(move(register(number), register(number, offset: 1), 63))
+    moves.push(move(register(number, offset: 63), register((number + 1) % 64), 1))
+  }
+
+  request = Request { moves, protected: [], spare_stack: each(1, 1000) }
+  expect_right(machine, request, plan(machine, request))
+}
+
+test "the largest stack costs no more than a small one" {
+  most = 1 << 56
+  moves: List<Move> = [move(stack(most), stack(most - 8), 8), move(stack(0), stack(0), most - 8)]
+  request = Request { moves, protected: [], old_stack: most, new_stack: most, spare_stack: most }
+  expect plan(Machine.new([8]), request).instructions.map(instruction => "{instruction}")
+    == ["load.8 [sp+{most}] -> r0", "store.8 r0 -> [sp+{most - 8}]"]
+
+  too_far = Request { ..request, moves: [move(stack(0), stack(most), most)] }
+  expect plan(Machine.new([8]), too_far) fails :writes_callers_stack(0)
+}
+
+test "nothing to do takes no instructions, and no registers" {
+  expect plan(Machine.new([]), Request { moves: [], protected: [] }).instructions == []
+}
+
+test "a refusal says which moves are at fault" {
+  expect "{Refusal.conflict(0, 2)}" == "moves 0 and 2 put different values in the same place"
+}
