@@ -65,3 +65,12 @@ pub fn move(from: Place, to: Place, width: Size) -> Move { Move { from: :place(f
 pub fn constant(value: u64, to: Place, width: Size) -> Move {
   Move { from: :constant(value), to, width }
 }
+
+// Whether a move can be made without changing a protected register or the caller's own stack.
+pub spec fn is_permitted(request: Request, move: Move) -> Bool {
+  move.width == 0 or match move.to {
+    :register(lane) => not request.protected.has(lane.register) or move.from == :place(move.to)
+    :stack(to) => to + move.width <= request.new_stack
+      or (move.from is :place(:stack(from)) and from - request.old_stack == to - request.new_stack)
+  }
+}

@@ -6,7 +6,7 @@ pub module
 import ./machine { Instruction, Machine, Register }
 import ./planner/runs
 import ./planner/schedule
-import ./request { Refusal, Request }
+import ./request { Refusal, Request, is_permitted }
 
 // What a plan overwrites, apart from its destinations.
 pub data Scratch {
@@ -21,5 +21,9 @@ pub data Plan { instructions: List<Instruction>, scratch: Scratch }
 // Returns instructions that make all of the request's moves as if at once, and that leave the stack
 // pointer at the start of the new argument area.
 pub fn plan(machine: Machine, request: Request) -> Plan fails Refusal {
+  claim if succeeds {
+    every move in request.moves { is_permitted(request, move) }
+  }
+
   schedule.plan(machine, runs.prepare(machine, request))
 }

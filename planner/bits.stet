@@ -21,6 +21,7 @@ pub fn members(bits: Bits) -> List<Register> {
 // The `count` members from `start` on.
 pub fn span(start: Int, count: Int) -> Bits {
   require 0 <= start, 0 <= count, start + count <= 64
+  claim every member in 0..64 { has(result, member) == (start <= member < start + count) }
 
   if count == 0 { 0 } else { (u64.max_value() >> (64 - count)) <<% start }
 }
@@ -28,6 +29,7 @@ pub fn span(start: Int, count: Int) -> Bits {
 // The largest power of two that's no more than `limit`.
 pub fn widest_within(limit: Int) -> Int {
   require limit >= 1
+  claim result.is_power_of_two() and result <= limit < 2 * result
 
   1 << (u64(limit).bit_width() - 1)
 }
@@ -35,6 +37,9 @@ pub fn widest_within(limit: Int) -> Int {
 // Adds `distance` to each member, and drops those that leave the range.
 pub fn shifted(bits: Bits, distance: Int) -> Bits {
   require -64 < distance < 64
+  claim every member in 0..64 {
+    has(result, member) == (0 <= member - distance < 64 and has(bits, member - distance))
+  }
 
   if distance >= 0 { bits <<% distance } else { bits >> -distance }
 }
@@ -50,6 +55,7 @@ pub fn first_range(bits: Bits) -> (Int, Int) {
 pub fn last_range(bits: Bits) -> (Int, Int) {
   require bits != 0
 
-  (gap, count) = first_range(bits.reverse_bits())
+  gap = bits.leading_zeros()
+  count = (~(bits <<% gap)).leading_zeros()
   (64 - gap - count, count)
 }

@@ -1,7 +1,7 @@
 // Checks a request, and reduces its moves to runs of bytes whose destinations don't overlap.
 
 import ../machine { Machine, Place, max_immediate }
-import ../request { Move, Refusal, Request }
+import ../request { Move, Refusal, Request, is_permitted }
 import ./address { Address, address_of, floor, is_register, register_at }
 import ./bits { Bits, has, only, span }
 
@@ -25,6 +25,10 @@ pub data Job {
 }
 
 pub fn prepare(machine: Machine, request: Request) -> Job fails Refusal {
+  claim if succeeds {
+    every move in request.moves { is_permitted(request, move) }
+  }
+
   callers_stack = floor + max(request.old_stack, request.new_stack)
   var job = Job {
     runs: [],
@@ -38,6 +42,8 @@ pub fn prepare(machine: Machine, request: Request) -> Job fails Refusal {
 
   job.runs.reserve(request.moves.size)
   for index, move in request.moves {
+    invariant every done in request.moves[..index] { is_permitted(request, done) }
+
     run = job.checked_run(machine, move, index)
     if run.width > 0 { job.runs.push(run) }
   }
@@ -48,8 +54,14 @@ pub fn prepare(machine: Machine, request: Request) -> Job fails Refusal {
 }
 
 fn writable_registers(machine: Machine, request: Request) -> Bits {
+  claim if succeeds {
+    every register in request.protected { not has(result, register) }
+  }
+
   var writable = span(0, machine.widths.size)
-  for register in request.protected {
+  for index, register in request.protected {
+    invariant every done in request.protected[..index] { not has(writable, done) }
+
     if register >= machine.widths.size { fail Refusal.unknown_protected(register) }
     writable &= ~only(register)
   }
@@ -58,6 +70,13 @@ fn writable_registers(machine: Machine, request: Request) -> Bits {
 }
 
 fn Job.checked_run(self, machine: Machine, move: Move, index: Size) -> Run {
+  claim if succeeds
+      and move.width > 0
+      and move.to is :register(lane)
+      and @old_stack_pointer >= floor {
+    has(@writable, lane.register) or move.from == :place(move.to)
+  }
+
   if not exists(machine, move.to, move.width) { fail Refusal.outside_register(index) }
   from: Origin = match move.from {
     :place(place) => {
