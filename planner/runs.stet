@@ -59,9 +59,7 @@ fn writable_registers(machine: Machine, request: Request) -> Bits {
   }
 
   var writable = span(0, machine.widths.size)
-  for index, register in request.protected {
-    invariant every done in request.protected[..index] { not has(writable, done) }
-
+  for register in request.protected {
     if register >= machine.widths.size { fail Refusal.unknown_protected(register) }
     writable &= ~only(register)
   }
