@@ -158,3 +158,15 @@ test "however many registers are free, a tangle on the stack takes at most four"
     expect case.checked(edit rng).scratch.registers.size <= 4
   }
 }
+
+// The random cases are small. In this one, cycles are thousands of pieces long.
+test "a large area of odd sizes is shuffled" {
+  var rng = random.new(1), moves = List<Move>(), size = 0
+  for gap in parts(edit rng, [], stack_size: 50_000, grain: 1) {
+    moves.push(move(gap.place, stack(size), gap.size))
+    size += gap.size
+  }
+
+  request = Request { moves, protected: [], old_stack: size + 3, new_stack: size }
+  _ = Case { widths: each([2], [8, 8, 16, 16, 16, 16]), request }.checked(edit rng)
+}
