@@ -12,3 +12,12 @@
 4. A plan uses only the scratch space that it reports, and that's never more than I offered. If it would need more, I get a refusal.
 5. The stack pointer ends where the new layout needs it, and nothing that's needed is ever left below it.
 6. A request that can't be met, such as two values for one place, is refused and never half obeyed.
+
+## Other rules
+- Destinations may overlap if they ask for the same bytes: the same source bytes, or equal constants.
+- A move of no bytes does nothing, but its registers still have to exist.
+- A protected register or the caller's stack may be a destination if the value is already there.
+- A register that holds an argument in place is never scratch, not even in its other bytes.
+- A register that's saved, used and restored is listed as scratch, unless it's a destination. Destinations are never listed.
+- The order of the moves doesn't change the plan. If a request has several faults, the refusal names one of them.
+- The stack pointer falls at most once, in the first instruction, and rises at most once, in the last. It isn't kept aligned in between.

@@ -1,2 +1,81 @@
 # shuffle
-Rearranges arguments that are already in registers and stack slots into another function's layout.
+Rearranges arguments that are already in registers and stack slots into another function's layout, as a tail call or a callback adapter has to. You say where each argument is and where it should be. It orders the moves, breaks their cycles and combines adjacent copies, and returns instructions for a simulated machine with the scratch space that they need.
+
+Add it to a program with `stet add DIR local/shuffle`, where DIR is this folder.
+
+```stet
+import local/shuffle
+import local/shuffle/machine { Machine, register, stack }
+import local/shuffle/request { Request, constant, move }
+
+fn main() {
+  machine = Machine.new([8, 8, 8, 8, 16])  // The width of each register, in bytes.
+  plan = shuffle.plan(machine, Request {
+    moves: [
+      move(register(0), register(1), 8),  // From, to, and how many bytes.
+      move(register(1), register(0), 8),
+      move(stack(0), stack(0), 4),
+      move(stack(4), stack(4), 4),
+      constant(7, stack(8), 8),
+    ],
+    protected: [3],
+    old_stack: 8,
+    new_stack: 16,
+  })
+
+  for instruction in plan.instructions { Console.print("{instruction}") }
+  Console.print("scratch registers: {plan.scratch.registers}")
+}
+```
+```text
+sp -= 8
+load.8 [sp+8] -> r2
+store.8 r2 -> [sp+0]
+move.8 r1 -> r2
+move.8 r0 -> r1
+move.8 r2 -> r0
+set.8 0x7 -> [sp+8]
+scratch registers: [2]
+```
+
+demo/main.stet also runs its plan on the simulator. Build it with `stet build demo/main.stet -o tmp/demo`, and run `tmp/demo`.
+
+## The request
+- **The moves take effect at once.** They may have any width and overlap in any way. `register(2, offset: 4)` is a part of a register, and an argument that's spread over several places takes a move for each.
+- **List everything that has to survive,** even if it stays where it is, such as a return address or a register with the address to jump to. Any register that isn't `protected` may be overwritten, as may the bytes of a destination register that no move names.
+- **The old and new argument areas end at the same address,** where the caller's own bytes start. A source on the stack is measured from the old stack pointer, and a destination from the new one. A source may be in the caller's bytes, so an adapter that builds a new area and leaves the old one alone sets `old_stack` to 0.
+- **`spare_stack`** offers bytes below both areas as scratch space. It's 0 unless you set it.
+
+`plan` fails with a `Refusal` if a move names register bytes that don't exist, would overwrite something protected, has a constant that doesn't fit or contradicts another move, or if there's not enough scratch space.
+
+## The machine
+It has up to 64 registers, each a power of two from 1 to 64 bytes wide. Its instructions are `move`, `load`, `store`, `set` and `adjust_stack` (machine.stet). An instruction changes only the bytes that it names, and nothing has to be aligned, so a code generator for a real machine has to allow for both.
+
+## Scratch space
+Either of these is enough for any request, however large:
+- One register of two bytes or more that's neither protected nor named by a move.
+- Two bytes of `spare_stack`, and one register that's neither protected nor holding an argument that's in place.
+
+Many requests need less. With less, though, a refusal means that the planner found no way, and not that there is none.
+
+More room gives shorter plans, up to about four free registers. The stack is only used when registers run out, and never more of it than twice the widest register. Plans aren't always the shortest possible: a large, crowded area whose pieces have odd sizes may be moved a byte at a time.
+
+## Speed
+These are from bench/main.stet, on a machine like x86-64. Time and memory grow with the number of bytes that have to move, and not with the size of the stack.
+
+| Request | Time to plan | Instructions |
+|-|-:|-:|
+| A constant before 8 words | 0.3 µs | 8 |
+| 12 words shuffled | 0.7 µs | 14 |
+| 8 records of up to 48 bytes shuffled, in 4-byte units | 1.9 µs | 42 |
+| 1,000,000 words shuffled | 1.1 s | 2,000,000 |
+
+## What's proved and what's tested
+**Proved:** `plan` never accepts a request with a move that would change a protected register or the caller's stack. Three helpers for widths and bit sets are proved too. The scheduler itself isn't.
+
+**Checked on every call:** no instruction writes a protected register, the caller's stack, or more of the stack than was offered. A bug there would panic and not return a plan. Indexes and sums are guarded in the same way.
+
+**Only tested,** against a model that follows where each byte came from:
+- Every destination gets its source's original value, an argument that's in place is never written, the stack pointer ends in the right place, and the reported scratch space is what's used. This is tried on random, crowded requests, which are also run on the simulator.
+- A request is only refused for a fault that it has, and the amounts of scratch space above are enough.
+- With two spare registers, no shuffle of five words takes more instructions than the textbook method.
