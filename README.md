@@ -61,7 +61,7 @@ Many requests need less. With less, though, a refusal means that the planner fou
 More room gives shorter plans, up to about four free registers. The stack is only used when registers run out, and never more of it than twice the widest register. Plans aren't always the shortest possible: a large, crowded area whose pieces have odd sizes may be moved a byte at a time.
 
 ## Speed
-These are from bench/main.stet, on a machine like x86-64. Time and memory grow with the number of bytes that have to move, and not with the size of the stack.
+These are from bench/main.stet, which plans for registers like those of x86-64. Some runs took up to half as long again. Time and memory grow with the number of bytes that have to move, and not with the size of the stack.
 
 | Request | Time to plan | Instructions |
 |-|-:|-:|
