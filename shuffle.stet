@@ -3,6 +3,7 @@
 
 pub module
 
+import ./effect { has_fault }
 import ./machine { Instruction, Machine, Register }
 import ./planner/runs
 import ./planner/schedule
@@ -23,6 +24,15 @@ pub data Plan { instructions: List<Instruction>, scratch: Scratch }
 pub fn plan(machine: Machine, request: Request) -> Plan fails Refusal {
   claim if succeeds {
     every move in request.moves { is_permitted(request, move) }
+  }
+
+  // A request is refused if it has a fault, and is never blamed for one that it doesn't have.
+  claim if succeeds {
+    every refusal: Refusal { not has_fault(machine, request, refusal) }
+  }
+
+  claim if fails refusal {
+    refusal == :not_enough_scratch or has_fault(machine, request, refusal)
   }
 
   schedule.plan(machine, runs.prepare(machine, request))

@@ -11,6 +11,9 @@ const registers_end = max_registers * register_stride
 // The address of the lower of the old and new stack pointers. Scratch space is just below it.
 pub const floor = 2 * registers_end
 
+// A request can't name an address this high, since its offsets and widths are Sizes.
+pub const address_limit = 1 << 60
+
 // `stack_pointer` is the address that a place on the stack is measured from.
 pub fn address_of(place: Place, stack_pointer: Address) -> Address {
   match place {
@@ -31,4 +34,23 @@ pub fn same_register(a: Address, b: Address) -> Bool {
 
 pub fn lane_at(address: Address) -> Lane {
   Lane { register: register_at(address), offset: address % register_stride }
+}
+
+// What a byte holds, for proofs: the byte that was first at some address, or a constant.
+pub spec type Content = original(Int) | constant(Int)
+
+// These are `address_of`, `is_register` and `register_at`, for a proof's unlimited numbers.
+pub spec fn location(place: Place, stack_pointer: Int) -> Int {
+  match place {
+    :register(lane) => lane.register * register_stride + lane.offset
+    :stack(offset) => stack_pointer + offset
+  }
+}
+
+pub spec fn in_register(address: Int) -> Bool { address < registers_end }
+
+pub spec fn number_at(address: Int) -> Int { address / register_stride }
+
+pub spec fn fits_a_register(address: Int, width: Int) -> Bool {
+  address % register_stride + width <= max_width
 }

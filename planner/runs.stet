@@ -1,8 +1,17 @@
 // Checks a request, and reduces its moves to runs of bytes whose destinations don't overlap.
 
+part proofs/runs
+
+import ../effect {
+  byte_of, conflicts, destination, fits, has_fault, holds_argument_in_place, is_on_machine,
+  is_too_wide, wish,
+}
 import ../machine { Machine, Place, max_immediate }
 import ../request { Move, Refusal, Request, is_permitted }
-import ./address { Address, address_of, floor, is_register, register_at }
+import ./address {
+  Address, Content, address_limit, address_of, fits_a_register, floor, in_register, is_register,
+  location, number_at, register_at,
+}
 import ./bits { Bits, has, only, span }
 
 pub type Origin = address(Address) | constant(u64)
@@ -26,8 +35,20 @@ pub data Job {
 
 pub fn prepare(machine: Machine, request: Request) -> Job fails Refusal {
   claim if succeeds {
-    every move in request.moves { is_permitted(request, move) }
+    every move in request.moves { is_acceptable(machine, request, move) }
   }
+
+  claim if succeeds {
+    every refusal: Refusal { not has_fault(machine, request, refusal) }
+  }
+
+  claim if succeeds {
+    result.has_limits_of(machine, request)
+      and result.has_runs_of(request)
+      and result.keeps_arguments_of(request)
+  }
+
+  claim if fails refusal { has_fault(machine, request, refusal) }
 
   callers_stack = floor + max(request.old_stack, request.new_stack)
   var job = Job {
@@ -41,25 +62,58 @@ pub fn prepare(machine: Machine, request: Request) -> Job fails Refusal {
   }
 
   job.runs.reserve(request.moves.size)
-  for index, move in request.moves {
-    invariant every done in request.moves[..index] { is_permitted(request, done) }
+  for index in 0..request.moves.size {
+    invariant every done in request.moves[..index] { is_acceptable(machine, request, done) }
 
-    run = job.checked_run(machine, move, index)
+    invariant every run in job.runs { run.is_from(machine, request) }
+    invariant every done in 0..index {
+      request.moves[done].width == 0 or any run in job.runs { run.move == done }
+    }
+
+    run = job.checked_run(machine, request, index)
     if run.width > 0 { job.runs.push(run) }
   }
 
   job.runs.sort_by_int(run => run.to)
+  spec given = job.runs
+  prove every run in given { run.is_from(machine, request) }
+  prove every done in 0..request.moves.size {
+    request.moves[done].width == 0 or any run in given { run.move == done }
+  }
+
+  proof conflicts_are_real(machine, request, given)
   job.join_runs()
+  prove every move in request.moves {
+    every byte in 0..move.width {
+      goal(job.runs, target(request, move, byte)) == wanted(request, move, byte)
+    }
+  }
+
+  proof no_conflicts(machine, request, job)
   job
 }
 
 fn writable_registers(machine: Machine, request: Request) -> Bits {
   claim if succeeds {
-    every register in request.protected { not has(result, register) }
+    every register in 0..64 {
+      has(result, register)
+        == (register < machine.widths.size and not request.protected.has(register))
+    }
   }
 
+  claim if succeeds {
+    every register in request.protected { register < machine.widths.size }
+  }
+
+  claim if fails refusal { has_fault(machine, request, refusal) }
+
   var writable = span(0, machine.widths.size)
-  for register in request.protected {
+  for index, register in request.protected {
+    invariant every other in 0..64 {
+      has(writable, other)
+        == (other < machine.widths.size and not request.protected[..index].has(other))
+    }
+
     if register >= machine.widths.size { fail Refusal.unknown_protected(register) }
     writable &= ~only(register)
   }
@@ -67,14 +121,20 @@ fn writable_registers(machine: Machine, request: Request) -> Bits {
   writable
 }
 
-fn Job.checked_run(self, machine: Machine, move: Move, index: Size) -> Run {
-  claim if succeeds
-      and move.width > 0
-      and move.to is :register(lane)
-      and @old_stack_pointer >= floor {
-    has(@writable, lane.register) or move.from == :place(move.to)
+fn Job.checked_run(self, machine: Machine, request: Request, index: Size) -> Run fails Refusal {
+  proved require index < request.moves.size and @has_limits_of(machine, request)
+  spec asked = request.moves[index]
+  claim if succeeds { is_acceptable(machine, request, asked) }
+
+  claim if succeeds {
+    result.move == index
+      and result.stands_for(request, asked)
+      and (result.width == 0 or result.is_proper())
   }
 
+  claim if fails refusal { has_fault(machine, request, refusal) }
+
+  move = request.moves[index]
   if not exists(machine, move.to, move.width) { fail Refusal.outside_register(index) }
   from: Origin = match move.from {
     :place(place) => {
@@ -107,11 +167,73 @@ fn exists(machine: Machine, place: Place, width: Size) -> Bool {
 
 // Compacts the sorted runs in place. Destinations may overlap where they ask for the same bytes.
 fn Job.join_runs(edit self) {
+  spec given = old @runs
+  proved require every run in given { run.is_proper() }
+  proved require every j in 0..given.size {
+    every i in 0..j { given[i].to <= given[j].to }
+  }
+
+  proved require @in_place == 0
+  proved require every run in given {
+    if in_register(run.to) { fits_a_register(run.to, run.width) }
+  }
+
+  claim if succeeds {
+    every register in 0..64 {
+      has(@in_place, register) == any run in given { run.stays_in(register) }
+    }
+  }
+
+  claim identical(self, Job { ..old self, runs: @runs, in_place: @in_place })
+  claim if succeeds { are_apart(@runs) }
+  claim if succeeds {
+    every run in given {
+      every at in run.to..run.to + run.width { goal(@runs, at) == run.content_at(at) }
+    }
+  }
+
+  claim if succeeds {
+    every at: Int {
+      goal(@runs, at) == :original(at) or any run in given { run.covers(at) }
+    }
+  }
+
+  claim if fails refusal {
+    any a in given {
+      any b in given {
+        disagree(a, b) and refusal == Refusal.conflict(min(a.move, b.move), max(a.move, b.move))
+      }
+    }
+  }
+
   var kept = 0
 
   // Of the runs so far, the one that ends last. If the next overlaps any of them, it overlaps this.
   var furthest = Run { from: :constant(0), to: 0, width: 0, move: 0 }
   for index in 0..@runs.size {
+    invariant 0 <= kept <= index and @runs.size == given.size
+    invariant every later in index..given.size { @runs[later] == given[later] }
+    invariant if index == 0 {
+      furthest.to == 0 and furthest.width == 0
+    } else {
+      given[..index].has(furthest)
+    }
+
+    invariant every run in given[..index] { run.to + run.width <= furthest.to + furthest.width }
+    invariant every run in @runs[..kept] { run.to + run.width <= furthest.to + furthest.width }
+    invariant are_apart(@runs[..kept])
+    invariant every register in 0..64 {
+      has(@in_place, register) == any run in given[..index] { run.stays_in(register) }
+    }
+
+    invariant every run in given[..index] {
+      every at in run.to..run.to + run.width { goal(@runs[..kept], at) == run.content_at(at) }
+    }
+
+    invariant every at: Int {
+      goal(@runs[..kept], at) == :original(at) or any run in given[..index] { run.covers(at) }
+    }
+
     whole = @runs[index]
     if whole.to < furthest.end() and not agree(furthest, whole) {
       fail Refusal.conflict(min(furthest.move, whole.move), max(furthest.move, whole.move))
@@ -122,23 +244,52 @@ fn Job.join_runs(edit self) {
     furthest = whole
     if run.is_in_place() {
       if is_register(run.to) { @in_place |= only(register_at(run.to)) }
-    } else if kept > 0 and @runs[kept - 1].is_continued_by(run) {
-      @runs[kept - 1].width += run.width
     } else {
-      @runs[kept] = run
-      kept += 1
+      kept = append(edit @runs, kept, run)
     }
   }
 
   @runs.truncate(kept)
 }
 
+// Adds a run to the first `kept`, or joins it to the last of them. Returns how many there are now.
+fn append(edit runs: [Run], kept: Int, run: Run) -> Int {
+  proved require 0 <= kept < runs.size and are_apart(runs[..kept])
+  proved require run.is_proper() and run.from != :address(run.to)
+  proved require every earlier in runs[..kept] { earlier.to + earlier.width <= run.to }
+  claim kept <= result <= kept + 1 and are_apart(runs[..result])
+  claim every later in kept + 1..runs.size { runs[later] == (old runs)[later] }
+  claim every earlier in runs[..result] { earlier.to + earlier.width <= run.to + run.width }
+  claim every at: Int {
+    goal(runs[..result], at)
+      == if run.covers(at) { run.content_at(at) } else { goal((old runs)[..kept], at) }
+  }
+
+  if kept > 0 and runs[kept - 1].is_continued_by(run) {
+    runs[kept - 1].width += run.width
+    return kept
+  }
+
+  runs[kept] = run
+  kept + 1
+}
+
 // Whether two runs ask for the same bytes where they overlap. `later` starts inside `earlier`.
 fn agree(earlier: Run, later: Run) -> Bool {
+  proved require earlier.is_proper() and later.is_proper() and earlier.covers(later.to)
+  claim result == not disagree(earlier, later)
+
   rest = earlier.starting_at(later.to)
   if rest.from is :constant(a) and later.from is :constant(b) {
+    proof first_difference(a, b)
+    spec first = (a ^ b).trailing_zeros() / 8
+    prove if first < min(rest.width, later.width) {
+      (earlier.content_at(later.to + first) == later.content_at(later.to + first)) == (first == 8)
+    }
+
     (a ^ b).trailing_zeros() >= 8 * min(min(rest.width, later.width), max_immediate)
   } else {
+    prove (earlier.content_at(later.to) == later.content_at(later.to)) == (rest.from == later.from)
     rest.from == later.from
   }
 }
@@ -153,6 +304,10 @@ fn Run.is_continued_by(self, next: Run) -> Bool {
 
 // Leaves off the bytes whose destination is before `to`.
 fn Run.starting_at(self, to: Address) -> Run {
+  proved require @is_proper() and @covers(to)
+  claim result.to == to and result.to + result.width == @to + @width and result.is_proper()
+  claim every at in to..@to + @width { result.content_at(at) == @content_at(at) }
+
   skipped = to - @to
   from: Origin = match @from {
     :address(address) => :address(address + skipped)
@@ -163,5 +318,10 @@ fn Run.starting_at(self, to: Address) -> Run {
 }
 
 pub fn without_low_bytes(value: u64, count: Size) -> u64 {
+  claim every byte in 0..8 { byte_of(result, byte) == byte_of(value, count + byte) }
+  claim every width in count..count + 8 {
+    if fits(value, width) { fits(result, width - count) }
+  }
+
   if count >= max_immediate { 0 } else { value >> (8 * count) }
 }

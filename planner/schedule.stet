@@ -32,6 +32,8 @@ type Scheduler {
 }
 
 pub fn plan(machine: Machine, job: Job) -> Plan fails Refusal {
+  claim if fails refusal { refusal == :not_enough_scratch }
+
   pool = Pool.new(machine, job)
   relay_width = pool.choose(pool.usable, max_width)?.width else max_width
   var scheduler = Scheduler { graph: Graph.new(job, relay_width), mover: Mover.new(job, pool) }

@@ -1,0 +1,90 @@
+// What a request asks for and what instructions do, a byte at a time, in the words that the claims
+// on `plan` use. None of this runs, and it calls nothing of the planner's.
+//
+// A value is named by where it came from, so a claim holds whatever the machine has in it.
+
+pub module
+
+import ./machine { Machine, Place }
+import ./request { Move, Refusal, Request, Source, is_permitted }
+
+// A byte of the machine. One on the stack is counted from the old stack pointer.
+pub spec type Cell = register(number: Int, offset: Int) | stack(offset: Int)
+
+pub spec type Value = original(Cell) | constant(Int) | lost
+
+pub spec fn cell(place: Place, stack_pointer: Int, byte: Int) -> Cell {
+  match place {
+    :register(lane) => :register(lane.register, lane.offset + byte)
+    :stack(offset) => :stack(stack_pointer + offset + byte)
+  }
+}
+
+pub spec fn byte_of(number: u64, byte: Int) -> Int {
+  if 0 <= byte < 8 { (number >> (8 * byte)) & 0xff } else { 0 }
+}
+
+pub spec fn fits(number: u64, width: Int) -> Bool {
+  width >= 8 or (width >= 0 and number >> (8 * width) == 0)
+}
+
+pub spec fn exists(machine: Machine, place: Place, width: Int) -> Bool {
+  :register(lane) = place else return true
+  lane.register < machine.widths.size and lane.offset + width <= machine.widths[lane.register]
+}
+
+// Where one byte of a move goes.
+pub spec fn destination(request: Request, move: Move, byte: Int) -> Cell {
+  cell(move.to, request.old_stack - request.new_stack, byte)
+}
+
+// What should end up there.
+pub spec fn wish(move: Move, byte: Int) -> Value {
+  match move.from {
+    :place(place) => :original(cell(place, 0, byte))
+    :constant(number) => :constant(byte_of(number, byte))
+  }
+}
+
+pub spec fn conflicts(request: Request, a: Move, b: Move) -> Bool {
+  any i in 0..a.width {
+    any j in 0..b.width {
+      destination(request, a, i) == destination(request, b, j) and wish(a, i) != wish(b, j)
+    }
+  }
+}
+
+pub spec fn is_on_machine(machine: Machine, move: Move) -> Bool {
+  exists(machine, move.to, move.width)
+    and if move.from is :place(from) { exists(machine, from, move.width) }
+}
+
+pub spec fn is_too_wide(move: Move) -> Bool {
+  move.from is :constant(number) and not fits(number, move.width)
+}
+
+pub spec fn holds_argument_in_place(request: Request, register: Int) -> Bool {
+  any move in request.moves {
+    move.width > 0
+      and move.from == :place(move.to)
+      and move.to is :register(lane)
+      and lane.register == register
+  }
+}
+
+// Whether the request really has the fault that a refusal names.
+pub spec fn has_fault(machine: Machine, request: Request, refusal: Refusal) -> Bool {
+  moves = request.moves
+  match refusal {
+    :unknown_protected(register) =>
+      request.protected.has(register) and register >= machine.widths.size
+    :outside_register(at) => at < moves.size and not is_on_machine(machine, moves[at])
+    :constant_too_wide(at) => at < moves.size and is_too_wide(moves[at])
+    :writes_protected(at) =>
+      at < moves.size and moves[at].to is :register(_) and not is_permitted(request, moves[at])
+    :writes_callers_stack(at) =>
+      at < moves.size and moves[at].to is :stack(_) and not is_permitted(request, moves[at])
+    :conflict(a, b) => a < b < moves.size and conflicts(request, moves[a], moves[b])
+    :not_enough_scratch => false
+  }
+}

@@ -1,0 +1,169 @@
+// How a job stands for its request.
+
+part of runs
+
+pub spec fn Run.covers(self, at: Int) -> Bool { @to <= at < @to + @width }
+
+pub spec fn Run.content_at(self, at: Int) -> Content {
+  match @from {
+    :address(from) => :original(from + (at - @to))
+    :constant(value) => :constant(byte_of(value, at - @to))
+  }
+}
+
+// What a byte holds once the runs have all been made.
+pub spec fn goal(runs: [Run], at: Int) -> Content {
+  last = runs.last() else return :original(at)
+  if last.covers(at) { last.content_at(at) } else { goal(runs[..runs.size - 1], at) }
+}
+
+pub spec fn Run.is_proper(self) -> Bool {
+  @width > 0 and 0 <= @to and @to + @width < address_limit and match @from {
+    :address(from) => 0 <= from and from + @width < address_limit
+    :constant(value) => fits(value, @width)
+  }
+}
+
+// Whether the runs are in order and don't overlap, and none is in place.
+pub spec fn are_apart(runs: [Run]) -> Bool {
+  (every run in runs { run.is_proper() and run.from != :address(run.to) })
+    and every j in 0..runs.size {
+      every i in 0..j { runs[i].to + runs[i].width <= runs[j].to }
+    }
+}
+
+pub spec fn old_pointer(request: Request) -> Int {
+  floor + max(0, request.new_stack - request.old_stack)
+}
+
+pub spec fn new_pointer(request: Request) -> Int {
+  floor + max(0, request.old_stack - request.new_stack)
+}
+
+pub spec fn is_acceptable(machine: Machine, request: Request, move: Move) -> Bool {
+  is_permitted(request, move) and is_on_machine(machine, move) and not is_too_wide(move)
+}
+
+// Whether a run is just what a move asks for.
+spec fn Run.stands_for(self, request: Request, move: Move) -> Bool {
+  @to == location(move.to, new_pointer(request)) and @width == move.width and match move.from {
+    :place(place) => @from is :address(from) and from == location(place, old_pointer(request))
+    :constant(value) => @from == :constant(value)
+  }
+}
+
+spec fn Run.is_from(self, machine: Machine, request: Request) -> Bool {
+  @move < request.moves.size
+    and @stands_for(request, request.moves[@move])
+    and is_on_machine(machine, request.moves[@move])
+    and @is_proper()
+}
+
+spec fn disagree(a: Run, b: Run) -> Bool {
+  any at in a.to..a.to + a.width { b.covers(at) and a.content_at(at) != b.content_at(at) }
+}
+
+pub spec fn Job.has_limits_of(self, machine: Machine, request: Request) -> Bool {
+  @old_stack_pointer == old_pointer(request)
+    and @new_stack_pointer == new_pointer(request)
+    and @callers_stack == old_pointer(request) + request.old_stack
+    and @spare_stack == request.spare_stack
+    and every register in 0..64 {
+      has(@writable, register)
+        == (register < machine.widths.size and not request.protected.has(register))
+    }
+}
+
+// The address that one byte of a move goes to, and what should end up there.
+pub spec fn target(request: Request, move: Move, byte: Int) -> Int {
+  location(move.to, new_pointer(request)) + byte
+}
+
+pub spec fn wanted(request: Request, move: Move, byte: Int) -> Content {
+  match move.from {
+    :place(place) => :original(location(place, old_pointer(request)) + byte)
+    :constant(value) => :constant(byte_of(value, byte))
+  }
+}
+
+pub spec fn is_target(request: Request, at: Int) -> Bool {
+  any move in request.moves {
+    target(request, move, 0) <= at < target(request, move, move.width)
+  }
+}
+
+// The runs do all that the moves ask for, and nothing else.
+pub spec fn Job.has_runs_of(self, request: Request) -> Bool {
+  are_apart(@runs)
+    and (every move in request.moves {
+      every byte in 0..move.width {
+        goal(@runs, target(request, move, byte)) == wanted(request, move, byte)
+      }
+    })
+    and every at: Int { goal(@runs, at) == :original(at) or is_target(request, at) }
+}
+
+pub spec fn Job.keeps_arguments_of(self, request: Request) -> Bool {
+  every register in 0..64 {
+    has(@in_place, register) == holds_argument_in_place(request, register)
+  }
+}
+
+spec fn Run.stays_in(self, register: Int) -> Bool {
+  @from == :address(@to) and in_register(@to) and number_at(@to) == register
+}
+
+// A byte has only one goal, so moves that all reach theirs can't conflict.
+proof fn no_conflicts(machine: Machine, request: Request, job: Job) {
+  require job.has_runs_of(request), every move in request.moves { is_on_machine(machine, move) }
+  claim every a in request.moves {
+    every b in request.moves { not conflicts(request, a, b) }
+  }
+
+  prove every a in request.moves {
+    every b in request.moves {
+      every i in 0..a.width {
+        every j in 0..b.width {
+          if destination(request, a, i) == destination(request, b, j) {
+            target(request, a, i) == target(request, b, j)
+              and wanted(request, a, i) == wanted(request, b, j)
+              and wish(a, i) == wish(b, j)
+          }
+        }
+      }
+    }
+  }
+}
+
+proof fn conflicts_are_real(machine: Machine, request: Request, runs: [Run]) {
+  require every run in runs { run.is_from(machine, request) }
+  claim every a in runs {
+    every b in runs {
+      if disagree(a, b) {
+        a.move != b.move and conflicts(request, request.moves[a.move], request.moves[b.move])
+      }
+    }
+  }
+
+  prove every a in runs {
+    every b in runs {
+      every at in a.to..a.to + a.width {
+        if b.covers(at) and a.content_at(at) != b.content_at(at) {
+          destination(request, request.moves[a.move], at - a.to)
+              == destination(request, request.moves[b.move], at - b.to)
+            and wish(request.moves[a.move], at - a.to) != wish(request.moves[b.move], at - b.to)
+        }
+      }
+    }
+  }
+}
+
+// Where two constants first differ.
+proof fn first_difference(a: u64, b: u64) {
+  spec first = (a ^ b).trailing_zeros() / 8
+  claim every byte in 0..8 {
+    if byte < first { byte_of(a, byte) == byte_of(b, byte) }
+  }
+
+  claim first == 8 or byte_of(a, first) != byte_of(b, first)
+}
