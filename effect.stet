@@ -5,8 +5,8 @@
 
 pub module
 
-import ./machine { Machine, Place }
-import ./request { Move, Refusal, Request, Source, is_permitted }
+import ./machine { Instruction, Machine, Place, max_immediate }
+import ./request { Move, Refusal, Request, is_permitted }
 
 // A byte of the machine. One on the stack is counted from the old stack pointer.
 pub spec type Cell = register(number: Int, offset: Int) | stack(offset: Int)
@@ -31,6 +31,62 @@ pub spec fn fits(number: u64, width: Int) -> Bool {
 pub spec fn exists(machine: Machine, place: Place, width: Int) -> Bool {
   :register(lane) = place else return true
   lane.register < machine.widths.size and lane.offset + width <= machine.widths[lane.register]
+}
+
+// What an instruction copies, and where to. One that adjusts the stack pointer copies nothing.
+pub spec fn as_move(instruction: Instruction) -> Move? {
+  match instruction {
+    :move(from, to, width) => Move { from: :place(:register(from)), to: :register(to), width }
+    :load(from, to, width) => Move { from: :place(:stack(from)), to: :register(to), width }
+    :store(from, to, width) => Move { from: :place(:register(from)), to: :stack(to), width }
+    :set(value, to, width) => Move { from: :constant(value), to, width }
+    :adjust_stack(_) => none
+  }
+}
+
+pub spec fn can_run(machine: Machine, instruction: Instruction) -> Bool {
+  move = as_move(instruction) else return true
+  is_on_machine(machine, move)
+    and not is_too_wide(move)
+    and (move.from is :place(_) or move.width <= max_immediate)
+}
+
+pub spec fn stack_pointer_after(instructions: [Instruction]) -> Int {
+  last = instructions.last() else return 0
+  stack_pointer_after(instructions[..instructions.size - 1])
+    + if last is :adjust_stack(bytes) { bytes } else { 0 }
+}
+
+// Which byte of a move's destination a cell is, if it's any.
+pub spec fn position_in(move: Move, stack_pointer: Int, at: Cell) -> Int? {
+  byte = match at {
+    :register(_, offset) => offset - if move.to is :register(lane) { lane.offset } else { 0 }
+    :stack(offset) => offset - stack_pointer - if move.to is :stack(start) { start } else { 0 }
+  }
+
+  if 0 <= byte < move.width and cell(move.to, stack_pointer, byte) == at { byte } else { none }
+}
+
+pub spec fn is_written(instructions: [Instruction], at: Cell) -> Bool {
+  last = instructions.last() else return false
+  earlier = instructions[..instructions.size - 1]
+  is_written(earlier, at)
+    or (as_move(last) is some(move)
+      and position_in(move, stack_pointer_after(earlier), at) is not none)
+}
+
+// What a cell holds once the instructions have run. Whatever falls below the stack pointer is lost.
+pub spec fn value_after(instructions: [Instruction], at: Cell) -> Value {
+  stack_pointer = stack_pointer_after(instructions)
+  if at is :stack(offset) and offset < stack_pointer { return :lost }
+  last = instructions.last() else return :original(at)
+  earlier = instructions[..instructions.size - 1]
+  move = as_move(last) else return value_after(earlier, at)
+  byte = position_in(move, stack_pointer, at) else return value_after(earlier, at)
+  match move.from {
+    :place(from) => value_after(earlier, cell(from, stack_pointer, byte))
+    :constant(number) => :constant(byte_of(number, byte))
+  }
 }
 
 // Where one byte of a move goes.

@@ -1,9 +1,15 @@
 // Writes a plan's instructions. Nothing else makes one, so the checks here cover every write.
 
+part proofs/code
+
+import ../effect { as_move, byte_of, fits }
 import ../machine { Instruction, Place, Width, max_immediate }
-import ./address { Address, floor, is_register, lane_at, register_at }
+import ./address {
+  Address, Content, address_limit, floor, is_named_once, location, is_register, lane_at,
+  register_at,
+}
 import ./bits { Bits, has, widest_within }
-import ./runs { Job, without_low_bytes }
+import ./runs { Job, Run, are_apart, goal, goal_of_each_run, without_low_bytes }
 
 pub type Code {
   instructions: List<Instruction>,
@@ -14,8 +20,16 @@ pub type Code {
   stack_pointer: Address = floor,
   lowest_allowed: Address,
 }
+  // These two rest on the `require` lines below.
+  claim @lowest_allowed <= @stack_pointer <= floor
+  claim every instruction in @instructions { @could_write(instruction) }
 
 pub fn Code.new(job: Job) -> Code {
+  claim result.is_for(job)
+  claim every at: Int {
+    result.content(at) == :original(at) and not result.has_written(at) and not result.has_read(at)
+  }
+
   var instructions = List<Instruction>()
   instructions.reserve(2 * job.runs.size + 2)
   Code {
@@ -29,6 +43,18 @@ pub fn Code.new(job: Job) -> Code {
 // Copies bytes in one instruction, so at least one end has to be in a register.
 pub fn Code.transfer(edit self, from: Address, to: Address, width: Width) {
   require @may_write(to, width)
+  claim @has_limits_of(old self) and @stack_pointer == old @stack_pointer
+  claim every at: Int {
+    @content(at) == (old self).content(if to <= at < to + width { from + (at - to) } else { at })
+  }
+
+  claim every at: Int {
+    @has_written(at) == (to <= at < to + width or (old self).has_written(at))
+  }
+
+  claim every at: Int {
+    @has_read(at) == (from <= at < from + width or (old self).has_read(at))
+  }
 
   @instructions.push(
     if not is_register(from) {
@@ -39,13 +65,34 @@ pub fn Code.transfer(edit self, from: Address, to: Address, width: Width) {
       :store(lane_at(from), to - @stack_pointer, width)
     }
   )
+
+  proof one_more_step(old self, self, Step { from: :address(from), to, width })
 }
 
 // Writes all of the job's constants. Those that are adjacent share instructions.
 pub fn Code.set_constants(edit self, job: Job) {
+  proved require are_apart(job.runs)
+  claim @has_limits_of(old self) and @stack_pointer == old @stack_pointer
+  claim @has_constants(old self, job.runs, address_limit)
+
+  proof goal_of_each_run(job.runs)
+
   // These bytes have been gathered and not yet written. They end at `end`.
   var gathered: u64 = 0, count = 0, end = 0
-  for run in job.runs {
+  for index, run in job.runs {
+    invariant @has_limits_of(old self) and @stack_pointer == old @stack_pointer
+    invariant 0 <= count < max_immediate and count <= end < address_limit and fits(gathered, count)
+    invariant every later in job.runs[index..] { end <= later.to }
+    invariant every done in job.runs[..index] {
+      done.from is :address(_) or done.to + done.width <= end
+    }
+
+    invariant every at in end - count..end {
+      goal(job.runs, at) == :constant(byte_of(gathered, at - (end - count)))
+    }
+
+    invariant @has_constants(old self, job.runs, end - count)
+
     :constant(value) = run.from else continue
     if run.to != end {
       @set(gathered, end - count, count)
@@ -53,8 +100,19 @@ pub fn Code.set_constants(edit self, job: Job) {
     }
 
     while end < run.end() {
+      invariant @has_limits_of(old self) and @stack_pointer == old @stack_pointer
+      invariant 0 <= count < max_immediate
+        and count <= end
+        and run.to <= end <= run.to + run.width
+        and fits(gathered, count)
+      invariant every at in end - count..end {
+        goal(job.runs, at) == :constant(byte_of(gathered, at - (end - count)))
+      }
+
+      invariant @has_constants(old self, job.runs, end - count)
+
       added = min(max_immediate - count, run.end() - end)
-      gathered |= without_low_bytes(value, end - run.to) <<% (8 * count)
+      gathered = joined(gathered, count, without_low_bytes(value, end - run.to))
       count += added
       end += added
       if count == max_immediate {
@@ -67,16 +125,56 @@ pub fn Code.set_constants(edit self, job: Job) {
   @set(gathered, end - count, count)
 }
 
+// The `count` bytes of `low`, followed by as many of `high`'s as there's room for.
+fn joined(low: u64, count: Int, high: u64) -> u64 {
+  proved require 0 <= count < max_immediate and fits(low, count)
+  claim every byte in 0..8 {
+    byte_of(result, byte)
+      == if byte < count { byte_of(low, byte) } else { byte_of(high, byte - count) }
+  }
+
+  claim every width in 0..8 {
+    if fits(high, width) { fits(result, count + width) }
+  }
+
+  low | (high <<% (8 * count))
+}
+
+fn low_bytes(value: u64, count: Int) -> u64 {
+  proved require 1 <= count <= max_immediate
+  claim fits(result, count) and every byte in 0..8 {
+    if byte < count { byte_of(result, byte) == byte_of(value, byte) }
+  }
+
+  value & (u64.max_value() >> (64 - 8 * count))
+}
+
 fn Code.set(edit self, value: u64, to: Address, count: Int) {
-  require count == 0 or @may_write(to, count)
+  proved require 0 <= count <= max_immediate
+  claim @has_limits_of(old self) and @stack_pointer == old @stack_pointer
+  claim @has_set(old self, value, to, count)
 
   var done = 0
   while done < count {
+    invariant 0 <= done <= count
+      and @has_limits_of(old self)
+      and @stack_pointer == old @stack_pointer
+    invariant @has_set(old self, value, to, done)
+
     width = widest_within(count - done)
-    part = without_low_bytes(value, done) & (u64.max_value() >> (64 - 8 * width))
-    @instructions.push(:set(part, @place_at(to + done), width))
+    @set_at_once(low_bytes(without_low_bytes(value, done), width), to + done, width)
     done += width
   }
+}
+
+fn Code.set_at_once(edit self, value: u64, to: Address, width: Width) {
+  require @may_write(to, width)
+  proved require width <= max_immediate and fits(value, width)
+  claim @has_limits_of(old self) and @stack_pointer == old @stack_pointer
+  claim @has_set(old self, value, to, width)
+
+  @instructions.push(:set(value, @place_at(to), width))
+  proof one_more_step(old self, self, Step { from: :constant(value), to, width })
 }
 
 fn Code.place_at(self, address: Address) -> Place {
@@ -95,11 +193,28 @@ fn Code.may_write(self, to: Address, count: Int) -> Bool {
 // that, the offsets that have been written so far grow to match.
 pub fn Code.extend_stack(edit self, address: Address) {
   require address >= @lowest_allowed
+  claim @has_limits_of(old self) and @stack_pointer == min(address, old @stack_pointer)
+  claim every at: Int {
+    @content(at) == (old self).content(at)
+      and @has_written(at) == (old self).has_written(at)
+      and @has_read(at) == (old self).has_read(at)
+  }
 
   growth = @stack_pointer - address
   if growth <= 0 { return }
   @stack_pointer = address
-  for edit instruction in @instructions {
+  for index, edit instruction in @instructions {
+    invariant @instructions.size == (old @instructions).size
+    invariant every done in 0..index {
+      @could_write(@instructions[done])
+        and step_of(@instructions[done], address)
+          == step_of((old @instructions)[done], old @stack_pointer)
+    }
+
+    invariant every later in index..@instructions.size {
+      @instructions[later] == (old @instructions)[later]
+    }
+
     instruction = match instruction {
       :load(from, to, width) => :load(from + growth, to, width)
       :store(from, to, width) => :store(from, to + growth, width)
@@ -107,6 +222,8 @@ pub fn Code.extend_stack(edit self, address: Address) {
       :set(_, :register(_), _) | :move(_, _, _) | :adjust_stack(_) => instruction
     }
   }
+
+  prove @steps() == (old self).steps()
 }
 
 pub fn Code.scratch_bytes(self) -> Size { floor - @stack_pointer }

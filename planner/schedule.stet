@@ -17,7 +17,7 @@ import ./bits { Bits, first_range, last_range, members, span, widest_within }
 import ./graph { Graph }
 import ./mover { Mover }
 import ./pool { Pool, Slot }
-import ./runs { Job }
+import ./runs { Job, are_apart }
 
 // Holding more values at once splits fewer pieces, but takes more registers.
 const max_held = 3
@@ -32,6 +32,7 @@ type Scheduler {
 }
 
 pub fn plan(machine: Machine, job: Job) -> Plan fails Refusal {
+  proved require are_apart(job.runs)
   claim if fails refusal { refusal == :not_enough_scratch }
 
   pool = Pool.new(machine, job)

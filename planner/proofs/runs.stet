@@ -167,3 +167,16 @@ proof fn first_difference(a: u64, b: u64) {
 
   claim first == 8 or byte_of(a, first) != byte_of(b, first)
 }
+
+pub proof fn goal_of_each_run(runs: [Run]) {
+  require are_apart(runs)
+  claim every run in runs {
+    every at in run.to..run.to + run.width { goal(runs, at) == run.content_at(at) }
+  }
+
+  claim every at: Int {
+    goal(runs, at) == :original(at) or any run in runs { run.covers(at) }
+  }
+
+  if runs.size > 0 { goal_of_each_run(runs[..runs.size - 1]) }
+}

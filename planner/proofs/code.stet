@@ -1,0 +1,119 @@
+// What the instructions that have been written so far do to each address.
+
+part of code
+
+// An instruction in terms of addresses, which stay the same when the stack is extended.
+spec type Input = address(Int) | constant(u64)
+spec data Step { from: Input, to: Int, width: Int }
+
+spec fn step_of(instruction: Instruction, stack_pointer: Int) -> Step {
+  move = as_move(instruction) else return Step { from: :constant(0), to: 0, width: 0 }
+  from: Input = match move.from {
+    :place(place) => :address(location(place, stack_pointer))
+    :constant(value) => :constant(value)
+  }
+
+  Step { from, to: location(move.to, stack_pointer), width: move.width }
+}
+
+spec fn Code.steps(self) -> [Step] {
+  @instructions.map(instruction => step_of(instruction, @stack_pointer))
+}
+
+spec fn Step.writes(self, at: Int) -> Bool { @to <= at < @to + @width }
+
+spec fn Step.reads(self, at: Int) -> Bool { @from is :address(from) and from <= at < from + @width }
+
+spec fn content_after(steps: [Step], at: Int) -> Content {
+  last = steps.last() else return :original(at)
+  earlier = steps[..steps.size - 1]
+  if not last.writes(at) { return content_after(earlier, at) }
+  match last.from {
+    :address(from) => content_after(earlier, from + (at - last.to))
+    :constant(value) => :constant(byte_of(value, at - last.to))
+  }
+}
+
+pub spec fn Code.content(self, at: Int) -> Content {
+  opaque
+  content_after(@steps(), at)
+}
+
+pub spec fn Code.has_written(self, at: Int) -> Bool {
+  opaque
+  any step in @steps() { step.writes(at) }
+}
+
+pub spec fn Code.has_read(self, at: Int) -> Bool {
+  opaque
+  any step in @steps() { step.reads(at) }
+}
+
+// Whether an instruction is one that `transfer` or `set` could have written.
+spec fn Code.could_write(self, instruction: Instruction) -> Bool {
+  move = as_move(instruction) else return false
+  is_named_once(move.to, @stack_pointer)
+    and match move.from {
+      :place(from) => is_named_once(from, @stack_pointer)
+      :constant(value) => move.width <= max_immediate and fits(value, move.width)
+    }
+    and match move.to {
+      :register(lane) => has(@writable, lane.register)
+      :stack(to) => @stack_pointer + to + move.width <= @callers_stack
+    }
+}
+
+pub spec fn Code.is_for(self, job: Job) -> Bool {
+  @writable == job.writable
+    and @callers_stack == job.callers_stack
+    and @lowest_allowed == floor - job.spare_stack
+}
+
+pub spec fn Code.has_limits_of(self, other: Code) -> Bool {
+  @writable == other.writable
+    and @callers_stack == other.callers_stack
+    and @lowest_allowed == other.lowest_allowed
+}
+
+// Whether this code is the earlier code, followed by something that sets some bytes to a constant.
+spec fn Code.has_set(self, earlier: Code, value: u64, to: Int, count: Int) -> Bool {
+  every at: Int {
+    is_set = to <= at < to + count
+    @content(at) == (if is_set { :constant(byte_of(value, at - to)) } else { earlier.content(at) })
+      and @has_written(at) == (is_set or earlier.has_written(at))
+      and @has_read(at) == earlier.has_read(at)
+  }
+}
+
+// The same, for the constants among the runs that are below `end`.
+pub spec fn Code.has_constants(self, earlier: Code, runs: [Run], end: Int) -> Bool {
+  every at: Int {
+    is_set = at < end and goal(runs, at) is :constant(_)
+    @content(at) == (if is_set { goal(runs, at) } else { earlier.content(at) })
+      and @has_written(at) == (is_set or earlier.has_written(at))
+      and @has_read(at) == earlier.has_read(at)
+  }
+}
+
+proof fn one_more_step(before: Code, after: Code, step: Step) {
+  require after.steps() == before.steps() + [step]
+  claim every at: Int {
+    after.has_written(at) == (step.writes(at) or before.has_written(at))
+  }
+
+  claim every at: Int {
+    after.has_read(at) == (step.reads(at) or before.has_read(at))
+  }
+
+  claim every at: Int {
+    after.content(at)
+      == if not step.writes(at) {
+        before.content(at)
+      } else {
+        match step.from {
+          :address(from) => before.content(from + (at - step.to))
+          :constant(value) => :constant(byte_of(value, at - step.to))
+        }
+      }
+  }
+}
