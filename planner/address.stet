@@ -1,6 +1,7 @@
 // Gives every byte of the machine one number, which stays the same when the stack pointer moves.
 
-import ../machine { Lane, Place, Register, max_registers, max_width }
+import ../effect { Cell, Value }
+import ../machine { Lane, Machine, Place, Register, max_registers, max_width }
 
 pub type Address = Int
 
@@ -60,5 +61,42 @@ pub spec fn is_named_once(place: Place, stack_pointer: Int) -> Bool {
   match place {
     :register(lane) => lane.offset < register_stride
     :stack(offset) => not in_register(stack_pointer + offset)
+  }
+}
+
+pub spec fn is_real(machine: Machine, address: Int) -> Bool {
+  if in_register(address) {
+    0 <= address
+      and number_at(address) < machine.widths.size
+      and address % register_stride < machine.widths[number_at(address)]
+  } else {
+    address < address_limit
+  }
+}
+
+// These three translate between addresses and cells, given the old stack pointer's address.
+pub spec fn cell_at(address: Int, base: Int) -> Cell {
+  if in_register(address) {
+    :register(number_at(address), address % register_stride)
+  } else {
+    :stack(address - base)
+  }
+}
+
+pub spec fn address_of_cell(cell: Cell, base: Int) -> Int {
+  match cell {
+    :register(number, offset) => number * register_stride + offset
+    :stack(offset) => base + offset
+  }
+}
+
+pub spec fn value_of(content: Content, base: Int) -> Value {
+  match content {
+    :original(at) => if in_register(at) or at >= base {
+      :original(cell_at(at, base))
+    } else {
+      :lost
+    }
+    :constant(byte) => :constant(byte)
   }
 }

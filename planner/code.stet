@@ -1,12 +1,14 @@
 // Writes a plan's instructions. Nothing else makes one, so the checks here cover every write.
 
-part proofs/code
+part proofs/code, proofs/finish
 
-import ../effect { as_move, byte_of, fits }
-import ../machine { Instruction, Place, Width, max_immediate }
+import ../effect {
+  Cell, as_move, byte_of, can_run, fits, is_written, position_in, stack_pointer_after, value_after,
+}
+import ../machine { Instruction, Machine, Place, Width, max_immediate }
 import ./address {
-  Address, Content, address_limit, floor, is_named_once, location, is_register, lane_at,
-  register_at,
+  Address, Content, address_limit, address_of_cell, cell_at, in_register, is_real, value_of, floor,
+  is_named_once, location, is_register, lane_at, register_at,
 }
 import ./bits { Bits, has, widest_within }
 import ./runs { Job, Run, are_apart, goal, goal_of_each_run, without_low_bytes }
@@ -17,7 +19,7 @@ pub type Code {
   callers_stack: Address,
 
   // The stack pointer is lowered to here once, before the first move, and raised after the last.
-  stack_pointer: Address = floor,
+  pub readonly stack_pointer: Address = floor,
   lowest_allowed: Address,
 }
   // These two rest on the `require` lines below.
@@ -230,6 +232,8 @@ pub fn Code.scratch_bytes(self) -> Size { floor - @stack_pointer }
 
 // Adds the changes to the stack pointer.
 pub fn Code.finish(take self, job: Job) -> List<Instruction> {
+  claim (old self).is_finished_as(job, result)
+
   var instructions = take @instructions
   if @stack_pointer < job.old_stack_pointer {
     instructions.insert(0, :adjust_stack(@stack_pointer - job.old_stack_pointer))

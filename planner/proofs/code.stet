@@ -58,7 +58,7 @@ spec fn Code.could_write(self, instruction: Instruction) -> Bool {
       :constant(value) => move.width <= max_immediate and fits(value, move.width)
     }
     and match move.to {
-      :register(lane) => has(@writable, lane.register)
+      :register(lane) => has_bit(@writable, lane.register)
       :stack(to) => @stack_pointer + to + move.width <= @callers_stack
     }
 }

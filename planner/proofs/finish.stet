@@ -1,0 +1,214 @@
+// What's known of a Code's addresses is true of the finished instructions, in effect.stet's terms.
+
+part of code
+
+// Whether `all` is the code's instructions, between its changes to the stack pointer.
+pub spec fn Code.is_finished_as(self, job: Job, all: [Instruction]) -> Bool {
+  first = Int(@stack_pointer < job.old_stack_pointer)
+  end = first + @instructions.size
+  all.size == end + Int(@stack_pointer < job.new_stack_pointer)
+    and (every at in first..end { all[at] == @instructions[at - first] })
+    and (first == 0
+      or (all[0] is :adjust_stack(fall) and fall == @stack_pointer - job.old_stack_pointer))
+    and (end == all.size
+      or (all[end] is :adjust_stack(rise) and rise == job.new_stack_pointer - @stack_pointer))
+}
+
+pub spec fn Code.stays_on(self, machine: Machine) -> Bool {
+  every at: Int {
+    if @has_written(at) or (@has_read(at) and in_register(at)) { is_real(machine, at) }
+  }
+}
+
+pub proof fn finished_code_matches(machine: Machine, job: Job, code: Code, all: [Instruction]) {
+  spec base = job.old_stack_pointer
+
+  require code.is_finished_as(job, all), code.stays_on(machine), code.is_for(job)
+  require floor <= base, floor <= job.new_stack_pointer, job.callers_stack < address_limit
+
+  claim every instruction in all { can_run(machine, instruction) }
+  claim stack_pointer_after(all) == job.new_stack_pointer - base
+  claim every count in 0..=all.size {
+    stack_pointer_after(all[..count]) >= code.stack_pointer - base
+  }
+
+  claim any count in 0..=all.size {
+    stack_pointer_after(all[..count]) == code.stack_pointer - base
+  }
+
+  claim every index, instruction in all {
+    if instruction is :adjust_stack(bytes) {
+      index == if bytes < 0 { 0 } else { all.size - 1 }
+    }
+  }
+
+  claim every at: Int {
+    if 0 <= at and (in_register(at) or at >= job.new_stack_pointer) {
+      value_after(all, cell_at(at, base)) == value_of(code.content(at), base)
+    }
+  }
+
+  claim every cell: Cell {
+    at = address_of_cell(cell, base)
+    is_written(all, cell)
+      == (0 <= at < address_limit and cell == cell_at(at, base) and code.has_written(at))
+  }
+
+  first = Int(code.stack_pointer < base)
+  end = first + code.instructions.size
+  prove every index in 0..code.instructions.size { can_run(machine, code.instructions[index]) } by {
+    instruction_can_run(machine, code, index)
+  }
+
+  prove every count in first..=end {
+    stack_pointer_after(all[..count]) == code.stack_pointer - base
+  } by {
+    stack_pointer_stays(job, code, all, count)
+  }
+
+  prove stack_pointer_after(all[..first]) == code.stack_pointer - base
+  prove stack_pointer_after(all[..end]) == code.stack_pointer - base
+  prove code.steps()[..code.instructions.size] == code.steps()
+  prove all[..all.size] == all
+  prove every at: Int {
+    if 0 <= at and (in_register(at) or at >= job.new_stack_pointer) {
+      value_after(all, cell_at(at, base)) == value_of(code.content(at), base)
+    }
+  } by {
+    values_match(machine, job, code, all, code.instructions.size, at)
+  }
+
+  prove every cell: Cell {
+    at = address_of_cell(cell, base)
+    is_written(all, cell)
+      == (0 <= at < address_limit and cell == cell_at(at, base) and code.has_written(at))
+  } by {
+    writes_match(machine, job, code, all, code.instructions.size, cell)
+  }
+}
+
+// An instruction's first and last bytes are real, so it's inside its registers.
+proof fn instruction_can_run(machine: Machine, code: Code, index: Int) {
+  require code.stays_on(machine), 0 <= index < code.instructions.size
+  claim can_run(machine, code.instructions[index])
+
+  step = code.steps()[index]
+  prove code.could_write(code.instructions[index])
+  prove code.has_written(step.to) and code.has_written(step.to + step.width - 1)
+  if step.from is :address(from) {
+    prove code.has_read(from) and code.has_read(from + step.width - 1)
+  }
+}
+
+proof fn stack_pointer_stays(job: Job, code: Code, all: [Instruction], count: Int) {
+  spec first = Int(code.stack_pointer < job.old_stack_pointer)
+
+  require code.is_finished_as(job, all), floor <= job.old_stack_pointer
+  require first <= count <= first + code.instructions.size
+  decreases count
+
+  claim stack_pointer_after(all[..count]) == code.stack_pointer - job.old_stack_pointer
+
+  if count > first {
+    stack_pointer_stays(job, code, all, count - 1)
+    prove code.could_write(code.instructions[count - 1 - first])
+  }
+}
+
+// A step writes the addresses of just the cells that its instruction writes.
+proof fn step_matches(machine: Machine, code: Code, base: Int, instruction: Instruction, at: Int) {
+  spec step = step_of(instruction, code.stack_pointer)
+  spec stack_pointer = code.stack_pointer - base
+
+  require code.could_write(instruction), can_run(machine, instruction), 0 <= at
+
+  claim as_move(instruction) is some(move)
+    and position_in(move, stack_pointer, cell_at(at, base))
+      == if step.writes(at) { some(at - step.to) } else { none }
+  claim if step.writes(at) and as_move(instruction) is some(move) and move.from is :place(place) {
+    from = location(place, code.stack_pointer) + (at - step.to)
+    0 <= from
+      and (in_register(from) or from >= code.stack_pointer)
+      and effect.cell(place, stack_pointer, at - step.to) == cell_at(from, base)
+  }
+}
+
+proof fn values_match(
+  machine: Machine,
+  job: Job,
+  code: Code,
+  all: [Instruction],
+  count: Int,
+  at: Int,
+) {
+  spec base = job.old_stack_pointer
+  spec first = Int(code.stack_pointer < base)
+
+  require code.is_finished_as(job, all), floor <= base, 0 <= count <= code.instructions.size
+  require every instruction in code.instructions { can_run(machine, instruction) }
+  decreases count
+
+  claim if 0 <= at and (in_register(at) or at >= code.stack_pointer) {
+    value_after(all[..first + count], cell_at(at, base))
+      == value_of(content_after(code.steps()[..count], at), base)
+  }
+
+  stack_pointer_stays(job, code, all, first + count)
+  if count > 0 and at >= 0 {
+    step = code.steps()[count - 1]
+    step_matches(machine, code, base, code.instructions[count - 1], at)
+    values_match(machine, job, code, all, count - 1, at)
+    if step.from is :address(from) {
+      values_match(machine, job, code, all, count - 1, from + (at - step.to))
+    }
+  }
+}
+
+proof fn writes_match(
+  machine: Machine,
+  job: Job,
+  code: Code,
+  all: [Instruction],
+  count: Int,
+  cell: Cell,
+) {
+  spec base = job.old_stack_pointer
+  spec first = Int(code.stack_pointer < base)
+  spec at = address_of_cell(cell, base)
+
+  require code.is_finished_as(job, all), floor <= base, 0 <= count <= code.instructions.size
+  require every instruction in code.instructions { can_run(machine, instruction) }
+  require code.callers_stack < address_limit
+  decreases count
+
+  claim is_written(all[..first + count], cell)
+    == (0 <= at < address_limit
+      and cell == cell_at(at, base)
+      and any step in code.steps()[..count] { step.writes(at) })
+
+  if count > 0 {
+    stack_pointer_stays(job, code, all, first + count - 1)
+    writes_match(machine, job, code, all, count - 1, cell)
+    one_write_matches(machine, code, base, code.instructions[count - 1], cell)
+  }
+}
+
+proof fn one_write_matches(
+  machine: Machine,
+  code: Code,
+  base: Int,
+  instruction: Instruction,
+  cell: Cell,
+) {
+  spec at = address_of_cell(cell, base)
+
+  require code.could_write(instruction),
+    can_run(machine, instruction),
+    code.callers_stack < address_limit
+
+  claim as_move(instruction) is some(move)
+    and (position_in(move, code.stack_pointer - base, cell) is not none)
+      == (0 <= at < address_limit
+        and cell == cell_at(at, base)
+        and step_of(instruction, code.stack_pointer).writes(at))
+}
