@@ -37,16 +37,33 @@ pub type Machine {
   pub readonly widths: List<Width>,
 
   // For each n, a bit for each register of at least 2^n bytes.
-  internal at_least: [u64; 7],
+  internal readonly at_least: [u64; 7],
 } where widths.size <= max_registers
+  claim every n in 0..7 { is_at_least(@at_least[n], @widths, 1 << n) }
+
+// Whether a set has a bit for just those registers that have `width` bytes or more.
+internal spec fn is_at_least(set: u64, widths: [Width], width: Int) -> Bool {
+  every number in 0..max_registers {
+    has_bit(set, number) == (number < widths.size and widths[number] >= width)
+  }
+}
 
 // Describes a machine by the width of each of its registers.
 pub fn Machine.new(widths: [Width]) -> Machine {
   require widths.size <= max_registers
+  claim result.widths == widths
 
   var at_least = [u64(0); 7]
   for number, width in widths {
-    for n in 0..=width.trailing_zeros() { at_least[n] |= u64(1) << number }
+    invariant every n in 0..7 { is_at_least(at_least[n], widths[..number], 1 << n) }
+
+    for n in 0..width.trailing_zeros() + 1 {
+      invariant every m in 0..7 {
+        is_at_least(at_least[m], widths[..number + Int(m < n)], 1 << m)
+      }
+
+      at_least[n] |= u64(1) << number
+    }
   }
 
   Machine { widths: copy widths, at_least }

@@ -8,9 +8,21 @@ pub fn only(member: Int) -> Bits { u64(1) << member }
 
 pub fn has(bits: Bits, member: Int) -> Bool { (bits >> member) & 1 == 1 }
 
+pub spec fn is_with(bits: Bits, earlier: Bits, added: Int) -> Bool {
+  every member in 0..64 {
+    has_bit(bits, member) == (member == added or has_bit(earlier, member))
+  }
+}
+
 pub fn members(bits: Bits) -> List<Register> {
+  claim every member in 0..64 { result.has(member) == has_bit(bits, member) }
+
   var found = List<Register>(), rest = bits
   while rest != 0 {
+    invariant every member in 0..64 {
+      has_bit(bits, member) == (found.has(member) or has_bit(rest, member))
+    }
+
     found.push(rest.trailing_zeros())
     rest &= rest - 1
   }
@@ -47,6 +59,11 @@ pub fn shifted(bits: Bits, distance: Int) -> Bits {
 // The start and the size of the lowest range of consecutive members.
 pub fn first_range(bits: Bits) -> (Int, Int) {
   require bits != 0
+  spec end = result.0 + result.1
+  claim 0 <= result.0 < end <= 64 and result.0 == bits.trailing_zeros()
+  claim every member in 0..64 {
+    if member < end { has_bit(bits, member) == (member >= result.0) }
+  }
 
   start = bits.trailing_zeros()
   (start, (~(bits >> start)).trailing_zeros())
@@ -54,6 +71,11 @@ pub fn first_range(bits: Bits) -> (Int, Int) {
 
 pub fn last_range(bits: Bits) -> (Int, Int) {
   require bits != 0
+  spec end = result.0 + result.1
+  claim 0 <= result.0 < end <= 64
+  claim every member in 0..64 {
+    if member >= result.0 { has_bit(bits, member) == (member < end) }
+  }
 
   gap = bits.leading_zeros()
   count = (~(bits <<% gap)).leading_zeros()

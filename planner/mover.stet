@@ -1,18 +1,23 @@
 // Copies bytes from anywhere to anywhere, and finds the scratch space that it takes.
 
-import ../machine { Width, max_width }
+part proofs/mover
+
+import ../machine { Width, max_registers, max_width }
 import ../request { Refusal }
-import ./address { Address, floor, is_register, same_register }
-import ./bits { widest_within }
+import ./address {
+  Address, Content, floor, in_register, is_real, is_register, number_at, same_register,
+}
+import ./bits { Bits, first_range, last_range, span, widest_within }
 import ./code { Code }
 import ./pool { Pool, Slot }
-import ./runs { Job }
+import ./runs { Job, goal }
 
 // The low bytes of a register that's in use, and where they're saved while it carries relays.
 data Loan { slot: Slot, saved_at: Address }
 
 // Its scratch space on the stack has at most one held value, and a loan's bytes below that.
 pub type Mover {
+  pub readonly job: ProofOnly<Job>,
   pub code: Code,
   pub pool: Pool,
 
@@ -25,11 +30,45 @@ pub type Mover {
 }
 
 pub fn Mover.new(job: Job, pool: Pool) -> Mover {
-  Mover { code: Code.new(job), pool, spare_stack: job.spare_stack }
+  claim identical(result.job, job) and identical(result.pool, pool)
+  claim if pool.holding == 0 { result.is_sound() }
+  claim every at: Int { result.content(at) == :original(at) }
+
+  Mover { job: proof_only(job), code: Code.new(job), pool, spare_stack: job.spare_stack }
+}
+
+// Copies a set of bytes, which are counted from `from` and from `to`.
+pub fn Mover.copy_ranges(edit self, from: Address, to: Address, bytes: Bits) fails Refusal {
+  proved require @is_sound()
+  proved require every byte in 0..64 {
+    if has_bit(bytes, byte) { @can_read(from + byte) and @can_write(to + byte) }
+  }
+
+  claim if succeeds { @has_copied_set(old self, from, to, bytes) }
+
+  var left = bytes
+  while left != 0 {
+    invariant left & ~bytes == 0 and @has_copied_set(old self, from, to, bytes & ~left)
+    invariant every waiting in 0..64 {
+      every done in 0..64 {
+        if has_bit(left, waiting) and has_bit(bytes & ~left, done) {
+          (waiting < done) == (from < to)
+        }
+      }
+    }
+
+    // Bytes that move up go last first, in case they land on their own source.
+    (start, count) = if from < to { last_range(left) } else { first_range(left) }
+    @copy_bytes(from + start, to + start, count)
+    left &= ~span(start, count)
+  }
 }
 
 // Copies up to a register's width of bytes. The two ranges may overlap.
 pub fn Mover.copy_bytes(edit self, from: Address, to: Address, count: Int) fails Refusal {
+  proved require @can_copy(from, to, count)
+  claim if succeeds { @has_copied(old self, to, to + count, from - to) }
+
   if @loan is some(loan)
       and (same_register(loan.slot.at, from) or same_register(loan.slot.at, to)) {
     @end_loan()
@@ -37,6 +76,11 @@ pub fn Mover.copy_bytes(edit self, from: Address, to: Address, count: Int) fails
 
   var left = count
   while left > 0 {
+    spec start = if from < to < from + count { to + left } else { to }
+
+    invariant 0 <= left <= count and @has_copied(old self, start, start + count - left, from - to)
+    invariant @lends_neither(from, to)
+
     var width = widest_within(left)
     relay = if is_register(from) or is_register(to) { none } else { some(@relay_slot(width)) }
     if relay is some(slot) { width = slot.width }
@@ -44,20 +88,40 @@ pub fn Mover.copy_bytes(edit self, from: Address, to: Address, count: Int) fails
     // As in memmove, bytes that move up onto their own source have to go last first.
     offset = if from < to < from + count { left - width } else { count - left }
     if relay is some(slot) {
-      @code.transfer(from + offset, slot.at, width)
-      @code.transfer(slot.at, to + offset, width)
+      @relay(from + offset, to + offset, slot)
     } else {
-      @code.transfer(from + offset, to + offset, width)
+      @transfer(from + offset, to + offset, width)
     }
 
     left -= width
   }
 }
 
+fn Mover.transfer(edit self, from: Address, to: Address, width: Width) {
+  proved require @can_copy(from, to, width) and @lends_neither(from, to)
+  claim @has_copied(old self, to, to + width, from - to)
+
+  @code.transfer(from, to, width)
+}
+
+fn Mover.relay(edit self, from: Address, to: Address, slot: Slot) {
+  proved require @can_copy(from, to, slot.width) and @can_carry(slot)
+  proved require not in_register(from) and not in_register(to)
+  claim @has_copied(old self, to, to + slot.width, from - to)
+
+  @code.transfer(from, slot.at, slot.width)
+  @code.transfer(slot.at, to, slot.width)
+}
+
 pub fn Mover.can_relay(self) -> Bool { @pool.free() != 0 or @half is not none }
 
 // Finds a register to carry up to `width` bytes from one stack slot to another.
 fn Mover.relay_slot(edit self, width: Width) -> Slot {
+  proved require @is_sound()
+  claim if succeeds {
+    @has_changed_nothing(old self) and @can_carry(result) and result.width <= width
+  }
+
   if @pool.choose(@pool.free(), width) is some(slot) {
     @pool.mark_used(slot)
     return slot
@@ -72,6 +136,11 @@ fn Mover.relay_slot(edit self, width: Width) -> Slot {
 
 // Saves a register that's in use. It stays on loan until it's next read or written.
 fn Mover.borrow(edit self, width: Width) -> Slot {
+  proved require @is_sound()
+  claim if succeeds {
+    @has_changed_nothing(old self) and @can_carry(result) and result.width <= width
+  }
+
   room = @spare_stack - @held_on_stack
   if room == 0 { fail Refusal.not_enough_scratch }
   slot =
@@ -90,6 +159,9 @@ fn Mover.borrow(edit self, width: Width) -> Slot {
 }
 
 pub fn Mover.end_loan(edit self) {
+  proved require @is_sound()
+  claim @has_changed_nothing(old self) and not @has_loan() and identical(@pool, old @pool)
+
   if @loan.take() is some(loan) { @code.transfer(loan.saved_at, loan.slot.at, loan.slot.width) }
 }
 
@@ -99,6 +171,8 @@ pub fn Mover.held_count(self) -> Int { @pool.holding.count_ones() + Int(@held_on
 // `may_relay` says whether bytes may have to go from stack to stack if these are held there.
 pub fn Mover.squeeze_in(edit self, width: Width, may_relay: Bool) -> Slot fails Refusal {
   require @held_count() == 0
+  proved require @is_sound()
+  claim if succeeds { @has_made_room(old self, result) }
 
   whole = @pool.choose(@pool.free(), max_width) else return @hold_on_stack(width, may_relay)
   @pool.hold(whole)
@@ -111,6 +185,9 @@ pub fn Mover.squeeze_in(edit self, width: Width, may_relay: Bool) -> Slot fails 
 }
 
 fn Mover.hold_on_stack(edit self, width: Width, may_relay: Bool) -> Slot {
+  proved require @is_sound() and @held_on_stack == 0
+  claim if succeeds { @has_made_room(old self, result) }
+
   // A relay would need a loan, so half of the room is left for that.
   room = if may_relay { @spare_stack / 2 } else { @spare_stack }
   if room == 0 { fail Refusal.not_enough_scratch }
@@ -122,6 +199,14 @@ fn Mover.hold_on_stack(edit self, width: Width, may_relay: Bool) -> Slot {
 
 // Frees the scratch space that includes this address, if it's in any.
 pub fn Mover.release(edit self, at: Address) {
+  proved require @is_sound()
+  claim @is_sound() and @follows(old self)
+  claim @pool.sources == old @pool.sources and @pool.filled == old @pool.filled
+  claim every other: Int { @content(other) == (old self).content(other) }
+  claim every other: Int {
+    @holds(other) == ((old self).holds(other) and (area(other) != area(at) or at >= floor))
+  }
+
   if is_register(at) { @pool.release(at) } else if at < floor { @held_on_stack = 0 }
   if @half is some(half) and same_register(half.at, at) { @half = none }
 }

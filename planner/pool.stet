@@ -1,36 +1,48 @@
 // Tracks which registers hold nothing that's needed, and chooses among them.
 
-import ../machine { Machine, Register, Width, max_registers }
-import ./address { Address, is_register, register_at, start_of }
-import ./bits { Bits, only }
+import ../machine { Machine, Register, Width, is_at_least, max_registers, register }
+import ./address { Address, is_register, location, number_at, register_at, start_of }
+import ./bits { Bits, is_with, only }
 import ./runs { Job }
 
 // Scratch bytes at an address.
 pub data Slot { at: Address, width: Width }
 
 pub type Pool {
+  pub readonly machine: ProofOnly<Machine>,
   at_least: [Bits; 7],
 
   // The registers that may be overwritten at some point.
   pub readonly usable: Bits,
 
   // Those that the plan overwrites anyway. Choosing one of them adds nothing to its scratch space.
-  overwritten: Bits,
-  destinations: Bits,
+  pub readonly overwritten: Bits,
+  pub readonly destinations: Bits,
 
   // Those that can carry the widest relay. One of these can do every job, so fewer are taken.
   wide: Bits = u64.max_value(),
 
   // Those that have yet to be read, and how many pieces will read each.
-  sources: Bits = 0,
+  pub readonly sources: Bits = 0,
   readers: [Size; max_registers] = [0; max_registers],
 
   // Those that have been given some of their final bytes.
-  filled: Bits = 0,
+  pub readonly filled: Bits = 0,
 
   // Those that hold a value that was taken out of a cycle.
   pub readonly holding: Bits = 0,
 }
+  claim every n in 0..7 { is_at_least(@at_least[n], @machine.widths, 1 << n) }
+
+// Whether a slot is the low bytes of one of a machine's registers.
+pub spec fn Slot.starts_a_register(self, machine: Machine) -> Bool {
+  number = number_at(@at)
+  0 <= number < machine.widths.size
+    and @at == location(register(number), 0)
+    and @width <= machine.widths[number]
+}
+
+pub spec fn Slot.covers(self, at: Int) -> Bool { @at <= at < @at + @width }
 
 pub fn Pool.new(machine: Machine, job: Job) -> Pool {
   var destinations: Bits = 0
@@ -40,7 +52,13 @@ pub fn Pool.new(machine: Machine, job: Job) -> Pool {
   }
 
   usable = job.writable & ~job.in_place
-  Pool { at_least: machine.at_least, usable, overwritten: destinations, destinations }
+  Pool {
+    machine: proof_only(machine),
+    at_least: machine.at_least,
+    usable,
+    overwritten: destinations,
+    destinations,
+  }
 }
 
 pub fn Pool.expect_relay(edit self, width: Width) { @wide &= @at_least[width.trailing_zeros()] }
@@ -61,11 +79,34 @@ pub fn Pool.mark_filled(edit self, to: Address) {
   if is_register(to) { @filled |= only(register_at(to)) }
 }
 
-pub fn Pool.free(self) -> Bits { @usable & ~(@sources | @filled | @holding) }
+pub fn Pool.free(self) -> Bits {
+  claim every number in 0..64 {
+    has_bit(result, number)
+      == (has_bit(@usable, number) and not @is_busy(number) and not has_bit(@holding, number))
+  }
+
+  @usable & ~(@sources | @filled | @holding)
+}
+
+pub spec fn Pool.is_busy(self, number: Int) -> Bool {
+  has_bit(@sources, number) or has_bit(@filled, number)
+}
 
 // Finds room for `width` bytes in one of the candidates, or else for as many as any of them holds.
 pub fn Pool.choose(self, candidates: Bits, width: Width) -> Slot? {
+  claim if result is some(slot) {
+    slot.starts_a_register(@machine)
+      and has_bit(candidates, number_at(slot.at))
+      and slot.width <= width
+  }
+
+  claim if result is none {
+    every number in 0..@machine.widths.size { not has_bit(candidates, number) }
+  }
+
   for n in reverse 0..width.trailing_zeros() + 1 {
+    invariant n > 0 or candidates & @at_least[0] == 0
+
     fitting = candidates & @at_least[n]
     if fitting == 0 { continue }
     var best = fitting & @overwritten
@@ -77,9 +118,20 @@ pub fn Pool.choose(self, candidates: Bits, width: Width) -> Slot? {
   none
 }
 
-pub fn Pool.mark_used(edit self, slot: Slot) { @overwritten |= only(register_at(slot.at)) }
+pub fn Pool.mark_used(edit self, slot: Slot) {
+  proved require slot.at >= 0
+  claim identical(self, Pool { ..old self, overwritten: @overwritten })
+  claim is_with(@overwritten, old @overwritten, number_at(slot.at))
+
+  @overwritten |= only(register_at(slot.at))
+}
 
 pub fn Pool.hold(edit self, slot: Slot) {
+  proved require slot.at >= 0
+  claim identical(self, Pool { ..old self, overwritten: @overwritten, holding: @holding })
+  claim is_with(@overwritten, old @overwritten, number_at(slot.at))
+  claim is_with(@holding, old @holding, number_at(slot.at))
+
   @mark_used(slot)
   @holding |= only(register_at(slot.at))
 }

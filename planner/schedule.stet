@@ -12,8 +12,8 @@
 import ../machine { Machine, Width, max_width }
 import ../request { Refusal }
 import ../shuffle { Plan, Scratch }
-import ./address { Address, is_register }
-import ./bits { Bits, first_range, last_range, members, span, widest_within }
+import ./address { is_register }
+import ./bits { Bits, first_range, members, span, widest_within }
 import ./graph { Graph }
 import ./mover { Mover }
 import ./pool { Pool, Slot }
@@ -88,13 +88,13 @@ fn Scheduler.write(edit self, index: Int, bytes: Bits) {
 
   // The unread bytes go first, since the held ones may overwrite their source.
   if bytes & piece.unread != 0 {
-    @copy_ranges(piece.from, piece.to, bytes & piece.unread)
+    @mover.copy_ranges(piece.from, piece.to, bytes & piece.unread)
     @graph.mark_read(index, bytes & piece.unread)
     if piece.unread & ~bytes == 0 { @mover.pool.remove_reader(piece.from) }
   }
 
   if bytes & piece.held != 0 {
-    @copy_ranges(piece.held_at, piece.to, bytes & piece.held)
+    @mover.copy_ranges(piece.held_at, piece.to, bytes & piece.held)
     @graph.mark_delivered(index, bytes)
     if piece.held & ~bytes == 0 { @mover.release(piece.held_at + piece.held.trailing_zeros()) }
   }
@@ -104,16 +104,6 @@ fn Scheduler.write(edit self, index: Int, bytes: Bits) {
     @graph.mark_finished(index)
     @pending -= 1
     if piece.kind == :relay { @pending_relays -= 1 }
-  }
-}
-
-fn Scheduler.copy_ranges(edit self, from: Address, to: Address, bytes: Bits) {
-  var left = bytes
-  while left != 0 {
-    // Bytes that move up go last first, in case they land on their own source.
-    (start, count) = if from < to { last_range(left) } else { first_range(left) }
-    @mover.copy_bytes(from + start, to + start, count)
-    left &= ~span(start, count)
   }
 }
 
