@@ -3,10 +3,12 @@
 // A piece is ready when no other piece still has to read its destination. Sets of a piece's bytes
 // are counted from its first.
 
+part proofs/graph
+
 import ../machine { Width, max_width }
-import ./address { Address, is_register }
+import ./address { Address, address_limit, floor, in_register, is_register }
 import ./bits { Bits, only, shifted, span, widest_within }
-import ./runs { Job }
+import ./runs { Job, Run, are_apart, goal, goal_of_each_run }
 
 // A store goes from a register to the stack, and a relay from stack to stack, by way of a register.
 // A fill goes from anywhere to a register.
@@ -52,6 +54,8 @@ pub fn Piece.unwritten(self) -> Bits { @unread | @held }
 pub fn Piece.is_late(self) -> Bool { @kind == :fill and not @is_in_the_way }
 
 pub type Graph {
+  pub readonly runs: ProofOnly<List<Run>>,
+
   // In order of destination.
   pub readonly pieces: List<Piece>,
 
@@ -72,11 +76,31 @@ pub type Graph {
   // Finished pieces whose source another piece may want too.
   finished: List<Int> = [],
 }
+  claim are_cut_from(@runs, @progress())
 
 pub fn Graph.new(job: Job, relay_width: Width) -> Graph {
-  var graph = Graph { pieces: cut(job, relay_width) }
-  for index in 0..graph.pieces.size { graph.link(index) }
+  proved require are_apart(job.runs) and job.is_in_bounds()
+  claim result.runs == job.runs and result.has_not_started()
+
+  pieces = cut(job, relay_width)
+  spec progress = pieces.map(piece => piece.progress())
+  prove are_cut_from(job.runs, progress) by {
+    unfold are_cut_from(job.runs, progress)
+    prove every i in 0..pieces.size {
+      progress[i].to == pieces[i].to and progress[i].is_from(job.runs)
+    }
+  }
+
+  var graph = Graph { runs: proof_only(job.runs), pieces }
+  for index in 0..graph.pieces.size {
+    invariant graph.runs == job.runs and graph.has_not_started()
+
+    graph.link(index)
+  }
+
   for index in reverse 0..graph.pieces.size {
+    invariant graph.runs == job.runs and graph.has_not_started()
+
     if graph.pieces[index].needed == 0 { graph.add_ready(index) }
   }
 
@@ -84,10 +108,18 @@ pub fn Graph.new(job: Job, relay_width: Width) -> Graph {
 }
 
 fn cut(job: Job, relay_width: Width) -> List<Piece> {
+  proved require are_apart(job.runs) and job.is_in_bounds()
+  claim are_cut_up_to(job.runs, result, address_limit) and every piece in result { piece.is_new() }
+
+  proof goal_of_each_run(job.runs)
   var pieces = List<Piece>()
   pieces.reserve(job.runs.size + 2)
-  for run in job.runs {
+  for index, run in job.runs {
+    invariant every piece in pieces { piece.is_new() }
+    invariant are_cut_up_to(job.runs, pieces, job.runs.get(index)?.to else address_limit)
+
     :address(from) = run.from else continue
+    proof stays_on_one_side(job, run, from)
     kind: Kind = if is_register(run.to) {
       :fill
     } else if is_register(from) {
@@ -99,6 +131,9 @@ fn cut(job: Job, relay_width: Width) -> List<Piece> {
     limit = if kind == :relay { relay_width } else { max_width }
     var done = 0
     while done < run.width {
+      invariant 0 <= done <= run.width and every piece in pieces { piece.is_new() }
+      invariant are_cut_up_to(job.runs, pieces, run.to + done)
+
       width = widest_within(min(run.width - done, limit))
       pieces.push(Piece {
         from: from + done,
@@ -117,12 +152,17 @@ fn cut(job: Job, relay_width: Width) -> List<Piece> {
 
 // Marks the bytes that a piece reads in the destinations of the others.
 fn Graph.link(edit self, index: Int) {
+  proved require @has_not_started()
+  claim @runs == old @runs and @has_not_started()
+
   from = @pieces[index].from
   end = from + @pieces[index].width
   bytes = @pieces[index].unread
   first = @pieces.partition_point(piece => piece.to + piece.width <= from)
   var is_in_the_way = false
   for at in first..@pieces.size {
+    invariant @is_as_far_as(old self)
+
     edit target = @pieces[at]
     if target.to >= end { break }
     if at == index { continue }
@@ -144,12 +184,20 @@ fn Graph.link(edit self, index: Int) {
     }
   }
 
+  spec linked = Piece { ..(old self).progress()[index], first_target: first, is_in_the_way }
+  proof facts_of_piece(old self, index)
+  proof one_piece_changes(@runs, (old self).progress(), index, linked)
   @pieces[index].first_target = first
   @pieces[index].is_in_the_way = is_in_the_way
+  prove @progress() == (old self).progress().with_item_at(index, linked)
 }
 
 // The bytes of this piece's destination that are among `bytes`, which are counted from `start`.
 fn Piece.bytes_at(self, start: Address, bytes: Bits) -> Bits {
+  claim every byte in 0..64 {
+    has_bit(result, byte) == (byte < @width and has_bit(bytes, @to + byte - start))
+  }
+
   shifted(bytes, start - @to) & span(0, @width)
 }
 
@@ -167,13 +215,49 @@ fn Piece.free_bytes(self) -> Bits {
   }
 }
 
+// Whether the source of these bytes of a piece has yet to be overwritten by any piece. This doesn't
+// use the counts of readers, so it catches a slip in those.
+pub fn Graph.is_intact(self, index: Int, bytes: Bits) -> Bool {
+  spec source = @pieces[index]
+  claim if result {
+    every byte in 0..source.width {
+      if has_bit(bytes, byte) { not @has_written(source.from + byte) }
+    }
+  }
+
+  proof facts_of_piece(self, index)
+  proof unfold are_cut_from(@runs, @progress())
+  from = @pieces[index].from
+  end = from + @pieces[index].width
+  for at in @pieces[index].first_target..@pieces.size {
+    invariant every passed in @progress()[..at] {
+      every address in from..end {
+        not (has_bit(bytes, address - from) and passed.has_written(address))
+      }
+    }
+
+    target = @pieces[at]
+    if target.to >= end { break }
+    if target.bytes_at(from, bytes) & ~target.unwritten() != 0 { return false }
+  }
+
+  true
+}
+
 // Records that the source of these bytes of a piece has been read, and may be overwritten.
 pub fn Graph.mark_read(edit self, index: Int, bytes: Bits) {
+  spec was = (old self).progress()[index]
+  claim @has_changed(old self, index, was.unread & ~bytes, was.held, was.held_at)
+
   from = @pieces[index].from
   end = from + @pieces[index].width
   unread = @pieces[index].unread & ~bytes
-  @pieces[index].unread = unread
+  proof facts_of_piece(self, index)
+  @set_progress(index, unread, @pieces[index].held, @pieces[index].held_at)
+  spec marked = self
   for at in @pieces[index].first_target..@pieces.size {
+    invariant @is_as_far_as(marked)
+
     edit target = @pieces[at]
     if target.to >= end { break }
     overlap = target.bytes_at(from, bytes)
@@ -199,17 +283,46 @@ pub fn Graph.mark_read(edit self, index: Int, bytes: Bits) {
 // Records that these bytes of a piece now have a copy, in which its first byte would be at `at`.
 pub fn Graph.mark_held(edit self, index: Int, bytes: Bits, at: Address) {
   require @pieces[index].held == 0
+  proved require every byte in 0..64 {
+    if has_bit(bytes, byte) and @pieces.get(index) is some(piece) { has_bit(piece.unread, byte) }
+  }
 
-  @pieces[index].held = bytes
-  @pieces[index].held_at = at
+  claim @has_changed(old self, index, (old self).progress()[index].unread & ~bytes, bytes, at)
+
+  proof facts_of_piece(self, index)
   @mark_read(index, bytes)
+  @set_progress(index, @pieces[index].unread, bytes, at)
 
   // It may have been in its own way.
   if @pieces[index].overlaps_itself() { @loosened.push(index) }
 }
 
 // Records that these bytes of a piece have gone from where they were held to their destination.
-pub fn Graph.mark_delivered(edit self, index: Int, bytes: Bits) { @pieces[index].held &= ~bytes }
+pub fn Graph.mark_delivered(edit self, index: Int, bytes: Bits) {
+  spec was = (old self).progress()[index]
+  claim @has_changed(old self, index, was.unread, was.held & ~bytes, was.held_at)
+
+  proof facts_of_piece(self, index)
+  @set_progress(index, @pieces[index].unread, @pieces[index].held & ~bytes, @pieces[index].held_at)
+}
+
+fn Graph.set_progress(edit self, index: Int, unread: Bits, held: Bits, held_at: Address) {
+  proved require 0 <= index < @pieces.size
+  proved require every byte in 0..64 {
+    Int(has_bit(unread, byte)) + Int(has_bit(held, byte)) <= Int(byte < @pieces[index].width)
+  }
+
+  claim @has_changed(old self, index, unread, held, held_at)
+
+  spec changed = Piece { ..@progress()[index], unread, held, held_at }
+  proof facts_of_piece(self, index)
+  proof one_piece_changes(@runs, @progress(), index, changed)
+  edit piece = @pieces[index]
+  piece.unread = unread
+  piece.held = held
+  piece.held_at = held_at
+  prove @progress() == (old self).progress().with_item_at(index, changed)
+}
 
 pub fn Graph.mark_finished(edit self, index: Int) {
   if @pieces[index].is_in_the_way and not @extra_readers.is_empty() { @finished.push(index) }
@@ -218,6 +331,12 @@ pub fn Graph.mark_finished(edit self, index: Int) {
 // Finds a piece that's in the way, and whose source has already been copied to some other
 // destination. Returns it with the address of that copy, which it can read instead.
 pub fn Graph.pop_copied(edit self) -> (Int, Address)? {
+  claim @is_as_far_as(old self)
+  claim if result is some((index, copy_at)) {
+    0 <= index < @pieces.size
+      and any done in 0..@pieces.size { @pieces[done].leaves_copy_for(@pieces[index], copy_at) }
+  }
+
   loop {
     done = @pieces[try @finished.last()]
     for target in @pieces[done.first_target..] {
@@ -234,6 +353,8 @@ pub fn Graph.pop_copied(edit self) -> (Int, Address)? {
 }
 
 fn Piece.has_copy_for(self, reader: Piece) -> Bool {
+  require @unwritten() == 0
+
   // A store that read from the stack would become a relay, and need a register after all.
   if reader.held != 0 or (reader.kind == :store and @kind != :fill) { return false }
   @from <= reader.from and reader.from + reader.width <= @from + @width
@@ -281,6 +402,8 @@ pub fn Graph.pop_partly_ready(edit self) -> (Int, Bits)? {
 }
 
 fn Graph.add_ready(edit self, index: Int) {
+  claim @is_as_far_as(old self)
+
   edit piece = @pieces[index]
   if piece.is_late() { return }
   piece.next_ready = @ready[Int(piece.kind)]
@@ -288,6 +411,8 @@ fn Graph.add_ready(edit self, index: Int) {
 }
 
 pub fn Graph.pop_ready(edit self, kind: Kind) -> Int? {
+  claim @is_as_far_as(old self)
+
   index = @ready[Int(kind)]
   if index == nobody { return none }
   @ready[Int(kind)] = @pieces[index].next_ready

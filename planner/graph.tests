@@ -31,3 +31,18 @@ test "a fill is late unless another piece waits for it" {
   graph = graph_for([move(stack(0), register(0), 8), move(register(0), register(1), 8)])
   expect graph.pieces.map(piece => piece.is_late()) == [true, false]
 }
+
+test "a source is intact until a piece overwrites the bytes that are asked about" {
+  var graph = graph_for([move(register(0), stack(0), 8), move(stack(4), stack(16), 8)])
+  graph.mark_held(0, 0b1100_0000, floor - 8)
+  graph.mark_read(0, 0b0001_1111)
+  expect graph.is_intact(1, 0b1111_1110) and not graph.is_intact(1, 0b0000_0001)
+  graph.mark_delivered(0, 0b1000_0000)
+  expect graph.is_intact(1, 0b1111_0110) and not graph.is_intact(1, 0b0000_1000)
+}
+
+test "a piece can overwrite its own source" {
+  var graph = graph_for([move(stack(0), stack(2), 8)])
+  graph.mark_read(0, 0b0000_0001)
+  expect graph.is_intact(0, 0b1111_1010) and not graph.is_intact(0, 0b0000_0100)
+}

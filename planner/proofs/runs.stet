@@ -103,6 +103,16 @@ pub spec fn Job.has_runs_of(self, request: Request) -> Bool {
     and every at: Int { goal(@runs, at) == :original(at) or is_target(request, at) }
 }
 
+// Whether an address is in a register, or else in the argument areas or above them.
+pub spec fn is_in_bounds(at: Int) -> Bool { in_register(at) or at >= floor }
+
+pub spec fn Job.is_in_bounds(self) -> Bool {
+  every at: Int {
+    goal(@runs, at) == :original(at)
+      or (is_in_bounds(at) and if goal(@runs, at) is :original(from) { is_in_bounds(from) })
+  }
+}
+
 pub spec fn Job.keeps_arguments_of(self, request: Request) -> Bool {
   every register in 0..64 {
     has(@in_place, register) == holds_argument_in_place(request, register)
