@@ -57,6 +57,23 @@ pub spec fn stack_pointer_after(instructions: [Instruction]) -> Int {
     + if last is :adjust_stack(bytes) { bytes } else { 0 }
 }
 
+// Whether the stack pointer goes down to `lowest` and no further, and ends at `last`. It may only
+// fall in the first instruction, and rise in the last.
+pub spec fn moves_stack_pointer(instructions: [Instruction], lowest: Int, last: Int) -> Bool {
+  stack_pointer_after(instructions) == last
+    and (every count in 0..=instructions.size {
+      stack_pointer_after(instructions[..count]) >= lowest
+    })
+    and (any count in 0..=instructions.size {
+      stack_pointer_after(instructions[..count]) == lowest
+    })
+    and every index, instruction in instructions {
+      if instruction is :adjust_stack(bytes) {
+        index == if bytes < 0 { 0 } else { instructions.size - 1 }
+      }
+    }
+}
+
 // Which byte of a move's destination a cell is, if it's any.
 pub spec fn position_in(move: Move, stack_pointer: Int, at: Cell) -> Int? {
   byte = match at {
@@ -127,6 +144,29 @@ pub spec fn holds_argument_in_place(request: Request, register: Int) -> Bool {
       and lane.register == register
   }
 }
+
+pub spec fn is_destination(request: Request, at: Cell) -> Bool {
+  any move in request.moves {
+    any byte in 0..move.width { destination(request, move, byte) == at }
+  }
+}
+
+pub spec fn is_destination_register(request: Request, register: Int) -> Bool {
+  any move in request.moves {
+    move.width > 0 and move.to is :register(lane) and lane.register == register
+  }
+}
+
+// Whether a cell is in a protected register or the caller's own stack.
+pub spec fn is_protected(request: Request, at: Cell) -> Bool {
+  match at {
+    :register(number, _) => any register in request.protected { register == number }
+    :stack(offset) => offset >= request.old_stack
+  }
+}
+
+// The start of the larger argument area.
+pub spec fn bottom(request: Request) -> Int { min(0, request.old_stack - request.new_stack) }
 
 // Whether the request really has the fault that a refusal names.
 pub spec fn has_fault(machine: Machine, request: Request, refusal: Refusal) -> Bool {

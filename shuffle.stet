@@ -3,11 +3,19 @@
 
 pub module
 
-import ./effect { has_fault }
+part proofs/shuffle
+
+import ./effect {
+  Cell, bottom, can_run, destination, has_fault, holds_argument_in_place, is_destination,
+  is_destination_register, is_protected, is_written, moves_stack_pointer, value_after, wish,
+}
 import ./machine { Instruction, Machine, Register }
-import ./planner/runs
-import ./planner/schedule
-import ./request { Refusal, Request, is_permitted }
+import ./planner/address {
+  address_limit, address_of_cell, cell_at, in_register, number_at, value_of,
+}
+import ./planner/runs { Job, goal, goal_of_each_run, is_acceptable, job_is_proper, target, wanted }
+import ./planner/schedule { carries_out, is_scratch }
+import ./request { Move, Refusal, Request, is_permitted }
 
 // What a plan overwrites, apart from its destinations.
 pub data Scratch {
@@ -17,13 +25,79 @@ pub data Scratch {
   stack_bytes: Size,
 }
 
+pub spec fn Scratch.lists(self, register: Int) -> Bool {
+  any listed in @registers { listed == register }
+}
+
+// Whether a plan with this report may use a cell as scratch space. A destination register isn't
+// listed, though it may be used before it gets its argument.
+pub spec fn Scratch.includes(self, request: Request, at: Cell) -> Bool {
+  match at {
+    :register(number, _) => (@lists(number) or is_destination_register(request, number))
+      and not holds_argument_in_place(request, number)
+    :stack(offset) => bottom(request) - @stack_bytes <= offset < bottom(request)
+  }
+}
+
 pub data Plan { instructions: List<Instruction>, scratch: Scratch }
 
 // Returns instructions that make all of the request's moves as if at once, and that leave the stack
 // pointer at the start of the new argument area.
 pub fn plan(machine: Machine, request: Request) -> Plan fails Refusal {
+  // Every destination ends up with its source's original value, or its constant.
+  claim if succeeds {
+    every move in request.moves {
+      every byte in 0..move.width {
+        value_after(result.instructions, destination(request, move, byte)) == wish(move, byte)
+      }
+    }
+  }
+
+  // A protected register is never written, and nor is the caller's stack.
+  claim if succeeds {
+    every at: Cell {
+      not (is_protected(request, at) and is_written(result.instructions, at))
+    }
+  }
+
   claim if succeeds {
     every move in request.moves { is_permitted(request, move) }
+  }
+
+  // An argument that's in place is never written.
+  claim if succeeds {
+    every move in request.moves {
+      every byte in 0..move.width {
+        at = destination(request, move, byte)
+        if wish(move, byte) == :original(at) { not is_written(result.instructions, at) }
+      }
+    }
+  }
+
+  // It only writes destinations and the scratch space that it reports, and takes no more stack than
+  // was offered.
+  claim if succeeds {
+    every at: Cell {
+      if is_written(result.instructions, at) {
+        is_destination(request, at) or result.scratch.includes(request, at)
+      }
+    }
+  }
+
+  claim if succeeds { result.scratch.stack_bytes <= request.spare_stack }
+
+  // The stack pointer covers just that space, and ends at the start of the new argument area.
+  claim if succeeds {
+    moves_stack_pointer(
+      result.instructions,
+      lowest: bottom(request) - result.scratch.stack_bytes,
+      last: request.old_stack - request.new_stack,
+    )
+  }
+
+  // Each instruction names only register bytes that the machine has, and its constant fits.
+  claim if succeeds {
+    every instruction in result.instructions { can_run(machine, instruction) }
   }
 
   // A request is refused if it has a fault, and is never blamed for one that it doesn't have.
@@ -35,5 +109,10 @@ pub fn plan(machine: Machine, request: Request) -> Plan fails Refusal {
     refusal == :not_enough_scratch or has_fault(machine, request, refusal)
   }
 
-  schedule.plan(machine, runs.prepare(machine, request))
+  job = runs.prepare(machine, request)
+  proof job_is_proper(machine, request, job)
+  made = schedule.plan(machine, job)
+  proof writes_are_allowed(machine, request, job, made)
+  proof destinations_are_right(machine, request, job, made)
+  made
 }

@@ -3,7 +3,8 @@
 part proofs/code, proofs/finish
 
 import ../effect {
-  Cell, as_move, byte_of, can_run, fits, is_written, position_in, stack_pointer_after, value_after,
+  Cell, as_move, byte_of, can_run, fits, is_written, moves_stack_pointer, position_in,
+  stack_pointer_after, value_after,
 }
 import ../machine { Instruction, Machine, Place, Width, max_immediate }
 import ./address {

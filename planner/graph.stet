@@ -325,6 +325,8 @@ fn Graph.set_progress(edit self, index: Int, unread: Bits, held: Bits, held_at: 
 }
 
 pub fn Graph.mark_finished(edit self, index: Int) {
+  claim @is_as_far_as(old self)
+
   if @pieces[index].is_in_the_way and not @extra_readers.is_empty() { @finished.push(index) }
 }
 
@@ -362,6 +364,8 @@ fn Piece.has_copy_for(self, reader: Piece) -> Bool {
 
 // Finds a piece to break a cycle at. A relay is best, since it has to be loaded anyway.
 pub fn Graph.first_in_the_way(edit self) -> Int? {
+  claim @is_as_far_as(old self)
+
   while @pieces.get(@relays_searched) is some(piece) {
     if piece.kind == :relay and piece.is_in_the_way and piece.unread != 0 {
       return @relays_searched
@@ -388,6 +392,8 @@ pub fn Graph.last_in_the_way(self) -> Int? {
 
 // When no piece is ready, finds one of which some bytes are, and returns it with those bytes.
 pub fn Graph.pop_partly_ready(edit self) -> (Int, Bits)? {
+  claim @is_as_far_as(old self)
+
   loop {
     index = @loosened.pop() else {
       if @pieces_examined == @pieces.size { return none }

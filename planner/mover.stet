@@ -3,7 +3,6 @@
 part proofs/mover
 
 import ../machine { Width, max_registers, max_width }
-import ../request { Refusal }
 import ./address {
   Address, Content, floor, in_register, is_real, is_register, number_at, same_register,
 }
@@ -11,6 +10,9 @@ import ./bits { Bits, first_range, last_range, span, widest_within }
 import ./code { Code }
 import ./pool { Pool, Slot }
 import ./runs { Job, goal }
+
+// There was no scratch space for a copy.
+pub data NoRoom {}
 
 // The low bytes of a register that's in use, and where they're saved while it carries relays.
 data Loan { slot: Slot, saved_at: Address }
@@ -38,17 +40,19 @@ pub fn Mover.new(job: Job, pool: Pool) -> Mover {
 }
 
 // Copies a set of bytes, which are counted from `from` and from `to`.
-pub fn Mover.copy_ranges(edit self, from: Address, to: Address, bytes: Bits) fails Refusal {
+pub fn Mover.copy_ranges(edit self, from: Address, to: Address, bytes: Bits) fails NoRoom {
   proved require @is_sound()
   proved require every byte in 0..64 {
     if has_bit(bytes, byte) { @can_read(from + byte) and @can_write(to + byte) }
   }
 
   claim if succeeds { @has_copied_set(old self, from, to, bytes) }
+  claim if succeeds and in_register(to + max_width) { @takes_no_loan(old self) }
 
   var left = bytes
   while left != 0 {
     invariant left & ~bytes == 0 and @has_copied_set(old self, from, to, bytes & ~left)
+    invariant if in_register(to + max_width) { @takes_no_loan(old self) }
     invariant every waiting in 0..64 {
       every done in 0..64 {
         if has_bit(left, waiting) and has_bit(bytes & ~left, done) {
@@ -65,9 +69,10 @@ pub fn Mover.copy_ranges(edit self, from: Address, to: Address, bytes: Bits) fai
 }
 
 // Copies up to a register's width of bytes. The two ranges may overlap.
-pub fn Mover.copy_bytes(edit self, from: Address, to: Address, count: Int) fails Refusal {
+pub fn Mover.copy_bytes(edit self, from: Address, to: Address, count: Int) fails NoRoom {
   proved require @can_copy(from, to, count)
   claim if succeeds { @has_copied(old self, to, to + count, from - to) }
+  claim if succeeds and in_register(to) { @takes_no_loan(old self) }
 
   if @loan is some(loan)
       and (same_register(loan.slot.at, from) or same_register(loan.slot.at, to)) {
@@ -80,6 +85,7 @@ pub fn Mover.copy_bytes(edit self, from: Address, to: Address, count: Int) fails
 
     invariant 0 <= left <= count and @has_copied(old self, start, start + count - left, from - to)
     invariant @lends_neither(from, to)
+    invariant if in_register(to) { @takes_no_loan(old self) }
 
     var width = widest_within(left)
     relay = if is_register(from) or is_register(to) { none } else { some(@relay_slot(width)) }
@@ -142,9 +148,8 @@ fn Mover.borrow(edit self, width: Width) -> Slot {
   }
 
   room = @spare_stack - @held_on_stack
-  if room == 0 { fail Refusal.not_enough_scratch }
-  slot =
-    @pool.choose(@pool.usable, min(width, widest_within(room))) else fail Refusal.not_enough_scratch
+  if room == 0 { fail NoRoom {} }
+  slot = @pool.choose(@pool.usable, min(width, widest_within(room))) else fail NoRoom {}
   if @loan is some(loan) and loan.slot.width >= slot.width {
     return Slot { at: loan.slot.at, width: slot.width }
   }
@@ -167,12 +172,22 @@ pub fn Mover.end_loan(edit self) {
 
 pub fn Mover.held_count(self) -> Int { @pool.holding.count_ones() + Int(@held_on_stack > 0) }
 
+// Takes a slot in a free register to hold a value.
+pub fn Mover.hold(edit self, slot: Slot) {
+  proved require @is_sound()
+    and slot.starts_a_register(@pool.machine)
+    and has_bit(@pool.free(), number_at(slot.at))
+  claim @has_made_room(old self, slot)
+
+  @pool.hold(slot)
+}
+
 // Finds room for up to `width` bytes, when nothing is held and no register can be spared for them.
 // `may_relay` says whether bytes may have to go from stack to stack if these are held there.
-pub fn Mover.squeeze_in(edit self, width: Width, may_relay: Bool) -> Slot fails Refusal {
+pub fn Mover.squeeze_in(edit self, width: Width, may_relay: Bool) -> Slot fails NoRoom {
   require @held_count() == 0
   proved require @is_sound()
-  claim if succeeds { @has_made_room(old self, result) }
+  claim if succeeds { @has_made_room(old self, result) and result.width <= width }
 
   whole = @pool.choose(@pool.free(), max_width) else return @hold_on_stack(width, may_relay)
   @pool.hold(whole)
@@ -186,11 +201,11 @@ pub fn Mover.squeeze_in(edit self, width: Width, may_relay: Bool) -> Slot fails 
 
 fn Mover.hold_on_stack(edit self, width: Width, may_relay: Bool) -> Slot {
   proved require @is_sound() and @held_on_stack == 0
-  claim if succeeds { @has_made_room(old self, result) }
+  claim if succeeds { @has_made_room(old self, result) and result.width <= width }
 
   // A relay would need a loan, so half of the room is left for that.
   room = if may_relay { @spare_stack / 2 } else { @spare_stack }
-  if room == 0 { fail Refusal.not_enough_scratch }
+  if room == 0 { fail NoRoom {} }
   @end_loan()
   @held_on_stack = min(width, widest_within(room))
   @code.extend_stack(floor - @held_on_stack)
@@ -200,12 +215,7 @@ fn Mover.hold_on_stack(edit self, width: Width, may_relay: Bool) -> Slot {
 // Frees the scratch space that includes this address, if it's in any.
 pub fn Mover.release(edit self, at: Address) {
   proved require @is_sound()
-  claim @is_sound() and @follows(old self)
-  claim @pool.sources == old @pool.sources and @pool.filled == old @pool.filled
-  claim every other: Int { @content(other) == (old self).content(other) }
-  claim every other: Int {
-    @holds(other) == ((old self).holds(other) and (area(other) != area(at) or at >= floor))
-  }
+  claim @has_released(old self, at)
 
   if is_register(at) { @pool.release(at) } else if at < floor { @held_on_stack = 0 }
   if @half is some(half) and same_register(half.at, at) { @half = none }

@@ -2,8 +2,8 @@
 
 import ../machine { Machine, Register, Width, is_at_least, max_registers, register }
 import ./address { Address, is_register, location, number_at, register_at, start_of }
-import ./bits { Bits, is_with, only }
-import ./runs { Job }
+import ./bits { Bits, has, is_with, only }
+import ./runs { Job, are_apart }
 
 // Scratch bytes at an address.
 pub data Slot { at: Address, width: Width }
@@ -45,8 +45,22 @@ pub spec fn Slot.starts_a_register(self, machine: Machine) -> Bool {
 pub spec fn Slot.covers(self, at: Int) -> Bool { @at <= at < @at + @width }
 
 pub fn Pool.new(machine: Machine, job: Job) -> Pool {
+  proved require are_apart(job.runs)
+  claim identical(result.machine, machine)
+    and result.holding == 0
+    and result.overwritten == result.destinations
+  claim every number in 0..64 { has_bit(result.usable, number) == job.may_use(number) }
+  claim every number in 0..64 {
+    has_bit(result.destinations, number) == any run in job.runs { number_at(run.to) == number }
+  }
+
   var destinations: Bits = 0
-  for run in job.runs {
+  for index, run in job.runs {
+    invariant every number in 0..64 {
+      has_bit(destinations, number)
+        == any done in job.runs[..index] { number_at(done.to) == number }
+    }
+
     if not is_register(run.to) { break }
     destinations |= only(register_at(run.to))
   }
@@ -70,12 +84,28 @@ pub fn Pool.add_reader(edit self, from: Address) {
 }
 
 pub fn Pool.remove_reader(edit self, from: Address) {
+  claim identical(self, Pool { ..old self, readers: @readers, sources: @sources })
+  claim every number in 0..64 {
+    if has_bit(@sources, number) { has_bit(old @sources, number) }
+  }
+
   if not is_register(from) { return }
   @readers[register_at(from)] -= 1
   if @readers[register_at(from)] == 0 { @sources &= ~only(register_at(from)) }
 }
 
+// Whether an address is on the stack, or in a register that can't have been given out as scratch.
+pub fn Pool.is_reserved(self, from: Address) -> Bool {
+  not is_register(from) or has(@sources, register_at(from))
+}
+
 pub fn Pool.mark_filled(edit self, to: Address) {
+  require not (is_register(to) and has(@holding, register_at(to)))
+  proved require to >= 0
+  claim identical(self, Pool { ..old self, filled: @filled })
+  claim is_with(@filled, old @filled, number_at(to))
+  claim not has_bit(@holding, number_at(to))
+
   if is_register(to) { @filled |= only(register_at(to)) }
 }
 
@@ -139,4 +169,11 @@ pub fn Pool.hold(edit self, slot: Slot) {
 pub fn Pool.release(edit self, at: Address) { @holding &= ~only(register_at(at)) }
 
 // The registers that have been used, and aren't destinations.
-pub fn Pool.scratch(self) -> Bits { @overwritten & ~@destinations }
+pub fn Pool.scratch(self) -> Bits {
+  claim every number in 0..64 {
+    has_bit(result, number)
+      == (has_bit(@overwritten, number) and not has_bit(@destinations, number))
+  }
+
+  @overwritten & ~@destinations
+}

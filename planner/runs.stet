@@ -9,8 +9,8 @@ import ../effect {
 import ../machine { Machine, Place, max_immediate }
 import ../request { Move, Refusal, Request, is_permitted }
 import ./address {
-  Address, Content, address_limit, address_of, fits_a_register, floor, in_register, is_register,
-  location, number_at, register_at,
+  Address, Content, address_limit, address_of, fits_a_register, floor, in_register, is_real,
+  is_register, location, number_at, register_at,
 }
 import ./bits { Bits, has, only, span }
 
@@ -34,18 +34,9 @@ pub data Job {
 }
 
 pub fn prepare(machine: Machine, request: Request) -> Job fails Refusal {
-  claim if succeeds {
-    every move in request.moves { is_acceptable(machine, request, move) }
-  }
-
+  claim if succeeds { result.stands_for(machine, request) }
   claim if succeeds {
     every refusal: Refusal { not has_fault(machine, request, refusal) }
-  }
-
-  claim if succeeds {
-    result.has_limits_of(machine, request)
-      and result.has_runs_of(request)
-      and result.keeps_arguments_of(request)
   }
 
   claim if fails refusal { has_fault(machine, request, refusal) }

@@ -9,15 +9,24 @@
 // of their sources would be unwritten bytes, and none could be in scratch space. So one held byte
 // is enough for any request.
 
-import ../machine { Machine, Width, max_width }
+part proofs/schedule
+
+import ../effect { Cell, can_run, is_written, moves_stack_pointer, value_after }
+import ../machine { Machine, Width, max_registers, max_width }
 import ../request { Refusal }
 import ../shuffle { Plan, Scratch }
-import ./address { is_register }
+import ./address {
+  Address, address_limit, address_of_cell, cell_at, value_of, floor, in_register, is_real,
+  is_register, number_at,
+}
 import ./bits { Bits, first_range, members, span, widest_within }
-import ./graph { Graph }
-import ./mover { Mover }
+import ./code { Code, finished_code_matches, only_writes_change_bytes }
+import ./graph {
+  Graph, Piece, facts_of_piece, fills_come_first, is_copied_to, only_copies_are_written,
+}
+import ./mover { Mover, area }
 import ./pool { Pool, Slot }
-import ./runs { Job, are_apart }
+import ./runs { Job, goal, is_in_bounds }
 
 // Holding more values at once splits fewer pieces, but takes more registers.
 const max_held = 3
@@ -29,17 +38,25 @@ type Scheduler {
   // How many pieces have yet to be finished, apart from the late ones, and how many are relays.
   pending: Size = 0,
   pending_relays: Size = 0,
+
+  // For each area of scratch space, the piece that was last parked there.
+  holders: ProofOnly<List<Int>> = proof_only(range_list(0, max_registers + 1)),
 }
 
 pub fn plan(machine: Machine, job: Job) -> Plan fails Refusal {
-  proved require are_apart(job.runs)
+  proved require job.is_proper(machine)
+  claim if succeeds { carries_out(machine, job, result) }
   claim if fails refusal { refusal == :not_enough_scratch }
 
   pool = Pool.new(machine, job)
   relay_width = pool.choose(pool.usable, max_width)?.width else max_width
   var scheduler = Scheduler { graph: Graph.new(job, relay_width), mover: Mover.new(job, pool) }
 
-  scheduler.move_pieces()
+  scheduler.count_pieces()
+  proof only_copies_are_written(scheduler.graph)
+  scheduler.move_pieces() catch _ { fail Refusal.not_enough_scratch }
+  proof only_copies_are_written(scheduler.graph)
+  spec mover = scheduler.mover
 
   // Constants read nothing, so they're in nobody's way if they go last.
   scheduler.mover.code.set_constants(job)
@@ -48,11 +65,19 @@ pub fn plan(machine: Machine, job: Job) -> Plan fails Refusal {
     stack_bytes: scheduler.mover.code.scratch_bytes(),
   }
 
-  Plan { instructions: (take scheduler.mover.code).finish(job), scratch }
+  spec code = scheduler.mover.code
+  made = Plan { instructions: (take scheduler.mover.code).finish(job), scratch }
+  proof plan_carries_out(machine, job, mover, code, made)
+  made
 }
 
-fn Scheduler.move_pieces(edit self) {
-  for piece in @graph.pieces {
+fn Scheduler.count_pieces(edit self) {
+  claim identical(@graph, old @graph) and @counts_every_piece()
+  claim @mover.follows(old @mover) and @mover.pool.holding == old @mover.pool.holding
+
+  for index, piece in @graph.pieces {
+    invariant @pending >= @graph.progress()[..index].count(each => is_pending(each))
+
     @mover.pool.add_reader(piece.from)
     if not piece.is_late() { @pending += 1 }
     if piece.kind == :relay {
@@ -60,8 +85,18 @@ fn Scheduler.move_pieces(edit self) {
       @mover.pool.expect_relay(piece.width)
     }
   }
+}
+
+fn Scheduler.move_pieces(edit self) {
+  proved require @is_sound() and @counts_every_piece()
+  claim if succeeds { @follows(old self) and not @mover.has_loan() }
+  claim if succeeds {
+    every piece in @graph.progress() { is_finished(piece) }
+  }
 
   while @pending > 0 {
+    invariant @follows(old self)
+
     if @next_ready() is some(index) {
       @write(index, @graph.pieces[index].unwritten())
     } else {
@@ -70,49 +105,144 @@ fn Scheduler.move_pieces(edit self) {
   }
 
   @mover.end_loan()
-  for piece in @graph.pieces {
-    if piece.kind != :fill { break }
-    if piece.is_late() { @mover.copy_bytes(piece.from, piece.to, piece.width) }
+  for index in 0..@graph.pieces.size {
+    invariant @follows(old self) and not @mover.has_loan()
+    invariant every at, piece in @graph.progress() {
+      is_finished(piece) or (at >= index and piece.kind == :fill and not piece.is_in_the_way)
+    }
+
+    proof fills_come_first(@graph)
+    if @graph.pieces[index].kind != :fill { break }
+    proof when_a_piece_finishes(@graph.progress()[index], @graph.pieces[index].unwritten())
+    if @graph.pieces[index].is_late() { @write(index, @graph.pieces[index].unwritten()) }
+    prove is_finished(@graph.progress()[index])
   }
 }
 
 // A store may free a register and a fill takes one up, so relays, which need one, go between them.
 fn Scheduler.next_ready(edit self) -> Int? {
+  claim @graph.is_as_far_as(old @graph) and identical(self, Scheduler { ..old self, graph: @graph })
+
   if @graph.pop_ready(:store) is some(index) { return index }
   if @mover.can_relay() and @graph.pop_ready(:relay) is some(index) { return index }
   @graph.pop_ready(:fill) else @graph.pop_ready(:relay)
 }
 
 fn Scheduler.write(edit self, index: Int, bytes: Bits) {
+  require bytes != 0
+  spec was = (old @graph).progress()[index]
+  proved require @is_sound() and @counts_every_piece()
+  claim if succeeds { @follows(old self) }
+  claim if succeeds {
+    @graph.has_changed(old @graph, index, was.unread & ~bytes, was.held & ~bytes, was.held_at)
+  }
+
+  claim if succeeds and was.kind == :fill { @mover.takes_no_loan(old @mover) }
+
+  proof facts_of_piece(@graph, index)
+  proof piece_is_real(self, index)
   piece = @graph.pieces[index]
+  @mover.pool.mark_filled(piece.to)
 
   // The unread bytes go first, since the held ones may overwrite their source.
-  if bytes & piece.unread != 0 {
-    @mover.copy_ranges(piece.from, piece.to, bytes & piece.unread)
-    @graph.mark_read(index, bytes & piece.unread)
-    if piece.unread & ~bytes == 0 { @mover.pool.remove_reader(piece.from) }
+  if bytes & piece.unread != 0 { @write_unread(index, bytes & piece.unread) }
+  prove @graph.has_changed(old @graph, index, was.unread & ~bytes, was.held, was.held_at) by {
+    prove was.unread & ~(bytes & was.unread) == was.unread & ~bytes
+    prove if bytes & was.unread == 0 { was.unread & ~bytes == was.unread }
   }
 
-  if bytes & piece.held != 0 {
-    @mover.copy_ranges(piece.held_at, piece.to, bytes & piece.held)
-    @graph.mark_delivered(index, bytes)
-    if piece.held & ~bytes == 0 { @mover.release(piece.held_at + piece.held.trailing_zeros()) }
+  if bytes & piece.held != 0 { @write_held(index, bytes & piece.held) }
+  prove @graph.has_changed(
+    old @graph,
+    index,
+    was.unread & ~bytes,
+    was.held & ~bytes,
+    was.held_at,
+  ) by {
+    prove was.held & ~(bytes & was.held) == was.held & ~bytes
+    prove if bytes & was.held == 0 { was.held & ~bytes == was.held }
   }
 
-  @mover.pool.mark_filled(piece.to)
-  if bytes == piece.unwritten() {
+  spec now = Piece { ..was, unread: was.unread & ~bytes, held: was.held & ~bytes }
+  proof when_a_piece_finishes(was, bytes)
+  proof counts_change((old @graph).progress(), index, now)
+
+  if bytes == piece.unwritten() and not piece.is_late() {
     @graph.mark_finished(index)
     @pending -= 1
     if piece.kind == :relay { @pending_relays -= 1 }
   }
 }
 
+fn Scheduler.write_unread(edit self, index: Int, bytes: Bits) {
+  spec was = (old @graph).progress()[index]
+  proved require @is_sound() and @has_room_for(index) and bytes & ~@graph.pieces[index].unread == 0
+  claim if succeeds {
+    @is_sound() and @has_room_for(index) and @mover.follows(old @mover)
+  }
+
+  claim if succeeds {
+    @graph.has_changed(old @graph, index, was.unread & ~bytes, was.held, was.held_at)
+  }
+
+  claim if succeeds and was.kind == :fill { @mover.takes_no_loan(old @mover) }
+
+  proof facts_of_piece(@graph, index)
+  proof piece_is_real(self, index)
+  @check_source(index, bytes)
+  from = @graph.pieces[index].from
+  @mover.copy_ranges(from, @graph.pieces[index].to, bytes)
+  @graph.mark_read(index, bytes)
+  prove was.held & ~bytes == was.held
+  proof writing_is_sound(old self, self, index, from, bytes)
+  if @graph.pieces[index].unread == 0 { @mover.pool.remove_reader(from) }
+}
+
+fn Scheduler.write_held(edit self, index: Int, bytes: Bits) {
+  spec was = (old @graph).progress()[index]
+  proved require @is_sound()
+    and @has_room_for(index)
+    and bytes != 0
+    and bytes & ~@graph.pieces[index].held == 0
+  claim if succeeds { @is_sound() and @mover.follows(old @mover) }
+  claim if succeeds {
+    @graph.has_changed(old @graph, index, was.unread, was.held & ~bytes, was.held_at)
+  }
+
+  claim if succeeds and was.kind == :fill { @mover.takes_no_loan(old @mover) }
+
+  proof facts_of_piece(@graph, index)
+  held_at = @graph.pieces[index].held_at
+  @mover.copy_ranges(held_at, @graph.pieces[index].to, bytes)
+  @graph.mark_delivered(index, bytes)
+  prove was.unread & ~bytes == was.unread
+  proof writing_is_sound(old self, self, index, held_at, bytes)
+  if @graph.pieces[index].held != 0 { return }
+  spec before = self
+  at = held_at + bytes.trailing_zeros()
+  prove has_bit(was.held, bytes.trailing_zeros()) and (old self).has_held_bytes_of(index)
+  @mover.release(at)
+  proof releasing_is_sound(before, self, index, at)
+}
+
+// Panics unless these bytes of a piece's source still have their original values. It comes before
+// each read, so that the proofs needn't cover the order of the pieces, or any count of readers.
+fn Scheduler.check_source(self, index: Int, bytes: Bits) {
+  proved require @is_sound()
+  claim @can_read(index, bytes)
+
+  proof facts_of_piece(@graph, index)
+  if not (@mover.pool.is_reserved(@graph.pieces[index].from) and @graph.is_intact(index, bytes)) {
+    panic("a source was overwritten before it was read")
+  }
+}
+
 // Makes some progress when no piece is ready, in the cheapest way that there's room for.
 fn Scheduler.unblock(edit self) {
-  if @graph.pop_copied() is some((index, copy_at)) {
-    @graph.mark_held(index, @graph.pieces[index].unread, copy_at)
-    return @mover.pool.remove_reader(@graph.pieces[index].from)
-  }
+  proved require @is_sound() and @counts_every_piece()
+  claim if succeeds { @follows(old self) }
+
+  if @graph.pop_copied() is some((index, copy_at)) { return @use_copy(index, copy_at) }
 
   if @next_to_park() is some(index) and @take_register(index) is some(slot) {
     return @park(index, slot)
@@ -123,10 +253,42 @@ fn Scheduler.unblock(edit self) {
   index = @graph.first_in_the_way() else panic("no byte is free, so they're all in cycles")
   piece = @graph.pieces[index]
   may_relay = @pending_relays > 0 or not (is_register(piece.from) and is_register(piece.to))
-  @park(index, @mover.squeeze_in(@parkable_width(index), may_relay))
+  spec before = self
+  slot = @mover.squeeze_in(@parkable_width(index), may_relay)
+  proof room_is_vacant(before, self, slot)
+  @park(index, slot)
+}
+
+// Has a piece read its bytes from a finished piece's destination, so that its source is free.
+fn Scheduler.use_copy(edit self, index: Int, copy_at: Address) {
+  proved require @is_sound() and @counts_every_piece()
+  proved require 0 <= index < @graph.pieces.size
+  proved require any done in 0..@graph.pieces.size {
+    @graph.pieces[done].leaves_copy_for(@graph.pieces[index], copy_at)
+  }
+
+  claim @follows(old self)
+
+  spec reader = @graph.pieces[index]
+  proof facts_of_piece(@graph, index)
+  prove every done in 0..@graph.pieces.size {
+    if @graph.pieces[done].leaves_copy_for(reader, copy_at) {
+      every byte in 0..reader.width {
+        @graph.has_written(copy_at + byte) and @is_held(index, reader.from + byte, copy_at + byte)
+      }
+    }
+  } by {
+    facts_of_piece(@graph, done)
+  }
+
+  @graph.mark_held(index, @graph.pieces[index].unread, copy_at)
+  prove @is_sound()
+  @mover.pool.remove_reader(@graph.pieces[index].from)
 }
 
 fn Scheduler.next_to_park(edit self) -> Int? {
+  claim @graph.is_as_far_as(old @graph) and identical(self, Scheduler { ..old self, graph: @graph })
+
   held = @mover.held_count()
   if held == 0 { return @graph.first_in_the_way() }
   if held < max_held { @graph.last_in_the_way() } else { none }
@@ -134,25 +296,48 @@ fn Scheduler.next_to_park(edit self) -> Int? {
 
 // Takes a whole free register for a piece, unless the relays would be left without one.
 fn Scheduler.take_register(edit self, index: Int) -> Slot? {
+  proved require @is_sound() and @counts_every_piece()
+  claim @follows(old self)
+  claim if result is some(slot) { @is_vacant(slot) and @can_fill(index, slot) }
+
   free = @mover.pool.free()
   slot = try @mover.pool.choose(free, @parkable_width(index))
   piece = @graph.pieces[index]
   ends_a_relay = piece.kind == :relay and piece.unread.count_ones() == slot.width
   if free.count_ones() == 1 and @pending_relays > Int(ends_a_relay) { return none }
-  @mover.pool.hold(slot)
+  @mover.hold(slot)
+  proof room_is_vacant(old self, self, slot)
   slot
 }
 
 fn Scheduler.parkable_width(self, index: Int) -> Width {
+  claim @graph.pieces.get(index) is some(piece) and starts_with_range(piece.unread, result)
+
   widest_within(first_range(@graph.pieces[index].unread).1)
 }
 
 // Copies as many of a piece's first unread bytes as the slot holds.
 fn Scheduler.park(edit self, index: Int, slot: Slot) {
+  proved require @is_sound() and @counts_every_piece()
+  proved require @is_vacant(slot) and @can_fill(index, slot)
+  claim if succeeds { @follows(old self) }
+
+  proof facts_of_piece(@graph, index)
   piece = @graph.pieces[index]
   start = piece.unread.trailing_zeros()
   bytes = span(start, slot.width)
+  @check_source(index, bytes)
+  proof piece_is_real(self, index)
+  prove has_bit(piece.unread, start + slot.width - 1) and start + slot.width <= piece.width
+  prove every at in piece.from + start..piece.from + start + slot.width {
+    has_bit(bytes, at - piece.from) and @mover.can_read(at)
+  }
+
   @mover.copy_bytes(piece.from + start, slot.at, slot.width)
   @graph.mark_held(index, bytes, slot.at - start)
+  @holders = proof_only(@holders.with_item_at(area(slot.at), index))
+  proof parking_is_sound(old self, self, index, slot, start, bytes)
+  prove is_pending(@graph.progress()[index]) == is_pending((old @graph).progress()[index])
+  prove @counts_every_piece()
   if bytes == piece.unread { @mover.pool.remove_reader(piece.from) }
 }

@@ -27,21 +27,7 @@ pub proof fn finished_code_matches(machine: Machine, job: Job, code: Code, all: 
   require floor <= base, floor <= job.new_stack_pointer, job.callers_stack < address_limit
 
   claim every instruction in all { can_run(machine, instruction) }
-  claim stack_pointer_after(all) == job.new_stack_pointer - base
-  claim every count in 0..=all.size {
-    stack_pointer_after(all[..count]) >= code.stack_pointer - base
-  }
-
-  claim any count in 0..=all.size {
-    stack_pointer_after(all[..count]) == code.stack_pointer - base
-  }
-
-  claim every index, instruction in all {
-    if instruction is :adjust_stack(bytes) {
-      index == if bytes < 0 { 0 } else { all.size - 1 }
-    }
-  }
-
+  claim moves_stack_pointer(all, code.stack_pointer - base, job.new_stack_pointer - base)
   claim every at: Int {
     if 0 <= at and (in_register(at) or at >= job.new_stack_pointer) {
       value_after(all, cell_at(at, base)) == value_of(code.content(at), base)
@@ -211,4 +197,29 @@ proof fn one_write_matches(
       == (0 <= at < address_limit
         and cell == cell_at(at, base)
         and step_of(instruction, code.stack_pointer).writes(at))
+}
+
+pub proof fn only_writes_change_bytes(machine: Machine, code: Code) {
+  require code.stays_on(machine)
+  claim every at: Int { code.has_written(at) or code.content(at) == :original(at) }
+  claim every at: Int {
+    if code.has_written(at) { in_register(at) or at >= code.stack_pointer }
+  }
+
+  prove every index in 0..code.instructions.size {
+    step = code.steps()[index]
+    step.to >= code.stack_pointer or in_register(step.to + step.width - 1)
+  } by {
+    instruction_can_run(machine, code, index)
+  }
+
+  prove every at: Int { code.has_written(at) or code.content(at) == :original(at) } by {
+    unwritten_is_original(code.steps(), at)
+  }
+}
+
+proof fn unwritten_is_original(steps: [Step], at: Int) {
+  claim (any step in steps { step.writes(at) }) or content_after(steps, at) == :original(at)
+
+  if steps.size > 0 { unwritten_is_original(steps[..steps.size - 1], at) }
 }

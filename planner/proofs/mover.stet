@@ -4,6 +4,10 @@ part of mover
 
 pub spec fn Mover.has_loan(self) -> Bool { @loan is not none }
 
+pub spec fn Mover.takes_no_loan(self, earlier: Mover) -> Bool {
+  earlier.has_loan() or not @has_loan()
+}
+
 spec fn Mover.is_on_loan(self, at: Int) -> Bool { @loan is some(loan) and loan.slot.covers(at) }
 
 // What a byte will hold once any loan has ended.
@@ -142,6 +146,7 @@ pub spec fn area(at: Int) -> Int {
 // Whether a slot has been taken to hold a value, in an area that had nothing to keep.
 pub spec fn Mover.has_made_room(self, earlier: Mover, slot: Slot) -> Bool {
   @is_sound()
+    and slot.at >= 0
     and @follows(earlier)
     and @pool.sources == earlier.pool.sources
     and @pool.filled == earlier.pool.filled
@@ -153,5 +158,18 @@ pub spec fn Mover.has_made_room(self, earlier: Mover, slot: Slot) -> Bool {
     })
     and every at: Int {
       if earlier.keeps(at) { @content(at) == earlier.content(at) }
+    }
+}
+
+// Whether the area of scratch space that includes an address has been given up, and that's all.
+pub spec fn Mover.has_released(self, earlier: Mover, address: Int) -> Bool {
+  @is_sound()
+    and @follows(earlier)
+    and @takes_no_loan(earlier)
+    and @pool.sources == earlier.pool.sources
+    and @pool.filled == earlier.pool.filled
+    and (every at: Int { @content(at) == earlier.content(at) })
+    and every at: Int {
+      @holds(at) == (earlier.holds(at) and (area(at) != area(address) or address >= floor))
     }
 }

@@ -113,6 +113,34 @@ pub spec fn Job.is_in_bounds(self) -> Bool {
   }
 }
 
+pub spec fn Job.is_on(self, machine: Machine) -> Bool {
+  every at: Int {
+    goal(@runs, at) == :original(at)
+      or (is_real(machine, at) and if goal(@runs, at) is :original(from) { is_real(machine, from) })
+  }
+}
+
+pub spec fn Job.may_use(self, register: Int) -> Bool {
+  has_bit(@writable, register) and not has_bit(@in_place, register)
+}
+
+// What the scheduler needs to know of a job.
+pub spec fn Job.is_proper(self, machine: Machine) -> Bool {
+  are_apart(@runs)
+    and @is_in_bounds()
+    and @is_on(machine)
+    and floor <= @old_stack_pointer
+    and floor <= @new_stack_pointer
+    and @callers_stack < address_limit
+}
+
+pub spec fn Job.stands_for(self, machine: Machine, request: Request) -> Bool {
+  @has_limits_of(machine, request)
+    and @has_runs_of(request)
+    and @keeps_arguments_of(request)
+    and every move in request.moves { is_acceptable(machine, request, move) }
+}
+
 pub spec fn Job.keeps_arguments_of(self, request: Request) -> Bool {
   every register in 0..64 {
     has(@in_place, register) == holds_argument_in_place(request, register)
@@ -189,4 +217,20 @@ pub proof fn goal_of_each_run(runs: [Run]) {
   }
 
   if runs.size > 0 { goal_of_each_run(runs[..runs.size - 1]) }
+}
+
+pub proof fn job_is_proper(machine: Machine, request: Request, job: Job) {
+  require job.stands_for(machine, request)
+  claim job.is_proper(machine)
+
+  prove every move in request.moves {
+    every at in target(request, move, 0)..target(request, move, move.width) {
+      goal(job.runs, at) == wanted(request, move, at - target(request, move, 0))
+        and is_real(machine, at)
+        and is_in_bounds(at)
+        and if goal(job.runs, at) is :original(from) {
+          is_real(machine, from) and is_in_bounds(from)
+        }
+    }
+  }
 }

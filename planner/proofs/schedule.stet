@@ -1,0 +1,371 @@
+// What's true between one step of the schedule and the next.
+
+part of schedule
+
+// The rules that `shuffle.plan` claims, in terms of a job's addresses.
+pub spec fn carries_out(machine: Machine, job: Job, plan: Plan) -> Bool {
+  base = job.old_stack_pointer
+  lowest = floor - plan.scratch.stack_bytes
+  (every instruction in plan.instructions { can_run(machine, instruction) })
+    and moves_stack_pointer(plan.instructions, lowest - base, job.new_stack_pointer - base)
+    and plan.scratch.stack_bytes <= job.spare_stack
+    and (every at in 0..address_limit {
+      is_settled =
+        goal(job.runs, at) != :original(at) or not is_written(plan.instructions, cell_at(at, base))
+      if is_settled and (in_register(at) or at >= job.new_stack_pointer) {
+        value_after(plan.instructions, cell_at(at, base)) == value_of(goal(job.runs, at), base)
+      }
+    })
+    and every cell: Cell {
+      at = address_of_cell(cell, base)
+      if is_written(plan.instructions, cell) {
+        0 <= at < address_limit
+          and cell == cell_at(at, base)
+          and (goal(job.runs, at) != :original(at) or is_scratch(job, plan, at))
+      }
+    }
+}
+
+pub spec fn is_scratch(job: Job, plan: Plan, at: Int) -> Bool {
+  if not in_register(at) { return floor - plan.scratch.stack_bytes <= at < floor }
+  number = number_at(at)
+  job.may_use(number)
+    and (plan.scratch.lists(number) or any run in job.runs { number_at(run.to) == number })
+}
+
+// `mover` has made the copies, and `code` is its code with the constants added.
+proof fn plan_carries_out(machine: Machine, job: Job, mover: Mover, code: Code, plan: Plan) {
+  require job.is_proper(machine), identical(mover.job, job), identical(mover.pool.machine, machine)
+  require mover.is_sound(), not mover.has_loan()
+  require every at in 0..address_limit {
+    if is_copied_to(job.runs, at) { mover.content(at) == goal(job.runs, at) }
+  }
+
+  require code.has_constants(mover.code, job.runs, address_limit),
+    code.is_for(job),
+    code.is_finished_as(job, plan.instructions)
+  require plan.scratch.stack_bytes == floor - code.stack_pointer
+  require every number in 0..max_registers {
+    has_bit(mover.pool.usable, number) == job.may_use(number)
+      and has_bit(mover.pool.destinations, number)
+        == (any run in job.runs { number_at(run.to) == number })
+      and plan.scratch.lists(number)
+        == (has_bit(mover.pool.overwritten, number)
+          and not has_bit(mover.pool.destinations, number))
+  }
+
+  claim carries_out(machine, job, plan)
+
+  only_writes_change_bytes(machine, code)
+  finished_code_matches(machine, job, code, plan.instructions)
+  prove every at in 0..address_limit {
+    if code.has_written(at) {
+      goal(job.runs, at) != :original(at) or is_scratch(job, plan, at)
+    }
+  }
+
+  prove every at in 0..address_limit {
+    if goal(job.runs, at) != :original(at) or not code.has_written(at) {
+      code.content(at) == goal(job.runs, at)
+    }
+  }
+
+  prove every at in 0..address_limit {
+    is_written(plan.instructions, cell_at(at, job.old_stack_pointer)) == code.has_written(at)
+  }
+}
+
+spec fn Scheduler.is_sound(self) -> Bool {
+  @mover.is_sound()
+    and @graph.runs == @mover.job.runs
+    and @mover.job.is_in_bounds()
+    and @mover.job.is_on(@mover.pool.machine)
+    and @holders.size == max_registers + 1
+    and @written_bytes_are_final()
+    and @other_sources_are_intact()
+    and every index in 0..@graph.pieces.size { @has_held_bytes_of(index) }
+}
+
+spec fn Scheduler.has_held_bytes_of(self, index: Int) -> Bool {
+  @graph.progress().get(index) is some(piece) and every byte in 0..64 {
+    if has_bit(piece.held, byte) { @is_held(index, piece.from + byte, piece.held_at + byte) }
+  }
+}
+
+spec fn Scheduler.written_bytes_are_final(self) -> Bool {
+  every at: Int {
+    if @graph.has_written(at) {
+      @mover.content(at) == goal(@graph.runs, at)
+        and if in_register(at) { has_bit(@mover.pool.filled, number_at(at)) } else { at >= floor }
+    }
+  }
+}
+
+spec fn Scheduler.is_source(self, at: Int) -> Bool {
+  if in_register(at) { has_bit(@mover.pool.sources, number_at(at)) } else { at >= floor }
+}
+
+spec fn Scheduler.other_sources_are_intact(self) -> Bool {
+  every at: Int {
+    if @is_source(at) and not @graph.has_written(at) { @mover.content(at) == :original(at) }
+  }
+}
+
+// Whether a piece has a copy of one byte, in its own scratch space or in a finished destination.
+spec fn Scheduler.is_held(self, index: Int, from: Int, at: Int) -> Bool {
+  0 <= at < address_limit
+    and is_real(@mover.pool.machine, at)
+    and @mover.content(at) == :original(from)
+    and (@graph.has_written(at) or (@mover.holds(at) and @holders.get(area(at)) == index))
+}
+
+spec fn is_finished(piece: Piece) -> Bool { piece.unread == 0 and piece.held == 0 }
+
+spec fn is_pending(piece: Piece) -> Bool {
+  not is_finished(piece) and (piece.kind != :fill or piece.is_in_the_way)
+}
+
+spec fn Scheduler.counts_every_piece(self) -> Bool {
+  @pending >= @graph.progress().count(piece => is_pending(piece))
+}
+
+// Whether a step has kept all of that true.
+spec fn Scheduler.follows(self, earlier: Scheduler) -> Bool {
+  @is_sound() and @counts_every_piece() and @mover.follows(earlier.mover)
+}
+
+// Whether a piece's unread bytes are where they started.
+spec fn Scheduler.can_read(self, index: Int, bytes: Bits) -> Bool {
+  @graph.pieces.get(index) is some(piece) and every byte in 0..piece.width {
+    if has_bit(bytes, byte) {
+      @is_source(piece.from + byte) and not @graph.has_written(piece.from + byte)
+    }
+  }
+}
+
+// Whether a slot is scratch space in which no piece has anything.
+spec fn Scheduler.is_vacant(self, slot: Slot) -> Bool {
+  slot.at >= 0
+    and (every at in slot.at..slot.at + slot.width {
+      @mover.holds(at) and @mover.can_write(at) and area(at) == area(slot.at)
+    })
+    and every piece in @graph.progress() {
+      every byte in 0..64 {
+        if has_bit(piece.held, byte) and @mover.holds(piece.held_at + byte) {
+          area(piece.held_at + byte) != area(slot.at)
+        }
+      }
+    }
+}
+
+// Whether a piece's destination can't be given out as scratch space.
+spec fn Scheduler.has_room_for(self, index: Int) -> Bool {
+  @graph.pieces.get(index) is some(piece) and every at in piece.to..piece.to + piece.width {
+    is_real(@mover.pool.machine, at)
+      and if in_register(at) { has_bit(@mover.pool.filled, number_at(at)) } else { at >= floor }
+  }
+}
+
+// Whether a set's lowest `count` members are consecutive.
+spec fn starts_with_range(bits: Bits, count: Int) -> Bool {
+  start = bits.trailing_zeros()
+  every member in start..start + count { has_bit(bits, member) }
+}
+
+spec fn Scheduler.can_fill(self, index: Int, slot: Slot) -> Bool {
+  @graph.pieces.get(index) is some(piece) and starts_with_range(piece.unread, slot.width)
+}
+
+proof fn room_is_vacant(before: Scheduler, after: Scheduler, slot: Slot) {
+  require before.is_sound(), after.mover.has_made_room(before.mover, slot)
+  require identical(after, Scheduler { ..before, mover: after.mover })
+  claim after.is_sound() and after.is_vacant(slot)
+}
+
+proof fn piece_is_real(scheduler: Scheduler, index: Int) {
+  spec machine = scheduler.mover.pool.machine
+
+  require scheduler.is_sound()
+
+  claim if scheduler.graph.pieces.get(index) is some(piece) {
+    (every at in piece.to..piece.to + piece.width {
+      is_real(machine, at) and is_in_bounds(at) and area(at) == area(piece.to)
+    })
+      and every at in piece.from..piece.from + piece.width {
+        is_real(machine, at) and is_in_bounds(at)
+      }
+  }
+
+  facts_of_piece(scheduler.graph, index)
+  if scheduler.graph.pieces.get(index) is some(piece) {
+    prove goal(scheduler.graph.runs, piece.to) != :original(piece.to)
+    prove every at in piece.from..piece.from + piece.width {
+      goal(scheduler.graph.runs, piece.to + (at - piece.from)) == :original(at)
+        and is_real(machine, at)
+        and is_in_bounds(at)
+    }
+  }
+}
+
+// Copying a piece's bytes to its destination disturbs nothing that has been written or is held.
+proof fn writing_is_sound(before: Scheduler, after: Scheduler, index: Int, from: Int, bytes: Bits) {
+  spec piece = before.graph.pieces[index]
+
+  require before.is_sound(), before.has_room_for(index), after.holders == before.holders
+  require every byte in 0..64 {
+    if has_bit(bytes, byte) {
+      (has_bit(piece.unread, byte) or has_bit(piece.held, byte))
+        and before.mover.content(from + byte) == :original(piece.from + byte)
+    }
+  }
+
+  require after.mover.has_copied_set(before.mover, from, piece.to, bytes)
+  require after.graph.has_changed(
+    before.graph,
+    index,
+    piece.unread & ~bytes,
+    piece.held & ~bytes,
+    piece.held_at,
+  )
+
+  claim after.is_sound()
+
+  facts_of_piece(before.graph, index)
+  prove every at: Int {
+    if has_bit(bytes, at - piece.to) {
+      piece.covers(at)
+        and not before.graph.has_written(at)
+        and not before.mover.holds(at)
+        and before.mover.keeps(at)
+    }
+  }
+
+  prove every at: Int {
+    after.graph.has_written(at) == (before.graph.has_written(at) or has_bit(bytes, at - piece.to))
+  }
+
+  prove every at: Int {
+    if has_bit(bytes, at - piece.to) { after.mover.content(at) == goal(before.graph.runs, at) }
+  }
+
+  prove after.written_bytes_are_final()
+  prove after.other_sources_are_intact()
+  prove every other in 0..before.graph.pieces.size { after.has_held_bytes_of(other) } by {
+    held_bytes_stay(before, after, other)
+  }
+}
+
+// A piece's held bytes are safe if nothing changes in them, or in whose they are.
+proof fn held_bytes_stay(before: Scheduler, after: Scheduler, index: Int) {
+  spec was = before.graph.progress()[index]
+  spec now = after.graph.progress()[index]
+
+  require before.has_held_bytes_of(index), after.graph.pieces.size == before.graph.pieces.size
+  require identical(after.mover.pool.machine, before.mover.pool.machine)
+  require now.from == was.from, now.held_at == was.held_at
+  require every byte in 0..64 {
+    at = was.held_at + byte
+    if has_bit(now.held, byte) {
+      has_bit(was.held, byte)
+        and if before.is_held(index, was.from + byte, at) {
+          after.is_held(index, was.from + byte, at)
+        }
+    }
+  }
+
+  claim after.has_held_bytes_of(index)
+}
+
+// A piece that holds nothing more can give up its scratch space, since no other has bytes there.
+proof fn releasing_is_sound(before: Scheduler, after: Scheduler, index: Int, at: Int) {
+  require before.is_sound(), identical(after, Scheduler { ..before, mover: after.mover })
+  require before.graph.pieces.get(index) is some(piece) and piece.held == 0
+  require 0 <= at < address_limit,
+    before.graph.has_written(at) or before.holders.get(area(at)) == index
+  require after.mover.has_released(before.mover, at)
+  claim after.is_sound()
+
+  prove every other: Int {
+    if before.mover.holds(other) and before.holders.get(area(other)) != index {
+      after.mover.holds(other)
+    }
+  }
+
+  prove every other in 0..before.graph.pieces.size { after.has_held_bytes_of(other) } by {
+    held_bytes_stay(before, after, other)
+  }
+}
+
+// Copying a piece's first unread bytes to a vacant slot disturbs nothing else.
+proof fn parking_is_sound(
+  before: Scheduler,
+  after: Scheduler,
+  index: Int,
+  slot: Slot,
+  start: Int,
+  bytes: Bits,
+) {
+  spec piece = before.graph.pieces[index]
+
+  require before.is_sound(), before.is_vacant(slot), before.can_read(index, bytes)
+  require 0 <= start, start + slot.width <= piece.width, piece.held == 0
+  require every byte in 0..64 {
+    has_bit(bytes, byte) == (start <= byte < start + slot.width)
+      and if has_bit(bytes, byte) { has_bit(piece.unread, byte) }
+  }
+
+  require after.mover.has_copied(
+    before.mover,
+    slot.at,
+    slot.at + slot.width,
+    piece.from + start - slot.at,
+  )
+  require after.graph.has_changed(
+    before.graph,
+    index,
+    piece.unread & ~bytes,
+    bytes,
+    slot.at - start,
+  )
+  require 0 <= area(slot.at) <= max_registers,
+    after.holders == before.holders.with_item_at(area(slot.at), index)
+
+  claim after.is_sound()
+
+  facts_of_piece(before.graph, index)
+  prove every at: Int { after.graph.has_written(at) == before.graph.has_written(at) }
+  prove every at in slot.at..slot.at + slot.width {
+    not before.graph.has_written(at) and not before.is_source(at)
+  }
+
+  prove after.written_bytes_are_final()
+  prove after.other_sources_are_intact()
+  prove every byte in start..start + slot.width {
+    has_bit(bytes, byte)
+      and before.mover.content(piece.from + byte) == :original(piece.from + byte)
+      and after.is_held(index, piece.from + byte, slot.at - start + byte)
+  }
+
+  prove after.has_held_bytes_of(index)
+  prove every other in 0..before.graph.pieces.size {
+    if other != index { after.has_held_bytes_of(other) }
+  } by {
+    held_bytes_stay(before, after, other)
+  }
+}
+
+proof fn when_a_piece_finishes(piece: Piece, bytes: Bits) {
+  claim if is_finished(piece) or bytes == piece.unread | piece.held {
+    piece.unread & ~bytes == 0 and piece.held & ~bytes == 0
+  }
+
+  claim is_finished(piece) == (piece.unread | piece.held == 0)
+}
+
+proof fn counts_change(pieces: [Piece], index: Int, now: Piece) {
+  require 0 <= index < pieces.size
+  claim pieces.with_item_at(index, now).count(piece => is_pending(piece))
+    == pieces.count(piece => is_pending(piece))
+      + Int(is_pending(now))
+      - Int(is_pending(pieces[index]))
+}

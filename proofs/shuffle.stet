@@ -1,0 +1,110 @@
+// A plan that carries out a job meets the request that the job stands for.
+
+part of shuffle
+
+// One byte of a move, as a cell and as an address.
+proof fn byte_matches(machine: Machine, request: Request, job: Job, move: Move, byte: Int) {
+  spec at = target(request, move, byte)
+  spec base = job.old_stack_pointer
+
+  require job.stands_for(machine, request), request.moves.has(move), 0 <= byte < move.width
+
+  claim 0 <= at < address_limit and (in_register(at) or at >= job.new_stack_pointer)
+  claim cell_at(at, base) == destination(request, move, byte)
+    and address_of_cell(destination(request, move, byte), base) == at
+  claim value_of(goal(job.runs, at), base) == wish(move, byte)
+  claim (goal(job.runs, at) == :original(at)) == (wish(move, byte) == :original(cell_at(at, base)))
+  claim if goal(job.runs, at) != :original(at) { not is_protected(request, cell_at(at, base)) }
+
+  prove is_acceptable(machine, request, move)
+  prove goal(job.runs, at) == wanted(request, move, byte)
+}
+
+// An address that a run writes is a destination, and isn't protected.
+proof fn goal_is_allowed(machine: Machine, request: Request, job: Job, at: Int) {
+  spec cell = cell_at(at, job.old_stack_pointer)
+
+  require job.stands_for(machine, request), 0 <= at < address_limit
+
+  claim if goal(job.runs, at) != :original(at) {
+    is_destination(request, cell) and not is_protected(request, cell)
+  }
+
+  claim if goal(job.runs, at) != :original(at) and in_register(at) {
+    is_destination_register(request, number_at(at))
+  }
+
+  if request.moves.first_where(
+    move => target(request, move, 0) <= at < target(request, move, move.width)
+  ) is some(move) {
+    byte_matches(machine, request, job, move, at - target(request, move, 0))
+  }
+}
+
+proof fn writes_are_allowed(machine: Machine, request: Request, job: Job, made: Plan) {
+  require job.stands_for(machine, request), carries_out(machine, job, made)
+  claim every at: Cell {
+    if is_written(made.instructions, at) {
+      not is_protected(request, at)
+        and (is_destination(request, at) or made.scratch.includes(request, at))
+    }
+  }
+
+  goal_of_each_run(job.runs)
+  prove every run in job.runs {
+    if in_register(run.to) { is_destination_register(request, number_at(run.to)) }
+  } by {
+    goal_is_allowed(machine, request, job, run.to)
+  }
+
+  prove every at in 0..address_limit {
+    cell = cell_at(at, job.old_stack_pointer)
+    if goal(job.runs, at) != :original(at) {
+      is_destination(request, cell) and not is_protected(request, cell)
+    }
+  } by {
+    goal_is_allowed(machine, request, job, at)
+  }
+
+  prove every at in 0..address_limit {
+    cell = cell_at(at, job.old_stack_pointer)
+    if is_scratch(job, made, at) {
+      made.scratch.includes(request, cell) and not is_protected(request, cell)
+    }
+  }
+}
+
+proof fn destinations_are_right(machine: Machine, request: Request, job: Job, made: Plan) {
+  require job.stands_for(machine, request), carries_out(machine, job, made)
+  claim every move in request.moves {
+    every byte in 0..move.width {
+      at = destination(request, move, byte)
+      value_after(made.instructions, at) == wish(move, byte)
+        and if wish(move, byte) == :original(at) { not is_written(made.instructions, at) }
+    }
+  } by {
+    destination_is_right(machine, request, job, made, move, byte)
+  }
+}
+
+proof fn destination_is_right(
+  machine: Machine,
+  request: Request,
+  job: Job,
+  made: Plan,
+  move: Move,
+  byte: Int,
+) {
+  spec at = destination(request, move, byte)
+
+  require job.stands_for(machine, request), carries_out(machine, job, made)
+  require request.moves.has(move), 0 <= byte < move.width
+
+  claim if wish(move, byte) == :original(at) { not is_written(made.instructions, at) }
+  claim value_after(made.instructions, at) == wish(move, byte)
+
+  byte_matches(machine, request, job, move, byte)
+  prove if wish(move, byte) == :original(at) {
+    not is_scratch(job, made, target(request, move, byte))
+  }
+}
