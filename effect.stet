@@ -5,7 +5,7 @@
 
 pub module
 
-import ./machine { Instruction, Machine, Place, max_immediate }
+import ./machine { Instruction, Machine, Place, max_immediate, max_width }
 import ./request { Move, Refusal, Request, is_permitted }
 
 // A byte of the machine. One on the stack is counted from the old stack pointer.
@@ -149,6 +149,10 @@ pub spec fn is_destination(request: Request, at: Cell) -> Bool {
   any move in request.moves {
     any byte in 0..move.width { destination(request, move, byte) == at }
   }
+}
+
+pub spec fn writes_register(instructions: [Instruction], register: Int) -> Bool {
+  any offset in 0..max_width { is_written(instructions, :register(register, offset)) }
 }
 
 pub spec fn is_destination_register(request: Request, register: Int) -> Bool {

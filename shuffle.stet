@@ -8,10 +8,11 @@ part proofs/shuffle
 import ./effect {
   Cell, bottom, can_run, destination, has_fault, holds_argument_in_place, is_destination,
   is_destination_register, is_protected, is_written, moves_stack_pointer, value_after, wish,
+  writes_register,
 }
 import ./machine { Instruction, Machine, Register }
 import ./planner/address {
-  address_limit, address_of_cell, cell_at, in_register, number_at, value_of,
+  address_limit, address_of_cell, cell_at, in_register, is_real, number_at, value_of,
 }
 import ./planner/runs { Job, goal, goal_of_each_run, is_acceptable, job_is_proper, target, wanted }
 import ./planner/schedule { carries_out, is_scratch }
@@ -86,7 +87,16 @@ pub fn plan(machine: Machine, request: Request) -> Plan fails Refusal {
 
   claim if succeeds { result.scratch.stack_bytes <= request.spare_stack }
 
-  // The stack pointer covers just that space, and ends at the start of the new argument area.
+  // Each register that it reports is one that it writes, and isn't a destination.
+  claim if succeeds {
+    every register in result.scratch.registers {
+      writes_register(result.instructions, register)
+        and not is_destination_register(request, register)
+    }
+  }
+
+  // The stack pointer covers just the stack that it reports, and ends at the start of the new
+  // argument area.
   claim if succeeds {
     moves_stack_pointer(
       result.instructions,
@@ -114,5 +124,6 @@ pub fn plan(machine: Machine, request: Request) -> Plan fails Refusal {
   made = schedule.plan(machine, job)
   proof writes_are_allowed(machine, request, job, made)
   proof destinations_are_right(machine, request, job, made)
+  proof listed_registers_are_scratch(machine, request, job, made)
   made
 }

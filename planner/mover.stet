@@ -4,7 +4,8 @@ part proofs/mover
 
 import ../machine { Width, max_registers, max_width }
 import ./address {
-  Address, Content, floor, in_register, is_real, is_register, number_at, same_register,
+  Address, Content, address_limit, floor, in_register, is_real, is_register, number_at,
+  same_register,
 }
 import ./bits { Bits, first_range, last_range, span, widest_within }
 import ./code { Code }
@@ -113,7 +114,7 @@ fn Mover.transfer(edit self, from: Address, to: Address, width: Width) {
 fn Mover.relay(edit self, from: Address, to: Address, slot: Slot) {
   proved require @can_copy(from, to, slot.width) and @can_carry(slot)
   proved require not in_register(from) and not in_register(to)
-  claim @has_copied(old self, to, to + slot.width, from - to)
+  claim @has_copied(old self, to, to + slot.width, from - to) and @code.has_written(slot.at)
 
   @code.transfer(from, slot.at, slot.width)
   @code.transfer(slot.at, to, slot.width)
@@ -127,6 +128,8 @@ fn Mover.relay_slot(edit self, width: Width) -> Slot {
   claim if succeeds {
     @has_changed_nothing(old self) and @can_carry(result) and result.width <= width
   }
+
+  claim if succeeds { @wastes_nothing_but(old self, area(result.at)) }
 
   if @pool.choose(@pool.free(), width) is some(slot) {
     @pool.mark_used(slot)
@@ -146,6 +149,8 @@ fn Mover.borrow(edit self, width: Width) -> Slot {
   claim if succeeds {
     @has_changed_nothing(old self) and @can_carry(result) and result.width <= width
   }
+
+  claim if succeeds { @wastes_nothing_but(old self, area(result.at)) }
 
   room = @spare_stack - @held_on_stack
   if room == 0 { fail NoRoom {} }

@@ -73,7 +73,9 @@ pub fn plan(machine: Machine, job: Job) -> Plan fails Refusal {
 
 fn Scheduler.count_pieces(edit self) {
   claim identical(@graph, old @graph) and @counts_every_piece()
-  claim @mover.follows(old @mover) and @mover.pool.holding == old @mover.pool.holding
+  claim @mover.follows(old @mover)
+    and @mover.pool.holding == old @mover.pool.holding
+    and @mover.pool.overwritten == old @mover.pool.overwritten
 
   for index, piece in @graph.pieces {
     invariant @pending >= @graph.progress()[..index].count(each => is_pending(each))
@@ -178,7 +180,10 @@ fn Scheduler.write_unread(edit self, index: Int, bytes: Bits) {
   spec was = (old @graph).progress()[index]
   proved require @is_sound() and @has_room_for(index) and bytes & ~@graph.pieces[index].unread == 0
   claim if succeeds {
-    @is_sound() and @has_room_for(index) and @mover.follows(old @mover)
+    @is_sound()
+      and @has_room_for(index)
+      and @mover.follows(old @mover)
+      and @mover.wastes_nothing(old @mover)
   }
 
   claim if succeeds {
@@ -204,7 +209,10 @@ fn Scheduler.write_held(edit self, index: Int, bytes: Bits) {
     and @has_room_for(index)
     and bytes != 0
     and bytes & ~@graph.pieces[index].held == 0
-  claim if succeeds { @is_sound() and @mover.follows(old @mover) }
+  claim if succeeds {
+    @is_sound() and @mover.follows(old @mover) and @mover.wastes_nothing(old @mover)
+  }
+
   claim if succeeds {
     @graph.has_changed(old @graph, index, was.unread, was.held & ~bytes, was.held_at)
   }
@@ -297,8 +305,14 @@ fn Scheduler.next_to_park(edit self) -> Int? {
 // Takes a whole free register for a piece, unless the relays would be left without one.
 fn Scheduler.take_register(edit self, index: Int) -> Slot? {
   proved require @is_sound() and @counts_every_piece()
-  claim @follows(old self)
-  claim if result is some(slot) { @is_vacant(slot) and @can_fill(index, slot) }
+  claim @is_sound() and @counts_every_piece() and @mover.follows(old @mover)
+  claim if result is some(slot) {
+    @is_vacant(slot)
+      and @can_fill(index, slot)
+      and @mover.wastes_nothing_but(old @mover, area(slot.at))
+  } else {
+    identical(self, old self)
+  }
 
   free = @mover.pool.free()
   slot = try @mover.pool.choose(free, @parkable_width(index))
@@ -320,7 +334,7 @@ fn Scheduler.parkable_width(self, index: Int) -> Width {
 fn Scheduler.park(edit self, index: Int, slot: Slot) {
   proved require @is_sound() and @counts_every_piece()
   proved require @is_vacant(slot) and @can_fill(index, slot)
-  claim if succeeds { @follows(old self) }
+  claim if succeeds { @follows(old self) and @mover.code.has_written(slot.at) }
 
   proof facts_of_piece(@graph, index)
   piece = @graph.pieces[index]

@@ -108,3 +108,41 @@ proof fn destination_is_right(
     not is_scratch(job, made, target(request, move, byte))
   }
 }
+
+proof fn listed_registers_are_scratch(machine: Machine, request: Request, job: Job, made: Plan) {
+  require job.stands_for(machine, request), carries_out(machine, job, made)
+  claim every register in made.scratch.registers {
+    writes_register(made.instructions, register) and not is_destination_register(request, register)
+  }
+
+  goal_of_each_run(job.runs)
+  prove every move in request.moves {
+    if move.width > 0 and move.to is :register(lane) and job.may_use(lane.register) {
+      any run in job.runs { number_at(run.to) == lane.register }
+    }
+  } by {
+    if move.width > 0 {
+      byte_matches(machine, request, job, move, 0)
+      run_starts_in_its_register(machine, request, job, target(request, move, 0))
+    }
+  }
+}
+
+proof fn run_starts_in_its_register(machine: Machine, request: Request, job: Job, at: Int) {
+  require job.stands_for(machine, request), 0 <= at < address_limit
+  claim if in_register(at) and goal(job.runs, at) != :original(at) {
+    any run in job.runs { number_at(run.to) == number_at(at) }
+  }
+
+  job_is_proper(machine, request, job)
+  goal_of_each_run(job.runs)
+  if job.runs.first_where(run => run.covers(at)) is some(run) {
+    // The byte before a register's first isn't real, so no run covers it.
+    before = address_of_cell(:register(number_at(at), -1), 0)
+    prove if in_register(at) and before >= 0 {
+      not is_real(machine, before)
+        and goal(job.runs, before) == :original(before)
+        and not run.covers(before)
+    }
+  }
+}

@@ -108,19 +108,38 @@ pub spec fn Mover.keeps_the_same_as(self, earlier: Mover) -> Bool {
     and @held_on_stack == earlier.held_on_stack
 }
 
-// Whether the bytes from `start` to `end` have been copied from `distance` away, and nothing else
-// that's kept has changed.
-pub spec fn Mover.has_copied(self, earlier: Mover, start: Int, end: Int, distance: Int) -> Bool {
-  @is_sound() and @keeps_the_same_as(earlier) and every at: Int {
-    if earlier.keeps(at) {
-      @content(at) == earlier.content(if start <= at < end { at + distance } else { at })
+pub spec fn Mover.has_written_to(self, register: Int) -> Bool {
+  any at in 0..address_limit { number_at(at) == register and @code.has_written(at) }
+}
+
+// Whether each register that has been taken since has been written too, apart from `latest`.
+pub spec fn Mover.wastes_nothing_but(self, earlier: Mover, latest: Int) -> Bool {
+  every number in 0..max_registers {
+    if has_bit(@pool.overwritten, number) and not has_bit(earlier.pool.overwritten, number) {
+      has_bit(@pool.usable, number) and (number == latest or @has_written_to(number))
     }
   }
 }
 
+pub spec fn Mover.wastes_nothing(self, earlier: Mover) -> Bool { @wastes_nothing_but(earlier, -1) }
+
+// Whether the bytes from `start` to `end` have been copied from `distance` away, and nothing else
+// that's kept has changed.
+pub spec fn Mover.has_copied(self, earlier: Mover, start: Int, end: Int, distance: Int) -> Bool {
+  @is_sound()
+    and @keeps_the_same_as(earlier)
+    and @wastes_nothing(earlier)
+    and (every at in start..end { @code.has_written(at) })
+    and every at: Int {
+      if earlier.keeps(at) {
+        @content(at) == earlier.content(if start <= at < end { at + distance } else { at })
+      }
+    }
+}
+
 // The same, for a set of bytes.
 pub spec fn Mover.has_copied_set(self, earlier: Mover, from: Int, to: Int, bytes: Bits) -> Bool {
-  @is_sound() and @keeps_the_same_as(earlier) and every at: Int {
+  @is_sound() and @keeps_the_same_as(earlier) and @wastes_nothing(earlier) and every at: Int {
     if earlier.keeps(at) {
       @content(at) == earlier.content(if has_bit(bytes, at - to) { from + (at - to) } else { at })
     }
@@ -128,7 +147,9 @@ pub spec fn Mover.has_copied_set(self, earlier: Mover, from: Int, to: Int, bytes
 }
 
 pub spec fn Mover.has_changed_nothing(self, earlier: Mover) -> Bool {
-  @has_copied(earlier, 0, 0, 0)
+  @is_sound() and @keeps_the_same_as(earlier) and every at: Int {
+    if earlier.keeps(at) { @content(at) == earlier.content(at) }
+  }
 }
 
 // Whether a slot is in a register, and writing it loses nothing.
@@ -147,6 +168,7 @@ pub spec fn area(at: Int) -> Int {
 pub spec fn Mover.has_made_room(self, earlier: Mover, slot: Slot) -> Bool {
   @is_sound()
     and slot.at >= 0
+    and @wastes_nothing_but(earlier, area(slot.at))
     and @follows(earlier)
     and @pool.sources == earlier.pool.sources
     and @pool.filled == earlier.pool.filled
@@ -166,6 +188,7 @@ pub spec fn Mover.has_released(self, earlier: Mover, address: Int) -> Bool {
   @is_sound()
     and @follows(earlier)
     and @takes_no_loan(earlier)
+    and @wastes_nothing(earlier)
     and @pool.sources == earlier.pool.sources
     and @pool.filled == earlier.pool.filled
     and (every at: Int { @content(at) == earlier.content(at) })

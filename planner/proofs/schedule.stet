@@ -9,6 +9,15 @@ pub spec fn carries_out(machine: Machine, job: Job, plan: Plan) -> Bool {
   (every instruction in plan.instructions { can_run(machine, instruction) })
     and moves_stack_pointer(plan.instructions, lowest - base, job.new_stack_pointer - base)
     and plan.scratch.stack_bytes <= job.spare_stack
+    and (every number in plan.scratch.registers {
+      job.may_use(number)
+        and not (any run in job.runs { number_at(run.to) == number })
+        and any at in 0..address_limit {
+          number_at(at) == number
+            and is_real(machine, at)
+            and is_written(plan.instructions, cell_at(at, base))
+        }
+    })
     and (every at in 0..address_limit {
       is_settled =
         goal(job.runs, at) != :original(at) or not is_written(plan.instructions, cell_at(at, base))
@@ -52,6 +61,10 @@ proof fn plan_carries_out(machine: Machine, job: Job, mover: Mover, code: Code, 
       and plan.scratch.lists(number)
         == (has_bit(mover.pool.overwritten, number)
           and not has_bit(mover.pool.destinations, number))
+  }
+
+  require every number in plan.scratch.registers {
+    job.may_use(number) and mover.has_written_to(number)
   }
 
   claim carries_out(machine, job, plan)
@@ -131,7 +144,10 @@ spec fn Scheduler.counts_every_piece(self) -> Bool {
 
 // Whether a step has kept all of that true.
 spec fn Scheduler.follows(self, earlier: Scheduler) -> Bool {
-  @is_sound() and @counts_every_piece() and @mover.follows(earlier.mover)
+  @is_sound()
+    and @counts_every_piece()
+    and @mover.follows(earlier.mover)
+    and @mover.wastes_nothing(earlier.mover)
 }
 
 // Whether a piece's unread bytes are where they started.
