@@ -172,6 +172,25 @@ pub spec fn is_protected(request: Request, at: Cell) -> Bool {
 // The start of the larger argument area.
 pub spec fn bottom(request: Request) -> Int { min(0, request.old_stack - request.new_stack) }
 
+pub spec fn is_source_register(request: Request, register: Int) -> Bool {
+  any move in request.moves {
+    move.width > 0 and move.from is :place(:register(lane)) and lane.register == register
+  }
+}
+
+// Whether there's a register that isn't protected and holds no argument in place, and either it has
+// two bytes or more and no move uses it, or two bytes of spare stack are offered.
+pub spec fn has_enough_scratch(machine: Machine, request: Request) -> Bool {
+  any number, width in machine.widths {
+    is_spare = width >= 2
+      and not is_source_register(request, number)
+      and not is_destination_register(request, number)
+    not is_protected(request, :register(number, 0))
+      and not holds_argument_in_place(request, number)
+      and (is_spare or request.spare_stack >= 2)
+  }
+}
+
 // Whether the request really has the fault that a refusal names.
 pub spec fn has_fault(machine: Machine, request: Request, refusal: Refusal) -> Bool {
   moves = request.moves

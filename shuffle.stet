@@ -6,9 +6,9 @@ pub module
 part proofs/shuffle
 
 import ./effect {
-  Cell, bottom, can_run, destination, has_fault, holds_argument_in_place, is_destination,
-  is_destination_register, is_protected, is_written, moves_stack_pointer, value_after, wish,
-  writes_register,
+  Cell, bottom, can_run, destination, has_enough_scratch, has_fault, holds_argument_in_place,
+  is_destination, is_destination_register, is_protected, is_source_register, is_written,
+  moves_stack_pointer, value_after, wish, writes_register,
 }
 import ./machine { Instruction, Machine, Register }
 import ./planner/address {
@@ -119,8 +119,12 @@ pub fn plan(machine: Machine, request: Request) -> Plan fails Refusal {
     refusal == :not_enough_scratch or has_fault(machine, request, refusal)
   }
 
+  // So with enough scratch space, a request that has no fault is never refused.
+  claim if has_enough_scratch(machine, request) { never fails :not_enough_scratch }
+
   job = runs.prepare(machine, request)
   proof job_is_proper(machine, request, job)
+  proof scratch_is_enough(machine, request, job)
   made = schedule.plan(machine, job)
   proof writes_are_allowed(machine, request, job, made)
   proof destinations_are_right(machine, request, job, made)

@@ -50,6 +50,9 @@ const nobody = -1
 
 pub fn Piece.unwritten(self) -> Bits { @unread | @held }
 
+// The `count` bytes from its first unread one on.
+pub fn Piece.first_unread(self, count: Int) -> Bits { span(@unread.trailing_zeros(), count) }
+
 // A fill that's in nobody's way is left until the end, so its register can be scratch till then.
 pub fn Piece.is_late(self) -> Bool { @kind == :fill and not @is_in_the_way }
 

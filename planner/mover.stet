@@ -28,7 +28,7 @@ pub type Mover {
   half: Slot? = none,
 
   spare_stack: Size,
-  held_on_stack: Size = 0,
+  pub readonly held_on_stack: Size = 0,
   loan: Loan? = none,
 }
 
@@ -36,6 +36,7 @@ pub fn Mover.new(job: Job, pool: Pool) -> Mover {
   claim identical(result.job, job) and identical(result.pool, pool)
   claim if pool.holding == 0 { result.is_sound() }
   claim every at: Int { result.content(at) == :original(at) }
+  claim result.held_on_stack == 0
 
   Mover { job: proof_only(job), code: Code.new(job), pool, spare_stack: job.spare_stack }
 }
@@ -48,6 +49,12 @@ pub fn Mover.copy_ranges(edit self, from: Address, to: Address, bytes: Bits) fai
   }
 
   claim if succeeds { @has_copied_set(old self, from, to, bytes) }
+  claim if fails {
+    not (old self).will_relay() and any byte in 0..64 {
+      has_bit(bytes, byte) and not in_register(from + byte) and not in_register(to + byte)
+    }
+  }
+
   claim if succeeds and in_register(to + max_width) { @takes_no_loan(old self) }
 
   var left = bytes
@@ -74,6 +81,9 @@ pub fn Mover.copy_bytes(edit self, from: Address, to: Address, count: Int) fails
   proved require @can_copy(from, to, count)
   claim if succeeds { @has_copied(old self, to, to + count, from - to) }
   claim if succeeds and in_register(to) { @takes_no_loan(old self) }
+  claim if fails {
+    not (old self).will_relay() and not in_register(from) and not in_register(to)
+  }
 
   if @loan is some(loan)
       and (same_register(loan.slot.at, from) or same_register(loan.slot.at, to)) {
@@ -130,6 +140,7 @@ fn Mover.relay_slot(edit self, width: Width) -> Slot {
   }
 
   claim if succeeds { @wastes_nothing_but(old self, area(result.at)) }
+  claim if fails { not (old self).will_relay() }
 
   if @pool.choose(@pool.free(), width) is some(slot) {
     @pool.mark_used(slot)
@@ -151,6 +162,7 @@ fn Mover.borrow(edit self, width: Width) -> Slot {
   }
 
   claim if succeeds { @wastes_nothing_but(old self, area(result.at)) }
+  claim if fails { not (old self).can_borrow() }
 
   room = @spare_stack - @held_on_stack
   if room == 0 { fail NoRoom {} }
@@ -183,6 +195,8 @@ pub fn Mover.hold(edit self, slot: Slot) {
     and slot.starts_a_register(@pool.machine)
     and has_bit(@pool.free(), number_at(slot.at))
   claim @has_made_room(old self, slot)
+  claim if (old self).has_enough(false) { @has_enough(false) }
+  claim if (old self).has_enough(true) and (old self).pool.can_spare(slot) { @has_enough(true) }
 
   @pool.hold(slot)
 }
@@ -193,7 +207,9 @@ pub fn Mover.squeeze_in(edit self, width: Width, may_relay: Bool) -> Slot fails 
   require @held_count() == 0
   proved require @is_sound()
   claim if succeeds { @has_made_room(old self, result) and result.width <= width }
+  claim if (old self).has_enough(false) { succeeds and @has_enough(may_relay) }
 
+  prove @pool.holding == 0 and @half is none
   whole = @pool.choose(@pool.free(), max_width) else return @hold_on_stack(width, may_relay)
   @pool.hold(whole)
 
@@ -207,6 +223,7 @@ pub fn Mover.squeeze_in(edit self, width: Width, may_relay: Bool) -> Slot fails 
 fn Mover.hold_on_stack(edit self, width: Width, may_relay: Bool) -> Slot {
   proved require @is_sound() and @held_on_stack == 0
   claim if succeeds { @has_made_room(old self, result) and result.width <= width }
+  claim if (old self).has_spare_stack() { succeeds and @has_enough(may_relay) }
 
   // A relay would need a loan, so half of the room is left for that.
   room = if may_relay { @spare_stack / 2 } else { @spare_stack }
@@ -220,7 +237,7 @@ fn Mover.hold_on_stack(edit self, width: Width, may_relay: Bool) -> Slot {
 // Frees the scratch space that includes this address, if it's in any.
 pub fn Mover.release(edit self, at: Address) {
   proved require @is_sound()
-  claim @has_released(old self, at)
+  claim @has_released(old self, at) and @has_as_much_as(old self)
 
   if is_register(at) { @pool.release(at) } else if at < floor { @held_on_stack = 0 }
   if @half is some(half) and same_register(half.at, at) { @half = none }

@@ -3,7 +3,7 @@
 import ../machine { Machine, Register, Width, is_at_least, max_registers, register }
 import ./address { Address, is_register, location, number_at, register_at, start_of }
 import ./bits { Bits, has, is_with, only }
-import ./runs { Job, are_apart }
+import ./runs { Job }
 
 // Scratch bytes at an address.
 pub data Slot { at: Address, width: Width }
@@ -26,6 +26,9 @@ pub type Pool {
   pub readonly sources: Bits = 0,
   readers: [Size; max_registers] = [0; max_registers],
 
+  // Those that get an argument while relays may still be waiting, so they won't stay free.
+  pub readonly awaiting: Bits = 0,
+
   // Those that have been given some of their final bytes.
   pub readonly filled: Bits = 0,
 
@@ -33,6 +36,7 @@ pub type Pool {
   pub readonly holding: Bits = 0,
 }
   claim every n in 0..7 { is_at_least(@at_least[n], @machine.widths, 1 << n) }
+  claim every number in @machine.widths.size..64 { not has_bit(@usable, number) }
 
 // Whether a slot is the low bytes of one of a machine's registers.
 pub spec fn Slot.starts_a_register(self, machine: Machine) -> Bool {
@@ -45,10 +49,13 @@ pub spec fn Slot.starts_a_register(self, machine: Machine) -> Bool {
 pub spec fn Slot.covers(self, at: Int) -> Bool { @at <= at < @at + @width }
 
 pub fn Pool.new(machine: Machine, job: Job) -> Pool {
-  proved require are_apart(job.runs)
+  proved require job.is_proper(machine)
   claim identical(result.machine, machine)
     and result.holding == 0
     and result.overwritten == result.destinations
+    and result.sources == 0
+    and result.filled == 0
+    and result.awaiting == 0
   claim every number in 0..64 { has_bit(result.usable, number) == job.may_use(number) }
   claim every number in 0..64 {
     has_bit(result.destinations, number) == any run in job.runs { number_at(run.to) == number }
@@ -77,7 +84,18 @@ pub fn Pool.new(machine: Machine, job: Job) -> Pool {
 
 pub fn Pool.expect_relay(edit self, width: Width) { @wide &= @at_least[width.trailing_zeros()] }
 
+pub fn Pool.expect_fill(edit self, to: Address) {
+  proved require to >= 0
+  claim identical(self, Pool { ..old self, awaiting: @awaiting })
+  claim is_with(@awaiting, old @awaiting, number_at(to))
+
+  if is_register(to) { @awaiting |= only(register_at(to)) }
+}
+
 pub fn Pool.add_reader(edit self, from: Address) {
+  claim identical(self, Pool { ..old self, readers: @readers, sources: @sources })
+  claim if from >= 0 { is_with(@sources, old @sources, number_at(from)) }
+
   if not is_register(from) { return }
   @readers[register_at(from)] += 1
   @sources |= only(register_at(from))
@@ -122,6 +140,30 @@ pub spec fn Pool.is_busy(self, number: Int) -> Bool {
   has_bit(@sources, number) or has_bit(@filled, number)
 }
 
+// Whether some register besides this slot's is free, and will be until it's given a value to hold.
+pub fn Pool.can_spare(self, slot: Slot) -> Bool {
+  proved require slot.starts_a_register(@machine)
+  claim if result {
+    any number in 0..64 { number != number_at(slot.at) and @stays_free(number) }
+  }
+
+  others = @free() & ~@awaiting & ~only(register_at(slot.at))
+  prove if others != 0 {
+    has_bit(others, others.trailing_zeros()) and @stays_free(others.trailing_zeros())
+  }
+
+  others != 0
+}
+
+pub spec fn Pool.stays_free(self, number: Int) -> Bool {
+  @is_idle(number) and not has_bit(@holding, number)
+}
+
+// Whether a register has nothing to do but be scratch space, until the relays are done.
+pub spec fn Pool.is_idle(self, number: Int) -> Bool {
+  has_bit(@usable, number) and not @is_busy(number) and not has_bit(@awaiting, number)
+}
+
 // Finds room for `width` bytes in one of the candidates, or else for as many as any of them holds.
 pub fn Pool.choose(self, candidates: Bits, width: Width) -> Slot? {
   claim if result is some(slot) {
@@ -130,12 +172,17 @@ pub fn Pool.choose(self, candidates: Bits, width: Width) -> Slot? {
       and slot.width <= width
   }
 
+  claim if result is some(slot) and slot.width == 1 and width > 1 {
+    every number, size in @machine.widths { size == 1 or not has_bit(candidates, number) }
+  }
+
   claim if result is none {
     every number in 0..@machine.widths.size { not has_bit(candidates, number) }
   }
 
   for n in reverse 0..width.trailing_zeros() + 1 {
     invariant n > 0 or candidates & @at_least[0] == 0
+    invariant n > 1 or width == 1 or candidates & @at_least[1] == 0
 
     fitting = candidates & @at_least[n]
     if fitting == 0 { continue }

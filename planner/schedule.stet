@@ -9,7 +9,7 @@
 // of their sources would be unwritten bytes, and none could be in scratch space. So one held byte
 // is enough for any request.
 
-part proofs/schedule
+part proofs/schedule, proofs/scratch
 
 import ../effect { Cell, can_run, is_written, moves_stack_pointer, value_after }
 import ../machine { Machine, Width, max_registers, max_width }
@@ -19,7 +19,7 @@ import ./address {
   Address, address_limit, address_of_cell, cell_at, value_of, floor, in_register, is_real,
   is_register, number_at,
 }
-import ./bits { Bits, first_range, members, span, widest_within }
+import ./bits { Bits, first_range, members, widest_within }
 import ./code { Code, finished_code_matches, only_writes_change_bytes }
 import ./graph {
   Graph, Piece, facts_of_piece, fills_come_first, is_copied_to, only_copies_are_written,
@@ -46,7 +46,9 @@ type Scheduler {
 pub fn plan(machine: Machine, job: Job) -> Plan fails Refusal {
   proved require job.is_proper(machine)
   claim if succeeds { carries_out(machine, job, result) }
-  claim if fails refusal { refusal == :not_enough_scratch }
+  claim if fails refusal {
+    refusal == :not_enough_scratch and not job.has_enough_scratch(machine)
+  }
 
   pool = Pool.new(machine, job)
   relay_width = pool.choose(pool.usable, max_width)?.width else max_width
@@ -54,6 +56,7 @@ pub fn plan(machine: Machine, job: Job) -> Plan fails Refusal {
 
   scheduler.count_pieces()
   proof only_copies_are_written(scheduler.graph)
+  proof starts_supplied(machine, job, scheduler)
   scheduler.move_pieces() catch _ { fail Refusal.not_enough_scratch }
   proof only_copies_are_written(scheduler.graph)
   spec mover = scheduler.mover
@@ -72,16 +75,19 @@ pub fn plan(machine: Machine, job: Job) -> Plan fails Refusal {
 }
 
 fn Scheduler.count_pieces(edit self) {
-  claim identical(@graph, old @graph) and @counts_every_piece()
-  claim @mover.follows(old @mover)
-    and @mover.pool.holding == old @mover.pool.holding
-    and @mover.pool.overwritten == old @mover.pool.overwritten
+  proved require @mover.pool.sources == 0 and @mover.pool.awaiting == 0
+  claim @counts_every_piece() and @has_noted(@graph.progress())
 
   for index, piece in @graph.pieces {
-    invariant @pending >= @graph.progress()[..index].count(each => is_pending(each))
+    invariant @counts(@graph.progress()[..index]) and @has_noted(@graph.progress()[..index])
 
+    proof facts_of_piece(@graph, index)
     @mover.pool.add_reader(piece.from)
-    if not piece.is_late() { @pending += 1 }
+    if not piece.is_late() {
+      @pending += 1
+      @mover.pool.expect_fill(piece.to)
+    }
+
     if piece.kind == :relay {
       @pending_relays += 1
       @mover.pool.expect_relay(piece.width)
@@ -91,13 +97,14 @@ fn Scheduler.count_pieces(edit self) {
 
 fn Scheduler.move_pieces(edit self) {
   proved require @is_sound() and @counts_every_piece()
-  claim if succeeds { @follows(old self) and not @mover.has_loan() }
+  claim if succeeds { @has_moved_on(old self) and not @mover.has_loan() }
+  claim if (old self).is_supplied() { succeeds }
   claim if succeeds {
     every piece in @graph.progress() { is_finished(piece) }
   }
 
   while @pending > 0 {
-    invariant @follows(old self)
+    invariant @follows(old self) and if (old self).is_supplied() { @is_supplied() }
 
     if @next_ready() is some(index) {
       @write(index, @graph.pieces[index].unwritten())
@@ -108,7 +115,7 @@ fn Scheduler.move_pieces(edit self) {
 
   @mover.end_loan()
   for index in 0..@graph.pieces.size {
-    invariant @follows(old self) and not @mover.has_loan()
+    invariant @has_moved_on(old self) and not @mover.has_loan()
     invariant every at, piece in @graph.progress() {
       is_finished(piece) or (at >= index and piece.kind == :fill and not piece.is_in_the_way)
     }
@@ -116,7 +123,7 @@ fn Scheduler.move_pieces(edit self) {
     proof fills_come_first(@graph)
     if @graph.pieces[index].kind != :fill { break }
     proof when_a_piece_finishes(@graph.progress()[index], @graph.pieces[index].unwritten())
-    if @graph.pieces[index].is_late() { @write(index, @graph.pieces[index].unwritten()) }
+    if @graph.pieces[index].is_late() { @deliver(index, @graph.pieces[index].unwritten()) }
     prove is_finished(@graph.progress()[index])
   }
 }
@@ -130,16 +137,37 @@ fn Scheduler.next_ready(edit self) -> Int? {
   @graph.pop_ready(:fill) else @graph.pop_ready(:relay)
 }
 
+// Writes some bytes of a piece that isn't late.
 fn Scheduler.write(edit self, index: Int, bytes: Bits) {
-  require bytes != 0
   spec was = (old @graph).progress()[index]
   proved require @is_sound() and @counts_every_piece()
   claim if succeeds { @follows(old self) }
-  claim if succeeds {
-    @graph.has_changed(old @graph, index, was.unread & ~bytes, was.held & ~bytes, was.held_at)
+  claim if (old self).is_supplied() { succeeds and @is_supplied() }
+
+  kind = @graph.pieces[index].kind
+  unwritten = @graph.pieces[index].unwritten()
+  if bytes == 0 or @graph.pieces[index].is_late() { panic("a piece was written out of turn") }
+  @deliver(index, bytes)
+  proof when_a_piece_finishes(was, bytes)
+  proof counts_change((old @graph).progress(), index, @graph.progress()[index])
+  if bytes == unwritten {
+    @graph.mark_finished(index)
+    @pending -= 1
+    if kind == :relay { @pending_relays -= 1 }
   }
 
-  claim if succeeds and was.kind == :fill { @mover.takes_no_loan(old @mover) }
+  proof if (old self).is_supplied() { writing_keeps_supplied(old self, self, index, bytes) }
+}
+
+// Copies some bytes of a piece to its destination, from wherever they are.
+fn Scheduler.deliver(edit self, index: Int, bytes: Bits) {
+  spec was = (old @graph).progress()[index]
+  proved require @is_sound()
+  claim if succeeds {
+    @has_delivered(old self, index, was.unread & ~bytes, was.held & ~bytes)
+  }
+
+  claim if fails { needs_relay(was) and not (old @mover).has_enough(true) }
 
   proof facts_of_piece(@graph, index)
   proof piece_is_real(self, index)
@@ -164,33 +192,16 @@ fn Scheduler.write(edit self, index: Int, bytes: Bits) {
     prove was.held & ~(bytes & was.held) == was.held & ~bytes
     prove if bytes & was.held == 0 { was.held & ~bytes == was.held }
   }
-
-  spec now = Piece { ..was, unread: was.unread & ~bytes, held: was.held & ~bytes }
-  proof when_a_piece_finishes(was, bytes)
-  proof counts_change((old @graph).progress(), index, now)
-
-  if bytes == piece.unwritten() and not piece.is_late() {
-    @graph.mark_finished(index)
-    @pending -= 1
-    if piece.kind == :relay { @pending_relays -= 1 }
-  }
 }
 
 fn Scheduler.write_unread(edit self, index: Int, bytes: Bits) {
   spec was = (old @graph).progress()[index]
   proved require @is_sound() and @has_room_for(index) and bytes & ~@graph.pieces[index].unread == 0
   claim if succeeds {
-    @is_sound()
-      and @has_room_for(index)
-      and @mover.follows(old @mover)
-      and @mover.wastes_nothing(old @mover)
+    @has_delivered(old self, index, was.unread & ~bytes, was.held) and @has_room_for(index)
   }
 
-  claim if succeeds {
-    @graph.has_changed(old @graph, index, was.unread & ~bytes, was.held, was.held_at)
-  }
-
-  claim if succeeds and was.kind == :fill { @mover.takes_no_loan(old @mover) }
+  claim if fails { needs_relay(was) and not (old @mover).has_enough(true) }
 
   proof facts_of_piece(@graph, index)
   proof piece_is_real(self, index)
@@ -210,14 +221,10 @@ fn Scheduler.write_held(edit self, index: Int, bytes: Bits) {
     and bytes != 0
     and bytes & ~@graph.pieces[index].held == 0
   claim if succeeds {
-    @is_sound() and @mover.follows(old @mover) and @mover.wastes_nothing(old @mover)
+    @has_delivered(old self, index, was.unread, was.held & ~bytes)
   }
 
-  claim if succeeds {
-    @graph.has_changed(old @graph, index, was.unread, was.held & ~bytes, was.held_at)
-  }
-
-  claim if succeeds and was.kind == :fill { @mover.takes_no_loan(old @mover) }
+  claim if fails { needs_relay(was) and not (old @mover).has_enough(true) }
 
   proof facts_of_piece(@graph, index)
   held_at = @graph.pieces[index].held_at
@@ -249,6 +256,7 @@ fn Scheduler.check_source(self, index: Int, bytes: Bits) {
 fn Scheduler.unblock(edit self) {
   proved require @is_sound() and @counts_every_piece()
   claim if succeeds { @follows(old self) }
+  claim if (old self).is_supplied() { succeeds and @is_supplied() }
 
   if @graph.pop_copied() is some((index, copy_at)) { return @use_copy(index, copy_at) }
 
@@ -259,12 +267,22 @@ fn Scheduler.unblock(edit self) {
   if @graph.pop_partly_ready() is some((index, bytes)) { return @write(index, bytes) }
 
   index = @graph.first_in_the_way() else panic("no byte is free, so they're all in cycles")
+  @park(index, @squeeze_in(index))
+}
+
+// Finds room for some of a piece's bytes, when no register can be spared for them.
+fn Scheduler.squeeze_in(edit self, index: Int) -> Slot {
+  proved require @is_sound() and @counts_every_piece()
+  claim if succeeds { @has_found_room(old self, index, result) }
+  claim if (old self).is_supplied() { succeeds }
+
   piece = @graph.pieces[index]
   may_relay = @pending_relays > 0 or not (is_register(piece.from) and is_register(piece.to))
-  spec before = self
   slot = @mover.squeeze_in(@parkable_width(index), may_relay)
-  proof room_is_vacant(before, self, slot)
-  @park(index, slot)
+  proof room_is_vacant(old self, self, slot)
+  proof if (old self).is_supplied() and not may_relay { others_need_no_relay(old self, index) }
+  proof facts_of_piece(@graph, index)
+  slot
 }
 
 // Has a piece read its bytes from a finished piece's destination, so that its source is free.
@@ -275,23 +293,29 @@ fn Scheduler.use_copy(edit self, index: Int, copy_at: Address) {
     @graph.pieces[done].leaves_copy_for(@graph.pieces[index], copy_at)
   }
 
-  claim @follows(old self)
+  claim @follows(old self) and if (old self).is_supplied() { @is_supplied() }
 
   spec reader = @graph.pieces[index]
   proof facts_of_piece(@graph, index)
   prove every done in 0..@graph.pieces.size {
     if @graph.pieces[done].leaves_copy_for(reader, copy_at) {
       every byte in 0..reader.width {
-        @graph.has_written(copy_at + byte) and @is_held(index, reader.from + byte, copy_at + byte)
+        @graph.has_written(copy_at + byte)
+          and @is_held(index, reader.from + byte, copy_at + byte)
+          and (reader.kind != :store or in_register(copy_at + byte))
       }
     }
   } by {
     facts_of_piece(@graph, done)
+    piece_is_real(self, done)
   }
 
   @graph.mark_held(index, @graph.pieces[index].unread, copy_at)
   prove @is_sound()
+  proof counts_change((old @graph).progress(), index, @graph.progress()[index])
+  prove if needs_relay(@graph.progress()[index]) { needs_relay((old @graph).progress()[index]) }
   @mover.pool.remove_reader(@graph.pieces[index].from)
+  prove @mover.has_as_much_as(old @mover)
 }
 
 fn Scheduler.next_to_park(edit self) -> Int? {
@@ -305,21 +329,24 @@ fn Scheduler.next_to_park(edit self) -> Int? {
 // Takes a whole free register for a piece, unless the relays would be left without one.
 fn Scheduler.take_register(edit self, index: Int) -> Slot? {
   proved require @is_sound() and @counts_every_piece()
-  claim @is_sound() and @counts_every_piece() and @mover.follows(old @mover)
   claim if result is some(slot) {
-    @is_vacant(slot)
-      and @can_fill(index, slot)
-      and @mover.wastes_nothing_but(old @mover, area(slot.at))
+    @has_found_room(old self, index, slot)
   } else {
     identical(self, old self)
   }
 
-  free = @mover.pool.free()
-  slot = try @mover.pool.choose(free, @parkable_width(index))
+  slot = try @mover.pool.choose(@mover.pool.free(), @parkable_width(index))
   piece = @graph.pieces[index]
-  ends_a_relay = piece.kind == :relay and piece.unread.count_ones() == slot.width
-  if free.count_ones() == 1 and @pending_relays > Int(ends_a_relay) { return none }
+  ends_a_relay = piece.kind == :relay and piece.unread == piece.first_unread(slot.width)
+  if not @mover.pool.can_spare(slot) and @pending_relays > Int(ends_a_relay) { return none }
   @mover.hold(slot)
+  proof facts_of_piece(@graph, index)
+  proof if (old self).is_supplied()
+      and @pending_relays <= Int(ends_a_relay)
+      and (old self).mover.held_on_stack == 0 {
+    others_need_no_relay(old self, index)
+  }
+
   proof room_is_vacant(old self, self, slot)
   slot
 }
@@ -335,11 +362,12 @@ fn Scheduler.park(edit self, index: Int, slot: Slot) {
   proved require @is_sound() and @counts_every_piece()
   proved require @is_vacant(slot) and @can_fill(index, slot)
   claim if succeeds { @follows(old self) and @mover.code.has_written(slot.at) }
+  claim if (old self).will_be_supplied(index, slot) { succeeds and @is_supplied() }
 
   proof facts_of_piece(@graph, index)
   piece = @graph.pieces[index]
   start = piece.unread.trailing_zeros()
-  bytes = span(start, slot.width)
+  bytes = piece.first_unread(slot.width)
   @check_source(index, bytes)
   proof piece_is_real(self, index)
   prove has_bit(piece.unread, start + slot.width - 1) and start + slot.width <= piece.width
@@ -352,6 +380,11 @@ fn Scheduler.park(edit self, index: Int, slot: Slot) {
   @holders = proof_only(@holders.with_item_at(area(slot.at), index))
   proof parking_is_sound(old self, self, index, slot, start, bytes)
   prove is_pending(@graph.progress()[index]) == is_pending((old @graph).progress()[index])
+  proof counts_change((old @graph).progress(), index, @graph.progress()[index])
   prove @counts_every_piece()
   if bytes == piece.unread { @mover.pool.remove_reader(piece.from) }
+  prove @mover.has_as_much_as(old @mover)
+  proof if (old self).will_be_supplied(index, slot) {
+    parking_keeps_supplied(old self, self, index, slot, bytes)
+  }
 }

@@ -146,3 +146,24 @@ proof fn run_starts_in_its_register(machine: Machine, request: Request, job: Job
     }
   }
 }
+
+proof fn scratch_is_enough(machine: Machine, request: Request, job: Job) {
+  require job.stands_for(machine, request)
+  claim if has_enough_scratch(machine, request) { job.has_enough_scratch(machine) }
+
+  prove every number in 0..machine.widths.size {
+    if not is_source_register(request, number) and not is_destination_register(request, number) {
+      job.leaves_alone(number)
+    }
+  } by {
+    prove every move in request.moves {
+      every at in target(request, move, 0)..target(request, move, move.width) {
+        goal(job.runs, at) == wanted(request, move, at - target(request, move, 0))
+          and (if in_register(at) { is_destination_register(request, number_at(at)) })
+          and if goal(job.runs, at) is :original(from) and in_register(from) {
+            is_source_register(request, number_at(from))
+          }
+      }
+    }
+  }
+}

@@ -91,6 +91,7 @@ pub spec fn Mover.follows(self, earlier: Mover) -> Bool {
     and identical(@pool.machine, earlier.pool.machine)
     and @pool.usable == earlier.pool.usable
     and @pool.destinations == earlier.pool.destinations
+    and @pool.awaiting == earlier.pool.awaiting
     and (every number in 0..64 {
       if has_bit(earlier.pool.overwritten, number) { has_bit(@pool.overwritten, number) }
     })
@@ -195,4 +196,42 @@ pub spec fn Mover.has_released(self, earlier: Mover, address: Int) -> Bool {
     and every at: Int {
       @holds(at) == (earlier.holds(at) and (area(at) != area(address) or address >= floor))
     }
+}
+
+pub spec fn Mover.has_usable_register(self) -> Bool {
+  any number in 0..@pool.machine.widths.size { has_bit(@pool.usable, number) }
+}
+
+pub spec fn Mover.can_borrow(self) -> Bool {
+  @held_on_stack < @spare_stack and @has_usable_register()
+}
+
+pub spec fn Mover.has_free_register(self, width: Int) -> Bool {
+  any number, size in @pool.machine.widths { size >= width and @pool.stays_free(number) }
+}
+
+// Whether a relay will find a register, however many fills and stores come first.
+pub spec fn Mover.will_relay(self) -> Bool {
+  @can_borrow() or @has_free_register(1) or (@half is some(half) and @pool.is_idle(area(half.at)))
+}
+
+// These are the two amounts of scratch space that are enough for any job. With a spare register,
+// nothing is ever held on the stack.
+pub spec fn Mover.has_spare_stack(self) -> Bool { @spare_stack >= 2 and @has_usable_register() }
+
+pub spec fn Mover.has_spare_register(self) -> Bool {
+  @held_on_stack == 0
+    and any number, size in @pool.machine.widths { size >= 2 and @pool.is_idle(number) }
+}
+
+// Whether there's enough scratch space, given whether any relay is still to come.
+pub spec fn Mover.has_enough(self, may_relay: Bool) -> Bool {
+  (@has_spare_stack() and (@can_borrow() or not may_relay))
+    or (@has_spare_register() and (@will_relay() or not may_relay))
+}
+
+// Whether no step since has made it any shorter of scratch space.
+pub spec fn Mover.has_as_much_as(self, earlier: Mover) -> Bool {
+  (if earlier.has_enough(true) { @has_enough(true) })
+    and if earlier.has_enough(false) { @has_enough(false) }
 }

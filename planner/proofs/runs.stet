@@ -124,11 +124,27 @@ pub spec fn Job.may_use(self, register: Int) -> Bool {
   has_bit(@writable, register) and not has_bit(@in_place, register)
 }
 
+pub spec fn Job.has_enough_scratch(self, machine: Machine) -> Bool {
+  any number, size in machine.widths {
+    @may_use(number) and (@spare_stack >= 2 or (size >= 2 and @leaves_alone(number)))
+  }
+}
+
+// Whether no run reads or writes a register.
+pub spec fn Job.leaves_alone(self, register: Int) -> Bool {
+  every at in 0..address_limit {
+    goal(@runs, at) == :original(at)
+      or (number_at(at) != register
+        and if goal(@runs, at) is :original(from) { number_at(from) != register })
+  }
+}
+
 // What the scheduler needs to know of a job.
 pub spec fn Job.is_proper(self, machine: Machine) -> Bool {
   are_apart(@runs)
     and @is_in_bounds()
     and @is_on(machine)
+    and (every number in machine.widths.size..64 { not has_bit(@writable, number) })
     and floor <= @old_stack_pointer
     and floor <= @new_stack_pointer
     and @callers_stack < address_limit

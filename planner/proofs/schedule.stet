@@ -138,16 +138,48 @@ spec fn is_pending(piece: Piece) -> Bool {
   not is_finished(piece) and (piece.kind != :fill or piece.is_in_the_way)
 }
 
-spec fn Scheduler.counts_every_piece(self) -> Bool {
-  @pending >= @graph.progress().count(piece => is_pending(piece))
+spec fn is_pending_relay(piece: Piece) -> Bool { not is_finished(piece) and piece.kind == :relay }
+
+spec fn Scheduler.counts(self, pieces: [Piece]) -> Bool {
+  @pending >= pieces.count(piece => is_pending(piece))
+    and @pending_relays >= pieces.count(piece => is_pending_relay(piece))
 }
+
+spec fn Scheduler.counts_every_piece(self) -> Bool { @counts(@graph.progress()) }
 
 // Whether a step has kept all of that true.
 spec fn Scheduler.follows(self, earlier: Scheduler) -> Bool {
+  @has_moved_on(earlier) and @counts_every_piece()
+}
+
+spec fn Scheduler.has_moved_on(self, earlier: Scheduler) -> Bool {
+  @is_sound() and @mover.follows(earlier.mover) and @mover.wastes_nothing(earlier.mover)
+}
+
+// Whether some of a piece's bytes have been written, leaving these to do.
+spec fn Scheduler.has_delivered(
+  self,
+  earlier: Scheduler,
+  index: Int,
+  unread: Bits,
+  held: Bits,
+) -> Bool {
+  earlier.graph.progress().get(index) is some(piece)
+    and @has_moved_on(earlier)
+    and @graph.has_changed(earlier.graph, index, unread, held, piece.held_at)
+    and (if piece.kind == :fill { @mover.takes_no_loan(earlier.mover) })
+    and if earlier.expects(piece) { @mover.has_as_much_as(earlier.mover) }
+}
+
+// Whether a slot has been taken for a piece, and all that's left is to park it there.
+spec fn Scheduler.has_found_room(self, earlier: Scheduler, index: Int, slot: Slot) -> Bool {
   @is_sound()
     and @counts_every_piece()
+    and @is_vacant(slot)
+    and @can_fill(index, slot)
     and @mover.follows(earlier.mover)
-    and @mover.wastes_nothing(earlier.mover)
+    and @mover.wastes_nothing_but(earlier.mover, area(slot.at))
+    and if earlier.is_supplied() { @will_be_supplied(index, slot) }
 }
 
 // Whether a piece's unread bytes are where they started.
@@ -384,4 +416,8 @@ proof fn counts_change(pieces: [Piece], index: Int, now: Piece) {
     == pieces.count(piece => is_pending(piece))
       + Int(is_pending(now))
       - Int(is_pending(pieces[index]))
+  claim pieces.with_item_at(index, now).count(piece => is_pending_relay(piece))
+    == pieces.count(piece => is_pending_relay(piece))
+      + Int(is_pending_relay(now))
+      - Int(is_pending_relay(pieces[index]))
 }
