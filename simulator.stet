@@ -2,7 +2,13 @@
 
 pub module
 
+part proofs/simulator
+
+import ./effect {
+  Cell, Value, as_move, byte_of, cell, position_in, stack_pointer_after, value_after,
+}
 import ./machine { Instruction, Machine, Place, max_immediate }
+import ./request { Move }
 
 // Why an instruction couldn't run. It has changed nothing.
 pub type Fault = no_such_place(Place) | bad_constant | stack_exhausted
@@ -37,6 +43,11 @@ pub fn Simulator.new(machine: Machine, used: Size, room: Size) -> Simulator {
 }
 
 pub fn Simulator.read(self, place: Place, width: Size) -> List<u8> fails Fault {
+  claim if succeeds {
+    result.size == width
+      and every byte in 0..width { @byte_at(cell(place, @stack_pointer, byte)) == result[byte] }
+  }
+
   bytes = match place {
     :register(lane) => @registers.get(lane.register)?.slice(lane.offset, lane.offset + width)
     :stack(offset) => @memory[@stack_pointer..].slice(offset, offset + width)
@@ -46,6 +57,19 @@ pub fn Simulator.read(self, place: Place, width: Size) -> List<u8> fails Fault {
 }
 
 pub fn Simulator.write(edit self, place: Place, bytes: [u8]) fails Fault {
+  spec move = Move { from: :constant(0), to: place, width: bytes.size }
+  claim if succeeds { @stack_pointer == old @stack_pointer }
+  claim if succeeds {
+    every at: Cell {
+      @byte_at(at)
+        == if position_in(move, @stack_pointer, at) is some(byte) {
+          bytes[byte]
+        } else {
+          (old self).byte_at(at)
+        }
+    }
+  }
+
   match place {
     :register(lane) => {
       edit register = @registers.get(lane.register) else fail :no_such_place(place)
@@ -62,10 +86,21 @@ pub fn Simulator.write(edit self, place: Place, bytes: [u8]) fails Fault {
 
 // Runs the instructions in order, and stops at the first fault.
 pub fn Simulator.run(edit self, instructions: [Instruction]) fails Fault {
-  for instruction in instructions { @step(instruction) }
+  // It does what effect.stet says, so what's proved of a plan is true of a run that has no fault.
+  claim if succeeds { @has_run(old self, instructions) }
+
+  for index, instruction in instructions {
+    invariant @has_run(old self, instructions[..index])
+
+    spec before = self
+    @step(instruction)
+    proof one_more_instruction(old self, before, self, instructions[..index + 1])
+  }
 }
 
 pub fn Simulator.step(edit self, instruction: Instruction) fails Fault {
+  claim if succeeds { @has_stepped(old self, instruction) }
+
   match instruction {
     :move(from, to, width) => @write(:register(to), @read(:register(from), width))
     :load(from, to, width) => @write(:register(to), @read(:stack(from), width))

@@ -1,0 +1,74 @@
+// The simulator agrees with effect.stet.
+
+part of simulator
+
+// The byte in a cell. Here a cell on the stack is counted from the start of memory.
+pub spec fn Simulator.byte_at(self, at: Cell) -> u8? {
+  match at {
+    :register(number, offset) => if 0 <= number < @registers.size
+        and 0 <= offset < @registers[number].size {
+      @registers[number][offset]
+    } else {
+      none
+    }
+    :stack(position) => if 0 <= position < @memory.size { @memory[position] } else { none }
+  }
+}
+
+// Makes a cell that's counted from this stack pointer into one for `byte_at`.
+pub spec fn Simulator.locate(self, at: Cell) -> Cell {
+  if at is :stack(offset) { :stack(@stack_pointer + offset) } else { at }
+}
+
+pub spec fn Simulator.has_run(self, start: Simulator, instructions: [Instruction]) -> Bool {
+  @stack_pointer == start.stack_pointer + stack_pointer_after(instructions)
+    and every at: Cell { @has_value(start, at, value_after(instructions, at)) }
+}
+
+pub spec fn Simulator.has_value(self, start: Simulator, at: Cell, value: Value) -> Bool {
+  match value {
+    :original(source) => @byte_at(start.locate(at)) == start.byte_at(start.locate(source))
+    :constant(number) => @byte_at(start.locate(at)) is some(byte) and byte == number
+    :lost => true
+  }
+}
+
+pub spec fn Simulator.has_stepped(self, before: Simulator, instruction: Instruction) -> Bool {
+  rise = if instruction is :adjust_stack(bytes) { bytes } else { 0 }
+  @stack_pointer == before.stack_pointer + rise and every at: Cell {
+    if as_move(instruction) is some(move) and position_in(move, @stack_pointer, at) is some(byte) {
+      match move.from {
+        :place(from) => @byte_at(at) == before.byte_at(cell(from, @stack_pointer, byte))
+        :constant(number) => @byte_at(at) is some(found) and found == byte_of(number, byte)
+      }
+    } else {
+      (at is :stack(position) and position < @stack_pointer) or @byte_at(at) == before.byte_at(at)
+    }
+  }
+}
+
+proof fn one_more_instruction(
+  start: Simulator,
+  before: Simulator,
+  after: Simulator,
+  instructions: [Instruction],
+) {
+  require instructions.size > 0, before.has_run(start, instructions[..instructions.size - 1])
+  require after.has_stepped(before, instructions[instructions.size - 1])
+  claim after.has_run(start, instructions)
+
+  earlier = instructions[..instructions.size - 1]
+  stack_pointer = stack_pointer_after(instructions)
+  prove every at: Cell { after.has_value(start, at, value_after(instructions, at)) } by {
+    prove before.has_value(start, at, value_after(earlier, at))
+    if as_move(instructions[earlier.size]) is some(move) {
+      prove position_in(move, after.stack_pointer, start.locate(at))
+        == position_in(move, stack_pointer, at)
+      if position_in(move, stack_pointer, at) is some(byte) and move.from is :place(from) {
+        source = cell(from, stack_pointer, byte)
+        prove before.has_value(start, source, value_after(earlier, source))
+        prove start.locate(source) == cell(from, after.stack_pointer, byte)
+      }
+    }
+  }
+}
