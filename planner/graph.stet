@@ -218,52 +218,29 @@ fn Piece.free_bytes(self) -> Bits {
   }
 }
 
-// Whether the source of these bytes of a piece has yet to be overwritten by any piece. This doesn't
-// use the counts of readers, so it catches a slip in those.
-pub fn Graph.is_intact(self, index: Int, bytes: Bits) -> Bool {
-  spec source = @pieces[index]
-  claim if result {
-    every byte in 0..source.width {
-      if has_bit(bytes, byte) { not @has_written(source.from + byte) }
-    }
-  }
-
-  proof facts_of_piece(self, index)
-  proof unfold are_cut_from(@runs, @progress())
-  from = @pieces[index].from
-  end = from + @pieces[index].width
-  for at in @pieces[index].first_target..@pieces.size {
-    invariant every passed in @progress()[..at] {
-      every address in from..end {
-        not (has_bit(bytes, address - from) and passed.has_written(address))
-      }
-    }
-
-    target = @pieces[at]
-    if target.to >= end { break }
-    if target.bytes_at(from, bytes) & ~target.unwritten() != 0 { return false }
-  }
-
-  true
-}
-
 // Records that the source of these bytes of a piece has been read, and may be overwritten.
+//
+// It panics if a piece had already overwritten them. That test doesn't use the counts of readers,
+// so the proofs needn't cover those, or the order in which the pieces go.
 pub fn Graph.mark_read(edit self, index: Int, bytes: Bits) {
   spec was = (old self).progress()[index]
   claim @has_changed(old self, index, was.unread & ~bytes, was.held, was.held_at)
+  claim (old self).is_intact(index, bytes)
 
   from = @pieces[index].from
   end = from + @pieces[index].width
   unread = @pieces[index].unread & ~bytes
   proof facts_of_piece(self, index)
-  @set_progress(index, unread, @pieces[index].held, @pieces[index].held_at)
-  spec marked = self
+  proof unfold are_cut_from(@runs, @progress())
   for at in @pieces[index].first_target..@pieces.size {
-    invariant @is_as_far_as(marked)
+    invariant @is_as_far_as(old self)
+    invariant every passed in (old self).progress()[..at] { passed.spares(was, bytes) }
 
     edit target = @pieces[at]
     if target.to >= end { break }
     overlap = target.bytes_at(from, bytes)
+    if overlap & ~target.unwritten() != 0 { panic("a source was overwritten before it was read") }
+    prove (old self).progress()[at].spares(was, bytes)
     if at == index or overlap == 0 { continue }
     if target.bytes_at(from, unread) == 0 {
       target.reader_count -= 1
@@ -281,6 +258,9 @@ pub fn Graph.mark_read(edit self, index: Int, bytes: Bits) {
 
     if target.needed == 0 { @add_ready(at) } else { @loosened.push(at) }
   }
+
+  prove every piece in (old self).progress() { piece.spares(was, bytes) }
+  @set_progress(index, unread, @pieces[index].held, @pieces[index].held_at)
 }
 
 // Records that these bytes of a piece now have a copy, in which its first byte would be at `at`.
@@ -291,6 +271,7 @@ pub fn Graph.mark_held(edit self, index: Int, bytes: Bits, at: Address) {
   }
 
   claim @has_changed(old self, index, (old self).progress()[index].unread & ~bytes, bytes, at)
+  claim (old self).is_intact(index, bytes)
 
   proof facts_of_piece(self, index)
   @mark_read(index, bytes)

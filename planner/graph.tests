@@ -1,3 +1,5 @@
+import sim
+import tasks
 import ../machine { Machine, register, stack }
 import ../request { Move, Request, move }
 import ./runs { prepare }
@@ -32,17 +34,31 @@ test "a fill is late unless another piece waits for it" {
   expect graph.pieces.map(piece => piece.is_late()) == [true, false]
 }
 
-test "a source is intact until a piece overwrites the bytes that are asked about" {
+// Whether reading these bytes of a piece's source would get past the check.
+fn Graph.may_read(self, index: Int, bytes: Bits) -> Bool {
+  sim.allow_panics(1)
+  tasks.isolated(() => {
+    var graph = copy self
+    graph.mark_read(index, bytes)
+  }) catch _ {
+    return false
+  }
+
+  true
+}
+
+test "a source can be read until a piece overwrites those very bytes" {
+  // The first piece goes out of turn, since the second has yet to read its destination.
   var graph = graph_for([move(register(0), stack(0), 8), move(stack(4), stack(16), 8)])
   graph.mark_held(0, 0b1100_0000, floor - 8)
   graph.mark_read(0, 0b0001_1111)
-  expect graph.is_intact(1, 0b1111_1110) and not graph.is_intact(1, 0b0000_0001)
+  expect graph.may_read(1, 0b1111_1110) and not graph.may_read(1, 0b0000_0001)
   graph.mark_delivered(0, 0b1000_0000)
-  expect graph.is_intact(1, 0b1111_0110) and not graph.is_intact(1, 0b0000_1000)
+  expect graph.may_read(1, 0b1111_0110) and not graph.may_read(1, 0b0000_1000)
 }
 
-test "a piece can overwrite its own source" {
+test "a piece can't read what it has overwritten itself" {
   var graph = graph_for([move(stack(0), stack(2), 8)])
   graph.mark_read(0, 0b0000_0001)
-  expect graph.is_intact(0, 0b1111_1010) and not graph.is_intact(0, 0b0000_0100)
+  expect graph.may_read(0, 0b1111_1010) and not graph.may_read(0, 0b0000_0100)
 }

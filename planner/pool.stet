@@ -1,7 +1,7 @@
 // Tracks which registers hold nothing that's needed, and chooses among them.
 
 import ../machine { Machine, Register, Width, is_at_least, max_registers, register }
-import ./address { Address, is_register, location, number_at, register_at, start_of }
+import ./address { Address, in_register, is_register, location, number_at, register_at, start_of }
 import ./bits { Bits, has, is_with, only }
 import ./runs { Job }
 
@@ -112,19 +112,24 @@ pub fn Pool.remove_reader(edit self, from: Address) {
   if @readers[register_at(from)] == 0 { @sources &= ~only(register_at(from)) }
 }
 
-// Whether an address is on the stack, or in a register that can't have been given out as scratch.
-pub fn Pool.is_reserved(self, from: Address) -> Bool {
-  not is_register(from) or has(@sources, register_at(from))
+// A register that has no readers left may have been given out as scratch space.
+pub fn Pool.check_source(self, from: Address) {
+  claim if in_register(from) { has_bit(@sources, number_at(from)) }
+
+  if is_register(from) and not has(@sources, register_at(from)) {
+    panic("a register was freed before it was read")
+  }
 }
 
 pub fn Pool.mark_filled(edit self, to: Address) {
-  require not (is_register(to) and has(@holding, register_at(to)))
   proved require to >= 0
   claim identical(self, Pool { ..old self, filled: @filled })
   claim is_with(@filled, old @filled, number_at(to))
   claim not has_bit(@holding, number_at(to))
 
-  if is_register(to) { @filled |= only(register_at(to)) }
+  if not is_register(to) { return }
+  if has(@holding, register_at(to)) { panic("a register was filled while it held a value") }
+  @filled |= only(register_at(to))
 }
 
 pub fn Pool.free(self) -> Bits {

@@ -205,8 +205,8 @@ fn Scheduler.write_unread(edit self, index: Int, bytes: Bits) {
 
   proof facts_of_piece(@graph, index)
   proof piece_is_real(self, index)
-  @check_source(index, bytes)
   from = @graph.pieces[index].from
+  @mover.pool.check_source(from)
   @mover.copy_ranges(from, @graph.pieces[index].to, bytes)
   @graph.mark_read(index, bytes)
   prove was.held & ~bytes == was.held
@@ -238,18 +238,6 @@ fn Scheduler.write_held(edit self, index: Int, bytes: Bits) {
   prove has_bit(was.held, bytes.trailing_zeros()) and (old self).has_held_bytes_of(index)
   @mover.release(at)
   proof releasing_is_sound(before, self, index, at)
-}
-
-// Panics unless these bytes of a piece's source still have their original values. It comes before
-// each read, so that the proofs needn't cover the order of the pieces, or any count of readers.
-fn Scheduler.check_source(self, index: Int, bytes: Bits) {
-  proved require @is_sound()
-  claim @can_read(index, bytes)
-
-  proof facts_of_piece(@graph, index)
-  if not (@mover.pool.is_reserved(@graph.pieces[index].from) and @graph.is_intact(index, bytes)) {
-    panic("a source was overwritten before it was read")
-  }
 }
 
 // Makes some progress when no piece is ready, in the cheapest way that there's room for.
@@ -368,7 +356,7 @@ fn Scheduler.park(edit self, index: Int, slot: Slot) {
   piece = @graph.pieces[index]
   start = piece.unread.trailing_zeros()
   bytes = piece.first_unread(slot.width)
-  @check_source(index, bytes)
+  @mover.pool.check_source(piece.from)
   proof piece_is_real(self, index)
   prove has_bit(piece.unread, start + slot.width - 1) and start + slot.width <= piece.width
   prove every at in piece.from + start..piece.from + start + slot.width {

@@ -32,6 +32,19 @@ spec fn any_has_written(pieces: [Piece], at: Int) -> Bool {
 
 pub spec fn Graph.has_written(self, at: Int) -> Bool { any_has_written(@progress(), at) }
 
+// Whether no piece has overwritten the source of these bytes of a piece.
+pub spec fn Graph.is_intact(self, index: Int, bytes: Bits) -> Bool {
+  @progress().get(index) is some(reader) and every byte in 0..reader.width {
+    if has_bit(bytes, byte) { not @has_written(reader.from + byte) }
+  }
+}
+
+spec fn Piece.spares(self, reader: Piece, bytes: Bits) -> Bool {
+  every at in reader.from..reader.from + reader.width {
+    not (has_bit(bytes, at - reader.from) and @has_written(at))
+  }
+}
+
 // Whether a piece is a part of a copy that the runs ask for.
 pub spec fn Piece.is_from(self, runs: [Run]) -> Bool {
   0 <= @from

@@ -182,13 +182,11 @@ spec fn Scheduler.has_found_room(self, earlier: Scheduler, index: Int, slot: Slo
     and if earlier.is_supplied() { @will_be_supplied(index, slot) }
 }
 
-// Whether a piece's unread bytes are where they started.
+// Whether these bytes of a piece's source still have their original values.
 spec fn Scheduler.can_read(self, index: Int, bytes: Bits) -> Bool {
-  @graph.pieces.get(index) is some(piece) and every byte in 0..piece.width {
-    if has_bit(bytes, byte) {
-      @is_source(piece.from + byte) and not @graph.has_written(piece.from + byte)
-    }
-  }
+  @graph.is_intact(index, bytes)
+    and @graph.pieces.get(index) is some(piece)
+    and every at in piece.from..piece.from + piece.width { @is_source(at) }
 }
 
 // Whether a slot is scratch space in which no piece has anything.
@@ -240,7 +238,7 @@ proof fn piece_is_real(scheduler: Scheduler, index: Int) {
       is_real(machine, at) and is_in_bounds(at) and area(at) == area(piece.to)
     })
       and every at in piece.from..piece.from + piece.width {
-        is_real(machine, at) and is_in_bounds(at)
+        is_real(machine, at) and is_in_bounds(at) and area(at) == area(piece.from)
       }
   }
 
