@@ -90,6 +90,7 @@ pub fn Simulator.run(edit self, instructions: [Instruction]) fails Fault {
   claim if succeeds { @has_run(old self, instructions) }
 
   for index, instruction in instructions {
+    // So far the simulator agrees with effect.stet.
     invariant @has_run(old self, instructions[..index])
 
     spec before = self

@@ -83,7 +83,6 @@ pub fn Code.set_constants(edit self, job: Job) {
   // These bytes have been gathered and not yet written. They end at `end`.
   var gathered: u64 = 0, count = 0, end = 0
   for index, run in job.runs {
-    invariant @has_limits_of(old self) and @stack_pointer == old @stack_pointer
     invariant 0 <= count < max_immediate and count <= end < address_limit and fits(gathered, count)
     invariant every later in job.runs[index..] { end <= later.to }
     invariant every done in job.runs[..index] {
@@ -103,14 +102,10 @@ pub fn Code.set_constants(edit self, job: Job) {
     }
 
     while end < run.end() {
-      invariant @has_limits_of(old self) and @stack_pointer == old @stack_pointer
       invariant 0 <= count < max_immediate
         and count <= end
         and run.to <= end <= run.to + run.width
         and fits(gathered, count)
-      invariant every at in end - count..end {
-        goal(job.runs, at) == :constant(byte_of(gathered, at - (end - count)))
-      }
 
       invariant @has_constants(old self, job.runs, end - count)
 
@@ -159,11 +154,6 @@ fn Code.set(edit self, value: u64, to: Address, count: Int) {
 
   var done = 0
   while done < count {
-    invariant 0 <= done <= count
-      and @has_limits_of(old self)
-      and @stack_pointer == old @stack_pointer
-    invariant @has_set(old self, value, to, done)
-
     width = widest_within(count - done)
     @set_at_once(low_bytes(without_low_bytes(value, done), width), to + done, width)
     done += width
@@ -207,7 +197,6 @@ pub fn Code.extend_stack(edit self, address: Address) {
   if growth <= 0 { return }
   @stack_pointer = address
   for index, edit instruction in @instructions {
-    invariant @instructions.size == (old @instructions).size
     invariant every done in 0..index {
       @could_write(@instructions[done])
         and step_of(@instructions[done], address)

@@ -87,23 +87,12 @@ pub fn Graph.new(job: Job, relay_width: Width) -> Graph {
 
   pieces = cut(job, relay_width)
   spec progress = pieces.map(piece => piece.progress())
-  prove are_cut_from(job.runs, progress) by {
-    unfold are_cut_from(job.runs, progress)
-    prove every i in 0..pieces.size {
-      progress[i].to == pieces[i].to and progress[i].is_from(job.runs)
-    }
-  }
+  prove are_cut_from(job.runs, progress)
 
   var graph = Graph { runs: proof_only(job.runs), pieces }
-  for index in 0..graph.pieces.size {
-    invariant graph.runs == job.runs and graph.has_not_started()
-
-    graph.link(index)
-  }
+  for index in 0..graph.pieces.size { graph.link(index) }
 
   for index in reverse 0..graph.pieces.size {
-    invariant graph.runs == job.runs and graph.has_not_started()
-
     if graph.pieces[index].needed == 0 { graph.add_ready(index) }
   }
 
@@ -134,7 +123,6 @@ fn cut(job: Job, relay_width: Width) -> List<Piece> {
     limit = if kind == :relay { relay_width } else { max_width }
     var done = 0
     while done < run.width {
-      invariant 0 <= done <= run.width and every piece in pieces { piece.is_new() }
       invariant are_cut_up_to(job.runs, pieces, run.to + done)
 
       width = widest_within(min(run.width - done, limit))
@@ -234,6 +222,8 @@ pub fn Graph.mark_read(edit self, index: Int, bytes: Bits) {
   proof unfold are_cut_from(@runs, @progress())
   for at in @pieces[index].first_target..@pieces.size {
     invariant @is_as_far_as(old self)
+
+    // The pieces before the first target end below the source, and the rest so far passed the test.
     invariant every passed in (old self).progress()[..at] { passed.spares(was, bytes) }
 
     edit target = @pieces[at]
@@ -286,7 +276,6 @@ pub fn Graph.mark_delivered(edit self, index: Int, bytes: Bits) {
   spec was = (old self).progress()[index]
   claim @has_changed(old self, index, was.unread, was.held & ~bytes, was.held_at)
 
-  proof facts_of_piece(self, index)
   @set_progress(index, @pieces[index].unread, @pieces[index].held & ~bytes, @pieces[index].held_at)
 }
 

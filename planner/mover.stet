@@ -96,7 +96,6 @@ pub fn Mover.copy_bytes(edit self, from: Address, to: Address, count: Int) fails
 
     invariant 0 <= left <= count and @has_copied(old self, start, start + count - left, from - to)
     invariant @lends_neither(from, to)
-    invariant if in_register(to) { @takes_no_loan(old self) }
 
     var width = widest_within(left)
     relay = if is_register(from) or is_register(to) { none } else { some(@relay_slot(width)) }

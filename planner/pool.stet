@@ -152,12 +152,7 @@ pub fn Pool.can_spare(self, slot: Slot) -> Bool {
     any number in 0..64 { number != number_at(slot.at) and @stays_free(number) }
   }
 
-  others = @free() & ~@awaiting & ~only(register_at(slot.at))
-  prove if others != 0 {
-    has_bit(others, others.trailing_zeros()) and @stays_free(others.trailing_zeros())
-  }
-
-  others != 0
+  @free() & ~@awaiting & ~only(register_at(slot.at)) != 0
 }
 
 pub spec fn Pool.stays_free(self, number: Int) -> Bool {
@@ -187,7 +182,6 @@ pub fn Pool.choose(self, candidates: Bits, width: Width) -> Slot? {
 
   for n in reverse 0..width.trailing_zeros() + 1 {
     invariant n > 0 or candidates & @at_least[0] == 0
-    invariant n > 1 or width == 1 or candidates & @at_least[1] == 0
 
     fitting = candidates & @at_least[n]
     if fitting == 0 { continue }

@@ -56,7 +56,6 @@ pub fn prepare(machine: Machine, request: Request) -> Job fails Refusal {
   for index in 0..request.moves.size {
     invariant every done in request.moves[..index] { is_acceptable(machine, request, done) }
 
-    invariant every run in job.runs { run.is_from(machine, request) }
     invariant every done in 0..index {
       request.moves[done].width == 0 or any run in job.runs { run.move == done }
     }
@@ -67,7 +66,6 @@ pub fn prepare(machine: Machine, request: Request) -> Job fails Refusal {
 
   job.runs.sort_by_int(run => run.to)
   spec given = job.runs
-  prove every run in given { run.is_from(machine, request) }
   prove every done in 0..request.moves.size {
     request.moves[done].width == 0 or any run in given { run.move == done }
   }
@@ -202,7 +200,6 @@ fn Job.join_runs(edit self) {
   // Of the runs so far, the one that ends last. If the next overlaps any of them, it overlaps this.
   var furthest = Run { from: :constant(0), to: 0, width: 0, move: 0 }
   for index in 0..@runs.size {
-    invariant 0 <= kept <= index and @runs.size == given.size
     invariant every later in index..given.size { @runs[later] == given[later] }
     invariant if index == 0 {
       furthest.to == 0 and furthest.width == 0
@@ -212,18 +209,17 @@ fn Job.join_runs(edit self) {
 
     invariant every run in given[..index] { run.to + run.width <= furthest.to + furthest.width }
     invariant every run in @runs[..kept] { run.to + run.width <= furthest.to + furthest.width }
-    invariant are_apart(@runs[..kept])
     invariant every register in 0..64 {
       has(@in_place, register) == any run in given[..index] { run.stays_in(register) }
     }
 
-    invariant every run in given[..index] {
+    // The runs that are kept do what those so far ask for, and nothing else.
+    invariant (every run in given[..index] {
       every at in run.to..run.to + run.width { goal(@runs[..kept], at) == run.content_at(at) }
-    }
-
-    invariant every at: Int {
-      goal(@runs[..kept], at) == :original(at) or any run in given[..index] { run.covers(at) }
-    }
+    })
+      and every at: Int {
+        goal(@runs[..kept], at) == :original(at) or any run in given[..index] { run.covers(at) }
+      }
 
     whole = @runs[index]
     if whole.to < furthest.end() and not agree(furthest, whole) {
@@ -273,14 +269,9 @@ fn agree(earlier: Run, later: Run) -> Bool {
   rest = earlier.starting_at(later.to)
   if rest.from is :constant(a) and later.from is :constant(b) {
     proof first_difference(a, b)
-    spec first = (a ^ b).trailing_zeros() / 8
-    prove if first < min(rest.width, later.width) {
-      (earlier.content_at(later.to + first) == later.content_at(later.to + first)) == (first == 8)
-    }
 
     (a ^ b).trailing_zeros() >= 8 * min(min(rest.width, later.width), max_immediate)
   } else {
-    prove (earlier.content_at(later.to) == later.content_at(later.to)) == (rest.from == later.from)
     rest.from == later.from
   }
 }

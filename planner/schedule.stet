@@ -124,7 +124,6 @@ fn Scheduler.move_pieces(edit self) {
     if @graph.pieces[index].kind != :fill { break }
     proof when_a_piece_finishes(@graph.progress()[index], @graph.pieces[index].unwritten())
     if @graph.pieces[index].is_late() { @deliver(index, @graph.pieces[index].unwritten()) }
-    prove is_finished(@graph.progress()[index])
   }
 }
 
@@ -235,7 +234,6 @@ fn Scheduler.write_held(edit self, index: Int, bytes: Bits) {
   if @graph.pieces[index].held != 0 { return }
   spec before = self
   at = held_at + bytes.trailing_zeros()
-  prove has_bit(was.held, bytes.trailing_zeros()) and (old self).has_held_bytes_of(index)
   @mover.release(at)
   proof releasing_is_sound(before, self, index, at)
 }
@@ -359,9 +357,6 @@ fn Scheduler.park(edit self, index: Int, slot: Slot) {
   @mover.pool.check_source(piece.from)
   proof piece_is_real(self, index)
   prove has_bit(piece.unread, start + slot.width - 1) and start + slot.width <= piece.width
-  prove every at in piece.from + start..piece.from + start + slot.width {
-    has_bit(bytes, at - piece.from) and @mover.can_read(at)
-  }
 
   @mover.copy_bytes(piece.from + start, slot.at, slot.width)
   @graph.mark_held(index, bytes, slot.at - start)
@@ -371,7 +366,6 @@ fn Scheduler.park(edit self, index: Int, slot: Slot) {
   proof counts_change((old @graph).progress(), index, @graph.progress()[index])
   prove @counts_every_piece()
   if bytes == piece.unread { @mover.pool.remove_reader(piece.from) }
-  prove @mover.has_as_much_as(old @mover)
   proof if (old self).will_be_supplied(index, slot) {
     parking_keeps_supplied(old self, self, index, slot, bytes)
   }

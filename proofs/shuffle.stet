@@ -17,7 +17,6 @@ proof fn byte_matches(machine: Machine, request: Request, job: Job, move: Move, 
   claim if goal(job.runs, at) != :original(at) { not is_protected(request, cell_at(at, base)) }
 
   prove is_acceptable(machine, request, move)
-  prove goal(job.runs, at) == wanted(request, move, byte)
 }
 
 // An address that a run writes is a destination, and isn't protected.
@@ -51,11 +50,6 @@ proof fn writes_are_allowed(machine: Machine, request: Request, job: Job, made: 
   }
 
   goal_of_each_run(job.runs)
-  prove every run in job.runs {
-    if in_register(run.to) { is_destination_register(request, number_at(run.to)) }
-  } by {
-    goal_is_allowed(machine, request, job, run.to)
-  }
 
   prove every at in 0..address_limit {
     cell = cell_at(at, job.old_stack_pointer)
@@ -115,7 +109,6 @@ proof fn listed_registers_are_scratch(machine: Machine, request: Request, job: J
     writes_register(made.instructions, register) and not is_destination_register(request, register)
   }
 
-  goal_of_each_run(job.runs)
   prove every move in request.moves {
     if move.width > 0 and move.to is :register(lane) and job.may_use(lane.register) {
       any run in job.runs { number_at(run.to) == lane.register }

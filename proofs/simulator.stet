@@ -56,19 +56,4 @@ proof fn one_more_instruction(
   require instructions.size > 0, before.has_run(start, instructions[..instructions.size - 1])
   require after.has_stepped(before, instructions[instructions.size - 1])
   claim after.has_run(start, instructions)
-
-  earlier = instructions[..instructions.size - 1]
-  stack_pointer = stack_pointer_after(instructions)
-  prove every at: Cell { after.has_value(start, at, value_after(instructions, at)) } by {
-    prove before.has_value(start, at, value_after(earlier, at))
-    if as_move(instructions[earlier.size]) is some(move) {
-      prove position_in(move, after.stack_pointer, start.locate(at))
-        == position_in(move, stack_pointer, at)
-      if position_in(move, stack_pointer, at) is some(byte) and move.from is :place(from) {
-        source = cell(from, stack_pointer, byte)
-        prove before.has_value(start, source, value_after(earlier, source))
-        prove start.locate(source) == cell(from, after.stack_pointer, byte)
-      }
-    }
-  }
 }

@@ -54,8 +54,6 @@ pub proof fn finished_code_matches(machine: Machine, job: Job, code: Code, all: 
 
   prove stack_pointer_after(all[..first]) == code.stack_pointer - base
   prove stack_pointer_after(all[..end]) == code.stack_pointer - base
-  prove code.steps()[..code.instructions.size] == code.steps()
-  prove all[..all.size] == all
   prove every at: Int {
     if 0 <= at and (in_register(at) or at >= job.new_stack_pointer) {
       value_after(all, cell_at(at, base)) == value_of(code.content(at), base)
@@ -95,10 +93,7 @@ proof fn stack_pointer_stays(job: Job, code: Code, all: [Instruction], count: In
 
   claim stack_pointer_after(all[..count]) == code.stack_pointer - job.old_stack_pointer
 
-  if count > first {
-    stack_pointer_stays(job, code, all, count - 1)
-    prove code.could_write(code.instructions[count - 1 - first])
-  }
+  if count > first { stack_pointer_stays(job, code, all, count - 1) }
 }
 
 // A step writes the addresses of just the cells that its instruction writes.

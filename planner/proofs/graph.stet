@@ -136,12 +136,6 @@ proof fn one_piece_changes(runs: [Run], pieces: [Piece], index: Int, piece: Piec
     any_has_written(after, at)
       == if piece.covers(at) { piece.has_written(at) } else { any_has_written(pieces, at) }
   }
-
-  unfold are_cut_from(runs, pieces)
-  unfold are_cut_from(runs, after)
-  prove every i in 0..pieces.size {
-    after[i].to == pieces[i].to and after[i].width == pieces[i].width
-  }
 }
 
 pub proof fn facts_of_piece(graph: Graph, index: Int) {
@@ -153,9 +147,6 @@ pub proof fn facts_of_piece(graph: Graph, index: Int) {
         graph.has_written(at) == piece.has_written(at)
       }
   }
-
-  unfold are_cut_from(graph.runs, graph.progress())
-  if 0 <= index < graph.pieces.size { prove graph.progress()[index].is_from(graph.runs) }
 }
 
 // There's a gap between the registers and the stack, which no run crosses.
@@ -192,8 +183,6 @@ pub proof fn only_copies_are_written(graph: Graph) {
       if is_copied_to(graph.runs, at) { graph.has_written(at) }
     }
   }
-
-  unfold are_cut_from(graph.runs, graph.progress())
 }
 
 pub proof fn fills_come_first(graph: Graph) {
@@ -203,8 +192,6 @@ pub proof fn fills_come_first(graph: Graph) {
       if pieces[j].kind == :fill { pieces[i].kind == :fill }
     }
   }
-
-  unfold are_cut_from(graph.runs, pieces)
 }
 
 // Whether this piece is finished, and has left a copy of all of another's source at `copy_at`.

@@ -78,12 +78,6 @@ proof fn plan_carries_out(machine: Machine, job: Job, mover: Mover, code: Code, 
   }
 
   prove every at in 0..address_limit {
-    if goal(job.runs, at) != :original(at) or not code.has_written(at) {
-      code.content(at) == goal(job.runs, at)
-    }
-  }
-
-  prove every at in 0..address_limit {
     is_written(plan.instructions, cell_at(at, job.old_stack_pointer)) == code.has_written(at)
   }
 }
@@ -244,7 +238,6 @@ proof fn piece_is_real(scheduler: Scheduler, index: Int) {
 
   facts_of_piece(scheduler.graph, index)
   if scheduler.graph.pieces.get(index) is some(piece) {
-    prove goal(scheduler.graph.runs, piece.to) != :original(piece.to)
     prove every at in piece.from..piece.from + piece.width {
       goal(scheduler.graph.runs, piece.to + (at - piece.from)) == :original(at)
         and is_real(machine, at)
@@ -331,15 +324,7 @@ proof fn releasing_is_sound(before: Scheduler, after: Scheduler, index: Int, at:
   require after.mover.has_released(before.mover, at)
   claim after.is_sound()
 
-  prove every other: Int {
-    if before.mover.holds(other) and before.holders.get(area(other)) != index {
-      after.mover.holds(other)
-    }
-  }
-
-  prove every other in 0..before.graph.pieces.size { after.has_held_bytes_of(other) } by {
-    held_bytes_stay(before, after, other)
-  }
+  prove every other in 0..before.graph.pieces.size { after.has_held_bytes_of(other) }
 }
 
 // Copying a piece's first unread bytes to a vacant slot disturbs nothing else.
@@ -392,7 +377,6 @@ proof fn parking_is_sound(
       and after.is_held(index, piece.from + byte, slot.at - start + byte)
   }
 
-  prove after.has_held_bytes_of(index)
   prove every other in 0..before.graph.pieces.size {
     if other != index { after.has_held_bytes_of(other) }
   } by {

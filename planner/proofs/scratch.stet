@@ -99,9 +99,6 @@ proof fn others_need_no_relay(scheduler: Scheduler, index: Int) {
 
   done = Piece { ..pieces[index], unread: 0, held: 0 }
   counts_change(pieces, index, done)
-  prove every other in 0..pieces.size {
-    not is_pending_relay(pieces.with_item_at(index, done)[other])
-  }
 
   prove every other, piece in pieces { other == index or not needs_relay(piece) } by {
     prove not is_pending_relay(pieces.with_item_at(index, done)[other])
@@ -121,7 +118,6 @@ proof fn writing_keeps_supplied(before: Scheduler, after: Scheduler, index: Int,
 
   claim after.is_supplied()
 
-  prove before.is_foreseen(was) and after.is_foreseen(after.graph.progress()[index])
   prove if needs_relay(after.graph.progress()[index]) { needs_relay(was) }
 }
 
@@ -155,7 +151,6 @@ proof fn parking_keeps_supplied(
     before.mover.holds(slot.at - start + byte) and area(slot.at - start + byte) == area(slot.at)
   }
 
-  prove before.is_foreseen(was) and after.is_foreseen(now)
   prove if now.unread != 0 { has_bit(now.unread, now.unread.trailing_zeros()) }
   prove if before.ends_the_relays(index, slot) { not needs_relay(now) }
 }
