@@ -13,6 +13,7 @@ pub spec type Cell = register(number: Int, offset: Int) | stack(offset: Int)
 
 pub spec type Value = original(Cell) | constant(Int) | lost
 
+// One byte of the value that starts at a place.
 pub spec fn cell(place: Place, stack_pointer: Int, byte: Int) -> Cell {
   match place {
     :register(lane) => :register(lane.register, lane.offset + byte)
@@ -20,6 +21,7 @@ pub spec fn cell(place: Place, stack_pointer: Int, byte: Int) -> Cell {
   }
 }
 
+// A constant is stored with its least significant byte first, and padded with zeros.
 pub spec fn byte_of(number: u64, byte: Int) -> Int {
   if 0 <= byte < 8 { (number >> (8 * byte)) & 0xff } else { 0 }
 }
@@ -33,6 +35,17 @@ pub spec fn exists(machine: Machine, place: Place, width: Int) -> Bool {
   lane.register < machine.widths.size and lane.offset + width <= machine.widths[lane.register]
 }
 
+pub spec fn is_on_machine(machine: Machine, move: Move) -> Bool {
+  exists(machine, move.to, move.width)
+    and if move.from is :place(from) { exists(machine, from, move.width) }
+}
+
+pub spec fn is_too_wide(move: Move) -> Bool {
+  move.from is :constant(number) and not fits(number, move.width)
+}
+
+// What instructions do.
+
 // What an instruction copies, and where to. One that adjusts the stack pointer copies nothing.
 pub spec fn as_move(instruction: Instruction) -> Move? {
   match instruction {
@@ -44,6 +57,7 @@ pub spec fn as_move(instruction: Instruction) -> Move? {
   }
 }
 
+// Whether an instruction names only register bytes that exist, and any constant fits it.
 pub spec fn can_run(machine: Machine, instruction: Instruction) -> Bool {
   move = as_move(instruction) else return true
   is_on_machine(machine, move)
@@ -84,12 +98,17 @@ pub spec fn position_in(move: Move, stack_pointer: Int, at: Cell) -> Int? {
   if 0 <= byte < move.width and cell(move.to, stack_pointer, byte) == at { byte } else { none }
 }
 
+// Whether any of the instructions writes a cell, even with the value that it had.
 pub spec fn is_written(instructions: [Instruction], at: Cell) -> Bool {
   last = instructions.last() else return false
   earlier = instructions[..instructions.size - 1]
   is_written(earlier, at)
     or (as_move(last) is some(move)
       and position_in(move, stack_pointer_after(earlier), at) is not none)
+}
+
+pub spec fn writes_register(instructions: [Instruction], register: Int) -> Bool {
+  any offset in 0..max_width { is_written(instructions, :register(register, offset)) }
 }
 
 // What a cell holds once the instructions have run. Whatever falls below the stack pointer is lost.
@@ -106,6 +125,8 @@ pub spec fn value_after(instructions: [Instruction], at: Cell) -> Value {
   }
 }
 
+// What a request asks for.
+
 // Where one byte of a move goes.
 pub spec fn destination(request: Request, move: Move, byte: Int) -> Cell {
   cell(move.to, request.old_stack - request.new_stack, byte)
@@ -119,21 +140,22 @@ pub spec fn wish(move: Move, byte: Int) -> Value {
   }
 }
 
-pub spec fn conflicts(request: Request, a: Move, b: Move) -> Bool {
-  any i in 0..a.width {
-    any j in 0..b.width {
-      destination(request, a, i) == destination(request, b, j) and wish(a, i) != wish(b, j)
-    }
+pub spec fn is_destination(request: Request, at: Cell) -> Bool {
+  any move in request.moves {
+    any byte in 0..move.width { destination(request, move, byte) == at }
   }
 }
 
-pub spec fn is_on_machine(machine: Machine, move: Move) -> Bool {
-  exists(machine, move.to, move.width)
-    and if move.from is :place(from) { exists(machine, from, move.width) }
+pub spec fn is_destination_register(request: Request, register: Int) -> Bool {
+  any move in request.moves {
+    move.width > 0 and move.to is :register(lane) and lane.register == register
+  }
 }
 
-pub spec fn is_too_wide(move: Move) -> Bool {
-  move.from is :constant(number) and not fits(number, move.width)
+pub spec fn is_source_register(request: Request, register: Int) -> Bool {
+  any move in request.moves {
+    move.width > 0 and move.from is :place(:register(lane)) and lane.register == register
+  }
 }
 
 pub spec fn holds_argument_in_place(request: Request, register: Int) -> Bool {
@@ -142,22 +164,6 @@ pub spec fn holds_argument_in_place(request: Request, register: Int) -> Bool {
       and move.from == :place(move.to)
       and move.to is :register(lane)
       and lane.register == register
-  }
-}
-
-pub spec fn is_destination(request: Request, at: Cell) -> Bool {
-  any move in request.moves {
-    any byte in 0..move.width { destination(request, move, byte) == at }
-  }
-}
-
-pub spec fn writes_register(instructions: [Instruction], register: Int) -> Bool {
-  any offset in 0..max_width { is_written(instructions, :register(register, offset)) }
-}
-
-pub spec fn is_destination_register(request: Request, register: Int) -> Bool {
-  any move in request.moves {
-    move.width > 0 and move.to is :register(lane) and lane.register == register
   }
 }
 
@@ -172,22 +178,14 @@ pub spec fn is_protected(request: Request, at: Cell) -> Bool {
 // The start of the larger argument area.
 pub spec fn bottom(request: Request) -> Int { min(0, request.old_stack - request.new_stack) }
 
-pub spec fn is_source_register(request: Request, register: Int) -> Bool {
-  any move in request.moves {
-    move.width > 0 and move.from is :place(:register(lane)) and lane.register == register
-  }
-}
+// When it may be refused.
 
-// Whether there's a register that isn't protected and holds no argument in place, and either it has
-// two bytes or more and no move uses it, or two bytes of spare stack are offered.
-pub spec fn has_enough_scratch(machine: Machine, request: Request) -> Bool {
-  any number, width in machine.widths {
-    is_spare = width >= 2
-      and not is_source_register(request, number)
-      and not is_destination_register(request, number)
-    not is_protected(request, :register(number, 0))
-      and not holds_argument_in_place(request, number)
-      and (is_spare or request.spare_stack >= 2)
+// Whether two moves want different values in the same byte.
+pub spec fn conflicts(request: Request, a: Move, b: Move) -> Bool {
+  any i in 0..a.width {
+    any j in 0..b.width {
+      destination(request, a, i) == destination(request, b, j) and wish(a, i) != wish(b, j)
+    }
   }
 }
 
@@ -205,5 +203,18 @@ pub spec fn has_fault(machine: Machine, request: Request, refusal: Refusal) -> B
       at < moves.size and moves[at].to is :stack(_) and not is_permitted(request, moves[at])
     :conflict(a, b) => a < b < moves.size and conflicts(request, moves[a], moves[b])
     :not_enough_scratch => false
+  }
+}
+
+// Whether there's a register that isn't protected and holds no argument in place, and either it has
+// two bytes or more and no move uses it, or two bytes of spare stack are offered.
+pub spec fn has_enough_scratch(machine: Machine, request: Request) -> Bool {
+  any number, width in machine.widths {
+    is_spare = width >= 2
+      and not is_source_register(request, number)
+      and not is_destination_register(request, number)
+    not is_protected(request, :register(number, 0))
+      and not holds_argument_in_place(request, number)
+      and (is_spare or request.spare_stack >= 2)
   }
 }

@@ -8,8 +8,8 @@ import ../effect {
 }
 import ../machine { Instruction, Machine, Place, Width, max_immediate }
 import ./address {
-  Address, Content, address_limit, address_of_cell, cell_at, in_register, is_real, value_of, floor,
-  is_named_once, location, is_register, lane_at, register_at,
+  Address, Content, address_limit, address_of_cell, cell_at, floor, in_register, is_named_once,
+  is_real, is_register, lane_at, location, register_at, value_of,
 }
 import ./bits { Bits, has, widest_within }
 import ./runs { Job, Run, are_apart, goal, goal_of_each_run, without_low_bytes }

@@ -8,6 +8,9 @@
 // on while anything is held: each byte has one source, so if every unwritten byte were needed, all
 // of their sources would be unwritten bytes, and none could be in scratch space. So one held byte
 // is enough for any request.
+//
+// That argument isn't proved, and nor is the order. The proofs say that a plan is right if it gets
+// past a few tests, such as the one in Graph.mark_read, so the order can change without them.
 
 part proofs/schedule, proofs/scratch
 
@@ -16,8 +19,8 @@ import ../machine { Machine, Width, max_registers, max_width }
 import ../request { Refusal }
 import ../shuffle { Plan, Scratch }
 import ./address {
-  Address, address_limit, address_of_cell, cell_at, value_of, floor, in_register, is_real,
-  is_register, number_at,
+  Address, address_limit, address_of_cell, cell_at, floor, in_register, is_real, is_register,
+  number_at, value_of,
 }
 import ./bits { Bits, first_range, members, widest_within }
 import ./code { Code, finished_code_matches, only_writes_change_bytes }

@@ -34,6 +34,7 @@ spec fn content_after(steps: [Step], at: Int) -> Content {
   }
 }
 
+// What an address holds after the instructions so far.
 pub spec fn Code.content(self, at: Int) -> Content {
   opaque
   content_after(@steps(), at)

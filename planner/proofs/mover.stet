@@ -49,6 +49,8 @@ pub spec fn Mover.can_read(self, at: Int) -> Bool { is_real(@pool.machine, at) a
 
 pub spec fn Mover.can_write(self, at: Int) -> Bool { @can_read(at) and @may_write(at) }
 
+// It has only written where it may, a register that holds a value has no other use, and a loan's
+// bytes are saved below anything that's held on the stack.
 pub spec fn Mover.is_sound(self) -> Bool {
   @code.is_for(@job)
     and @spare_stack == @job.spare_stack

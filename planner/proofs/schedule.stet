@@ -82,6 +82,8 @@ proof fn plan_carries_out(machine: Machine, job: Job, mover: Mover, code: Code, 
   }
 }
 
+// Each byte of a piece is in one of three states: written, with its final value; held, in a copy
+// that nothing else may overwrite; or unread, which is only tested when it's read.
 spec fn Scheduler.is_sound(self) -> Bool {
   @mover.is_sound()
     and @graph.runs == @mover.job.runs
