@@ -12,6 +12,7 @@
 4. A plan uses only the scratch space that it reports, and that's never more than I offered. If it would need more, I get a refusal.
 5. The stack pointer ends where the new layout needs it, and nothing that's needed is ever left below it.
 6. A request that can't be met, such as two values for one place, is refused and never half obeyed.
+7. A request that has no fault is never refused, if it leaves either amount of scratch space that README.md calls enough.
 
 ## Other rules
 - Destinations may overlap if they ask for the same bytes: the same source bytes, or equal constants.

@@ -71,11 +71,30 @@ These are from bench/main.stet, which plans for registers like those of x86-64. 
 | 1,000,000 words shuffled | 1.1 s | 2,000,000 |
 
 ## What's proved and what's tested
-**Proved:** `plan` never accepts a request with a move that would change a protected register or the caller's stack. Three helpers for widths and bit sets are proved too. The scheduler itself isn't.
+The claims are on `plan`, in shuffle.stet. They use the words in effect.stet, which says what each instruction does to each byte.
 
-**Checked on every call:** no instruction writes a protected register, the caller's stack, or more of the stack than was offered. A bug there would panic and not return a plan. Indexes and sums are guarded in the same way.
+**Proved of every plan that's returned,** for any machine, request and values:
+- Every destination ends up with its source's original value, or its constant, and none is lost below the stack pointer on the way.
+- No instruction writes a protected register, the caller's stack, or an argument that's in place.
+- It writes only destination bytes and scratch space. That's the stack bytes and registers that it reports, and any destination register that holds no argument in place. Each register that it reports is one that it writes, and it takes no more stack than was offered.
+- The stack pointer goes just low enough to cover both areas and the reported stack bytes, and ends at the start of the new area. It only falls in the first instruction and rises in the last.
+- Each instruction names only register bytes that the machine has, and its constant fits.
 
-**Only tested,** against a model that follows where each byte came from:
-- Every destination gets its source's original value, an argument that's in place is never written, the stack pointer ends in the right place, and the reported scratch space is what's used. This is tried on random, crowded requests, which are also run on the simulator.
-- A request is only refused for a fault that it has, and the amounts of scratch space above are enough.
-- With two spare registers, no shuffle of five words takes more instructions than the textbook method.
+**Proved of refusals:**
+- A request that has a fault never gets a plan, and a refusal never names a fault that the request doesn't have.
+- With either amount of scratch space above, a request is never refused for lack of it.
+
+**Proved of the simulator:** a run that has no fault leaves each byte as effect.stet says.
+
+**Checked on every call.** The order in which the scheduler takes the pieces isn't proved. Instead it tests each step, and the proofs above rest on those tests, so `stet prove` fails if one that they need is removed. The main ones are that:
+- A source hasn't been overwritten, or given out as scratch space, when it's read.
+- A register isn't holding a value from a cycle when it gets its argument.
+- No instruction writes a protected register, the caller's stack, or more of the stack than was offered.
+
+So a slip in the order would be a panic, and never a wrong plan. Indexes and sums are guarded in the same way.
+
+**Only tested:**
+- That `plan` always finishes, and never panics. This is tried on random, crowded requests, whose plans are also checked against a separate model and run on the simulator, with no fault.
+- That plans are short. With two spare registers, no shuffle of five words takes more instructions than the textbook method. Where pieces don't line up, some swapped blocks and shuffled records have limits on their length (tests/lengths.tests).
+- That plans take little scratch space: at most four registers for a tangle on the stack, and no more stack than twice the widest register.
+- That the order of the moves doesn't change the plan.
