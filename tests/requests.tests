@@ -114,6 +114,24 @@ test "the largest stack costs no more than a small one" {
   expect plan(Machine.new([8]), too_far) fails :writes_callers_stack(0)
 }
 
+test "an instruction can reach further than a move can" {
+  most = 1 << 56
+  swap: List<Move> = [move(register(0), register(1), 8), move(register(1), register(0), 8)]
+  request = each(
+    Request { moves: [move(stack(most), register(0), 3)], protected: [] },
+    Request { moves: [move(stack(8), register(0), 8)], protected: [], new_stack: most },
+    Request {
+      moves: swap + [constant(1, stack(most - 1), 1)],
+      protected: [],
+      new_stack: most,
+      spare_stack: 8,
+    },
+  )
+
+  machine = Machine.new([8, 8])
+  expect_right(machine, request, plan(machine, request))
+}
+
 test "nothing to do takes no instructions, and no registers" {
   expect plan(Machine.new([]), Request { moves: [], protected: [] }).instructions == []
 }
