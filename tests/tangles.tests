@@ -159,6 +159,46 @@ test "however many registers are free, a tangle on the stack takes at most four"
   }
 }
 
+fn stack_offset(place: Place) -> Size {
+  if place is :stack(offset) { offset } else { 0 }
+}
+
+fn raised(place: Place, bytes: Size) -> Place {
+  if place is :stack(offset) { stack(offset + bytes) } else { place }
+}
+
+// Adds unused bytes to the start of each area: none, or about as many as a request can name.
+fn stretched(edit rng: Rng, take request: Request) -> Request {
+  most = 1 << 56
+  var old_end = request.old_stack
+  for wanted in request.moves {
+    if wanted.from is :place(from) { old_end = max(old_end, stack_offset(from)) }
+  }
+
+  old_gap = pick(edit rng, [0, most - old_end, most - old_end - rng.below(200)])
+  new_gap = pick(edit rng, [0, most - request.new_stack, most - request.new_stack - rng.below(200)])
+  request.old_stack += old_gap
+  request.new_stack += new_gap
+  for edit wanted in request.moves {
+    if wanted.from is :place(from) { wanted.from = :place(raised(from, old_gap)) }
+    wanted.to = raised(wanted.to, new_gap)
+  }
+
+  request
+}
+
+test "a request is met however far its bytes are from the stack pointers" (seed: u64) {
+  var rng = random.new(seed)
+  for _ in 0..cases_per_seed {
+    var case = random_case(edit rng)
+    case.request.spare_stack = pick(edit rng, [2, 1 << 56])
+    if not case.has_usable_register() { case.widths.push(8) }
+    machine = Machine.new(case.widths)
+    request = stretched(edit rng, case.request)
+    expect_right(machine, request, plan(machine, request))
+  }
+}
+
 // The random cases are small. In this one, cycles are thousands of pieces long.
 test "a large area of odd sizes is shuffled" {
   var rng = random.new(1), moves = List<Move>(), size = 0
