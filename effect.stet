@@ -40,6 +40,11 @@ pub spec fn is_on_machine(machine: Machine, move: Move) -> Bool {
     and if move.from is :place(from) { exists(machine, from, move.width) }
 }
 
+pub spec fn is_too_far(move: Move) -> Bool {
+  (move.to is :stack(to) and to > Size.largest())
+    or (move.from is :place(:stack(from)) and from > Size.largest())
+}
+
 pub spec fn is_too_wide(move: Move) -> Bool {
   move.from is :constant(number) and not fits(number, move.width)
 }
@@ -196,6 +201,7 @@ pub spec fn has_fault(machine: Machine, request: Request, refusal: Refusal) -> B
     :unknown_protected(register) =>
       request.protected.has(register) and register >= machine.widths.size
     :outside_register(at) => at < moves.size and not is_on_machine(machine, moves[at])
+    :outside_stack(at) => at < moves.size and is_too_far(moves[at])
     :constant_too_wide(at) => at < moves.size and is_too_wide(moves[at])
     :writes_protected(at) =>
       at < moves.size and moves[at].to is :register(_) and not is_permitted(request, moves[at])

@@ -21,15 +21,19 @@ pub type Width = Int where 1 <= it <= max_width and it.is_power_of_two()
 // A place in a register. The offset counts bytes from the least significant one.
 pub data Lane { register: Register, offset: Size = 0 }
 
-// Where a value starts. A stack offset counts bytes up from the stack pointer.
-pub type Place = register(Lane) | stack(Size)
+// Counts bytes up from the stack pointer. A move's offset has to be a Size, and an instruction's
+// can be three Sizes more: the move's width, the growth of the stack and the scratch bytes.
+pub type Offset = Int where 0 <= it <= 4 * Size.largest()
+
+// Where a value starts.
+pub type Place = register(Lane) | stack(Offset)
 
 // An instruction reads all of its bytes before it writes any, and leaves every other byte alone,
 // even in the same register.
 pub type Instruction =
   | move(from: Lane, to: Lane, width: Width)
-  | load(from: Size, to: Lane, width: Width)
-  | store(from: Lane, to: Size, width: Width)
+  | load(from: Offset, to: Lane, width: Width)
+  | store(from: Lane, to: Offset, width: Width)
   | set(value: u64, to: Place, width: Width)
   | adjust_stack(bytes: Int)  // Adds to the stack pointer, so a negative number makes room.
 
@@ -78,7 +82,7 @@ pub fn register(number: Register, offset: Size = 0) -> Place {
   :register(Lane { register: number, offset })
 }
 
-pub fn stack(offset: Size) -> Place { :stack(offset) }
+pub fn stack(offset: Offset) -> Place { :stack(offset) }
 
 Lane is Shown {
   fn text(self) -> Text {

@@ -40,6 +40,7 @@ pub data Request {
 pub type Refusal =
   | unknown_protected(register: Register)
   | outside_register(move: Size)
+  | outside_stack(move: Size)
   | constant_too_wide(move: Size)
   | writes_protected(move: Size)
   | writes_callers_stack(move: Size)
@@ -51,6 +52,7 @@ Refusal is Shown {
     match self {
       :unknown_protected(register) => "r{register} is protected, but the machine doesn't have it"
       :outside_register(move) => "move {move} names register bytes that the machine doesn't have"
+      :outside_stack(move) => "move {move} has an offset that's larger than any stack"
       :constant_too_wide(move) => "the constant of move {move} doesn't fit its width"
       :writes_protected(move) => "move {move} would write a protected register"
       :writes_callers_stack(move) => "move {move} would write past the new argument area"

@@ -39,6 +39,7 @@ test "an instruction that the machine can't run is a fault" {
   expect simulator.step(:set(0, register(2), 1)) fails :no_such_place(:register(_))
   expect simulator.step(:load(5, r0, 4)) fails :no_such_place(:stack(5))
   expect simulator.step(:store(r0, 5, 4)) fails :no_such_place(:stack(5))
+  expect simulator.step(each(:load(1 << 58, r0, 4), :store(r0, 1 << 58, 4))) fails :no_such_place(_)
   expect simulator.step(:set(256, register(0), 1)) fails :bad_constant
   expect simulator.step(:set(0, register(1), 16)) fails :bad_constant
   expect simulator.step(:adjust_stack(each(-5, 9, Int.min_value()))) fails :stack_exhausted

@@ -4,7 +4,7 @@ part proofs/runs
 
 import ../effect {
   byte_of, conflicts, destination, fits, has_fault, holds_argument_in_place, is_on_machine,
-  is_too_wide, wish,
+  is_too_far, is_too_wide, wish,
 }
 import ../machine { Machine, Place, max_immediate }
 import ../request { Move, Refusal, Request, is_permitted }
@@ -124,10 +124,10 @@ fn Job.checked_run(self, machine: Machine, request: Request, index: Size) -> Run
   claim if fails refusal { has_fault(machine, request, refusal) }
 
   move = request.moves[index]
-  if not exists(machine, move.to, move.width) { fail Refusal.outside_register(index) }
+  check_place(machine, move.to, move.width, index)
   from: Origin = match move.from {
     :place(place) => {
-      if not exists(machine, place, move.width) { fail Refusal.outside_register(index) }
+      check_place(machine, place, move.width, index)
       :address(address_of(place, @old_stack_pointer))
     }
     :constant(value) => {
@@ -147,10 +147,10 @@ fn Job.checked_run(self, machine: Machine, request: Request, index: Size) -> Run
   run
 }
 
-fn exists(machine: Machine, place: Place, width: Size) -> Bool {
+fn check_place(machine: Machine, place: Place, width: Size, index: Size) fails Refusal {
   match place {
-    :register(lane) => machine.has(lane, width)
-    :stack(_) => true
+    :register(lane) => if not machine.has(lane, width) { fail :outside_register(index) }
+    :stack(offset) => if offset > Size.largest() { fail :outside_stack(index) }
   }
 }
 

@@ -132,6 +132,12 @@ test "an instruction can reach further than a move can" {
   expect_right(machine, request, plan(machine, request))
 }
 
+test "a move whose offset is larger than any stack is refused" {
+  far = stack(each((1 << 56) + 1, 1 << 58))
+  moves = [constant(0, register(0), 1), each(move(far, register(1), 8), move(far, far, 8))]
+  expect plan(Machine.new([8, 8]), Request { moves, protected: [] }) fails :outside_stack(1)
+}
+
 test "nothing to do takes no instructions, and no registers" {
   expect plan(Machine.new([]), Request { moves: [], protected: [] }).instructions == []
 }

@@ -41,7 +41,10 @@ pub spec fn new_pointer(request: Request) -> Int {
 }
 
 pub spec fn is_acceptable(machine: Machine, request: Request, move: Move) -> Bool {
-  is_permitted(request, move) and is_on_machine(machine, move) and not is_too_wide(move)
+  is_permitted(request, move)
+    and is_on_machine(machine, move)
+    and not is_too_far(move)
+    and not is_too_wide(move)
 }
 
 // Whether a run is just what a move asks for.
