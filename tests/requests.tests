@@ -1,5 +1,6 @@
 // Requests that may be wrong in any way, and requests at the limits.
 
+import tasks
 import ../machine { Machine, Place, Register, Width, register, stack }
 import ../request { Move, Refusal, Request, constant, move }
 import ../shuffle { plan }
@@ -136,6 +137,20 @@ test "a move whose offset is larger than any stack is refused" {
   far = stack(each((1 << 56) + 1, 1 << 58))
   moves = [constant(0, register(0), 1), each(move(far, register(1), 8), move(far, far, 8))]
   expect plan(Machine.new([8, 8]), Request { moves, protected: [] }) fails :outside_stack(1)
+}
+
+// Fails with a StopReport if planning takes more than a little memory.
+fn is_refused_cheaply(request: Request) -> Bool {
+  tasks.isolated(limits: tasks.Limits { memory: 16 << 20 }, () => {
+    _ = plan(Machine.new([8]), request) catch _ { return true }
+    false
+  })
+}
+
+test "an enormous move is refused, and doesn't fill memory" {
+  size = 1 << 40
+  moves = [each(move(stack(8), stack(0), size), constant(0, stack(0), size))]
+  expect is_refused_cheaply(Request { moves, protected: [], old_stack: size, new_stack: size })
 }
 
 test "nothing to do takes no instructions, and no registers" {
