@@ -194,6 +194,10 @@ pub spec fn conflicts(request: Request, a: Move, b: Move) -> Bool {
   }
 }
 
+pub spec fn moved_bytes(request: Request, move: Move) -> Int {
+  if wish(move, 0) == :original(destination(request, move, 0)) { 0 } else { move.width }
+}
+
 // Whether the request really has the fault that a refusal names.
 pub spec fn has_fault(machine: Machine, request: Request, refusal: Refusal) -> Bool {
   moves = request.moves
@@ -208,6 +212,7 @@ pub spec fn has_fault(machine: Machine, request: Request, refusal: Refusal) -> B
     :writes_callers_stack(at) =>
       at < moves.size and moves[at].to is :stack(_) and not is_permitted(request, moves[at])
     :conflict(a, b) => a < b < moves.size and conflicts(request, moves[a], moves[b])
+    :too_large => moves.sum(move => moved_bytes(request, move)) > request.max_moved_bytes
     :not_enough_scratch => false
   }
 }

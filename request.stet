@@ -34,6 +34,10 @@ pub data Request {
 
   // How many bytes below both areas may be used as scratch space.
   spare_stack: Size = 0,
+
+  // Limits the total width of the moves that aren't in place, since planning takes time and memory
+  // for each of their bytes. The default is the size of a typical thread's whole stack.
+  max_moved_bytes: Size = 8 << 20,
 }
 
 // A `move` is a position in the request's list of moves.
@@ -45,6 +49,7 @@ pub type Refusal =
   | writes_protected(move: Size)
   | writes_callers_stack(move: Size)
   | conflict(move: Size, other_move: Size)
+  | too_large
   | not_enough_scratch
 
 Refusal is Shown {
@@ -57,6 +62,7 @@ Refusal is Shown {
       :writes_protected(move) => "move {move} would write a protected register"
       :writes_callers_stack(move) => "move {move} would write past the new argument area"
       :conflict(move, other) => "moves {move} and {other} put different values in the same place"
+      :too_large => "the moves add up to more bytes than `max_moved_bytes` allows"
       :not_enough_scratch => "the plan needs a register that isn't protected, or more spare stack"
     }
   }

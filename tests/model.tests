@@ -103,6 +103,10 @@ pub fn expect_right(machine: Machine, request: Request, plan: Plan) {
     }
   }
 
+  // So `max_moved_bytes` limits a plan's size. At worst, each byte goes to scratch space and on
+  // from there, each time by way of a register that's saved and restored.
+  expect plan.instructions.size <= 8 * moved.size + 2
+
   var scratch_registers = Set<Int>()
   for written, _ in trace.values {
     match written {

@@ -32,6 +32,7 @@ fn faults(machine: Machine, request: Request) -> List<Refusal> {
     if number >= machine.widths.size { found.push(:unknown_protected(number)) }
   }
 
+  var moved_bytes = 0
   for index, wanted in request.moves {
     if not exists(machine, wanted.to, wanted.width) { found.push(:outside_register(index)) }
     match wanted.from {
@@ -51,6 +52,7 @@ fn faults(machine: Machine, request: Request) -> List<Refusal> {
 
       earlier.push((index, to, value))
       if value == :original(to) { continue }
+      moved_bytes += 1
       match to {
         :register(number, _) => if request.protected.any(protected => protected == number) {
           found.push(:writes_protected(index))
@@ -62,6 +64,7 @@ fn faults(machine: Machine, request: Request) -> List<Refusal> {
     }
   }
 
+  if moved_bytes > request.max_moved_bytes { found.push(:too_large) }
   found
 }
 
@@ -70,11 +73,13 @@ test "a request is refused only for a fault that it has, and otherwise met" (
   protected: Few?,
   old_stack: Few,
   new_stack: Few,
+  limit: Few?,
 ) {
   // No move can name the last register, so it's always spare.
   machine = Machine.new([4, 4, 8, 2, 2])
   var request = Request { moves: [], protected: [], old_stack, new_stack: new_stack + 2 }
   if protected is some(number) { request.protected.push(number) }
+  if limit is some(few) { request.max_moved_bytes = 3 * few }
 
   // A move that's refused is taken back, so that the request can go on growing.
   for wish in wanted {
