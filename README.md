@@ -45,8 +45,9 @@ demo/main.stet also runs its plan on the simulator. Build it with `stet build de
 - **List everything that has to survive,** even if it stays where it is, such as a return address or a register with the address to jump to. Any register that isn't `protected` may be overwritten, as may the bytes of a destination register that no move names.
 - **The old and new argument areas end at the same address,** where the caller's own bytes start. A source on the stack is measured from the old stack pointer, and a destination from the new one. A source may be in the caller's bytes, so an adapter that builds a new area and leaves the old one alone sets `old_stack` to 0.
 - **`spare_stack`** offers bytes below both areas as scratch space. It's 0 unless you set it.
+- **`max_moved_bytes`** limits the total width of the moves that aren't in place, so that a wild width can't use up your memory. It's 8 MiB unless you set it. Swapping two blocks of that total takes about 200 MB to plan with 8-byte registers, and more with narrower ones.
 
-`plan` fails with a `Refusal` if a move names register bytes that don't exist or a stack offset over 2^56, would overwrite something protected, has a constant that doesn't fit or contradicts another move, or if there's not enough scratch space.
+`plan` fails with a `Refusal` if a move names register bytes that don't exist or a stack offset over 2^56, would overwrite something protected, has a constant that doesn't fit or contradicts another move, if the moves add up to more than `max_moved_bytes`, or if there's not enough scratch space.
 
 ## The machine
 It has up to 64 registers, each a power of two from 1 to 64 bytes wide. Its instructions are `move`, `load`, `store`, `set` and `adjust_stack` (machine.stet). An instruction changes only the bytes that it names, and nothing has to be aligned, so a code generator for a real machine has to allow for both.

@@ -4,7 +4,7 @@ part proofs/runs
 
 import ../effect {
   byte_of, conflicts, destination, fits, has_fault, holds_argument_in_place, is_on_machine,
-  is_too_far, is_too_wide, wish,
+  is_too_far, is_too_wide, moved_bytes, wish,
 }
 import ../machine { Machine, Place, max_immediate }
 import ../request { Move, Refusal, Request, is_permitted }
@@ -53,7 +53,9 @@ pub fn prepare(machine: Machine, request: Request) -> Job fails Refusal {
   }
 
   job.runs.reserve(request.moves.size)
+  var moved = 0
   for index in 0..request.moves.size {
+    invariant moved == request.moves[..index].sum(move => moved_bytes(request, move))
     invariant every done in request.moves[..index] { is_acceptable(machine, request, done) }
 
     invariant every done in 0..index {
@@ -61,6 +63,8 @@ pub fn prepare(machine: Machine, request: Request) -> Job fails Refusal {
     }
 
     run = job.checked_run(machine, request, index)
+    if not run.is_in_place() { moved += run.width }
+    if moved > request.max_moved_bytes { fail :too_large }
     if run.width > 0 { job.runs.push(run) }
   }
 

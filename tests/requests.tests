@@ -158,6 +158,14 @@ test "an enormous move is refused, and doesn't fill memory" {
   expect is_refused_cheaply(Request { moves, protected: [], old_stack: size, new_stack: size })
 }
 
+test "the limit is on all of the moves together, apart from those in place" {
+  moves = [move(stack(8), stack(0), 8), constant(1, stack(8), 4), move(stack(16), stack(16), 100)]
+  request = Request { moves, protected: [], old_stack: 16, new_stack: 16 }
+  expect request.max_moved_bytes == 8 << 20
+  expect plan(Machine.new([8]), Request { ..request, max_moved_bytes: 12 }).instructions.size == 3
+  expect plan(Machine.new([8]), Request { ..request, max_moved_bytes: 11 }) fails :too_large
+}
+
 test "nothing to do takes no instructions, and no registers" {
   expect plan(Machine.new([]), Request { moves: [], protected: [] }).instructions == []
 }
