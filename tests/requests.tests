@@ -170,6 +170,15 @@ test "nothing to do takes no instructions, and no registers" {
   expect plan(Machine.new([]), Request { moves: [], protected: [] }).instructions == []
 }
 
+test "a refusal for lack of scratch space asks for something that helps" {
+  // This already has a register that isn't protected, and no more stack would help.
+  moves = [move(register(0), register(0), 4), move(stack(8), stack(0), 8)]
+  request = Request { moves, protected: [], old_stack: 16, new_stack: 16, spare_stack: 1 << 56 }
+  expect plan(Machine.new([8]), request) fails :not_enough_scratch
+  expect "{Refusal.not_enough_scratch}".contains("neither protected nor named by a move")
+  expect plan(Machine.new([8, 2]), request).scratch.registers == [1]
+}
+
 test "a refusal says which moves are at fault" {
   expect "{Refusal.conflict(0, 2)}" == "moves 0 and 2 put different values in the same place"
 }
