@@ -63,7 +63,8 @@ Refusal is Shown {
       :writes_callers_stack(move) => "move {move} would write past the new argument area"
       :conflict(move, other) => "moves {move} and {other} put different values in the same place"
       :too_large => "the moves add up to more bytes than `max_moved_bytes` allows"
-      :not_enough_scratch => "the plan needs a register that isn't protected, or more spare stack"
+      :not_enough_scratch => "the plan needs more scratch space, such as a register of two bytes "
+        + "or more that's neither protected nor named by a move"
     }
   }
 }

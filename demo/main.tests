@@ -9,6 +9,7 @@ test "the callback's arguments reach the handler" {
     "r0: second.!",
     "r1: first..!",
     "stack: return.!xxxxyyyyzzzz",
-    "with r2 to r4 protected: the plan needs a register that isn't protected, or more spare stack",
+    "with r2 to r4 protected: the plan needs more scratch space, such as a register of two bytes "
+      + "or more that's neither protected nor named by a move",
   ]
 }
