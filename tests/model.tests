@@ -32,6 +32,7 @@ pub fn wishes(request: Request, move: Move) -> List<(Cell, Value)> {
 
 type Trace {
   values: Map<Cell, Value> = Map(),
+  values_read: Set<Value> = Set(),
   stack_pointer: Int = 0,
   lowest_stack_pointer: Int = 0,
 }
@@ -59,7 +60,9 @@ fn Trace.step(edit self, machine: Machine, instruction: Instruction) {
 
 fn Trace.move(edit self, machine: Machine, from: Place, to: Place, width: Size) {
   expect exists(machine, from, width)
-  @write(machine, to, List.filled_by(width, byte => @value(cell(from, @stack_pointer, byte))))
+  values = List.filled_by(width, byte => @value(cell(from, @stack_pointer, byte)))
+  @values_read.extend(values)
+  @write(machine, to, values)
 }
 
 fn Trace.write(edit self, machine: Machine, to: Place, values: [Value]) {
@@ -88,12 +91,15 @@ pub fn expect_right(machine: Machine, request: Request, plan: Plan) {
   expect trace.stack_pointer == new_stack_pointer
   expect trace.lowest_stack_pointer == floor - plan.scratch.stack_bytes
   expect plan.scratch.stack_bytes <= request.spare_stack
+  for offset in trace.lowest_stack_pointer..floor { expect trace.values.has(:stack(offset)) }
 
   var moved = Set<Cell>(), destination_registers = Set<Int>(), settled_registers = Set<Int>()
+  var wanted = Set<Value>()
   for move in request.moves {
     for wish in wishes(request, move) {
       (to, value) = wish
       expect trace.value(to) == value
+      wanted.add(value)
       is_in_place = value == :original(to)
       if is_in_place { expect not trace.values.has(to) } else { moved.add(to) }
       if to is :register(number, _) {
@@ -101,6 +107,11 @@ pub fn expect_right(machine: Machine, request: Request, plan: Plan) {
         if is_in_place { settled_registers.add(number) }
       }
     }
+  }
+
+  // A register may be saved whatever it holds, but stack that no move names may not even exist.
+  for value in trace.values_read {
+    expect wanted.has(value) or value is :original(:register(_, _))
   }
 
   // So `max_moved_bytes` limits a plan's size. At worst, each byte goes to scratch space and on
