@@ -59,7 +59,9 @@ Either of these is enough for any request, however large:
 
 Many requests need less. With less, though, a refusal means that the planner found no way, and not that there is none.
 
-More room gives shorter plans, up to about four free registers. The stack is only used when registers run out, and never more of it than twice the widest register. Plans aren't always the shortest possible: a large, crowded area whose pieces have odd sizes may be moved a byte at a time.
+More free registers of the widest kind usually give shorter plans, up to about four. One of another width can make a plan longer, since any free register is used before the stack, however narrow it is. Swapping two 64-byte registers takes 5 instructions through the spare stack, and 192 if a 1-byte register is free. To avoid that, protect the narrow one. A plan never takes more stack than twice the widest register.
+
+Plans aren't always the shortest possible. A crowded area whose pieces have odd sizes may be moved a byte at a time, however much room there is, and that can start at a few hundred bytes.
 
 ## Speed
 These are from bench/main.stet, which plans for registers like those of x86-64. Some runs took up to half as long again. Time and memory grow with the number of bytes that have to move, and not with the size of the stack.
@@ -95,7 +97,9 @@ The claims are on `plan`, in shuffle.stet. They use the words in effect.stet, wh
 So a slip in the order would be a panic, and never a wrong plan. Indexes and sums are guarded in the same way.
 
 **Only tested:**
-- That `plan` always finishes, and never panics. This is tried on random, crowded requests, whose plans are also checked against a separate model and run on the simulator, with no fault.
-- That plans are short. With two spare registers, no shuffle of five words takes more instructions than the textbook method. Where pieces don't line up, some swapped blocks and shuffled records have limits on their length (tests/lengths.tests).
-- That plans take little scratch space: at most four registers for a tangle on the stack, and no more stack than twice the widest register.
+- That `plan` always finishes, and never panics. This is tried on random, crowded requests, whose plans are also checked against a separate model and run on the simulator, with no fault. They're checked against the model at the largest offsets too.
+- That plans are short, and combine adjacent copies and constants. With two spare registers, no shuffle of five words takes more instructions than the textbook method. Where pieces don't line up, some swapped blocks and shuffled records have limits on their length (tests/lengths.tests).
+- That plans take little scratch space: at most four registers for a tangle on the stack, no more stack than twice the widest register, and none that's reported and never used.
+- That a plan only reads stack bytes that are a move's source, or that it has written itself.
+- That the simulator has a fault just when it should, and that the faulty instruction changes nothing.
 - That the order of the moves doesn't change the plan.
