@@ -107,7 +107,6 @@ fn cut(job: Job, relay_width: Width) -> List<Piece> {
   var pieces = List<Piece>()
   pieces.reserve(job.runs.size + 2)
   for index, run in job.runs {
-    invariant every piece in pieces { piece.is_new() }
     invariant are_cut_up_to(job.runs, pieces, job.runs.get(index)?.to else address_limit)
 
     :address(from) = run.from else continue

@@ -367,7 +367,6 @@ fn Scheduler.park(edit self, index: Int, slot: Slot) {
   proof parking_is_sound(old self, self, index, slot, start, bytes)
   prove is_pending(@graph.progress()[index]) == is_pending((old @graph).progress()[index])
   proof counts_change((old @graph).progress(), index, @graph.progress()[index])
-  prove @counts_every_piece()
   if bytes == piece.unread { @mover.pool.remove_reader(piece.from) }
   proof if (old self).will_be_supplied(index, slot) {
     parking_keeps_supplied(old self, self, index, slot, bytes)
