@@ -1,5 +1,6 @@
 // Crowded requests, whose pieces have any width and overlap in any way.
 
+import crc
 import random { Rng }
 import ../machine { Machine, Place, Register, Width, register, stack }
 import ../request { Move, Request, constant, move }
@@ -209,4 +210,29 @@ test "a large area of odd sizes is shuffled" {
 
   request = Request { moves, protected: [], old_stack: size + 3, new_stack: size }
   _ = Case { widths: each([2], [8, 8, 16, 16, 16, 16]), request }.checked(edit rng)
+}
+
+// The checksum is of what the planner gave before it had whole-register machines and widening.
+test "on the default machine, plain moves get the plans and refusals that they always have" {
+  var rng = random.new(1), outcomes = ""
+  for _ in 0..3000 {
+    var case = random_case(edit rng)
+    case.request.spare_stack = pick(edit rng, [0, 1, 2, 8, 200])
+    for _ in 0..rng.below(3) { case.widths.push(1 << rng.below(7)) }
+
+    // One more move may agree with the rest, or have a fault.
+    if rng.chance(0.3) and rng.choice(case.request.moves) is some(other) {
+      from = pick(edit rng, case.request.moves).from
+      case.request.moves.push(Move { from, to: other.to, width: rng.below(other.width + 2) })
+    }
+
+    made = plan(Machine.new(case.widths), case.request) catch refusal {
+      outcomes.add("{refusal}\n")
+      continue
+    }
+
+    outcomes.add("{made}\n")
+  }
+
+  expect crc.crc32(0, outcomes) == 3_356_658_290
 }
