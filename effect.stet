@@ -5,7 +5,7 @@
 
 pub module
 
-import ./machine { Instruction, Machine, Place, max_immediate, max_width }
+import ./machine { Instruction, Kind, Machine, Place, max_immediate, max_width }
 import ./request { Move, Refusal, Request, is_permitted }
 
 // A byte of the machine. One on the stack is counted from the old stack pointer.
@@ -62,10 +62,20 @@ pub spec fn as_move(instruction: Instruction) -> Move? {
   }
 }
 
-// Whether an instruction names only register bytes that exist, and any constant fits it.
+pub spec fn is_inside_register(place: Place) -> Bool {
+  place is :register(lane) and lane.offset > 0
+}
+
+pub spec fn names_inside_register(move: Move) -> Bool {
+  is_inside_register(move.to) or (move.from is :place(from) and is_inside_register(from))
+}
+
+// Whether an instruction names only register bytes that exist and that this kind of machine can
+// name, and any constant fits it.
 pub spec fn can_run(machine: Machine, instruction: Instruction) -> Bool {
   move = as_move(instruction) else return true
   is_on_machine(machine, move)
+    and not (machine.kind == :whole_register and names_inside_register(move))
     and not is_too_wide(move)
     and (move.from is :place(_) or move.width <= max_immediate)
 }
@@ -116,16 +126,28 @@ pub spec fn writes_register(instructions: [Instruction], register: Int) -> Bool 
   any offset in 0..max_width { is_written(instructions, :register(register, offset)) }
 }
 
-// What a cell holds once the instructions have run. Whatever falls below the stack pointer is lost.
-pub spec fn value_after(instructions: [Instruction], at: Cell) -> Value {
+// Whether a write to a place destroys a cell, if that isn't one of the bytes that it writes.
+pub spec fn destroys(kind: Kind, to: Place, at: Cell) -> Bool {
+  kind == :whole_register
+    and to is :register(lane)
+    and at is :register(number, _)
+    and number == lane.register
+}
+
+// What a cell holds once the instructions have run. Whatever falls below the stack pointer is lost,
+// and so is whatever a write destroys.
+pub spec fn value_after(kind: Kind, instructions: [Instruction], at: Cell) -> Value {
   stack_pointer = stack_pointer_after(instructions)
   if at is :stack(offset) and offset < stack_pointer { return :lost }
   last = instructions.last() else return :original(at)
   earlier = instructions[..instructions.size - 1]
-  move = as_move(last) else return value_after(earlier, at)
-  byte = position_in(move, stack_pointer, at) else return value_after(earlier, at)
+  move = as_move(last) else return value_after(kind, earlier, at)
+  byte = position_in(move, stack_pointer, at) else {
+    return if destroys(kind, move.to, at) { :lost } else { value_after(kind, earlier, at) }
+  }
+
   match move.from {
-    :place(from) => value_after(earlier, cell(from, stack_pointer, byte))
+    :place(from) => value_after(kind, earlier, cell(from, stack_pointer, byte))
     :constant(number) => :constant(byte_of(number, byte))
   }
 }

@@ -28,8 +28,12 @@ pub type Offset = Int where 0 <= it <= 4 * Size.largest()
 // Where a value starts.
 pub type Place = register(Lane) | stack(Offset)
 
-// An instruction reads all of its bytes before it writes any, and leaves every other byte alone,
-// even in the same register.
+// On a byte-addressed machine, an instruction can name any bytes of a register, and leaves the rest
+// alone. On a whole-register machine it names a register only at its first byte, and a write
+// destroys the rest of that register.
+pub type Kind = byte_addressed | whole_register
+
+// An instruction reads all of its bytes before it writes any.
 pub type Instruction =
   | move(from: Lane, to: Lane, width: Width)
   | load(from: Offset, to: Lane, width: Width)
@@ -39,6 +43,7 @@ pub type Instruction =
 
 pub type Machine {
   pub readonly widths: List<Width>,
+  pub readonly kind: Kind,
 
   // For each n, a bit for each register of at least 2^n bytes.
   internal readonly at_least: [u64; 7],
@@ -53,9 +58,9 @@ internal spec fn is_at_least(set: u64, widths: [Width], width: Int) -> Bool {
 }
 
 // Describes a machine by the width of each of its registers.
-pub fn Machine.new(widths: [Width]) -> Machine {
+pub fn Machine.new(widths: [Width], kind: Kind = :byte_addressed) -> Machine {
   require widths.size <= max_registers
-  claim result.widths == widths
+  claim result.widths == widths and result.kind == kind
 
   var at_least = [u64(0); 7]
   for number, width in widths {
@@ -70,12 +75,17 @@ pub fn Machine.new(widths: [Width]) -> Machine {
     }
   }
 
-  Machine { widths: copy widths, at_least }
+  Machine { widths: copy widths, kind, at_least }
 }
 
 // Whether the machine has a register with all of these bytes.
 pub fn Machine.has(self, lane: Lane, width: Size) -> Bool {
   lane.register < @widths.size and lane.offset + width <= @widths[lane.register]
+}
+
+// Whether an instruction can name a place on this kind of machine.
+pub fn Kind.can_name(self, place: Place) -> Bool {
+  self == :byte_addressed or not (place is :register(lane) and lane.offset != 0)
 }
 
 pub fn register(number: Register, offset: Size = 0) -> Place {

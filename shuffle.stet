@@ -49,7 +49,8 @@ pub fn plan(machine: Machine, request: Request) -> Plan fails Refusal {
   claim if succeeds {
     every move in request.moves {
       every byte in 0..move.width {
-        value_after(result.instructions, destination(request, move, byte)) == wish(move, byte)
+        value_after(machine.kind, result.instructions, destination(request, move, byte))
+          == wish(move, byte)
       }
     }
   }

@@ -5,18 +5,19 @@ pub module
 part proofs/simulator
 
 import ./effect {
-  Cell, Value, as_move, byte_of, cell, position_in, stack_pointer_after, value_after,
+  Cell, Value, as_move, byte_of, cell, destroys, position_in, stack_pointer_after, value_after,
 }
-import ./machine { Instruction, Machine, Place, max_immediate }
+import ./machine { Instruction, Kind, Machine, Place, max_immediate }
 import ./request { Move }
 
 // Why an instruction couldn't run. It has changed nothing.
-pub type Fault = no_such_place(Place) | bad_constant | stack_exhausted
+pub type Fault = no_such_place(Place) | inside_register(Place) | bad_constant | stack_exhausted
 
 Fault is Shown {
   fn text(self) -> Text {
     match self {
       :no_such_place(place) => "the value at {place} isn't inside a register or the stack"
+      :inside_register(place) => "this machine can't name {place}, which is inside a register"
       :bad_constant => "the constant doesn't fit its instruction"
       :stack_exhausted => "the stack pointer would leave the stack"
     }
@@ -24,10 +25,12 @@ Fault is Shown {
 }
 
 // What the stack holds where it has been given up. On a real machine, an interrupt or a signal
-// handler may write anything below the stack pointer.
+// handler may write anything below the stack pointer. On a whole-register machine, it's also what a
+// write leaves in the rest of its register.
 pub const junk: u8 = 0xdd
 
 pub type Simulator {
+  pub readonly kind: Kind,
   pub readonly registers: List<List<u8>>,
   pub readonly memory: List<u8>,
   pub readonly stack_pointer: Size,  // A position in memory.
@@ -39,9 +42,10 @@ pub fn Simulator.new(machine: Machine, used: Size, room: Size) -> Simulator {
   var memory = List.filled(room, junk)
   memory.grow_by(used, 0)
   registers = machine.widths.map(width => List.filled(width, u8(0)))
-  Simulator { registers, memory, stack_pointer: room }
+  Simulator { kind: machine.kind, registers, memory, stack_pointer: room }
 }
 
+// `read` and `write` aren't instructions, so they reach any bytes on either kind of machine.
 pub fn Simulator.read(self, place: Place, width: Size) -> List<u8> fails Fault {
   claim if succeeds {
     result.size == width
@@ -58,7 +62,7 @@ pub fn Simulator.read(self, place: Place, width: Size) -> List<u8> fails Fault {
 
 pub fn Simulator.write(edit self, place: Place, bytes: [u8]) fails Fault {
   spec move = Move { from: :constant(0), to: place, width: bytes.size }
-  claim if succeeds { @stack_pointer == old @stack_pointer }
+  claim if succeeds { @kind == old @kind and @stack_pointer == old @stack_pointer }
   claim if succeeds {
     every at: Cell {
       @byte_at(at)
@@ -103,17 +107,32 @@ pub fn Simulator.step(edit self, instruction: Instruction) fails Fault {
   claim if succeeds { @has_stepped(old self, instruction) }
 
   match instruction {
-    :move(from, to, width) => @write(:register(to), @read(:register(from), width))
-    :load(from, to, width) => @write(:register(to), @read(:stack(from), width))
-    :store(from, to, width) => @write(:stack(to), @read(:register(from), width))
+    :move(from, to, width) => @put(:register(to), @fetch(:register(from), width))
+    :load(from, to, width) => @put(:register(to), @fetch(:stack(from), width))
+    :store(from, to, width) => @put(:stack(to), @fetch(:register(from), width))
     :set(value, to, width) => {
       if width > max_immediate or value.bit_width() > 8 * width { fail :bad_constant }
-      @write(to, value.le_bytes()[..width])
+      @put(to, value.le_bytes()[..width])
     }
     :adjust_stack(bytes) => {
       if not (-@stack_pointer <= bytes <= @memory.size - @stack_pointer) { fail :stack_exhausted }
       if bytes > 0 { @memory[@stack_pointer..@stack_pointer + bytes].fill(junk) }
       @stack_pointer += bytes
     }
+  }
+}
+
+// Reads as an instruction does.
+fn Simulator.fetch(self, place: Place, width: Size) -> List<u8> fails Fault {
+  if not @kind.can_name(place) { fail :inside_register(place) }
+  @read(place, width)
+}
+
+// Writes as an instruction does.
+fn Simulator.put(edit self, place: Place, bytes: [u8]) fails Fault {
+  if not @kind.can_name(place) { fail :inside_register(place) }
+  @write(place, bytes)
+  if @kind == :whole_register and place is :register(lane) {
+    @registers[lane.register][bytes.size..].fill(junk)
   }
 }

@@ -46,6 +46,38 @@ test "an instruction that the machine can't run is a fault" {
   expect simulator == small()
 }
 
+fn whole() -> Simulator {
+  Simulator.new(Machine.new([4, 16], :whole_register), used: 8, room: 4)
+}
+
+test "on a whole-register machine, a write leaves junk in the rest of its register" {
+  var simulator = whole()
+  simulator.write(register(0), [1, 2, 3, 4])
+  simulator.write(register(1), [1, 2, 3, 4])
+  simulator.step(:store(r1, 0, 2))
+  simulator.step(
+    each(:move(r1, r0, 2), :move(r0, r0, 2), :load(0, r0, 2), :set(0x0201, register(0), 2))
+  )
+  expect simulator.read(register(0), 4) == [1, 2, junk, junk]
+  expect simulator.read(register(1), 4) == [1, 2, 3, 4]
+  expect simulator.read(stack(0), 4) == [1, 2, 0, 0]
+}
+
+test "a whole-register machine can't name the middle of a register" {
+  var simulator = whole()
+  middle = Lane { register: 1, offset: each(1, 8) }
+  expect simulator.step(
+    each(
+      :move(middle, r0, 1),
+      :move(r0, middle, 1),
+      :load(0, middle, 1),
+      :store(middle, 0, 1),
+      :set(0, :register(middle), 1),
+    )
+  ) fails :inside_register(_)
+  expect simulator == whole()
+}
+
 test "instructions print as a listing" {
   instructions: List<Instruction> = [
     :adjust_stack(-16),

@@ -73,7 +73,7 @@ proof fn destinations_are_right(machine: Machine, request: Request, job: Job, ma
   claim every move in request.moves {
     every byte in 0..move.width {
       at = destination(request, move, byte)
-      value_after(made.instructions, at) == wish(move, byte)
+      value_after(machine.kind, made.instructions, at) == wish(move, byte)
         and if wish(move, byte) == :original(at) { not is_written(made.instructions, at) }
     }
   } by {
@@ -95,7 +95,7 @@ proof fn destination_is_right(
   require request.moves.has(move), 0 <= byte < move.width
 
   claim if wish(move, byte) == :original(at) { not is_written(made.instructions, at) }
-  claim value_after(made.instructions, at) == wish(move, byte)
+  claim value_after(machine.kind, made.instructions, at) == wish(move, byte)
 
   byte_matches(machine, request, job, move, byte)
   prove if wish(move, byte) == :original(at) {

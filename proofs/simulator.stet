@@ -21,8 +21,9 @@ pub spec fn Simulator.locate(self, at: Cell) -> Cell {
 }
 
 pub spec fn Simulator.has_run(self, start: Simulator, instructions: [Instruction]) -> Bool {
-  @stack_pointer == start.stack_pointer + stack_pointer_after(instructions)
-    and every at: Cell { @has_value(start, at, value_after(instructions, at)) }
+  @kind == start.kind
+    and @stack_pointer == start.stack_pointer + stack_pointer_after(instructions)
+    and every at: Cell { @has_value(start, at, value_after(@kind, instructions, at)) }
 }
 
 pub spec fn Simulator.has_value(self, start: Simulator, at: Cell, value: Value) -> Bool {
@@ -35,14 +36,16 @@ pub spec fn Simulator.has_value(self, start: Simulator, at: Cell, value: Value) 
 
 pub spec fn Simulator.has_stepped(self, before: Simulator, instruction: Instruction) -> Bool {
   rise = if instruction is :adjust_stack(bytes) { bytes } else { 0 }
-  @stack_pointer == before.stack_pointer + rise and every at: Cell {
+  @kind == before.kind and @stack_pointer == before.stack_pointer + rise and every at: Cell {
     if as_move(instruction) is some(move) and position_in(move, @stack_pointer, at) is some(byte) {
       match move.from {
         :place(from) => @byte_at(at) == before.byte_at(cell(from, @stack_pointer, byte))
         :constant(number) => @byte_at(at) is some(found) and found == byte_of(number, byte)
       }
     } else {
-      (at is :stack(position) and position < @stack_pointer) or @byte_at(at) == before.byte_at(at)
+      (at is :stack(position) and position < @stack_pointer)
+        or (as_move(instruction) is some(move) and destroys(@kind, move.to, at))
+        or @byte_at(at) == before.byte_at(at)
     }
   }
 }

@@ -30,7 +30,7 @@ pub proof fn finished_code_matches(machine: Machine, job: Job, code: Code, all: 
   claim moves_stack_pointer(all, code.stack_pointer - base, job.new_stack_pointer - base)
   claim every at: Int {
     if 0 <= at and (in_register(at) or at >= job.new_stack_pointer) {
-      value_after(all, cell_at(at, base)) == value_of(code.content(at), base)
+      value_after(machine.kind, all, cell_at(at, base)) == value_of(code.content(at), base)
     }
   }
 
@@ -56,7 +56,7 @@ pub proof fn finished_code_matches(machine: Machine, job: Job, code: Code, all: 
   prove stack_pointer_after(all[..end]) == code.stack_pointer - base
   prove every at: Int {
     if 0 <= at and (in_register(at) or at >= job.new_stack_pointer) {
-      value_after(all, cell_at(at, base)) == value_of(code.content(at), base)
+      value_after(machine.kind, all, cell_at(at, base)) == value_of(code.content(at), base)
     }
   } by {
     values_match(machine, job, code, all, code.instructions.size, at)
@@ -130,7 +130,7 @@ proof fn values_match(
   decreases count
 
   claim if 0 <= at and (in_register(at) or at >= code.stack_pointer) {
-    value_after(all[..first + count], cell_at(at, base))
+    value_after(machine.kind, all[..first + count], cell_at(at, base))
       == value_of(content_after(code.steps()[..count], at), base)
   }
 

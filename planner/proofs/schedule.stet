@@ -22,7 +22,8 @@ pub spec fn carries_out(machine: Machine, job: Job, plan: Plan) -> Bool {
       is_settled =
         goal(job.runs, at) != :original(at) or not is_written(plan.instructions, cell_at(at, base))
       if is_settled and (in_register(at) or at >= job.new_stack_pointer) {
-        value_after(plan.instructions, cell_at(at, base)) == value_of(goal(job.runs, at), base)
+        value_after(machine.kind, plan.instructions, cell_at(at, base))
+          == value_of(goal(job.runs, at), base)
       }
     })
     and every cell: Cell {
