@@ -220,6 +220,15 @@ pub spec fn moved_bytes(request: Request, move: Move) -> Int {
   if wish(move, 0) == :original(destination(request, move, 0)) { 0 } else { move.width }
 }
 
+// Whether a move can't be made without destroying an argument that's in place.
+pub spec fn destroys_argument(machine: Machine, request: Request, move: Move) -> Bool {
+  machine.kind == :whole_register
+    and move.width > 0
+    and move.from != :place(move.to)
+    and move.to is :register(lane)
+    and holds_argument_in_place(request, lane.register)
+}
+
 // Whether the request really has the fault that a refusal names.
 pub spec fn has_fault(machine: Machine, request: Request, refusal: Refusal) -> Bool {
   moves = request.moves
@@ -233,6 +242,7 @@ pub spec fn has_fault(machine: Machine, request: Request, refusal: Refusal) -> B
       at < moves.size and moves[at].to is :register(_) and not is_permitted(request, moves[at])
     :writes_callers_stack(at) =>
       at < moves.size and moves[at].to is :stack(_) and not is_permitted(request, moves[at])
+    :destroys_argument(at) => at < moves.size and destroys_argument(machine, request, moves[at])
     :conflict(a, b) => a < b < moves.size and conflicts(request, moves[a], moves[b])
     :too_large => moves.sum(move => moved_bytes(request, move)) > request.max_moved_bytes
     :not_enough_scratch => false

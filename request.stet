@@ -48,6 +48,7 @@ pub type Refusal =
   | constant_too_wide(move: Size)
   | writes_protected(move: Size)
   | writes_callers_stack(move: Size)
+  | destroys_argument(move: Size)  // Only on a whole-register machine.
   | conflict(move: Size, other_move: Size)
   | too_large
   | not_enough_scratch
@@ -61,6 +62,8 @@ Refusal is Shown {
       :constant_too_wide(move) => "the constant of move {move} doesn't fit its width"
       :writes_protected(move) => "move {move} would write a protected register"
       :writes_callers_stack(move) => "move {move} would write past the new argument area"
+      :destroys_argument(move) =>
+        "move {move} would write a register that holds an argument in place"
       :conflict(move, other) => "moves {move} and {other} put different values in the same place"
       :too_large => "the moves add up to more bytes than `max_moved_bytes` allows"
       :not_enough_scratch => "the plan needs more scratch space, such as a register of two bytes "

@@ -52,10 +52,6 @@ pub spec fn in_register(address: Int) -> Bool { address < registers_end }
 
 pub spec fn number_at(address: Int) -> Int { address / register_stride }
 
-pub spec fn fits_a_register(address: Int, width: Int) -> Bool {
-  address % register_stride + width <= max_width
-}
-
 // Whether a place can be got back from its address.
 pub spec fn is_named_once(place: Place, stack_pointer: Int) -> Bool {
   match place {

@@ -3,14 +3,14 @@
 part proofs/runs
 
 import ../effect {
-  byte_of, conflicts, destination, fits, has_fault, holds_argument_in_place, is_on_machine,
-  is_too_far, is_too_wide, moved_bytes, wish,
+  byte_of, conflicts, destination, destroys_argument, fits, has_fault, holds_argument_in_place,
+  is_on_machine, is_too_far, is_too_wide, moved_bytes, wish,
 }
 import ../machine { Machine, Place, max_immediate }
 import ../request { Move, Refusal, Request, is_permitted }
 import ./address {
-  Address, Content, address_limit, address_of, fits_a_register, floor, in_register, is_real,
-  is_register, location, number_at, register_at,
+  Address, Content, address_limit, address_of, floor, in_register, is_real, is_register, location,
+  number_at, register_at,
 }
 import ./bits { Bits, has, only, span }
 
@@ -62,11 +62,19 @@ pub fn prepare(machine: Machine, request: Request) -> Job fails Refusal {
       request.moves[done].width == 0 or any run in job.runs { run.move == done }
     }
 
+    invariant every register in 0..64 {
+      has(job.in_place, register) == any done in request.moves[..index] { stays_in(done, register) }
+    }
+
     run = job.checked_run(machine, request, index)
     if not run.is_in_place() { moved += run.width }
     if moved > request.max_moved_bytes { fail :too_large }
-    if run.width > 0 { job.runs.push(run) }
+    if run.width == 0 { continue }
+    job.runs.push(run)
+    if run.is_in_place() and is_register(run.to) { job.in_place |= only(register_at(run.to)) }
   }
+
+  if machine.kind == :whole_register { job.check_whole_writes() }
 
   job.runs.sort_by_int(run => run.to)
   spec given = job.runs
@@ -158,6 +166,15 @@ fn check_place(machine: Machine, place: Place, width: Size, index: Size) fails R
   }
 }
 
+// A write destroys the rest of its register, so one that holds an argument in place can't have any.
+fn Job.check_whole_writes(self) fails Refusal {
+  for run in @runs {
+    if is_register(run.to) and has(@in_place, register_at(run.to)) and not run.is_in_place() {
+      fail :destroys_argument(run.move)
+    }
+  }
+}
+
 // Compacts the sorted runs in place. Destinations may overlap where they ask for the same bytes.
 fn Job.join_runs(edit self) {
   spec given = old @runs
@@ -166,18 +183,7 @@ fn Job.join_runs(edit self) {
     every i in 0..j { given[i].to <= given[j].to }
   }
 
-  proved require @in_place == 0
-  proved require every run in given {
-    if in_register(run.to) { fits_a_register(run.to, run.width) }
-  }
-
-  claim if succeeds {
-    every register in 0..64 {
-      has(@in_place, register) == any run in given { run.stays_in(register) }
-    }
-  }
-
-  claim identical(self, Job { ..old self, runs: @runs, in_place: @in_place })
+  claim identical(self, Job { ..old self, runs: @runs })
   claim if succeeds { are_apart(@runs) }
   claim if succeeds {
     every run in given {
@@ -213,9 +219,6 @@ fn Job.join_runs(edit self) {
 
     invariant every run in given[..index] { run.to + run.width <= furthest.to + furthest.width }
     invariant every run in @runs[..kept] { run.to + run.width <= furthest.to + furthest.width }
-    invariant every register in 0..64 {
-      has(@in_place, register) == any run in given[..index] { run.stays_in(register) }
-    }
 
     // The runs that are kept do what those so far ask for, and nothing else.
     invariant (every run in given[..index] {
@@ -233,11 +236,7 @@ fn Job.join_runs(edit self) {
     if whole.end() <= furthest.end() { continue }
     run = whole.starting_at(max(whole.to, furthest.end()))
     furthest = whole
-    if run.is_in_place() {
-      if is_register(run.to) { @in_place |= only(register_at(run.to)) }
-    } else {
-      kept = append(edit @runs, kept, run)
-    }
+    if not run.is_in_place() { kept = append(edit @runs, kept, run) }
   }
 
   @runs.truncate(kept)

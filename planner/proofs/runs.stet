@@ -157,7 +157,9 @@ pub spec fn Job.stands_for(self, machine: Machine, request: Request) -> Bool {
   @has_limits_of(machine, request)
     and @has_runs_of(request)
     and @keeps_arguments_of(request)
-    and every move in request.moves { is_acceptable(machine, request, move) }
+    and every move in request.moves {
+      is_acceptable(machine, request, move) and not destroys_argument(machine, request, move)
+    }
 }
 
 pub spec fn Job.keeps_arguments_of(self, request: Request) -> Bool {
@@ -166,8 +168,11 @@ pub spec fn Job.keeps_arguments_of(self, request: Request) -> Bool {
   }
 }
 
-spec fn Run.stays_in(self, register: Int) -> Bool {
-  @from == :address(@to) and in_register(@to) and number_at(@to) == register
+spec fn stays_in(move: Move, register: Int) -> Bool {
+  move.width > 0
+    and move.from == :place(move.to)
+    and move.to is :register(lane)
+    and lane.register == register
 }
 
 // A byte has only one goal, so moves that all reach theirs can't conflict.
