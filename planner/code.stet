@@ -9,23 +9,31 @@ import ../effect {
 import ../machine { Instruction, Machine, Place, Width, max_immediate }
 import ./address {
   Address, Content, address_limit, address_of_cell, cell_at, floor, in_register, is_named_once,
-  is_real, is_register, lane_at, location, register_at, value_of,
+  is_real, is_register, lane_at, location, number_at, register_at, value_of,
 }
-import ./bits { Bits, has, widest_within }
+import ./bits { Bits, has, only, widest_within }
 import ./runs { Job, Run, are_apart, goal, goal_of_each_run, without_low_bytes }
+
+// An instruction in terms of addresses, which stay the same when the stack is extended.
+pub type Input = address(Address) | constant(u64)
+pub data Step { from: Input, to: Address, width: Width }
+
+type StackPointer = Address where floor - 2 * Size.largest() <= it <= floor
 
 pub type Code {
   instructions: List<Instruction>,
+  pub readonly registers_written: Bits = 0,
   writable: Bits,
   callers_stack: Address,
 
   // The stack pointer is lowered to here once, before the first move, and raised after the last.
-  pub readonly stack_pointer: Address = floor,
-  lowest_allowed: Address,
+  pub readonly stack_pointer: StackPointer = floor,
+  lowest_allowed: StackPointer,
 }
   // These two rest on the `require` lines below.
-  claim @lowest_allowed <= @stack_pointer <= floor
+  claim @lowest_allowed <= @stack_pointer
   claim every instruction in @instructions { @could_write(instruction) }
+  claim are_written_by(@registers_written, @steps())
 
 pub fn Code.new(job: Job) -> Code {
   claim result.is_for(job)
@@ -43,9 +51,25 @@ pub fn Code.new(job: Job) -> Code {
   }
 }
 
-// Copies bytes in one instruction, so at least one end has to be in a register.
+// Adds one instruction, so at least one end of a copy has to be in a register.
+pub fn Code.add(edit self, step: Step) {
+  require @may_write(step.to, step.width)
+  proved require step.has_valid_input()
+  claim @has_added(old self, step)
+
+  Step { from: input, to, width } = step
+  @instructions.push(match input {
+    :constant(value) => :set(value, @place_at(to), width)
+    :address(from) if not is_register(from) => :load(from - @stack_pointer, lane_at(to), width)
+    :address(from) if is_register(to) => :move(lane_at(from), lane_at(to), width)
+    :address(from) => :store(lane_at(from), to - @stack_pointer, width)
+  })
+
+  if is_register(to) { @registers_written |= only(register_at(to)) }
+  proof one_more_step(old self, self, step)
+}
+
 pub fn Code.transfer(edit self, from: Address, to: Address, width: Width) {
-  require @may_write(to, width)
   claim @has_limits_of(old self) and @stack_pointer == old @stack_pointer
   claim every at: Int {
     @content(at) == (old self).content(if to <= at < to + width { from + (at - to) } else { at })
@@ -59,17 +83,7 @@ pub fn Code.transfer(edit self, from: Address, to: Address, width: Width) {
     @has_read(at) == (from <= at < from + width or (old self).has_read(at))
   }
 
-  @instructions.push(
-    if not is_register(from) {
-      :load(from - @stack_pointer, lane_at(to), width)
-    } else if is_register(to) {
-      :move(lane_at(from), lane_at(to), width)
-    } else {
-      :store(lane_at(from), to - @stack_pointer, width)
-    }
-  )
-
-  proof one_more_step(old self, self, Step { from: :address(from), to, width })
+  @add(Step { from: :address(from), to, width })
 }
 
 // Writes all of the job's constants. Those that are adjacent share instructions.
@@ -161,13 +175,11 @@ fn Code.set(edit self, value: u64, to: Address, count: Int) {
 }
 
 fn Code.set_at_once(edit self, value: u64, to: Address, width: Width) {
-  require @may_write(to, width)
   proved require width <= max_immediate and fits(value, width)
   claim @has_limits_of(old self) and @stack_pointer == old @stack_pointer
   claim @has_set(old self, value, to, width)
 
-  @instructions.push(:set(value, @place_at(to), width))
-  proof one_more_step(old self, self, Step { from: :constant(value), to, width })
+  @add(Step { from: :constant(value), to, width })
 }
 
 fn Code.place_at(self, address: Address) -> Place {

@@ -123,7 +123,7 @@ fn Mover.transfer(edit self, from: Address, to: Address, width: Width) {
 fn Mover.relay(edit self, from: Address, to: Address, slot: Slot) {
   proved require @can_copy(from, to, slot.width) and @can_carry(slot)
   proved require not in_register(from) and not in_register(to)
-  claim @has_copied(old self, to, to + slot.width, from - to) and @code.has_written(slot.at)
+  claim @has_copied(old self, to, to + slot.width, from - to)
 
   @code.transfer(from, slot.at, slot.width)
   @code.transfer(slot.at, to, slot.width)
@@ -138,7 +138,6 @@ fn Mover.relay_slot(edit self, width: Width) -> Slot {
     @has_changed_nothing(old self) and @can_carry(result) and result.width <= width
   }
 
-  claim if succeeds { @wastes_nothing_but(old self, area(result.at)) }
   claim if fails { not (old self).will_relay() }
 
   if @pool.choose(@pool.free(), width) is some(slot) {
@@ -160,7 +159,6 @@ fn Mover.borrow(edit self, width: Width) -> Slot {
     @has_changed_nothing(old self) and @can_carry(result) and result.width <= width
   }
 
-  claim if succeeds { @wastes_nothing_but(old self, area(result.at)) }
   claim if fails { not (old self).can_borrow() }
 
   room = @spare_stack - @held_on_stack

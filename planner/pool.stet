@@ -213,13 +213,3 @@ pub fn Pool.hold(edit self, slot: Slot) {
 }
 
 pub fn Pool.release(edit self, at: Address) { @holding &= ~only(register_at(at)) }
-
-// The registers that have been used, and aren't destinations.
-pub fn Pool.scratch(self) -> Bits {
-  claim every number in 0..64 {
-    has_bit(result, number)
-      == (has_bit(@overwritten, number) and not has_bit(@destinations, number))
-  }
-
-  @overwritten & ~@destinations
-}

@@ -67,7 +67,7 @@ pub fn plan(machine: Machine, job: Job) -> Plan fails Refusal {
   // Constants read nothing, so they're in nobody's way if they go last.
   scheduler.mover.code.set_constants(job)
   scratch = Scratch {
-    registers: members(scheduler.mover.pool.scratch()),
+    registers: members(scheduler.mover.code.registers_written & ~pool.destinations),
     stack_bytes: scheduler.mover.code.scratch_bytes(),
   }
 
@@ -350,7 +350,7 @@ fn Scheduler.parkable_width(self, index: Int) -> Width {
 fn Scheduler.park(edit self, index: Int, slot: Slot) {
   proved require @is_sound() and @counts_every_piece()
   proved require @is_vacant(slot) and @can_fill(index, slot)
-  claim if succeeds { @follows(old self) and @mover.code.has_written(slot.at) }
+  claim if succeeds { @follows(old self) }
   claim if (old self).will_be_supplied(index, slot) { succeeds and @is_supplied() }
 
   proof facts_of_piece(@graph, index)

@@ -2,12 +2,9 @@
 
 part of code
 
-// An instruction in terms of addresses, which stay the same when the stack is extended.
-spec type Input = address(Int) | constant(u64)
-spec data Step { from: Input, to: Int, width: Int }
-
-spec fn step_of(instruction: Instruction, stack_pointer: Int) -> Step {
-  move = as_move(instruction) else return Step { from: :constant(0), to: 0, width: 0 }
+// A Code has no instruction that adjusts the stack pointer, so any step will do for one.
+spec fn step_of(instruction: Instruction, stack_pointer: StackPointer) -> Step {
+  move = as_move(instruction) else return Step { from: :constant(0), to: 0, width: 1 }
   from: Input = match move.from {
     :place(place) => :address(location(place, stack_pointer))
     :constant(value) => :constant(value)
@@ -23,6 +20,17 @@ spec fn Code.steps(self) -> [Step] {
 spec fn Step.writes(self, at: Int) -> Bool { @to <= at < @to + @width }
 
 spec fn Step.reads(self, at: Int) -> Bool { @from is :address(from) and from <= at < from + @width }
+
+pub spec fn Step.has_valid_input(self) -> Bool {
+  if @from is :constant(value) { @width <= max_immediate and fits(value, @width) }
+}
+
+spec fn are_written_by(registers: Bits, steps: [Step]) -> Bool {
+  opaque
+  every number in 0..64 {
+    has_bit(registers, number) == any step in steps { number_at(step.to) == number }
+  }
+}
 
 spec fn content_after(steps: [Step], at: Int) -> Content {
   last = steps.last() else return :original(at)
@@ -50,7 +58,7 @@ pub spec fn Code.has_read(self, at: Int) -> Bool {
   any step in @steps() { step.reads(at) }
 }
 
-// Whether an instruction is one that `transfer` or `set` could have written.
+// Whether an instruction is one that `add` could have written.
 spec fn Code.could_write(self, instruction: Instruction) -> Bool {
   move = as_move(instruction) else return false
   is_named_once(move.to, @stack_pointer)
@@ -74,6 +82,28 @@ pub spec fn Code.has_limits_of(self, other: Code) -> Bool {
   @writable == other.writable
     and @callers_stack == other.callers_stack
     and @lowest_allowed == other.lowest_allowed
+}
+
+// What a step would put at one of the addresses that it writes, if it came next.
+pub spec fn Code.result_of(self, step: Step, at: Int) -> Content {
+  match step.from {
+    :address(from) => @content(from + (at - step.to))
+    :constant(value) => :constant(byte_of(value, at - step.to))
+  }
+}
+
+// Whether this code is the earlier code, followed by one step.
+pub spec fn Code.has_added(self, earlier: Code, step: Step) -> Bool {
+  @has_limits_of(earlier)
+    and @stack_pointer == earlier.stack_pointer
+    and (every at: Int {
+      @content(at)
+        == if step.writes(at) { earlier.result_of(step, at) } else { earlier.content(at) }
+    })
+    and (every at: Int {
+      @has_written(at) == (step.writes(at) or earlier.has_written(at))
+    })
+    and every at: Int { @has_read(at) == (step.reads(at) or earlier.has_read(at)) }
 }
 
 // Whether this code is the earlier code, followed by something that sets some bytes to a constant.

@@ -35,15 +35,13 @@ pub spec fn Mover.keeps(self, at: Int) -> Bool {
   @holds(at) or if in_register(at) { @pool.is_busy(number_at(at)) } else { at >= floor }
 }
 
-// Whether a byte is in a run's destination, or in the scratch space that has been used.
+// Whether a byte is in a run's destination, or may be used as scratch space.
 pub spec fn Mover.may_write(self, at: Int) -> Bool {
   goal(@job.runs, at) != :original(at)
-    or if in_register(at) { @has_taken(number_at(at)) } else { at < floor }
+    or if in_register(at) { @may_use(number_at(at)) } else { at < floor }
 }
 
-pub spec fn Mover.has_taken(self, register: Int) -> Bool {
-  has_bit(@pool.usable, register) and has_bit(@pool.overwritten, register)
-}
+pub spec fn Mover.may_use(self, register: Int) -> Bool { has_bit(@pool.usable, register) }
 
 pub spec fn Mover.can_read(self, at: Int) -> Bool { is_real(@pool.machine, at) and @keeps(at) }
 
@@ -65,11 +63,11 @@ pub spec fn Mover.is_sound(self) -> Bool {
     and (if @half is some(half) {
       half.starts_a_register(@pool.machine)
         and has_bit(@pool.holding, number_at(half.at))
-        and @has_taken(number_at(half.at))
+        and @may_use(number_at(half.at))
     })
     and if @loan is some(loan) {
       loan.slot.starts_a_register(@pool.machine)
-        and @has_taken(number_at(loan.slot.at))
+        and @may_use(number_at(loan.slot.at))
         and floor - 2 * max_width <= loan.saved_at <= floor - @held_on_stack - loan.slot.width
     }
 }
@@ -94,12 +92,6 @@ pub spec fn Mover.follows(self, earlier: Mover) -> Bool {
     and @pool.usable == earlier.pool.usable
     and @pool.destinations == earlier.pool.destinations
     and @pool.awaiting == earlier.pool.awaiting
-    and (every number in 0..64 {
-      if has_bit(earlier.pool.overwritten, number) { has_bit(@pool.overwritten, number) }
-    })
-    and every at: Int {
-      if earlier.code.has_written(at) { @code.has_written(at) }
-    }
 }
 
 pub spec fn Mover.keeps_the_same_as(self, earlier: Mover) -> Bool {
@@ -111,38 +103,19 @@ pub spec fn Mover.keeps_the_same_as(self, earlier: Mover) -> Bool {
     and @held_on_stack == earlier.held_on_stack
 }
 
-pub spec fn Mover.has_written_to(self, register: Int) -> Bool {
-  any at in 0..address_limit { number_at(at) == register and @code.has_written(at) }
-}
-
-// Whether each register that has been taken since has been written too, apart from `latest`.
-pub spec fn Mover.wastes_nothing_but(self, earlier: Mover, latest: Int) -> Bool {
-  every number in 0..max_registers {
-    if has_bit(@pool.overwritten, number) and not has_bit(earlier.pool.overwritten, number) {
-      has_bit(@pool.usable, number) and (number == latest or @has_written_to(number))
+// Whether the bytes from `start` to `end` have been copied from `distance` away, and nothing else
+// that's kept has changed.
+pub spec fn Mover.has_copied(self, earlier: Mover, start: Int, end: Int, distance: Int) -> Bool {
+  @is_sound() and @keeps_the_same_as(earlier) and every at: Int {
+    if earlier.keeps(at) {
+      @content(at) == earlier.content(if start <= at < end { at + distance } else { at })
     }
   }
 }
 
-pub spec fn Mover.wastes_nothing(self, earlier: Mover) -> Bool { @wastes_nothing_but(earlier, -1) }
-
-// Whether the bytes from `start` to `end` have been copied from `distance` away, and nothing else
-// that's kept has changed.
-pub spec fn Mover.has_copied(self, earlier: Mover, start: Int, end: Int, distance: Int) -> Bool {
-  @is_sound()
-    and @keeps_the_same_as(earlier)
-    and @wastes_nothing(earlier)
-    and (every at in start..end { @code.has_written(at) })
-    and every at: Int {
-      if earlier.keeps(at) {
-        @content(at) == earlier.content(if start <= at < end { at + distance } else { at })
-      }
-    }
-}
-
 // The same, for a set of bytes.
 pub spec fn Mover.has_copied_set(self, earlier: Mover, from: Int, to: Int, bytes: Bits) -> Bool {
-  @is_sound() and @keeps_the_same_as(earlier) and @wastes_nothing(earlier) and every at: Int {
+  @is_sound() and @keeps_the_same_as(earlier) and every at: Int {
     if earlier.keeps(at) {
       @content(at) == earlier.content(if has_bit(bytes, at - to) { from + (at - to) } else { at })
     }
@@ -158,7 +131,7 @@ pub spec fn Mover.has_changed_nothing(self, earlier: Mover) -> Bool {
 // Whether a slot is in a register, and writing it loses nothing.
 spec fn Mover.can_carry(self, slot: Slot) -> Bool {
   slot.starts_a_register(@pool.machine)
-    and @has_taken(number_at(slot.at))
+    and @may_use(number_at(slot.at))
     and every at in slot.at..slot.at + slot.width { not @keeps(at) or @is_on_loan(at) }
 }
 
@@ -171,7 +144,6 @@ pub spec fn area(at: Int) -> Int {
 pub spec fn Mover.has_made_room(self, earlier: Mover, slot: Slot) -> Bool {
   @is_sound()
     and slot.at >= 0
-    and @wastes_nothing_but(earlier, area(slot.at))
     and @follows(earlier)
     and @pool.sources == earlier.pool.sources
     and @pool.filled == earlier.pool.filled
@@ -191,7 +163,6 @@ pub spec fn Mover.has_released(self, earlier: Mover, address: Int) -> Bool {
   @is_sound()
     and @follows(earlier)
     and @takes_no_loan(earlier)
-    and @wastes_nothing(earlier)
     and @pool.sources == earlier.pool.sources
     and @pool.filled == earlier.pool.filled
     and (every at: Int { @content(at) == earlier.content(at) })

@@ -60,12 +60,8 @@ proof fn plan_carries_out(machine: Machine, job: Job, mover: Mover, code: Code, 
       and has_bit(mover.pool.destinations, number)
         == (any run in job.runs { number_at(run.to) == number })
       and plan.scratch.lists(number)
-        == (has_bit(mover.pool.overwritten, number)
+        == (has_bit(code.registers_written, number)
           and not has_bit(mover.pool.destinations, number))
-  }
-
-  require every number in plan.scratch.registers {
-    job.may_use(number) and mover.has_written_to(number)
   }
 
   claim carries_out(machine, job, plan)
@@ -150,7 +146,7 @@ spec fn Scheduler.follows(self, earlier: Scheduler) -> Bool {
 }
 
 spec fn Scheduler.has_moved_on(self, earlier: Scheduler) -> Bool {
-  @is_sound() and @mover.follows(earlier.mover) and @mover.wastes_nothing(earlier.mover)
+  @is_sound() and @mover.follows(earlier.mover)
 }
 
 // Whether some of a piece's bytes have been written, leaving these to do.
@@ -175,7 +171,6 @@ spec fn Scheduler.has_found_room(self, earlier: Scheduler, index: Int, slot: Slo
     and @is_vacant(slot)
     and @can_fill(index, slot)
     and @mover.follows(earlier.mover)
-    and @mover.wastes_nothing_but(earlier.mover, area(slot.at))
     and if earlier.is_supplied() { @will_be_supplied(index, slot) }
 }
 
