@@ -83,6 +83,9 @@ pub fn Machine.has(self, lane: Lane, width: Size) -> Bool {
   lane.register < @widths.size and lane.offset + width <= @widths[lane.register]
 }
 
+// The width of its widest register, or 0 if it has none.
+pub fn Machine.widest(self) -> Int { @widths.max() else 0 }
+
 // Whether an instruction can name a place on this kind of machine.
 pub fn Kind.can_name(self, place: Place) -> Bool {
   self == :byte_addressed or not (place is :register(lane) and lane.offset != 0)

@@ -29,6 +29,11 @@ pub fn is_register(address: Address) -> Bool { address < registers_end }
 
 pub fn register_at(address: Address) -> Register { address / register_stride }
 
+// Whether an address is in a register, and isn't its first byte.
+pub fn is_inside_register(address: Address) -> Bool {
+  is_register(address) and address % register_stride != 0
+}
+
 pub fn same_register(a: Address, b: Address) -> Bool {
   is_register(a) and is_register(b) and register_at(a) == register_at(b)
 }

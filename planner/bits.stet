@@ -46,6 +46,14 @@ pub fn widest_within(limit: Int) -> Int {
   1 << (u64(limit).bit_width() - 1)
 }
 
+// The smallest power of two that's at least `count`.
+pub fn narrowest_holding(count: Int) -> Int {
+  require 1 <= count <= 64
+  claim result.is_power_of_two() and count <= result < 2 * count
+
+  widest_within(2 * count - 1)
+}
+
 // Adds `distance` to each member, and drops those that leave the range.
 pub fn shifted(bits: Bits, distance: Int) -> Bits {
   require -64 < distance < 64

@@ -6,10 +6,10 @@ import ../effect {
   Cell, as_move, byte_of, can_run, fits, is_written, moves_stack_pointer, position_in,
   stack_pointer_after, value_after,
 }
-import ../machine { Instruction, Machine, Place, Width, max_immediate }
+import ../machine { Instruction, Kind, Machine, Place, Width, max_immediate }
 import ./address {
-  Address, Content, address_limit, address_of_cell, cell_at, floor, in_register, is_named_once,
-  is_real, is_register, lane_at, location, number_at, register_at, value_of,
+  Address, Content, address_limit, address_of, address_of_cell, cell_at, floor, in_register,
+  is_named_once, is_real, is_register, lane_at, location, number_at, register_at, value_of,
 }
 import ./bits { Bits, has, only, widest_within }
 import ./runs { Job, Run, are_apart, goal, goal_of_each_run, without_low_bytes }
@@ -18,9 +18,30 @@ import ./runs { Job, Run, are_apart, goal, goal_of_each_run, without_low_bytes }
 pub type Input = address(Address) | constant(u64)
 pub data Step { from: Input, to: Address, width: Width }
 
+pub fn Step.source(self) -> Address? {
+  match @from {
+    :address(from) => from
+    :constant(_) => none
+  }
+}
+
+pub fn Step.source_width(self) -> Width { @width }
+
+// The same step, with its source somewhere else.
+pub fn Step.reading(self, from: Address) -> Step { Step { ..self, from: :address(from) } }
+
+// Whether one instruction could make this step if its destination were on the stack.
+pub fn Step.can_store(self) -> Bool {
+  match @from {
+    :address(from) => is_register(from)
+    :constant(_) => true
+  }
+}
+
 type StackPointer = Address where floor - 2 * Size.largest() <= it <= floor
 
 pub type Code {
+  pub readonly kind: Kind,
   instructions: List<Instruction>,
   pub readonly registers_written: Bits = 0,
   writable: Bits,
@@ -28,14 +49,14 @@ pub type Code {
 
   // The stack pointer is lowered to here once, before the first move, and raised after the last.
   pub readonly stack_pointer: StackPointer = floor,
-  lowest_allowed: StackPointer,
+  pub readonly lowest_allowed: StackPointer,
 }
   // These two rest on the `require` lines below.
   claim @lowest_allowed <= @stack_pointer
   claim every instruction in @instructions { @could_write(instruction) }
   claim are_written_by(@registers_written, @steps())
 
-pub fn Code.new(job: Job) -> Code {
+pub fn Code.new(job: Job, kind: Kind = :byte_addressed) -> Code {
   claim result.is_for(job)
   claim every at: Int {
     result.content(at) == :original(at) and not result.has_written(at) and not result.has_read(at)
@@ -43,13 +64,31 @@ pub fn Code.new(job: Job) -> Code {
 
   var instructions = List<Instruction>()
   instructions.reserve(2 * job.runs.size + 2)
+  staging_stack = if kind == :whole_register { job.staging_stack } else { 0 }
   Code {
+    kind,
     instructions,
     writable: job.writable,
     callers_stack: job.callers_stack,
-    lowest_allowed: floor - job.spare_stack,
+    lowest_allowed: floor - job.spare_stack - staging_stack,
   }
 }
+
+pub fn Code.size(self) -> Size { @instructions.size }
+
+pub fn Code.step(self, index: Int) -> Step {
+  (from, to, width): (Input, Place, Width) = match @instructions[index] {
+    :move(from, to, width) => (@input_at(:register(from)), :register(to), width)
+    :load(from, to, width) => (@input_at(:stack(from)), :register(to), width)
+    :store(from, to, width) => (@input_at(:register(from)), :stack(to), width)
+    :set(value, to, width) => (:constant(value), to, width)
+    :adjust_stack(_) => panic("the stack pointer is only adjusted when the code is finished")
+  }
+
+  Step { from, to: address_of(to, @stack_pointer), width }
+}
+
+fn Code.input_at(self, place: Place) -> Input { :address(address_of(place, @stack_pointer)) }
 
 // Adds one instruction, so at least one end of a copy has to be in a register.
 pub fn Code.add(edit self, step: Step) {

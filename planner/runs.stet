@@ -30,7 +30,11 @@ pub data Job {
   old_stack_pointer: Address,
   new_stack_pointer: Address,
   callers_stack: Address,
+
+  // The spare stack that may be used for cycles and loans, and how much more may be used to get at
+  // the parts of whole registers.
   spare_stack: Size,
+  staging_stack: Size = 0,
 }
 
 pub fn prepare(machine: Machine, request: Request) -> Job fails Refusal {
@@ -50,6 +54,12 @@ pub fn prepare(machine: Machine, request: Request) -> Job fails Refusal {
     new_stack_pointer: callers_stack - request.new_stack,
     callers_stack,
     spare_stack: request.spare_stack,
+  }
+
+  // Each of the two uses needs room for two registers at most.
+  if machine.kind == :whole_register {
+    job.spare_stack = min(request.spare_stack, 2 * machine.widest())
+    job.staging_stack = min(request.spare_stack - job.spare_stack, 2 * machine.widest())
   }
 
   job.runs.reserve(request.moves.size)

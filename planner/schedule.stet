@@ -27,9 +27,10 @@ import ./code { Code, finished_code_matches, only_writes_change_bytes }
 import ./graph {
   Graph, Piece, facts_of_piece, fills_come_first, is_copied_to, only_copies_are_written,
 }
-import ./mover { Mover, area }
+import ./mover { Mover, NoRoom, area }
 import ./pool { Pool, Slot }
 import ./runs { Job, goal, is_in_bounds }
+import ./whole
 
 // Holding more values at once splits fewer pieces, but takes more registers.
 const max_held = 3
@@ -55,26 +56,30 @@ pub fn plan(machine: Machine, job: Job) -> Plan fails Refusal {
 
   pool = Pool.new(machine, job)
   relay_width = pool.choose(pool.usable, max_width)?.width else max_width
-  var scheduler = Scheduler { graph: Graph.new(job, relay_width), mover: Mover.new(job, pool) }
+  code = write_code(machine, job, pool, relay_width) catch _ { fail Refusal.not_enough_scratch }
+  scratch = Scratch {
+    registers: members(code.registers_written & ~pool.destinations),
+    stack_bytes: code.scratch_bytes(),
+  }
 
+  Plan { instructions: code.finish(job), scratch }
+}
+
+fn write_code(machine: Machine, job: Job, pool: Pool, relay_width: Width) -> Code fails NoRoom {
+  var scheduler = Scheduler { graph: Graph.new(job, relay_width), mover: Mover.new(job, pool) }
   scheduler.count_pieces()
   proof only_copies_are_written(scheduler.graph)
   proof starts_supplied(machine, job, scheduler)
-  scheduler.move_pieces() catch _ { fail Refusal.not_enough_scratch }
+  scheduler.move_pieces()
   proof only_copies_are_written(scheduler.graph)
-  spec mover = scheduler.mover
 
   // Constants read nothing, so they're in nobody's way if they go last.
-  scheduler.mover.code.set_constants(job)
-  scratch = Scratch {
-    registers: members(scheduler.mover.code.registers_written & ~pool.destinations),
-    stack_bytes: scheduler.mover.code.scratch_bytes(),
+  var code = take scheduler.mover.code
+  code.set_constants(job)
+  match machine.kind {
+    :byte_addressed => code
+    :whole_register => whole.rewrite(machine, job, scheduler.mover.pool, code)
   }
-
-  spec code = scheduler.mover.code
-  made = Plan { instructions: (take scheduler.mover.code).finish(job), scratch }
-  proof plan_carries_out(machine, job, mover, code, made)
-  made
 }
 
 fn Scheduler.count_pieces(edit self) {

@@ -33,6 +33,7 @@ pub fn wishes(request: Request, move: Move) -> List<(Cell, Value)> {
 type Trace {
   values: Map<Cell, Value> = Map(),
   values_read: Set<Value> = Set(),
+  cells_read: Set<Cell> = Set(),
   stack_pointer: Int = 0,
   lowest_stack_pointer: Int = 0,
 }
@@ -59,20 +60,35 @@ fn Trace.step(edit self, machine: Machine, instruction: Instruction) {
 }
 
 fn Trace.move(edit self, machine: Machine, from: Place, to: Place, width: Size) {
-  expect exists(machine, from, width)
-  values = List.filled_by(width, byte => @value(cell(from, @stack_pointer, byte)))
+  @write(machine, to, @read(machine, from, width))
+}
+
+fn Trace.read(edit self, machine: Machine, from: Place, width: Size) -> List<Value> {
+  expect can_name(machine, from, width)
+  cells = List.filled_by(width, byte => cell(from, @stack_pointer, byte))
+  values = cells.map(at => @value(at))
+  @cells_read.extend(cells)
   @values_read.extend(values)
-  @write(machine, to, values)
+  values
 }
 
 fn Trace.write(edit self, machine: Machine, to: Place, values: [Value]) {
-  expect exists(machine, to, values.size)
+  expect can_name(machine, to, values.size)
+  if machine.kind == :whole_register and to is :register(lane) {
+    for byte in 0..machine.widths[lane.register] { @values[:register(lane.register, byte)] = :lost }
+  }
+
   for byte, value in values { @values[cell(to, @stack_pointer, byte)] = value }
 }
 
 pub fn exists(machine: Machine, place: Place, width: Size) -> Bool {
   :register(lane) = place else return true
   machine.widths.get(lane.register) is some(size) and lane.offset + width <= size
+}
+
+fn can_name(machine: Machine, place: Place, width: Size) -> Bool {
+  is_inside = place is :register(lane) and lane.offset > 0
+  exists(machine, place, width) and not (is_inside and machine.kind == :whole_register)
 }
 
 pub fn expect_right(machine: Machine, request: Request, plan: Plan) {
@@ -91,7 +107,16 @@ pub fn expect_right(machine: Machine, request: Request, plan: Plan) {
   expect trace.stack_pointer == new_stack_pointer
   expect trace.lowest_stack_pointer == floor - plan.scratch.stack_bytes
   expect plan.scratch.stack_bytes <= request.spare_stack
-  for offset in trace.lowest_stack_pointer..floor { expect trace.values.has(:stack(offset)) }
+
+  // A whole register may be loaded from stack that's only partly written.
+  is_whole = machine.kind == :whole_register
+  for offset in trace.lowest_stack_pointer..floor {
+    expect trace.values.has(:stack(offset)) or (is_whole and trace.cells_read.has(:stack(offset)))
+  }
+
+  if is_whole {
+    expect plan.scratch.stack_bytes <= 4 * (machine.widths.max() else 0)
+  }
 
   var moved = Set<Cell>(), destination_registers = Set<Int>(), settled_registers = Set<Int>()
   var wanted = Set<Value>()
@@ -110,13 +135,16 @@ pub fn expect_right(machine: Machine, request: Request, plan: Plan) {
   }
 
   // A register may be saved whatever it holds, but stack that no move names may not even exist.
+  // For a whole register, a load may also take in any bytes below the caller's.
   for value in trace.values_read {
-    expect wanted.has(value) or value is :original(:register(_, _))
+    is_ours = value is :lost or (value is :original(:stack(offset)) and offset < request.old_stack)
+    expect wanted.has(value) or value is :original(:register(_, _)) or (is_whole and is_ours)
   }
 
   // So `max_moved_bytes` limits a plan's size. At worst, each byte goes to scratch space and on
-  // from there, each time by way of a register that's saved and restored.
-  expect plan.instructions.size <= 8 * moved.size + 2
+  // from there, each time by way of a register that's saved and restored. Each of those steps
+  // may take five to get at a part of a whole register.
+  expect plan.instructions.size <= (if is_whole { 40 } else { 8 }) * moved.size + 2
 
   var scratch_registers = Set<Int>()
   for written, _ in trace.values {

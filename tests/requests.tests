@@ -1,7 +1,7 @@
 // Requests that may be wrong in any way, and requests at the limits.
 
 import tasks
-import ../machine { Machine, Place, Register, Width, register, stack }
+import ../machine { Kind, Machine, Place, Register, Width, register, stack }
 import ../request { Move, Refusal, Request, constant, move }
 import ../shuffle { plan }
 import ./model { Cell, Value, exists, expect_right, wishes }
@@ -98,14 +98,16 @@ test "a request is refused only for a fault that it has, and otherwise met" (
 }
 
 test "the largest machine rotates all of its bytes by one" {
-  machine = Machine.new(List.filled(64, Width(64)))
+  (kind, spare_stack) =
+    each((Kind.byte_addressed, 1), (Kind.byte_addressed, 1000), (Kind.whole_register, 256))
+  machine = Machine.new(List.filled(64, Width(64)), kind)
   var moves = List<Move>()
   for number in 0..64 {
     moves.push(move(register(number), register(number, offset: 1), 63))
     moves.push(move(register(number, offset: 63), register((number + 1) % 64), 1))
   }
 
-  request = Request { moves, protected: [], spare_stack: each(1, 1000) }
+  request = Request { moves, protected: [], spare_stack }
   expect_right(machine, request, plan(machine, request))
 }
 

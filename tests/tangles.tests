@@ -2,13 +2,13 @@
 
 import crc
 import random { Rng }
-import ../machine { Machine, Place, Register, Width, register, stack }
+import ../machine { Kind, Machine, Place, Register, Width, register, stack }
 import ../request { Move, Request, constant, move }
 import ../shuffle { Plan, plan }
 import ../simulator { Simulator }
 import ./model { expect_right }
 
-data Case { widths: List<Width>, request: Request }
+data Case { widths: List<Width>, request: Request, kind: Kind = :byte_addressed }
 
 fn pick<T: Copy>(edit rng: Rng, choices: [T]) -> T { rng.choice(choices) else panic("no choices") }
 
@@ -84,7 +84,7 @@ fn random_case(edit rng: Rng) -> Case {
 
 // Checks a plan against the model, and then by running it on random bytes.
 fn Case.checked(self, edit rng: Rng) -> Plan {
-  machine = Machine.new(@widths)
+  machine = Machine.new(@widths, @kind)
   made = plan(machine, @request)
   expect_right(machine, @request, made)
 
@@ -124,16 +124,20 @@ test "one spare register of two bytes or more is enough for any request" (seed: 
   }
 }
 
-// Whether a register is neither protected nor holding an argument that's in place.
-fn Case.has_usable_register(self) -> Bool {
-  var unusable = Set.of(@request.protected)
+fn Case.registers_in_place(self) -> Set<Register> {
+  var registers = Set<Register>()
   for wanted in @request.moves {
     if wanted.from == :place(wanted.to) and wanted.to is :register(lane) {
-      unusable.add(lane.register)
+      registers.add(lane.register)
     }
   }
 
-  unusable.size < @widths.size
+  registers
+}
+
+// Whether a register is neither protected nor holding an argument that's in place.
+fn Case.has_usable_register(self) -> Bool {
+  @registers_in_place().union(Set.of(@request.protected)).size < @widths.size
 }
 
 test "two bytes of stack are enough, if any register may be written" (seed: u64) {
@@ -157,6 +161,31 @@ test "however many registers are free, a tangle on the stack takes at most four"
     case.request.moves.retain(wanted => wanted.to is :stack(_) and wanted.from is :place(:stack(_)))
     for width in [1, 4, 16, 64] { case.widths.grow_by(8, width) }
     expect case.checked(edit rng).scratch.registers.size <= 4
+  }
+}
+
+// Moves a case to a whole-register machine, and drops the moves that are refused there.
+fn Case.make_whole(edit self) {
+  @kind = :whole_register
+  in_place = @registers_in_place()
+  @request.moves.retain(kept => {
+    kept.from == :place(kept.to) or not (kept.to is :register(lane) and in_place.has(lane.register))
+  })
+}
+
+test "for whole registers, stack for four of the widest is enough, if any may be written" (
+  seed: u64,
+) {
+  var rng = random.new(seed)
+  for _ in 0..cases_per_seed {
+    var case = random_case(edit rng)
+    case.make_whole()
+    for _ in 0..pick(edit rng, [0, 0, 1, 3]) { case.widths.push(1 << rng.below(7)) }
+    enough = 4 * (case.widths.max() else 0)
+    case.request.spare_stack = pick(edit rng, [0, rng.below(enough + 1), enough, enough, 1 << 56])
+    _ = case.checked(edit rng) catch :not_enough_scratch {
+      expect case.request.spare_stack < enough or not case.has_usable_register()
+    }
   }
 }
 

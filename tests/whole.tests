@@ -1,0 +1,87 @@
+// Plans for whole-register machines.
+
+import ../machine { Machine, register, stack }
+import ../request { Request, constant, move }
+import ../shuffle { plan }
+import ../simulator { Simulator }
+import ./model { expect_right, listing }
+
+fn whole() -> Machine { Machine.new([8, 8, 8, 8], :whole_register) }
+
+fn by_byte() -> Machine { Machine.new([8, 8, 8, 8]) }
+
+test "nothing else can go in a register that holds an argument in place" {
+  kept = move(register(0), register(0), 4)
+  added = move(register(1), register(0, offset: 4), 4)
+  request = Request { moves: [kept, added], protected: [], spare_stack: each(0, 32) }
+  expect plan(whole(), request) fails :destroys_argument(1)
+  expect listing(by_byte(), request) == ["move.4 r1 -> r0+4"]
+
+  moves = [constant(0, register(0, offset: 7), 1), kept]
+  expect plan(whole(), Request { ..request, moves }) fails :destroys_argument(0)
+}
+
+test "a register can hold several arguments in place, and still be read" {
+  moves = [
+    move(register(0), register(0), 2),
+    move(register(0, offset: 4), register(0, offset: 4), 2),
+    move(register(1), register(0), 0),
+    move(register(0), register(1), 8),
+  ]
+
+  expect listing(whole(), Request { moves, protected: [] }) == ["move.8 r0 -> r1"]
+}
+
+test "two values are packed into one register by way of the spare stack" {
+  moves = [move(register(0), register(2), 4), move(register(1), register(2, offset: 4), 4)]
+  expect plan(whole(), Request { moves, protected: [] }) fails :not_enough_scratch
+
+  request = Request { moves, protected: [], spare_stack: 32 }
+  made = plan(whole(), request)
+  expect_right(whole(), request, made)
+  var simulator = Simulator.new(whole(), used: 0, room: 32)
+  simulator.write(register(0), u32(0x1111_1111).le_bytes())
+  simulator.write(register(1), u32(0x2222_2222).le_bytes())
+  simulator.run(made.instructions)
+  expect simulator.read(register(2), 8).le64(0) == 0x2222_2222_1111_1111
+  expect simulator.stack_pointer == 32
+}
+
+test "three bytes are stored without touching the slot's padding" {
+  moves = [move(register(0), stack(0), 3)]
+  request = Request { moves, protected: [0], old_stack: 8, new_stack: 8, spare_stack: 32 }
+  expect listing(whole(), request) == [
+    "sp -= 4",
+    "store.2 r0 -> [sp+4]",
+    "store.4 r0 -> [sp+0]",
+    "load.1 [sp+2] -> r1",
+    "store.1 r1 -> [sp+6]",
+    "sp += 4",
+  ]
+}
+
+test "six of the caller's bytes are loaded without reading the two after them" {
+  request = Request { moves: [move(stack(0), register(0), 6)], protected: [] }
+  expect plan(whole(), request) fails :not_enough_scratch
+  expect listing(whole(), Request { ..request, spare_stack: 32 }) == [
+    "sp -= 8",
+    "load.4 [sp+8] -> r0",
+    "store.4 r0 -> [sp+0]",
+    "load.2 [sp+12] -> r0",
+    "store.2 r0 -> [sp+4]",
+    "load.8 [sp+0] -> r0",
+    "sp += 8",
+  ]
+}
+
+test "one register's halves can't swap two slots, but the spare stack can" {
+  moves = [move(stack(0), stack(8), 8), move(stack(8), stack(0), 8)]
+  request = Request { moves, protected: [1, 2, 3], old_stack: 16, new_stack: 16 }
+  expect plan(whole(), request) fails :not_enough_scratch
+  expect listing(by_byte(), request).has("load.4 [sp+8] -> r0+4")
+
+  roomy = Request { ..request, spare_stack: 32 }
+  made = plan(whole(), roomy)
+  expect_right(whole(), roomy, made)
+  expect made.scratch.registers == [0]
+}
