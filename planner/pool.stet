@@ -202,6 +202,8 @@ pub fn Pool.mark_used(edit self, slot: Slot) {
   @overwritten |= only(register_at(slot.at))
 }
 
+pub fn Pool.mark_all_used(edit self, registers: Bits) { @overwritten |= registers }
+
 pub fn Pool.hold(edit self, slot: Slot) {
   proved require slot.at >= 0
   claim identical(self, Pool { ..old self, overwritten: @overwritten, holding: @holding })

@@ -56,7 +56,13 @@ pub fn plan(machine: Machine, job: Job) -> Plan fails Refusal {
 
   pool = Pool.new(machine, job)
   relay_width = pool.choose(pool.usable, max_width)?.width else max_width
-  code = write_code(machine, job, pool, relay_width) catch _ { fail Refusal.not_enough_scratch }
+  code = match machine.kind {
+    :byte_addressed => draft(machine, job, pool, relay_width)
+    :whole_register => whole_code(machine, job, pool, relay_width)
+  } catch _ {
+    fail Refusal.not_enough_scratch
+  }
+
   scratch = Scratch {
     registers: members(code.registers_written & ~pool.destinations),
     stack_bytes: code.scratch_bytes(),
@@ -65,7 +71,12 @@ pub fn plan(machine: Machine, job: Job) -> Plan fails Refusal {
   Plan { instructions: code.finish(job), scratch }
 }
 
-fn write_code(machine: Machine, job: Job, pool: Pool, relay_width: Width) -> Code fails NoRoom {
+fn whole_code(machine: Machine, job: Job, pool: Pool, relay_width: Width) -> Code fails NoRoom {
+  whole.rewrite(machine, job, pool, draft(machine, whole.padded(machine, job), pool, relay_width))
+}
+
+// Writes code for a byte-addressed machine.
+fn draft(machine: Machine, job: Job, pool: Pool, relay_width: Width) -> Code fails NoRoom {
   var scheduler = Scheduler { graph: Graph.new(job, relay_width), mover: Mover.new(job, pool) }
   scheduler.count_pieces()
   proof only_copies_are_written(scheduler.graph)
@@ -76,10 +87,7 @@ fn write_code(machine: Machine, job: Job, pool: Pool, relay_width: Width) -> Cod
   // Constants read nothing, so they're in nobody's way if they go last.
   var code = take scheduler.mover.code
   code.set_constants(job)
-  match machine.kind {
-    :byte_addressed => code
-    :whole_register => whole.rewrite(machine, job, scheduler.mover.pool, code)
-  }
+  code
 }
 
 fn Scheduler.count_pieces(edit self) {

@@ -1,16 +1,50 @@
-// Rewrites byte-addressed code for a whole-register machine, a step at a time.
+// Adapts the planner to a whole-register machine. It drafts byte-addressed code as usual, and
+// that's rewritten here a step at a time.
 //
 // A step stays as it is if it names only first bytes, and nothing else in the register that it
 // writes is still needed. Any other step goes by way of the stack, where every byte has an address.
 // That takes room for two registers at most, below whatever the draft uses.
 
-import ../machine { Machine, Register, Width, max_registers }
-import ./address { Address, is_inside_register, is_register, lane_at, register_at, start_of }
+import ../machine { Machine, Register, Width, max_immediate, max_registers }
+import ./address {
+  Address, is_inside_register, is_register, lane_at, register_at, same_register, start_of,
+}
 import ./bits { Bits, has, narrowest_holding, only, span }
 import ./code { Code, Step }
 import ./mover { NoRoom }
 import ./pool { Pool }
-import ./runs { Job }
+import ./runs { Job, Run }
+
+// Pads each register's value to a width that one instruction can write, if it's all that goes
+// there. The rest of the register is destroyed anyway.
+pub fn padded(machine: Machine, take job: Job) -> Job {
+  // Where the value starts. Adjacent constants are written as one.
+  var start = 0
+  for index in 0..job.runs.size {
+    run = job.runs[index]
+    if not is_register(run.to) { break }
+    if index == 0 or not share_constant(job.runs[index - 1], run) { start = run.to }
+    if is_inside_register(start) { continue }
+    if job.runs.get(index + 1) is some(next) and same_register(next.to, run.to) { continue }
+    width = start + narrowest_holding(run.end() - start) - run.to
+    if can_pad(machine, job, run, width) { job.runs[index].width = width }
+  }
+
+  job
+}
+
+fn share_constant(run: Run, next: Run) -> Bool {
+  run.from is :constant(_) and next.from is :constant(_) and next.to == run.end()
+}
+
+// The caller's own bytes may not even exist, so none of them is read as padding.
+fn can_pad(machine: Machine, job: Job, run: Run, width: Size) -> Bool {
+  match run.from {
+    :address(from) if is_register(from) => machine.has(lane_at(from), width)
+    :address(from) => from + width <= job.callers_stack
+    :constant(_) => lane_at(run.to).offset + width <= max_immediate
+  }
+}
 
 // What's still needed once a step has been made: the other bytes of the register that it writes,
 // and the registers that have any such bytes.
@@ -20,6 +54,7 @@ type Rewriter { machine: read Machine, code: Code, pool: Pool }
 
 pub fn rewrite(machine: Machine, job: Job, pool: Pool, draft: Code) -> Code fails NoRoom {
   var rewriter = Rewriter { machine, code: Code.new(job, :whole_register), pool }
+  rewriter.pool.mark_all_used(draft.registers_written)
   rewriter.code.extend_stack(draft.stack_pointer)
   for index, needs in needs_after_each_step(job, draft) {
     rewriter.add(draft.step(index), needs, draft.stack_pointer)

@@ -2,7 +2,7 @@
 
 import ../machine { Machine, register, stack }
 import ../request { Request, constant, move }
-import ../shuffle { plan }
+import ../shuffle { Scratch, plan }
 import ../simulator { Simulator }
 import ./model { expect_right, listing }
 
@@ -84,4 +84,42 @@ test "one register's halves can't swap two slots, but the spare stack can" {
   made = plan(whole(), roomy)
   expect_right(whole(), roomy, made)
   expect made.scratch.registers == [0]
+}
+
+test "three bytes go from one register to another in one move" {
+  request = Request { moves: [move(register(0), register(1), 3)], protected: [] }
+  expect listing(whole(), request) == ["move.4 r0 -> r1"]
+  expect plan(whole(), request).scratch == Scratch { registers: [], stack_bytes: 0 }
+  expect listing(by_byte(), request) == ["move.2 r0 -> r1", "move.1 r0+2 -> r1+2"]
+}
+
+test "two values of odd sizes trade registers in three moves" {
+  moves = [move(register(0), register(1), 3), move(register(1), register(0), 7)]
+  expect listing(whole(), Request { moves, protected: [] }).size == 3
+}
+
+test "a load takes in the bytes after its source, as long as they're in an argument area" {
+  moves = [move(stack(0), register(0), 6)]
+  expect listing(whole(), Request { moves, protected: [], old_stack: 8, new_stack: 8 })
+    == ["load.8 [sp+0] -> r0"]
+  expect plan(whole(), Request {
+    moves,
+    protected: [],
+    old_stack: 7,
+    new_stack: 8,
+  }) fails :not_enough_scratch
+}
+
+test "a value isn't padded past the end of the register that it comes from" {
+  moves = [move(register(0, offset: 5), register(1), 3)]
+  expect listing(whole(), Request { moves, protected: [], spare_stack: 32 }).size > 1
+}
+
+test "constants of odd sizes are set in one instruction" {
+  moves = each(
+    [constant(0x03_0201, register(0), 3), constant(1, register(0), 1)],
+    [constant(1, register(0), 1), constant(0x0302, register(0, offset: 1), 2)],
+  )
+
+  expect listing(whole(), Request { moves, protected: [] }) == ["set.4 0x30201 -> r0"]
 }
