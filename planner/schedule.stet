@@ -35,6 +35,9 @@ import ./whole
 // Holding more values at once splits fewer pieces, but takes more registers.
 const max_held = 3
 
+// The width of a stack slot in an ordinary call.
+const word = 8
+
 type Scheduler {
   graph: Graph,
   mover: Mover,
@@ -71,7 +74,22 @@ pub fn plan(machine: Machine, job: Job) -> Plan fails Refusal {
   Plan { instructions: code.finish(job), scratch }
 }
 
+// Relays that are wider than a word make for fewer instructions, but can tie whole words into a
+// tangle, whose parts have to go through the stack. So it may take less room to move a word at a
+// time.
 fn whole_code(machine: Machine, job: Job, pool: Pool, relay_width: Width) -> Code fails NoRoom {
+  if relay_width <= word { return rewritten_draft(machine, job, pool, relay_width) }
+  wide = rewritten_draft(machine, job, pool, relay_width) catch _ {
+    return rewritten_draft(machine, job, pool, word)
+  }
+
+  if wide.scratch_bytes() == 0 { return wide }
+  narrow = rewritten_draft(machine, job, pool, word) catch _ { return wide }
+  if narrow.scratch_bytes() < wide.scratch_bytes() { narrow } else { wide }
+}
+
+fn rewritten_draft(machine: Machine, job: Job, pool: Pool, relay_width: Width) -> Code
+    fails NoRoom {
   whole.rewrite(machine, job, pool, draft(machine, whole.padded(machine, job), pool, relay_width))
 }
 

@@ -10,7 +10,9 @@ import ./model { expect_right }
 
 data Case { widths: List<Width>, request: Request, kind: Kind = :byte_addressed }
 
-fn pick<T: Copy>(edit rng: Rng, choices: [T]) -> T { rng.choice(choices) else panic("no choices") }
+pub fn pick<T: Copy>(edit rng: Rng, choices: [T]) -> T {
+  rng.choice(choices) else panic("no choices")
+}
 
 // A number of bytes in a row, in one register or on the stack.
 data Gap { place: Place, size: Size }
