@@ -5,13 +5,28 @@
 
 pub module
 
-import ./machine { Instruction, Kind, Machine, Place, max_immediate, max_width }
+import ./machine { Instruction, Kind, Machine, Place, Signedness, max_immediate, max_width }
 import ./request { Move, Refusal, Request, is_permitted }
 
 // A byte of the machine. One on the stack is counted from the old stack pointer.
 pub spec type Cell = register(number: Int, offset: Int) | stack(offset: Int)
 
-pub spec type Value = original(Cell) | constant(Int) | lost
+// A sign is 0xff if the top bit of what was first in that cell is set, and otherwise 0.
+pub spec type Value = original(Cell) | sign(Cell) | constant(Int) | lost
+
+pub spec fn sign_byte(byte: Int) -> Int {
+  if byte >= 0x80 { 0xff } else { 0 }
+}
+
+// What a widening adds above a value's top byte.
+pub spec fn added_above(top: Value, signedness: Signedness) -> Value {
+  if signedness == :unsigned { return :constant(0) }
+  match top {
+    :original(at) | :sign(at) => :sign(at)
+    :constant(byte) => :constant(sign_byte(byte))
+    :lost => :lost
+  }
+}
 
 // One byte of the value that starts at a place.
 pub spec fn cell(place: Place, stack_pointer: Int, byte: Int) -> Cell {
@@ -35,18 +50,36 @@ pub spec fn exists(machine: Machine, place: Place, width: Int) -> Bool {
   lane.register < machine.widths.size and lane.offset + width <= machine.widths[lane.register]
 }
 
+// Where a move reads, and how many bytes.
+pub spec fn source_of(move: Move) -> Place? {
+  match move.from {
+    :place(place) => place
+    :widened(narrow) => narrow.place
+    :constant(_) => none
+  }
+}
+
+pub spec fn source_width(move: Move) -> Int {
+  if move.from is :widened(narrow) { narrow.width } else { move.width }
+}
+
 pub spec fn is_on_machine(machine: Machine, move: Move) -> Bool {
   exists(machine, move.to, move.width)
-    and if move.from is :place(from) { exists(machine, from, move.width) }
+    and if source_of(move) is some(from) { exists(machine, from, source_width(move)) }
 }
 
 pub spec fn is_too_far(move: Move) -> Bool {
   (move.to is :stack(to) and to > Size.largest())
-    or (move.from is :place(:stack(from)) and from > Size.largest())
+    or (source_of(move) is some(:stack(from)) and from > Size.largest())
 }
 
 pub spec fn is_too_wide(move: Move) -> Bool {
   move.from is :constant(number) and not fits(number, move.width)
+}
+
+pub spec fn is_bad_widening(move: Move) -> Bool {
+  move.from is :widened(narrow)
+    and not (narrow.width is 1 | 2 | 4 and move.width is 2 | 4 | 8 and narrow.width < move.width)
 }
 
 // What instructions do.
@@ -58,6 +91,7 @@ pub spec fn as_move(instruction: Instruction) -> Move? {
     :load(from, to, width) => Move { from: :place(:stack(from)), to: :register(to), width }
     :store(from, to, width) => Move { from: :place(:register(from)), to: :stack(to), width }
     :set(value, to, width) => Move { from: :constant(value), to, width }
+    :widen(from, to, width) => Move { from: :widened(from), to: :register(to), width }
     :adjust_stack(_) => none
   }
 }
@@ -67,16 +101,17 @@ pub spec fn is_inside_register(place: Place) -> Bool {
 }
 
 pub spec fn names_inside_register(move: Move) -> Bool {
-  is_inside_register(move.to) or (move.from is :place(from) and is_inside_register(from))
+  is_inside_register(move.to) or (source_of(move) is some(from) and is_inside_register(from))
 }
 
 // Whether an instruction names only register bytes that exist and that this kind of machine can
-// name, and any constant fits it.
+// name, any constant fits it, and any widening has widths that it can have.
 pub spec fn can_run(machine: Machine, instruction: Instruction) -> Bool {
   move = as_move(instruction) else return true
   is_on_machine(machine, move)
     and not (machine.kind == :whole_register and names_inside_register(move))
     and not is_too_wide(move)
+    and not is_bad_widening(move)
     and (move.from is :place(_) or move.width <= max_immediate)
 }
 
@@ -148,6 +183,10 @@ pub spec fn value_after(kind: Kind, instructions: [Instruction], at: Cell) -> Va
 
   match move.from {
     :place(from) => value_after(kind, earlier, cell(from, stack_pointer, byte))
+    :widened(from) => {
+      value = value_after(kind, earlier, cell(from.place, stack_pointer, min(byte, from.width - 1)))
+      if byte < from.width { value } else { added_above(value, from.signedness) }
+    }
     :constant(number) => :constant(byte_of(number, byte))
   }
 }
@@ -163,8 +202,14 @@ pub spec fn destination(request: Request, move: Move, byte: Int) -> Cell {
 pub spec fn wish(move: Move, byte: Int) -> Value {
   match move.from {
     :place(place) => :original(cell(place, 0, byte))
+    :widened(from) if byte < from.width => :original(cell(from.place, 0, byte))
+    :widened(from) => added_above(:original(cell(from.place, 0, from.width - 1)), from.signedness)
     :constant(number) => :constant(byte_of(number, byte))
   }
+}
+
+pub spec fn is_in_place(request: Request, move: Move) -> Bool {
+  move.from is :place(from) and cell(from, 0, 0) == destination(request, move, 0)
 }
 
 pub spec fn is_destination(request: Request, at: Cell) -> Bool {
@@ -181,7 +226,7 @@ pub spec fn is_destination_register(request: Request, register: Int) -> Bool {
 
 pub spec fn is_source_register(request: Request, register: Int) -> Bool {
   any move in request.moves {
-    move.width > 0 and move.from is :place(:register(lane)) and lane.register == register
+    move.width > 0 and source_of(move) is some(:register(lane)) and lane.register == register
   }
 }
 
@@ -217,7 +262,7 @@ pub spec fn conflicts(request: Request, a: Move, b: Move) -> Bool {
 }
 
 pub spec fn moved_bytes(request: Request, move: Move) -> Int {
-  if wish(move, 0) == :original(destination(request, move, 0)) { 0 } else { move.width }
+  if is_in_place(request, move) { 0 } else { move.width }
 }
 
 // Whether a move can't be made without destroying an argument that's in place.
@@ -238,6 +283,7 @@ pub spec fn has_fault(machine: Machine, request: Request, refusal: Refusal) -> B
     :outside_register(at) => at < moves.size and not is_on_machine(machine, moves[at])
     :outside_stack(at) => at < moves.size and is_too_far(moves[at])
     :constant_too_wide(at) => at < moves.size and is_too_wide(moves[at])
+    :bad_widening(at) => at < moves.size and is_bad_widening(moves[at])
     :writes_protected(at) =>
       at < moves.size and moves[at].to is :register(_) and not is_permitted(request, moves[at])
     :writes_callers_stack(at) =>

@@ -2,11 +2,12 @@
 
 pub module
 
-import ./machine { Place, Register }
+import ./machine { Narrow, Place, Register }
 
 // A constant is stored with its least significant byte first. It has to fit its move's width, and
-// is padded with zeros if that's more than eight bytes.
-pub type Source = place(Place) | constant(u64)
+// is padded with zeros if that's more than eight bytes. A narrow integer is widened to its move's
+// width, and is never in place, even if it starts where it's going.
+pub type Source = place(Place) | constant(u64) | widened(Narrow)
 
 // An argument, or one piece of an argument that's spread over several places. A source on the stack
 // is measured from the old stack pointer, and a destination from the new one.
@@ -46,6 +47,7 @@ pub type Refusal =
   | outside_register(move: Size)
   | outside_stack(move: Size)
   | constant_too_wide(move: Size)
+  | bad_widening(move: Size)
   | writes_protected(move: Size)
   | writes_callers_stack(move: Size)
   | destroys_argument(move: Size)  // Only on a whole-register machine.
@@ -60,6 +62,7 @@ Refusal is Shown {
       :outside_register(move) => "move {move} names register bytes that the machine doesn't have"
       :outside_stack(move) => "move {move} has an offset that's larger than any stack"
       :constant_too_wide(move) => "the constant of move {move} doesn't fit its width"
+      :bad_widening(move) => "move {move} doesn't widen 1, 2 or 4 bytes to a larger 2, 4 or 8"
       :writes_protected(move) => "move {move} would write a protected register"
       :writes_callers_stack(move) => "move {move} would write past the new argument area"
       :destroys_argument(move) =>

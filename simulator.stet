@@ -5,13 +5,19 @@ pub module
 part proofs/simulator
 
 import ./effect {
-  Cell, Value, as_move, byte_of, cell, destroys, position_in, stack_pointer_after, value_after,
+  Cell, Value, as_move, byte_of, cell, destroys, position_in, sign_byte, stack_pointer_after,
+  value_after,
 }
-import ./machine { Instruction, Kind, Machine, Place, max_immediate }
+import ./machine { Instruction, Kind, Machine, Place, can_widen, max_immediate }
 import ./request { Move }
 
 // Why an instruction couldn't run. It has changed nothing.
-pub type Fault = no_such_place(Place) | inside_register(Place) | bad_constant | stack_exhausted
+pub type Fault =
+  | no_such_place(Place)
+  | inside_register(Place)
+  | bad_constant
+  | bad_widening
+  | stack_exhausted
 
 Fault is Shown {
   fn text(self) -> Text {
@@ -19,6 +25,7 @@ Fault is Shown {
       :no_such_place(place) => "the value at {place} isn't inside a register or the stack"
       :inside_register(place) => "this machine can't name {place}, which is inside a register"
       :bad_constant => "the constant doesn't fit its instruction"
+      :bad_widening => "the instruction doesn't widen 1, 2 or 4 bytes to a larger 2, 4 or 8"
       :stack_exhausted => "the stack pointer would leave the stack"
     }
   }
@@ -113,6 +120,13 @@ pub fn Simulator.step(edit self, instruction: Instruction) fails Fault {
     :set(value, to, width) => {
       if width > max_immediate or value.bit_width() > 8 * width { fail :bad_constant }
       @put(to, value.le_bytes()[..width])
+    }
+    :widen(from, to, width) => {
+      if not can_widen(from.width, width) { fail :bad_widening }
+      var bytes = @fetch(from.place, from.width)
+      is_negative = from.signedness == :signed and bytes[from.width - 1] >= 0x80
+      bytes.grow_to(width, if is_negative { 0xff } else { 0 })
+      @put(:register(to), bytes)
     }
     :adjust_stack(bytes) => {
       if not (-@stack_pointer <= bytes <= @memory.size - @stack_pointer) { fail :stack_exhausted }

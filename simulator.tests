@@ -1,4 +1,4 @@
-import ./machine { Lane, register, stack }
+import ./machine { Lane, Narrow, Signedness, register, stack }
 
 const r0 = Lane { register: 0 }
 const r1 = Lane { register: 1 }
@@ -78,6 +78,36 @@ test "a whole-register machine can't name the middle of a register" {
   expect simulator == whole()
 }
 
+fn narrow(place: Place, width: Size, signedness: Signedness) -> Narrow {
+  Narrow { place, width, signedness }
+}
+
+test "a widening adds zeros, or 0xff if it's signed and its top bit is set" {
+  var simulator = each(small(), whole())
+  from = each(register(0), register(1), stack(3))
+  (top, signedness, added) = each(
+    (u8(0x7f), Signedness.signed, u8(0)),
+    (u8(0x80), Signedness.signed, u8(0xff)),
+    (u8(0x80), Signedness.unsigned, u8(0)),
+  )
+
+  simulator.write(from, [0x81, top, 0x99])
+  simulator.step(:widen(narrow(from, 2, signedness), r1, 4))
+  rest = if simulator.kind == :whole_register { junk } else { 0 }
+  expect simulator.read(register(1), 5) == [0x81, top, added, added, rest]
+}
+
+test "a widening that the machine can't run is a fault" {
+  var simulator = whole()
+  (from, to) = each((0, 2), (3, 8), (4, 4), (4, 2), (4, 16), (8, 16))
+  expect simulator.step(:widen(narrow(register(1), from, :signed), r1, to)) fails :bad_widening
+  expect simulator.step(:widen(narrow(register(1), 1, :signed), r0, 8)) fails :no_such_place(_)
+  expect simulator.step(:widen(narrow(stack(7), 2, :signed), r0, 4)) fails :no_such_place(_)
+  middle = register(1, offset: 1)
+  expect simulator.step(:widen(narrow(middle, 1, :signed), r0, 4)) fails :inside_register(_)
+  expect simulator == whole()
+}
+
 test "instructions print as a listing" {
   instructions: List<Instruction> = [
     :adjust_stack(-16),
@@ -85,6 +115,8 @@ test "instructions print as a listing" {
     :load(8, r1, 16),
     :store(r0, 0, 2),
     :set(255, stack(2), 1),
+    :widen(narrow(register(0), 1, :signed), r1, 8),
+    :widen(narrow(stack(8), 4, :unsigned), r0, 8),
     :adjust_stack(8),
   ]
 
@@ -94,6 +126,8 @@ test "instructions print as a listing" {
     "load.16 [sp+8] -> r1",
     "store.2 r0 -> [sp+0]",
     "set.1 0xff -> [sp+2]",
+    "sext.1.8 r0 -> r1",
+    "zext.4.8 [sp+8] -> r0",
     "sp += 8",
   ]
 }

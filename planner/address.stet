@@ -1,7 +1,7 @@
 // Gives every byte of the machine one number, which stays the same when the stack pointer moves.
 
-import ../effect { Cell, Value }
-import ../machine { Lane, Machine, Place, Register, max_registers, max_width }
+import ../effect { Cell, Value, sign_byte }
+import ../machine { Lane, Machine, Place, Register, Signedness, max_registers, max_width }
 
 pub type Address = Int
 
@@ -42,8 +42,17 @@ pub fn lane_at(address: Address) -> Lane {
   Lane { register: register_at(address), offset: address % register_stride }
 }
 
-// What a byte holds, for proofs: the byte that was first at some address, or a constant.
-pub spec type Content = original(Int) | constant(Int)
+// What a byte holds, for proofs. These are effect.stet's values, with addresses for its cells.
+pub spec type Content = original(Int) | sign(Int) | constant(Int) | lost
+
+pub spec fn content_above(top: Content, signedness: Signedness) -> Content {
+  if signedness == :unsigned { return :constant(0) }
+  match top {
+    :original(at) | :sign(at) => :sign(at)
+    :constant(byte) => :constant(sign_byte(byte))
+    :lost => :lost
+  }
+}
 
 // These are `address_of`, `is_register` and `register_at`, for a proof's unlimited numbers.
 pub spec fn location(place: Place, stack_pointer: Int) -> Int {
@@ -93,11 +102,9 @@ pub spec fn address_of_cell(cell: Cell, base: Int) -> Int {
 
 pub spec fn value_of(content: Content, base: Int) -> Value {
   match content {
-    :original(at) => if in_register(at) or at >= base {
-      :original(cell_at(at, base))
-    } else {
-      :lost
-    }
+    :original(at) if in_register(at) or at >= base => :original(cell_at(at, base))
+    :sign(at) if in_register(at) or at >= base => :sign(cell_at(at, base))
     :constant(byte) => :constant(byte)
+    :original(_) | :sign(_) | :lost => :lost
   }
 }

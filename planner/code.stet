@@ -6,35 +6,47 @@ import ../effect {
   Cell, as_move, byte_of, can_run, fits, is_written, moves_stack_pointer, position_in,
   stack_pointer_after, value_after,
 }
-import ../machine { Instruction, Kind, Machine, Place, Width, max_immediate }
+import ../machine { Instruction, Kind, Machine, Narrow, Place, Signedness, Width, max_immediate }
 import ./address {
-  Address, Content, address_limit, address_of, address_of_cell, cell_at, floor, in_register,
-  is_named_once, is_real, is_register, lane_at, location, number_at, register_at, value_of,
+  Address, Content, address_limit, address_of, address_of_cell, cell_at, content_above, floor,
+  in_register, is_named_once, is_real, is_register, lane_at, location, number_at, register_at,
+  value_of,
 }
 import ./bits { Bits, has, only, widest_within }
 import ./runs { Job, Run, are_apart, goal, goal_of_each_run, without_low_bytes }
 
 // An instruction in terms of addresses, which stay the same when the stack is extended.
-pub type Input = address(Address) | constant(u64)
+pub type Input = address(Address) | constant(u64) | widened(Address, Width, Signedness)
 pub data Step { from: Input, to: Address, width: Width }
 
 pub fn Step.source(self) -> Address? {
   match @from {
-    :address(from) => from
+    :address(from) | :widened(from, _, _) => from
     :constant(_) => none
   }
 }
 
-pub fn Step.source_width(self) -> Width { @width }
+pub fn Step.source_width(self) -> Width {
+  if @from is :widened(_, narrow, _) { narrow } else { @width }
+}
 
 // The same step, with its source somewhere else.
-pub fn Step.reading(self, from: Address) -> Step { Step { ..self, from: :address(from) } }
+pub fn Step.reading(self, from: Address) -> Step {
+  input: Input = match @from {
+    :address(_) => :address(from)
+    :widened(_, narrow, signedness) => :widened(from, narrow, signedness)
+    :constant(_) => @from
+  }
+
+  Step { ..self, from: input }
+}
 
 // Whether one instruction could make this step if its destination were on the stack.
 pub fn Step.can_store(self) -> Bool {
   match @from {
     :address(from) => is_register(from)
     :constant(_) => true
+    :widened(_, _, _) => false
   }
 }
 
@@ -82,6 +94,11 @@ pub fn Code.step(self, index: Int) -> Step {
     :load(from, to, width) => (@input_at(:stack(from)), :register(to), width)
     :store(from, to, width) => (@input_at(:register(from)), :stack(to), width)
     :set(value, to, width) => (:constant(value), to, width)
+    :widen(from, to, width) => (
+      :widened(address_of(from.place, @stack_pointer), from.width, from.signedness),
+      :register(to),
+      width,
+    )
     :adjust_stack(_) => panic("the stack pointer is only adjusted when the code is finished")
   }
 
@@ -90,7 +107,8 @@ pub fn Code.step(self, index: Int) -> Step {
 
 fn Code.input_at(self, place: Place) -> Input { :address(address_of(place, @stack_pointer)) }
 
-// Adds one instruction, so at least one end of a copy has to be in a register.
+// Adds one instruction, so at least one end of a copy has to be in a register, as does the
+// destination of a widening.
 pub fn Code.add(edit self, step: Step) {
   require @may_write(step.to, step.width)
   proved require step.has_valid_input()
@@ -99,6 +117,8 @@ pub fn Code.add(edit self, step: Step) {
   Step { from: input, to, width } = step
   @instructions.push(match input {
     :constant(value) => :set(value, @place_at(to), width)
+    :widened(from, narrow, signedness) =>
+      :widen(Narrow { place: @place_at(from), width: narrow, signedness }, lane_at(to), width)
     :address(from) if not is_register(from) => :load(from - @stack_pointer, lane_at(to), width)
     :address(from) if is_register(to) => :move(lane_at(from), lane_at(to), width)
     :address(from) => :store(lane_at(from), to - @stack_pointer, width)
@@ -261,12 +281,18 @@ pub fn Code.extend_stack(edit self, address: Address) {
     instruction = match instruction {
       :load(from, to, width) => :load(from + growth, to, width)
       :store(from, to, width) => :store(from, to + growth, width)
-      :set(value, :stack(to), width) => :set(value, :stack(to + growth), width)
-      :set(_, :register(_), _) | :move(_, _, _) | :adjust_stack(_) => instruction
+      :set(value, to, width) => :set(value, raised(to, growth), width)
+      :widen(from, to, width) =>
+        :widen(Narrow { ..from, place: raised(from.place, growth) }, to, width)
+      :move(_, _, _) | :adjust_stack(_) => instruction
     }
   }
 
   prove @steps() == (old self).steps()
+}
+
+fn raised(place: Place, bytes: Int) -> Place {
+  if place is :stack(offset) { :stack(offset + bytes) } else { place }
 }
 
 pub fn Code.scratch_bytes(self) -> Size { floor - @stack_pointer }

@@ -156,6 +156,7 @@ fn Job.checked_run(self, machine: Machine, request: Request, index: Size) -> Run
       if value.bit_width() > 8 * move.width { fail Refusal.constant_too_wide(index) }
       :constant(value)
     }
+    :widened(_) => fail Refusal.bad_widening(index)
   }
 
   run = Run { from, to: address_of(move.to, @new_stack_pointer), width: move.width, move: index }

@@ -29,6 +29,9 @@ pub spec fn Simulator.has_run(self, start: Simulator, instructions: [Instruction
 pub spec fn Simulator.has_value(self, start: Simulator, at: Cell, value: Value) -> Bool {
   match value {
     :original(source) => @byte_at(start.locate(at)) == start.byte_at(start.locate(source))
+    :sign(source) => @byte_at(start.locate(at)) is some(byte)
+      and start.byte_at(start.locate(source)) is some(top)
+      and byte == sign_byte(top)
     :constant(number) => @byte_at(start.locate(at)) is some(byte) and byte == number
     :lost => true
   }
@@ -40,6 +43,11 @@ pub spec fn Simulator.has_stepped(self, before: Simulator, instruction: Instruct
     if as_move(instruction) is some(move) and position_in(move, @stack_pointer, at) is some(byte) {
       match move.from {
         :place(from) => @byte_at(at) == before.byte_at(cell(from, @stack_pointer, byte))
+        :widened(from) if byte < from.width =>
+          @byte_at(at) == before.byte_at(cell(from.place, @stack_pointer, byte))
+        :widened(from) => @byte_at(at) is some(found)
+          and before.byte_at(cell(from.place, @stack_pointer, from.width - 1)) is some(top)
+          and found == if from.signedness == :signed { sign_byte(top) } else { 0 }
         :constant(number) => @byte_at(at) is some(found) and found == byte_of(number, byte)
       }
     } else {

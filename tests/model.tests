@@ -1,13 +1,13 @@
 // Says what a right plan is, one byte at a time. It calls nothing of the planner's. It follows
 // where each byte came from, so one run of a plan covers every value that the machine could hold.
 
-import ../machine { Instruction, Machine, Place }
+import ../machine { Instruction, Machine, Narrow, Place }
 import ../request { Move, Request }
 import ../shuffle { Plan }
 
 // A byte of the machine. One on the stack is counted from the old stack pointer.
 pub type Cell = register(Int, Int) | stack(Int)
-pub type Value = original(Cell) | constant(u8) | lost
+pub type Value = original(Cell) | sign(Cell) | constant(u8) | lost
 
 pub fn cell(place: Place, stack_pointer: Int, byte: Int) -> Cell {
   match place {
@@ -18,12 +18,32 @@ pub fn cell(place: Place, stack_pointer: Int, byte: Int) -> Cell {
 
 fn byte_of(value: u64, byte: Int) -> Value { :constant(value.le_bytes().get(byte) else 0) }
 
+// One byte of the wide value, given the bytes of the narrow one.
+fn widened_byte(from: Narrow, bytes: [Value], byte: Int) -> Value {
+  if byte < from.width { return bytes[byte] }
+  match (from.signedness, bytes.last()) {
+    (:unsigned, _) => :constant(0)
+    (:signed, some(:original(at) | :sign(at))) => :sign(at)
+    (:signed, some(:constant(top))) => :constant(if top & 0x80 == 0 { 0 } else { 0xff })
+    (:signed, some(:lost) | none) => :lost
+  }
+}
+
+pub fn is_widening(narrow: Size, wide: Size) -> Bool {
+  [(1, 2), (1, 4), (1, 8), (2, 4), (2, 8), (4, 8)].has((narrow, wide))
+}
+
 // Each byte of a move's destination, and what it should end up with.
 pub fn wishes(request: Request, move: Move) -> List<(Cell, Value)> {
   List.filled_by(move.width, byte => {
     value: Value = match move.from {
       :place(place) => :original(cell(place, 0, byte))
       :constant(number) => byte_of(number, byte)
+      :widened(from) => widened_byte(
+        from,
+        List.filled_by(from.width, low => Value.original(cell(from.place, 0, low))),
+        byte,
+      )
     }
 
     (cell(move.to, request.old_stack - request.new_stack, byte), value)
@@ -50,6 +70,11 @@ fn Trace.step(edit self, machine: Machine, instruction: Instruction) {
     :set(value, to, width) => {
       expect width <= 8 and (width == 8 or value >> (8 * width) == 0)
       @write(machine, to, List.filled_by(width, byte => byte_of(value, byte)))
+    }
+    :widen(from, to, width) => {
+      expect is_widening(from.width, width)
+      bytes = @read(machine, from.place, from.width)
+      @write(machine, :register(to), List.filled_by(width, byte => widened_byte(from, bytes, byte)))
     }
     :adjust_stack(bytes) => {
       expect bytes != 0

@@ -70,13 +70,17 @@ fn starts_a_cycle(sources: Map<Cell, Cell>, start: Cell) -> Bool {
 }
 
 // One instruction for each argument that moves, one more for each that reaches the stack from the
-// stack, and one more for each cycle.
+// stack or widened, and one more for each cycle.
 fn Call.allowance(self) -> Int {
   var sources = Map<Cell, Cell>(), count = 0
   for wanted in @request.moves {
     to = cell(wanted.to, @request.old_stack - @request.new_stack, 0)
     match wanted.from {
       :constant(_) => count += 1
+      :widened(from) => {
+        sources[to] = cell(from.place, 0, 0)
+        count += if to is :stack(_) { 2 } else { 1 }
+      }
       :place(from) => if cell(from, 0, 0) != to {
         sources[to] = cell(from, 0, 0)
         count += if from is :stack(_) and to is :stack(_) { 2 } else { 1 }

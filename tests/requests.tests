@@ -4,7 +4,7 @@ import tasks
 import ../machine { Kind, Machine, Place, Register, Width, register, stack }
 import ../request { Move, Refusal, Request, constant, move }
 import ../shuffle { plan }
-import ./model { Cell, Value, exists, expect_right, wishes }
+import ./model { Cell, Value, exists, expect_right, is_widening, wishes }
 
 // With so few places, moves often overlap.
 type Few = Int where 0 <= it <= 3
@@ -38,6 +38,10 @@ fn faults(machine: Machine, request: Request) -> List<Refusal> {
     match wanted.from {
       :place(from) => if not exists(machine, from, wanted.width) {
         found.push(:outside_register(index))
+      }
+      :widened(from) => {
+        if not exists(machine, from.place, from.width) { found.push(:outside_register(index)) }
+        if not is_widening(from.width, wanted.width) { found.push(:bad_widening(index)) }
       }
       :constant(value) => if value >= u64(256).pow(wanted.width) {
         found.push(:constant_too_wide(index))

@@ -8,6 +8,11 @@ spec fn step_of(instruction: Instruction, stack_pointer: StackPointer) -> Step {
   from: Input = match move.from {
     :place(place) => :address(location(place, stack_pointer))
     :constant(value) => :constant(value)
+    :widened(from) => :widened(
+      location(from.place, stack_pointer),
+      if from.width is 1 | 2 | 4 { from.width } else { 1 },
+      from.signedness,
+    )
   }
 
   Step { from, to: location(move.to, stack_pointer), width: move.width }
@@ -39,6 +44,10 @@ spec fn content_after(steps: [Step], at: Int) -> Content {
   match last.from {
     :address(from) => content_after(earlier, from + (at - last.to))
     :constant(value) => :constant(byte_of(value, at - last.to))
+    :widened(from, narrow, signedness) => {
+      content = content_after(earlier, from + min(at - last.to, narrow - 1))
+      if at - last.to < narrow { content } else { content_above(content, signedness) }
+    }
   }
 }
 
@@ -64,6 +73,7 @@ spec fn Code.could_write(self, instruction: Instruction) -> Bool {
   is_named_once(move.to, @stack_pointer)
     and match move.from {
       :place(from) => is_named_once(from, @stack_pointer)
+      :widened(from) => is_named_once(from.place, @stack_pointer)
       :constant(value) => move.width <= max_immediate and fits(value, move.width)
     }
     and match move.to {
@@ -89,6 +99,8 @@ pub spec fn Code.result_of(self, step: Step, at: Int) -> Content {
   match step.from {
     :address(from) => @content(from + (at - step.to))
     :constant(value) => :constant(byte_of(value, at - step.to))
+    :widened(from, narrow, _) if at - step.to < narrow => @content(from + (at - step.to))
+    :widened(from, narrow, signedness) => content_above(@content(from + narrow - 1), signedness)
   }
 }
 
@@ -128,23 +140,6 @@ pub spec fn Code.has_constants(self, earlier: Code, runs: [Run], end: Int) -> Bo
 
 proof fn one_more_step(before: Code, after: Code, step: Step) {
   require after.steps() == before.steps() + [step]
-  claim every at: Int {
-    after.has_written(at) == (step.writes(at) or before.has_written(at))
-  }
-
-  claim every at: Int {
-    after.has_read(at) == (step.reads(at) or before.has_read(at))
-  }
-
-  claim every at: Int {
-    after.content(at)
-      == if not step.writes(at) {
-        before.content(at)
-      } else {
-        match step.from {
-          :address(from) => before.content(from + (at - step.to))
-          :constant(value) => :constant(byte_of(value, at - step.to))
-        }
-      }
-  }
+  require after.has_limits_of(before), after.stack_pointer == before.stack_pointer
+  claim after.has_added(before, step)
 }

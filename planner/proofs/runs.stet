@@ -52,6 +52,7 @@ spec fn Run.stands_for(self, request: Request, move: Move) -> Bool {
   @to == location(move.to, new_pointer(request)) and @width == move.width and match move.from {
     :place(place) => @from is :address(from) and from == location(place, old_pointer(request))
     :constant(value) => @from == :constant(value)
+    :widened(_) => false
   }
 }
 
@@ -86,6 +87,7 @@ pub spec fn wanted(request: Request, move: Move, byte: Int) -> Content {
   match move.from {
     :place(place) => :original(location(place, old_pointer(request)) + byte)
     :constant(value) => :constant(byte_of(value, byte))
+    :widened(_) => :constant(0)
   }
 }
 
