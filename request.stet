@@ -2,7 +2,7 @@
 
 pub module
 
-import ./machine { Narrow, Place, Register }
+import ./machine { Narrow, Place, Register, Signedness }
 
 // A constant is stored with its least significant byte first. It has to fit its move's width, and
 // is padded with zeros if that's more than eight bytes. A narrow integer is widened to its move's
@@ -79,6 +79,17 @@ pub fn move(from: Place, to: Place, width: Size) -> Move { Move { from: :place(f
 
 pub fn constant(value: u64, to: Place, width: Size) -> Move {
   Move { from: :constant(value), to, width }
+}
+
+// Widens an integer of 1, 2 or 4 bytes to a larger `width` of 2, 4 or 8.
+pub fn widen(
+  from: Place,
+  to: Place,
+  from_width: Size,
+  width: Size,
+  signedness: Signedness,
+) -> Move {
+  Move { from: :widened(Narrow { place: from, width: from_width, signedness }), to, width }
 }
 
 // Whether a move can be made without changing a protected register or the caller's own stack.

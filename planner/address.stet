@@ -43,14 +43,15 @@ pub fn lane_at(address: Address) -> Lane {
 }
 
 // What a byte holds, for proofs. These are effect.stet's values, with addresses for its cells.
-pub spec type Content = original(Int) | sign(Int) | constant(Int) | lost
+// A job's goal for a byte that it leaves alone is `unmoved`.
+pub spec type Content = original(Int) | sign(Int) | constant(Int) | lost | unmoved
 
 pub spec fn content_above(top: Content, signedness: Signedness) -> Content {
   if signedness == :unsigned { return :constant(0) }
   match top {
     :original(at) | :sign(at) => :sign(at)
     :constant(byte) => :constant(sign_byte(byte))
-    :lost => :lost
+    :lost | :unmoved => :lost
   }
 }
 
@@ -105,6 +106,6 @@ pub spec fn value_of(content: Content, base: Int) -> Value {
     :original(at) if in_register(at) or at >= base => :original(cell_at(at, base))
     :sign(at) if in_register(at) or at >= base => :sign(cell_at(at, base))
     :constant(byte) => :constant(byte)
-    :original(_) | :sign(_) | :lost => :lost
+    :original(_) | :sign(_) | :lost | :unmoved => :lost
   }
 }

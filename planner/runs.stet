@@ -6,7 +6,7 @@ import ../effect {
   byte_of, conflicts, destination, destroys_argument, fits, has_fault, holds_argument_in_place,
   is_on_machine, is_too_far, is_too_wide, moved_bytes, wish,
 }
-import ../machine { Machine, Place, max_immediate }
+import ../machine { Machine, Place, Signedness, can_widen, max_immediate }
 import ../request { Move, Refusal, Request, is_permitted }
 import ./address {
   Address, Content, address_limit, address_of, floor, in_register, is_real, is_register, location,
@@ -14,7 +14,9 @@ import ./address {
 }
 import ./bits { Bits, has, only, span }
 
-pub type Origin = address(Address) | constant(u64)
+// A widening is two runs: a copy, and then either the constant 0 or the sign of the copy's top
+// byte. The copy isn't in place, even if it's from its own address.
+pub type Origin = address(Address) | constant(u64) | sign(Address) | in_place
 
 // `move` is the position of the move that the run starts with.
 pub data Run { from: Origin, to: Address, width: Size, move: Size }
@@ -26,6 +28,8 @@ pub data Job {
   // The registers that aren't protected, and those that hold an argument that's in place.
   writable: Bits,
   in_place: Bits,
+
+  widens: Bool = false,
 
   old_stack_pointer: Address,
   new_stack_pointer: Address,
@@ -56,12 +60,6 @@ pub fn prepare(machine: Machine, request: Request) -> Job fails Refusal {
     spare_stack: request.spare_stack,
   }
 
-  // Each of the two uses needs room for two registers at most.
-  if machine.kind == :whole_register {
-    job.spare_stack = min(request.spare_stack, 2 * machine.widest())
-    job.staging_stack = min(request.spare_stack - job.spare_stack, 2 * machine.widest())
-  }
-
   job.runs.reserve(request.moves.size)
   var moved = 0
   for index in 0..request.moves.size {
@@ -77,16 +75,31 @@ pub fn prepare(machine: Machine, request: Request) -> Job fails Refusal {
     }
 
     run = job.checked_run(machine, request, index)
-    if not run.is_in_place() { moved += run.width }
+    move = request.moves[index]
+    if not run.is_in_place() { moved += move.width }
     if moved > request.max_moved_bytes { fail :too_large }
     if run.width == 0 { continue }
     job.runs.push(run)
     if run.is_in_place() and is_register(run.to) { job.in_place |= only(register_at(run.to)) }
+    if move.from is :widened(narrow) {
+      job.runs.push(run.added_bytes(move.width, narrow.signedness))
+      job.widens = true
+    }
   }
 
   if machine.kind == :whole_register { job.check_whole_writes() }
 
+  // Each of the two uses needs room for two registers at most.
+  if machine.kind == :whole_register or job.widens {
+    job.spare_stack = min(request.spare_stack, 2 * machine.widest())
+    job.staging_stack = min(request.spare_stack - job.spare_stack, 2 * machine.widest())
+  }
+
+  // Added bytes aren't joined, so of those that start together, the widest has to come first.
+  // Otherwise the order of the moves would decide how they're cut.
+  if job.widens { job.runs.sort_by_int(run => -run.width) }
   job.runs.sort_by_int(run => run.to)
+  if job.widens { job.spare_arguments_in_place() }
   spec given = job.runs
   prove every done in 0..request.moves.size {
     request.moves[done].width == 0 or any run in given { run.move == done }
@@ -132,6 +145,7 @@ fn writable_registers(machine: Machine, request: Request) -> Bits {
   writable
 }
 
+// Returns the run for a move, leaving out any bytes that a widening adds.
 fn Job.checked_run(self, machine: Machine, request: Request, index: Size) -> Run fails Refusal {
   proved require index < request.moves.size and @has_limits_of(machine, request)
   spec asked = request.moves[index]
@@ -147,27 +161,42 @@ fn Job.checked_run(self, machine: Machine, request: Request, index: Size) -> Run
 
   move = request.moves[index]
   check_place(machine, move.to, move.width, index)
+  to = address_of(move.to, @new_stack_pointer)
+  var width = move.width
   from: Origin = match move.from {
     :place(place) => {
-      check_place(machine, place, move.width, index)
-      :address(address_of(place, @old_stack_pointer))
+      check_place(machine, place, width, index)
+      address = address_of(place, @old_stack_pointer)
+      if address == to { :in_place } else { :address(address) }
     }
     :constant(value) => {
-      if value.bit_width() > 8 * move.width { fail Refusal.constant_too_wide(index) }
+      if value.bit_width() > 8 * width { fail Refusal.constant_too_wide(index) }
       :constant(value)
     }
-    :widened(_) => fail Refusal.bad_widening(index)
+    :widened(narrow) => {
+      if not can_widen(narrow.width, move.width) { fail Refusal.bad_widening(index) }
+      width = narrow.width
+      check_place(machine, narrow.place, width, index)
+      :address(address_of(narrow.place, @old_stack_pointer))
+    }
   }
 
-  run = Run { from, to: address_of(move.to, @new_stack_pointer), width: move.width, move: index }
+  run = Run { from, to, width, move: index }
   if run.width == 0 or run.is_in_place() { return run }
-  if is_register(run.to) {
-    if not has(@writable, register_at(run.to)) { fail Refusal.writes_protected(index) }
-  } else if run.end() > @callers_stack {
+  if is_register(to) {
+    if not has(@writable, register_at(to)) { fail Refusal.writes_protected(index) }
+  } else if to + move.width > @callers_stack {
     fail Refusal.writes_callers_stack(index)
   }
 
   run
+}
+
+// The bytes that widen this copy to `width`.
+fn Run.added_bytes(self, width: Size, signedness: Signedness) -> Run {
+  :address(from) = @from else panic("only a copy can be widened")
+  origin: Origin = if signedness == :signed { :sign(from + @width - 1) } else { :constant(0) }
+  Run { from: origin, to: @end(), width: width - @width, move: @move }
 }
 
 fn check_place(machine: Machine, place: Place, width: Size, index: Size) fails Refusal {
@@ -183,6 +212,24 @@ fn Job.check_whole_writes(self) fails Refusal {
     if is_register(run.to) and has(@in_place, register_at(run.to)) and not run.is_in_place() {
       fail :destroys_argument(run.move)
     }
+  }
+}
+
+// A widening that starts at its own source writes those bytes again, unless they may belong to an
+// argument in place. Then they're left as they are, and it only writes the bytes that it adds.
+fn Job.spare_arguments_in_place(edit self) {
+  // Where the runs so far end.
+  var end = 0
+  for index in 0..@runs.size {
+    run = @runs[index]
+    may_be_shared = if is_register(run.to) {
+      has(@in_place, register_at(run.to))
+    } else {
+      run.to < end or (@runs.get(index + 1) is some(next) and next.to < run.end())
+    }
+
+    if run.from == :address(run.to) and may_be_shared { @runs[index].from = :in_place }
+    end = max(end, run.end())
   }
 }
 
@@ -256,7 +303,7 @@ fn Job.join_runs(edit self) {
 // Adds a run to the first `kept`, or joins it to the last of them. Returns how many there are now.
 fn append(edit runs: [Run], kept: Int, run: Run) -> Int {
   proved require 0 <= kept < runs.size and are_apart(runs[..kept])
-  proved require run.is_proper() and run.from != :address(run.to)
+  proved require run.is_proper() and run.from != :in_place
   proved require every earlier in runs[..kept] { earlier.to + earlier.width <= run.to }
   claim kept <= result <= kept + 1 and are_apart(runs[..result])
   claim every later in kept + 1..runs.size { runs[later] == (old runs)[later] }
@@ -292,7 +339,7 @@ fn agree(earlier: Run, later: Run) -> Bool {
 
 pub fn Run.end(self) -> Address { @to + @width }
 
-fn Run.is_in_place(self) -> Bool { @from == :address(@to) }
+fn Run.is_in_place(self) -> Bool { @from == :in_place }
 
 fn Run.is_continued_by(self, next: Run) -> Bool {
   next.to == @end() and @from is :address(from) and next.from == :address(from + @width)
@@ -308,6 +355,7 @@ fn Run.starting_at(self, to: Address) -> Run {
   from: Origin = match @from {
     :address(address) => :address(address + skipped)
     :constant(value) => :constant(without_low_bytes(value, skipped))
+    :sign(_) | :in_place => @from
   }
 
   Run { from, to, width: @width - skipped, move: @move }

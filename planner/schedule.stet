@@ -30,6 +30,7 @@ import ./graph {
 import ./mover { Mover, NoRoom, area }
 import ./pool { Pool, Slot }
 import ./runs { Job, goal, is_in_bounds }
+import ./signs { write_signs }
 import ./whole
 
 // Holding more values at once splits fewer pieces, but takes more registers.
@@ -102,8 +103,9 @@ fn draft(machine: Machine, job: Job, pool: Pool, relay_width: Width) -> Code fai
   scheduler.move_pieces()
   proof only_copies_are_written(scheduler.graph)
 
-  // Constants read nothing, so they're in nobody's way if they go last.
+  // Signs and constants need no source, so they're in nobody's way if they go last.
   var code = take scheduler.mover.code
+  if job.widens { write_signs(edit code, job.runs, scheduler.mover.pool) }
   code.set_constants(job)
   code
 }

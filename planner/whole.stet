@@ -43,6 +43,7 @@ fn can_pad(machine: Machine, job: Job, run: Run, width: Size) -> Bool {
     :address(from) if is_register(from) => machine.has(lane_at(from), width)
     :address(from) => from + width <= job.callers_stack
     :constant(_) => lane_at(run.to).offset + width <= max_immediate
+    :sign(_) | :in_place => false
   }
 }
 

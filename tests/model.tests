@@ -139,7 +139,7 @@ pub fn expect_right(machine: Machine, request: Request, plan: Plan) {
     expect trace.values.has(:stack(offset)) or (is_whole and trace.cells_read.has(:stack(offset)))
   }
 
-  if is_whole {
+  if is_whole or request.moves.any(move => move.from is :widened(_)) {
     expect plan.scratch.stack_bytes <= 4 * (machine.widths.max() else 0)
   }
 
@@ -150,7 +150,7 @@ pub fn expect_right(machine: Machine, request: Request, plan: Plan) {
       (to, value) = wish
       expect trace.value(to) == value
       wanted.add(value)
-      is_in_place = value == :original(to)
+      is_in_place = move.from is :place(_) and value == :original(to)
       if is_in_place { expect not trace.values.has(to) } else { moved.add(to) }
       if to is :register(number, _) {
         destination_registers.add(number)

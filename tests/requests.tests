@@ -1,15 +1,19 @@
 // Requests that may be wrong in any way, and requests at the limits.
 
 import tasks
-import ../machine { Kind, Machine, Place, Register, Width, register, stack }
-import ../request { Move, Refusal, Request, constant, move }
+import ../machine { Kind, Machine, Place, Register, Signedness, Width, register, stack }
+import ../request { Move, Refusal, Request, constant, move, widen }
 import ../shuffle { plan }
 import ./model { Cell, Value, exists, expect_right, is_widening, wishes }
 
 // With so few places, moves often overlap.
 type Few = Int where 0 <= it <= 3
 type Spot = register(Few, Few) | stack(Few)
-type Wish = copy_of(Spot, Spot, Few) | number(u16, Spot, Few)
+
+type Wish =
+  | copy_of(Spot, Spot, Few)
+  | number(u16, Spot, Few)
+  | wider(Spot, Spot, Few, Few, Signedness)
 
 fn Spot.place(self) -> Place {
   match self {
@@ -22,7 +26,18 @@ fn Wish.move(self) -> Move {
   match self {
     :copy_of(from, to, width) => move(from.place(), to.place(), width)
     :number(value, to, width) => constant(value, to.place(), width)
+    :wider(from, to, narrow, wide, signedness) =>
+      widen(from.place(), to.place(), [1, 1, 2, 4][narrow], [2, 3, 4, 8][wide], signedness)
   }
+}
+
+fn is_settled(request: Request, number: Int) -> Bool {
+  request.moves.any(kept => {
+    kept.width > 0
+      and kept.from == :place(kept.to)
+      and kept.to is :register(lane)
+      and lane.register == number
+  })
 }
 
 // Everything that's wrong with a request, found one byte at a time.
@@ -55,8 +70,14 @@ fn faults(machine: Machine, request: Request) -> List<Refusal> {
       }
 
       earlier.push((index, to, value))
-      if value == :original(to) { continue }
+      if wanted.from is :place(_) and value == :original(to) { continue }
       moved_bytes += 1
+      if machine.kind == :whole_register
+          and to is :register(number, _)
+          and is_settled(request, number) {
+        found.push(:destroys_argument(index))
+      }
+
       match to {
         :register(number, _) => if request.protected.any(protected => protected == number) {
           found.push(:writes_protected(index))
@@ -78,9 +99,10 @@ test "a request is refused only for a fault that it has, and otherwise met" (
   old_stack: Few,
   new_stack: Few,
   limit: Few?,
+  kind: Kind,
 ) {
   // No move can name the last register, so it's always spare.
-  machine = Machine.new([4, 4, 8, 2, 2])
+  machine = Machine.new([4, 4, 8, 2, 2], kind)
   var request = Request { moves: [], protected: [], old_stack, new_stack: new_stack + 2 }
   if protected is some(number) { request.protected.push(number) }
   if limit is some(few) { request.max_moved_bytes = 3 * few }
@@ -88,6 +110,8 @@ test "a request is refused only for a fault that it has, and otherwise met" (
   // A move that's refused is taken back, so that the request can go on growing.
   for wish in wanted {
     request.moves.push(wish.move())
+    is_plain = kind == :byte_addressed and not request.moves.any(asked => asked.from is :widened(_))
+    request.spare_stack = if is_plain { 0 } else { 32 }
     found = faults(machine, request)
     made = plan(machine, request) catch refusal {
       expect found.has(refusal)

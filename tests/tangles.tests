@@ -2,8 +2,8 @@
 
 import crc
 import random { Rng }
-import ../machine { Kind, Machine, Place, Register, Width, register, stack }
-import ../request { Move, Request, constant, move }
+import ../machine { Kind, Machine, Place, Register, Signedness, Width, can_widen, register, stack }
+import ../request { Move, Request, constant, move, widen }
 import ../shuffle { Plan, plan }
 import ../simulator { Simulator }
 import ./model { expect_right }
@@ -84,6 +84,16 @@ fn random_case(edit rng: Rng) -> Case {
   Case { widths, request: Request { moves, protected, old_stack, new_stack } }
 }
 
+pub fn number_in(bytes: [u8], signedness: Signedness) -> i128 {
+  var number: i128 = 0, range: i128 = 1
+  for byte in bytes {
+    number += range * byte
+    range *= 256
+  }
+
+  if signedness == :signed and 2 * number >= range { number - range } else { number }
+}
+
 // Checks a plan against the model, and then by running it on random bytes.
 fn Case.checked(self, edit rng: Rng) -> Plan {
   machine = Machine.new(@widths, @kind)
@@ -100,6 +110,9 @@ fn Case.checked(self, edit rng: Rng) -> Plan {
   for wanted in @request.moves {
     if wanted.from is :place(from) {
       expect after.read(wanted.to, wanted.width) == before.read(from, wanted.width)
+    } else if wanted.from is :widened(from) {
+      expect number_in(after.read(wanted.to, wanted.width), from.signedness)
+        == number_in(before.read(from.place, from.width), from.signedness)
     }
   }
 
@@ -137,9 +150,20 @@ fn Case.registers_in_place(self) -> Set<Register> {
   registers
 }
 
-// Whether a register is neither protected nor holding an argument that's in place.
+// Whether a register is neither protected nor holding an argument that's in place, and is as wide
+// as every widening.
 fn Case.has_usable_register(self) -> Bool {
-  @registers_in_place().union(Set.of(@request.protected)).size < @widths.size
+  unusable = @registers_in_place().union(Set.of(@request.protected))
+  needed = @request.moves
+      .filter(wanted => wanted.from is :widened(_))
+      .map(wanted => wanted.width)
+      .max()
+    else 1
+  for number, width in @widths {
+    if width >= needed and not unusable.has(number) { return true }
+  }
+
+  false
 }
 
 test "two bytes of stack are enough, if any register may be written" (seed: u64) {
@@ -188,6 +212,56 @@ test "for whole registers, stack for four of the widest is enough, if any may be
     _ = case.checked(edit rng) catch :not_enough_scratch {
       expect case.request.spare_stack < enough or not case.has_usable_register()
     }
+  }
+}
+
+// Has some copies widen the start of their source instead, and some that are in place widen theirs
+// while a part of it stays in place.
+fn Case.add_widenings(edit self, edit rng: Rng) {
+  odds = pick(edit rng, [0.2, 0.9])
+  var extra = List<Move>()
+  for edit wanted in @request.moves {
+    :place(from) = wanted.from else continue
+    narrow = pick(edit rng, [1, 2, 4])
+    wide = min(pick(edit rng, [2, 4, 8]), wanted.width)
+    if not can_widen(narrow, wide) or not rng.chance(odds) { continue }
+    signedness = pick(edit rng, Signedness.all)
+    if rng.chance(0.2) { extra.push(move(from, wanted.to, narrow)) }
+    if rng.chance(0.1) {
+      extra.push(widen(from, wanted.to, narrow, 2 * narrow, signedness))
+    }
+
+    if wanted.width > wide {
+      rest = Gap { place: wanted.to, size: wanted.width }.skip(wide)
+      extra.push(
+        move(Gap { place: from, size: wanted.width }.skip(wide).place, rest.place, rest.size)
+      )
+    }
+
+    wanted = widen(from, wanted.to, narrow, wide, signedness)
+  }
+
+  @request.moves.append(extra)
+}
+
+test "to widen, stack for four registers is enough, if one that's wide enough may be written" (
+  seed: u64,
+) {
+  var rng = random.new(seed)
+  for _ in 0..cases_per_seed {
+    var case = random_case(edit rng)
+    case.add_widenings(edit rng)
+    if rng.chance(0.5) { case.make_whole() }
+    for _ in 0..pick(edit rng, [0, 0, 1, 3]) { case.widths.push(1 << rng.below(7)) }
+    enough = 4 * (case.widths.max() else 0)
+    case.request.spare_stack = pick(edit rng, [0, rng.below(enough + 1), enough, enough, 1 << 56])
+    made = case.checked(edit rng) catch :not_enough_scratch {
+      expect case.request.spare_stack < enough or not case.has_usable_register()
+      continue
+    }
+
+    rng.shuffle(edit case.request.moves)
+    expect plan(Machine.new(case.widths, case.kind), case.request) == made
   }
 }
 

@@ -8,12 +8,14 @@ pub spec fn Run.content_at(self, at: Int) -> Content {
   match @from {
     :address(from) => :original(from + (at - @to))
     :constant(value) => :constant(byte_of(value, at - @to))
+    :sign(from) => :sign(from)
+    :in_place => :unmoved
   }
 }
 
 // What a byte holds once the runs have all been made.
 pub spec fn goal(runs: [Run], at: Int) -> Content {
-  last = runs.last() else return :original(at)
+  last = runs.last() else return :unmoved
   if last.covers(at) { last.content_at(at) } else { goal(runs[..runs.size - 1], at) }
 }
 
@@ -21,15 +23,15 @@ pub spec fn Run.is_proper(self) -> Bool {
   @width > 0 and 0 <= @to and @to + @width < address_limit and match @from {
     :address(from) => 0 <= from and from + @width < address_limit
     :constant(value) => fits(value, @width)
+    :sign(_) | :in_place => true
   }
 }
 
 // Whether the runs are in order and don't overlap, and none is in place.
 pub spec fn are_apart(runs: [Run]) -> Bool {
-  (every run in runs { run.is_proper() and run.from != :address(run.to) })
-    and every j in 0..runs.size {
-      every i in 0..j { runs[i].to + runs[i].width <= runs[j].to }
-    }
+  (every run in runs { run.is_proper() and run.from != :in_place }) and every j in 0..runs.size {
+    every i in 0..j { runs[i].to + runs[i].width <= runs[j].to }
+  }
 }
 
 pub spec fn old_pointer(request: Request) -> Int {
