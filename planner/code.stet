@@ -145,28 +145,28 @@ pub fn Code.transfer(edit self, from: Address, to: Address, width: Width) {
   @add(Step { from: :address(from), to, width })
 }
 
-// Writes all of the job's constants. Those that are adjacent share instructions.
-pub fn Code.set_constants(edit self, job: Job) {
-  proved require are_apart(job.runs)
+// Writes the constants among the runs. Those that are adjacent share instructions.
+pub fn Code.set_constants(edit self, runs: [Run]) {
+  proved require are_apart(runs)
   claim @has_limits_of(old self) and @stack_pointer == old @stack_pointer
-  claim @has_constants(old self, job.runs, address_limit)
+  claim @has_constants(old self, runs, address_limit)
 
-  proof goal_of_each_run(job.runs)
+  proof goal_of_each_run(runs)
 
   // These bytes have been gathered and not yet written. They end at `end`.
   var gathered: u64 = 0, count = 0, end = 0
-  for index, run in job.runs {
+  for index, run in runs {
     invariant 0 <= count < max_immediate and count <= end < address_limit and fits(gathered, count)
-    invariant every later in job.runs[index..] { end <= later.to }
-    invariant every done in job.runs[..index] {
+    invariant every later in runs[index..] { end <= later.to }
+    invariant every done in runs[..index] {
       done.from is :address(_) or done.to + done.width <= end
     }
 
     invariant every at in end - count..end {
-      goal(job.runs, at) == :constant(byte_of(gathered, at - (end - count)))
+      goal(runs, at) == :constant(byte_of(gathered, at - (end - count)))
     }
 
-    invariant @has_constants(old self, job.runs, end - count)
+    invariant @has_constants(old self, runs, end - count)
 
     :constant(value) = run.from else continue
     if run.to != end {
@@ -180,7 +180,7 @@ pub fn Code.set_constants(edit self, job: Job) {
         and run.to <= end <= run.to + run.width
         and fits(gathered, count)
 
-      invariant @has_constants(old self, job.runs, end - count)
+      invariant @has_constants(old self, runs, end - count)
 
       added = min(max_immediate - count, run.end() - end)
       gathered = joined(gathered, count, without_low_bytes(value, end - run.to))

@@ -8,7 +8,7 @@ import ./runs { prepare }
 fn listing(moves: [Move], old_stack: Size = 32) -> List<Text> {
   job = prepare(Machine.new([8]), Request { moves, protected: [], old_stack, new_stack: 32 })
   var code = Code.new(job)
-  code.set_constants(job)
+  code.set_constants(job.runs)
   code.finish(job).map(instruction => "{instruction}")
 }
 

@@ -5,9 +5,10 @@
 
 part proofs/graph
 
-import ../machine { Width, max_width }
+import ../machine { Signedness, Width, can_widen, max_width }
 import ./address { Address, address_limit, floor, in_register, is_register }
 import ./bits { Bits, only, shifted, span, widest_within }
+import ./code { Step }
 import ./runs { Job, Run, are_apart, goal, goal_of_each_run }
 
 // A store goes from a register to the stack, and a relay from stack to stack, by way of a register.
@@ -20,7 +21,13 @@ pub data Piece {
   width: Width,
   kind: Kind,
 
-  // Each byte that has yet to be written is in one of these sets. An unread byte is still at its
+  // If zeros or its sign come just after it, the width that takes those in too. They're written in
+  // the same go if that can be done, and otherwise they're left until the copies are finished.
+  full_width: Width,
+  signedness: Signedness = :unsigned,
+  is_widened: Bool = false,
+
+  // Each byte that has yet to be copied is in one of these sets. An unread byte is still at its
   // source, and a held byte is at `held_at`, plus its position in the piece.
   unread: Bits,
   held: Bits = 0,
@@ -49,6 +56,21 @@ pub data Piece {
 const nobody = -1
 
 pub fn Piece.unwritten(self) -> Bits { @unread | @held }
+
+// The bytes of its destination that have been written.
+fn Piece.written(self) -> Bits {
+  span(0, if @is_widened { @full_width } else { @width }) & ~@unwritten()
+}
+
+// Whether writing these bytes can widen it too.
+pub fn Piece.can_widen(self, bytes: Bits) -> Bool {
+  @full_width > @width and bytes == span(0, @width) and @needed == 0
+}
+
+// The step that would widen it, if its first byte were at `from`.
+pub fn Piece.widening(self, from: Address) -> Step {
+  Step { from: :widened(from, @width, @signedness), to: @to, width: @full_width }
+}
 
 // The `count` bytes from its first unread one on.
 pub fn Piece.first_unread(self, count: Int) -> Bits { span(@unread.trailing_zeros(), count) }
@@ -130,14 +152,28 @@ fn cut(job: Job, relay_width: Width) -> List<Piece> {
         to: run.to + done,
         width,
         kind,
+        full_width: width,
         unread: span(0, width),
       })
 
       done += width
     }
+
+    if job.widens and job.runs.get(index + 1) is some(next) {
+      pieces[pieces.size - 1].take_in(next)
+    }
   }
 
   pieces
+}
+
+// Makes a run a part of this piece's destination, if one instruction could write them both.
+fn Piece.take_in(edit self, run: Run) {
+  is_sign = run.from == :sign(@from + @width - 1)
+  if not (is_sign or run.from == :constant(0)) { return }
+  if run.to != @to + @width or not can_widen(@width, @width + run.width) { return }
+  @full_width = @width + run.width
+  @signedness = if is_sign { :signed } else { :unsigned }
 }
 
 // Marks the bytes that a piece reads in the destinations of the others.
@@ -148,7 +184,7 @@ fn Graph.link(edit self, index: Int) {
   from = @pieces[index].from
   end = from + @pieces[index].width
   bytes = @pieces[index].unread
-  first = @pieces.partition_point(piece => piece.to + piece.width <= from)
+  first = @pieces.partition_point(piece => piece.to + piece.full_width <= from)
   var is_in_the_way = false
   for at in first..@pieces.size {
     invariant @is_as_far_as(old self)
@@ -165,7 +201,7 @@ fn Graph.link(edit self, index: Int) {
     target.shared |= again
     if again != 0 and target.counts_at == nobody {
       target.counts_at = @extra_readers.size
-      @extra_readers.grow_by(target.width, 0)
+      @extra_readers.grow_by(target.full_width, 0)
     }
 
     while again != 0 {
@@ -185,10 +221,10 @@ fn Graph.link(edit self, index: Int) {
 // The bytes of this piece's destination that are among `bytes`, which are counted from `start`.
 fn Piece.bytes_at(self, start: Address, bytes: Bits) -> Bits {
   claim every byte in 0..64 {
-    has_bit(result, byte) == (byte < @width and has_bit(bytes, @to + byte - start))
+    has_bit(result, byte) == (byte < @full_width and has_bit(bytes, @to + byte - start))
   }
 
-  shifted(bytes, start - @to) & span(0, @width)
+  shifted(bytes, start - @to) & span(0, @full_width)
 }
 
 fn Piece.overlaps_itself(self) -> Bool { (@from - @to).abs() < @width }
@@ -228,7 +264,7 @@ pub fn Graph.mark_read(edit self, index: Int, bytes: Bits) {
     edit target = @pieces[at]
     if target.to >= end { break }
     overlap = target.bytes_at(from, bytes)
-    if overlap & ~target.unwritten() != 0 { panic("a source was overwritten before it was read") }
+    if overlap & target.written() != 0 { panic("a source was overwritten before it was read") }
     prove (old self).progress()[at].spares(was, bytes)
     if at == index or overlap == 0 { continue }
     if target.bytes_at(from, unread) == 0 {
@@ -245,6 +281,8 @@ pub fn Graph.mark_read(edit self, index: Int, bytes: Bits) {
       still_needed &= still_needed - 1
     }
 
+    // It may have been finished without the bytes that would widen it.
+    if target.unwritten() == 0 { continue }
     if target.needed == 0 { @add_ready(at) } else { @loosened.push(at) }
   }
 
@@ -276,6 +314,17 @@ pub fn Graph.mark_delivered(edit self, index: Int, bytes: Bits) {
   claim @has_changed(old self, index, was.unread, was.held & ~bytes, was.held_at)
 
   @set_progress(index, @pieces[index].unread, @pieces[index].held & ~bytes, @pieces[index].held_at)
+}
+
+// Records that the bytes which widen a piece have been written.
+pub fn Graph.mark_widened(edit self, index: Int) { @pieces[index].is_widened = true }
+
+// Whether a run was written along with the piece that it widens.
+pub fn Graph.has_widened(self, run: Run) -> Bool {
+  @pieces.get(@pieces.partition_point(piece => piece.to + piece.width < run.to)) is some(piece)
+    and piece.is_widened
+    and piece.to + piece.width == run.to
+    and piece.to + piece.full_width == run.end()
 }
 
 fn Graph.set_progress(edit self, index: Int, unread: Bits, held: Bits, held_at: Address) {

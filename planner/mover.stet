@@ -8,7 +8,7 @@ import ./address {
   same_register,
 }
 import ./bits { Bits, first_range, last_range, span, widest_within }
-import ./code { Code }
+import ./code { Code, Step }
 import ./pool { Pool, Slot }
 import ./runs { Job, goal }
 
@@ -85,11 +85,7 @@ pub fn Mover.copy_bytes(edit self, from: Address, to: Address, count: Int) fails
     not (old self).will_relay() and not in_register(from) and not in_register(to)
   }
 
-  if @loan is some(loan)
-      and (same_register(loan.slot.at, from) or same_register(loan.slot.at, to)) {
-    @end_loan()
-  }
-
+  @end_loan_of(from, to)
   var left = count
   while left > 0 {
     spec start = if from < to < from + count { to + left } else { to }
@@ -127,6 +123,23 @@ fn Mover.relay(edit self, from: Address, to: Address, slot: Slot) {
 
   @code.transfer(from, slot.at, slot.width)
   @code.transfer(slot.at, to, slot.width)
+}
+
+// Makes a step that widens. Returns false if that takes a free register, and none is wide enough.
+pub fn Mover.widen(edit self, step: Step) -> Bool {
+  from = step.source() else panic("a widening has a source")
+  @end_loan_of(from, step.to)
+  if is_register(step.to) {
+    @code.add(step)
+    return true
+  }
+
+  slot = @pool.choose(@pool.free(), step.width) else return false
+  if slot.width < step.width { return false }
+  @pool.mark_used(slot)
+  @code.add(Step { ..step, to: slot.at })
+  @code.transfer(slot.at, step.to, step.width)
+  true
 }
 
 pub fn Mover.can_relay(self) -> Bool { @pool.free() != 0 or @half is not none }
@@ -182,6 +195,14 @@ pub fn Mover.end_loan(edit self) {
   claim @has_changed_nothing(old self) and not @has_loan() and identical(@pool, old @pool)
 
   if @loan.take() is some(loan) { @code.transfer(loan.saved_at, loan.slot.at, loan.slot.width) }
+}
+
+// Ends a loan of the register that either address is in.
+fn Mover.end_loan_of(edit self, from: Address, to: Address) {
+  if @loan is some(loan)
+      and (same_register(loan.slot.at, from) or same_register(loan.slot.at, to)) {
+    @end_loan()
+  }
 }
 
 pub fn Mover.held_count(self) -> Int { @pool.holding.count_ones() + Int(@held_on_stack > 0) }

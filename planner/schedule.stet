@@ -105,8 +105,14 @@ fn draft(machine: Machine, job: Job, pool: Pool, relay_width: Width) -> Code fai
 
   // Signs and constants need no source, so they're in nobody's way if they go last.
   var code = take scheduler.mover.code
-  if job.widens { write_signs(edit code, job.runs, scheduler.mover.pool) }
-  code.set_constants(job)
+  if job.widens {
+    rest = job.runs.filter(run => not scheduler.graph.has_widened(run))
+    write_signs(edit code, rest, scheduler.mover.pool)
+    code.set_constants(rest)
+  } else {
+    code.set_constants(job.runs)
+  }
+
   code
 }
 
@@ -242,8 +248,9 @@ fn Scheduler.write_unread(edit self, index: Int, bytes: Bits) {
   proof piece_is_real(self, index)
   from = @graph.pieces[index].from
   @mover.pool.check_source(from)
-  @mover.copy_ranges(from, @graph.pieces[index].to, bytes)
+  is_widened = @copy_to_destination(index, from, bytes)
   @graph.mark_read(index, bytes)
+  if is_widened { @graph.mark_widened(index) }
   prove was.held & ~bytes == was.held
   proof writing_is_sound(old self, self, index, from, bytes)
   if @graph.pieces[index].unread == 0 { @mover.pool.remove_reader(from) }
@@ -263,8 +270,9 @@ fn Scheduler.write_held(edit self, index: Int, bytes: Bits) {
 
   proof facts_of_piece(@graph, index)
   held_at = @graph.pieces[index].held_at
-  @mover.copy_ranges(held_at, @graph.pieces[index].to, bytes)
+  is_widened = @copy_to_destination(index, held_at, bytes)
   @graph.mark_delivered(index, bytes)
+  if is_widened { @graph.mark_widened(index) }
   prove was.unread & ~bytes == was.unread
   proof writing_is_sound(old self, self, index, held_at, bytes)
   if @graph.pieces[index].held != 0 { return }
@@ -272,6 +280,14 @@ fn Scheduler.write_held(edit self, index: Int, bytes: Bits) {
   at = held_at + bytes.trailing_zeros()
   @mover.release(at)
   proof releasing_is_sound(before, self, index, at)
+}
+
+// Copies some bytes of a piece, which are counted from `from`. Returns whether it widened them too.
+fn Scheduler.copy_to_destination(edit self, index: Int, from: Address, bytes: Bits) -> Bool {
+  piece = @graph.pieces[index]
+  if piece.can_widen(bytes) and @mover.widen(piece.widening(from)) { return true }
+  @mover.copy_ranges(from, piece.to, bytes)
+  false
 }
 
 // Makes some progress when no piece is ready, in the cheapest way that there's room for.

@@ -2,8 +2,8 @@
 // of a register or of an aligned 8-byte slot to itself.
 
 import random { Rng }
-import ../machine { Machine, Place, Width, register, stack }
-import ../request { Move, Request, constant, move }
+import ../machine { Machine, Place, Signedness, Width, register, stack }
+import ../request { Move, Request, constant, move, widen }
 import ../shuffle { Plan, plan }
 import ./model { Cell, cell, expect_right }
 import ./tangles { pick }
@@ -30,6 +30,7 @@ fn random_call(edit rng: Rng, choices: [Width]) -> Call {
   new_slots = if rng.chance(0.5) { old_slots } else { rng.below(9) }
   sources = homes(edit rng, widths.size, old_slots + pick(edit rng, [0, 0, 2]))
   sizes: List<Size> = pick(edit rng, [[1, 2, 4, 8], [4, 8, 8, 8], [8]])
+  widening_odds = pick(edit rng, [0.0, 0.3, 1.0])
   var moves = List<Move>()
   for index, to in homes(edit rng, widths.size, new_slots) {
     width = min(pick(edit rng, sizes), room_at(widths, to))
@@ -40,7 +41,12 @@ fn random_call(edit rng: Rng, choices: [Width]) -> Call {
       else => {
         // Now and then, two arguments have one source.
         source = if rng.chance(0.05) { pick(edit rng, sources) } else { from }
-        moves.push(move(source, to, min(width, room_at(widths, source))))
+        narrow = min(pick(edit rng, [1, 2, 4]), room_at(widths, source))
+        if narrow < width and rng.chance(widening_odds) {
+          moves.push(widen(source, to, narrow, width, pick(edit rng, Signedness.all)))
+        } else {
+          moves.push(move(source, to, min(width, room_at(widths, source))))
+        }
       }
     }
   }

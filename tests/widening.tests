@@ -3,6 +3,7 @@
 import ../machine { Kind, Machine, Signedness, register, stack }
 import ../request { Move, Request, constant, move, widen }
 import ../shuffle { plan }
+import ../simulator { Simulator }
 import ./model { listing }
 
 fn four_words(kind: Kind) -> Machine { Machine.new([8, 8, 8, 8], kind) }
@@ -83,4 +84,47 @@ test "a register that's widened where it is can be the only one to carry the res
   ]
 
   _ = listing(four_words(each(Kind.all)), Request { ..roomy(moves), protected: [1, 2, 3] })
+}
+
+test "two registers trade places and are both widened, in three instructions" {
+  machine = four_words(each(Kind.all))
+  request = Request {
+    moves: [
+      widen(register(0), register(1), 1, 8, :signed),
+      widen(register(1), register(0), 2, 4, :unsigned),
+    ],
+    protected: [],
+  }
+
+  expect listing(machine, request) == ["move.2 r1 -> r2", "sext.1.8 r0 -> r1", "zext.2.4 r2 -> r0"]
+  var simulator = Simulator.new(machine, used: 0, room: 0)
+  simulator.write(register(0), [0x80])
+  simulator.write(register(1), [0x01, 0x80])
+  simulator.run(plan(machine, request).instructions)
+  expect simulator.read(register(1), 8).le64(0) == 0xffff_ffff_ffff_ff80
+  expect simulator.read(register(0), 4).le32(0) == 0x0000_8001
+}
+
+test "a slot is widened where it is in two instructions, and a register in one" {
+  machine = four_words(each(Kind.all))
+  moves = [widen(stack(0), stack(0), 4, 8, :signed)]
+  request = Request { moves, protected: [], old_stack: 8, new_stack: 8 }
+  expect listing(machine, request) == ["sext.4.8 [sp+0] -> r0", "store.8 r0 -> [sp+0]"]
+  var simulator = Simulator.new(machine, used: 8, room: 0)
+  simulator.write(stack(0), u32(0xffff_fffe).le_bytes())
+  simulator.run(plan(machine, request).instructions)
+  expect simulator.read(stack(0), 8).le64(0) == 0xffff_ffff_ffff_fffe
+
+  in_r0 = Request { moves: [widen(register(0), register(0), 4, 8, :unsigned)], protected: [] }
+  expect listing(machine, in_r0) == ["zext.4.8 r0 -> r0"]
+}
+
+test "a widening waits for a move that reads the bytes it adds" {
+  moves = [widen(stack(0), stack(0), 4, 8, :signed), move(stack(4), stack(8), 4)]
+  expect listing(four_words(each(Kind.all)), roomy(moves)) == [
+    "load.4 [sp+4] -> r0",
+    "store.4 r0 -> [sp+8]",
+    "sext.4.8 [sp+0] -> r0",
+    "store.8 r0 -> [sp+0]",
+  ]
 }

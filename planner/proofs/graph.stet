@@ -9,6 +9,9 @@ pub spec fn Piece.progress(self) -> Piece {
     to: @to,
     width: @width,
     kind: @kind,
+    full_width: @full_width,
+    signedness: @signedness,
+    is_widened: @is_widened,
     unread: @unread,
     held: @held,
     held_at: @held_at,
