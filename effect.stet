@@ -6,7 +6,7 @@
 pub module
 
 import ./machine { Instruction, Kind, Machine, Place, Signedness, max_immediate, max_width }
-import ./request { Move, Refusal, Request, is_permitted }
+import ./request { Move, Narrow, Refusal, Request, is_permitted }
 
 // A byte of the machine. One on the stack is counted from the old stack pointer.
 pub spec type Cell = register(number: Int, offset: Int) | stack(offset: Int)
@@ -91,7 +91,11 @@ pub spec fn as_move(instruction: Instruction) -> Move? {
     :load(from, to, width) => Move { from: :place(:stack(from)), to: :register(to), width }
     :store(from, to, width) => Move { from: :place(:register(from)), to: :stack(to), width }
     :set(value, to, width) => Move { from: :constant(value), to, width }
-    :widen(from, to, width) => Move { from: :widened(from), to: :register(to), width }
+    :widen(place, to, from_width, width, signedness) => Move {
+      from: :widened(Narrow { place, width: from_width, signedness }),
+      to: :register(to),
+      width,
+    }
     :adjust_stack(_) => none
   }
 }

@@ -33,10 +33,8 @@ pub type Place = register(Lane) | stack(Offset)
 // destroys the rest of that register.
 pub type Kind = byte_addressed | whole_register
 
+// The bytes that widen an integer are zeros, or 0xff if it's signed and its top bit is set.
 pub type Signedness = signed | unsigned
-
-// An integer that's to be widened. The added bytes are zeros, or 0xff if it's signed and negative.
-pub data Narrow { place: Place, width: Size, signedness: Signedness }
 
 pub fn can_widen(narrow: Size, wide: Size) -> Bool {
   narrow is 1 | 2 | 4 and wide is 2 | 4 | 8 and narrow < wide
@@ -48,7 +46,7 @@ pub type Instruction =
   | load(from: Offset, to: Lane, width: Width)
   | store(from: Lane, to: Offset, width: Width)
   | set(value: u64, to: Place, width: Width)
-  | widen(from: Narrow, to: Lane, width: Width)
+  | widen(from: Place, to: Lane, from_width: u8, width: u8, signedness: Signedness)
   | adjust_stack(bytes: Int)  // Adds to the stack pointer, so a negative number makes room.
 
 pub type Machine {
@@ -129,9 +127,9 @@ Instruction is Shown {
       :load(from, to, width) => "load.{width} {stack(from)} -> {to}"
       :store(from, to, width) => "store.{width} {from} -> {stack(to)}"
       :set(value, to, width) => "set.{width} 0x{value.hex(1)} -> {to}"
-      :widen(from, to, width) => {
-        name = if from.signedness == :signed { "sext" } else { "zext" }
-        "{name}.{from.width}.{width} {from.place} -> {to}"
+      :widen(from, to, from_width, width, signedness) => {
+        name = if signedness == :signed { "sext" } else { "zext" }
+        "{name}.{from_width}.{width} {from} -> {to}"
       }
       :adjust_stack(bytes) => if bytes < 0 { "sp -= {-i128(bytes)}" } else { "sp += {bytes}" }
     }

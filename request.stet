@@ -2,12 +2,14 @@
 
 pub module
 
-import ./machine { Narrow, Place, Register, Signedness }
+import ./machine { Place, Register, Signedness }
 
 // A constant is stored with its least significant byte first. It has to fit its move's width, and
 // is padded with zeros if that's more than eight bytes. A narrow integer is widened to its move's
 // width, and is never in place, even if it starts where it's going.
 pub type Source = place(Place) | constant(u64) | widened(Narrow)
+
+pub data Narrow { place: Place, width: Size, signedness: Signedness }
 
 // An argument, or one piece of an argument that's spread over several places. A source on the stack
 // is measured from the old stack pointer, and a destination from the new one.

@@ -121,10 +121,10 @@ pub fn Simulator.step(edit self, instruction: Instruction) fails Fault {
       if width > max_immediate or value.bit_width() > 8 * width { fail :bad_constant }
       @put(to, value.le_bytes()[..width])
     }
-    :widen(from, to, width) => {
-      if not can_widen(from.width, width) { fail :bad_widening }
-      var bytes = @fetch(from.place, from.width)
-      is_negative = from.signedness == :signed and bytes[from.width - 1] >= 0x80
+    :widen(from, to, from_width, width, signedness) => {
+      if not can_widen(from_width, width) { fail :bad_widening }
+      var bytes = @fetch(from, from_width)
+      is_negative = signedness == :signed and bytes[from_width - 1] >= 0x80
       bytes.grow_to(width, if is_negative { 0xff } else { 0 })
       @put(:register(to), bytes)
     }

@@ -1,4 +1,4 @@
-import ./machine { Lane, Narrow, Signedness, register, stack }
+import ./machine { Lane, Signedness, register, stack }
 
 const r0 = Lane { register: 0 }
 const r1 = Lane { register: 1 }
@@ -78,10 +78,6 @@ test "a whole-register machine can't name the middle of a register" {
   expect simulator == whole()
 }
 
-fn narrow(place: Place, width: Size, signedness: Signedness) -> Narrow {
-  Narrow { place, width, signedness }
-}
-
 test "a widening adds zeros, or 0xff if it's signed and its top bit is set" {
   var simulator = each(small(), whole())
   from = each(register(0), register(1), stack(3))
@@ -92,19 +88,19 @@ test "a widening adds zeros, or 0xff if it's signed and its top bit is set" {
   )
 
   simulator.write(from, [0x81, top, 0x99])
-  simulator.step(:widen(narrow(from, 2, signedness), r1, 4))
+  simulator.step(:widen(from, r1, 2, 4, signedness))
   rest = if simulator.kind == :whole_register { junk } else { 0 }
   expect simulator.read(register(1), 5) == [0x81, top, added, added, rest]
 }
 
 test "a widening that the machine can't run is a fault" {
   var simulator = whole()
-  (from, to) = each((0, 2), (3, 8), (4, 4), (4, 2), (4, 16), (8, 16))
-  expect simulator.step(:widen(narrow(register(1), from, :signed), r1, to)) fails :bad_widening
-  expect simulator.step(:widen(narrow(register(1), 1, :signed), r0, 8)) fails :no_such_place(_)
-  expect simulator.step(:widen(narrow(stack(7), 2, :signed), r0, 4)) fails :no_such_place(_)
+  (from, to): (u8, u8) = each((0, 2), (3, 8), (4, 4), (4, 2), (4, 16), (8, 16))
+  expect simulator.step(:widen(register(1), r1, from, to, :signed)) fails :bad_widening
+  expect simulator.step(:widen(register(1), r0, 1, 8, :signed)) fails :no_such_place(_)
+  expect simulator.step(:widen(stack(7), r0, 2, 4, :signed)) fails :no_such_place(_)
   middle = register(1, offset: 1)
-  expect simulator.step(:widen(narrow(middle, 1, :signed), r0, 4)) fails :inside_register(_)
+  expect simulator.step(:widen(middle, r0, 1, 4, :signed)) fails :inside_register(_)
   expect simulator == whole()
 }
 
@@ -115,8 +111,8 @@ test "instructions print as a listing" {
     :load(8, r1, 16),
     :store(r0, 0, 2),
     :set(255, stack(2), 1),
-    :widen(narrow(register(0), 1, :signed), r1, 8),
-    :widen(narrow(stack(8), 4, :unsigned), r0, 8),
+    :widen(register(0), r1, 1, 8, :signed),
+    :widen(stack(8), r0, 4, 8, :unsigned),
     :adjust_stack(8),
   ]
 

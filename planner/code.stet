@@ -6,7 +6,7 @@ import ../effect {
   Cell, as_move, byte_of, can_run, fits, is_written, moves_stack_pointer, position_in,
   stack_pointer_after, value_after,
 }
-import ../machine { Instruction, Kind, Machine, Narrow, Place, Signedness, Width, max_immediate }
+import ../machine { Instruction, Kind, Machine, Place, Signedness, Width, max_immediate }
 import ./address {
   Address, Content, address_limit, address_of, address_of_cell, cell_at, content_above, floor,
   in_register, is_named_once, is_real, is_register, lane_at, location, number_at, register_at,
@@ -94,11 +94,8 @@ pub fn Code.step(self, index: Int) -> Step {
     :load(from, to, width) => (@input_at(:stack(from)), :register(to), width)
     :store(from, to, width) => (@input_at(:register(from)), :stack(to), width)
     :set(value, to, width) => (:constant(value), to, width)
-    :widen(from, to, width) => (
-      :widened(address_of(from.place, @stack_pointer), from.width, from.signedness),
-      :register(to),
-      width,
-    )
+    :widen(from, to, narrow, width, signedness) =>
+      (:widened(address_of(from, @stack_pointer), narrow, signedness), :register(to), width)
     :adjust_stack(_) => panic("the stack pointer is only adjusted when the code is finished")
   }
 
@@ -109,7 +106,7 @@ fn Code.input_at(self, place: Place) -> Input { :address(address_of(place, @stac
 
 // Adds one instruction, so at least one end of a copy has to be in a register, as does the
 // destination of a widening.
-pub fn Code.add(edit self, step: Step) {
+pub inline fn Code.add(edit self, step: Step) {
   require @may_write(step.to, step.width)
   proved require step.has_valid_input()
   claim @has_added(old self, step)
@@ -118,7 +115,7 @@ pub fn Code.add(edit self, step: Step) {
   @instructions.push(match input {
     :constant(value) => :set(value, @place_at(to), width)
     :widened(from, narrow, signedness) =>
-      :widen(Narrow { place: @place_at(from), width: narrow, signedness }, lane_at(to), width)
+      :widen(@place_at(from), lane_at(to), u8(narrow), u8(width), signedness)
     :address(from) if not is_register(from) => :load(from - @stack_pointer, lane_at(to), width)
     :address(from) if is_register(to) => :move(lane_at(from), lane_at(to), width)
     :address(from) => :store(lane_at(from), to - @stack_pointer, width)
@@ -282,8 +279,8 @@ pub fn Code.extend_stack(edit self, address: Address) {
       :load(from, to, width) => :load(from + growth, to, width)
       :store(from, to, width) => :store(from, to + growth, width)
       :set(value, to, width) => :set(value, raised(to, growth), width)
-      :widen(from, to, width) =>
-        :widen(Narrow { ..from, place: raised(from.place, growth) }, to, width)
+      :widen(from, to, narrow, width, signedness) =>
+        :widen(raised(from, growth), to, narrow, width, signedness)
       :move(_, _, _) | :adjust_stack(_) => instruction
     }
   }

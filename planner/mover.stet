@@ -198,7 +198,7 @@ pub fn Mover.end_loan(edit self) {
 }
 
 // Ends a loan of the register that either address is in.
-fn Mover.end_loan_of(edit self, from: Address, to: Address) {
+inline fn Mover.end_loan_of(edit self, from: Address, to: Address) {
   if @loan is some(loan)
       and (same_register(loan.slot.at, from) or same_register(loan.slot.at, to)) {
     @end_loan()

@@ -339,7 +339,7 @@ fn agree(earlier: Run, later: Run) -> Bool {
 
 pub fn Run.end(self) -> Address { @to + @width }
 
-fn Run.is_in_place(self) -> Bool { @from == :in_place }
+fn Run.is_in_place(self) -> Bool { @from is :in_place }
 
 fn Run.is_continued_by(self, next: Run) -> Bool {
   next.to == @end() and @from is :address(from) and next.from == :address(from + @width)

@@ -283,10 +283,12 @@ fn Scheduler.write_held(edit self, index: Int, bytes: Bits) {
 }
 
 // Copies some bytes of a piece, which are counted from `from`. Returns whether it widened them too.
-fn Scheduler.copy_to_destination(edit self, index: Int, from: Address, bytes: Bits) -> Bool {
-  piece = @graph.pieces[index]
-  if piece.can_widen(bytes) and @mover.widen(piece.widening(from)) { return true }
-  @mover.copy_ranges(from, piece.to, bytes)
+inline fn Scheduler.copy_to_destination(edit self, index: Int, from: Address, bytes: Bits) -> Bool {
+  if @graph.pieces[index].can_widen(bytes) and @mover.widen(@graph.pieces[index].widening(from)) {
+    return true
+  }
+
+  @mover.copy_ranges(from, @graph.pieces[index].to, bytes)
   false
 }
 

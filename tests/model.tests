@@ -1,8 +1,8 @@
 // Says what a right plan is, one byte at a time. It calls nothing of the planner's. It follows
 // where each byte came from, so one run of a plan covers every value that the machine could hold.
 
-import ../machine { Instruction, Machine, Narrow, Place }
-import ../request { Move, Request }
+import ../machine { Instruction, Machine, Place }
+import ../request { Move, Narrow, Request }
 import ../shuffle { Plan }
 
 // A byte of the machine. One on the stack is counted from the old stack pointer.
@@ -71,7 +71,8 @@ fn Trace.step(edit self, machine: Machine, instruction: Instruction) {
       expect width <= 8 and (width == 8 or value >> (8 * width) == 0)
       @write(machine, to, List.filled_by(width, byte => byte_of(value, byte)))
     }
-    :widen(from, to, width) => {
+    :widen(place, to, from_width, width, signedness) => {
+      from = Narrow { place, width: from_width, signedness }
       expect is_widening(from.width, width)
       bytes = @read(machine, from.place, from.width)
       @write(machine, :register(to), List.filled_by(width, byte => widened_byte(from, bytes, byte)))
