@@ -299,8 +299,19 @@ pub spec fn has_fault(machine: Machine, request: Request, refusal: Refusal) -> B
   }
 }
 
-// Whether there's a register that isn't protected and holds no argument in place, and either it has
-// two bytes or more and no move uses it, or two bytes of spare stack are offered.
+pub spec fn widens(request: Request) -> Bool {
+  any move in request.moves { move.from is :widened(_) }
+}
+
+// Whether a request is for copies and constants alone, on a byte-addressed machine.
+pub spec fn is_plain(machine: Machine, request: Request) -> Bool {
+  machine.kind == :byte_addressed and not widens(request)
+}
+
+// Whether there's a register that isn't protected and holds no argument in place, and enough else.
+// For a plain request, either that register has two bytes or more and no move uses it, or two bytes
+// of spare stack are offered. For any other, it's as wide as every widening, and the spare stack is
+// four times as wide as any register.
 pub spec fn has_enough_scratch(machine: Machine, request: Request) -> Bool {
   any number, width in machine.widths {
     is_spare = width >= 2
@@ -308,6 +319,11 @@ pub spec fn has_enough_scratch(machine: Machine, request: Request) -> Bool {
       and not is_destination_register(request, number)
     not is_protected(request, :register(number, 0))
       and not holds_argument_in_place(request, number)
-      and (is_spare or request.spare_stack >= 2)
+      and if is_plain(machine, request) {
+        is_spare or request.spare_stack >= 2
+      } else {
+        (every move in request.moves { move.from is not :widened(_) or move.width <= width })
+          and every other in machine.widths { request.spare_stack >= 4 * other }
+      }
   }
 }

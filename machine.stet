@@ -92,7 +92,12 @@ pub fn Machine.has(self, lane: Lane, width: Size) -> Bool {
 }
 
 // The width of its widest register, or 0 if it has none.
-pub fn Machine.widest(self) -> Int { @widths.max() else 0 }
+pub fn Machine.widest(self) -> Int {
+  claim 0 <= result <= max_width and every width in @widths { width <= result }
+  claim result == 0 or any width in @widths { width == result }
+
+  @widths.max() else 0
+}
 
 // Whether an instruction can name a place on this kind of machine.
 pub fn Kind.can_name(self, place: Place) -> Bool {

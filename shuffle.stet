@@ -7,14 +7,17 @@ part proofs/shuffle
 
 import ./effect {
   Cell, bottom, can_run, destination, has_enough_scratch, has_fault, holds_argument_in_place,
-  is_destination, is_destination_register, is_protected, is_source_register, is_written,
-  moves_stack_pointer, value_after, wish, writes_register,
+  is_destination, is_destination_register, is_in_place, is_plain, is_protected, is_source_register,
+  is_written, moves_stack_pointer, value_after, wish, writes_register,
 }
-import ./machine { Instruction, Machine, Register }
+import ./machine { Instruction, Machine, Register, max_registers }
 import ./planner/address {
   address_limit, address_of_cell, cell_at, in_register, is_real, number_at, value_of,
 }
-import ./planner/runs { Job, goal, goal_of_each_run, is_acceptable, job_is_proper, target, wanted }
+import ./planner/runs {
+  Job, goal, goal_of_each_run, is_acceptable, job_is_proper, meets, runs_start_in_their_registers,
+  target, wanted,
+}
 import ./planner/schedule { carries_out, is_scratch }
 import ./request { Move, Refusal, Request, is_permitted }
 
@@ -45,7 +48,8 @@ pub data Plan { instructions: List<Instruction>, scratch: Scratch }
 // Returns instructions that make all of the request's moves as if at once, and that leave the stack
 // pointer at the start of the new argument area.
 pub fn plan(machine: Machine, request: Request) -> Plan fails Refusal {
-  // Every destination ends up with its source's original value, or its constant.
+  // Every destination ends up with its source's original value, or its constant, and with the bytes
+  // that a widening adds. That's so whatever a write leaves in the rest of a whole register.
   claim if succeeds {
     every move in request.moves {
       every byte in 0..move.width {
@@ -66,13 +70,23 @@ pub fn plan(machine: Machine, request: Request) -> Plan fails Refusal {
     every move in request.moves { is_permitted(request, move) }
   }
 
-  // An argument that's in place is never written.
+  // An argument that's in place is never written, and nor is any byte of its register if a write
+  // would destroy the rest.
   claim if succeeds {
     every move in request.moves {
       every byte in 0..move.width {
         at = destination(request, move, byte)
-        if wish(move, byte) == :original(at) { not is_written(result.instructions, at) }
+        if move.from is :place(_) and wish(move, byte) == :original(at) {
+          not is_written(result.instructions, at)
+        }
       }
+    }
+  }
+
+  claim if succeeds and machine.kind == :whole_register {
+    every register in 0..max_registers {
+      not (holds_argument_in_place(request, register)
+        and writes_register(result.instructions, register))
     }
   }
 
@@ -87,6 +101,10 @@ pub fn plan(machine: Machine, request: Request) -> Plan fails Refusal {
   }
 
   claim if succeeds { result.scratch.stack_bytes <= request.spare_stack }
+  claim if succeeds and not is_plain(machine, request) {
+    result.scratch.stack_bytes == 0
+      or any width in machine.widths { result.scratch.stack_bytes <= 4 * width }
+  }
 
   // Each register that it reports is one that it writes, and isn't a destination.
   claim if succeeds {
@@ -106,7 +124,8 @@ pub fn plan(machine: Machine, request: Request) -> Plan fails Refusal {
     )
   }
 
-  // Each instruction names only register bytes that the machine has, and its constant fits.
+  // Each instruction names only register bytes that the machine has, and only first bytes if its
+  // registers are whole. Its constant fits, and it widens only between the widths that it may.
   claim if succeeds {
     every instruction in result.instructions { can_run(machine, instruction) }
   }
@@ -129,6 +148,7 @@ pub fn plan(machine: Machine, request: Request) -> Plan fails Refusal {
   made = schedule.plan(machine, job)
   proof writes_are_allowed(machine, request, job, made)
   proof destinations_are_right(machine, request, job, made)
+  proof whole_arguments_are_kept(machine, request, job, made)
   proof listed_registers_are_scratch(machine, request, job, made)
   made
 }

@@ -67,6 +67,8 @@ pub spec fn in_register(address: Int) -> Bool { address < registers_end }
 
 pub spec fn number_at(address: Int) -> Int { address / register_stride }
 
+pub spec fn offset_at(address: Int) -> Int { address % register_stride }
+
 // Whether a place can be got back from its address.
 pub spec fn is_named_once(place: Place, stack_pointer: Int) -> Bool {
   match place {
@@ -83,6 +85,18 @@ pub spec fn is_real(machine: Machine, address: Int) -> Bool {
   } else {
     address < address_limit
   }
+}
+
+// There's a gap after each register, so real bytes that start in one all stay in it.
+pub proof fn bytes_are_together(machine: Machine, start: Int, end: Int) {
+  require start < end, every at in start..end { is_real(machine, at) }
+  claim if in_register(start) {
+    in_register(end - 1) and number_at(end - 1) == number_at(start)
+  }
+
+  gap = (number_at(start) + 1) * register_stride - 1
+  prove is_real(machine, start)
+    and if in_register(start) { start <= gap and not is_real(machine, gap) }
 }
 
 // These three translate between addresses and cells, given the old stack pointer's address.

@@ -3,20 +3,20 @@
 part proofs/code, proofs/finish
 
 import ../effect {
-  Cell, as_move, byte_of, can_run, fits, is_written, moves_stack_pointer, position_in,
-  stack_pointer_after, value_after,
+  Cell, as_move, byte_of, can_run, destroys, fits, is_bad_widening, is_written, moves_stack_pointer,
+  names_inside_register, position_in, source_of, source_width, stack_pointer_after, value_after,
 }
-import ../machine { Instruction, Kind, Machine, Place, Signedness, Width, max_immediate }
+import ../machine { Instruction, Kind, Machine, Place, Signedness, Width, can_widen, max_immediate }
 import ./address {
   Address, Content, address_limit, address_of, address_of_cell, cell_at, content_above, floor,
-  in_register, is_named_once, is_real, is_register, lane_at, location, number_at, register_at,
-  value_of,
+  in_register, is_named_once, is_inside_register, is_real, is_register, lane_at, location,
+  number_at, register_at, value_of,
 }
 import ./bits { Bits, has, only, widest_within }
 import ./runs { Job, Run, are_apart, goal, goal_of_each_run, without_low_bytes }
 
 // An instruction in terms of addresses, which stay the same when the stack is extended.
-pub type Input = address(Address) | constant(u64) | widened(Address, Width, Signedness)
+pub type Input = address(Address) | constant(u64) | widened(Address, Size, Signedness)
 pub data Step { from: Input, to: Address, width: Width }
 
 pub fn Step.source(self) -> Address? {
@@ -26,7 +26,7 @@ pub fn Step.source(self) -> Address? {
   }
 }
 
-pub fn Step.source_width(self) -> Width {
+pub fn Step.source_width(self) -> Size {
   if @from is :widened(_, narrow, _) { narrow } else { @width }
 }
 
@@ -66,10 +66,10 @@ pub type Code {
   // These two rest on the `require` lines below.
   claim @lowest_allowed <= @stack_pointer
   claim every instruction in @instructions { @could_write(instruction) }
-  claim are_written_by(@registers_written, @steps())
+  claim @registers_written == registers_of(@steps())
 
 pub fn Code.new(job: Job, kind: Kind = :byte_addressed) -> Code {
-  claim result.is_for(job)
+  claim result.is_for(job) and result.kind == kind and result.stack_pointer == floor
   claim every at: Int {
     result.content(at) == :original(at) and not result.has_written(at) and not result.has_read(at)
   }
@@ -89,6 +89,8 @@ pub fn Code.new(job: Job, kind: Kind = :byte_addressed) -> Code {
 pub fn Code.size(self) -> Size { @instructions.size }
 
 pub fn Code.step(self, index: Int) -> Step {
+  claim @steps().get(index) == result and result.is_one_instruction(@stack_pointer)
+
   (from, to, width): (Input, Place, Width) = match @instructions[index] {
     :move(from, to, width) => (@input_at(:register(from)), :register(to), width)
     :load(from, to, width) => (@input_at(:stack(from)), :register(to), width)
@@ -108,7 +110,7 @@ fn Code.input_at(self, place: Place) -> Input { :address(address_of(place, @stac
 // destination of a widening.
 pub inline fn Code.add(edit self, step: Step) {
   require @may_write(step.to, step.width)
-  proved require step.has_valid_input()
+  proved require step.has_valid_input() and @can_name(step)
   claim @has_added(old self, step)
 
   Step { from: input, to, width } = step
@@ -122,29 +124,21 @@ pub inline fn Code.add(edit self, step: Step) {
   })
 
   if is_register(to) { @registers_written |= only(register_at(to)) }
+  prove @steps() == (old self).steps() + [step]
   proof one_more_step(old self, self, step)
 }
 
 pub fn Code.transfer(edit self, from: Address, to: Address, width: Width) {
-  claim @has_limits_of(old self) and @stack_pointer == old @stack_pointer
-  claim every at: Int {
-    @content(at) == (old self).content(if to <= at < to + width { from + (at - to) } else { at })
-  }
-
-  claim every at: Int {
-    @has_written(at) == (to <= at < to + width or (old self).has_written(at))
-  }
-
-  claim every at: Int {
-    @has_read(at) == (from <= at < from + width or (old self).has_read(at))
-  }
+  spec step = Step { from: :address(from), to, width }
+  proved require @can_name(step)
+  claim @has_added(old self, step)
 
   @add(Step { from: :address(from), to, width })
 }
 
 // Writes the constants among the runs. Those that are adjacent share instructions.
 pub fn Code.set_constants(edit self, runs: [Run]) {
-  proved require are_apart(runs)
+  proved require are_apart(runs) and @kind == :byte_addressed
   claim @has_limits_of(old self) and @stack_pointer == old @stack_pointer
   claim @has_constants(old self, runs, address_limit)
 
@@ -156,7 +150,7 @@ pub fn Code.set_constants(edit self, runs: [Run]) {
     invariant 0 <= count < max_immediate and count <= end < address_limit and fits(gathered, count)
     invariant every later in runs[index..] { end <= later.to }
     invariant every done in runs[..index] {
-      done.from is :address(_) or done.to + done.width <= end
+      done.from is not :constant(_) or done.to + done.width <= end
     }
 
     invariant every at in end - count..end {
@@ -218,7 +212,7 @@ fn low_bytes(value: u64, count: Int) -> u64 {
 }
 
 fn Code.set(edit self, value: u64, to: Address, count: Int) {
-  proved require 0 <= count <= max_immediate
+  proved require 0 <= count <= max_immediate and @kind == :byte_addressed
   claim @has_limits_of(old self) and @stack_pointer == old @stack_pointer
   claim @has_set(old self, value, to, count)
 
@@ -231,7 +225,7 @@ fn Code.set(edit self, value: u64, to: Address, count: Int) {
 }
 
 fn Code.set_at_once(edit self, value: u64, to: Address, width: Width) {
-  proved require width <= max_immediate and fits(value, width)
+  proved require width <= max_immediate and fits(value, width) and @kind == :byte_addressed
   claim @has_limits_of(old self) and @stack_pointer == old @stack_pointer
   claim @has_set(old self, value, to, width)
 

@@ -6,7 +6,7 @@
 part proofs/graph
 
 import ../machine { Signedness, Width, can_widen, max_width }
-import ./address { Address, address_limit, floor, in_register, is_register }
+import ./address { Address, address_limit, content_above, floor, in_register, is_register }
 import ./bits { Bits, only, shifted, span, widest_within }
 import ./code { Step }
 import ./runs { Job, Run, are_apart, goal, goal_of_each_run }
@@ -59,6 +59,10 @@ pub fn Piece.unwritten(self) -> Bits { @unread | @held }
 
 // The bytes of its destination that have been written.
 fn Piece.written(self) -> Bits {
+  claim every byte in 0..64 {
+    if byte < @full_width and @has_written(@to + byte) { has_bit(result, byte) }
+  }
+
   span(0, if @is_widened { @full_width } else { @width }) & ~@unwritten()
 }
 
@@ -131,7 +135,11 @@ fn cut(job: Job, relay_width: Width) -> List<Piece> {
   for index, run in job.runs {
     invariant are_cut_up_to(job.runs, pieces, job.runs.get(index)?.to else address_limit)
 
-    :address(from) = run.from else continue
+    :address(from) = run.from else {
+      if job.widens and not pieces.is_empty() { pieces[pieces.size - 1].take_in(run) }
+      continue
+    }
+
     proof stays_on_one_side(job, run, from)
     kind: Kind = if is_register(run.to) {
       :fill
@@ -157,10 +165,6 @@ fn cut(job: Job, relay_width: Width) -> List<Piece> {
       })
 
       done += width
-    }
-
-    if job.widens and job.runs.get(index + 1) is some(next) {
-      pieces[pieces.size - 1].take_in(next)
     }
   }
 
@@ -317,11 +321,40 @@ pub fn Graph.mark_delivered(edit self, index: Int, bytes: Bits) {
 }
 
 // Records that the bytes which widen a piece have been written.
-pub fn Graph.mark_widened(edit self, index: Int) { @pieces[index].is_widened = true }
+pub fn Graph.mark_widened(edit self, index: Int) {
+  proved require 0 <= index < @pieces.size
+  spec widened = Piece { ..(old self).progress()[index], is_widened: true }
+  claim @has_become(old self, index, widened)
 
-// Whether a run was written along with the piece that it widens.
-pub fn Graph.has_widened(self, run: Run) -> Bool {
-  @pieces.get(@pieces.partition_point(piece => piece.to + piece.width < run.to)) is some(piece)
+  proof facts_of_piece(self, index)
+  proof one_piece_changes(@runs, @progress(), index, widened)
+  @pieces[index].is_widened = true
+  prove @progress() == (old self).progress().with_item_at(index, widened)
+}
+
+// Leaves out the runs that were written along with a piece that they widen.
+pub fn Graph.without_widened(self, runs: [Run]) -> List<Run> {
+  proved require are_apart(runs)
+  claim are_apart(result) and every run in result { runs.has(run) }
+  claim every run in runs { result.has(run) or @has_written_all_of(run) }
+
+  var rest = List<Run>()
+  for index, run in runs {
+    invariant are_apart(rest) and every kept in rest { runs[..index].has(kept) }
+    invariant every done in runs[..index] { rest.has(done) or @has_written_all_of(done) }
+
+    if not @has_widened(run) { rest.push(run) }
+  }
+
+  rest
+}
+
+fn Graph.has_widened(self, run: Run) -> Bool {
+  claim if result { @has_written_all_of(run) }
+
+  index = @pieces.partition_point(piece => piece.to + piece.width < run.to)
+  proof facts_of_piece(self, index)
+  @pieces.get(index) is some(piece)
     and piece.is_widened
     and piece.to + piece.width == run.to
     and piece.to + piece.full_width == run.end()

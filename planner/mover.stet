@@ -4,8 +4,8 @@ part proofs/mover
 
 import ../machine { Width, max_registers, max_width }
 import ./address {
-  Address, Content, address_limit, floor, in_register, is_real, is_register, number_at,
-  same_register,
+  Address, Content, bytes_are_together, content_above, floor, in_register, is_real, is_register,
+  number_at, same_register,
 }
 import ./bits { Bits, first_range, last_range, span, widest_within }
 import ./code { Code, Step }
@@ -127,8 +127,25 @@ fn Mover.relay(edit self, from: Address, to: Address, slot: Slot) {
 
 // Makes a step that widens. Returns false if that takes a free register, and none is wide enough.
 pub fn Mover.widen(edit self, step: Step) -> Bool {
-  from = step.source() else panic("a widening has a source")
-  @end_loan_of(from, step.to)
+  proved require @is_sound() and step.has_valid_input()
+  proved require step.from is :widened(start, narrow, _)
+    and (every at in start..start + narrow { @can_read(at) })
+    and every at in step.to..step.to + step.width { @can_write(at) }
+
+  claim if result { @has_widened(old self, step) } else { @has_changed_nothing(old self) }
+  claim @takes_no_loan(old self)
+
+  if step.source() is some(from) { @end_loan_of(from, step.to) }
+  spec source = step.source() else 0
+  proof bytes_are_together(@pool.machine, source, source + step.source_width())
+  proof bytes_are_together(@pool.machine, step.to, step.to + step.width)
+  prove every at in source..source + step.source_width() {
+    @code.content(at) == (old self).content(at)
+  }
+
+  prove @code.content(source + step.source_width() - 1)
+    == (old self).content(source + step.source_width() - 1)
+  prove every at in step.to..step.to + step.width { not @is_on_loan(at) }
   if is_register(step.to) {
     @code.add(step)
     return true
@@ -199,6 +216,9 @@ pub fn Mover.end_loan(edit self) {
 
 // Ends a loan of the register that either address is in.
 inline fn Mover.end_loan_of(edit self, from: Address, to: Address) {
+  proved require @is_sound() and from >= 0 and to >= 0
+  claim @has_changed_nothing(old self) and @takes_no_loan(old self) and @lends_neither(from, to)
+
   if @loan is some(loan)
       and (same_register(loan.slot.at, from) or same_register(loan.slot.at, to)) {
     @end_loan()

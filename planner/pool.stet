@@ -48,18 +48,21 @@ pub spec fn Slot.starts_a_register(self, machine: Machine) -> Bool {
 
 pub spec fn Slot.covers(self, at: Int) -> Bool { @at <= at < @at + @width }
 
+// Whether it knows which registers a job may use, and which the job writes.
+pub spec fn Pool.is_for(self, machine: Machine, job: Job) -> Bool {
+  identical(@machine, machine) and every number in 0..64 {
+    has_bit(@usable, number) == job.may_use(number)
+      and has_bit(@destinations, number) == any run in job.runs { number_at(run.to) == number }
+  }
+}
+
+pub spec fn Pool.is_unused(self) -> Bool {
+  @holding == 0 and @sources == 0 and @filled == 0 and @awaiting == 0
+}
+
 pub fn Pool.new(machine: Machine, job: Job) -> Pool {
   proved require job.is_proper(machine)
-  claim identical(result.machine, machine)
-    and result.holding == 0
-    and result.overwritten == result.destinations
-    and result.sources == 0
-    and result.filled == 0
-    and result.awaiting == 0
-  claim every number in 0..64 { has_bit(result.usable, number) == job.may_use(number) }
-  claim every number in 0..64 {
-    has_bit(result.destinations, number) == any run in job.runs { number_at(run.to) == number }
-  }
+  claim result.is_for(machine, job) and result.is_unused()
 
   var destinations: Bits = 0
   for index, run in job.runs {

@@ -4,13 +4,14 @@ part proofs/runs
 
 import ../effect {
   byte_of, conflicts, destination, destroys_argument, fits, has_fault, holds_argument_in_place,
-  is_on_machine, is_too_far, is_too_wide, moved_bytes, wish,
+  is_on_machine, is_bad_widening, is_in_place, is_too_far, is_too_wide, source_width, widens,
+  moved_bytes, wish,
 }
-import ../machine { Machine, Place, Signedness, can_widen, max_immediate }
+import ../machine { Kind, Machine, Place, Signedness, can_widen, max_immediate, max_width }
 import ../request { Move, Refusal, Request, is_permitted }
 import ./address {
-  Address, Content, address_limit, address_of, floor, in_register, is_real, is_register, location,
-  number_at, register_at,
+  Address, Content, address_limit, address_of, address_of_cell, content_above, floor, in_register,
+  is_real, is_register, location, number_at, register_at,
 }
 import ./bits { Bits, has, only, span }
 
@@ -66,8 +67,13 @@ pub fn prepare(machine: Machine, request: Request) -> Job fails Refusal {
     invariant moved == request.moves[..index].sum(move => moved_bytes(request, move))
     invariant every done in request.moves[..index] { is_acceptable(machine, request, done) }
 
-    invariant every done in 0..index {
-      request.moves[done].width == 0 or any run in job.runs { run.move == done }
+    invariant job.widens == any done in request.moves[..index] { done.from is :widened(_) }
+    invariant cover_moves(job.runs, request, index)
+    invariant every run in job.runs {
+      run.is_from(machine, request)
+        and run.is_noted_in(job.in_place)
+        and (run.from != :in_place or is_in_place(request, request.moves[run.move]))
+        and (job.widens or run.from != :address(run.to))
     }
 
     invariant every register in 0..64 {
@@ -88,6 +94,7 @@ pub fn prepare(machine: Machine, request: Request) -> Job fails Refusal {
   }
 
   if machine.kind == :whole_register { job.check_whole_writes() }
+  proof no_argument_is_destroyed(machine, request, job)
 
   // Each of the two uses needs room for two registers at most.
   if machine.kind == :whole_register or job.widens {
@@ -95,24 +102,13 @@ pub fn prepare(machine: Machine, request: Request) -> Job fails Refusal {
     job.staging_stack = min(request.spare_stack - job.spare_stack, 2 * machine.widest())
   }
 
-  // Added bytes aren't joined, so of those that start together, the widest has to come first.
-  // Otherwise the order of the moves would decide how they're cut.
-  if job.widens { job.runs.sort_by_int(run => -run.width) }
-  job.runs.sort_by_int(run => run.to)
-  if job.widens { job.spare_arguments_in_place() }
+  spec unsorted = job.runs
+  job.sort_runs()
   spec given = job.runs
-  prove every done in 0..request.moves.size {
-    request.moves[done].width == 0 or any run in given { run.move == done }
-  }
-
+  proof sorting_keeps_moves(machine, request, unsorted, given, job.in_place)
   proof conflicts_are_real(machine, request, given)
   job.join_runs()
-  prove every move in request.moves {
-    every byte in 0..move.width {
-      goal(job.runs, target(request, move, byte)) == wanted(request, move, byte)
-    }
-  }
-
+  proof joined_runs_match(machine, request, given, job)
   proof no_conflicts(machine, request, job)
   job
 }
@@ -153,7 +149,8 @@ fn Job.checked_run(self, machine: Machine, request: Request, index: Size) -> Run
 
   claim if succeeds {
     result.move == index
-      and result.stands_for(request, asked)
+      and result.starts(request, asked)
+      and (result.from != :in_place or is_in_place(request, asked))
       and (result.width == 0 or result.is_proper())
   }
 
@@ -208,6 +205,16 @@ fn check_place(machine: Machine, place: Place, width: Size, index: Size) fails R
 
 // A write destroys the rest of its register, so one that holds an argument in place can't have any.
 fn Job.check_whole_writes(self) fails Refusal {
+  claim if succeeds {
+    every run in @runs { not run.disturbs(@in_place) }
+  }
+
+  claim if fails refusal {
+    any run in @runs {
+      run.disturbs(@in_place) and refusal == :destroys_argument(run.move)
+    }
+  }
+
   for run in @runs {
     if is_register(run.to) and has(@in_place, register_at(run.to)) and not run.is_in_place() {
       fail :destroys_argument(run.move)
@@ -215,12 +222,55 @@ fn Job.check_whole_writes(self) fails Refusal {
   }
 }
 
+// Sorts the runs by destination, ready to be joined.
+fn Job.sort_runs(edit self) {
+  spec given = old @runs
+  proved require every run in given {
+    run.is_proper()
+      and run.stays_in_its_register()
+      and run.is_noted_in(@in_place)
+      and (@widens or run.from != :address(run.to))
+  }
+
+  claim identical(self, Job { ..old self, runs: @runs })
+  claim are_sorted(@runs) and rewrite_nothing_in_place(@runs) and match_up(@runs, given, @in_place)
+
+  // Added bytes aren't joined, so of those that start together, the widest has to come first.
+  // Otherwise the order of the moves would decide how they're cut.
+  if @widens { @runs.sort_by_int(run => -run.width) }
+  @runs.sort_by_int(run => run.to)
+  spec sorted = @runs
+  prove every run in given { sorted.has(run) }
+  prove every run in sorted { given.has(run) }
+  if @widens { @spare_arguments_in_place() }
+  prove @runs.size == sorted.size
+    and every at in 0..sorted.size { @runs[at].is_or_spares(sorted[at], @in_place) }
+}
+
 // A widening that starts at its own source writes those bytes again, unless they may belong to an
 // argument in place. Then they're left as they are, and it only writes the bytes that it adds.
 fn Job.spare_arguments_in_place(edit self) {
+  spec given = old @runs
+  proved require are_sorted(given)
+  proved require every run in given {
+    run.is_proper() and run.stays_in_its_register() and run.is_noted_in(@in_place)
+  }
+
+  claim identical(self, Job { ..old self, runs: @runs }) and @runs.size == given.size
+  claim every at in 0..given.size { @runs[at].is_or_spares(given[at], @in_place) }
+  claim rewrite_nothing_in_place(@runs)
+
   // Where the runs so far end.
   var end = 0
   for index in 0..@runs.size {
+    invariant every later in index..given.size { @runs[later] == given[later] }
+    invariant every at in 0..index {
+      @runs[at].is_or_spares(given[at], @in_place)
+        and given[at].to + given[at].width <= end
+        and (@runs[at].from != :address(given[at].to)
+          or is_apart_from_arguments(given, at, @in_place))
+    }
+
     run = @runs[index]
     may_be_shared = if is_register(run.to) {
       has(@in_place, register_at(run.to))
@@ -237,10 +287,7 @@ fn Job.spare_arguments_in_place(edit self) {
 fn Job.join_runs(edit self) {
   spec given = old @runs
   proved require every run in given { run.is_proper() }
-  proved require every j in 0..given.size {
-    every i in 0..j { given[i].to <= given[j].to }
-  }
-
+  proved require are_sorted(given)
   claim identical(self, Job { ..old self, runs: @runs })
   claim if succeeds { are_apart(@runs) }
   claim if succeeds {
@@ -251,7 +298,7 @@ fn Job.join_runs(edit self) {
 
   claim if succeeds {
     every at: Int {
-      goal(@runs, at) == :original(at) or any run in given { run.covers(at) }
+      goal(@runs, at) == :unmoved or any run in given { run.covers(at) }
     }
   }
 
@@ -283,7 +330,7 @@ fn Job.join_runs(edit self) {
       every at in run.to..run.to + run.width { goal(@runs[..kept], at) == run.content_at(at) }
     })
       and every at: Int {
-        goal(@runs[..kept], at) == :original(at) or any run in given[..index] { run.covers(at) }
+        goal(@runs[..kept], at) == :unmoved or any run in given[..index] { run.covers(at) }
       }
 
     whole = @runs[index]

@@ -23,14 +23,16 @@ import ./address {
   number_at, value_of,
 }
 import ./bits { Bits, first_range, members, widest_within }
-import ./code { Code, finished_code_matches, only_writes_change_bytes }
+import ./code { Code, finished_code_matches, only_writes_change_bytes, where_it_writes }
 import ./graph {
   Graph, Piece, facts_of_piece, fills_come_first, is_copied_to, only_copies_are_written,
 }
 import ./mover { Mover, NoRoom, area }
 import ./pool { Pool, Slot }
-import ./runs { Job, goal, is_in_bounds }
-import ./signs { write_signs }
+import ./runs {
+  Job, Run, are_apart, goal, goal_of_each_run, is_in_bounds, runs_start_in_their_registers,
+}
+import ./signs { are_among, has_signs_below, write_signs }
 import ./whole
 
 // Holding more values at once splits fewer pieces, but takes more registers.
@@ -72,13 +74,20 @@ pub fn plan(machine: Machine, job: Job) -> Plan fails Refusal {
     stack_bytes: code.scratch_bytes(),
   }
 
-  Plan { instructions: code.finish(job), scratch }
+  spec done = code
+  made = Plan { instructions: code.finish(job), scratch }
+  proof plan_carries_out(machine, job, pool, done, made)
+  made
 }
 
 // Relays that are wider than a word make for fewer instructions, but can tie whole words into a
 // tangle, whose parts have to go through the stack. So it may take less room to move a word at a
 // time.
 fn whole_code(machine: Machine, job: Job, pool: Pool, relay_width: Width) -> Code fails NoRoom {
+  proved require can_start(machine, job, pool) and machine.kind == :whole_register
+  claim if succeeds { result.kind == :whole_register and result.does(machine, job) }
+  claim if job.has_enough_scratch(machine) { succeeds }
+
   if relay_width <= word { return rewritten_draft(machine, job, pool, relay_width) }
   wide = rewritten_draft(machine, job, pool, relay_width) catch _ {
     return rewritten_draft(machine, job, pool, word)
@@ -91,26 +100,42 @@ fn whole_code(machine: Machine, job: Job, pool: Pool, relay_width: Width) -> Cod
 
 fn rewritten_draft(machine: Machine, job: Job, pool: Pool, relay_width: Width) -> Code
     fails NoRoom {
+  proved require can_start(machine, job, pool) and machine.kind == :whole_register
+  claim if succeeds { result.kind == :whole_register and result.does(machine, job) }
+  claim if job.has_enough_scratch(machine) { succeeds }
+
   whole.rewrite(machine, job, pool, draft(machine, whole.padded(machine, job), pool, relay_width))
 }
 
 // Writes code for a byte-addressed machine.
 fn draft(machine: Machine, job: Job, pool: Pool, relay_width: Width) -> Code fails NoRoom {
+  proved require can_start(machine, job, pool)
+  claim if succeeds { result.kind == :byte_addressed and result.does(machine, job) }
+  claim if job.has_enough_scratch(machine) { succeeds }
+
   var scheduler = Scheduler { graph: Graph.new(job, relay_width), mover: Mover.new(job, pool) }
   scheduler.count_pieces()
   proof only_copies_are_written(scheduler.graph)
   proof starts_supplied(machine, job, scheduler)
   scheduler.move_pieces()
-  proof only_copies_are_written(scheduler.graph)
+  proof copies_are_made(machine, job, scheduler)
+  spec graph = scheduler.graph
 
   // Signs and constants need no source, so they're in nobody's way if they go last.
   var code = take scheduler.mover.code
   if job.widens {
-    rest = job.runs.filter(run => not scheduler.graph.has_widened(run))
-    write_signs(edit code, rest, scheduler.mover.pool)
+    rest = scheduler.graph.without_widened(job.runs)
+    proof rest_is_left(machine, job, graph, code, rest)
+    write_signs(edit code, proof_only(job), rest, scheduler.mover.pool)
+    spec signed = code
     code.set_constants(rest)
+    proof constants_finish(machine, job, rest, signed, code)
   } else {
+    proof goal_of_each_run(job.runs)
+    prove has_signs_below(code, machine, job, job.runs, address_limit)
+    spec copied = code
     code.set_constants(job.runs)
+    proof constants_finish(machine, job, job.runs, copied, code)
   }
 
   code
@@ -217,22 +242,14 @@ fn Scheduler.deliver(edit self, index: Int, bytes: Bits) {
 
   // The unread bytes go first, since the held ones may overwrite their source.
   if bytes & piece.unread != 0 { @write_unread(index, bytes & piece.unread) }
-  prove @graph.has_changed(old @graph, index, was.unread & ~bytes, was.held, was.held_at) by {
+  prove @has_delivered(old self, index, was.unread & ~bytes, was.held) by {
     prove was.unread & ~(bytes & was.unread) == was.unread & ~bytes
     prove if bytes & was.unread == 0 { was.unread & ~bytes == was.unread }
   }
 
   if bytes & piece.held != 0 { @write_held(index, bytes & piece.held) }
-  prove @graph.has_changed(
-    old @graph,
-    index,
-    was.unread & ~bytes,
-    was.held & ~bytes,
-    was.held_at,
-  ) by {
-    prove was.held & ~(bytes & was.held) == was.held & ~bytes
-    prove if bytes & was.held == 0 { was.held & ~bytes == was.held }
-  }
+  prove was.held & ~(bytes & was.held) == was.held & ~bytes
+  prove if bytes & was.held == 0 { was.held & ~bytes == was.held }
 }
 
 fn Scheduler.write_unread(edit self, index: Int, bytes: Bits) {
@@ -252,7 +269,7 @@ fn Scheduler.write_unread(edit self, index: Int, bytes: Bits) {
   @graph.mark_read(index, bytes)
   if is_widened { @graph.mark_widened(index) }
   prove was.held & ~bytes == was.held
-  proof writing_is_sound(old self, self, index, from, bytes)
+  proof writing_is_sound(old self, self, index, from, bytes, is_widened)
   if @graph.pieces[index].unread == 0 { @mover.pool.remove_reader(from) }
 }
 
@@ -274,7 +291,7 @@ fn Scheduler.write_held(edit self, index: Int, bytes: Bits) {
   @graph.mark_delivered(index, bytes)
   if is_widened { @graph.mark_widened(index) }
   prove was.unread & ~bytes == was.unread
-  proof writing_is_sound(old self, self, index, held_at, bytes)
+  proof writing_is_sound(old self, self, index, held_at, bytes, is_widened)
   if @graph.pieces[index].held != 0 { return }
   spec before = self
   at = held_at + bytes.trailing_zeros()
@@ -284,6 +301,25 @@ fn Scheduler.write_held(edit self, index: Int, bytes: Bits) {
 
 // Copies some bytes of a piece, which are counted from `from`. Returns whether it widened them too.
 inline fn Scheduler.copy_to_destination(edit self, index: Int, from: Address, bytes: Bits) -> Bool {
+  spec piece = (old @graph).progress()[index]
+  proved require @is_sound() and @has_room_for(index)
+  proved require every byte in 0..64 {
+    if has_bit(bytes, byte) { byte < piece.width and @mover.can_read(from + byte) }
+  }
+
+  claim identical(self, Scheduler { ..old self, mover: @mover })
+  claim if succeeds {
+    has_put(@mover, old @mover, piece, from, bytes, result)
+      and if piece.kind == :fill { @mover.takes_no_loan(old @mover) }
+  }
+
+  claim if fails {
+    not (old @mover).will_relay()
+      and piece.kind != :fill
+      and any byte in 0..64 { has_bit(bytes, byte) and not in_register(from + byte) }
+  }
+
+  proof facts_of_piece(@graph, index)
   if @graph.pieces[index].can_widen(bytes) and @mover.widen(@graph.pieces[index].widening(from)) {
     return true
   }

@@ -12,11 +12,16 @@ proof fn byte_matches(machine: Machine, request: Request, job: Job, move: Move, 
   claim 0 <= at < address_limit and (in_register(at) or at >= job.new_stack_pointer)
   claim cell_at(at, base) == destination(request, move, byte)
     and address_of_cell(destination(request, move, byte), base) == at
-  claim value_of(goal(job.runs, at), base) == wish(move, byte)
-  claim (goal(job.runs, at) == :original(at)) == (wish(move, byte) == :original(cell_at(at, base)))
-  claim if goal(job.runs, at) != :original(at) { not is_protected(request, cell_at(at, base)) }
+  claim if goal(job.runs, at) == :unmoved {
+    value_of(:original(at), base) == wish(move, byte) and not job.may_write(at)
+  } else {
+    value_of(goal(job.runs, at), base) == wish(move, byte)
+      and not (move.from is :place(_) and wish(move, byte) == :original(cell_at(at, base)))
+  }
 
-  prove is_acceptable(machine, request, move)
+  claim if goal(job.runs, at) != :unmoved { not is_protected(request, cell_at(at, base)) }
+
+  prove is_acceptable(machine, request, move) and meets(goal(job.runs, at), request, move, byte)
 }
 
 // An address that a run writes is a destination, and isn't protected.
@@ -25,11 +30,11 @@ proof fn goal_is_allowed(machine: Machine, request: Request, job: Job, at: Int) 
 
   require job.stands_for(machine, request), 0 <= at < address_limit
 
-  claim if goal(job.runs, at) != :original(at) {
+  claim if goal(job.runs, at) != :unmoved {
     is_destination(request, cell) and not is_protected(request, cell)
   }
 
-  claim if goal(job.runs, at) != :original(at) and in_register(at) {
+  claim if goal(job.runs, at) != :unmoved and in_register(at) {
     is_destination_register(request, number_at(at))
   }
 
@@ -53,7 +58,7 @@ proof fn writes_are_allowed(machine: Machine, request: Request, job: Job, made: 
 
   prove every at in 0..address_limit {
     cell = cell_at(at, job.old_stack_pointer)
-    if goal(job.runs, at) != :original(at) {
+    if goal(job.runs, at) != :unmoved {
       is_destination(request, cell) and not is_protected(request, cell)
     }
   } by {
@@ -74,7 +79,9 @@ proof fn destinations_are_right(machine: Machine, request: Request, job: Job, ma
     every byte in 0..move.width {
       at = destination(request, move, byte)
       value_after(machine.kind, made.instructions, at) == wish(move, byte)
-        and if wish(move, byte) == :original(at) { not is_written(made.instructions, at) }
+        and if move.from is :place(_) and wish(move, byte) == :original(at) {
+          not is_written(made.instructions, at)
+        }
     }
   } by {
     destination_is_right(machine, request, job, made, move, byte)
@@ -94,11 +101,14 @@ proof fn destination_is_right(
   require job.stands_for(machine, request), carries_out(machine, job, made)
   require request.moves.has(move), 0 <= byte < move.width
 
-  claim if wish(move, byte) == :original(at) { not is_written(made.instructions, at) }
+  claim if move.from is :place(_) and wish(move, byte) == :original(at) {
+    not is_written(made.instructions, at)
+  }
+
   claim value_after(machine.kind, made.instructions, at) == wish(move, byte)
 
   byte_matches(machine, request, job, move, byte)
-  prove if wish(move, byte) == :original(at) {
+  prove if goal(job.runs, target(request, move, byte)) == :unmoved {
     not is_scratch(job, made, target(request, move, byte))
   }
 }
@@ -109,35 +119,27 @@ proof fn listed_registers_are_scratch(machine: Machine, request: Request, job: J
     writes_register(made.instructions, register) and not is_destination_register(request, register)
   }
 
+  job_is_proper(machine, request, job)
+  runs_start_in_their_registers(machine, job)
   prove every move in request.moves {
     if move.width > 0 and move.to is :register(lane) and job.may_use(lane.register) {
       any run in job.runs { number_at(run.to) == lane.register }
     }
   } by {
-    if move.width > 0 {
-      byte_matches(machine, request, job, move, 0)
-      run_starts_in_its_register(machine, request, job, target(request, move, 0))
-    }
+    if move.width > 0 { byte_matches(machine, request, job, move, 0) }
   }
 }
 
-proof fn run_starts_in_its_register(machine: Machine, request: Request, job: Job, at: Int) {
-  require job.stands_for(machine, request), 0 <= at < address_limit
-  claim if in_register(at) and goal(job.runs, at) != :original(at) {
-    any run in job.runs { number_at(run.to) == number_at(at) }
+proof fn whole_arguments_are_kept(machine: Machine, request: Request, job: Job, made: Plan) {
+  require job.stands_for(machine, request), carries_out(machine, job, made)
+  claim if machine.kind == :whole_register {
+    every register in 0..max_registers {
+      not (holds_argument_in_place(request, register)
+        and writes_register(made.instructions, register))
+    }
   }
 
   job_is_proper(machine, request, job)
-  goal_of_each_run(job.runs)
-  if job.runs.first_where(run => run.covers(at)) is some(run) {
-    // The byte before a register's first isn't real, so no run covers it.
-    before = address_of_cell(:register(number_at(at), -1), 0)
-    prove if in_register(at) and before >= 0 {
-      not is_real(machine, before)
-        and goal(job.runs, before) == :original(before)
-        and not run.covers(before)
-    }
-  }
 }
 
 proof fn scratch_is_enough(machine: Machine, request: Request, job: Job) {
@@ -151,12 +153,32 @@ proof fn scratch_is_enough(machine: Machine, request: Request, job: Job) {
   } by {
     prove every move in request.moves {
       every at in target(request, move, 0)..target(request, move, move.width) {
-        goal(job.runs, at) == wanted(request, move, at - target(request, move, 0))
-          and (if in_register(at) { is_destination_register(request, number_at(at)) })
+        (if in_register(at) { is_destination_register(request, number_at(at)) })
           and if goal(job.runs, at) is :original(from) and in_register(from) {
             is_source_register(request, number_at(from))
           }
       }
+    } by {
+      byte_names_its_registers(machine, request, job, move, at - target(request, move, 0))
     }
   }
+}
+
+proof fn byte_names_its_registers(
+  machine: Machine,
+  request: Request,
+  job: Job,
+  move: Move,
+  byte: Int,
+) {
+  spec at = target(request, move, byte)
+
+  require job.stands_for(machine, request), request.moves.has(move), 0 <= byte < move.width
+
+  claim if in_register(at) { is_destination_register(request, number_at(at)) }
+  claim if goal(job.runs, at) is :original(from) and in_register(from) {
+    is_source_register(request, number_at(from))
+  }
+
+  prove is_acceptable(machine, request, move) and meets(goal(job.runs, at), request, move, byte)
 }

@@ -20,10 +20,27 @@ pub spec fn Code.stays_on(self, machine: Machine) -> Bool {
   }
 }
 
+// Whether it writes only a job's destinations and the space that the job may use as scratch.
+pub spec fn Code.keeps_to(self, machine: Machine, job: Job) -> Bool {
+  @is_for(job) and @stays_on(machine) and every at: Int {
+    if @has_written(at) { job.may_write(at) }
+  }
+}
+
+// Whether it does that, and leaves each destination with its value.
+pub spec fn Code.does(self, machine: Machine, job: Job) -> Bool {
+  @keeps_to(machine, job) and every at: Int {
+    goal(job.runs, at) == :unmoved or @content(at) == goal(job.runs, at)
+  }
+}
+
 pub proof fn finished_code_matches(machine: Machine, job: Job, code: Code, all: [Instruction]) {
   spec base = job.old_stack_pointer
 
-  require code.is_finished_as(job, all), code.stays_on(machine), code.is_for(job)
+  require code.is_finished_as(job, all),
+    code.stays_on(machine),
+    code.kind == machine.kind,
+    code.is_for(job)
   require floor <= base, floor <= job.new_stack_pointer, job.callers_stack < address_limit
 
   claim every instruction in all { can_run(machine, instruction) }
@@ -73,14 +90,14 @@ pub proof fn finished_code_matches(machine: Machine, job: Job, code: Code, all: 
 
 // An instruction's first and last bytes are real, so it's inside its registers.
 proof fn instruction_can_run(machine: Machine, code: Code, index: Int) {
-  require code.stays_on(machine), 0 <= index < code.instructions.size
+  require code.stays_on(machine), code.kind == machine.kind, 0 <= index < code.instructions.size
   claim can_run(machine, code.instructions[index])
 
   step = code.steps()[index]
   prove code.could_write(code.instructions[index])
   prove code.has_written(step.to) and code.has_written(step.to + step.width - 1)
-  if step.from is :address(from) {
-    prove code.has_read(from) and code.has_read(from + step.width - 1)
+  if step.source() is some(from) {
+    prove code.has_read(from) and code.has_read(from + step.source_width() - 1)
   }
 }
 
@@ -106,11 +123,16 @@ proof fn step_matches(machine: Machine, code: Code, base: Int, instruction: Inst
   claim as_move(instruction) is some(move)
     and position_in(move, stack_pointer, cell_at(at, base))
       == if step.writes(at) { some(at - step.to) } else { none }
-  claim if step.writes(at) and as_move(instruction) is some(move) and move.from is :place(place) {
-    from = location(place, code.stack_pointer) + (at - step.to)
+  claim as_move(instruction) is some(move)
+    and destroys(code.kind, move.to, cell_at(at, base)) == step.destroys(code.kind, at)
+  claim if step.writes(at)
+      and as_move(instruction) is some(move)
+      and source_of(move) is some(place) {
+    byte = min(at - step.to, source_width(move) - 1)
+    from = location(place, code.stack_pointer) + byte
     0 <= from
       and (in_register(from) or from >= code.stack_pointer)
-      and effect.cell(place, stack_pointer, at - step.to) == cell_at(from, base)
+      and effect.cell(place, stack_pointer, byte) == cell_at(from, base)
   }
 }
 
@@ -127,11 +149,12 @@ proof fn values_match(
 
   require code.is_finished_as(job, all), floor <= base, 0 <= count <= code.instructions.size
   require every instruction in code.instructions { can_run(machine, instruction) }
+  require code.kind == machine.kind
   decreases count
 
   claim if 0 <= at and (in_register(at) or at >= code.stack_pointer) {
     value_after(machine.kind, all[..first + count], cell_at(at, base))
-      == value_of(content_after(code.steps()[..count], at), base)
+      == value_of(content_after(code.kind, code.steps()[..count], at), base)
   }
 
   stack_pointer_stays(job, code, all, first + count)
@@ -139,8 +162,15 @@ proof fn values_match(
     step = code.steps()[count - 1]
     step_matches(machine, code, base, code.instructions[count - 1], at)
     values_match(machine, job, code, all, count - 1, at)
-    if step.from is :address(from) {
-      values_match(machine, job, code, all, count - 1, from + (at - step.to))
+    if step.source() is some(from) {
+      values_match(
+        machine,
+        job,
+        code,
+        all,
+        count - 1,
+        from + min(at - step.to, step.source_width() - 1),
+      )
     }
   }
 }
@@ -194,27 +224,58 @@ proof fn one_write_matches(
         and step_of(instruction, code.stack_pointer).writes(at))
 }
 
-pub proof fn only_writes_change_bytes(machine: Machine, code: Code) {
-  require code.stays_on(machine)
-  claim every at: Int { code.has_written(at) or code.content(at) == :original(at) }
+pub proof fn only_writes_change_bytes(code: Code) {
   claim every at: Int {
-    if code.has_written(at) { in_register(at) or at >= code.stack_pointer }
-  }
-
-  prove every index in 0..code.instructions.size {
-    step = code.steps()[index]
-    step.to >= code.stack_pointer or in_register(step.to + step.width - 1)
+    code.has_written(at)
+      or (code.kind == :whole_register
+        and in_register(at)
+        and has_bit(code.registers_written, number_at(at)))
+      or at < 0
+      or code.content(at) == :original(at)
   } by {
-    instruction_can_run(machine, code, index)
-  }
-
-  prove every at: Int { code.has_written(at) or code.content(at) == :original(at) } by {
-    unwritten_is_original(code.steps(), at)
+    unwritten_is_original(code.kind, code.steps(), at)
+    registers_are_written(code.steps())
+    prove every index in 0..code.instructions.size { code.steps()[index].to >= 0 }
   }
 }
 
-proof fn unwritten_is_original(steps: [Step], at: Int) {
-  claim (any step in steps { step.writes(at) }) or content_after(steps, at) == :original(at)
+proof fn unwritten_is_original(kind: Kind, steps: [Step], at: Int) {
+  claim (any step in steps { step.writes(at) or step.destroys(kind, at) })
+    or content_after(kind, steps, at) == :original(at)
 
-  if steps.size > 0 { unwritten_is_original(steps[..steps.size - 1], at) }
+  if steps.size > 0 { unwritten_is_original(kind, steps[..steps.size - 1], at) }
+}
+
+// Each write is inside one register, or else in the stack that the code has taken.
+pub proof fn where_it_writes(machine: Machine, code: Code) {
+  require code.stays_on(machine), code.kind == machine.kind
+  claim every at: Int {
+    if code.has_written(at) {
+      if in_register(at) {
+        has_bit(code.registers_written, number_at(at))
+      } else {
+        at >= code.stack_pointer
+      }
+    }
+  }
+
+  claim every number in 0..64 {
+    if has_bit(code.registers_written, number) {
+      any at in 0..address_limit { number_at(at) == number and code.has_written(at) }
+    }
+  }
+
+  registers_are_written(code.steps())
+  prove every index in 0..code.instructions.size {
+    step = code.steps()[index]
+    code.has_written(step.to)
+      and 0 <= step.to < address_limit
+      and if in_register(step.to) {
+        number_at(step.to + step.width - 1) == number_at(step.to)
+      } else {
+        step.to >= code.stack_pointer
+      }
+  } by {
+    instruction_can_run(machine, code, index)
+  }
 }

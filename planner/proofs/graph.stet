@@ -22,10 +22,13 @@ pub spec fn Piece.progress(self) -> Piece {
 
 pub spec fn Graph.progress(self) -> [Piece] { @pieces.map(piece => piece.progress()) }
 
-pub spec fn Piece.covers(self, at: Int) -> Bool { @to <= at < @to + @width }
+pub spec fn Piece.covers(self, at: Int) -> Bool { @to <= at < @to + @full_width }
 
 pub spec fn Piece.has_written(self, at: Int) -> Bool {
-  @covers(at) and not has_bit(@unread, at - @to) and not has_bit(@held, at - @to)
+  @covers(at)
+    and not has_bit(@unread, at - @to)
+    and not has_bit(@held, at - @to)
+    and (@is_widened or at < @to + @width)
 }
 
 spec fn any_has_written(pieces: [Piece], at: Int) -> Bool {
@@ -34,6 +37,10 @@ spec fn any_has_written(pieces: [Piece], at: Int) -> Bool {
 }
 
 pub spec fn Graph.has_written(self, at: Int) -> Bool { any_has_written(@progress(), at) }
+
+pub spec fn Graph.has_written_all_of(self, run: Run) -> Bool {
+  every at in run.to..run.to + run.width { @has_written(at) }
+}
 
 // Whether no piece has overwritten the source of these bytes of a piece.
 pub spec fn Graph.is_intact(self, index: Int, bytes: Bits) -> Bool {
@@ -53,25 +60,26 @@ pub spec fn Piece.is_from(self, runs: [Run]) -> Bool {
   0 <= @from
     and @from + @width < address_limit
     and 0 <= @to
-    and @to + @width < address_limit
-    and @from != @to
+    and @to + @full_width < address_limit
+    and (@full_width == @width or can_widen(@width, @full_width))
     and (@kind == :fill) == in_register(@to)
     and (@kind == :relay) == (not in_register(@to) and not in_register(@from))
     and (every at in @to..@to + @width { goal(runs, at) == :original(@from + (at - @to)) })
+    and (every at in @to + @width..@to + @full_width {
+      goal(runs, at) == content_above(:original(@from + @width - 1), @signedness)
+    })
     and every byte in 0..64 {
       Int(has_bit(@unread, byte)) + Int(has_bit(@held, byte)) <= Int(byte < @width)
     }
 }
 
-pub spec fn is_copied_to(runs: [Run], at: Int) -> Bool {
-  goal(runs, at) is :original(from) and from != at
-}
+pub spec fn is_copied_to(runs: [Run], at: Int) -> Bool { goal(runs, at) is :original(_) }
 
 // Whether the pieces are in order, and make up the runs' copies as far as `end`.
 spec fn are_cut_up_to(runs: [Run], pieces: [Piece], end: Int) -> Bool {
-  (every piece in pieces { piece.is_from(runs) and piece.to + piece.width <= end })
+  (every piece in pieces { piece.is_from(runs) and piece.to + piece.full_width <= end })
     and (every j in 0..pieces.size {
-      every i in 0..j { pieces[i].to + pieces[i].width <= pieces[j].to }
+      every i in 0..j { pieces[i].to + pieces[i].full_width <= pieces[j].to }
     })
     and every at: Int {
       if at < end and is_copied_to(runs, at) {
@@ -82,7 +90,8 @@ spec fn are_cut_up_to(runs: [Run], pieces: [Piece], end: Int) -> Bool {
 
 spec fn Piece.skips_no_target(self, pieces: [Piece]) -> Bool {
   before = @first_target - 1
-  before == -1 or (0 <= before < pieces.size and pieces[before].to + pieces[before].width <= @from)
+  before == -1
+    or (0 <= before < pieces.size and pieces[before].to + pieces[before].full_width <= @from)
 }
 
 spec fn are_cut_from(runs: [Run], pieces: [Piece]) -> Bool {
@@ -94,12 +103,15 @@ spec fn are_cut_from(runs: [Run], pieces: [Piece]) -> Bool {
 spec fn Piece.is_new(self) -> Bool {
   @first_target == 0
     and @held == 0
+    and not @is_widened
     and every byte in 0..64 { has_bit(@unread, byte) == (byte < @width) }
 }
 
 pub spec fn Graph.has_not_started(self) -> Bool {
   every piece in @progress() {
-    piece.held == 0 and every byte in 0..64 { has_bit(piece.unread, byte) == (byte < piece.width) }
+    piece.held == 0
+      and not piece.is_widened
+      and every byte in 0..64 { has_bit(piece.unread, byte) == (byte < piece.width) }
   }
 }
 
@@ -116,22 +128,25 @@ pub spec fn Graph.has_changed(
   held: Bits,
   held_at: Address,
 ) -> Bool {
-  0 <= index < earlier.pieces.size and {
-    piece = Piece { ..earlier.progress()[index], unread, held, held_at }
-    @runs == earlier.runs
-      and @progress() == earlier.progress().with_item_at(index, piece)
-      and every at: Int {
-        @has_written(at)
-          == if piece.covers(at) { piece.has_written(at) } else { earlier.has_written(at) }
-      }
-  }
+  0 <= index < earlier.pieces.size
+    and @has_become(earlier, index, Piece { ..earlier.progress()[index], unread, held, held_at })
+}
+
+pub spec fn Graph.has_become(self, earlier: Graph, index: Int, piece: Piece) -> Bool {
+  0 <= index < earlier.pieces.size
+    and @runs == earlier.runs
+    and @progress() == earlier.progress().with_item_at(index, piece)
+    and every at: Int {
+      @has_written(at)
+        == if piece.covers(at) { piece.has_written(at) } else { earlier.has_written(at) }
+    }
 }
 
 proof fn one_piece_changes(runs: [Run], pieces: [Piece], index: Int, piece: Piece) {
   spec after = pieces.with_item_at(index, piece)
 
   require are_cut_from(runs, pieces), 0 <= index < pieces.size
-  require piece.to == pieces[index].to, piece.width == pieces[index].width
+  require piece.to == pieces[index].to, piece.full_width == pieces[index].full_width
   require piece.is_from(runs), piece.skips_no_target(pieces)
 
   claim are_cut_from(runs, after)
@@ -146,7 +161,7 @@ pub proof fn facts_of_piece(graph: Graph, index: Int) {
     graph.progress()[index] == piece.progress()
       and piece.is_from(graph.runs)
       and piece.skips_no_target(graph.progress())
-      and every at in piece.to..piece.to + piece.width {
+      and every at in piece.to..piece.to + piece.full_width {
         graph.has_written(at) == piece.has_written(at)
       }
   }
@@ -154,11 +169,7 @@ pub proof fn facts_of_piece(graph: Graph, index: Int) {
 
 // There's a gap between the registers and the stack, which no run crosses.
 proof fn stays_on_one_side(job: Job, run: Run, from: Int) {
-  require job.is_in_bounds(),
-    from != run.to,
-    0 <= from < address_limit,
-    0 <= run.to < address_limit,
-    run.width > 0
+  require job.is_in_bounds(), 0 <= from < address_limit, 0 <= run.to < address_limit, run.width > 0
   require every at in run.to..run.to + run.width {
     goal(job.runs, at) == :original(from + (at - run.to))
   }
@@ -168,13 +179,12 @@ proof fn stays_on_one_side(job: Job, run: Run, from: Int) {
 
   for_to = run.to + min(run.width - 1, max(0, floor - 1 - run.to))
   for_from = run.to + min(run.width - 1, max(0, floor - 1 - from))
-  prove goal(job.runs, for_to) != :original(for_to)
-    and goal(job.runs, for_from) != :original(for_from)
+  prove goal(job.runs, for_to) != :unmoved and goal(job.runs, for_from) != :unmoved
 }
 
 pub proof fn only_copies_are_written(graph: Graph) {
   claim every at: Int {
-    if graph.has_written(at) { is_copied_to(graph.runs, at) }
+    if graph.has_written(at) { goal(graph.runs, at) != :unmoved }
   }
 
   claim if graph.has_not_started() {

@@ -37,7 +37,7 @@ pub spec fn Mover.keeps(self, at: Int) -> Bool {
 
 // Whether a byte is in a run's destination, or may be used as scratch space.
 pub spec fn Mover.may_write(self, at: Int) -> Bool {
-  goal(@job.runs, at) != :original(at)
+  goal(@job.runs, at) != :unmoved
     or if in_register(at) { @may_use(number_at(at)) } else { at < floor }
 }
 
@@ -51,6 +51,7 @@ pub spec fn Mover.can_write(self, at: Int) -> Bool { @can_read(at) and @may_writ
 // bytes are saved below anything that's held on the stack.
 pub spec fn Mover.is_sound(self) -> Bool {
   @code.is_for(@job)
+    and @code.kind == :byte_addressed
     and @spare_stack == @job.spare_stack
     and @held_on_stack <= min(max_width, @spare_stack)
     and @code.stays_on(@pool.machine)
@@ -118,6 +119,23 @@ pub spec fn Mover.has_copied_set(self, earlier: Mover, from: Int, to: Int, bytes
   @is_sound() and @keeps_the_same_as(earlier) and every at: Int {
     if earlier.keeps(at) {
       @content(at) == earlier.content(if has_bit(bytes, at - to) { from + (at - to) } else { at })
+    }
+  }
+}
+
+// The same, for a step that widens.
+pub spec fn Mover.has_widened(self, earlier: Mover, step: Step) -> Bool {
+  :widened(from, narrow, signedness) = step.from else return false
+  @is_sound() and @keeps_the_same_as(earlier) and every at: Int {
+    if earlier.keeps(at) {
+      @content(at)
+        == if not step.writes(at) {
+          earlier.content(at)
+        } else if at < step.to + narrow {
+          earlier.content(from + (at - step.to))
+        } else {
+          content_above(earlier.content(from + narrow - 1), signedness)
+        }
     }
   }
 }

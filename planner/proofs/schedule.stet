@@ -8,7 +8,7 @@ pub spec fn carries_out(machine: Machine, job: Job, plan: Plan) -> Bool {
   lowest = floor - plan.scratch.stack_bytes
   (every instruction in plan.instructions { can_run(machine, instruction) })
     and moves_stack_pointer(plan.instructions, lowest - base, job.new_stack_pointer - base)
-    and plan.scratch.stack_bytes <= job.spare_stack
+    and plan.scratch.stack_bytes <= job.spare_stack + job.staging_stack
     and (every number in plan.scratch.registers {
       job.may_use(number)
         and not (any run in job.runs { number_at(run.to) == number })
@@ -19,11 +19,13 @@ pub spec fn carries_out(machine: Machine, job: Job, plan: Plan) -> Bool {
         }
     })
     and (every at in 0..address_limit {
-      is_settled =
-        goal(job.runs, at) != :original(at) or not is_written(plan.instructions, cell_at(at, base))
-      if is_settled and (in_register(at) or at >= job.new_stack_pointer) {
-        value_after(machine.kind, plan.instructions, cell_at(at, base))
-          == value_of(goal(job.runs, at), base)
+      value = value_after(machine.kind, plan.instructions, cell_at(at, base))
+      if in_register(at) or at >= job.new_stack_pointer {
+        if goal(job.runs, at) != :unmoved {
+          value == value_of(goal(job.runs, at), base)
+        } else {
+          job.may_write(at) or value == value_of(:original(at), base)
+        }
       }
     })
     and every cell: Cell {
@@ -31,7 +33,7 @@ pub spec fn carries_out(machine: Machine, job: Job, plan: Plan) -> Bool {
       if is_written(plan.instructions, cell) {
         0 <= at < address_limit
           and cell == cell_at(at, base)
-          and (goal(job.runs, at) != :original(at) or is_scratch(job, plan, at))
+          and (goal(job.runs, at) != :unmoved or is_scratch(job, plan, at))
       }
     }
 }
@@ -43,39 +45,78 @@ pub spec fn is_scratch(job: Job, plan: Plan, at: Int) -> Bool {
     and (plan.scratch.lists(number) or any run in job.runs { number_at(run.to) == number })
 }
 
-// `mover` has made the copies, and `code` is its code with the constants added.
-proof fn plan_carries_out(machine: Machine, job: Job, mover: Mover, code: Code, plan: Plan) {
-  require job.is_proper(machine), identical(mover.job, job), identical(mover.pool.machine, machine)
-  require mover.is_sound(), not mover.has_loan()
-  require every at in 0..address_limit {
-    if is_copied_to(job.runs, at) { mover.content(at) == goal(job.runs, at) }
-  }
-
-  require code.has_constants(mover.code, job.runs, address_limit),
-    code.is_for(job),
+proof fn plan_carries_out(machine: Machine, job: Job, pool: Pool, code: Code, plan: Plan) {
+  require job.is_proper(machine), pool.is_for(machine, job)
+  require code.kind == machine.kind,
+    code.does(machine, job),
     code.is_finished_as(job, plan.instructions)
   require plan.scratch.stack_bytes == floor - code.stack_pointer
   require every number in 0..max_registers {
-    has_bit(mover.pool.usable, number) == job.may_use(number)
-      and has_bit(mover.pool.destinations, number)
-        == (any run in job.runs { number_at(run.to) == number })
-      and plan.scratch.lists(number)
-        == (has_bit(code.registers_written, number)
-          and not has_bit(mover.pool.destinations, number))
+    plan.scratch.lists(number)
+      == (has_bit(code.registers_written, number) and not has_bit(pool.destinations, number))
   }
 
   claim carries_out(machine, job, plan)
 
-  only_writes_change_bytes(machine, code)
+  only_writes_change_bytes(code)
+  where_it_writes(machine, code)
+  runs_start_in_their_registers(machine, job)
   finished_code_matches(machine, job, code, plan.instructions)
   prove every at in 0..address_limit {
-    if code.has_written(at) {
-      goal(job.runs, at) != :original(at) or is_scratch(job, plan, at)
-    }
+    if code.has_written(at) { goal(job.runs, at) != :unmoved or is_scratch(job, plan, at) }
   }
 
   prove every at in 0..address_limit {
     is_written(plan.instructions, cell_at(at, job.old_stack_pointer)) == code.has_written(at)
+  }
+
+  prove every at in 0..address_limit { job.may_write(at) or code.content(at) == :original(at) }
+}
+
+spec fn can_start(machine: Machine, job: Job, pool: Pool) -> Bool {
+  job.is_proper(machine) and pool.is_for(machine, job) and pool.is_unused()
+}
+
+// Whether the code has made a job's copies, and whatever else the graph says is written.
+spec fn has_copies(code: Code, machine: Machine, job: Job, graph: Graph) -> Bool {
+  code.kind == :byte_addressed and code.keeps_to(machine, job) and every at: Int {
+    if is_copied_to(job.runs, at) or graph.has_written(at) {
+      code.content(at) == goal(job.runs, at)
+    }
+  }
+}
+
+proof fn copies_are_made(machine: Machine, job: Job, scheduler: Scheduler) {
+  spec mover = scheduler.mover
+
+  require scheduler.is_sound(), not mover.has_loan(), job.is_proper(machine)
+  require identical(mover.job, job), mover.pool.is_for(machine, job)
+  require every piece in scheduler.graph.progress() { is_finished(piece) }
+
+  claim has_copies(mover.code, machine, job, scheduler.graph)
+
+  only_copies_are_written(scheduler.graph)
+}
+
+proof fn rest_is_left(machine: Machine, job: Job, graph: Graph, code: Code, rest: [Run]) {
+  require job.is_proper(machine), has_copies(code, machine, job, graph), are_among(rest, job)
+  require every run in job.runs { rest.has(run) or graph.has_written_all_of(run) }
+  claim has_signs_below(code, machine, job, rest, 0)
+
+  goal_of_each_run(job.runs)
+  goal_of_each_run(rest)
+}
+
+proof fn constants_finish(machine: Machine, job: Job, rest: [Run], before: Code, after: Code) {
+  require job.is_proper(machine), are_among(rest, job)
+  require has_signs_below(before, machine, job, rest, address_limit)
+  require after.has_limits_of(before), after.has_constants(before, rest, address_limit)
+  claim after.does(machine, job)
+
+  goal_of_each_run(job.runs)
+  goal_of_each_run(rest)
+  prove every at: Int {
+    goal(rest, at) == :unmoved or goal(rest, at) == goal(job.runs, at)
   }
 }
 
@@ -159,7 +200,9 @@ spec fn Scheduler.has_delivered(
 ) -> Bool {
   earlier.graph.progress().get(index) is some(piece)
     and @has_moved_on(earlier)
-    and @graph.has_changed(earlier.graph, index, unread, held, piece.held_at)
+    and @graph.progress().get(index) is some(now)
+    and @graph.progress() == earlier.graph.progress()
+      .with_item_at(index, Piece { ..piece, unread, held, is_widened: now.is_widened })
     and (if piece.kind == :fill { @mover.takes_no_loan(earlier.mover) })
     and if earlier.expects(piece) { @mover.has_as_much_as(earlier.mover) }
 }
@@ -198,7 +241,7 @@ spec fn Scheduler.is_vacant(self, slot: Slot) -> Bool {
 
 // Whether a piece's destination can't be given out as scratch space.
 spec fn Scheduler.has_room_for(self, index: Int) -> Bool {
-  @graph.pieces.get(index) is some(piece) and every at in piece.to..piece.to + piece.width {
+  @graph.pieces.get(index) is some(piece) and every at in piece.to..piece.to + piece.full_width {
     is_real(@mover.pool.machine, at)
       and if in_register(at) { has_bit(@mover.pool.filled, number_at(at)) } else { at >= floor }
   }
@@ -226,7 +269,7 @@ proof fn piece_is_real(scheduler: Scheduler, index: Int) {
   require scheduler.is_sound()
 
   claim if scheduler.graph.pieces.get(index) is some(piece) {
-    (every at in piece.to..piece.to + piece.width {
+    (every at in piece.to..piece.to + piece.full_width {
       is_real(machine, at) and is_in_bounds(at) and area(at) == area(piece.to)
     })
       and every at in piece.from..piece.from + piece.width {
@@ -236,6 +279,10 @@ proof fn piece_is_real(scheduler: Scheduler, index: Int) {
 
   facts_of_piece(scheduler.graph, index)
   if scheduler.graph.pieces.get(index) is some(piece) {
+    prove every at in piece.to..piece.to + piece.full_width {
+      goal(scheduler.graph.runs, at) != :unmoved and is_real(machine, at) and is_in_bounds(at)
+    }
+
     prove every at in piece.from..piece.from + piece.width {
       goal(scheduler.graph.runs, piece.to + (at - piece.from)) == :original(at)
         and is_real(machine, at)
@@ -244,9 +291,38 @@ proof fn piece_is_real(scheduler: Scheduler, index: Int) {
   }
 }
 
+// Whether some bytes of a piece have been copied to its destination, or all of them widened there.
+spec fn has_put(
+  mover: Mover,
+  earlier: Mover,
+  piece: Piece,
+  from: Address,
+  bytes: Bits,
+  is_widened: Bool,
+) -> Bool {
+  if is_widened {
+    mover.has_widened(earlier, piece.widening(from))
+      and every byte in 0..64 { has_bit(bytes, byte) == (byte < piece.width) }
+  } else {
+    mover.has_copied_set(earlier, from, piece.to, bytes)
+  }
+}
+
+// Whether that writes an address.
+spec fn is_put(piece: Piece, bytes: Bits, is_widened: Bool, at: Int) -> Bool {
+  has_bit(bytes, at - piece.to) or (is_widened and piece.covers(at))
+}
+
 // Copying a piece's bytes to its destination disturbs nothing that has been written or is held.
-proof fn writing_is_sound(before: Scheduler, after: Scheduler, index: Int, from: Int, bytes: Bits) {
-  spec piece = before.graph.pieces[index]
+proof fn writing_is_sound(
+  before: Scheduler,
+  after: Scheduler,
+  index: Int,
+  from: Address,
+  bytes: Bits,
+  is_widened: Bool,
+) {
+  spec piece = before.graph.progress()[index]
 
   require before.is_sound(), before.has_room_for(index), after.holders == before.holders
   require every byte in 0..64 {
@@ -256,33 +332,43 @@ proof fn writing_is_sound(before: Scheduler, after: Scheduler, index: Int, from:
     }
   }
 
-  require after.mover.has_copied_set(before.mover, from, piece.to, bytes)
-  require after.graph.has_changed(
-    before.graph,
-    index,
-    piece.unread & ~bytes,
-    piece.held & ~bytes,
-    piece.held_at,
-  )
+  require has_put(after.mover, before.mover, piece, from, bytes, is_widened)
+  require after.graph.has_become(before.graph, index, Piece {
+    ..piece,
+    unread: piece.unread & ~bytes,
+    held: piece.held & ~bytes,
+    is_widened: piece.is_widened or is_widened,
+  })
 
   claim after.is_sound()
 
   facts_of_piece(before.graph, index)
+  prove after.mover.is_sound() and after.mover.keeps_the_same_as(before.mover)
   prove every at: Int {
-    if has_bit(bytes, at - piece.to) {
-      piece.covers(at)
-        and not before.graph.has_written(at)
-        and not before.mover.holds(at)
-        and before.mover.keeps(at)
+    if is_put(piece, bytes, is_widened, at) {
+      piece.covers(at) and not before.mover.holds(at) and before.mover.keeps(at)
     }
   }
 
   prove every at: Int {
-    after.graph.has_written(at) == (before.graph.has_written(at) or has_bit(bytes, at - piece.to))
+    after.graph.has_written(at)
+      == (before.graph.has_written(at) or is_put(piece, bytes, is_widened, at))
+  }
+
+  prove if is_widened {
+    before.mover.content(from + piece.width - 1) == :original(piece.from + piece.width - 1)
+  } by {
+    prove has_bit(bytes, piece.width - 1)
   }
 
   prove every at: Int {
-    if has_bit(bytes, at - piece.to) { after.mover.content(at) == goal(before.graph.runs, at) }
+    if is_put(piece, bytes, is_widened, at) {
+      after.mover.content(at) == goal(before.graph.runs, at)
+    } else if before.mover.keeps(at) {
+      after.mover.content(at) == before.mover.content(at)
+    }
+  } by {
+    cases is_widened
   }
 
   prove after.written_bytes_are_final()

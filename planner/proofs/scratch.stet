@@ -70,12 +70,10 @@ proof fn starts_supplied(machine: Machine, job: Job, scheduler: Scheduler) {
   require pool.filled == 0, pool.holding == 0, scheduler.mover.held_on_stack == 0
   require every number in 0..max_registers { has_bit(pool.usable, number) == job.may_use(number) }
 
-  claim if job.has_enough_scratch(machine) { scheduler.is_supplied() }
+  claim if job.has_room_for_copies(machine) { scheduler.is_supplied() }
 
   prove every index, piece in scheduler.graph.progress() {
-    0 <= piece.to < address_limit
-      and piece.from != piece.to
-      and goal(job.runs, piece.to) == :original(piece.from)
+    0 <= piece.to < address_limit and goal(job.runs, piece.to) == :original(piece.from)
   } by {
     facts_of_piece(scheduler.graph, index)
   }
@@ -112,9 +110,14 @@ proof fn writing_keeps_supplied(before: Scheduler, after: Scheduler, index: Int,
   require 0 <= index < before.graph.pieces.size,
     before.is_supplied(),
     after.mover.has_as_much_as(before.mover)
-  require after.mover.pool.awaiting == before.mover.pool.awaiting
-  require after.graph.progress() == before.graph.progress()
-    .with_item_at(index, Piece { ..was, unread: was.unread & ~bytes, held: was.held & ~bytes })
+  require after.mover.pool.awaiting == before.mover.pool.awaiting,
+    index < after.graph.progress().size
+  require after.graph.progress() == before.graph.progress().with_item_at(index, Piece {
+    ..was,
+    unread: was.unread & ~bytes,
+    held: was.held & ~bytes,
+    is_widened: after.graph.progress()[index].is_widened,
+  })
 
   claim after.is_supplied()
 
