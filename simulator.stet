@@ -5,11 +5,11 @@ pub module
 part proofs/simulator
 
 import ./effect {
-  Cell, Value, as_move, byte_of, cell, destroys, position_in, sign_byte, stack_pointer_after,
-  value_after,
+  Cell, Value, as_move, byte_of, cell, destination, destroys, is_bad_widening, wish, position_in,
+  sign_byte, stack_pointer_after, value_after,
 }
-import ./machine { Instruction, Kind, Machine, Place, can_widen, max_immediate }
-import ./request { Move }
+import ./machine { Instruction, Kind, Machine, Place, Signedness, can_widen, max_immediate }
+import ./request { Move, Request }
 
 // Why an instruction couldn't run. It has changed nothing.
 pub type Fault =

@@ -68,3 +68,74 @@ proof fn one_more_instruction(
   require after.has_stepped(before, instructions[instructions.size - 1])
   claim after.has_run(start, instructions)
 }
+
+pub spec fn above(at: Cell, bytes: Int) -> Cell {
+  match at {
+    :register(number, offset) => :register(number, offset + bytes)
+    :stack(position) => :stack(position + bytes)
+  }
+}
+
+// One byte of a number that has `count` of them, or 0 if it's beyond those.
+pub spec fn Simulator.digit(self, at: Cell, count: Int, byte: Int) -> Int {
+  if byte < count and @byte_at(above(at, byte)) is some(digit) { digit } else { 0 }
+}
+
+// The little-endian number in the `count` bytes from a cell on, which are eight at most.
+pub spec fn Simulator.unsigned_at(self, at: Cell, count: Int) -> Int {
+  @digit(at, count, 0)
+    + @digit(at, count, 1) * (1 << 8)
+    + @digit(at, count, 2) * (1 << 16)
+    + @digit(at, count, 3) * (1 << 24)
+    + @digit(at, count, 4) * (1 << 32)
+    + @digit(at, count, 5) * (1 << 40)
+    + @digit(at, count, 6) * (1 << 48)
+    + @digit(at, count, 7) * (1 << 56)
+}
+
+// The same, in two's complement if it's signed.
+pub spec fn Simulator.number_at(self, at: Cell, count: Int, signedness: Signedness) -> Int {
+  range = match count {
+    1 => 1 << 8
+    2 => 1 << 16
+    4 => 1 << 32
+    else => (1 << 32) * (1 << 32)
+  }
+
+  number = @unsigned_at(at, count)
+  if signedness == :signed and 2 * number >= range { number - range } else { number }
+}
+
+// A widened argument whose bytes are as its move wishes, which is what `plan` claims, is the same
+// number as its source was.
+pub proof fn widening_keeps_the_number(
+  start: Simulator,
+  end: Simulator,
+  request: Request,
+  move: Move,
+) {
+  require not is_bad_widening(move)
+  require every byte in 0..move.width {
+    end.has_value(start, destination(request, move, byte), wish(move, byte))
+  }
+
+  claim if move.from is :widened(from) {
+    end.number_at(start.locate(destination(request, move, 0)), move.width, from.signedness)
+      == start.number_at(start.locate(cell(from.place, 0, 0)), from.width, from.signedness)
+  }
+
+  if move.from is :widened(from) {
+    to = start.locate(destination(request, move, 0))
+    source = start.locate(cell(from.place, 0, 0))
+    top = start.byte_at(start.locate(cell(from.place, 0, from.width - 1))) else 0
+    added = if from.signedness == :signed { sign_byte(top) } else { 0 }
+    prove every byte in 0..move.width {
+      end.digit(to, move.width, byte)
+        == if byte < from.width { start.digit(source, from.width, byte) } else { added }
+    } by {
+      prove end.has_value(start, destination(request, move, byte), wish(move, byte))
+    }
+
+    prove top == start.digit(source, from.width, from.width - 1)
+  }
+}
