@@ -1,19 +1,22 @@
 // Times the planner, and shows how long its plans are and how much scratch space they take.
 
 import random { Rng }
-import ../machine { Machine, Place, Width, register, stack }
-import ../request { Move, Request, constant, move }
+import ../machine { Kind, Machine, Place, Width, register, stack }
+import ../request { Move, Request, constant, move, widen }
 import ../shuffle
 
 const general = 16
 const argument_registers = 6
 
-fn x86_64() -> Machine {
-  Machine.new(List.filled(general, Width(8)) + List.filled(16, Width(16)))
+// Four of the widest register, which is enough for any request.
+const spare_stack = 64
+
+fn x86_64(kind: Kind) -> Machine {
+  Machine.new(List.filled(general, Width(8)) + List.filled(16, Width(16)), kind)
 }
 
 fn request_for(take moves: List<Move>, old_stack: Size, new_stack: Size) -> Request {
-  Request { moves, protected: [10, 11, 12, 13, 14, 15], old_stack, new_stack }
+  Request { moves, protected: [10, 11, 12, 13, 14, 15], old_stack, new_stack, spare_stack }
 }
 
 fn word(position: Size) -> Place {
@@ -44,6 +47,12 @@ fn shuffled_words(edit rng: Rng, count: Size) -> Request {
   request_for(moves, stack_for(count), stack_for(count))
 }
 
+fn widened_words(edit rng: Rng, count: Size) -> Request {
+  order = random_order(edit rng, count)
+  moves = List.filled_by(count, n => widen(word(order[n]), word(n), 4, 8, :signed))
+  request_for(moves, stack_for(count), stack_for(count))
+}
+
 // Packed records on the stack, each of up to 48 bytes and a multiple of `grain`, in a new order.
 fn shuffled_records(edit rng: Rng, count: Size, grain: Size) -> Request {
   var starts: List<Size> = [0]
@@ -63,8 +72,8 @@ fn swapped_blocks(first: Size, second: Size) -> Request {
   request_for(moves, first + second, first + second)
 }
 
-fn report(name: Str, requests: [Request]) {
-  machine = x86_64()
+fn report(name: Str, requests: [Request], kind: Kind = :byte_addressed) {
+  machine = x86_64(kind)
   var plans = 0, instructions = 0, bytes = 0, most_scratch = 0
   start = Clock.monotonic()
   while Clock.monotonic() - start < 300ms {
@@ -114,4 +123,15 @@ fn main() {
 
   report("3 bytes swapped with 1 MB", [swapped_blocks(3, 1_000_000)])
   report("1 MB swapped with a byte more", [swapped_blocks(1_000_000, 1_000_001)])
+
+  Console.print("with whole registers:")
+  whole = Kind.whole_register
+  report("12 words shuffled", List.filled_by(500, _ => shuffled_words(edit rng, 12)), whole)
+  report("12 shuffled and widened", List.filled_by(500, _ => widened_words(edit rng, 12)), whole)
+  report(
+    "8 records of 4-byte units",
+    List.filled_by(500, _ => shuffled_records(edit rng, 8, 4)),
+    whole,
+  )
+  report("1,000,000 shuffled and widened", [widened_words(edit rng, 1_000_000)], whole)
 }

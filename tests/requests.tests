@@ -172,6 +172,11 @@ test "a move whose offset is larger than any stack is refused" {
   far = stack(each((1 << 56) + 1, 1 << 58))
   moves = [constant(0, register(0), 1), each(move(far, register(1), 8), move(far, far, 8))]
   expect plan(Machine.new([8, 8]), Request { moves, protected: [] }) fails :outside_stack(1)
+
+  widening = [widen(far, register(1), 4, 8, :signed)]
+  expect plan(Machine.new([8, 8]), Request { moves: widening, protected: [] }) fails :outside_stack(
+    0
+  )
 }
 
 // Fails with a StopReport if planning takes more than a little memory.

@@ -279,6 +279,7 @@ fn stretched(edit rng: Rng, take request: Request) -> Request {
   var old_end = request.old_stack
   for wanted in request.moves {
     if wanted.from is :place(from) { old_end = max(old_end, stack_offset(from)) }
+    if wanted.from is :widened(from) { old_end = max(old_end, stack_offset(from.place)) }
   }
 
   old_gap = pick(edit rng, [0, most - old_end, most - old_end - rng.below(200)])
@@ -287,6 +288,7 @@ fn stretched(edit rng: Rng, take request: Request) -> Request {
   request.new_stack += new_gap
   for edit wanted in request.moves {
     if wanted.from is :place(from) { wanted.from = :place(raised(from, old_gap)) }
+    if edit wanted.from is :widened(from) { from.place = raised(from.place, old_gap) }
     wanted.to = raised(wanted.to, new_gap)
   }
 
@@ -300,6 +302,20 @@ test "a request is met however far its bytes are from the stack pointers" (seed:
     case.request.spare_stack = pick(edit rng, [2, 1 << 56])
     if not case.has_usable_register() { case.widths.push(8) }
     machine = Machine.new(case.widths)
+    request = stretched(edit rng, case.request)
+    expect_right(machine, request, plan(machine, request))
+  }
+}
+
+test "so is one that widens, on either kind of machine" (seed: u64) {
+  var rng = random.new(seed)
+  for _ in 0..cases_per_seed {
+    var case = random_case(edit rng)
+    case.add_widenings(edit rng)
+    if rng.chance(0.5) { case.make_whole() }
+    case.request.spare_stack = 1 << 56
+    if not case.has_usable_register() { case.widths.push(8) }
+    machine = Machine.new(case.widths, case.kind)
     request = stretched(edit rng, case.request)
     expect_right(machine, request, plan(machine, request))
   }
