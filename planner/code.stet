@@ -166,11 +166,6 @@ pub fn Code.set_constants(edit self, runs: [Run]) {
     }
 
     while end < run.end() {
-      invariant 0 <= count < max_immediate
-        and count <= end
-        and run.to <= end <= run.to + run.width
-        and fits(gathered, count)
-
       invariant @has_constants(old self, runs, end - count)
 
       added = min(max_immediate - count, run.end() - end)

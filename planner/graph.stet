@@ -326,7 +326,6 @@ pub fn Graph.mark_widened(edit self, index: Int) {
   spec widened = Piece { ..(old self).progress()[index], is_widened: true }
   claim @has_become(old self, index, widened)
 
-  proof facts_of_piece(self, index)
   proof one_piece_changes(@runs, @progress(), index, widened)
   @pieces[index].is_widened = true
   prove @progress() == (old self).progress().with_item_at(index, widened)
@@ -339,10 +338,7 @@ pub fn Graph.without_widened(self, runs: [Run]) -> List<Run> {
   claim every run in runs { result.has(run) or @has_written_all_of(run) }
 
   var rest = List<Run>()
-  for index, run in runs {
-    invariant are_apart(rest) and every kept in rest { runs[..index].has(kept) }
-    invariant every done in runs[..index] { rest.has(done) or @has_written_all_of(done) }
-
+  for run in runs {
     if not @has_widened(run) { rest.push(run) }
   }
 

@@ -60,7 +60,6 @@ pub fn Mover.copy_ranges(edit self, from: Address, to: Address, bytes: Bits) fai
   var left = bytes
   while left != 0 {
     invariant left & ~bytes == 0 and @has_copied_set(old self, from, to, bytes & ~left)
-    invariant if in_register(to + max_width) { @takes_no_loan(old self) }
     invariant every waiting in 0..64 {
       every done in 0..64 {
         if has_bit(left, waiting) and has_bit(bytes & ~left, done) {
@@ -145,7 +144,6 @@ pub fn Mover.widen(edit self, step: Step) -> Bool {
 
   prove @code.content(source + step.source_width() - 1)
     == (old self).content(source + step.source_width() - 1)
-  prove every at in step.to..step.to + step.width { not @is_on_loan(at) }
   if is_register(step.to) {
     @code.add(step)
     return true

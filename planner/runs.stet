@@ -76,10 +76,6 @@ pub fn prepare(machine: Machine, request: Request) -> Job fails Refusal {
         and (job.widens or run.from != :address(run.to))
     }
 
-    invariant every register in 0..64 {
-      has(job.in_place, register) == any done in request.moves[..index] { stays_in(done, register) }
-    }
-
     run = job.checked_run(machine, request, index)
     move = request.moves[index]
     if not run.is_in_place() { moved += move.width }
@@ -243,8 +239,6 @@ fn Job.sort_runs(edit self) {
   prove every run in given { sorted.has(run) }
   prove every run in sorted { given.has(run) }
   if @widens { @spare_arguments_in_place() }
-  prove @runs.size == sorted.size
-    and every at in 0..sorted.size { @runs[at].is_or_spares(sorted[at], @in_place) }
 }
 
 // A widening that starts at its own source writes those bytes again, unless they may belong to an
@@ -263,7 +257,6 @@ fn Job.spare_arguments_in_place(edit self) {
   // Where the runs so far end.
   var end = 0
   for index in 0..@runs.size {
-    invariant every later in index..given.size { @runs[later] == given[later] }
     invariant every at in 0..index {
       @runs[at].is_or_spares(given[at], @in_place)
         and given[at].to + given[at].width <= end

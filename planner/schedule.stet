@@ -131,11 +131,7 @@ fn draft(machine: Machine, job: Job, pool: Pool, relay_width: Width) -> Code fai
     code.set_constants(rest)
     proof constants_finish(machine, job, rest, signed, code)
   } else {
-    proof goal_of_each_run(job.runs)
-    prove has_signs_below(code, machine, job, job.runs, address_limit)
-    spec copied = code
     code.set_constants(job.runs)
-    proof constants_finish(machine, job, job.runs, copied, code)
   }
 
   code
@@ -182,7 +178,6 @@ fn Scheduler.move_pieces(edit self) {
 
   @mover.end_loan()
   for index in 0..@graph.pieces.size {
-    invariant @has_moved_on(old self) and not @mover.has_loan()
     invariant every at, piece in @graph.progress() {
       is_finished(piece) or (at >= index and piece.kind == :fill and not piece.is_in_the_way)
     }

@@ -9,8 +9,8 @@ part proofs/whole
 
 import ../machine { Machine, Register, Width, max_immediate, max_registers, max_width }
 import ./address {
-  Address, floor, in_register, is_real, number_at, offset_at, is_inside_register, is_register,
-  lane_at, register_at, same_register, start_of,
+  Address, floor, in_register, is_inside_register, is_real, is_register, lane_at, number_at,
+  offset_at, register_at, same_register, start_of,
 }
 import ./bits { Bits, has, narrowest_holding, only, span }
 import ./code { Code, Step, content_after, content_is_after_every_step, facts_of_step }
@@ -74,7 +74,6 @@ pub fn rewrite(machine: Machine, job: Job, pool: Pool, draft: Code) -> Code fail
   claim if succeeds { result.kind == :whole_register and result.does(machine, job) }
   claim if job.has_enough_scratch(machine) { succeeds }
 
-  proof content_is_after_every_step(draft)
   var rewriter = Rewriter {
     machine,
     job: proof_only(job),
@@ -87,10 +86,8 @@ pub fn rewrite(machine: Machine, job: Job, pool: Pool, draft: Code) -> Code fail
   prove if job.has_enough_scratch(machine) { rewriter.has_room(draft.stack_pointer, 2) }
   for index, needs in needs_after_each_step(job, draft) {
     invariant rewriter.is_sound() and rewriter.has_caught_up(draft, index)
-    invariant identical(rewriter.machine, machine) and identical(rewriter.job, job)
 
     spec before = rewriter
-    prove if job.has_enough_scratch(machine) { rewriter.has_room(draft.stack_pointer, 2) }
     step = draft.step(index)
     proof step_can_be_made(rewriter, draft, index)
     rewriter.add(step, needs, draft.stack_pointer)

@@ -108,9 +108,6 @@ proof fn destination_is_right(
   claim value_after(machine.kind, made.instructions, at) == wish(move, byte)
 
   byte_matches(machine, request, job, move, byte)
-  prove if goal(job.runs, target(request, move, byte)) == :unmoved {
-    not is_scratch(job, made, target(request, move, byte))
-  }
 }
 
 proof fn listed_registers_are_scratch(machine: Machine, request: Request, job: Job, made: Plan) {

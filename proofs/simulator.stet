@@ -132,10 +132,6 @@ pub proof fn widening_keeps_the_number(
     prove every byte in 0..move.width {
       end.digit(to, move.width, byte)
         == if byte < from.width { start.digit(source, from.width, byte) } else { added }
-    } by {
-      prove end.has_value(start, destination(request, move, byte), wish(move, byte))
     }
-
-    prove top == start.digit(source, from.width, from.width - 1)
   }
 }

@@ -61,7 +61,11 @@ pub spec fn Step.stays_above(self, top: Int) -> Bool {
 spec fn registers_of(steps: [Step]) -> Bits {
   last = steps.last() else return 0
   earlier = registers_of(steps[..steps.size - 1])
-  if 0 <= last.to and in_register(last.to) { earlier | only(number_at(last.to)) } else { earlier }
+  if 0 <= last.to and in_register(last.to) {
+    earlier | (u64(1) << number_at(last.to))
+  } else {
+    earlier
+  }
 }
 
 proof fn registers_are_written(steps: [Step]) {

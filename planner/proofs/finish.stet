@@ -235,7 +235,6 @@ pub proof fn only_writes_change_bytes(code: Code) {
   } by {
     unwritten_is_original(code.kind, code.steps(), at)
     registers_are_written(code.steps())
-    prove every index in 0..code.instructions.size { code.steps()[index].to >= 0 }
   }
 }
 
@@ -275,7 +274,5 @@ pub proof fn where_it_writes(machine: Machine, code: Code) {
       } else {
         step.to >= code.stack_pointer
       }
-  } by {
-    instruction_can_run(machine, code, index)
   }
 }

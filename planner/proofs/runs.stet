@@ -325,13 +325,6 @@ pub spec fn Job.keeps_arguments_of(self, request: Request) -> Bool {
   }
 }
 
-spec fn stays_in(move: Move, register: Int) -> Bool {
-  move.width > 0
-    and move.from == :place(move.to)
-    and move.to is :register(lane)
-    and lane.register == register
-}
-
 proof fn no_argument_is_destroyed(machine: Machine, request: Request, job: Job) {
   require job.keeps_arguments_of(request), cover_moves(job.runs, request, request.moves.size)
   require every run in job.runs {
@@ -341,10 +334,6 @@ proof fn no_argument_is_destroyed(machine: Machine, request: Request, job: Job) 
   }
 
   claim every move in request.moves { not destroys_argument(machine, request, move) }
-
-  prove every run in job.runs {
-    not destroys_argument(machine, request, request.moves[run.move])
-  }
 }
 
 proof fn sorting_keeps_moves(
@@ -424,7 +413,6 @@ proof fn conflicts_are_real(machine: Machine, request: Request, runs: [Run]) {
   } by {
     if b.covers(at) {
       run_meets_its_move(machine, request, a, at)
-      run_meets_its_move(machine, request, b, at)
       first = request.moves[a.move]
       second = request.moves[b.move]
       bytes_compare_alike(
@@ -466,14 +454,6 @@ proof fn joined_runs_match(machine: Machine, request: Request, given: [Run], job
     }
   } by {
     run_meets_its_move(machine, request, run, at)
-  }
-
-  prove every index, move in request.moves {
-    every byte in 0..move.width {
-      any run in given {
-        run.move == index and run.covers(target(request, move, byte))
-      }
-    }
   }
 }
 

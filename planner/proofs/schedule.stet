@@ -357,8 +357,6 @@ proof fn writing_is_sound(
 
   prove if is_widened {
     before.mover.content(from + piece.width - 1) == :original(piece.from + piece.width - 1)
-  } by {
-    prove has_bit(bytes, piece.width - 1)
   }
 
   prove every at: Int {
@@ -367,12 +365,9 @@ proof fn writing_is_sound(
     } else if before.mover.keeps(at) {
       after.mover.content(at) == before.mover.content(at)
     }
-  } by {
-    cases is_widened
   }
 
   prove after.written_bytes_are_final()
-  prove after.other_sources_are_intact()
   prove every other in 0..before.graph.pieces.size { after.has_held_bytes_of(other) } by {
     held_bytes_stay(before, after, other)
   }

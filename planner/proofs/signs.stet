@@ -100,7 +100,6 @@ proof fn facts_of_sign(
     goal(job.runs, at) != :unmoved and is_real(machine, at) and is_in_bounds(at)
   }
 
-  prove is_real(machine, run.to - 1) and is_in_bounds(run.to - 1)
   bytes_are_together(machine, run.to - 1, run.to + run.width)
 }
 

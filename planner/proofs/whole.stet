@@ -33,7 +33,6 @@ proof fn padding_fits(machine: Machine, job: Job, index: Int, start: Int, width:
   last = run.to + run.width - 1
   prove goal(job.runs, last) == run.content_at(last) and is_real(machine, last)
   prove number_at(last) == number_at(start) and number_at(run.to) == number_at(start)
-  prove machine.widths[number_at(start)] is 1 | 2 | 4 | 8 | 16 | 32 | 64
 }
 
 proof fn padding_is_sound(machine: Machine, before: Job, after: Job, index: Int, width: Size) {
@@ -259,40 +258,6 @@ proof fn patch_makes_step(
 
   prove every at in step.to..step.to + step.width {
     saved.result_of(step, at) == before.result_of(step, at)
-  } by {
-    if step.source() is some(from) {
-      source = from + min(at - step.to, step.source_width() - 1)
-      prove in_register(source) or source >= top
-      prove saved.content(source) == before.content(source)
-    }
-  }
-
-  prove every at in step.to..step.to + step.width {
-    after.content(at) == saved.result_of(step, at)
-  } by {
-    copy_at = image + lane.offset + (at - step.to)
-    prove step.to == start_of(lane.register) + lane.offset
-    prove after.content(at) == patched.content(copy_at)
-    prove patched.content(copy_at) == saved.result_of(step, at)
-  }
-
-  prove every at: Int {
-    if 0 <= at
-        and number_at(at) == lane.register
-        and has_bit(kept, offset_at(at))
-        and not step.writes(at) {
-      after.content(at) == before.content(at)
-    }
-  } by {
-    if 0 <= at
-        and number_at(at) == lane.register
-        and has_bit(kept, offset_at(at))
-        and not step.writes(at) {
-      kept_at = image + offset_at(at)
-      prove offset_at(at) < kept.bit_width() and at == start_of(lane.register) + offset_at(at)
-      prove after.content(at) == patched.content(kept_at)
-      prove patched.content(kept_at) == saved.content(kept_at)
-    }
   }
 }
 
@@ -325,14 +290,10 @@ proof fn all_steps_are_made(rewriter: Rewriter, draft: Code) {
     goal(job.runs, at) == :unmoved or rewriter.code.content(at) == goal(job.runs, at)
   }
 
-  content_is_after_every_step(draft)
   prove draft.steps()[..draft.steps().size] == draft.steps()
-  prove every at: Int {
-    goal(job.runs, at) == :unmoved or is_live(job, draft.steps(), draft.steps().size, at)
-  }
 }
 
 proof fn parts_fit(whole: Width, part: Width, done: Int) {
   require part <= whole, 0 <= done < whole, done % part == 0
-  claim done + part <= whole and (done + part) % part == 0 by { cases part }
+  claim done + part <= whole and (done + part) % part == 0
 }
