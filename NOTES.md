@@ -4,6 +4,7 @@
 - **Is a call ordinary if its two areas differ in size by something other than a multiple of 8?** I took it that it isn't, since the slots of both can't then be aligned. It gets a right plan, but that may be longer or use the spare stack.
 - **Which registers are the "two free" ones of an ordinary call?** I took them to be registers that are neither protected nor named by a move.
 - **What if a widening starts at its own source, and another move keeps those bytes in place?** Rule 3 wins, so only the added bytes are written. In a register of a whole-register machine that can't be done, and the widening is refused.
+- **Should the message of `not_enough_scratch` change?** It suggests a free register, though a whole-register machine may need spare stack instead. I left it, since today's requests have to get exactly today's refusals.
 
 ## Rules that must always hold
 1. Every destination ends up with exactly its source's original value, or its constant, however the locations overlap. On a whole-register machine, that's so whatever a write leaves in the rest of its register.

@@ -1,5 +1,5 @@
 # shuffle
-Rearranges arguments that are already in registers and stack slots into another function's layout, as a tail call or a callback adapter has to. You say where each argument is and where it should be. It orders the moves, breaks their cycles and combines adjacent copies, and returns instructions for a simulated machine with the scratch space that they need.
+Rearranges arguments that are already in registers and stack slots into another function's layout, as a tail call or a callback adapter has to. You say where each argument is and where it should be. It orders the moves, breaks their cycles, combines adjacent copies and widens narrow integers, and returns instructions for a simulated machine with the scratch space that they need.
 
 Add it to a program with `stet add DIR local/shuffle`, where DIR is this folder.
 
@@ -42,29 +42,39 @@ demo/main.stet also runs its plan on the simulator. Build it with `stet build de
 
 ## The request
 - **The moves take effect at once.** They may have any width and overlap in any way. `register(2, offset: 4)` is a part of a register, and an argument that's spread over several places takes a move for each.
+- **`widen(from, to, 4, 8, :signed)`** widens an integer of 1, 2 or 4 bytes to a larger 2, 4 or 8, `:signed` or `:unsigned`, between any places. It's never an argument in place, even if it starts at its own source.
 - **List everything that has to survive,** even if it stays where it is, such as a return address or a register with the address to jump to. Any register that isn't `protected` may be overwritten, as may the bytes of a destination register that no move names.
 - **The old and new argument areas end at the same address,** where the caller's own bytes start. A source on the stack is measured from the old stack pointer, and a destination from the new one. A source may be in the caller's bytes, so an adapter that builds a new area and leaves the old one alone sets `old_stack` to 0.
 - **`spare_stack`** offers bytes below both areas as scratch space. It's 0 unless you set it.
-- **`max_moved_bytes`** limits the total width of the moves that aren't in place, so that a wild width can't use up your memory. It's 8 MiB unless you set it. Swapping two blocks of that total takes about 200 MB to plan with 8-byte registers, and more with narrower ones.
+- **`max_moved_bytes`** limits the total width of the moves that aren't in place, so that a wild width can't use up your memory. It's 8 MiB unless you set it. Swapping two blocks of that total takes about 230 MB to plan with 8-byte registers, and more with narrower ones. On a whole-register machine, a request can take up to three times as much memory as on the default one.
 
-`plan` fails with a `Refusal` if a move names register bytes that don't exist or a stack offset over 2^56, would overwrite something protected, has a constant that doesn't fit or contradicts another move, if the moves add up to more than `max_moved_bytes`, or if there's not enough scratch space.
+`plan` fails with a `Refusal` if a move names register bytes that don't exist or a stack offset over 2^56, would overwrite something protected, has a constant that doesn't fit, widens between other widths or contradicts another move, if the moves add up to more than `max_moved_bytes`, or if there's not enough scratch space. On a whole-register machine, it also refuses a move into a register that holds an argument in place.
 
 ## The machine
-It has up to 64 registers, each a power of two from 1 to 64 bytes wide. Its instructions are `move`, `load`, `store`, `set` and `adjust_stack` (machine.stet). An instruction changes only the bytes that it names, and nothing has to be aligned, so a code generator for a real machine has to allow for both.
+It has up to 64 registers, each a power of two from 1 to 64 bytes wide. Its instructions are `move`, `load`, `store`, `set`, `widen` and `adjust_stack` (machine.stet). A `widen` goes from a register or the stack into a register, and prints as `sext.1.8 r0 -> r1` or `zext.4.8 [sp+8] -> r0`. Nothing has to be aligned, so a code generator for a real machine has to allow for that.
+
+There are two kinds:
+- **`Machine.new(widths)`** is byte-addressed. An instruction can name any bytes of a register, and changes only those.
+- **`Machine.new(widths, :whole_register)`** is like a real processor. An instruction names a register only at its first byte, and a write destroys the rest of it. The simulator leaves junk there, and faults on any other offset. A request may still name any bytes of a register, and such pieces may go through the spare stack. A load may take in bytes that no move names, but never the caller's own.
 
 ## Scratch space
-Either of these is enough for any request, however large:
+On a byte-addressed machine, either of these is enough for any request that widens nothing, however large:
 - One register of two bytes or more that's neither protected nor named by a move.
 - Two bytes of `spare_stack`, and one register that's neither protected nor holding an argument that's in place.
 
+For a request that widens, or is for a whole-register machine, this is enough, and no plan takes more stack:
+- `spare_stack` of four times the widest register, and one register that's neither protected nor holding an argument that's in place, and is as wide as every widening. The message of `not_enough_scratch` suggests a free register, which may not help here.
+
 Many requests need less. With less, though, a refusal means that the planner found no way, and not that there is none.
 
-More free registers of the widest kind usually give shorter plans, up to about four. One of another width can make a plan longer, since any free register is used before the stack, however narrow it is. Swapping two 64-byte registers takes 5 instructions through the spare stack, and 192 if a 1-byte register is free. To avoid that, protect the narrow one. A plan never takes more stack than twice the widest register.
+More free registers of the widest kind usually give shorter plans, up to about four. One of another width can make a plan longer, since any free register is used before the stack, however narrow it is. Swapping two 64-byte registers takes 5 instructions through the spare stack, and 192 if a 1-byte register is free. To avoid that, protect the narrow one. For plain moves on a byte-addressed machine, a plan never takes more stack than twice the widest register.
+
+In an *ordinary call*, each argument is 1, 2, 4 or 8 bytes, and has the start of a register or of an aligned 8-byte slot to itself. On a whole-register machine with two free 8-byte registers, such a call uses no spare stack. If no register is wider, it takes at most one instruction for each argument that moves, one more for each that reaches the stack from the stack or widened, and one more for each cycle, besides adjusting the stack pointer.
 
 Plans aren't always the shortest possible. A crowded area whose pieces have odd sizes may be moved a byte at a time, however much room there is, and that can start at a few hundred bytes.
 
 ## Speed
-These are from bench/main.stet, which plans for registers like those of x86-64. Some runs took up to half as long again. Time and memory grow with the number of bytes that have to move, and not with the size of the stack.
+These are from bench/main.stet, which plans for registers like those of x86-64. Some runs took over twice as long. Time and memory grow with the number of bytes that have to move, and not with the size of the stack.
 
 | Request | Time to plan | Instructions |
 |-|-:|-:|
@@ -73,19 +83,22 @@ These are from bench/main.stet, which plans for registers like those of x86-64. 
 | 8 records of up to 48 bytes shuffled, in 4-byte units | 1.9 µs | 42 |
 | 1,000,000 words shuffled | 1.1 s | 2,000,000 |
 
+On a whole-register machine, these take up to twice as long, since the plan is drafted by the byte and then rewritten. If that plan needs spare stack and some register is wider than 8 bytes, it's tried a second time, a word at a time.
+
 ## What's proved and what's tested
 The claims are on `plan`, in shuffle.stet. They use the words in effect.stet, which says what each instruction does to each byte.
 
-**Proved of every plan that's returned,** for any machine, request and values:
-- Every destination ends up with its source's original value, or its constant, and none is lost below the stack pointer on the way.
-- No instruction writes a protected register, the caller's stack, or an argument that's in place.
-- It writes only destination bytes and scratch space. That's the stack bytes and registers that it reports, and any destination register that holds no argument in place. Each register that it reports is one that it writes, and it takes no more stack than was offered.
+**Proved of every plan that's returned,** for any machine of either kind, and any request and values:
+- Every destination ends up with its source's original value, or its constant, and none is lost below the stack pointer on the way. On a whole-register machine, that's so whatever a write leaves in the rest of its register.
+- A widened argument gets its source's original bytes, and then zeros or their sign. That makes it the same number (`widening_keeps_the_number`, in proofs/simulator.stet).
+- No instruction writes a protected register, the caller's stack, or an argument that's in place. On a whole-register machine, none writes any of a register that holds one.
+- It writes only destination bytes and scratch space. That's the stack bytes and registers that it reports, and any destination register that holds no argument in place. Each register that it reports is one that it writes, and it takes no more stack than was offered. If it widens or is for whole registers, it takes no more than four times the widest register.
 - The stack pointer goes just low enough to cover both areas and the reported stack bytes, and ends at the start of the new area. It only falls in the first instruction and rises in the last.
-- Each instruction names only register bytes that the machine has, and its constant fits.
+- Each instruction names only register bytes that the machine has, and only first bytes on a whole-register machine. Its constant fits, and it widens only between the widths above.
 
 **Proved of refusals:**
 - A request that has a fault never gets a plan, and a refusal never names a fault that the request doesn't have.
-- With either amount of scratch space above, a request is never refused for lack of it.
+- With the scratch space that's called enough for it above, a request is never refused for lack of it.
 
 **Proved of the simulator:** a run that has no fault leaves each byte as effect.stet says.
 
@@ -99,7 +112,9 @@ So a slip in the order would be a panic, and never a wrong plan. Indexes and sum
 **Only tested:**
 - That `plan` always finishes, and never panics. This is tried on random, crowded requests, whose plans are also checked against a separate model and run on the simulator, with no fault. They're checked against the model at the largest offsets too.
 - That plans are short, and combine adjacent copies and constants. With two spare registers, no shuffle of five words takes more instructions than the textbook method. Where pieces don't line up, some swapped blocks and shuffled records have limits on their length (tests/lengths.tests).
-- That plans take little scratch space: at most four registers for a tangle on the stack, no more stack than twice the widest register, and none that's reported and never used.
-- That a plan only reads stack bytes that are a move's source, or that it has written itself.
-- That the simulator has a fault just when it should, and that the faulty instruction changes nothing.
+- That an ordinary call uses no spare stack, and keeps to its number of instructions (tests/ordinary.tests).
+- That plans take little scratch space: none that's reported and never used, and for plain moves on a byte-addressed machine, at most four registers for a tangle on the stack and no more stack than twice the widest register.
+- That a plan only reads stack bytes that are a move's source, or that it has written itself. On a whole-register machine, that of the caller's own bytes it reads only sources.
+- That the simulator has a fault just when it should, that the faulty instruction changes nothing, and that it leaves junk in the rest of a whole register.
 - That the order of the moves doesn't change the plan.
+- That on a byte-addressed machine, a request that widens nothing gets the plan or refusal that it got before there was widening or another kind of machine. A checksum of 3,000 of them is kept in tests/tangles.tests.
