@@ -1,26 +1,25 @@
 # Notes
 
 ## Open questions about the spec
-- **Is a call ordinary if its two areas differ in size by something other than a multiple of 8?** I took it that it isn't, since the slots of both can't then be aligned. It gets a right plan, but that may be longer or use the spare stack.
-- **Which registers are the "two free" ones of an ordinary call?** I took them to be registers that are neither protected nor named by a move.
-- **What if a widening starts at its own source, and another move keeps those bytes in place?** Rule 3 wins, so only the added bytes are written. In a register of a whole-register machine that can't be done, and the widening is refused.
-- **Should the message of `not_enough_scratch` change?** It suggests a free register, though a whole-register machine may need spare stack instead. I left it, since today's requests have to get exactly today's refusals.
+- **What if the padding doesn't fit in the spare stack?** The ticket doesn't say. I kept rule 4, since bytes that weren't offered may belong to someone else. So with an alignment of 16, a swap that has 8 spare bytes and no free register is refused. The stack that's enough for rule 7 then has to be rounded up to a multiple of the alignment too, since the only other way to meet such a request is a plan that faults.
 
 ## Rules that must always hold
 1. Every destination ends up with exactly its source's original value, or its constant, however the locations overlap. On a whole-register machine, that's so whatever a write leaves in the rest of its register.
 2. A protected register is never written, and nor is any byte of the caller's own stack.
 3. An argument that's already in place is never moved. On a whole-register machine, its register isn't written at all.
-4. A plan uses only the scratch space that it reports, and that's never more than I offered. If it would need more, I get a refusal.
+4. A plan uses only the scratch space that it reports, and that's never more than I offered. If it would need more, I get a refusal. The padding that aligns the stack counts.
 5. The stack pointer ends where the new layout needs it, and nothing that's needed is ever left below it.
 6. A request that can't be met, such as two values for one place, is refused and never half obeyed.
 7. A request that has no fault is never refused, if it leaves the scratch space that README.md calls enough for its kind.
 8. A widened argument is the same number as its source's original value, however the locations overlap.
 9. On a whole-register machine, an instruction names a register only at its first byte.
 10. Of the caller's own bytes, a plan reads only sources. It never writes padding in a stack slot.
-11. On the default machine, a request that widens nothing gets exactly the plan or refusal that it got before there were whole-register machines and widening.
+11. On the default machine, a request that widens nothing gets exactly the plan or refusal that it got before there were whole-register machines and widening, apart from the wording of `not_enough_scratch`.
+12. After every instruction of a plan, the stack pointer is a multiple of the machine's stack alignment away from where it began.
+13. With an alignment of 1, every request gets exactly the plan or refusal that it got before there were alignments, apart from that same wording.
 
 ## Other rules
-- Both kinds of machine load and store, and have no swap and no copy from stack to stack. Nothing has to be aligned. On the default kind, any bytes of a register can be written without disturbing the rest.
+- Both kinds of machine load and store, and have no swap and no copy from stack to stack. Only the stack pointer has to be aligned. On the default kind, any bytes of a register can be written without disturbing the rest.
 - Scratch space is every register that isn't protected, while it holds nothing that's needed, and as many bytes below the stack as the caller offers. Unused bytes inside the argument areas don't count.
 - A protected register is never saved, used and restored, since it may be a thread or frame pointer that a signal handler reads.
 - `max_moved_bytes` is 8 MiB unless the caller raises it.
@@ -35,4 +34,12 @@
 - A register that's saved, used and restored is listed as scratch, unless it's a destination. Destinations are never listed.
 - On a whole-register machine, a load may take in bytes that no move names, if they're inside either argument area or the reported stack.
 - The order of the moves doesn't change the plan. If a request has several faults, the refusal names one of them.
-- The stack pointer falls at most once, in the first instruction, and rises at most once, in the last. It isn't kept aligned in between.
+- The stack pointer falls at most once, in the first instruction, and rises at most once, in the last.
+- A stack alignment is a power of two from 1 to 64, and is 1 unless it's given. The old stack pointer is taken to be aligned.
+- The scratch stack is rounded up to the next multiple of the alignment. The padding is below the bytes that are used, and is neither read nor written. A plan that needs no scratch stack takes none.
+- A request whose areas differ in size by other than a multiple of the alignment is refused, even if it has no moves. Neither size has to be a multiple by itself.
+- The simulator faults on an adjustment that isn't a multiple of the alignment. That's the fault that it names, even if the adjustment would also leave the stack.
+- On every machine, `not_enough_scratch` says "the plan needs more scratch space, such as more spare stack or another free register".
+- A call isn't ordinary if its two areas differ in size by other than a multiple of 8. Its plan may be longer, or use the spare stack.
+- The "two free" registers of an ordinary call are neither protected nor named by a move.
+- If a widening starts at its own source, and another move keeps those bytes in place, only the added bytes are written. In a register of a whole-register machine, the widening is refused.
