@@ -265,6 +265,15 @@ test "to widen, stack for four registers is enough, if one that's wide enough ma
   }
 }
 
+// A case for either kind of machine, which may widen and may have registers to spare.
+fn varied_case(edit rng: Rng) -> Case {
+  var case = random_case(edit rng)
+  if rng.chance(0.5) { case.add_widenings(edit rng) }
+  if rng.chance(0.5) { case.make_whole() }
+  for _ in 0..pick(edit rng, [0, 0, 1, 3]) { case.widths.push(1 << rng.below(7)) }
+  case
+}
+
 fn stack_offset(place: Place) -> Size {
   if place is :stack(offset) { offset } else { 0 }
 }
@@ -356,4 +365,21 @@ test "on the default machine, plain moves get the plans and refusals that they a
   }
 
   expect crc.crc32(0, outcomes) == 3_356_658_290
+}
+
+// The checksum is of what the planner gave before a machine had a stack alignment.
+test "with no alignment, widenings and whole registers get the answers that they always have" {
+  var rng = random.new(2), outcomes = ""
+  for _ in 0..3000 {
+    var case = varied_case(edit rng)
+    case.request.spare_stack = pick(edit rng, [0, 1, 3, 8, 12, 31, 32, 300])
+    made = plan(Machine.new(case.widths, case.kind), case.request) catch :not_enough_scratch {
+      outcomes.add("refused\n")
+      continue
+    }
+
+    outcomes.add("{made}\n")
+  }
+
+  expect crc.crc32(0, outcomes) == 1_066_132_299
 }
