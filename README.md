@@ -63,7 +63,7 @@ On a byte-addressed machine, either of these is enough for any request that wide
 - Two bytes of `spare_stack`, and one register that's neither protected nor holding an argument that's in place.
 
 For a request that widens, or is for a whole-register machine, this is enough, and no plan takes more stack:
-- `spare_stack` of four times the widest register, and one register that's neither protected nor holding an argument that's in place, and is as wide as every widening. The message of `not_enough_scratch` suggests a free register, which may not help here.
+- `spare_stack` of four times the widest register, and one register that's neither protected nor holding an argument that's in place, and is as wide as every widening.
 
 Many requests need less. With less, though, a refusal means that the planner found no way, and not that there is none.
 

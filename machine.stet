@@ -1,8 +1,8 @@
 // The machine that plans are written for.
 //
 // It has registers of any mix of widths, and a stack that grows toward lower addresses. Both are
-// addressed by the byte and are little-endian, and nothing has to be aligned. As on most real
-// machines, a value can only get from one stack slot to another by way of a register.
+// addressed by the byte and are little-endian, and only the stack pointer has to be aligned. As on
+// most real machines, a value can only get from one stack slot to another by way of a register.
 
 pub module
 
@@ -17,6 +17,9 @@ pub type Register = Int where 0 <= it < max_registers
 
 // The size in bytes of a register, or of what one instruction moves.
 pub type Width = Int where 1 <= it <= max_width and it.is_power_of_two()
+
+// The stack pointer can only change by a multiple of this many bytes.
+pub type Alignment = Int where 1 <= it <= 64 and it.is_power_of_two()
 
 // A place in a register. The offset counts bytes from the least significant one.
 pub data Lane { register: Register, offset: Size = 0 }
@@ -52,6 +55,7 @@ pub type Instruction =
 pub type Machine {
   pub readonly widths: List<Width>,
   pub readonly kind: Kind,
+  pub readonly stack_alignment: Alignment,
 
   // For each n, a bit for each register of at least 2^n bytes.
   internal readonly at_least: [u64; 7],
@@ -66,9 +70,14 @@ internal spec fn is_at_least(set: u64, widths: [Width], width: Int) -> Bool {
 }
 
 // Describes a machine by the width of each of its registers.
-pub fn Machine.new(widths: [Width], kind: Kind = :byte_addressed) -> Machine {
+pub fn Machine.new(
+  widths: [Width],
+  kind: Kind = :byte_addressed,
+  stack_alignment: Alignment = 1,
+) -> Machine {
   require widths.size <= max_registers
   claim result.widths == widths and result.kind == kind
+  claim result.stack_alignment == stack_alignment
 
   var at_least = [u64(0); 7]
   for number, width in widths {
@@ -83,7 +92,7 @@ pub fn Machine.new(widths: [Width], kind: Kind = :byte_addressed) -> Machine {
     }
   }
 
-  Machine { widths: copy widths, kind, at_least }
+  Machine { widths: copy widths, kind, stack_alignment, at_least }
 }
 
 // Whether the machine has a register with all of these bytes.

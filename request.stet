@@ -71,8 +71,8 @@ Refusal is Shown {
         "move {move} would write a register that holds an argument in place"
       :conflict(move, other) => "moves {move} and {other} put different values in the same place"
       :too_large => "the moves add up to more bytes than `max_moved_bytes` allows"
-      :not_enough_scratch => "the plan needs more scratch space, such as a register of two bytes "
-        + "or more that's neither protected nor named by a move"
+      :not_enough_scratch =>
+        "the plan needs more scratch space, such as more spare stack or another free register"
     }
   }
 }

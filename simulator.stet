@@ -8,7 +8,9 @@ import ./effect {
   Cell, Value, as_move, byte_of, cell, destination, destroys, is_bad_widening, wish, position_in,
   sign_byte, stack_pointer_after, value_after,
 }
-import ./machine { Instruction, Kind, Machine, Place, Signedness, can_widen, max_immediate }
+import ./machine {
+  Alignment, Instruction, Kind, Machine, Place, Signedness, can_widen, max_immediate,
+}
 import ./request { Move, Request }
 
 // Why an instruction couldn't run. It has changed nothing.
@@ -18,6 +20,7 @@ pub type Fault =
   | bad_constant
   | bad_widening
   | stack_exhausted
+  | misaligned_stack
 
 Fault is Shown {
   fn text(self) -> Text {
@@ -27,6 +30,7 @@ Fault is Shown {
       :bad_constant => "the constant doesn't fit its instruction"
       :bad_widening => "the instruction doesn't widen 1, 2 or 4 bytes to a larger 2, 4 or 8"
       :stack_exhausted => "the stack pointer would leave the stack"
+      :misaligned_stack => "the adjustment isn't a multiple of the machine's stack alignment"
     }
   }
 }
@@ -38,18 +42,25 @@ pub const junk: u8 = 0xdd
 
 pub type Simulator {
   pub readonly kind: Kind,
+  pub readonly stack_alignment: Alignment,
   pub readonly registers: List<List<u8>>,
   pub readonly memory: List<u8>,
   pub readonly stack_pointer: Size,  // A position in memory.
 } where stack_pointer <= memory.size
 
 // Starts with zeros in the registers and in the `used` bytes from the stack pointer up. The stack
-// can grow by `room` bytes.
+// can grow by `room` bytes. The stack pointer is taken to be aligned, whatever those sizes are.
 pub fn Simulator.new(machine: Machine, used: Size, room: Size) -> Simulator {
   var memory = List.filled(room, junk)
   memory.grow_by(used, 0)
   registers = machine.widths.map(width => List.filled(width, u8(0)))
-  Simulator { kind: machine.kind, registers, memory, stack_pointer: room }
+  Simulator {
+    kind: machine.kind,
+    stack_alignment: machine.stack_alignment,
+    registers,
+    memory,
+    stack_pointer: room,
+  }
 }
 
 // `read` and `write` aren't instructions, so they reach any bytes on either kind of machine.
@@ -129,6 +140,7 @@ pub fn Simulator.step(edit self, instruction: Instruction) fails Fault {
       @put(:register(to), bytes)
     }
     :adjust_stack(bytes) => {
+      if bytes % @stack_alignment != 0 { fail :misaligned_stack }
       if not (-@stack_pointer <= bytes <= @memory.size - @stack_pointer) { fail :stack_exhausted }
       if bytes > 0 { @memory[@stack_pointer..@stack_pointer + bytes].fill(junk) }
       @stack_pointer += bytes

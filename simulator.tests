@@ -104,6 +104,31 @@ test "a widening that the machine can't run is a fault" {
   expect simulator == whole()
 }
 
+test "an adjustment that isn't a multiple of the alignment is a fault, and changes nothing" {
+  machine = Machine.new([8, 8, 8, 8], each(Kind.all), stack_alignment: 16)
+  start = Simulator.new(machine, used: 0, room: each(64, 67))
+  var simulator = copy start
+  expect simulator.step(:adjust_stack(-8)) fails :misaligned_stack
+  expect simulator == start
+
+  simulator.step(:adjust_stack(-16))
+  simulator.write(stack(0), [1, 2, 3, 4])
+  expect simulator.step(:adjust_stack(4)) fails :misaligned_stack
+  expect simulator.stack_pointer == start.stack_pointer - 16
+  expect simulator.read(stack(0), 4) == [1, 2, 3, 4]
+
+  expect simulator.step(:adjust_stack(each(17, Int.max_value()))) fails :misaligned_stack
+  expect simulator.step(:adjust_stack(each(32, Int.min_value()))) fails :stack_exhausted
+}
+
+test "a machine's alignment is 1 unless it's given, and then any adjustment runs" {
+  machine = Machine.new([8, 8, 8, 8], each(Kind.all))
+  expect machine.stack_alignment == 1
+  var simulator = Simulator.new(machine, used: 0, room: 64)
+  simulator.run([:adjust_stack(-8), :adjust_stack(-16), :adjust_stack(4)])
+  expect simulator.stack_pointer == 44
+}
+
 test "instructions print as a listing" {
   instructions: List<Instruction> = [
     :adjust_stack(-16),

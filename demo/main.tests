@@ -9,7 +9,7 @@ test "the callback's arguments reach the handler" {
     "r0: second.!",
     "r1: first..!",
     "stack: return.!xxxxyyyyzzzz",
-    "with r2 to r4 protected: the plan needs more scratch space, such as a register of two bytes "
-      + "or more that's neither protected nor named by a move",
+    "with r2 to r4 protected: the plan needs more scratch space, such as more spare stack or "
+      + "another free register",
   ]
 }

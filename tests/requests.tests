@@ -210,7 +210,8 @@ test "a refusal for lack of scratch space asks for something that helps" {
   moves = [move(register(0), register(0), 4), move(stack(8), stack(0), 8)]
   request = Request { moves, protected: [], old_stack: 16, new_stack: 16, spare_stack: 1 << 56 }
   expect plan(Machine.new([8]), request) fails :not_enough_scratch
-  expect "{Refusal.not_enough_scratch}".contains("neither protected nor named by a move")
+  expect "{Refusal.not_enough_scratch}"
+    == "the plan needs more scratch space, such as more spare stack or another free register"
   expect plan(Machine.new([8, 2]), request).scratch.registers == [1]
 }
 

@@ -344,6 +344,8 @@ test "a large area of odd sizes is shuffled" {
 
 // The checksum is of what the planner gave before it had whole-register machines and widening.
 test "on the default machine, plain moves get the plans and refusals that they always have" {
+  old_wording = "the plan needs more scratch space, such as a register of two bytes or more that's "
+    + "neither protected nor named by a move"
   var rng = random.new(1), outcomes = ""
   for _ in 0..3000 {
     var case = random_case(edit rng)
@@ -357,7 +359,7 @@ test "on the default machine, plain moves get the plans and refusals that they a
     }
 
     made = plan(Machine.new(case.widths), case.request) catch refusal {
-      outcomes.add("{refusal}\n")
+      outcomes.add(if refusal == :not_enough_scratch { "{old_wording}\n" } else { "{refusal}\n" })
       continue
     }
 
