@@ -296,6 +296,7 @@ pub spec fn has_fault(machine: Machine, request: Request, refusal: Refusal) -> B
     :conflict(a, b) => a < b < moves.size and conflicts(request, moves[a], moves[b])
     :too_large => moves.sum(move => moved_bytes(request, move)) > request.max_moved_bytes
     :not_enough_scratch => false
+    :misaligned_areas => (request.old_stack - request.new_stack) % machine.stack_alignment != 0
   }
 }
 

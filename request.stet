@@ -32,6 +32,7 @@ pub data Request {
   // Any register that's neither protected nor a destination may be used as scratch space.
   protected: List<Register>,
 
+  // These have to differ by a multiple of the machine's stack alignment.
   old_stack: Size = 0,
   new_stack: Size = 0,
 
@@ -56,6 +57,7 @@ pub type Refusal =
   | conflict(move: Size, other_move: Size)
   | too_large
   | not_enough_scratch
+  | misaligned_areas
 
 Refusal is Shown {
   fn text(self) -> Text {
@@ -73,6 +75,8 @@ Refusal is Shown {
       :too_large => "the moves add up to more bytes than `max_moved_bytes` allows"
       :not_enough_scratch =>
         "the plan needs more scratch space, such as more spare stack or another free register"
+      :misaligned_areas =>
+        "the argument areas differ in size by other than a multiple of the stack alignment"
     }
   }
 }

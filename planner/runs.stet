@@ -50,6 +50,10 @@ pub fn prepare(machine: Machine, request: Request) -> Job fails Refusal {
 
   claim if fails refusal { has_fault(machine, request, refusal) }
 
+  if (request.old_stack - request.new_stack) % machine.stack_alignment != 0 {
+    fail :misaligned_areas
+  }
+
   callers_stack = floor + max(request.old_stack, request.new_stack)
   var job = Job {
     runs: [],

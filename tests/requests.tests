@@ -47,6 +47,11 @@ fn faults(machine: Machine, request: Request) -> List<Refusal> {
     if number >= machine.widths.size { found.push(:unknown_protected(number)) }
   }
 
+  alignment = machine.stack_alignment
+  if request.old_stack % alignment != request.new_stack % alignment {
+    found.push(:misaligned_areas)
+  }
+
   var moved_bytes = 0
   for index, wanted in request.moves {
     if not exists(machine, wanted.to, wanted.width) { found.push(:outside_register(index)) }
@@ -122,6 +127,20 @@ test "a request is refused only for a fault that it has, and otherwise met" (
     expect found == []
     expect_right(machine, request, made)
     expect plan(machine, Request { ..request, moves: request.moves.reversed() }) == made
+  }
+}
+
+test "with no moves, a request is refused just if its areas would misalign the stack" {
+  machine = Machine.new([8], each(Kind.all), stack_alignment: 1 << each(0..7))
+  for old_stack in 0..70 {
+    for new_stack in 0..70 {
+      request = Request { moves: [], protected: [], old_stack, new_stack }
+      if faults(machine, request) == [] {
+        expect_right(machine, request, plan(machine, request))
+      } else {
+        expect plan(machine, request) fails :misaligned_areas
+      }
+    }
   }
 }
 
