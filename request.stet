@@ -36,7 +36,8 @@ pub data Request {
   old_stack: Size = 0,
   new_stack: Size = 0,
 
-  // How many bytes below both areas may be used as scratch space.
+  // How many bytes below both areas may be used as scratch space. The padding that keeps the stack
+  // pointer aligned has to fit in these too.
   spare_stack: Size = 0,
 
   // Limits the total width of the moves that aren't in place, since planning takes time and memory

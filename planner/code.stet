@@ -6,7 +6,9 @@ import ../effect {
   Cell, as_move, byte_of, can_run, destroys, fits, is_bad_widening, is_written, moves_stack_pointer,
   names_inside_register, position_in, source_of, source_width, stack_pointer_after, value_after,
 }
-import ../machine { Instruction, Kind, Machine, Place, Signedness, Width, can_widen, max_immediate }
+import ../machine {
+  Alignment, Instruction, Kind, Machine, Place, Signedness, Width, can_widen, max_immediate,
+}
 import ./address {
   Address, Content, address_limit, address_of, address_of_cell, cell_at, content_above, floor,
   in_register, is_named_once, is_inside_register, is_real, is_register, lane_at, location,
@@ -282,6 +284,13 @@ fn raised(place: Place, bytes: Int) -> Place {
 }
 
 pub fn Code.scratch_bytes(self) -> Size { floor - @stack_pointer }
+
+// Rounds the scratch stack up, once all of the steps have been added. That may pass the job's
+// limit, but not the request's, since `runs.prepare` leaves room for it.
+pub fn Code.pad_stack(edit self, alignment: Alignment) {
+  @lowest_allowed = floor - @scratch_bytes().round_up(alignment)
+  @extend_stack(@lowest_allowed)
+}
 
 // Adds the changes to the stack pointer.
 pub fn Code.finish(take self, job: Job) -> List<Instruction> {

@@ -54,6 +54,8 @@ pub fn prepare(machine: Machine, request: Request) -> Job fails Refusal {
     fail :misaligned_areas
   }
 
+  // The scratch stack will be rounded up, and has to stay within the offer even then.
+  spare_stack = request.spare_stack - request.spare_stack % machine.stack_alignment
   callers_stack = floor + max(request.old_stack, request.new_stack)
   var job = Job {
     runs: [],
@@ -62,7 +64,7 @@ pub fn prepare(machine: Machine, request: Request) -> Job fails Refusal {
     old_stack_pointer: callers_stack - request.old_stack,
     new_stack_pointer: callers_stack - request.new_stack,
     callers_stack,
-    spare_stack: request.spare_stack,
+    spare_stack,
   }
 
   job.runs.reserve(request.moves.size)
@@ -98,8 +100,8 @@ pub fn prepare(machine: Machine, request: Request) -> Job fails Refusal {
 
   // Each of the two uses needs room for two registers at most.
   if machine.kind == :whole_register or job.widens {
-    job.spare_stack = min(request.spare_stack, 2 * machine.widest())
-    job.staging_stack = min(request.spare_stack - job.spare_stack, 2 * machine.widest())
+    job.spare_stack = min(spare_stack, 2 * machine.widest())
+    job.staging_stack = min(spare_stack - job.spare_stack, 2 * machine.widest())
   }
 
   spec unsorted = job.runs

@@ -62,13 +62,14 @@ pub fn plan(machine: Machine, job: Job) -> Plan fails Refusal {
 
   pool = Pool.new(machine, job)
   relay_width = pool.choose(pool.usable, max_width)?.width else max_width
-  code = match machine.kind {
+  var code = match machine.kind {
     :byte_addressed => draft(machine, job, pool, relay_width)
     :whole_register => whole_code(machine, job, pool, relay_width)
   } catch _ {
     fail Refusal.not_enough_scratch
   }
 
+  code.pad_stack(machine.stack_alignment)
   scratch = Scratch {
     registers: members(code.registers_written & ~pool.destinations),
     stack_bytes: code.scratch_bytes(),

@@ -126,6 +126,7 @@ pub fn expect_right(machine: Machine, request: Request, plan: Plan) {
     }
 
     trace.step(machine, instruction)
+    expect trace.stack_pointer % machine.stack_alignment == 0
   }
 
   new_stack_pointer = request.old_stack - request.new_stack
@@ -136,12 +137,20 @@ pub fn expect_right(machine: Machine, request: Request, plan: Plan) {
 
   // A whole register may be loaded from stack that's only partly written.
   is_whole = machine.kind == :whole_register
+  var padding = 0
   for offset in trace.lowest_stack_pointer..floor {
-    expect trace.values.has(:stack(offset)) or (is_whole and trace.cells_read.has(:stack(offset)))
+    if trace.values.has(:stack(offset)) or (is_whole and trace.cells_read.has(:stack(offset))) {
+      continue
+    }
+
+    // The only unused bytes are at the bottom, and are too few to give back.
+    expect offset == trace.lowest_stack_pointer + padding
+    padding += 1
+    expect padding < machine.stack_alignment
   }
 
   if is_whole or request.moves.any(move => move.from is :widened(_)) {
-    expect plan.scratch.stack_bytes <= 4 * (machine.widths.max() else 0)
+    expect plan.scratch.stack_bytes - padding <= 4 * (machine.widths.max() else 0)
   }
 
   var moved = Set<Cell>(), destination_registers = Set<Int>(), settled_registers = Set<Int>()

@@ -2,13 +2,20 @@
 
 import crc
 import random { Rng }
-import ../machine { Kind, Machine, Place, Register, Signedness, Width, can_widen, register, stack }
+import ../machine {
+  Alignment, Kind, Machine, Place, Register, Signedness, Width, can_widen, register, stack,
+}
 import ../request { Move, Request, constant, move, widen }
 import ../shuffle { Plan, plan }
 import ../simulator { Simulator }
 import ./model { expect_right }
 
-data Case { widths: List<Width>, request: Request, kind: Kind = :byte_addressed }
+data Case {
+  widths: List<Width>,
+  request: Request,
+  kind: Kind = :byte_addressed,
+  alignment: Alignment = 1,
+}
 
 pub fn pick<T: Copy>(edit rng: Rng, choices: [T]) -> T {
   rng.choice(choices) else panic("no choices")
@@ -96,7 +103,7 @@ pub fn number_in(bytes: [u8], signedness: Signedness) -> i128 {
 
 // Checks a plan against the model, and then by running it on random bytes.
 fn Case.checked(self, edit rng: Rng) -> Plan {
-  machine = Machine.new(@widths, @kind)
+  machine = Machine.new(@widths, @kind, @alignment)
   made = plan(machine, @request)
   expect_right(machine, @request, made)
 
@@ -272,6 +279,34 @@ fn varied_case(edit rng: Rng) -> Case {
   if rng.chance(0.5) { case.make_whole() }
   for _ in 0..pick(edit rng, [0, 0, 1, 3]) { case.widths.push(1 << rng.below(7)) }
   case
+}
+
+// Gives a case's machine an alignment, and grows one of its areas to suit.
+fn Case.align(edit self, edit rng: Rng) {
+  @alignment = 1 << rng.below(7)
+  if rng.chance(0.5) {
+    @request.old_stack += (@request.new_stack - @request.old_stack).floor_mod(@alignment)
+  } else {
+    @request.new_stack += (@request.old_stack - @request.new_stack).floor_mod(@alignment)
+  }
+}
+
+fn Case.is_plain(self) -> Bool {
+  @kind == :byte_addressed and not @request.moves.any(wanted => wanted.from is :widened(_))
+}
+
+test "with an alignment, the same stack is enough once it's rounded up" (seed: u64) {
+  var rng = random.new(seed)
+  for _ in 0..cases_per_seed {
+    var case = varied_case(edit rng)
+    case.align(edit rng)
+    unpadded = if case.is_plain() { 2 } else { 4 * (case.widths.max() else 0) }
+    enough = unpadded.round_up(case.alignment)
+    case.request.spare_stack = pick(edit rng, [0, rng.below(2 * enough + 1), enough, 1 << 56])
+    _ = case.checked(edit rng) catch :not_enough_scratch {
+      expect case.request.spare_stack < enough or not case.has_usable_register()
+    }
+  }
 }
 
 fn stack_offset(place: Place) -> Size {
