@@ -3,10 +3,11 @@
 import crc
 import random { Rng }
 import ../machine {
-  Alignment, Kind, Machine, Place, Register, Signedness, Width, can_widen, register, stack,
+  Alignment, Instruction, Kind, Machine, Place, Register, Signedness, Width, can_widen, register,
+  stack,
 }
 import ../request { Move, Request, constant, move, widen }
-import ../shuffle { Plan, plan }
+import ../shuffle { Plan, Scratch, plan }
 import ../simulator { Simulator }
 import ./model { expect_right }
 
@@ -318,7 +319,7 @@ fn raised(place: Place, bytes: Size) -> Place {
 }
 
 // Adds unused bytes to the start of each area: none, or about as many as a request can name.
-fn stretched(edit rng: Rng, take request: Request) -> Request {
+fn stretched(edit rng: Rng, take request: Request, alignment: Alignment = 1) -> Request {
   most = 1 << 56
   var old_end = request.old_stack
   for wanted in request.moves {
@@ -326,8 +327,11 @@ fn stretched(edit rng: Rng, take request: Request) -> Request {
     if wanted.from is :widened(from) { old_end = max(old_end, stack_offset(from.place)) }
   }
 
-  old_gap = pick(edit rng, [0, most - old_end, most - old_end - rng.below(200)])
-  new_gap = pick(edit rng, [0, most - request.new_stack, most - request.new_stack - rng.below(200)])
+  var old_gap = pick(edit rng, [0, most - old_end, most - old_end - rng.below(200)])
+  var new_gap =
+    pick(edit rng, [0, most - request.new_stack, most - request.new_stack - rng.below(200)])
+  old_gap -= old_gap % alignment
+  new_gap -= new_gap % alignment
   request.old_stack += old_gap
   request.new_stack += new_gap
   for edit wanted in request.moves {
@@ -362,6 +366,47 @@ test "so is one that widens, on either kind of machine" (seed: u64) {
     machine = Machine.new(case.widths, case.kind)
     request = stretched(edit rng, case.request)
     expect_right(machine, request, plan(machine, request))
+  }
+}
+
+// Patches a plan's adjustments and offsets, as its user would if the machine had no alignment.
+fn patched(made: Plan, request: Request, alignment: Alignment) -> Plan {
+  padding = (-made.scratch.stack_bytes).floor_mod(alignment)
+  stack_bytes = made.scratch.stack_bytes + padding
+  fall = stack_bytes + max(0, request.new_stack - request.old_stack)
+  var instructions: List<Instruction> = [:adjust_stack(-fall)]
+  for instruction in made.instructions {
+    instructions.push(match instruction {
+      :move(_, _, _) => instruction
+      :load(from, to, width) => :load(from + padding, to, width)
+      :store(from, to, width) => :store(from, to + padding, width)
+      :set(value, to, width) => :set(value, raised(to, padding), width)
+      :widen(from, to, narrow, width, signedness) =>
+        :widen(raised(from, padding), to, narrow, width, signedness)
+      :adjust_stack(_) => continue
+    })
+  }
+
+  instructions.push(:adjust_stack(fall + request.old_stack - request.new_stack))
+  instructions.retain(instruction => instruction != :adjust_stack(0))
+  Plan { instructions, scratch: Scratch { ..made.scratch, stack_bytes } }
+}
+
+test "an alignment only pads a plan, however far its bytes are from the stack pointers" (
+  seed: u64,
+) {
+  var rng = random.new(seed)
+  for _ in 0..cases_per_seed {
+    var case = varied_case(edit rng)
+    case.align(edit rng)
+    case.request.spare_stack = 1 << 56
+    if not case.has_usable_register() { case.widths.push(8) }
+    request = stretched(edit rng, case.request, case.alignment)
+    machine = Machine.new(case.widths, case.kind, case.alignment)
+    made = plan(machine, request)
+    expect_right(machine, request, made)
+    expect made
+      == patched(plan(Machine.new(case.widths, case.kind), request), request, case.alignment)
   }
 }
 
