@@ -108,9 +108,15 @@ pub spec fn names_inside_register(move: Move) -> Bool {
   is_inside_register(move.to) or (source_of(move) is some(from) and is_inside_register(from))
 }
 
+pub spec fn is_aligned(machine: Machine, bytes: Int) -> Bool {
+  bytes % machine.stack_alignment == 0
+}
+
 // Whether an instruction names only register bytes that exist and that this kind of machine can
-// name, any constant fits it, and any widening has widths that it can have.
+// name, any constant fits it, any widening has widths that it can have, and any adjustment keeps
+// the stack pointer aligned.
 pub spec fn can_run(machine: Machine, instruction: Instruction) -> Bool {
+  if instruction is :adjust_stack(bytes) { return is_aligned(machine, bytes) }
   move = as_move(instruction) else return true
   is_on_machine(machine, move)
     and not (machine.kind == :whole_register and names_inside_register(move))
@@ -296,7 +302,7 @@ pub spec fn has_fault(machine: Machine, request: Request, refusal: Refusal) -> B
     :conflict(a, b) => a < b < moves.size and conflicts(request, moves[a], moves[b])
     :too_large => moves.sum(move => moved_bytes(request, move)) > request.max_moved_bytes
     :not_enough_scratch => false
-    :misaligned_areas => (request.old_stack - request.new_stack) % machine.stack_alignment != 0
+    :misaligned_areas => not is_aligned(machine, request.old_stack - request.new_stack)
   }
 }
 
@@ -312,7 +318,7 @@ pub spec fn is_plain(machine: Machine, request: Request) -> Bool {
 // Whether there's a register that isn't protected and holds no argument in place, and enough else.
 // For a plain request, either that register has two bytes or more and no move uses it, or two bytes
 // of spare stack are offered. For any other, it's as wide as every widening, and the spare stack is
-// four times as wide as any register.
+// four times as wide as any register. Spare stack that's less than the alignment is of no use.
 pub spec fn has_enough_scratch(machine: Machine, request: Request) -> Bool {
   any number, width in machine.widths {
     is_spare = width >= 2
@@ -321,10 +327,12 @@ pub spec fn has_enough_scratch(machine: Machine, request: Request) -> Bool {
     not is_protected(request, :register(number, 0))
       and not holds_argument_in_place(request, number)
       and if is_plain(machine, request) {
-        is_spare or request.spare_stack >= 2
+        is_spare or request.spare_stack >= max(2, machine.stack_alignment)
       } else {
         (every move in request.moves { move.from is not :widened(_) or move.width <= width })
-          and every other in machine.widths { request.spare_stack >= 4 * other }
+          and every other in machine.widths {
+            request.spare_stack >= max(4 * other, machine.stack_alignment)
+          }
       }
   }
 }

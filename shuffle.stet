@@ -7,10 +7,11 @@ part proofs/shuffle
 
 import ./effect {
   Cell, bottom, can_run, destination, has_enough_scratch, has_fault, holds_argument_in_place,
-  is_destination, is_destination_register, is_in_place, is_plain, is_protected, is_source_register,
-  is_written, moves_stack_pointer, value_after, wish, writes_register,
+  is_aligned, is_destination, is_destination_register, is_in_place, is_plain, is_protected,
+  is_source_register, is_written, moves_stack_pointer, stack_pointer_after, value_after, wish,
+  writes_register,
 }
-import ./machine { Instruction, Machine, Register, max_registers }
+import ./machine { Alignment, Instruction, Machine, Register, max_registers }
 import ./planner/address {
   address_limit, address_of_cell, cell_at, in_register, is_real, number_at, value_of,
 }
@@ -25,7 +26,8 @@ import ./request { Move, Refusal, Request, is_permitted }
 pub data Scratch {
   registers: List<Register>,
 
-  // These bytes are below both argument areas. The plan moves the stack pointer to cover them.
+  // These bytes are below both argument areas. The plan moves the stack pointer to cover them, so
+  // they include any padding that keeps it aligned.
   stack_bytes: Size,
 }
 
@@ -102,8 +104,9 @@ pub fn plan(machine: Machine, request: Request) -> Plan fails Refusal {
 
   claim if succeeds { result.scratch.stack_bytes <= request.spare_stack }
   claim if succeeds and not is_plain(machine, request) {
-    result.scratch.stack_bytes == 0
-      or any width in machine.widths { result.scratch.stack_bytes <= 4 * width }
+    result.scratch.stack_bytes == 0 or any width in machine.widths {
+      result.scratch.stack_bytes <= max(4 * width, machine.stack_alignment)
+    }
   }
 
   // Each register that it reports is one that it writes, and isn't a destination.
@@ -124,8 +127,18 @@ pub fn plan(machine: Machine, request: Request) -> Plan fails Refusal {
     )
   }
 
+  // After every instruction, it's a multiple of the alignment away from where it began.
+  claim if succeeds {
+    every count in 0..=result.instructions.size {
+      stack_pointer_after(result.instructions[..count]) % machine.stack_alignment == 0
+    }
+  }
+
+  claim if succeeds { result.scratch.stack_bytes % machine.stack_alignment == 0 }
+
   // Each instruction names only register bytes that the machine has, and only first bytes if its
-  // registers are whole. Its constant fits, and it widens only between the widths that it may.
+  // registers are whole. Its constant fits, it widens only between the widths that it may, and it
+  // adjusts the stack pointer only by a multiple of the alignment.
   claim if succeeds {
     every instruction in result.instructions { can_run(machine, instruction) }
   }
@@ -145,7 +158,9 @@ pub fn plan(machine: Machine, request: Request) -> Plan fails Refusal {
   job = runs.prepare(machine, request)
   proof job_is_proper(machine, request, job)
   proof scratch_is_enough(machine, request, job)
+  proof areas_are_aligned(machine, request, job)
   made = schedule.plan(machine, job)
+  proof padding_is_within_limits(machine, request, job, made.scratch.stack_bytes)
   proof writes_are_allowed(machine, request, job, made)
   proof destinations_are_right(machine, request, job, made)
   proof whole_arguments_are_kept(machine, request, job, made)

@@ -123,6 +123,12 @@ pub fn Simulator.run(edit self, instructions: [Instruction]) fails Fault {
 
 pub fn Simulator.step(edit self, instruction: Instruction) fails Fault {
   claim if succeeds { @has_stepped(old self, instruction) }
+  claim @stack_alignment == old @stack_alignment
+  claim if instruction is :adjust_stack(bytes) and bytes % @stack_alignment != 0 {
+    fails :misaligned_stack and identical(self, old self)
+  } else {
+    never fails :misaligned_stack
+  }
 
   match instruction {
     :move(from, to, width) => @put(:register(to), @fetch(:register(from), width))

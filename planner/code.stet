@@ -3,8 +3,9 @@
 part proofs/code, proofs/finish
 
 import ../effect {
-  Cell, as_move, byte_of, can_run, destroys, fits, is_bad_widening, is_written, moves_stack_pointer,
-  names_inside_register, position_in, source_of, source_width, stack_pointer_after, value_after,
+  Cell, as_move, byte_of, can_run, destroys, fits, is_aligned, is_bad_widening, is_written,
+  moves_stack_pointer, names_inside_register, position_in, source_of, source_width,
+  stack_pointer_after, value_after,
 }
 import ../machine {
   Alignment, Instruction, Kind, Machine, Place, Signedness, Width, can_widen, max_immediate,
@@ -288,6 +289,8 @@ pub fn Code.scratch_bytes(self) -> Size { floor - @stack_pointer }
 // Rounds the scratch stack up, once all of the steps have been added. That may pass the job's
 // limit, but not the request's, since `runs.prepare` leaves room for it.
 pub fn Code.pad_stack(edit self, alignment: Alignment) {
+  claim @pads(old self, alignment)
+
   @lowest_allowed = floor - @scratch_bytes().round_up(alignment)
   @extend_stack(@lowest_allowed)
 }

@@ -4,8 +4,8 @@ part proofs/runs
 
 import ../effect {
   byte_of, conflicts, destination, destroys_argument, fits, has_fault, holds_argument_in_place,
-  is_on_machine, is_bad_widening, is_in_place, is_too_far, is_too_wide, source_width, widens,
-  moved_bytes, wish,
+  is_aligned, is_on_machine, is_bad_widening, is_in_place, is_too_far, is_too_wide, source_width,
+  widens, moved_bytes, wish,
 }
 import ../machine { Kind, Machine, Place, Signedness, can_widen, max_immediate, max_width }
 import ../request { Move, Refusal, Request, is_permitted }

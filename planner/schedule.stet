@@ -23,7 +23,9 @@ import ./address {
   number_at, value_of,
 }
 import ./bits { Bits, first_range, members, widest_within }
-import ./code { Code, finished_code_matches, only_writes_change_bytes, where_it_writes }
+import ./code {
+  Code, finished_code_matches, keeps_aligned, only_writes_change_bytes, where_it_writes,
+}
 import ./graph {
   Graph, Piece, facts_of_piece, fills_come_first, is_copied_to, only_copies_are_written,
 }
@@ -54,7 +56,7 @@ type Scheduler {
 }
 
 pub fn plan(machine: Machine, job: Job) -> Plan fails Refusal {
-  proved require job.is_proper(machine)
+  proved require job.is_proper(machine) and job.is_aligned_for(machine)
   claim if succeeds { carries_out(machine, job, result) }
   claim if fails refusal {
     refusal == :not_enough_scratch and not job.has_enough_scratch(machine)
@@ -69,6 +71,7 @@ pub fn plan(machine: Machine, job: Job) -> Plan fails Refusal {
     fail Refusal.not_enough_scratch
   }
 
+  spec unpadded = code
   code.pad_stack(machine.stack_alignment)
   scratch = Scratch {
     registers: members(code.registers_written & ~pool.destinations),
@@ -77,7 +80,7 @@ pub fn plan(machine: Machine, job: Job) -> Plan fails Refusal {
 
   spec done = code
   made = Plan { instructions: code.finish(job), scratch }
-  proof plan_carries_out(machine, job, pool, done, made)
+  proof plan_carries_out(machine, job, pool, unpadded, done, made)
   made
 }
 

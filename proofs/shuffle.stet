@@ -143,6 +143,11 @@ proof fn scratch_is_enough(machine: Machine, request: Request, job: Job) {
   require job.stands_for(machine, request)
   claim if has_enough_scratch(machine, request) { job.has_enough_scratch(machine) }
 
+  rounding_leaves_enough(request.spare_stack, machine.stack_alignment, 2)
+  if machine.widest() > 0 {
+    rounding_leaves_enough(request.spare_stack, machine.stack_alignment, 4 * machine.widest())
+  }
+
   prove every number in 0..machine.widths.size {
     if not is_source_register(request, number) and not is_destination_register(request, number) {
       job.leaves_alone(number)
@@ -158,6 +163,14 @@ proof fn scratch_is_enough(machine: Machine, request: Request, job: Job) {
     } by {
       byte_names_its_registers(machine, request, job, move, at - target(request, move, 0))
     }
+  }
+}
+
+// Of two powers of two, the larger is a multiple of the smaller.
+proof fn rounding_leaves_enough(offered: Size, alignment: Alignment, needed: Int) {
+  require needed is 2 | 4 | 8 | 16 | 32 | 64 | 128 | 256
+  claim if offered >= max(needed, alignment) { offered - offered % alignment >= needed } by {
+    cases alignment
   }
 }
 
@@ -178,4 +191,21 @@ proof fn byte_names_its_registers(
   }
 
   prove is_acceptable(machine, request, move) and meets(goal(job.runs, at), request, move, byte)
+}
+
+proof fn areas_are_aligned(machine: Machine, request: Request, job: Job) {
+  require job.has_limits_of(machine, request), not has_fault(machine, request, :misaligned_areas)
+  claim job.is_aligned_for(machine) by { cases machine.stack_alignment }
+}
+
+// Each limit is a multiple of the alignment, so rounding up can't pass it.
+proof fn padding_is_within_limits(machine: Machine, request: Request, job: Job, bytes: Size) {
+  require job.has_stack_of(machine, request), job.allows_stack(machine, bytes)
+  claim bytes <= request.spare_stack by { cases machine.stack_alignment }
+  claim if machine.kind == :whole_register or job.widens {
+    bytes == 0
+      or (machine.widest() > 0 and bytes <= max(4 * machine.widest(), machine.stack_alignment))
+  } by {
+    cases machine.stack_alignment
+  }
 }

@@ -140,6 +140,19 @@ pub spec fn Code.has_limits_of(self, other: Code) -> Bool {
     and @lowest_allowed == other.lowest_allowed
 }
 
+// Whether this code is the earlier code, with its scratch stack rounded up.
+pub spec fn Code.pads(self, earlier: Code, alignment: Alignment) -> Bool {
+  @kind == earlier.kind
+    and @callers_stack == earlier.callers_stack
+    and (floor - @stack_pointer) % alignment == 0
+    and 0 <= earlier.stack_pointer - @stack_pointer < alignment
+    and every at: Int {
+      @content(at) == earlier.content(at)
+        and @has_written(at) == earlier.has_written(at)
+        and @has_read(at) == earlier.has_read(at)
+    }
+}
+
 // What a step would put at one of the addresses that it writes, if it came next.
 pub spec fn Code.result_of(self, step: Step, at: Int) -> Content {
   match step.from {

@@ -34,17 +34,22 @@ pub spec fn Code.does(self, machine: Machine, job: Job) -> Bool {
   }
 }
 
+pub spec fn keeps_aligned(machine: Machine, instructions: [Instruction]) -> Bool {
+  every count in 0..=instructions.size {
+    is_aligned(machine, stack_pointer_after(instructions[..count]))
+  }
+}
+
 pub proof fn finished_code_matches(machine: Machine, job: Job, code: Code, all: [Instruction]) {
   spec base = job.old_stack_pointer
 
-  require code.is_finished_as(job, all),
-    code.stays_on(machine),
-    code.kind == machine.kind,
-    code.is_for(job)
-  require floor <= base, floor <= job.new_stack_pointer, job.callers_stack < address_limit
+  require code.is_finished_as(job, all), code.stays_on(machine), code.kind == machine.kind
+  require floor <= base, floor <= job.new_stack_pointer, code.callers_stack < address_limit
+  require job.is_aligned_for(machine), is_aligned(machine, floor - code.stack_pointer)
 
   claim every instruction in all { can_run(machine, instruction) }
   claim moves_stack_pointer(all, code.stack_pointer - base, job.new_stack_pointer - base)
+  claim keeps_aligned(machine, all)
   claim every at: Int {
     if 0 <= at and (in_register(at) or at >= job.new_stack_pointer) {
       value_after(machine.kind, all, cell_at(at, base)) == value_of(code.content(at), base)
@@ -57,6 +62,7 @@ pub proof fn finished_code_matches(machine: Machine, job: Job, code: Code, all: 
       == (0 <= at < address_limit and cell == cell_at(at, base) and code.has_written(at))
   }
 
+  distances_are_aligned(machine, job, code.stack_pointer)
   first = Int(code.stack_pointer < base)
   end = first + code.instructions.size
   prove every index in 0..code.instructions.size { can_run(machine, code.instructions[index]) } by {
@@ -85,6 +91,16 @@ pub proof fn finished_code_matches(machine: Machine, job: Job, code: Code, all: 
       == (0 <= at < address_limit and cell == cell_at(at, base) and code.has_written(at))
   } by {
     writes_match(machine, job, code, all, code.instructions.size, cell)
+  }
+}
+
+// The stack pointer is only ever in three places, and each is aligned with the floor.
+proof fn distances_are_aligned(machine: Machine, job: Job, lowest: Int) {
+  require job.is_aligned_for(machine), is_aligned(machine, floor - lowest)
+  claim is_aligned(machine, lowest - job.old_stack_pointer)
+      and is_aligned(machine, job.new_stack_pointer - lowest)
+      and is_aligned(machine, job.new_stack_pointer - job.old_stack_pointer) by {
+    cases machine.stack_alignment
   }
 }
 

@@ -216,13 +216,24 @@ pub spec fn Job.has_runs_of(self, request: Request) -> Bool {
 
 // A request that may need more than plain copies on a byte-addressed machine gets no more stack
 // than is enough for it.
-spec fn Job.has_stack_of(self, machine: Machine, request: Request) -> Bool {
+pub spec fn Job.has_stack_of(self, machine: Machine, request: Request) -> Bool {
+  usable = request.spare_stack - request.spare_stack % machine.stack_alignment
   if machine.kind == :whole_register or @widens {
-    @spare_stack == min(request.spare_stack, 2 * machine.widest())
-      and @spare_stack + @staging_stack == min(request.spare_stack, 4 * machine.widest())
+    @spare_stack == min(usable, 2 * machine.widest())
+      and @spare_stack + @staging_stack == min(usable, 4 * machine.widest())
   } else {
-    @spare_stack == request.spare_stack and @staging_stack == 0
+    @spare_stack == usable and @staging_stack == 0
   }
+}
+
+// Whether a number of scratch bytes is one that the job may use, rounded up to the alignment.
+pub spec fn Job.allows_stack(self, machine: Machine, bytes: Int) -> Bool {
+  is_aligned(machine, bytes) and bytes < @spare_stack + @staging_stack + machine.stack_alignment
+}
+
+pub spec fn Job.is_aligned_for(self, machine: Machine) -> Bool {
+  is_aligned(machine, @old_stack_pointer - floor)
+    and is_aligned(machine, @new_stack_pointer - floor)
 }
 
 // Whether an address is in a register, or else in the argument areas or above them.

@@ -8,7 +8,8 @@ pub spec fn carries_out(machine: Machine, job: Job, plan: Plan) -> Bool {
   lowest = floor - plan.scratch.stack_bytes
   (every instruction in plan.instructions { can_run(machine, instruction) })
     and moves_stack_pointer(plan.instructions, lowest - base, job.new_stack_pointer - base)
-    and plan.scratch.stack_bytes <= job.spare_stack + job.staging_stack
+    and keeps_aligned(machine, plan.instructions)
+    and job.allows_stack(machine, plan.scratch.stack_bytes)
     and (every number in plan.scratch.registers {
       job.may_use(number)
         and not (any run in job.runs { number_at(run.to) == number })
@@ -45,10 +46,18 @@ pub spec fn is_scratch(job: Job, plan: Plan, at: Int) -> Bool {
     and (plan.scratch.lists(number) or any run in job.runs { number_at(run.to) == number })
 }
 
-proof fn plan_carries_out(machine: Machine, job: Job, pool: Pool, code: Code, plan: Plan) {
-  require job.is_proper(machine), pool.is_for(machine, job)
-  require code.kind == machine.kind,
-    code.does(machine, job),
+proof fn plan_carries_out(
+  machine: Machine,
+  job: Job,
+  pool: Pool,
+  unpadded: Code,
+  code: Code,
+  plan: Plan,
+) {
+  require job.is_proper(machine), job.is_aligned_for(machine), pool.is_for(machine, job)
+  require unpadded.kind == machine.kind,
+    unpadded.does(machine, job),
+    code.pads(unpadded, machine.stack_alignment),
     code.is_finished_as(job, plan.instructions)
   require plan.scratch.stack_bytes == floor - code.stack_pointer
   require every number in 0..max_registers {
