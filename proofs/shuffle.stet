@@ -169,9 +169,7 @@ proof fn scratch_is_enough(machine: Machine, request: Request, job: Job) {
 // Of two powers of two, the larger is a multiple of the smaller.
 proof fn rounding_leaves_enough(offered: Size, alignment: Alignment, needed: Int) {
   require needed is 2 | 4 | 8 | 16 | 32 | 64 | 128 | 256
-  claim if offered >= max(needed, alignment) { offered - offered % alignment >= needed } by {
-    cases alignment
-  }
+  claim if offered >= max(needed, alignment) { offered - offered % alignment >= needed }
 }
 
 proof fn byte_names_its_registers(
@@ -195,7 +193,7 @@ proof fn byte_names_its_registers(
 
 proof fn areas_are_aligned(machine: Machine, request: Request, job: Job) {
   require job.has_limits_of(machine, request), not has_fault(machine, request, :misaligned_areas)
-  claim job.is_aligned_for(machine) by { cases machine.stack_alignment }
+  claim job.is_aligned_for(machine)
 }
 
 // Each limit is a multiple of the alignment, so rounding up can't pass it.

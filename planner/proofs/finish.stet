@@ -98,10 +98,8 @@ pub proof fn finished_code_matches(machine: Machine, job: Job, code: Code, all: 
 proof fn distances_are_aligned(machine: Machine, job: Job, lowest: Int) {
   require job.is_aligned_for(machine), is_aligned(machine, floor - lowest)
   claim is_aligned(machine, lowest - job.old_stack_pointer)
-      and is_aligned(machine, job.new_stack_pointer - lowest)
-      and is_aligned(machine, job.new_stack_pointer - job.old_stack_pointer) by {
-    cases machine.stack_alignment
-  }
+    and is_aligned(machine, job.new_stack_pointer - lowest)
+    and is_aligned(machine, job.new_stack_pointer - job.old_stack_pointer)
 }
 
 // An instruction's first and last bytes are real, so it's inside its registers.
