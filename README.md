@@ -45,17 +45,19 @@ demo/main.stet also runs its plan on the simulator. Build it with `stet build de
 - **`widen(from, to, 4, 8, :signed)`** widens an integer of 1, 2 or 4 bytes to a larger 2, 4 or 8, `:signed` or `:unsigned`, between any places. It's never an argument in place, even if it starts at its own source.
 - **List everything that has to survive,** even if it stays where it is, such as a return address or a register with the address to jump to. Any register that isn't `protected` may be overwritten, as may the bytes of a destination register that no move names.
 - **The old and new argument areas end at the same address,** where the caller's own bytes start. A source on the stack is measured from the old stack pointer, and a destination from the new one. A source may be in the caller's bytes, so an adapter that builds a new area and leaves the old one alone sets `old_stack` to 0.
-- **`spare_stack`** offers bytes below both areas as scratch space. It's 0 unless you set it.
+- **`spare_stack`** offers bytes below both areas as scratch space. It's 0 unless you set it. Any padding for the stack alignment has to fit in it too.
 - **`max_moved_bytes`** limits the total width of the moves that aren't in place, so that a wild width can't use up your memory. It's 8 MiB unless you set it. Swapping two blocks of that total takes about 230 MB to plan with 8-byte registers, and more with narrower ones. On a whole-register machine, a request can take up to three times as much memory as on the default one.
 
-`plan` fails with a `Refusal` if a move names register bytes that don't exist or a stack offset over 2^56, would overwrite something protected, has a constant that doesn't fit, widens between other widths or contradicts another move, if the moves add up to more than `max_moved_bytes`, or if there's not enough scratch space. On a whole-register machine, it also refuses a move into a register that holds an argument in place.
+`plan` fails with a `Refusal` if a move names register bytes that don't exist or a stack offset over 2^56, would overwrite something protected, has a constant that doesn't fit, widens between other widths or contradicts another move, if the moves add up to more than `max_moved_bytes`, if the areas differ in size by other than a multiple of the stack alignment, or if there's not enough scratch space. On a whole-register machine, it also refuses a move into a register that holds an argument in place.
 
 ## The machine
-It has up to 64 registers, each a power of two from 1 to 64 bytes wide. Its instructions are `move`, `load`, `store`, `set`, `widen` and `adjust_stack` (machine.stet). A `widen` goes from a register or the stack into a register, and prints as `sext.1.8 r0 -> r1` or `zext.4.8 [sp+8] -> r0`. Nothing has to be aligned, so a code generator for a real machine has to allow for that.
+It has up to 64 registers, each a power of two from 1 to 64 bytes wide. Its instructions are `move`, `load`, `store`, `set`, `widen` and `adjust_stack` (machine.stet). A `widen` goes from a register or the stack into a register, and prints as `sext.1.8 r0 -> r1` or `zext.4.8 [sp+8] -> r0`. Only the stack pointer is kept aligned, and not what's loaded or stored, so a code generator for a real machine has to allow for that.
 
 There are two kinds:
 - **`Machine.new(widths)`** is byte-addressed. An instruction can name any bytes of a register, and changes only those.
 - **`Machine.new(widths, :whole_register)`** is like a real processor. An instruction names a register only at its first byte, and a write destroys the rest of it. The simulator leaves junk there, and faults on any other offset. A request may still name any bytes of a register, and such pieces may go through the spare stack. A load may take in bytes that no move names, but never the caller's own.
+
+Either kind can have a stack alignment, as in **`Machine.new(widths, :whole_register, stack_alignment: 16)`** for 64-bit Arm. It's a power of two from 1 to 64, and 1 unless you give it. The old stack pointer is taken to be aligned, and a plan only changes it by a multiple of the alignment. The simulator faults on any other adjustment. The scratch stack is rounded up to the next multiple, and `scratch.stack_bytes` includes that padding, which isn't written. The two areas have to differ in size by a multiple, though neither size has to be one.
 
 ## Scratch space
 On a byte-addressed machine, either of these is enough for any request that widens nothing, however large:
@@ -64,6 +66,8 @@ On a byte-addressed machine, either of these is enough for any request that wide
 
 For a request that widens, or is for a whole-register machine, this is enough, and no plan takes more stack:
 - `spare_stack` of four times the widest register, and one register that's neither protected nor holding an argument that's in place, and is as wide as every widening.
+
+With a stack alignment, round each amount of stack in this section up to a multiple of it. So with an alignment of 16, those two bytes become 16, and fewer than 16 are as good as none.
 
 Many requests need less. With less, though, a refusal means that the planner found no way, and not that there is none.
 
@@ -92,15 +96,16 @@ The claims are on `plan`, in shuffle.stet. They use the words in effect.stet, wh
 - Every destination ends up with its source's original value, or its constant, and none is lost below the stack pointer on the way. On a whole-register machine, that's so whatever a write leaves in the rest of its register.
 - A widened argument gets its source's original bytes, and then zeros or their sign. That makes it the same number (`widening_keeps_the_number`, in proofs/simulator.stet).
 - No instruction writes a protected register, the caller's stack, or an argument that's in place. On a whole-register machine, none writes any of a register that holds one.
-- It writes only destination bytes and scratch space. That's the stack bytes and registers that it reports, and any destination register that holds no argument in place. Each register that it reports is one that it writes, and it takes no more stack than was offered. If it widens or is for whole registers, it takes no more than four times the widest register.
+- It writes only destination bytes and scratch space. That's the stack bytes and registers that it reports, and any destination register that holds no argument in place. Each register that it reports is one that it writes, and it takes no more stack than was offered, padding included. If it widens or is for whole registers, it takes no more than four times the widest register, rounded up to the alignment.
 - The stack pointer goes just low enough to cover both areas and the reported stack bytes, and ends at the start of the new area. It only falls in the first instruction and rises in the last.
+- After every instruction, the stack pointer is a multiple of the alignment away from where it began. Each adjustment is a multiple too, and so are the reported stack bytes.
 - Each instruction names only register bytes that the machine has, and only first bytes on a whole-register machine. Its constant fits, and it widens only between the widths above.
 
 **Proved of refusals:**
 - A request that has a fault never gets a plan, and a refusal never names a fault that the request doesn't have.
 - With the scratch space that's called enough for it above, a request is never refused for lack of it.
 
-**Proved of the simulator:** a run that has no fault leaves each byte as effect.stet says.
+**Proved of the simulator:** a run that has no fault leaves each byte as effect.stet says. An instruction has the fault `misaligned_stack` just if it adjusts the stack pointer by other than a multiple of the simulator's alignment, and then it changes nothing.
 
 **Checked on every call.** The order in which the scheduler takes the pieces isn't proved. Instead it tests each step, and the proofs above rest on those tests, so `stet prove` fails if one that they need is removed. The main ones are that:
 - A source hasn't been overwritten, or given out as scratch space, when it's read.
@@ -113,8 +118,9 @@ So a slip in the order would be a panic, and never a wrong plan. Indexes and sum
 - That `plan` always finishes, and never panics. This is tried on random, crowded requests, whose plans are also checked against a separate model and run on the simulator, with no fault. They're checked against the model at the largest offsets too.
 - That plans are short, and combine adjacent copies and constants. With two spare registers, no shuffle of five words takes more instructions than the textbook method. Where pieces don't line up, some swapped blocks and shuffled records have limits on their length (tests/lengths.tests).
 - That an ordinary call uses no spare stack, and keeps to its number of instructions (tests/ordinary.tests).
-- That plans take little scratch space: none that's reported and never used, and for plain moves on a byte-addressed machine, at most four registers for a tangle on the stack and no more stack than twice the widest register.
+- That plans take little scratch space: none that's reported and never used, apart from padding, and for plain moves on a byte-addressed machine, at most four registers for a tangle on the stack and no more stack than twice the widest register.
+- That an alignment only pads a plan: the padding is the least that will do, it's neither read nor written, and a plan that needs no scratch stack takes none.
 - That a plan only reads stack bytes that are a move's source, or that it has written itself. On a whole-register machine, that of the caller's own bytes it reads only sources.
 - That the simulator has a fault just when it should, that the faulty instruction changes nothing, and that it leaves junk in the rest of a whole register.
 - That the order of the moves doesn't change the plan.
-- That on a byte-addressed machine, a request that widens nothing gets the plan or refusal that it got before there was widening or another kind of machine. A checksum of 3,000 of them is kept in tests/tangles.tests.
+- That on a byte-addressed machine, a request that widens nothing gets the plan or refusal that it got before there was widening or another kind of machine. With an alignment of 1, any other request gets what it got before there were alignments. Only the wording of `not_enough_scratch` has changed. Checksums of 3,000 of each are kept in tests/tangles.tests.
