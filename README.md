@@ -90,24 +90,28 @@ These are from bench/main.stet, which plans for registers like those of x86-64. 
 On a whole-register machine, these take up to twice as long, since the plan is drafted by the byte and then rewritten. If that plan needs spare stack and some register is wider than 8 bytes, it's tried a second time, a word at a time.
 
 ## What's proved and what's tested
-The claims are on `plan`, in shuffle.stet. They use the words in effect.stet, which says what each instruction does to each byte.
+The claims are on `plan`, in shuffle.stet. They use the words in effect.stet, which says what each instruction does to each byte. They're about the plan or refusal that you get. It's only tested that you always get one, with no panic and no endless loop.
 
 **Proved of every plan that's returned,** for any machine of either kind, and any request and values:
 - Every destination ends up with its source's original value, or its constant, and none is lost below the stack pointer on the way. On a whole-register machine, that's so whatever a write leaves in the rest of its register.
 - A widened argument gets its source's original bytes, and then zeros or their sign. That makes it the same number (`widening_keeps_the_number`, in proofs/simulator.stet).
 - No instruction writes a protected register, the caller's stack, or an argument that's in place. On a whole-register machine, none writes any of a register that holds one.
-- It writes only destination bytes and scratch space. That's the stack bytes and registers that it reports, and any destination register that holds no argument in place. Each register that it reports is one that it writes, and it takes no more stack than was offered, padding included. If it widens or is for whole registers, it takes no more than four times the widest register, rounded up to the alignment.
+- It writes only destination bytes and scratch space. Scratch space is the stack bytes and registers that it reports, and any destination register that holds no argument in place. Each register that it reports is one that it writes.
+- It takes no more stack than was offered, padding included. If it widens or is for whole registers, it takes no more than four times the widest register, rounded up to the alignment.
 - The stack pointer goes just low enough to cover both areas and the reported stack bytes, and ends at the start of the new area. It only falls in the first instruction and rises in the last.
 - After every instruction, the stack pointer is a multiple of the alignment away from where it began. Each adjustment is a multiple too, and so are the reported stack bytes.
 - Each instruction names only register bytes that the machine has, and only first bytes on a whole-register machine. Its constant fits, and it widens only between the widths above.
 
 **Proved of refusals:**
-- A request that has a fault never gets a plan, and a refusal never names a fault that the request doesn't have.
+- A request that's wrong in any of the ways listed under "The request" never gets a plan.
+- The reason that a refusal gives is true of the request, unless it's `not_enough_scratch`. That one may be given although some plan would fit.
 - With the scratch space that's called enough for it above, a request is never refused for lack of it.
 
-**Proved of the simulator:** a run that has no fault leaves each byte as effect.stet says. An instruction has the fault `misaligned_stack` just if it adjusts the stack pointer by other than a multiple of the simulator's alignment, and then it changes nothing.
+**Proved of the simulator:**
+- A run that has no fault leaves each byte as effect.stet says.
+- An adjustment that isn't a multiple of the simulator's alignment has the fault `misaligned_stack`, and changes nothing. No other instruction has that fault.
 
-**Checked on every call.** The order in which the scheduler takes the pieces isn't proved. Instead it tests each step, and the proofs above rest on those tests, so `stet prove` fails if one that they need is removed. The main ones are that:
+**Checked on every call.** The order in which the planner makes the moves isn't proved. Instead it checks each step as it goes, and panics if a check fails. The proofs above rest on those checks. The main ones are that:
 - A source hasn't been overwritten, or given out as scratch space, when it's read.
 - A register isn't holding a value from a cycle when it gets its argument.
 - No instruction writes a protected register, the caller's stack, or more of the stack than was offered.
@@ -115,12 +119,14 @@ The claims are on `plan`, in shuffle.stet. They use the words in effect.stet, wh
 So a slip in the order would be a panic, and never a wrong plan. Indexes and sums are guarded in the same way.
 
 **Only tested:**
-- That `plan` always finishes, and never panics. This is tried on random, crowded requests, whose plans are also checked against a separate model and run on the simulator, with no fault. They're checked against the model at the largest offsets too.
+- That `plan` always finishes, and never panics. This is tried on random, crowded requests, whose plans are also checked against a separate model, even at the largest offsets.
+- That a plan runs on the simulator with no fault.
+- Which stack bytes a plan reads. On a byte-addressed machine, it reads only sources and bytes that it has written itself. On a whole-register machine it may read others, but of the caller's own bytes it reads only sources.
 - That plans are short, and combine adjacent copies and constants. With two spare registers, no shuffle of five words takes more instructions than the textbook method. Where pieces don't line up, some swapped blocks and shuffled records have limits on their length (tests/lengths.tests).
 - That an ordinary call uses no spare stack, and keeps to its number of instructions (tests/ordinary.tests).
-- That plans take little scratch space: none that's reported and never used, apart from padding, and for plain moves on a byte-addressed machine, at most four registers for a tangle on the stack and no more stack than twice the widest register.
-- That an alignment only pads a plan: the padding is the least that will do, it's neither read nor written, and a plan that needs no scratch stack takes none.
-- That a plan only reads stack bytes that are a move's source, or that it has written itself. On a whole-register machine, that of the caller's own bytes it reads only sources.
-- That the simulator has a fault just when it should, that the faulty instruction changes nothing, and that it leaves junk in the rest of a whole register.
+- That plans take little scratch space, though not always the least: a plan may use spare stack that it could have done without. Apart from padding, it uses all the stack that it reports. Copies and constants on a byte-addressed machine take no more stack than twice the widest register, before padding, and copies within the stack take at most four registers.
+- That with plenty of spare stack, an alignment only pads a plan. The padding is the least that will do, and is neither read nor written. A plan that uses no scratch stack gets no padding.
+- That a new simulator has its machine's registers, kind and alignment, and leaves junk in the rest of a whole register. That its other faults come just when they should, and change nothing.
+- That `move`, `constant` and `widen` build the moves that you ask for, and that instructions print as what they do.
 - That the order of the moves doesn't change the plan.
 - That on a byte-addressed machine, a request that widens nothing gets the plan or refusal that it got before there was widening or another kind of machine. With an alignment of 1, any other request gets what it got before there were alignments. Only the wording of `not_enough_scratch` has changed. Checksums of 3,000 of each are kept in tests/tangles.tests.
