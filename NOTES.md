@@ -1,7 +1,7 @@
 # Notes
 
 ## Open questions about the spec
-- **What if the padding doesn't fit in the spare stack?** The ticket doesn't say. I kept rule 4, since bytes that weren't offered may belong to someone else. So with an alignment of 16, a swap that has 8 spare bytes and no free register is refused. The stack that's enough for rule 7 then has to be rounded up to a multiple of the alignment too, since the only other way to meet such a request is a plan that faults.
+None.
 
 ## Rules that must always hold
 1. Every destination ends up with exactly its source's original value, or its constant, however the locations overlap. On a whole-register machine, that's so whatever a write leaves in the rest of its register.
@@ -24,7 +24,10 @@
 - A protected register is never saved, used and restored, since it may be a thread or frame pointer that a signal handler reads.
 - `max_moved_bytes` is 8 MiB unless the caller raises it.
 - A request that offers less scratch space than README.md calls enough may be refused, even if some plan for it exists.
-- Little scratch space comes before a short plan.
+- Padding has to fit in the spare stack, and the stack that's enough is rounded up to the alignment.
+- Taking little scratch space is an aim, and the promises are the limits that README.md states. Stack that's offered may be used, even if a plan could do without it.
+- A free register may lengthen a plan, even a wide one.
+- Pieces of odd sizes may be moved a byte at a time, however much room there is.
 - Destinations may overlap if they ask for the same bytes: the same source bytes, equal constants, or the sign of the same source byte. A zero that a widening adds counts as a constant.
 - A move of no bytes does nothing, but its places still have to exist, and the only constant that fits it is 0.
 - Bytes that several moves ask for count toward `max_moved_bytes` once for each.

@@ -71,7 +71,9 @@ With a stack alignment, round each amount of stack in this section up to a multi
 
 Many requests need less. With less, though, a refusal means that the planner found no way, and not that there is none.
 
-More free registers of the widest kind usually give shorter plans, up to about four. One of another width can make a plan longer, since any free register is used before the stack, however narrow it is. Swapping two 64-byte registers takes 5 instructions through the spare stack, and 192 if a 1-byte register is free. To avoid that, protect the narrow one. For plain moves on a byte-addressed machine, a plan never takes more stack than twice the widest register.
+**Stack that you offer may be used, even if a plan could do without it.** With one 8-byte register, swapping two 8-byte slots takes no stack if none is offered, and 8 bytes if they are. Taking little scratch space is an aim, and only the limits given here are promises. For plain moves on a byte-addressed machine, a plan never takes more stack than twice the widest register.
+
+**A free register may make a plan longer, even a wide one,** though more of the widest kind usually give shorter plans, up to about four. On a byte-addressed machine, swapping two 64-byte registers takes 5 instructions through the spare stack, and 192 if a 1-byte register is free. One shuffle of four small records takes 32 instructions with 8-byte registers, and 56 if 64-byte ones are free too. To avoid that, protect them.
 
 In an *ordinary call*, each argument is 1, 2, 4 or 8 bytes, and has the start of a register or of an aligned 8-byte slot to itself. On a whole-register machine with two free 8-byte registers, such a call uses no spare stack. If no register is wider, it takes at most one instruction for each argument that moves, one more for each that reaches the stack from the stack or widened, and one more for each cycle, besides adjusting the stack pointer.
 
