@@ -1,9 +1,11 @@
 // More scratch space doesn't give a worse answer.
 
-import ../machine { Machine, Register, Width, register }
+import random { Rng }
+import ../machine { Machine, Place, Register, Width, register, stack }
 import ../request { Move, Request, move, widen }
 import ../shuffle { Plan, Scratch, plan }
 import ./model { expect_right }
+import ./tangles { Case, Gap, pick, varied_case }
 
 fn checked(machine: Machine, request: Request) -> Plan {
   made = plan(machine, request)
@@ -53,4 +55,98 @@ test "a free 1-byte register doesn't cost a byte-addressed machine its plan" {
   ]
 
   _ = checked(Machine.new([16, 1]), Request { moves, protected: each([1], []), spare_stack: 3 })
+}
+
+// Whole registers, and a stack area that's cut into slots of up to 16 bytes.
+fn homes(edit rng: Rng, widths: [Width], stack_size: Size) -> List<Gap> {
+  var gaps = List.filled_by(widths.size, n => Gap { place: register(n), size: widths[n] })
+  var end = 0
+  while end < stack_size {
+    size = min(stack_size - end, 1 << rng.below(5))
+    gaps.push(Gap { place: stack(end), size })
+    end += size
+  }
+
+  gaps
+}
+
+// A few moves among a few registers. Unlike a crowded case, it can often do with little stack.
+fn small_case(edit rng: Rng) -> Case {
+  var widths = List<Width>(), moves = List<Move>()
+  for _ in 0..rng.between(1, 5) { widths.push(pick(edit rng, [1, 2, 4, 8, 8, 16])) }
+  size = 4 * rng.below(8)
+  sources = homes(edit rng, widths, size)
+  for to in homes(edit rng, widths, size) {
+    if rng.chance(if to.place is :stack(_) { 0.1 } else { 0.4 }) { continue }
+    fitting = sources.filter(from => from.size >= to.size and from.place != to.place)
+    if rng.choice(fitting) is some(from) { moves.push(move(from.place, to.place, to.size)) }
+  }
+
+  for _ in 0..rng.below(3) { widths.push(1 << rng.below(5)) }
+  request = Request { moves, protected: [], old_stack: size, new_stack: size }
+  Case { widths, request, kind: if rng.chance(0.8) { :whole_register } else { :byte_addressed } }
+}
+
+// A case that usually offers less stack than is called enough.
+fn scarce_case(edit rng: Rng) -> Case {
+  var case = if rng.chance(0.8) { small_case(edit rng) } else { varied_case(edit rng) }
+  if rng.chance(0.3) { case.align(edit rng) }
+  widest = case.widths.max() else 0
+  case.request.spare_stack = rng.below(pick(edit rng, [4, 2 * widest + 1, 5 * widest + 1]))
+  case
+}
+
+// A right plan for a request on the case's machine, or none if it lacks scratch space.
+fn answer(case: Case, request: Request) -> Plan? {
+  machine = Machine.new(case.widths, case.kind, case.alignment)
+  checked(machine, request) catch :not_enough_scratch { return none }
+}
+
+fn is_in(place: Place, number: Register) -> Bool {
+  place is :register(lane) and lane.register == number
+}
+
+fn is_named(request: Request, number: Register) -> Bool {
+  request.moves.any(
+    wanted => is_in(wanted.to, number) or match wanted.from {
+      :place(from) => is_in(from, number)
+      :widened(from) => is_in(from.place, number)
+      :constant(_) => false
+    }
+  )
+}
+
+// The case's request, with every register that no move names protected.
+fn bare(case: Case) -> Request {
+  var request = copy case.request
+  for number in 0..case.widths.size {
+    if not is_named(request, number) { request.protected.push(number) }
+  }
+
+  request
+}
+
+// The padding is whatever is below the lowest byte that's loaded or stored.
+fn unpadded_stack(made: Plan) -> Int {
+  var padding = made.scratch.stack_bytes
+  for instruction in made.instructions {
+    if instruction is :load(offset, _, _) | :store(_, offset, _) { padding = min(padding, offset) }
+  }
+
+  made.scratch.stack_bytes - padding
+}
+
+const cases_per_seed = 50
+
+test "a request does as well as it would bare" (seed: u64) {
+  var rng = random.new(seed)
+  for _ in 0..cases_per_seed {
+    case = scarce_case(edit rng)
+    other = answer(case, bare(case)) else continue
+    made = answer(case, case.request) else panic("only the bare request has a plan: {case}")
+    if case.kind == :whole_register and made.scratch.stack_bytes > 0 {
+      expect made.instructions.size <= other.instructions.size
+        or unpadded_stack(made) < unpadded_stack(other)
+    }
+  }
 }

@@ -11,7 +11,7 @@ import ../shuffle { Plan, Scratch, plan }
 import ../simulator { Simulator }
 import ./model { expect_right }
 
-data Case {
+pub data Case {
   widths: List<Width>,
   request: Request,
   kind: Kind = :byte_addressed,
@@ -23,7 +23,7 @@ pub fn pick<T: Copy>(edit rng: Rng, choices: [T]) -> T {
 }
 
 // A number of bytes in a row, in one register or on the stack.
-data Gap { place: Place, size: Size }
+pub data Gap { place: Place, size: Size }
 
 fn Gap.skip(self, count: Size) -> Gap {
   place = match @place {
@@ -274,7 +274,7 @@ test "to widen, stack for four registers is enough, if one that's wide enough ma
 }
 
 // A case for either kind of machine, which may widen and may have registers to spare.
-fn varied_case(edit rng: Rng) -> Case {
+pub fn varied_case(edit rng: Rng) -> Case {
   var case = random_case(edit rng)
   if rng.chance(0.5) { case.add_widenings(edit rng) }
   if rng.chance(0.5) { case.make_whole() }
@@ -283,7 +283,7 @@ fn varied_case(edit rng: Rng) -> Case {
 }
 
 // Gives a case's machine an alignment, and grows one of its areas to suit.
-fn Case.align(edit self, edit rng: Rng) {
+pub fn Case.align(edit self, edit rng: Rng) {
   @alignment = 1 << rng.below(7)
   if rng.chance(0.5) {
     @request.old_stack += (@request.new_stack - @request.old_stack).floor_mod(@alignment)
