@@ -14,9 +14,11 @@ None.
 8. A widened argument is the same number as its source's original value, however the locations overlap.
 9. On a whole-register machine, an instruction names a register only at its first byte.
 10. Of the caller's own bytes, a plan reads only sources. It never writes padding in a stack slot.
-11. On the default machine, a request that widens nothing gets exactly the plan or refusal that it got before there were whole-register machines and widening, apart from the wording of `not_enough_scratch`.
+11. On the default machine, a request that widens nothing gets exactly the plan or refusal that it got before there were whole-register machines and widening, apart from the wording of `not_enough_scratch`. This gives way only as far as the rules from 14 on need, and a refusal changes only into a plan.
 12. After every instruction of a plan, the stack pointer is a multiple of the machine's stack alignment away from where it began.
-13. With an alignment of 1, every request gets exactly the plan or refusal that it got before there were alignments, apart from that same wording.
+13. With an alignment of 1, every request gets exactly the plan or refusal that it got before there were alignments, apart from that same wording. This gives way just as rule 11 does.
+14. Freeing registers in a bare request never turns a plan into a refusal. A request is *bare* once every register that no move names is protected.
+15. On a whole-register machine, a plan that takes scratch stack is never longer than the bare request's plan, unless it takes less stack than that one does, before padding.
 
 ## Other rules
 - Both kinds of machine load and store, and have no swap and no copy from stack to stack. Only the stack pointer has to be aligned. On the default kind, any bytes of a register can be written without disturbing the rest.
@@ -26,10 +28,10 @@ None.
 - A request that offers less scratch space than README.md calls enough may be refused, even if some plan for it exists.
 - Padding has to fit in the spare stack, and the stack that's enough is rounded up to the alignment.
 - Taking little scratch space is an aim, and the promises are the limits that README.md states. Stack that's offered may be used, even if a plan could do without it.
-- A free register may lengthen a plan, even a wide one.
+- Beyond what rule 15 rules out, a free register may lengthen a plan, even a wide one.
 - Pieces of odd sizes may be moved a byte at a time, however much room there is.
 - Destinations may overlap if they ask for the same bytes: the same source bytes, equal constants, or the sign of the same source byte. A zero that a widening adds counts as a constant.
-- A move of no bytes does nothing, but its places still have to exist, and the only constant that fits it is 0.
+- A move of no bytes does nothing, and doesn't count as naming a register. But its places still have to exist, and the only constant that fits it is 0.
 - Bytes that several moves ask for count toward `max_moved_bytes` once for each.
 - A protected register or the caller's stack may be a destination if the value is already there. A widening is never in place, so it can't go there.
 - A widening's larger width is what has to exist and be writable at its destination, and what counts toward `max_moved_bytes`. At its source, only the smaller width has to exist.

@@ -20,6 +20,7 @@ import ./planner/runs {
   target, wanted,
 }
 import ./planner/schedule { carries_out, is_scratch }
+import ./planner/search
 import ./request { Move, Refusal, Request, is_permitted }
 
 // What a plan overwrites, apart from its destinations.
@@ -159,7 +160,7 @@ pub fn plan(machine: Machine, request: Request) -> Plan fails Refusal {
   proof job_is_proper(machine, request, job)
   proof scratch_is_enough(machine, request, job)
   proof areas_are_aligned(machine, request, job)
-  made = schedule.plan(machine, job)
+  made = search.plan(machine, job)
   proof padding_is_within_limits(machine, request, job, made.scratch.stack_bytes)
   proof writes_are_allowed(machine, request, job, made)
   proof destinations_are_right(machine, request, job, made)

@@ -16,7 +16,6 @@ part proofs/schedule, proofs/scratch
 
 import ../effect { Cell, can_run, is_written, moves_stack_pointer, value_after }
 import ../machine { Machine, Width, max_registers, max_width }
-import ../request { Refusal }
 import ../shuffle { Plan, Scratch }
 import ./address {
   Address, address_limit, address_of_cell, cell_at, floor, in_register, is_real, is_register,
@@ -55,12 +54,14 @@ type Scheduler {
   holders: ProofOnly<List<Int>> = proof_only(range_list(0, max_registers + 1)),
 }
 
-pub fn plan(machine: Machine, job: Job) -> Plan fails Refusal {
+// A plan, and how much of its scratch stack isn't padding.
+pub data Attempt { plan: Plan, unpadded_stack: Size }
+
+// Returns none if it runs out of scratch space.
+pub fn attempt(machine: Machine, job: Job) -> Attempt? {
   proved require job.is_proper(machine) and job.is_aligned_for(machine)
-  claim if succeeds { carries_out(machine, job, result) }
-  claim if fails refusal {
-    refusal == :not_enough_scratch and not job.has_enough_scratch(machine)
-  }
+  claim if result is some(made) { carries_out(machine, job, made.plan) }
+  claim if job.has_enough_scratch(machine) { result is not none }
 
   pool = Pool.new(machine, job)
   relay_width = pool.choose(pool.usable, max_width)?.width else max_width
@@ -68,10 +69,11 @@ pub fn plan(machine: Machine, job: Job) -> Plan fails Refusal {
     :byte_addressed => draft(machine, job, pool, relay_width)
     :whole_register => whole_code(machine, job, pool, relay_width)
   } catch _ {
-    fail Refusal.not_enough_scratch
+    return none
   }
 
   spec unpadded = code
+  unpadded_stack = code.scratch_bytes()
   code.pad_stack(machine.stack_alignment)
   scratch = Scratch {
     registers: members(code.registers_written & ~pool.destinations),
@@ -81,7 +83,7 @@ pub fn plan(machine: Machine, job: Job) -> Plan fails Refusal {
   spec done = code
   made = Plan { instructions: code.finish(job), scratch }
   proof plan_carries_out(machine, job, pool, unpadded, done, made)
-  made
+  Attempt { plan: made, unpadded_stack }
 }
 
 // Relays that are wider than a word make for fewer instructions, but can tie whole words into a
