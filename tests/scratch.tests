@@ -57,6 +57,16 @@ test "a free 1-byte register doesn't cost a byte-addressed machine its plan" {
   _ = checked(Machine.new([16, 1]), Request { moves, protected: each([1], []), spare_stack: 3 })
 }
 
+test "a copy that gets a plan with 4 spare bytes gets one with more" {
+  machine = Machine.new([8], :whole_register)
+  moves = [move(stack(0), stack(8), 12), move(register(0), stack(0), 4)]
+  spare_stack = each(4..=32)
+  request = Request { moves, protected: [], old_stack: 20, new_stack: 20, spare_stack }
+  made = checked(machine, request)
+  if spare_stack < 8 { expect made.instructions.size == 11 }
+  if spare_stack >= 16 { expect made.instructions.size == 17 }
+}
+
 // Whole registers, and a stack area that's cut into slots of up to 16 bytes.
 fn homes(edit rng: Rng, widths: [Width], stack_size: Size) -> List<Gap> {
   var gaps = List.filled_by(widths.size, n => Gap { place: register(n), size: widths[n] })
