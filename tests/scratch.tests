@@ -160,3 +160,16 @@ test "a request does as well as it would bare" (seed: u64) {
     }
   }
 }
+
+test "a request that gets a plan gets one with any larger offer of stack" (seed: u64) {
+  var rng = random.new(seed)
+  for _ in 0..cases_per_seed {
+    case = scarce_case(edit rng)
+    var has_had_plan = false
+    for spare_stack in 0..=min(4 * (case.widths.max() else 0), 40) {
+      has_plan = answer(case, Request { ..case.request, spare_stack }) is not none
+      expect has_plan or not has_had_plan
+      has_had_plan = has_plan
+    }
+  }
+}
