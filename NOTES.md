@@ -19,6 +19,7 @@ None.
 13. With an alignment of 1, every request gets exactly the plan or refusal that it got before there were alignments, apart from that same wording. This gives way just as rule 11 does.
 14. Freeing registers in a bare request never turns a plan into a refusal. A request is *bare* once every register that no move names is protected.
 15. On a whole-register machine, a plan that takes scratch stack is never longer than the bare request's plan, unless it takes less stack than that one does, before padding.
+16. Offering more spare stack never turns a plan into a refusal.
 
 ## Other rules
 - Both kinds of machine load and store, and have no swap and no copy from stack to stack. Only the stack pointer has to be aligned. On the default kind, any bytes of a register can be written without disturbing the rest.

@@ -32,6 +32,16 @@ pub type Mover {
   loan: Loan? = none,
 }
 
+// The least spare stack with which a Mover makes the same choices as with `offer`. It only asks
+// whether there's room for one value or for two, and each one's width is a power of two.
+pub fn least_equivalent_offer(offer: Size) -> Size {
+  require offer > 0
+  claim 0 < result <= offer
+
+  first = widest_within(min(offer, max_width))
+  if offer == first { first } else { first + widest_within(min(offer - first, max_width)) }
+}
+
 pub fn Mover.new(job: Job, pool: Pool) -> Mover {
   claim identical(result.job, job) and identical(result.pool, pool)
   claim if pool.holding == 0 { result.is_sound() }

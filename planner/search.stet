@@ -1,6 +1,7 @@
 // The scheduler uses whatever scratch space it's given, and can do worse with more. A narrow free
 // register splits a wide value, for instance, and the parts of a whole register then take more
-// stack than the value would have. So a job is also tried with less than it has.
+// stack than the value would have. Or a draft spends all of a larger offer of stack, and leaves
+// none for getting at those parts. So a job is also tried with less than it has.
 //
 // A job is bare if it may only write registers that its moves name.
 
@@ -11,6 +12,7 @@ import ../request { Refusal }
 import ../shuffle { Plan }
 import ./address { is_register, register_at }
 import ./bits { Bits, only }
+import ./mover { least_equivalent_offer }
 import ./runs { Job }
 import ./schedule { Attempt, attempt, carries_out }
 
@@ -30,7 +32,7 @@ fn best_attempt(machine: Machine, job: Job) -> Attempt? {
   claim is_right(machine, job, result)
   claim if job.has_enough_scratch(machine) { result is not none }
 
-  own = attempt(machine, job) else return without_unnamed(machine, job)
+  own = with_any_offer(machine, job) else return without_unnamed(machine, job)
   if machine.kind == :byte_addressed or own.unpadded_stack == 0 { return own }
   bare = without_unnamed(machine, job) else return own
   is_shorter = bare.plan.instructions.size < own.plan.instructions.size
@@ -44,7 +46,29 @@ fn without_unnamed(machine: Machine, job: Job) -> Attempt? {
 
   unnamed = unnamed_registers(job)
   if unnamed == 0 { return none }
-  attempt(machine, Job { ..job, writable: job.writable & ~unnamed })
+  with_any_offer(machine, Job { ..job, writable: job.writable & ~unnamed })
+}
+
+// Tries a job with its own offer of stack, and then with each smaller one that could end otherwise.
+fn with_any_offer(machine: Machine, job: Job) -> Attempt? {
+  proved require can_try(machine, job)
+  claim is_right(machine, job, result)
+  claim if job.has_enough_scratch(machine) { result is not none }
+
+  var found = attempt(machine, job), offer = job.spare_stack
+  if has_ample_stack(machine, job) { return found }
+  while found is none and offer > 0 {
+    offer = least_equivalent_offer(offer) - 1
+    offer -= offer % machine.stack_alignment
+    found = attempt(machine, Job { ..job, spare_stack: offer, staging_stack: 0 })
+  }
+
+  found
+}
+
+// Whether a job can only fail for want of a register, so that trying with less would be no use.
+fn has_ample_stack(machine: Machine, job: Job) -> Bool {
+  machine.kind == :whole_register and job.staging_stack == 2 * machine.widest()
 }
 
 // The registers that a job may write, and that none of its moves names.

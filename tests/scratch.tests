@@ -165,11 +165,17 @@ test "a request that gets a plan gets one with any larger offer of stack" (seed:
   var rng = random.new(seed)
   for _ in 0..cases_per_seed {
     case = scarce_case(edit rng)
-    var has_had_plan = false
-    for spare_stack in 0..=min(4 * (case.widths.max() else 0), 40) {
-      has_plan = answer(case, Request { ..case.request, spare_stack }) is not none
-      expect has_plan or not has_had_plan
-      has_had_plan = has_plan
+    machine = Machine.new(case.widths, case.kind, case.alignment)
+    var last: Plan? = none
+    for spare_stack in 0..=4 * machine.widest() {
+      request = Request { ..case.request, spare_stack }
+      made = plan(machine, request) catch :not_enough_scratch {
+        expect last is none
+        continue
+      }
+
+      if last != made { expect_right(machine, request, made) }
+      last = made
     }
   }
 }
