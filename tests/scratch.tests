@@ -57,6 +57,14 @@ test "a free 1-byte register doesn't cost a byte-addressed machine its plan" {
   _ = checked(Machine.new([16, 1]), Request { moves, protected: each([1], []), spare_stack: 3 })
 }
 
+test "a register that's only read doesn't cost a swap its plan by being free" {
+  machine = Machine.new([16, 16, 8], :whole_register, stack_alignment: 16)
+  moves = trade(0, 1, 16) + [move(register(2), stack(0), 8)]
+  protected: List<Register> = each([2], [])
+  request = Request { moves, protected, old_stack: 8, new_stack: 8, spare_stack: 16 }
+  expect checked(machine, request).instructions.size == 6
+}
+
 test "a copy that gets a plan with 4 spare bytes gets one with more" {
   machine = Machine.new([8], :whole_register)
   moves = [move(stack(0), stack(8), 12), move(register(0), stack(0), 4)]
