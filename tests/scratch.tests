@@ -187,3 +187,23 @@ test "a request that gets a plan gets one with any larger offer of stack" (seed:
     }
   }
 }
+
+fn is_destination(request: Request, number: Register) -> Bool {
+  request.moves.any(wanted => is_in(wanted.to, number))
+}
+
+test "a bare request that gets a plan gets one with any of its registers freed" (seed: u64) {
+  var rng = random.new(seed)
+  for _ in 0..cases_per_seed {
+    case = scarce_case(edit rng)
+    var request = bare(case)
+    for number in 0..case.widths.size {
+      if not is_destination(request, number) and rng.chance(0.7) { request.protected.push(number) }
+    }
+
+    if answer(case, request) is none { continue }
+    freed = request.protected.filter(_ => rng.chance(0.7))
+    request.protected.retain(number => not freed.has(number))
+    expect answer(case, request) is not none
+  }
+}
