@@ -1,7 +1,7 @@
 # Notes
 
 ## Open questions about the spec
-None.
+- **Does rule 14 cover freeing a protected register that a move reads?** I took it that it does. But the earlier answers are pinned, so keeping it in full would mean trying every set of the free registers that are only read, which doubles with each one. Every set is tried if there are six at most. With more, it's all of them and then the 64 smallest sets, so freeing such a register can still lose a plan that needed two or more of the others. Freeing registers that no move names never does.
 
 ## Rules that must always hold
 1. Every destination ends up with exactly its source's original value, or its constant, however the locations overlap. On a whole-register machine, that's so whatever a write leaves in the rest of its register.

@@ -30,6 +30,22 @@ pub fn members(bits: Bits) -> List<Register> {
   found
 }
 
+// Up to `limit` subsets of a set, starting with those that have the fewest members.
+pub fn smallest_subsets(bits: Bits, limit: Size) -> List<Bits> {
+  var subsets: List<Bits> = [0], done = 0
+  while done < subsets.size < limit {
+    smaller = subsets[done]
+    for member in members(bits & ~span(0, smaller.bit_width())) {
+      subsets.push(smaller | only(member))
+    }
+
+    done += 1
+  }
+
+  subsets.truncate(limit)
+  subsets
+}
+
 // The `count` members from `start` on.
 pub fn span(start: Int, count: Int) -> Bits {
   require 0 <= start, 0 <= count, start + count <= 64

@@ -11,10 +11,15 @@ import ../machine { Machine }
 import ../request { Refusal }
 import ../shuffle { Plan }
 import ./address { is_register, register_at }
-import ./bits { Bits, only }
+import ./bits { Bits, only, smallest_subsets }
 import ./mover { least_equivalent_offer }
+import ./pool { Pool }
 import ./runs { Job }
 import ./schedule { Attempt, attempt, carries_out }
+
+// Each source register doubles the sets of them that could be tried. This is enough for every set
+// of six, and for each one alone however many there are.
+const max_source_sets = 64
 
 pub fn plan(machine: Machine, job: Job) -> Plan fails Refusal {
   proved require can_try(machine, job)
@@ -32,21 +37,35 @@ fn best_attempt(machine: Machine, job: Job) -> Attempt? {
   claim is_right(machine, job, result)
   claim if job.has_enough_scratch(machine) { result is not none }
 
-  own = with_any_offer(machine, job) else return without_unnamed(machine, job)
+  own = with_any_offer(machine, job) else return with_fewer_registers(machine, job)
   if machine.kind == :byte_addressed or own.unpadded_stack == 0 { return own }
-  bare = without_unnamed(machine, job) else return own
+  if optional_registers(machine, job) & ~source_registers(job) == 0 { return own }
+  bare = with_fewer_registers(machine, job) else return own
   is_shorter = bare.plan.instructions.size < own.plan.instructions.size
   if is_shorter and bare.unpadded_stack <= own.unpadded_stack { bare } else { own }
 }
 
-// Tries a job bare, unless it already is.
-fn without_unnamed(machine: Machine, job: Job) -> Attempt? {
+// Tries a job bare, unless it already is, and then without some of the registers that it only
+// reads.
+fn with_fewer_registers(machine: Machine, job: Job) -> Attempt? {
   proved require can_try(machine, job)
   claim is_right(machine, job, result)
 
-  unnamed = unnamed_registers(job)
-  if unnamed == 0 { return none }
-  with_any_offer(machine, Job { ..job, writable: job.writable & ~unnamed })
+  optional = optional_registers(machine, job)
+  sources = optional & source_registers(job)
+  var found: Attempt? = none
+  if sources != optional {
+    found = with_any_offer(machine, without(job, optional & ~sources))
+  }
+
+  if found is not none or has_ample_stack(machine, job) { return found }
+  for kept in smallest_subsets(sources, max_source_sets) {
+    if kept == sources { break }
+    found = with_any_offer(machine, without(job, optional & ~kept))
+    if found is not none { break }
+  }
+
+  found
 }
 
 // Tries a job with its own offer of stack, and then with each smaller one that could end otherwise.
@@ -71,13 +90,21 @@ fn has_ample_stack(machine: Machine, job: Job) -> Bool {
   machine.kind == :whole_register and job.staging_stack == 2 * machine.widest()
 }
 
-// The registers that a job may write, and that none of its moves names.
-fn unnamed_registers(job: Job) -> Bits {
-  var named = job.in_place
+// The registers that a job may use as scratch space, and doesn't have to write.
+fn optional_registers(machine: Machine, job: Job) -> Bits {
+  proved require job.is_proper(machine)
+
+  pool = Pool.new(machine, job)
+  pool.usable & ~pool.destinations
+}
+
+fn source_registers(job: Job) -> Bits {
+  var sources: Bits = 0
   for run in job.runs {
-    if is_register(run.to) { named |= only(register_at(run.to)) }
-    if run.from is :address(from) and is_register(from) { named |= only(register_at(from)) }
+    if run.from is :address(from) and is_register(from) { sources |= only(register_at(from)) }
   }
 
-  job.writable & ~named
+  sources
 }
+
+fn without(job: Job, registers: Bits) -> Job { Job { ..job, writable: job.writable & ~registers } }
