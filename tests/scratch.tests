@@ -75,6 +75,14 @@ test "a copy that gets a plan with 4 spare bytes gets one with more" {
   if spare_stack >= 16 { expect made.instructions.size == 17 }
 }
 
+test "two blocks trade places in four registers at most, whatever their widths" {
+  (widths, first, second): (List<Width>, Size, Size) =
+    each(([8, 16, 16, 32, 32], 72, 144), ([1, 2, 4, 8, 16, 16], 23, 12))
+  moves = [move(stack(0), stack(second), first), move(stack(first), stack(0), second)]
+  request = Request { moves, protected: [], old_stack: first + second, new_stack: first + second }
+  expect checked(Machine.new(widths), request).scratch.registers.size <= 4
+}
+
 // Whole registers, and a stack area that's cut into slots of up to 16 bytes.
 fn homes(edit rng: Rng, widths: [Width], stack_size: Size) -> List<Gap> {
   var gaps = List.filled_by(widths.size, n => Gap { place: register(n), size: widths[n] })
