@@ -315,6 +315,13 @@ pub spec fn is_plain(machine: Machine, request: Request) -> Bool {
   machine.kind == :byte_addressed and not widens(request)
 }
 
+// Whether all that has to move is copied from stack to stack.
+pub spec fn only_copies_within_stack(request: Request) -> Bool {
+  every move in request.moves {
+    moved_bytes(request, move) == 0 or (move.from is :place(:stack(_)) and move.to is :stack(_))
+  }
+}
+
 // Whether there's a register that isn't protected and holds no argument in place, and enough else.
 // For a plain request, either that register has two bytes or more and no move uses it, or two bytes
 // of spare stack are offered. For any other, it's as wide as every widening, and the spare stack is

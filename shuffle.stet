@@ -8,8 +8,8 @@ part proofs/shuffle
 import ./effect {
   Cell, bottom, can_run, destination, has_enough_scratch, has_fault, holds_argument_in_place,
   is_aligned, is_destination, is_destination_register, is_in_place, is_plain, is_protected,
-  is_source_register, is_written, moves_stack_pointer, stack_pointer_after, value_after, wish,
-  writes_register,
+  is_source_register, is_written, moves_stack_pointer, only_copies_within_stack,
+  stack_pointer_after, value_after, wish, writes_register,
 }
 import ./machine { Alignment, Instruction, Machine, Register, max_registers }
 import ./planner/address {
@@ -108,6 +108,10 @@ pub fn plan(machine: Machine, request: Request) -> Plan fails Refusal {
     result.scratch.stack_bytes == 0 or any width in machine.widths {
       result.scratch.stack_bytes <= max(4 * width, machine.stack_alignment)
     }
+  }
+
+  claim if succeeds and machine.kind == :byte_addressed and only_copies_within_stack(request) {
+    result.scratch.registers.size <= 4
   }
 
   // Each register that it reports is one that it writes, and isn't a destination.

@@ -198,6 +198,22 @@ test "however many registers are free, a tangle on the stack takes at most four"
   }
 }
 
+test "with free registers of any widths, it takes at most four and no stack" (seed: u64) {
+  var rng = random.new(seed)
+  for _ in 0..cases_per_seed {
+    var case = random_case(edit rng)
+    case.request.moves.retain(wanted => {
+      wanted.from == :place(wanted.to)
+        or (wanted.to is :stack(_) and wanted.from is :place(:stack(_)))
+    })
+
+    case.request.spare_stack = pick(edit rng, [0, 256])
+    for _ in 0..rng.between(2, 12) { case.widths.push(1 << rng.below(7)) }
+    scratch = case.checked(edit rng).scratch
+    expect scratch.registers.size <= 4 and scratch.stack_bytes == 0
+  }
+}
+
 // Moves a case to a whole-register machine, and drops the moves that are refused there.
 fn Case.make_whole(edit self) {
   @kind = :whole_register
