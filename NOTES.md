@@ -20,6 +20,7 @@
 14. Freeing registers in a bare request never turns a plan into a refusal. A request is *bare* once every register that no move names is protected.
 15. On a whole-register machine, a plan that takes scratch stack is never longer than the bare request's plan, unless it takes less stack than that one does, before padding.
 16. Offering more spare stack never turns a plan into a refusal.
+17. On a byte-addressed machine, a request that only copies from stack to stack takes four registers at most, whatever their widths, and no more stack than it would with more. Arguments in place don't count as copies.
 
 ## Other rules
 - Both kinds of machine load and store, and have no swap and no copy from stack to stack. Only the stack pointer has to be aligned. On the default kind, any bytes of a register can be written without disturbing the rest.

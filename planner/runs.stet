@@ -385,6 +385,11 @@ fn agree(earlier: Run, later: Run) -> Bool {
 
 pub fn Run.end(self) -> Address { @to + @width }
 
+// Whether it copies from stack to stack.
+pub fn Run.is_relay(self) -> Bool {
+  @from is :address(from) and not is_register(from) and not is_register(@to)
+}
+
 fn Run.is_in_place(self) -> Bool { @from is :in_place }
 
 fn Run.is_continued_by(self, next: Run) -> Bool {

@@ -7,7 +7,7 @@
 
 part proofs/search
 
-import ../machine { Machine }
+import ../machine { Machine, max_width }
 import ../request { Refusal }
 import ../shuffle { Plan }
 import ./address { is_register, register_at }
@@ -16,6 +16,9 @@ import ./mover { least_equivalent_offer }
 import ./pool { Pool }
 import ./runs { Job }
 import ./schedule { Attempt, attempt, carries_out }
+
+// What README.md promises for copies within the stack, on a byte-addressed machine.
+const max_relay_registers = 4
 
 // Each source register doubles the sets of them that could be tried. This is enough for every set
 // of six, and for each one alone however many there are.
@@ -29,6 +32,12 @@ pub fn plan(machine: Machine, job: Job) -> Plan fails Refusal {
   }
 
   var best = best_attempt(machine, job) else fail :not_enough_scratch
+  if machine.kind == :byte_addressed
+      and best.plan.scratch.registers.size > max_relay_registers
+      and job.runs.all(run => run.is_relay()) {
+    best = with_widest_registers(machine, job) else fail :not_enough_scratch
+  }
+
   take best.plan
 }
 
@@ -68,6 +77,21 @@ fn with_fewer_registers(machine: Machine, job: Job) -> Attempt? {
   found
 }
 
+// A piece takes a new register if none that has been overwritten fits it, so a job that has free
+// registers of several widths can take a few of each.
+fn with_widest_registers(machine: Machine, job: Job) -> Attempt? {
+  proved require can_try(machine, job)
+
+  pool = Pool.new(machine, job)
+  var widest: Bits = 0
+  for _ in 0..max_relay_registers {
+    slot = pool.choose(pool.usable & ~widest, max_width) else break
+    widest |= only(register_at(slot.at))
+  }
+
+  attempt(machine, without(job, pool.usable & ~widest))
+}
+
 // Tries a job with its own offer of stack, and then with each smaller one that could end otherwise.
 fn with_any_offer(machine: Machine, job: Job) -> Attempt? {
   proved require can_try(machine, job)
@@ -79,7 +103,7 @@ fn with_any_offer(machine: Machine, job: Job) -> Attempt? {
   while found is none and offer > 0 {
     offer = least_equivalent_offer(offer) - 1
     offer -= offer % machine.stack_alignment
-    found = attempt(machine, Job { ..job, spare_stack: offer, staging_stack: 0 })
+    found = attempt(machine, Job { ..copy job, spare_stack: offer, staging_stack: 0 })
   }
 
   found
