@@ -48,10 +48,22 @@ fn best_attempt(machine: Machine, job: Job) -> Attempt? {
 
   own = with_any_offer(machine, job) else return with_fewer_registers(machine, job)
   if machine.kind == :byte_addressed or own.unpadded_stack == 0 { return own }
-  if optional_registers(machine, job) & ~source_registers(job) == 0 { return own }
+  if not may_do_better_bare(machine, job, own.plan.instructions.size) { return own }
   bare = with_fewer_registers(machine, job) else return own
   is_shorter = bare.plan.instructions.size < own.plan.instructions.size
   if is_shorter and bare.unpadded_stack <= own.unpadded_stack { bare } else { own }
+}
+
+// A bare plan takes a store for each register's worth of what goes from stack to stack. If the
+// named registers are narrow, making it would take many times as long as the job's own plan did.
+fn may_do_better_bare(machine: Machine, job: Job, length: Size) -> Bool {
+  proved require job.is_proper(machine)
+
+  pool = Pool.new(machine, job)
+  named = pool.usable & (pool.destinations | source_registers(job))
+  widest = pool.choose(named, max_width)?.width else 0
+  relayed = job.runs.sum(run => if run.is_relay() { run.width } else { 0 })
+  named != pool.usable and relayed <= length * widest
 }
 
 // Tries a job bare, unless it already is, and then without some of the registers that it only
