@@ -46,7 +46,7 @@ demo/main.stet also runs its plan on the simulator. Build it with `stet build de
 - **List everything that has to survive,** even if it stays where it is, such as a return address or a register with the address to jump to. Any register that isn't `protected` may be overwritten, as may the bytes of a destination register that no move names.
 - **The old and new argument areas end at the same address,** where the caller's own bytes start. A source on the stack is measured from the old stack pointer, and a destination from the new one. A source may be in the caller's bytes, so an adapter that builds a new area and leaves the old one alone sets `old_stack` to 0.
 - **`spare_stack`** offers bytes below both areas as scratch space. It's 0 unless you set it. Any padding for the stack alignment has to fit in it too.
-- **`max_moved_bytes`** limits the total width of the moves that aren't in place, so that a wild width can't use up your memory. It's 8 MiB unless you set it. Swapping two blocks of that total takes about 230 MB to plan with 8-byte registers, and more with narrower ones. On a whole-register machine, a request can take up to three times as much memory as on the default one.
+- **`max_moved_bytes`** limits the total width of the moves that aren't in place, so that a wild width can't use up your memory. It's 8 MiB unless you set it. At that limit, planning can take up to **4 GB** on a byte-addressed machine, and **14 GB** on a whole-register one. See "Memory" below.
 
 `plan` fails with a `Refusal` if a move names register bytes that don't exist or a stack offset over 2^56, would overwrite something protected, has a constant that doesn't fit, widens between other widths or contradicts another move, if the moves add up to more than `max_moved_bytes`, if the areas differ in size by other than a multiple of the stack alignment, or if there's not enough scratch space. On a whole-register machine, it also refuses a move into a register that holds an argument in place.
 
@@ -90,6 +90,19 @@ These are from bench/main.stet, which plans for registers like those of x86-64. 
 | 1,000,000 words shuffled | 1.1 s | 2,000,000 |
 
 On a whole-register machine, these take up to twice as long, since the plan is drafted by the byte and then rewritten. If that plan needs spare stack and some register is wider than 8 bytes, it's tried a second time, a word at a time.
+
+## Memory
+These are the peaks of a program that only makes a request and its plan, with 8 MiB to move. The first row is the worst that a search of shapes and machines found, so **set `max_moved_bytes` by that: 480 bytes of memory for each byte that moves, or 1,700 for whole registers.**
+
+| Request | Registers | Byte-addressed | Whole-register |
+|-|-|-:|-:|
+| Every byte trades places with its neighbor | One of 64 bytes that also gets an argument, and for whole registers a free one of 2 | 3,900 MB | 13,400 MB |
+| Two blocks of odd sizes trade places | One of 64 bytes | 720 MB | 4,500 MB |
+| | One of 1 byte | 1,830 MB | 1,900 MB |
+| | 16 of 8 bytes | 760 MB | 1,460 MB |
+| Two equal blocks trade places | 16 of 8 bytes | 240 MB | 250 MB |
+
+The worst requests have a move for every byte, in short cycles, and so few registers that one has to be saved and restored around each copy. Moves that are in place or have no bytes don't count toward the limit, and take about 100 bytes each on top. slow/memory.py repeats the search and the measurements.
 
 ## What's proved and what's tested
 The claims are on `plan`, in shuffle.stet. They use the words in effect.stet, which says what each instruction does to each byte. They're about the plan or refusal that you get. It's only tested that you always get one, with no panic and no endless loop.

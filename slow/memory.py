@@ -9,7 +9,7 @@ import sys
 
 PROGRAM = "tmp/memory"
 LIMIT = 8 << 20  # The default max_moved_bytes.
-PROMISED_MB = {"byte_addressed": 230, "whole_register": 690}
+PROMISED_MB = {"byte_addressed": 4_000, "whole_register": 14_000}
 
 
 def peak_mb(kind, widths, shape, size, flags):
