@@ -20,7 +20,7 @@ import ./planner/runs {
   target, wanted,
 }
 import ./planner/schedule { carries_out, is_scratch }
-import ./planner/search
+import ./planner/search { only_relays }
 import ./request { Move, Refusal, Request, is_permitted }
 
 // What a plan overwrites, apart from its destinations.
@@ -164,6 +164,7 @@ pub fn plan(machine: Machine, request: Request) -> Plan fails Refusal {
   proof job_is_proper(machine, request, job)
   proof scratch_is_enough(machine, request, job)
   proof areas_are_aligned(machine, request, job)
+  proof copies_are_relays(machine, request, job)
   made = search.plan(machine, job)
   proof padding_is_within_limits(machine, request, job, made.scratch.stack_bytes)
   proof writes_are_allowed(machine, request, job, made)

@@ -14,14 +14,21 @@ pub spec fn is_with(bits: Bits, earlier: Bits, added: Int) -> Bool {
   }
 }
 
+pub spec fn are_rising(numbers: [Register]) -> Bool {
+  every at in 1..numbers.size { numbers[at - 1] < numbers[at] }
+}
+
 pub fn members(bits: Bits) -> List<Register> {
   claim every member in 0..64 { result.has(member) == has_bit(bits, member) }
+  claim are_rising(result)
 
   var found = List<Register>(), rest = bits
   while rest != 0 {
     invariant every member in 0..64 {
       has_bit(bits, member) == (found.has(member) or has_bit(rest, member))
     }
+
+    invariant are_rising(found) and if found.last() is some(last) { last < rest.trailing_zeros() }
 
     found.push(rest.trailing_zeros())
     rest &= rest - 1

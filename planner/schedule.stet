@@ -21,7 +21,7 @@ import ./address {
   Address, address_limit, address_of_cell, cell_at, floor, in_register, is_real, is_register,
   number_at, value_of,
 }
-import ./bits { Bits, first_range, members, widest_within }
+import ./bits { Bits, are_rising, first_range, members, widest_within }
 import ./code {
   Code, finished_code_matches, keeps_aligned, only_writes_change_bytes, where_it_writes,
 }
@@ -61,6 +61,7 @@ pub data Attempt { plan: Plan, unpadded_stack: Size }
 pub fn attempt(machine: Machine, job: Job) -> Attempt? {
   proved require job.is_proper(machine) and job.is_aligned_for(machine)
   claim if result is some(made) { carries_out(machine, job, made.plan) }
+  claim if result is some(made) { are_rising(made.plan.scratch.registers) }
   claim if job.has_enough_scratch(machine) { result is not none }
 
   pool = Pool.new(machine, job)

@@ -7,14 +7,14 @@
 
 part proofs/search
 
-import ../machine { Machine, max_width }
+import ../machine { Machine, Register, max_width }
 import ../request { Refusal }
 import ../shuffle { Plan }
-import ./address { is_register, register_at }
-import ./bits { Bits, only, smallest_subsets }
+import ./address { address_limit, in_register, is_register, number_at, register_at }
+import ./bits { Bits, are_rising, only, smallest_subsets }
 import ./mover { least_equivalent_offer }
 import ./pool { Pool }
-import ./runs { Job }
+import ./runs { Job, goal, goal_of_each_run, runs_start_in_their_registers }
 import ./schedule { Attempt, attempt, carries_out }
 
 // What README.md promises for copies within the stack, on a byte-addressed machine.
@@ -27,6 +27,10 @@ const max_source_sets = 64
 pub fn plan(machine: Machine, job: Job) -> Plan fails Refusal {
   proved require can_try(machine, job)
   claim if succeeds { carries_out(machine, job, result) }
+  claim if succeeds and machine.kind == :byte_addressed and only_relays(job) {
+    result.scratch.registers.size <= max_relay_registers
+  }
+
   claim if fails refusal {
     refusal == :not_enough_scratch and not job.has_enough_scratch(machine)
   }
@@ -75,14 +79,13 @@ fn with_fewer_registers(machine: Machine, job: Job) -> Attempt? {
   optional = optional_registers(machine, job)
   sources = optional & source_registers(job)
   var found: Attempt? = none
-  if sources != optional {
-    found = with_any_offer(machine, without(job, optional & ~sources))
-  }
-
+  if sources != optional { found = without(machine, job, optional & ~sources) }
   if found is not none or has_ample_stack(machine, job) { return found }
   for kept in smallest_subsets(sources, max_source_sets) {
+    invariant is_right(machine, job, found)
+
     if kept == sources { break }
-    found = with_any_offer(machine, without(job, optional & ~kept))
+    found = without(machine, job, optional & ~kept)
     if found is not none { break }
   }
 
@@ -92,16 +95,47 @@ fn with_fewer_registers(machine: Machine, job: Job) -> Attempt? {
 // A piece takes a new register if none that has been overwritten fits it, so a job that has free
 // registers of several widths can take a few of each.
 fn with_widest_registers(machine: Machine, job: Job) -> Attempt? {
-  proved require can_try(machine, job)
+  proved require can_try(machine, job) and only_relays(job) and machine.kind == :byte_addressed
+  claim is_right(machine, job, result)
+  claim if result is some(made) { made.plan.scratch.registers.size <= max_relay_registers }
+  claim if job.has_enough_scratch(machine) { result is not none }
 
   pool = Pool.new(machine, job)
   var widest: Bits = 0
-  for _ in 0..max_relay_registers {
+  spec var chosen: List<Int> = []
+  for count in 0..max_relay_registers {
+    invariant chosen.size == count
+      and every number in 0..64 { has_bit(widest, number) == chosen.has(number) }
+
+    invariant count == 0 or keeps_the_best(machine, job, widest)
+
     slot = pool.choose(pool.usable & ~widest, max_width) else break
     widest |= only(register_at(slot.at))
+    spec chosen = chosen + [number_at(slot.at)]
   }
 
-  attempt(machine, without(job, pool.usable & ~widest))
+  others = pool.usable & ~widest
+  proof relays_keep_enough(machine, job, widest, others)
+  found = without(machine, job, others)
+  proof if found is some(made) { four_at_most(made.plan.scratch.registers, chosen) }
+  found
+}
+
+// Tries a job as if some registers were protected.
+fn without(machine: Machine, job: Job, registers: Bits) -> Attempt? {
+  proved require can_try(machine, job) and are_optional(job, registers)
+  claim is_right(machine, job, result)
+  claim if result is some(made) {
+    every number in made.plan.scratch.registers { not has_bit(registers, number) }
+  }
+
+  claim if protecting(job, registers).has_enough_scratch(machine) { result is not none }
+
+  less = Job { ..job, writable: job.writable & ~registers }
+  proof less_can_be_tried(machine, job, less)
+  found = with_any_offer(machine, less)
+  proof less_is_right(machine, job, less, found)
+  found
 }
 
 // Tries a job with its own offer of stack, and then with each smaller one that could end otherwise.
@@ -113,9 +147,15 @@ fn with_any_offer(machine: Machine, job: Job) -> Attempt? {
   var found = attempt(machine, job), offer = job.spare_stack
   if has_ample_stack(machine, job) { return found }
   while found is none and offer > 0 {
+    invariant offer <= job.spare_stack and is_right(machine, job, found)
+    invariant if job.has_enough_scratch(machine) { found is not none }
+
     offer = least_equivalent_offer(offer) - 1
     offer -= offer % machine.stack_alignment
-    found = attempt(machine, Job { ..copy job, spare_stack: offer, staging_stack: 0 })
+    less = Job { ..copy job, spare_stack: offer, staging_stack: 0 }
+    proof less_can_be_tried(machine, job, less)
+    found = attempt(machine, less)
+    proof less_is_right(machine, job, less, found)
   }
 
   found
@@ -129,6 +169,7 @@ fn has_ample_stack(machine: Machine, job: Job) -> Bool {
 // The registers that a job may use as scratch space, and doesn't have to write.
 fn optional_registers(machine: Machine, job: Job) -> Bits {
   proved require job.is_proper(machine)
+  claim are_optional(job, result)
 
   pool = Pool.new(machine, job)
   pool.usable & ~pool.destinations
@@ -142,5 +183,3 @@ fn source_registers(job: Job) -> Bits {
 
   sources
 }
-
-fn without(job: Job, registers: Bits) -> Job { Job { ..job, writable: job.writable & ~registers } }

@@ -191,6 +191,23 @@ proof fn byte_names_its_registers(
   prove is_acceptable(machine, request, move) and meets(goal(job.runs, at), request, move, byte)
 }
 
+proof fn copies_are_relays(machine: Machine, request: Request, job: Job) {
+  require job.stands_for(machine, request)
+  claim if only_copies_within_stack(request) { only_relays(job) }
+
+  goal_of_each_run(job.runs)
+  prove every run in job.runs {
+    if only_copies_within_stack(request) { run.is_relay() }
+  } by {
+    prove goal(job.runs, run.to) == run.content_at(run.to)
+    if request.moves.first_where(
+      move => target(request, move, 0) <= run.to < target(request, move, move.width)
+    ) is some(move) {
+      prove meets(goal(job.runs, run.to), request, move, run.to - target(request, move, 0))
+    }
+  }
+}
+
 proof fn areas_are_aligned(machine: Machine, request: Request, job: Job) {
   require job.has_limits_of(machine, request), not has_fault(machine, request, :misaligned_areas)
   claim job.is_aligned_for(machine)
