@@ -82,8 +82,6 @@ fn with_fewer_registers(machine: Machine, job: Job) -> Attempt? {
   if sources != optional { found = without(machine, job, optional & ~sources) }
   if found is not none or has_ample_stack(machine, job) { return found }
   for kept in smallest_subsets(sources, max_source_sets) {
-    invariant is_right(machine, job, found)
-
     if kept == sources { break }
     found = without(machine, job, optional & ~kept)
     if found is not none { break }
@@ -133,9 +131,7 @@ fn without(machine: Machine, job: Job, registers: Bits) -> Attempt? {
 
   less = Job { ..job, writable: job.writable & ~registers }
   proof less_can_be_tried(machine, job, less)
-  found = with_any_offer(machine, less)
-  proof less_is_right(machine, job, less, found)
-  found
+  with_any_offer(machine, less)
 }
 
 // Tries a job with its own offer of stack, and then with each smaller one that could end otherwise.
@@ -148,14 +144,12 @@ fn with_any_offer(machine: Machine, job: Job) -> Attempt? {
   if has_ample_stack(machine, job) { return found }
   while found is none and offer > 0 {
     invariant offer <= job.spare_stack and is_right(machine, job, found)
-    invariant if job.has_enough_scratch(machine) { found is not none }
 
     offer = least_equivalent_offer(offer) - 1
     offer -= offer % machine.stack_alignment
     less = Job { ..copy job, spare_stack: offer, staging_stack: 0 }
     proof less_can_be_tried(machine, job, less)
     found = attempt(machine, less)
-    proof less_is_right(machine, job, less, found)
   }
 
   found

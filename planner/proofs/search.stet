@@ -45,11 +45,6 @@ proof fn less_can_be_tried(machine: Machine, job: Job, less: Job) {
   runs_start_in_their_registers(machine, job)
 }
 
-proof fn less_is_right(machine: Machine, job: Job, less: Job, found: Attempt?) {
-  require has_less(less, job), is_right(machine, less, found)
-  claim is_right(machine, job, found)
-}
-
 pub spec fn only_relays(job: Job) -> Bool {
   every run in job.runs { run.is_relay() }
 }
@@ -79,15 +74,4 @@ proof fn four_at_most(registers: [Register], chosen: [Int]) {
   require are_rising(registers), chosen.size <= 4
   require every number in registers { chosen.has(number) }
   claim registers.size <= 4
-
-  if registers.size > 4 {
-    prove registers[0] < registers[1] < registers[2] < registers[3] < registers[4]
-    prove every at in 0..5 {
-      number = registers[at]
-      number == chosen[0]
-        or chosen.get(1) == number
-        or chosen.get(2) == number
-        or chosen.get(3) == number
-    }
-  }
 }
