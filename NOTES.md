@@ -17,17 +17,17 @@
 11. On the default machine, a request that widens nothing gets exactly the plan or refusal that it got before there were whole-register machines and widening, apart from the wording of `not_enough_scratch`. This gives way only as far as the rules from 14 on need, and a refusal changes only into a plan.
 12. After every instruction of a plan, the stack pointer is a multiple of the machine's stack alignment away from where it began.
 13. With an alignment of 1, every request gets exactly the plan or refusal that it got before there were alignments, apart from that same wording. This gives way just as rule 11 does.
-14. Freeing registers in a bare request never turns a plan into a refusal. A request is *bare* once every register that no move names is protected.
+14. Freeing registers in a bare request never turns a plan into a refusal. A request is *bare* once every register that no move names is protected. The open question above has the one gap.
 15. On a whole-register machine, a plan that takes scratch stack is never longer than the bare request's plan, unless it takes less stack than that one does, before padding.
 16. Offering more spare stack never turns a plan into a refusal.
-17. On a byte-addressed machine, a request that only copies from stack to stack takes four registers at most, whatever their widths, and no more stack than it would with more. Arguments in place don't count as copies.
+17. On a byte-addressed machine, a request that only copies from stack to stack takes four registers at most, whatever their widths. Keeping to that costs no stack, but may lengthen its plan. Arguments in place don't count as copies.
 
 ## Other rules
 - Both kinds of machine load and store, and have no swap and no copy from stack to stack. Only the stack pointer has to be aligned. On the default kind, any bytes of a register can be written without disturbing the rest.
 - Scratch space is every register that isn't protected, while it holds nothing that's needed, and as many bytes below the stack as the caller offers. Unused bytes inside the argument areas don't count.
 - A protected register is never saved, used and restored, since it may be a thread or frame pointer that a signal handler reads.
 - `max_moved_bytes` is 8 MiB unless the caller raises it.
-- A request that offers less scratch space than README.md calls enough may be refused, even if some plan for it exists.
+- A request that offers less scratch space than README.md calls enough may be refused, even if some plan for it exists, and may take longer to answer.
 - Padding has to fit in the spare stack, and the stack that's enough is rounded up to the alignment.
 - Taking little scratch space is an aim, and the promises are the limits that README.md states. Stack that's offered may be used, even if a plan could do without it.
 - Beyond what rule 15 rules out, a free register may lengthen a plan, even a wide one.

@@ -71,9 +71,16 @@ With a stack alignment, round each amount of stack in this section up to a multi
 
 Many requests need less. With less, though, a refusal means that the planner found no way, and not that there is none.
 
+Call a request *bare* once every register that no move names is protected. More scratch space doesn't lose you a plan:
+- A request that gets a plan gets one with any larger `spare_stack`.
+- A request gets a plan if it would get one bare. Freeing the registers that a bare request only reads is safe too, if it has six of those at most.
+- On a whole-register machine, a plan that takes stack is never longer than the bare request's plan, unless it takes less stack than that one, before padding.
+
+On a byte-addressed machine, a request that only copies from stack to stack takes four registers at most, whatever their widths. On a whole-register machine it may take more.
+
 **Stack that you offer may be used, even if a plan could do without it.** With one 8-byte register, swapping two 8-byte slots takes no stack if none is offered, and 8 bytes if they are. Taking little scratch space is an aim, and only the limits given here are promises. For plain moves on a byte-addressed machine, a plan never takes more stack than twice the widest register.
 
-**A free register may make a plan longer, even a wide one,** though more of the widest kind usually give shorter plans, up to about four. On a byte-addressed machine, swapping two 64-byte registers takes 5 instructions through the spare stack, and 192 if a 1-byte register is free. One shuffle of four small records takes 32 instructions with 8-byte registers, and 56 if 64-byte ones are free too. To avoid that, protect them.
+**Within those limits, a free register may make a plan longer, even a wide one,** though more of the widest kind usually give shorter plans, up to about four. On a byte-addressed machine, swapping two 64-byte registers takes 5 instructions through the spare stack, and 192 if a 1-byte register is free. One shuffle of four small records takes 32 instructions with 8-byte registers, and 56 if 64-byte ones are free too. To avoid that, protect them.
 
 In an *ordinary call*, each argument is 1, 2, 4 or 8 bytes, and has the start of a register or of an aligned 8-byte slot to itself. On a whole-register machine with two free 8-byte registers, such a call uses no spare stack. If no register is wider, it takes at most one instruction for each argument that moves, one more for each that reaches the stack from the stack or widened, and one more for each cycle, besides adjusting the stack pointer.
 
@@ -89,7 +96,9 @@ These are from bench/main.stet, which plans for registers like those of x86-64. 
 | 8 records of up to 48 bytes shuffled, in 4-byte units | 1.9 µs | 42 |
 | 1,000,000 words shuffled | 1.1 s | 2,000,000 |
 
-On a whole-register machine, these take up to twice as long, since the plan is drafted by the byte and then rewritten. If that plan needs spare stack and some register is wider than 8 bytes, it's tried a second time, a word at a time.
+On a whole-register machine, these take up to twice as long, since the plan is drafted by the byte and then rewritten. If that plan needs spare stack and some register is wider than 8 bytes, it's tried a second time, a word at a time. A request whose plan takes stack may also be planned bare, to compare the two. That typically doubles its time, and the most that was measured is six times.
+
+**A request that offers less scratch space than is called enough can be much slower,** whether it gets a plan or a refusal. It may be tried with 30 different offers of stack, and each of those with 65 sets of registers if its moves read six or more that are free. One refusal of a 1 MiB request took 16 s, where a single try took 0.5 s. Offer enough to avoid that.
 
 ## Memory
 These are the peaks of a program that only makes a request and its plan, with 8 MiB to move. The first row is the worst that a search of shapes and machines found, so **set `max_moved_bytes` by that: 480 bytes of memory for each byte that moves, or 1,700 for whole registers.**
@@ -102,7 +111,7 @@ These are the peaks of a program that only makes a request and its plan, with 8 
 | | 16 of 8 bytes | 760 MB | 1,460 MB |
 | Two equal blocks trade places | 16 of 8 bytes | 240 MB | 250 MB |
 
-The worst requests have a move for every byte, in short cycles, and so few registers that one has to be saved and restored around each copy. Moves that are in place or have no bytes don't count toward the limit, and take about 100 bytes each on top. slow/memory.py repeats the search and the measurements.
+The worst requests have a move for every byte, in short cycles, and so few registers that one has to be saved and restored around each copy. Moves that are in place or have no bytes don't count toward the limit, and take about 150 bytes each on top. slow/memory.py repeats the search and the measurements.
 
 ## What's proved and what's tested
 The claims are on `plan`, in shuffle.stet. They use the words in effect.stet, which says what each instruction does to each byte. They're about the plan or refusal that you get. It's only tested that you always get one, with no panic and no endless loop.
@@ -113,6 +122,7 @@ The claims are on `plan`, in shuffle.stet. They use the words in effect.stet, wh
 - No instruction writes a protected register, the caller's stack, or an argument that's in place. On a whole-register machine, none writes any of a register that holds one.
 - It writes only destination bytes and scratch space. Scratch space is the stack bytes and registers that it reports, and any destination register that holds no argument in place. Each register that it reports is one that it writes.
 - It takes no more stack than was offered, padding included. If it widens or is for whole registers, it takes no more than four times the widest register, rounded up to the alignment.
+- On a byte-addressed machine, it reports four registers at most if all that has to move is copied from stack to stack.
 - The stack pointer goes just low enough to cover both areas and the reported stack bytes, and ends at the start of the new area. It only falls in the first instruction and rises in the last.
 - After every instruction, the stack pointer is a multiple of the alignment away from where it began. Each adjustment is a multiple too, and so are the reported stack bytes.
 - Each instruction names only register bytes that the machine has, and only first bytes on a whole-register machine. Its constant fits, and it widens only between the widths above.
@@ -139,9 +149,11 @@ So a slip in the order would be a panic, and never a wrong plan. Indexes and sum
 - Which stack bytes a plan reads. On a byte-addressed machine, it reads only sources and bytes that it has written itself. On a whole-register machine it may read others, but of the caller's own bytes it reads only sources.
 - That plans are short, and combine adjacent copies and constants. With two spare registers, no shuffle of five words takes more instructions than the textbook method. Where pieces don't line up, some swapped blocks and shuffled records have limits on their length (tests/lengths.tests).
 - That an ordinary call uses no spare stack, and keeps to its number of instructions (tests/ordinary.tests).
-- That plans take little scratch space, though not always the least: a plan may use spare stack that it could have done without. Apart from padding, it uses all the stack that it reports. Copies and constants on a byte-addressed machine take no more stack than twice the widest register, before padding, and copies within the stack take at most four registers.
+- That plans take little scratch space, though not always the least: a plan may use spare stack that it could have done without. Apart from padding, it uses all the stack that it reports. Copies and constants on a byte-addressed machine take no more stack than twice the widest register, before padding. There, copies within the stack take no stack if two registers are free.
+- That more scratch space doesn't lose a plan, and that a plan does as well as the bare request's, as "Scratch space" says (tests/scratch.tests).
+- The figures for memory, which are measurements and not limits that the planner keeps to.
 - That with plenty of spare stack, an alignment only pads a plan. The padding is the least that will do, and is neither read nor written. A plan that uses no scratch stack gets no padding.
 - That a new simulator has its machine's registers, kind and alignment, and leaves junk in the rest of a whole register. That its other faults come just when they should, and change nothing.
 - That `move`, `constant` and `widen` build the moves that you ask for, and that instructions print as what they do.
 - That the order of the moves doesn't change the plan.
-- That on a byte-addressed machine, a request that widens nothing gets the plan or refusal that it got before there was widening or another kind of machine. With an alignment of 1, any other request gets what it got before there were alignments. Only the wording of `not_enough_scratch` has changed. Checksums of 3,000 of each are kept in tests/tangles.tests.
+- That on a byte-addressed machine, a request that widens nothing gets the plan or refusal that it got before there was widening or another kind of machine. With an alignment of 1, any other request gets what it got before there were alignments. The exceptions are the wording of `not_enough_scratch`, and answers that broke those rules on more scratch space or the limit of four registers. Checksums of about 3,000 of each are kept in tests/tangles.tests.
