@@ -65,6 +65,28 @@ test "a register that's only read doesn't cost a swap its plan by being free" {
   expect checked(machine, request).instructions.size == 6
 }
 
+test "a plan that needs two of its three source registers is found with all three free" {
+  moves = [
+    move(stack(4), register(1), 1),
+    move(stack(6), stack(0), 2),
+    move(stack(16), stack(2), 8),
+    move(register(2), stack(10), 4),
+    move(register(1), stack(14), 1),
+    move(register(0), stack(15), 1),
+    move(register(3), stack(16), 1),
+    move(stack(8), stack(17), 7),
+  ]
+
+  request = Request { moves, protected: each([2], []), old_stack: 24, new_stack: 24 }
+  expect checked(Machine.new([1, 1, 4, 1], :whole_register), request).scratch.registers == [0, 3]
+}
+
+test "a request that reads 63 free registers is refused without trying every set of them" {
+  moves = List.filled_by(63, n => move(register(n), register(63, offset: n), 1))
+  machine = Machine.new(List.filled(64, Width(64)), :whole_register)
+  expect plan(machine, Request { moves, protected: [], spare_stack: 63 }) fails :not_enough_scratch
+}
+
 test "a copy that gets a plan with 4 spare bytes gets one with more" {
   machine = Machine.new([8], :whole_register)
   moves = [move(stack(0), stack(8), 12), move(register(0), stack(0), 4)]
