@@ -136,7 +136,7 @@ fn small_case(edit rng: Rng) -> Case {
 }
 
 // A case that usually offers less stack than is called enough.
-fn scarce_case(edit rng: Rng) -> Case {
+pub fn scarce_case(edit rng: Rng) -> Case {
   var case = if rng.chance(0.8) { small_case(edit rng) } else { varied_case(edit rng) }
   if rng.chance(0.3) { case.align(edit rng) }
   widest = case.widths.max() else 0

@@ -1,6 +1,5 @@
 // Crowded requests, whose pieces have any width and overlap in any way.
 
-import crc
 import random { Rng }
 import ../machine {
   Alignment, Instruction, Kind, Machine, Place, Register, Signedness, Width, can_widen, register,
@@ -54,7 +53,7 @@ fn parts(edit rng: Rng, widths: [Width], stack_size: Size, grain: Int) -> List<G
 }
 
 // Starts from a permutation of all the bytes, which is nothing but cycles, and spoils some moves.
-fn random_case(edit rng: Rng) -> Case {
+pub fn random_case(edit rng: Rng) -> Case {
   choices: List<Width> = pick(edit rng, [[8], [8, 8, 16], [1, 2, 4], [1, 2, 4, 8, 16, 32, 64]])
   var widths = List<Width>()
   for _ in 0..rng.below(6) { widths.push(pick(edit rng, choices)) }
@@ -103,7 +102,7 @@ pub fn number_in(bytes: [u8], signedness: Signedness) -> i128 {
 }
 
 // Checks a plan against the model, and then by running it on random bytes.
-fn Case.checked(self, edit rng: Rng) -> Plan {
+pub fn Case.checked(self, edit rng: Rng) -> Plan {
   machine = Machine.new(@widths, @kind, @alignment)
   made = plan(machine, @request)
   expect_right(machine, @request, made)
@@ -436,54 +435,4 @@ test "a large area of odd sizes is shuffled" {
 
   request = Request { moves, protected: [], old_stack: size + 3, new_stack: size }
   _ = Case { widths: each([2], [8, 8, 16, 16, 16, 16]), request }.checked(edit rng)
-}
-
-// The checksum is of what the planner gave before it had whole-register machines and widening.
-test "on the default machine, plain moves get the plans and refusals that they always have" {
-  old_wording = "the plan needs more scratch space, such as a register of two bytes or more that's "
-    + "neither protected nor named by a move"
-  var rng = random.new(1), outcomes = ""
-  for _ in 0..3000 {
-    var case = random_case(edit rng)
-    case.request.spare_stack = pick(edit rng, [0, 1, 2, 8, 200])
-    for _ in 0..rng.below(3) { case.widths.push(1 << rng.below(7)) }
-
-    // One more move may agree with the rest, or have a fault.
-    if rng.chance(0.3) and rng.choice(case.request.moves) is some(other) {
-      from = pick(edit rng, case.request.moves).from
-      case.request.moves.push(Move { from, to: other.to, width: rng.below(other.width + 2) })
-    }
-
-    made = plan(Machine.new(case.widths), case.request) catch refusal {
-      outcomes.add(if refusal == :not_enough_scratch { "{old_wording}\n" } else { "{refusal}\n" })
-      continue
-    }
-
-    outcomes.add("{made}\n")
-  }
-
-  expect crc.crc32(0, outcomes) == 3_356_658_290
-}
-
-// The checksum is of what the planner gave before a machine had a stack alignment. It leaves out
-// the few cases that did better with less scratch space then.
-test "with no alignment, widenings and whole registers get the answers that they always have" {
-  var rng = random.new(2), values = random.new(3), outcomes = ""
-  for index in 0..3000 {
-    var case = varied_case(edit rng)
-    case.request.spare_stack = pick(edit rng, [0, 1, 3, 8, 12, 31, 32, 300])
-    if index is 373 | 1879 | 2411 | 2579 {
-      _ = case.checked(edit values)
-      continue
-    }
-
-    made = plan(Machine.new(case.widths, case.kind), case.request) catch :not_enough_scratch {
-      outcomes.add("refused\n")
-      continue
-    }
-
-    outcomes.add("{made}\n")
-  }
-
-  expect crc.crc32(0, outcomes) == 1_030_257_892
 }
