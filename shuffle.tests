@@ -28,6 +28,23 @@ test "a constant is inserted before the other arguments" {
   expect made.scratch == Scratch { registers: [], stack_bytes: 0 }
 }
 
+test "README.md's example gets the plan that it shows" {
+  moves = swap_of(register(0), register(1), 8)
+    + [move(stack(0), stack(0), 4), move(stack(4), stack(4), 4), constant(7, stack(8), 8)]
+  spare_stack = each(0, 64)
+  made = checked(Request { moves, protected: [3], old_stack: 8, new_stack: 16, spare_stack })
+  expect made.scratch == Scratch { registers: [2], stack_bytes: 0 }
+  expect made.listing() == [
+    "sp -= 8",
+    "load.8 [sp+8] -> r2",
+    "store.8 r2 -> [sp+0]",
+    "move.8 r1 -> r2",
+    "move.8 r0 -> r1",
+    "move.8 r2 -> r0",
+    "set.8 0x7 -> [sp+8]",
+  ]
+}
+
 test "arguments that are in place cost nothing, though the stack shrinks" {
   moves = [move(register(0), register(0), 8), move(stack(16), stack(0), 8)]
   expect checked(Request { moves, protected: [], old_stack: 24, new_stack: 8 }).listing()

@@ -129,6 +129,25 @@ test "a machine's alignment is 1 unless it's given, and then any adjustment runs
   expect simulator.stack_pointer == 44
 }
 
+fn fault_of(instruction: Instruction) -> Text {
+  machine = Machine.new([8], :whole_register, stack_alignment: 16)
+  var simulator = Simulator.new(machine, used: 8, room: 16)
+  simulator.step(instruction) catch fault { return "{fault}" }
+  panic("{instruction} had no fault")
+}
+
+test "a fault says what's wrong" {
+  expect fault_of(:load(4, r0, 8)) == "the value at [sp+4] isn't inside a register or the stack"
+  expect fault_of(:set(0, register(0, offset: 4), 4))
+    == "this machine can't name r0+4, which is inside a register"
+  expect fault_of(:set(0x100, register(0), 1)) == "the constant doesn't fit its instruction"
+  expect fault_of(:widen(register(0), r0, 4, 4, :signed))
+    == "the instruction doesn't widen 1, 2 or 4 bytes to a larger 2, 4 or 8"
+  expect fault_of(:adjust_stack(-8))
+    == "the adjustment isn't a multiple of the machine's stack alignment"
+  expect fault_of(:adjust_stack(-32)) == "the stack pointer would leave the stack"
+}
+
 test "instructions print as a listing" {
   instructions: List<Instruction> = [
     :adjust_stack(-16),

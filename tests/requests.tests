@@ -236,4 +236,38 @@ test "a refusal for lack of scratch space asks for something that helps" {
 
 test "a refusal says which moves are at fault" {
   expect "{Refusal.conflict(0, 2)}" == "moves 0 and 2 put different values in the same place"
+  expect "{Refusal.constant_too_wide(2)}" == "the constant of move 2 doesn't fit its width"
+}
+
+fn refusal_of(
+  moves: [Move],
+  protected: [Register] = [],
+  new_stack: Size = 0,
+  kind: Kind = :byte_addressed,
+) -> Text {
+  _ = plan(Machine.new([8, 8, 8, 8], kind), Request { moves, protected, new_stack }) catch refusal {
+    return "{refusal}"
+  }
+
+  panic("the request wasn't refused")
+}
+
+test "a refusal says what's wrong" {
+  expect refusal_of([], protected: [4]) == "r4 is protected, but the machine doesn't have it"
+  expect refusal_of([move(register(0), register(1, offset: 4), 8)])
+    == "move 0 names register bytes that the machine doesn't have"
+  expect refusal_of([move(stack((1 << 56) + 1), register(0), 8)])
+    == "move 0 has an offset that's larger than any stack"
+  expect refusal_of([widen(register(0), register(1), 3, 8, each(Signedness.all))])
+    == "move 0 doesn't widen 1, 2 or 4 bytes to a larger 2, 4 or 8"
+  expect refusal_of([move(register(0), register(1), 8)], protected: [1])
+    == "move 0 would write a protected register"
+  expect refusal_of([move(register(0), stack(0), 8)])
+    == "move 0 would write past the new argument area"
+
+  packed = [move(register(0), register(0), 4), move(register(1), register(0, offset: 4), 4)]
+  expect refusal_of(packed, kind: :whole_register)
+    == "move 1 would write a register that holds an argument in place"
+  expect refusal_of([constant(0, stack(0), (8 << 20) + 1)], new_stack: 16 << 20)
+    == "the moves add up to more bytes than `max_moved_bytes` allows"
 }

@@ -1,8 +1,8 @@
 // More scratch space doesn't give a worse answer.
 
 import random { Rng }
-import ../machine { Machine, Place, Register, Width, register, stack }
-import ../request { Move, Request, move, widen }
+import ../machine { Kind, Machine, Place, Register, Width, register, stack }
+import ../request { Move, Request, constant, move, widen }
 import ../shuffle { Plan, Scratch, plan }
 import ./model { expect_right }
 import ./tangles { Case, Gap, pick, varied_case }
@@ -45,6 +45,32 @@ test "a free 1-byte register is only used for a wide swap where that saves stack
   expect by_byte.instructions.size == 192 and by_byte.scratch.stack_bytes == 0
   whole = checked(Machine.new([64, 64, 1], :whole_register), request)
   expect whole.instructions.size == 5 and whole.scratch.stack_bytes == 64
+}
+
+test "a longer plan stands if it takes less stack than the bare one" {
+  machine = Machine.new([16, 1], :whole_register)
+  moves = [
+    move(register(0), register(0, offset: 8), 8),
+    move(register(0, offset: 8), register(0), 8),
+  ]
+  request = Request { moves, protected: [], spare_stack: 64 }
+  made = checked(machine, request)
+  expect made.instructions.size == 80
+    and made.scratch == Scratch { registers: [1], stack_bytes: 24 }
+  other = checked(machine, Request { ..request, protected: [1] })
+  expect other.instructions.size == 13
+    and other.scratch == Scratch { registers: [], stack_bytes: 40 }
+}
+
+test "a move of no bytes names no register, but its constant still has to fit" {
+  machine = Machine.new([16, 16, 8], :whole_register, stack_alignment: 16)
+  moves = trade(0, 1, 16) + [move(register(0), register(2), 0)]
+  var request = Request { moves, protected: each([], [2]), spare_stack: 16 }
+  made = checked(machine, request)
+  expect made.instructions.size == 5 and made.scratch == Scratch { registers: [], stack_bytes: 16 }
+
+  request.moves[2] = constant(1, register(2), 0)
+  expect plan(machine, request) fails :constant_too_wide(2)
 }
 
 test "a free 1-byte register doesn't cost a byte-addressed machine its plan" {
@@ -97,12 +123,79 @@ test "a copy that gets a plan with 4 spare bytes gets one with more" {
   if spare_stack >= 16 { expect made.instructions.size == 17 }
 }
 
+test "a smaller offer is only tried if it's a multiple of the alignment" {
+  moves = [move(stack(0), stack(8), 12), move(register(0), stack(0), 4)]
+  request = Request {
+    moves,
+    protected: [],
+    old_stack: 20,
+    new_stack: 20,
+    spare_stack: each(8, 12, 15),
+  }
+
+  made = checked(Machine.new([8], :whole_register, stack_alignment: 4), request)
+  expect made.instructions.size == 11 and made.scratch.stack_bytes == 4
+  expect plan(
+    Machine.new([8], :whole_register, stack_alignment: 8),
+    request,
+  ) fails :not_enough_scratch
+
+  machine = Machine.new([8], :whole_register, stack_alignment: each(4, 8))
+  roomy = checked(machine, Request { ..request, spare_stack: 16 })
+  expect roomy.instructions.size == 17 and roomy.scratch.stack_bytes == 16
+}
+
 test "two blocks trade places in four registers at most, whatever their widths" {
   (widths, first, second): (List<Width>, Size, Size) =
     each(([8, 16, 16, 32, 32], 72, 144), ([1, 2, 4, 8, 16, 16], 23, 12))
   moves = [move(stack(0), stack(second), first), move(stack(first), stack(0), second)]
   request = Request { moves, protected: [], old_stack: first + second, new_stack: first + second }
   expect checked(Machine.new(widths), request).scratch.registers.size <= 4
+}
+
+test "the limit of four registers is only for copies on a byte-addressed machine" {
+  widths: List<Width> = [8, 16, 16, 32, 32]
+  copies = [move(stack(0), stack(144), 72), move(stack(72), stack(0), 144)]
+  request = Request { moves: copies, protected: [], old_stack: 224, new_stack: 224 }
+
+  kept = checked(Machine.new(widths), Request {
+    ..request,
+    moves: copies + [move(stack(216), stack(216), 8)],
+  })
+
+  expect kept.instructions.size == 22 and kept.scratch.registers == [1, 2, 3, 4]
+
+  set = checked(Machine.new(widths), Request {
+    ..request,
+    moves: copies + [constant(7, stack(216), 8)],
+  })
+
+  expect set.instructions.size == 23 and set.scratch.registers == [0, 1, 2, 3, 4]
+
+  unlimited = checked(Machine.new(widths, :whole_register), Request {
+    ..request,
+    old_stack: 216,
+    new_stack: 216,
+  })
+
+  expect unlimited.instructions.size == 22 and unlimited.scratch.registers == [0, 1, 2, 3, 4]
+}
+
+test "wide registers can lengthen a plan by being free" {
+  kind = each(Kind.all)
+  moves = [
+    move(stack(0), stack(72), 44),
+    move(stack(44), stack(4), 32),
+    move(stack(76), stack(0), 4),
+    move(stack(80), stack(36), 36),
+  ]
+
+  request = Request { moves, protected: [], old_stack: 116, new_stack: 116 }
+  general = List.filled(16, Width(8))
+  narrow = checked(Machine.new(general, kind), request)
+  expect narrow.instructions.size == 32 and narrow.scratch.registers == [0, 1, 2]
+  wide = checked(Machine.new(general + List.filled(32, Width(64)), kind), request)
+  expect wide.instructions.size == 56 and wide.scratch.registers == [16, 17, 18, 19]
 }
 
 // Whole registers, and a stack area that's cut into slots of up to 16 bytes.
