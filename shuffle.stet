@@ -7,19 +7,19 @@ part proofs/shuffle
 
 import ./effect {
   Cell, bottom, can_run, destination, has_enough_scratch, has_fault, holds_argument_in_place,
-  is_aligned, is_destination, is_destination_register, is_in_place, is_plain, is_protected,
-  is_source_register, is_written, moves_stack_pointer, only_copies_within_stack,
-  stack_pointer_after, value_after, wish, writes_register,
+  is_destination, is_destination_register, is_plain, is_protected, is_source_register, is_written,
+  moves_stack_pointer, only_copies_within_stack, stack_pointer_after, value_after, wish,
+  writes_register,
 }
 import ./machine { Alignment, Instruction, Machine, Register, max_registers }
 import ./planner/address {
-  address_limit, address_of_cell, cell_at, in_register, is_real, number_at, value_of,
+  address_limit, address_of_cell, cell_at, in_register, number_at, value_of,
 }
+import ./planner/attempt { carries_out, is_scratch }
 import ./planner/runs {
   Job, goal, goal_of_each_run, is_acceptable, job_is_proper, meets, runs_start_in_their_registers,
-  target, wanted,
+  target,
 }
-import ./planner/schedule { carries_out, is_scratch }
 import ./planner/search { only_relays }
 import ./request { Move, Refusal, Request, is_permitted }
 

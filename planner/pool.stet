@@ -1,6 +1,6 @@
 // Tracks which registers hold nothing that's needed, and chooses among them.
 
-import ../machine { Machine, Register, Width, is_at_least, max_registers, register }
+import ../machine { Machine, Width, is_at_least, max_registers, register }
 import ./address { Address, in_register, is_register, location, number_at, register_at, start_of }
 import ./bits { Bits, has, is_with, only }
 import ./runs { Job }

@@ -14,33 +14,20 @@
 
 part proofs/schedule, proofs/scratch
 
-import ../effect { Cell, can_run, is_written, moves_stack_pointer, value_after }
-import ../machine { Machine, Width, max_registers, max_width }
-import ../shuffle { Plan, Scratch }
-import ./address {
-  Address, address_limit, address_of_cell, cell_at, floor, in_register, is_real, is_register,
-  number_at, value_of,
-}
-import ./bits { Bits, are_rising, first_range, members, widest_within }
-import ./code {
-  Code, finished_code_matches, keeps_aligned, only_writes_change_bytes, where_it_writes,
-}
+import ../machine { Machine, Width, max_registers }
+import ./address { Address, address_limit, floor, in_register, is_real, is_register, number_at }
+import ./bits { Bits, first_range, widest_within }
+import ./code { Code }
 import ./graph {
   Graph, Piece, facts_of_piece, fills_come_first, is_copied_to, only_copies_are_written,
 }
 import ./mover { Mover, NoRoom, area }
 import ./pool { Pool, Slot }
-import ./runs {
-  Job, Run, are_apart, goal, goal_of_each_run, is_in_bounds, runs_start_in_their_registers,
-}
+import ./runs { Job, Run, goal, goal_of_each_run, is_in_bounds }
 import ./signs { are_among, has_signs_below, write_signs }
-import ./whole
 
 // Holding more values at once splits fewer pieces, but takes more registers.
 const max_held = 3
-
-// The width of a stack slot in an ordinary call.
-const word = 8
 
 type Scheduler {
   graph: Graph,
@@ -54,68 +41,8 @@ type Scheduler {
   holders: ProofOnly<List<Int>> = proof_only(range_list(0, max_registers + 1)),
 }
 
-// A plan, and how much of its scratch stack isn't padding.
-pub data Attempt { plan: Plan, unpadded_stack: Size }
-
-// Returns none if it runs out of scratch space.
-pub fn attempt(machine: Machine, job: Job) -> Attempt? {
-  proved require job.is_proper(machine) and job.is_aligned_for(machine)
-  claim if result is some(made) { carries_out(machine, job, made.plan) }
-  claim if result is some(made) { are_rising(made.plan.scratch.registers) }
-  claim if job.has_enough_scratch(machine) { result is not none }
-
-  pool = Pool.new(machine, job)
-  relay_width = pool.choose(pool.usable, max_width)?.width else max_width
-  var code = match machine.kind {
-    :byte_addressed => draft(machine, job, pool, relay_width)
-    :whole_register => whole_code(machine, job, pool, relay_width)
-  } catch _ {
-    return none
-  }
-
-  spec unpadded = code
-  unpadded_stack = code.scratch_bytes()
-  code.pad_stack(machine.stack_alignment)
-  scratch = Scratch {
-    registers: members(code.registers_written & ~pool.destinations),
-    stack_bytes: code.scratch_bytes(),
-  }
-
-  spec done = code
-  made = Plan { instructions: code.finish(job), scratch }
-  proof plan_carries_out(machine, job, pool, unpadded, done, made)
-  Attempt { plan: made, unpadded_stack }
-}
-
-// Relays that are wider than a word make for fewer instructions, but can tie whole words into a
-// tangle, whose parts have to go through the stack. So it may take less room to move a word at a
-// time.
-fn whole_code(machine: Machine, job: Job, pool: Pool, relay_width: Width) -> Code fails NoRoom {
-  proved require can_start(machine, job, pool) and machine.kind == :whole_register
-  claim if succeeds { result.kind == :whole_register and result.does(machine, job) }
-  claim if job.has_enough_scratch(machine) { succeeds }
-
-  if relay_width <= word { return rewritten_draft(machine, job, pool, relay_width) }
-  wide = rewritten_draft(machine, job, pool, relay_width) catch _ {
-    return rewritten_draft(machine, job, pool, word)
-  }
-
-  if wide.scratch_bytes() == 0 { return wide }
-  narrow = rewritten_draft(machine, job, pool, word) catch _ { return wide }
-  if narrow.scratch_bytes() < wide.scratch_bytes() { narrow } else { wide }
-}
-
-fn rewritten_draft(machine: Machine, job: Job, pool: Pool, relay_width: Width) -> Code
-    fails NoRoom {
-  proved require can_start(machine, job, pool) and machine.kind == :whole_register
-  claim if succeeds { result.kind == :whole_register and result.does(machine, job) }
-  claim if job.has_enough_scratch(machine) { succeeds }
-
-  whole.rewrite(machine, job, pool, draft(machine, whole.padded(machine, job), pool, relay_width))
-}
-
-// Writes code for a byte-addressed machine.
-fn draft(machine: Machine, job: Job, pool: Pool, relay_width: Width) -> Code fails NoRoom {
+// Writes code for a byte-addressed machine. Relays are cut into pieces of `relay_width` at most.
+pub fn draft(machine: Machine, job: Job, pool: Pool, relay_width: Width) -> Code fails NoRoom {
   proved require can_start(machine, job, pool)
   claim if succeeds { result.kind == :byte_addressed and result.does(machine, job) }
   claim if job.has_enough_scratch(machine) { succeeds }

@@ -10,12 +10,13 @@ part proofs/search
 import ../machine { Machine, Register, max_width }
 import ../request { Refusal }
 import ../shuffle { Plan }
-import ./address { address_limit, in_register, is_register, number_at, register_at }
+import ./address { is_register, number_at, register_at }
+import ./attempt { Attempt, carries_out, code_for, finished }
 import ./bits { Bits, are_rising, only, smallest_subsets }
+import ./code { Code }
 import ./mover { least_equivalent_offer }
 import ./pool { Pool }
-import ./runs { Job, goal, goal_of_each_run, runs_start_in_their_registers }
-import ./schedule { Attempt, attempt, carries_out }
+import ./runs { Job, goal_of_each_run, runs_start_in_their_registers }
 
 // What README.md promises for copies within the stack, on a byte-addressed machine.
 const max_relay_registers = 4
@@ -23,6 +24,9 @@ const max_relay_registers = 4
 // Each source register doubles the sets of them that could be tried. This is enough for every set
 // of six, and for each one alone however many there are.
 const max_source_sets = 64
+
+// The width of a stack slot in an ordinary call.
+const word = 8
 
 pub fn plan(machine: Machine, job: Job) -> Plan fails Refusal {
   proved require can_try(machine, job)
@@ -140,7 +144,7 @@ fn with_any_offer(machine: Machine, job: Job) -> Attempt? {
   claim is_right(machine, job, result)
   claim if job.has_enough_scratch(machine) { result is not none }
 
-  var found = attempt(machine, job), offer = job.spare_stack
+  var found = with_either_relay_width(machine, job), offer = job.spare_stack
   if has_ample_stack(machine, job) { return found }
   while found is none and offer > 0 {
     invariant offer <= job.spare_stack and is_right(machine, job, found)
@@ -149,10 +153,35 @@ fn with_any_offer(machine: Machine, job: Job) -> Attempt? {
     offer -= offer % machine.stack_alignment
     less = Job { ..copy job, spare_stack: offer, staging_stack: 0 }
     proof less_can_be_tried(machine, job, less)
-    found = attempt(machine, less)
+    found = with_either_relay_width(machine, less)
   }
 
   found
+}
+
+// Relays as wide as the widest register make for fewer instructions, but can tie whole words into a
+// tangle. The parts of whole registers then go through the stack, so it may take less room to move
+// a word at a time. That wins if it does.
+fn with_either_relay_width(machine: Machine, job: Job) -> Attempt? {
+  proved require can_try(machine, job)
+  claim is_right(machine, job, result)
+  claim if job.has_enough_scratch(machine) { result is not none }
+
+  pool = Pool.new(machine, job)
+  widest = pool.choose(pool.usable, max_width)?.width else max_width
+  var best = some(code_for(machine, job, pool, widest)) catch _ { none }
+  if machine.kind == :whole_register and widest > word and best?.scratch_bytes() != 0 {
+    narrow = some(code_for(machine, job, pool, word)) catch _ { none }
+    if takes_less_stack(narrow, best) { best = narrow }
+  }
+
+  finished(machine, job, pool, try best)
+}
+
+fn takes_less_stack(rival: Code?, best: Code?) -> Bool {
+  new = rival else return false
+  held = best else return true
+  new.scratch_bytes() < held.scratch_bytes()
 }
 
 // Whether a job can only fail for want of a register, so that trying with less would be no use.
