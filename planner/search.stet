@@ -1,7 +1,13 @@
+// Decides which attempts to make at a job, and which of their plans wins.
+//
 // The scheduler uses whatever scratch space it's given, and can do worse with more. A narrow free
 // register splits a wide value, for instance, and the parts of a whole register then take more
 // stack than the value would have. Or a draft spends all of a larger offer of stack, and leaves
-// none for getting at those parts. So a job is also tried with less than it has.
+// none for getting at those parts. So a job is also tried with less than it has:
+//
+// - `plan` chooses among sets of registers.
+// - For each set, `with_any_offer` takes the largest offer of stack that gets a plan.
+// - For each offer, `with_either_relay_width` chooses between wide relays and words.
 //
 // A job is bare if it may only write registers that its moves name.
 
@@ -39,63 +45,81 @@ pub fn plan(machine: Machine, job: Job) -> Plan fails Refusal {
     refusal == :not_enough_scratch and not job.has_enough_scratch(machine)
   }
 
-  var best = best_attempt(machine, job) else fail :not_enough_scratch
-  if machine.kind == :byte_addressed
-      and best.plan.scratch.registers.size > max_relay_registers
-      and job.runs.all(run => run.is_relay()) {
-    best = with_widest_registers(machine, job) else fail :not_enough_scratch
+  // First, it gets every register that it may use.
+  var best = with_any_offer(machine, job)
+
+  // If that fails or could be improved on, it gets fewer. Only the first plan found is a rival.
+  if best is not some(own) or may_do_better_bare(machine, job, own) {
+    rival = as_bare(machine, job) else with_fewer_sources(machine, job)
+    if is_better(rival, best) { best = rival }
   }
 
-  take best.plan
+  // Last, a plan that breaks the limit on registers is replaced, even by a longer one.
+  if best is some(made) and takes_too_many_registers(machine, job, made.plan) {
+    best = with_widest_registers(machine, job)
+  }
+
+  var winner = best else fail :not_enough_scratch
+  take winner.plan
 }
 
-fn best_attempt(machine: Machine, job: Job) -> Attempt? {
-  proved require can_try(machine, job)
-  claim is_right(machine, job, result)
-  claim if job.has_enough_scratch(machine) { result is not none }
-
-  own = with_any_offer(machine, job) else return with_fewer_registers(machine, job)
-  if machine.kind == :byte_addressed or own.unpadded_stack == 0 { return own }
-  if not may_do_better_bare(machine, job, own.plan.instructions.size) { return own }
-  bare = with_fewer_registers(machine, job) else return own
-  is_shorter = bare.plan.instructions.size < own.plan.instructions.size
-  if is_shorter and bare.unpadded_stack <= own.unpadded_stack { bare } else { own }
-}
-
-// A bare plan takes a store for each register's worth of what goes from stack to stack. If the
-// named registers are narrow, making it would take many times as long as the job's own plan did.
-fn may_do_better_bare(machine: Machine, job: Job, length: Size) -> Bool {
+// Only a plan that takes stack for whole registers has to do as well as the bare job's.
+fn may_do_better_bare(machine: Machine, job: Job, own: Attempt) -> Bool {
   proved require job.is_proper(machine)
 
+  if machine.kind == :byte_addressed or own.unpadded_stack == 0 { return false }
+
+  // A bare plan takes a store for each register's worth of what goes from stack to stack. If the
+  // named registers are narrow, making it would take many times as long as the job's own plan did.
   pool = Pool.new(machine, job)
   named = pool.usable & (pool.destinations | source_registers(job))
   widest = pool.choose(named, max_width)?.width else 0
   relayed = job.runs.sum(run => if run.is_relay() { run.width } else { 0 })
-  named != pool.usable and relayed <= length * widest
+  named != pool.usable and relayed <= own.plan.instructions.size * widest
 }
 
-// Tries a job bare, unless it already is, and then without some of the registers that it only
-// reads.
-fn with_fewer_registers(machine: Machine, job: Job) -> Attempt? {
+// A rival is better than no plan, or than one that's longer and takes no less stack.
+fn is_better(rival: Attempt?, best: Attempt?) -> Bool {
+  new = rival else return false
+  held = best else return true
+  new.plan.instructions.size < held.plan.instructions.size
+    and new.unpadded_stack <= held.unpadded_stack
+}
+
+fn takes_too_many_registers(machine: Machine, job: Job, made: Plan) -> Bool {
+  machine.kind == :byte_addressed
+    and made.scratch.registers.size > max_relay_registers
+    and job.runs.all(run => run.is_relay())
+}
+
+// Tries a job without the registers that no move names, if it has any.
+fn as_bare(machine: Machine, job: Job) -> Attempt? {
   proved require can_try(machine, job)
   claim is_right(machine, job, result)
 
+  unnamed = optional_registers(machine, job) & ~source_registers(job)
+  if unnamed == 0 { none } else { without(machine, job, unnamed) }
+}
+
+// Tries a job bare, and with only some of the registers that it just reads, fewest first.
+fn with_fewer_sources(machine: Machine, job: Job) -> Attempt? {
+  proved require can_try(machine, job)
+  claim is_right(machine, job, result)
+
+  if has_ample_stack(machine, job) { return none }
   optional = optional_registers(machine, job)
   sources = optional & source_registers(job)
-  var found: Attempt? = none
-  if sources != optional { found = without(machine, job, optional & ~sources) }
-  if found is not none or has_ample_stack(machine, job) { return found }
   for kept in smallest_subsets(sources, max_source_sets) {
     if kept == sources { break }
     found = without(machine, job, optional & ~kept)
-    if found is not none { break }
+    if found is not none { return found }
   }
 
-  found
+  none
 }
 
-// A piece takes a new register if none that has been overwritten fits it, so a job that has free
-// registers of several widths can take a few of each.
+// Tries a job of relays with just four of its widest registers. Otherwise a piece takes a new
+// register if none that has been overwritten fits it, so the job can take a few of each width.
 fn with_widest_registers(machine: Machine, job: Job) -> Attempt? {
   proved require can_try(machine, job) and only_relays(job) and machine.kind == :byte_addressed
   claim is_right(machine, job, result)
