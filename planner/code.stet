@@ -79,13 +79,12 @@ pub fn Code.new(job: Job, kind: Kind = :byte_addressed) -> Code {
 
   var instructions = List<Instruction>()
   instructions.reserve(2 * job.runs.size + 2)
-  staging_stack = if kind == :whole_register { job.staging_stack } else { 0 }
   Code {
     kind,
     instructions,
     writable: job.writable,
     callers_stack: job.callers_stack,
-    lowest_allowed: floor - job.spare_stack - staging_stack,
+    lowest_allowed: floor - job.budget.limit_for(kind),
   }
 }
 
@@ -287,7 +286,7 @@ fn raised(place: Place, bytes: Int) -> Place {
 pub fn Code.scratch_bytes(self) -> Size { floor - @stack_pointer }
 
 // Rounds the scratch stack up, once all of the steps have been added. That may pass the job's
-// limit, but not the request's, since `runs.prepare` leaves room for it.
+// budget, but not the request's offer, since the budget leaves room for it.
 pub fn Code.pad_stack(edit self, alignment: Alignment) {
   claim @pads(old self, alignment)
 

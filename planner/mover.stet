@@ -27,7 +27,8 @@ pub type Mover {
   // When the only free register holds a value in its upper half, relays use this lower one.
   half: Slot? = none,
 
-  spare_stack: Size,
+  // How many bytes of scratch stack it may use, and how many of those hold a value.
+  stack_limit: Size,
   pub readonly held_on_stack: Size = 0,
   loan: Loan? = none,
 }
@@ -48,7 +49,7 @@ pub fn Mover.new(job: Job, pool: Pool) -> Mover {
   claim every at: Int { result.content(at) == :original(at) }
   claim result.held_on_stack == 0
 
-  Mover { job: proof_only(job), code: Code.new(job), pool, spare_stack: job.spare_stack }
+  Mover { job: proof_only(job), code: Code.new(job), pool, stack_limit: job.budget.for_draft }
 }
 
 // Copies a set of bytes, which are counted from `from` and from `to`.
@@ -199,7 +200,7 @@ fn Mover.borrow(edit self, width: Width) -> Slot {
 
   claim if fails { not (old self).can_borrow() }
 
-  room = @spare_stack - @held_on_stack
+  room = @stack_limit - @held_on_stack
   if room == 0 { fail NoRoom {} }
   slot = @pool.choose(@pool.usable, min(width, widest_within(room))) else fail NoRoom {}
   if @loan is some(loan) and loan.slot.width >= slot.width {
@@ -260,7 +261,7 @@ pub fn Mover.squeeze_in(edit self, width: Width, may_relay: Bool) -> Slot fails 
   @pool.hold(whole)
 
   // If the bytes need more than half of the register, a loan is shorter than going round twice.
-  if whole.width == 1 or whole.width <= min(width, @spare_stack) { return whole }
+  if whole.width == 1 or whole.width <= min(width, @stack_limit) { return whole }
   half = whole.width / 2
   @half = Slot { at: whole.at, width: half }
   Slot { at: whole.at + half, width: min(half, width) }
@@ -272,7 +273,7 @@ fn Mover.hold_on_stack(edit self, width: Width, may_relay: Bool) -> Slot {
   claim if (old self).has_spare_stack() { succeeds and @has_enough(may_relay) }
 
   // A relay would need a loan, so half of the room is left for that.
-  room = if may_relay { @spare_stack / 2 } else { @spare_stack }
+  room = if may_relay { @stack_limit / 2 } else { @stack_limit }
   if room == 0 { fail NoRoom {} }
   @end_loan()
   @held_on_stack = min(width, widest_within(room))

@@ -14,6 +14,7 @@ import ./address {
   is_real, is_register, location, number_at, register_at,
 }
 import ./bits { Bits, has, only, span }
+import ./budget { Budget }
 
 // A widening is two runs: a copy, and then either the constant 0 or the sign of the copy's top
 // byte. The copy isn't in place, even if it's from its own address.
@@ -36,10 +37,8 @@ pub data Job {
   new_stack_pointer: Address,
   callers_stack: Address,
 
-  // The spare stack that may be used for cycles and loans, and how much more may be used to get at
-  // the parts of whole registers.
-  spare_stack: Size,
-  staging_stack: Size = 0,
+  // The scratch stack that it may use.
+  budget: Budget = Budget {},
 }
 
 pub fn prepare(machine: Machine, request: Request) -> Job fails Refusal {
@@ -54,8 +53,6 @@ pub fn prepare(machine: Machine, request: Request) -> Job fails Refusal {
     fail :misaligned_areas
   }
 
-  // The scratch stack will be rounded up, and has to stay within the offer even then.
-  spare_stack = request.spare_stack - request.spare_stack % machine.stack_alignment
   callers_stack = floor + max(request.old_stack, request.new_stack)
   var job = Job {
     runs: [],
@@ -64,7 +61,6 @@ pub fn prepare(machine: Machine, request: Request) -> Job fails Refusal {
     old_stack_pointer: callers_stack - request.old_stack,
     new_stack_pointer: callers_stack - request.new_stack,
     callers_stack,
-    spare_stack,
   }
 
   job.runs.reserve(request.moves.size)
@@ -98,12 +94,6 @@ pub fn prepare(machine: Machine, request: Request) -> Job fails Refusal {
   if machine.kind == :whole_register { job.check_whole_writes() }
   proof no_argument_is_destroyed(machine, request, job)
 
-  // Each of the two uses needs room for two registers at most.
-  if machine.kind == :whole_register or job.widens {
-    job.spare_stack = min(spare_stack, 2 * machine.widest())
-    job.staging_stack = min(spare_stack - job.spare_stack, 2 * machine.widest())
-  }
-
   spec unsorted = job.runs
   job.sort_runs()
   spec given = job.runs
@@ -112,6 +102,8 @@ pub fn prepare(machine: Machine, request: Request) -> Job fails Refusal {
   job.join_runs()
   proof joined_runs_match(machine, request, given, job)
   proof no_conflicts(machine, request, job)
+
+  job.budget = Budget.new(machine, request.spare_stack, job.widens)
   job
 }
 

@@ -20,7 +20,6 @@ import ./address { is_register, number_at, register_at }
 import ./attempt { Attempt, carries_out, code_for, finished }
 import ./bits { Bits, are_rising, only, smallest_subsets }
 import ./code { Code }
-import ./mover { least_equivalent_offer }
 import ./pool { Pool }
 import ./runs { Job, goal_of_each_run, runs_start_in_their_registers }
 
@@ -106,7 +105,7 @@ fn with_fewer_sources(machine: Machine, job: Job) -> Attempt? {
   proved require can_try(machine, job)
   claim is_right(machine, job, result)
 
-  if has_ample_stack(machine, job) { return none }
+  if job.budget.is_ample { return none }
   optional = optional_registers(machine, job)
   sources = optional & source_registers(job)
   for kept in smallest_subsets(sources, max_source_sets) {
@@ -168,14 +167,12 @@ fn with_any_offer(machine: Machine, job: Job) -> Attempt? {
   claim is_right(machine, job, result)
   claim if job.has_enough_scratch(machine) { result is not none }
 
-  var found = with_either_relay_width(machine, job), offer = job.spare_stack
-  if has_ample_stack(machine, job) { return found }
-  while found is none and offer > 0 {
-    invariant offer <= job.spare_stack and is_right(machine, job, found)
+  var found = with_either_relay_width(machine, job), budget = job.budget
+  while found is none and budget.next_smaller(machine) is some(smaller) {
+    invariant budget.total() <= job.budget.total() and is_right(machine, job, found)
 
-    offer = least_equivalent_offer(offer) - 1
-    offer -= offer % machine.stack_alignment
-    less = Job { ..copy job, spare_stack: offer, staging_stack: 0 }
+    budget = smaller
+    less = Job { ..copy job, budget }
     proof less_can_be_tried(machine, job, less)
     found = with_either_relay_width(machine, less)
   }
@@ -206,11 +203,6 @@ fn takes_less_stack(rival: Code?, best: Code?) -> Bool {
   new = rival else return false
   held = best else return true
   new.scratch_bytes() < held.scratch_bytes()
-}
-
-// Whether a job can only fail for want of a register, so that trying with less would be no use.
-fn has_ample_stack(machine: Machine, job: Job) -> Bool {
-  machine.kind == :whole_register and job.staging_stack == 2 * machine.widest()
 }
 
 // The registers that a job may use as scratch space, and doesn't have to write.

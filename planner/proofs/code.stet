@@ -130,7 +130,9 @@ pub spec fn Code.is_for(self, job: Job) -> Bool {
   @writable == job.writable
     and @callers_stack == job.callers_stack
     and @lowest_allowed
-      == floor - job.spare_stack - if @kind == :whole_register { job.staging_stack } else { 0 }
+      == floor
+        - job.budget.for_draft
+        - if @kind == :whole_register { job.budget.for_staging } else { 0 }
 }
 
 pub spec fn Code.has_limits_of(self, other: Code) -> Bool {

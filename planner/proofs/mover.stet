@@ -52,8 +52,8 @@ pub spec fn Mover.can_write(self, at: Int) -> Bool { @can_read(at) and @may_writ
 pub spec fn Mover.is_sound(self) -> Bool {
   @code.is_for(@job)
     and @code.kind == :byte_addressed
-    and @spare_stack == @job.spare_stack
-    and @held_on_stack <= min(max_width, @spare_stack)
+    and @stack_limit == @job.budget.for_draft
+    and @held_on_stack <= min(max_width, @stack_limit)
     and @code.stays_on(@pool.machine)
     and (every at: Int {
       if @code.has_written(at) { @may_write(at) }
@@ -194,7 +194,7 @@ pub spec fn Mover.has_usable_register(self) -> Bool {
 }
 
 pub spec fn Mover.can_borrow(self) -> Bool {
-  @held_on_stack < @spare_stack and @has_usable_register()
+  @held_on_stack < @stack_limit and @has_usable_register()
 }
 
 pub spec fn Mover.has_free_register(self, width: Int) -> Bool {
@@ -208,7 +208,7 @@ pub spec fn Mover.will_relay(self) -> Bool {
 
 // These are the two amounts of scratch space that are enough for any job. With a spare register,
 // nothing is ever held on the stack.
-pub spec fn Mover.has_spare_stack(self) -> Bool { @spare_stack >= 2 and @has_usable_register() }
+pub spec fn Mover.has_spare_stack(self) -> Bool { @stack_limit >= 2 and @has_usable_register() }
 
 pub spec fn Mover.has_spare_register(self) -> Bool {
   @held_on_stack == 0

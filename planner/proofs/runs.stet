@@ -218,17 +218,18 @@ pub spec fn Job.has_runs_of(self, request: Request) -> Bool {
 // than is enough for it.
 pub spec fn Job.has_stack_of(self, machine: Machine, request: Request) -> Bool {
   usable = request.spare_stack - request.spare_stack % machine.stack_alignment
-  if machine.kind == :whole_register or @widens {
-    @spare_stack == min(usable, 2 * machine.widest())
-      and @spare_stack + @staging_stack == min(usable, 4 * machine.widest())
+  if machine.kind == :whole_register {
+    @budget.for_draft == min(usable, 2 * machine.widest())
+      and @budget.total() == min(usable, 4 * machine.widest())
   } else {
-    @spare_stack == usable and @staging_stack == 0
+    @budget.for_draft == (if @widens { min(usable, 2 * machine.widest()) } else { usable })
+      and @budget.for_staging == 0
   }
 }
 
 // Whether a number of scratch bytes is one that the job may use, rounded up to the alignment.
 pub spec fn Job.allows_stack(self, machine: Machine, bytes: Int) -> Bool {
-  is_aligned(machine, bytes) and bytes < @spare_stack + @staging_stack + machine.stack_alignment
+  is_aligned(machine, bytes) and bytes < @budget.total() + machine.stack_alignment
 }
 
 pub spec fn Job.is_aligned_for(self, machine: Machine) -> Bool {
@@ -264,13 +265,14 @@ pub spec fn Job.may_write(self, at: Int) -> Bool {
 
 pub spec fn Job.has_enough_scratch(self, machine: Machine) -> Bool {
   if machine.kind == :byte_addressed and not @widens { return @has_room_for_copies(machine) }
-  min(@spare_stack, @staging_stack) >= 2 * machine.widest()
+  @budget.for_draft >= 2 * machine.widest()
+    and (machine.kind == :byte_addressed or @budget.for_staging >= 2 * machine.widest())
     and any number, size in machine.widths { @may_use(number) and (size >= 2 or not @widens) }
 }
 
 pub spec fn Job.has_room_for_copies(self, machine: Machine) -> Bool {
   any number, size in machine.widths {
-    @may_use(number) and (@spare_stack >= 2 or (size >= 2 and @leaves_alone(number)))
+    @may_use(number) and (@budget.for_draft >= 2 or (size >= 2 and @leaves_alone(number)))
   }
 }
 
@@ -301,7 +303,7 @@ pub spec fn Job.has_signs_in_order(self, machine: Machine) -> Bool {
 // On a whole-register machine, whether every destination register can be overwritten.
 pub spec fn Job.suits(self, kind: Kind) -> Bool {
   kind == :byte_addressed
-    or (@spare_stack + @staging_stack <= 4 * max_width and every at: Int {
+    or (@budget.total() <= 4 * max_width and every at: Int {
       if in_register(at) and goal(@runs, at) != :unmoved { @may_use(number_at(at)) }
     })
 }

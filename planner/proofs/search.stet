@@ -23,13 +23,8 @@ spec fn protecting(job: Job, registers: Bits) -> Job {
 
 // Whether a job is another one, with no more scratch space.
 spec fn has_less(less: Job, job: Job) -> Bool {
-  identical(less, Job {
-    ..job,
-    writable: less.writable,
-    spare_stack: less.spare_stack,
-    staging_stack: less.staging_stack,
-  })
-    and less.spare_stack + less.staging_stack <= job.spare_stack + job.staging_stack
+  identical(less, Job { ..job, writable: less.writable, budget: less.budget })
+    and less.budget.total() <= job.budget.total()
     and (every number in 0..64 {
       if has_bit(less.writable, number) { has_bit(job.writable, number) }
     })
