@@ -20,8 +20,10 @@ import ./address { is_register, number_at, register_at }
 import ./attempt { Attempt, carries_out, code_for, finished }
 import ./bits { Bits, are_rising, only, smallest_subsets }
 import ./code { Code }
+import ./mover { NoRoom }
 import ./pool { Pool }
 import ./runs { Job, goal_of_each_run, runs_start_in_their_registers }
+import ./schedule { can_start }
 
 // What README.md promises for copies within the stack, on a byte-addressed machine.
 const max_relay_registers = 4
@@ -162,47 +164,52 @@ fn without(machine: Machine, job: Job, registers: Bits) -> Attempt? {
 }
 
 // Tries a job with its own offer of stack, and then with each smaller one that could end otherwise.
-fn with_any_offer(machine: Machine, job: Job) -> Attempt? {
+inline fn with_any_offer(machine: Machine, job: Job) -> Attempt? {
   proved require can_try(machine, job)
   claim is_right(machine, job, result)
   claim if job.has_enough_scratch(machine) { result is not none }
 
-  var found = with_either_relay_width(machine, job), budget = job.budget
+  var found = as_given(machine, job), budget = job.budget
   while found is none and budget.next_smaller(machine) is some(smaller) {
     invariant budget.total() <= job.budget.total() and is_right(machine, job, found)
 
     budget = smaller
     less = Job { ..copy job, budget }
     proof less_can_be_tried(machine, job, less)
-    found = with_either_relay_width(machine, less)
+    found = as_given(machine, less)
   }
 
   found
 }
 
-// Relays as wide as the widest register make for fewer instructions, but can tie whole words into a
-// tangle. The parts of whole registers then go through the stack, so it may take less room to move
-// a word at a time. That wins if it does.
-fn with_either_relay_width(machine: Machine, job: Job) -> Attempt? {
+// Tries a job with just the registers and the budget that it has.
+fn as_given(machine: Machine, job: Job) -> Attempt? {
   proved require can_try(machine, job)
   claim is_right(machine, job, result)
   claim if job.has_enough_scratch(machine) { result is not none }
 
   pool = Pool.new(machine, job)
-  widest = pool.choose(pool.usable, max_width)?.width else max_width
-  var best = some(code_for(machine, job, pool, widest)) catch _ { none }
-  if machine.kind == :whole_register and widest > word and best?.scratch_bytes() != 0 {
-    narrow = some(code_for(machine, job, pool, word)) catch _ { none }
-    if takes_less_stack(narrow, best) { best = narrow }
-  }
-
-  finished(machine, job, pool, try best)
+  code = with_either_relay_width(machine, job, pool) catch _ { return none }
+  finished(machine, job, pool, code)
 }
 
-fn takes_less_stack(rival: Code?, best: Code?) -> Bool {
-  new = rival else return false
-  held = best else return true
-  new.scratch_bytes() < held.scratch_bytes()
+// Relays as wide as the widest register make for fewer instructions, but can tie whole words into a
+// tangle. The parts of whole registers then go through the stack, so it may take less room to move
+// a word at a time. That wins if it does.
+fn with_either_relay_width(machine: Machine, job: Job, pool: Pool) -> Code fails NoRoom {
+  proved require can_start(machine, job, pool)
+  claim if succeeds { result.kind == machine.kind and result.does(machine, job) }
+  claim if job.has_enough_scratch(machine) { succeeds }
+
+  widest = pool.choose(pool.usable, max_width)?.width else max_width
+  if machine.kind == :byte_addressed or widest <= word {
+    return code_for(machine, job, pool, widest)
+  }
+
+  wide = code_for(machine, job, pool, widest) catch _ { return code_for(machine, job, pool, word) }
+  if wide.scratch_bytes() == 0 { return wide }
+  narrow = code_for(machine, job, pool, word) catch _ { return wide }
+  if narrow.scratch_bytes() < wide.scratch_bytes() { narrow } else { wide }
 }
 
 // The registers that a job may use as scratch space, and doesn't have to write.
