@@ -1,30 +1,22 @@
-import ./machine { Place, register, stack }
+import ./machine { register, stack }
 import ./request { Move, constant, move }
-import ./tests/model { expect_right }
+import ./tests/helpers { checked, listing, printed, swap_of }
 
 // Four general registers, and a vector register.
-fn small_machine() -> Machine { Machine.new([8, 8, 8, 8, 16]) }
-
-fn checked(request: Request) -> Plan {
-  made = plan(small_machine(), request)
-  expect_right(small_machine(), request, made)
-  made
-}
-
-fn Plan.listing(self) -> List<Text> { @instructions.map(instruction => "{instruction}") }
+const small = Machine.new([8, 8, 8, 8, 16])
 
 fn same_size(moves: [Move], protected: [Register] = [], spare_stack: Size = 0) -> Request {
   Request { moves, protected, old_stack: 64, new_stack: 64, spare_stack }
 }
 
 test "a constant is inserted before the other arguments" {
-  made = checked(same_size([
+  made = checked(small, same_size([
     constant(42, register(0), 8),
     move(register(0), register(1), 8),
     move(register(1), register(2), 8),
   ]))
 
-  expect made.listing() == ["move.8 r1 -> r2", "move.8 r0 -> r1", "set.8 0x2a -> r0"]
+  expect printed(made) == ["move.8 r1 -> r2", "move.8 r0 -> r1", "set.8 0x2a -> r0"]
   expect made.scratch == Scratch { registers: [], stack_bytes: 0 }
 }
 
@@ -32,9 +24,9 @@ test "README.md's example gets the plan that it shows" {
   moves = swap_of(register(0), register(1), 8)
     + [move(stack(0), stack(0), 4), move(stack(4), stack(4), 4), constant(7, stack(8), 8)]
   spare_stack = each(0, 64)
-  made = checked(Request { moves, protected: [3], old_stack: 8, new_stack: 16, spare_stack })
+  made = checked(small, Request { moves, protected: [3], old_stack: 8, new_stack: 16, spare_stack })
   expect made.scratch == Scratch { registers: [2], stack_bytes: 0 }
-  expect made.listing() == [
+  expect printed(made) == [
     "sp -= 8",
     "load.8 [sp+8] -> r2",
     "store.8 r2 -> [sp+0]",
@@ -47,56 +39,55 @@ test "README.md's example gets the plan that it shows" {
 
 test "arguments that are in place cost nothing, though the stack shrinks" {
   moves = [move(register(0), register(0), 8), move(stack(16), stack(0), 8)]
-  expect checked(Request { moves, protected: [], old_stack: 24, new_stack: 8 }).listing()
+  expect listing(small, Request { moves, protected: [], old_stack: 24, new_stack: 8 })
     == ["sp += 16"]
 }
 
 test "an adapter copies adjacent arguments out of its caller's stack together" {
   moves = [move(stack(8), stack(0), 4), move(stack(12), stack(4), 4), move(stack(16), stack(8), 8)]
-  made = checked(Request { moves, protected: [], new_stack: 16 })
-  expect made.listing() == ["sp -= 16", "load.16 [sp+24] -> r4", "store.16 r4 -> [sp+0]"]
+  made = checked(small, Request { moves, protected: [], new_stack: 16 })
+  expect printed(made) == ["sp -= 16", "load.16 [sp+24] -> r4", "store.16 r4 -> [sp+0]"]
   expect made.scratch.registers == [4]
 }
 
 test "a block slides over itself, in either direction" {
   distance = each(1, 3, 8, 17)
   (from, to) = each((0, distance), (distance, 0))
-  _ = checked(same_size([move(stack(from), stack(to), 47)], protected: each([], [4])))
+  _ = checked(small, same_size([move(stack(from), stack(to), 47)], protected: each([], [4])))
 }
 
 test "a register carries a copy before it gets its own argument" {
   moves = [move(stack(32), register(0), 8), move(stack(8), stack(0), 8)]
-  expect checked(same_size(moves, protected: [1, 2, 3, 4])).listing()
+  expect listing(small, same_size(moves, protected: [1, 2, 3, 4]))
     == ["load.8 [sp+8] -> r0", "store.8 r0 -> [sp+0]", "load.8 [sp+32] -> r0"]
 }
 
 test "a copy between stack slots is refused if no register may be written" {
   moves = [move(register(0), register(0), 8), move(stack(8), stack(0), 8)]
   expect checked(
-    same_size(moves, protected: [1, 2, 3, 4], spare_stack: 64)
+    small,
+    same_size(moves, protected: [1, 2, 3, 4], spare_stack: 64),
   ) fails :not_enough_scratch
 }
 
-fn swap_of(a: Place, b: Place, width: Size) -> List<Move> { [move(a, b, width), move(b, a, width)] }
-
 test "two registers are swapped through a third" {
-  made = checked(same_size(swap_of(register(0), register(1), 8), protected: [2]))
-  expect made.listing() == ["move.8 r1 -> r3", "move.8 r0 -> r1", "move.8 r3 -> r0"]
+  made = checked(small, same_size(swap_of(register(0), register(1), 8), protected: [2]))
+  expect printed(made) == ["move.8 r1 -> r3", "move.8 r0 -> r1", "move.8 r3 -> r0"]
   expect made.scratch == Scratch { registers: [3], stack_bytes: 0 }
 }
 
 test "a swap with no scratch space is refused" {
-  expect checked(same_size(swap_of(register(0), register(1), 8), protected: [
+  expect checked(small, same_size(swap_of(register(0), register(1), 8), protected: [
     2, 3, 4,
   ])) fails :not_enough_scratch
-  expect checked(same_size(swap_of(register(0), stack(0), 8), protected: [
+  expect checked(small, same_size(swap_of(register(0), stack(0), 8), protected: [
     1, 2, 3, 4,
   ])) fails :not_enough_scratch
 }
 
 test "a register that's waiting for a constant breaks a cycle" {
   moves = swap_of(register(0), register(1), 8) + [constant(1, register(3), 8)]
-  expect checked(same_size(moves)).scratch.registers == []
+  expect checked(small, same_size(moves)).scratch.registers == []
 }
 
 test "a cycle is broken at a copy between stack slots, which costs nothing more" {
@@ -106,25 +97,25 @@ test "a cycle is broken at a copy between stack slots, which costs nothing more"
     move(stack(8), register(0), 8),
   ]
 
-  made = checked(same_size(moves, protected: [2, 3, 4]))
+  made = checked(small, same_size(moves, protected: [2, 3, 4]))
   expect made.instructions.size == 4 and made.scratch.registers == [1]
 }
 
 test "two values in one register trade places" {
-  made = checked(same_size(swap_of(register(0), register(0, offset: 4), 4)))
-  expect made.listing() == ["move.4 r0+4 -> r1", "move.4 r0 -> r0+4", "move.4 r1 -> r0"]
+  made = checked(small, same_size(swap_of(register(0), register(0, offset: 4), 4)))
+  expect printed(made) == ["move.4 r0+4 -> r1", "move.4 r0 -> r0+4", "move.4 r1 -> r0"]
 }
 
 test "two blocks of any sizes trade places, with two registers" {
   first = each(1..32)
   second = each(1..32)
   moves = [move(stack(0), stack(second), first), move(stack(first), stack(0), second)]
-  _ = checked(same_size(moves, protected: each([0, 1, 2], [0, 1, 4])))
+  _ = checked(small, same_size(moves, protected: each([0, 1, 2], [0, 1, 4])))
 }
 
 test "two stack slots are swapped through the halves of one register" {
-  made = checked(same_size(swap_of(stack(0), stack(16), 8), protected: [0, 1, 2, 3]))
-  expect made.listing() == [
+  made = checked(small, same_size(swap_of(stack(0), stack(16), 8), protected: [0, 1, 2, 3]))
+  expect printed(made) == [
     "load.8 [sp+16] -> r4+8",
     "load.8 [sp+0] -> r4",
     "store.8 r4 -> [sp+16]",
@@ -133,8 +124,8 @@ test "two stack slots are swapped through the halves of one register" {
 }
 
 test "with no free register, a cycle is broken on the spare stack" {
-  made = checked(same_size(swap_of(register(0), register(1), 8), [2, 3, 4], spare_stack: 64))
-  expect made.listing()
+  made = checked(small, same_size(swap_of(register(0), register(1), 8), [2, 3, 4], spare_stack: 64))
+  expect printed(made)
     == ["sp -= 8", "store.8 r1 -> [sp+0]", "move.8 r0 -> r1", "load.8 [sp+0] -> r0", "sp += 8"]
   expect made.scratch == Scratch { registers: [], stack_bytes: 8 }
 }
@@ -142,8 +133,8 @@ test "with no free register, a cycle is broken on the spare stack" {
 test "a register that's in use is saved once for several copies, and restored" {
   // r0 can't wait for its argument, since the copies overwrite that.
   moves = [move(stack(0), register(0), 8), move(stack(8), stack(0), 16)]
-  expect checked(same_size(moves, [1, 2, 3, 4])) fails :not_enough_scratch
-  expect checked(same_size(moves, [1, 2, 3, 4], spare_stack: 8)).listing() == [
+  expect checked(small, same_size(moves, [1, 2, 3, 4])) fails :not_enough_scratch
+  expect listing(small, same_size(moves, [1, 2, 3, 4], spare_stack: 8)) == [
     "sp -= 8",
     "load.8 [sp+8] -> r0",
     "store.8 r0 -> [sp+0]",
@@ -158,6 +149,6 @@ test "a register that's in use is saved once for several copies, and restored" {
 
 test "a value that goes to two places breaks its own cycle" {
   moves = swap_of(register(0), register(1), 8) + [move(register(0), stack(0), 8)]
-  expect checked(same_size(moves, protected: [2, 3, 4])).listing()
+  expect listing(small, same_size(moves, protected: [2, 3, 4]))
     == ["store.8 r0 -> [sp+0]", "move.8 r1 -> r0", "load.8 [sp+0] -> r1"]
 }

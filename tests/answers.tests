@@ -19,7 +19,7 @@ fn checksum(seed: u64, draw: fn(edit Rng) -> Case) -> u32 {
   var rng = random.new(seed), bytes = random.new(0), sum: u32 = 0
   for _ in 0..3000 {
     case = draw(edit rng)
-    answer = "{case.checked(edit bytes)}" catch refusal { "{refusal}" }
+    answer = "{case.simulated(edit bytes)}" catch refusal { "{refusal}" }
     sum = crc.crc32(sum, "{answer}\n")
   }
 

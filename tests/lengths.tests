@@ -4,8 +4,7 @@
 import random
 import ../machine { Machine, Width, stack }
 import ../request { Move, Request, move }
-import ../shuffle { plan }
-import ./model { expect_right }
+import ./helpers { checked }
 
 // Puts adjacent blocks on the stack in a new order, with eight free registers of 8 bytes and eight
 // of 16. Returns how many instructions that takes.
@@ -18,9 +17,7 @@ fn planned_length(sizes: [Size], order: [Int]) -> Int {
 
   machine = Machine.new(List.filled(8, Width(8)) + List.filled(8, Width(16)))
   request = Request { moves, protected: [], old_stack: end, new_stack: end }
-  made = plan(machine, request)
-  expect_right(machine, request, made)
-  made.instructions.size
+  checked(machine, request).instructions.size
 }
 
 test "two blocks whose sizes differ by two bytes trade places in whole registers" {

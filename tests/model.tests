@@ -195,10 +195,3 @@ pub fn expect_right(machine: Machine, request: Request, plan: Plan) {
 
   expect plan.scratch.registers.map(number => Int(number)) == scratch_registers.keys().sorted()
 }
-
-// Plans a request, checks the plan and prints its instructions.
-pub fn listing(machine: Machine, request: Request) -> List<Text> {
-  made = shuffle.plan(machine, request)
-  expect_right(machine, request, made)
-  made.instructions.map(instruction => "{instruction}")
-}

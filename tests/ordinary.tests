@@ -4,11 +4,9 @@
 import random { Rng }
 import ../machine { Machine, Place, Signedness, Width, register, stack }
 import ../request { Move, Request, constant, move, widen }
-import ../shuffle { Plan, plan }
-import ./model { Cell, cell, expect_right }
-import ./tangles { pick }
-
-data Call { widths: List<Width>, request: Request }
+import ./helpers { checked }
+import ./model { Cell, cell }
+import ./tangles { Case, pick }
 
 // The registers and slots of one layout, in a random order.
 fn homes(edit rng: Rng, registers: Size, slots: Size) -> List<Place> {
@@ -23,7 +21,7 @@ fn room_at(widths: [Width], place: Place) -> Size {
 }
 
 // Its registers have the given widths, apart from two free ones of 8 bytes.
-fn random_call(edit rng: Rng, choices: [Width]) -> Call {
+fn random_call(edit rng: Rng, choices: [Width]) -> Case {
   var widths = List<Width>()
   for _ in 0..rng.below(7) { widths.push(pick(edit rng, choices)) }
   old_slots = rng.below(9)
@@ -53,14 +51,11 @@ fn random_call(edit rng: Rng, choices: [Width]) -> Call {
 
   widths.grow_by(2, 8)
   request = Request { moves, protected: [], old_stack: 8 * old_slots, new_stack: 8 * new_slots }
-  Call { widths, request: Request { ..request, spare_stack: pick(edit rng, [0, 256]) } }
-}
-
-fn Call.checked(self) -> Plan {
-  machine = Machine.new(@widths, :whole_register)
-  made = plan(machine, @request)
-  expect_right(machine, @request, made)
-  made
+  Case {
+    widths,
+    request: Request { ..request, spare_stack: pick(edit rng, [0, 256]) },
+    kind: :whole_register,
+  }
 }
 
 // Whether following sources from a home leads back to it, through higher homes only. So this is
@@ -77,10 +72,10 @@ fn starts_a_cycle(sources: Map<Cell, Cell>, start: Cell) -> Bool {
 
 // One instruction for each argument that moves, one more for each that reaches the stack from the
 // stack or widened, and one more for each cycle.
-fn Call.allowance(self) -> Int {
+fn allowance(request: Request) -> Int {
   var sources = Map<Cell, Cell>(), count = 0
-  for wanted in @request.moves {
-    to = cell(wanted.to, @request.old_stack - @request.new_stack, 0)
+  for wanted in request.moves {
+    to = cell(wanted.to, request.old_stack - request.new_stack, 0)
     match wanted.from {
       :constant(_) => count += 1
       :widened(from) => {
@@ -104,9 +99,9 @@ test "an ordinary call takes no spare stack, and few instructions" (seed: u64) {
   for _ in 0..calls_per_seed {
     choices: List<Width> = pick(edit rng, [[8], [1, 2, 4, 8]])
     call = random_call(edit rng, choices)
-    made = call.checked()
+    made = checked(call.machine(), call.request)
     expect made.scratch.stack_bytes == 0
-    expect made.instructions.count(step => step is not :adjust_stack(_)) <= call.allowance()
+    expect made.instructions.count(step => step is not :adjust_stack(_)) <= allowance(call.request)
   }
 }
 
@@ -115,12 +110,12 @@ test "with wider registers, an ordinary call still takes no spare stack" (seed: 
   for _ in 0..calls_per_seed {
     var call = random_call(edit rng, [4, 8, 8, 16, 64])
     for _ in 0..rng.below(4) { call.widths.push(pick(edit rng, [16, 32])) }
-    expect call.checked().scratch.stack_bytes == 0
+    expect checked(call.machine(), call.request).scratch.stack_bytes == 0
   }
 }
 
 test "adjacent slots still share a wide register, where that takes no spare stack" {
   moves = List.filled_by(4, n => move(stack(8 * n + 8), stack(8 * n), 8))
   request = Request { moves, protected: [], old_stack: 40, new_stack: 40, spare_stack: 64 }
-  expect Call { widths: [8, 8, 16], request }.checked().instructions.size == 4
+  expect checked(Machine.new([8, 8, 16], :whole_register), request).instructions.size == 4
 }

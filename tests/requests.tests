@@ -4,7 +4,8 @@ import tasks
 import ../machine { Kind, Machine, Place, Register, Signedness, Width, register, stack }
 import ../request { Move, Refusal, Request, constant, move, widen }
 import ../shuffle { plan }
-import ./model { Cell, Value, exists, expect_right, is_widening, wishes }
+import ./helpers { checked, four_words, printed, swap_of }
+import ./model { Cell, Value, exists, is_widening, wishes }
 
 // With so few places, moves often overlap.
 type Few = Int where 0 <= it <= 3
@@ -118,14 +119,13 @@ test "a request is refused only for a fault that it has, and otherwise met" (
     is_plain = kind == :byte_addressed and not request.moves.any(asked => asked.from is :widened(_))
     request.spare_stack = if is_plain { 0 } else { 32 }
     found = faults(machine, request)
-    made = plan(machine, request) catch refusal {
+    made = checked(machine, request) catch refusal {
       expect found.has(refusal)
       _ = request.moves.pop()
       continue
     }
 
     expect found == []
-    expect_right(machine, request, made)
     expect plan(machine, Request { ..request, moves: request.moves.reversed() }) == made
   }
 }
@@ -136,7 +136,7 @@ test "with no moves, a request is refused just if its areas would misalign the s
     for new_stack in 0..70 {
       request = Request { moves: [], protected: [], old_stack, new_stack }
       if faults(machine, request) == [] {
-        expect_right(machine, request, plan(machine, request))
+        _ = checked(machine, request)
       } else {
         expect plan(machine, request) fails :misaligned_areas
       }
@@ -155,14 +155,14 @@ test "the largest machine rotates all of its bytes by one" {
   }
 
   request = Request { moves, protected: [], spare_stack }
-  expect_right(machine, request, plan(machine, request))
+  _ = checked(machine, request)
 }
 
 test "the largest stack costs no more than a small one" {
   most = 1 << 56
   moves: List<Move> = [move(stack(most), stack(most - 8), 8), move(stack(0), stack(0), most - 8)]
   request = Request { moves, protected: [], old_stack: most, new_stack: most, spare_stack: most }
-  expect plan(Machine.new([8]), request).instructions.map(instruction => "{instruction}")
+  expect printed(plan(Machine.new([8]), request))
     == ["load.8 [sp+{most}] -> r0", "store.8 r0 -> [sp+{most - 8}]"]
 
   too_far = Request { ..request, moves: [move(stack(0), stack(most), most)] }
@@ -171,12 +171,11 @@ test "the largest stack costs no more than a small one" {
 
 test "an instruction can reach further than a move can" {
   most = 1 << 56
-  swap: List<Move> = [move(register(0), register(1), 8), move(register(1), register(0), 8)]
   request = each(
     Request { moves: [move(stack(most), register(0), 3)], protected: [] },
     Request { moves: [move(stack(8), register(0), 8)], protected: [], new_stack: most },
     Request {
-      moves: swap + [constant(1, stack(most - 1), 1)],
+      moves: swap_of(register(0), register(1), 8) + [constant(1, stack(most - 1), 1)],
       protected: [],
       new_stack: most,
       spare_stack: 8,
@@ -184,7 +183,7 @@ test "an instruction can reach further than a move can" {
   )
 
   machine = Machine.new([8, 8])
-  expect_right(machine, request, plan(machine, request))
+  _ = checked(machine, request)
 }
 
 test "a move whose offset is larger than any stack is refused" {
@@ -245,7 +244,7 @@ fn refusal_of(
   new_stack: Size = 0,
   kind: Kind = :byte_addressed,
 ) -> Text {
-  _ = plan(Machine.new([8, 8, 8, 8], kind), Request { moves, protected, new_stack }) catch refusal {
+  _ = plan(four_words(kind), Request { moves, protected, new_stack }) catch refusal {
     return "{refusal}"
   }
 

@@ -4,22 +4,18 @@ import random { Rng }
 import ../machine { Kind, Machine, Place, Register, Width, register, stack }
 import ../request { Move, Request, constant, move, widen }
 import ../shuffle { Plan, Scratch, plan }
+import ./helpers { checked, swap_of }
 import ./model { expect_right }
 import ./tangles { Case, Gap, pick, varied_case }
 
-fn checked(machine: Machine, request: Request) -> Plan {
-  made = plan(machine, request)
-  expect_right(machine, request, made)
-  made
-}
-
-fn trade(a: Register, b: Register, width: Size) -> List<Move> {
-  [move(register(a), register(b), width), move(register(b), register(a), width)]
-}
-
 test "a free 8-byte register doesn't spoil a swap of two 16-byte ones" {
   machine = Machine.new([16, 16, 8], :whole_register, stack_alignment: 16)
-  request = Request { moves: trade(0, 1, 16), protected: [], spare_stack: each(16, 32, 64) }
+  request = Request {
+    moves: swap_of(register(0), register(1), 16),
+    protected: [],
+    spare_stack: each(16, 32, 64),
+  }
+
   made = checked(machine, request)
   expect made.instructions.size == 5 and made.scratch == Scratch { registers: [], stack_bytes: 16 }
   expect made == plan(machine, Request { ..request, protected: [2] })
@@ -28,7 +24,7 @@ test "a free 8-byte register doesn't spoil a swap of two 16-byte ones" {
 
 test "nor do the free general registers of a real machine" {
   widths = List.filled(16, Width(8)) + List.filled(16, Width(16))
-  var protected = List<Register>(), moves = trade(16, 17, 16)
+  var protected = List<Register>(), moves = swap_of(register(16), register(17), 16)
   for number in 0..32 {
     if number is 3..=7 | 12..=15 | 22..=31 { protected.push(number) }
     if number is 18..=21 { moves.push(move(register(number), register(number), 16)) }
@@ -40,7 +36,12 @@ test "nor do the free general registers of a real machine" {
 }
 
 test "a free 1-byte register is only used for a wide swap where that saves stack" {
-  request = Request { moves: trade(0, 1, 64), protected: [], spare_stack: 256 }
+  request = Request {
+    moves: swap_of(register(0), register(1), 64),
+    protected: [],
+    spare_stack: 256,
+  }
+
   by_byte = checked(Machine.new([64, 64, 1]), request)
   expect by_byte.instructions.size == 192 and by_byte.scratch.stack_bytes == 0
   whole = checked(Machine.new([64, 64, 1], :whole_register), request)
@@ -49,10 +50,7 @@ test "a free 1-byte register is only used for a wide swap where that saves stack
 
 test "a longer plan stands if it takes less stack than the bare one" {
   machine = Machine.new([16, 1], :whole_register)
-  moves = [
-    move(register(0), register(0, offset: 8), 8),
-    move(register(0, offset: 8), register(0), 8),
-  ]
+  moves = swap_of(register(0), register(0, offset: 8), 8)
   request = Request { moves, protected: [], spare_stack: 64 }
   made = checked(machine, request)
   expect made.instructions.size == 80
@@ -64,7 +62,7 @@ test "a longer plan stands if it takes less stack than the bare one" {
 
 test "a move of no bytes names no register, but its constant still has to fit" {
   machine = Machine.new([16, 16, 8], :whole_register, stack_alignment: 16)
-  moves = trade(0, 1, 16) + [move(register(0), register(2), 0)]
+  moves = swap_of(register(0), register(1), 16) + [move(register(0), register(2), 0)]
   var request = Request { moves, protected: each([], [2]), spare_stack: 16 }
   made = checked(machine, request)
   expect made.instructions.size == 5 and made.scratch == Scratch { registers: [], stack_bytes: 16 }
@@ -85,7 +83,7 @@ test "a free 1-byte register doesn't cost a byte-addressed machine its plan" {
 
 test "a register that's only read doesn't cost a swap its plan by being free" {
   machine = Machine.new([16, 16, 8], :whole_register, stack_alignment: 16)
-  moves = trade(0, 1, 16) + [move(register(2), stack(0), 8)]
+  moves = swap_of(register(0), register(1), 16) + [move(register(2), stack(0), 8)]
   protected: List<Register> = each([2], [])
   request = Request { moves, protected, old_stack: 8, new_stack: 8, spare_stack: 16 }
   expect checked(machine, request).instructions.size == 6
@@ -239,8 +237,7 @@ pub fn scarce_case(edit rng: Rng) -> Case {
 
 // A right plan for a request on the case's machine, or none if it lacks scratch space.
 fn answer(case: Case, request: Request) -> Plan? {
-  machine = Machine.new(case.widths, case.kind, case.alignment)
-  checked(machine, request) catch :not_enough_scratch { return none }
+  checked(case.machine(), request) catch :not_enough_scratch { return none }
 }
 
 fn is_in(place: Place, number: Register) -> Bool {
@@ -296,7 +293,7 @@ test "a request that gets a plan gets one with any larger offer of stack" (seed:
   var rng = random.new(seed)
   for _ in 0..cases_per_seed {
     case = scarce_case(edit rng)
-    machine = Machine.new(case.widths, case.kind, case.alignment)
+    machine = case.machine()
     var last: Plan? = none
     for spare_stack in 0..=4 * machine.widest() {
       request = Request { ..case.request, spare_stack }

@@ -8,7 +8,7 @@ import ../machine {
 import ../request { Move, Request, constant, move, widen }
 import ../shuffle { Plan, Scratch, plan }
 import ../simulator { Simulator }
-import ./model { expect_right }
+import ./helpers { checked }
 
 pub data Case {
   widths: List<Width>,
@@ -16,6 +16,8 @@ pub data Case {
   kind: Kind = :byte_addressed,
   alignment: Alignment = 1,
 }
+
+pub fn Case.machine(self) -> Machine { Machine.new(@widths, @kind, @alignment) }
 
 pub fn pick<T: Copy>(edit rng: Rng, choices: [T]) -> T {
   rng.choice(choices) else panic("no choices")
@@ -101,11 +103,10 @@ pub fn number_in(bytes: [u8], signedness: Signedness) -> i128 {
   if signedness == :signed and 2 * number >= range { number - range } else { number }
 }
 
-// Checks a plan against the model, and then by running it on random bytes.
-pub fn Case.checked(self, edit rng: Rng) -> Plan {
-  machine = Machine.new(@widths, @kind, @alignment)
-  made = plan(machine, @request)
-  expect_right(machine, @request, made)
+// Gets a checked plan, and then tests it by running it on random bytes.
+pub fn Case.simulated(self, edit rng: Rng) -> Plan {
+  machine = @machine()
+  made = checked(machine, @request)
 
   used = max(@request.old_stack, @request.new_stack) + 8
   room = @request.new_stack + made.scratch.stack_bytes
@@ -133,7 +134,7 @@ test "with registers to spare, any request is met, and takes no stack" (seed: u6
   for _ in 0..cases_per_seed {
     var case = random_case(edit rng)
     for _ in 0..rng.between(2, 9) { case.widths.push(1 << rng.below(7)) }
-    expect case.checked(edit rng).scratch.stack_bytes == 0
+    expect case.simulated(edit rng).scratch.stack_bytes == 0
   }
 }
 
@@ -142,7 +143,7 @@ test "one spare register of two bytes or more is enough for any request" (seed: 
   for _ in 0..cases_per_seed {
     var case = random_case(edit rng)
     case.widths.push(2 << rng.below(6))
-    _ = case.checked(edit rng)
+    _ = case.simulated(edit rng)
   }
 }
 
@@ -178,7 +179,7 @@ test "two bytes of stack are enough, if any register may be written" (seed: u64)
   for _ in 0..cases_per_seed {
     var case = random_case(edit rng)
     case.request.spare_stack = pick(edit rng, [0, 1, 2, 3, 8, 12, 16, 1 << 56])
-    made = case.checked(edit rng) catch :not_enough_scratch {
+    made = case.simulated(edit rng) catch :not_enough_scratch {
       expect case.request.spare_stack < 2 or not case.has_usable_register()
       continue
     }
@@ -193,7 +194,7 @@ test "however many registers are free, a tangle on the stack takes at most four"
     var case = random_case(edit rng)
     case.request.moves.retain(wanted => wanted.to is :stack(_) and wanted.from is :place(:stack(_)))
     for width in [1, 4, 16, 64] { case.widths.grow_by(8, width) }
-    expect case.checked(edit rng).scratch.registers.size <= 4
+    expect case.simulated(edit rng).scratch.registers.size <= 4
   }
 }
 
@@ -208,7 +209,7 @@ test "with free registers of any widths, it takes at most four and no stack" (se
 
     case.request.spare_stack = pick(edit rng, [0, 256])
     for _ in 0..rng.between(2, 12) { case.widths.push(1 << rng.below(7)) }
-    scratch = case.checked(edit rng).scratch
+    scratch = case.simulated(edit rng).scratch
     expect scratch.registers.size <= 4 and scratch.stack_bytes == 0
   }
 }
@@ -232,7 +233,7 @@ test "for whole registers, stack for four of the widest is enough, if any may be
     for _ in 0..pick(edit rng, [0, 0, 1, 3]) { case.widths.push(1 << rng.below(7)) }
     enough = 4 * (case.widths.max() else 0)
     case.request.spare_stack = pick(edit rng, [0, rng.below(enough + 1), enough, enough, 1 << 56])
-    _ = case.checked(edit rng) catch :not_enough_scratch {
+    _ = case.simulated(edit rng) catch :not_enough_scratch {
       expect case.request.spare_stack < enough or not case.has_usable_register()
     }
   }
@@ -278,13 +279,13 @@ test "to widen, stack for four registers is enough, if one that's wide enough ma
     for _ in 0..pick(edit rng, [0, 0, 1, 3]) { case.widths.push(1 << rng.below(7)) }
     enough = 4 * (case.widths.max() else 0)
     case.request.spare_stack = pick(edit rng, [0, rng.below(enough + 1), enough, enough, 1 << 56])
-    made = case.checked(edit rng) catch :not_enough_scratch {
+    made = case.simulated(edit rng) catch :not_enough_scratch {
       expect case.request.spare_stack < enough or not case.has_usable_register()
       continue
     }
 
     rng.shuffle(edit case.request.moves)
-    expect plan(Machine.new(case.widths, case.kind), case.request) == made
+    expect plan(case.machine(), case.request) == made
   }
 }
 
@@ -319,7 +320,7 @@ test "with an alignment, the same stack is enough once it's rounded up" (seed: u
     unpadded = if case.is_plain() { 2 } else { 4 * (case.widths.max() else 0) }
     enough = unpadded.round_up(case.alignment)
     case.request.spare_stack = pick(edit rng, [0, rng.below(2 * enough + 1), enough, 1 << 56])
-    _ = case.checked(edit rng) catch :not_enough_scratch {
+    _ = case.simulated(edit rng) catch :not_enough_scratch {
       expect case.request.spare_stack < enough or not case.has_usable_register()
     }
   }
@@ -364,9 +365,7 @@ test "a request is met however far its bytes are from the stack pointers" (seed:
     var case = random_case(edit rng)
     case.request.spare_stack = pick(edit rng, [2, 1 << 56])
     if not case.has_usable_register() { case.widths.push(8) }
-    machine = Machine.new(case.widths)
-    request = stretched(edit rng, case.request)
-    expect_right(machine, request, plan(machine, request))
+    _ = checked(case.machine(), stretched(edit rng, case.request))
   }
 }
 
@@ -378,9 +377,7 @@ test "so is one that widens, on either kind of machine" (seed: u64) {
     if rng.chance(0.5) { case.make_whole() }
     case.request.spare_stack = 1 << 56
     if not case.has_usable_register() { case.widths.push(8) }
-    machine = Machine.new(case.widths, case.kind)
-    request = stretched(edit rng, case.request)
-    expect_right(machine, request, plan(machine, request))
+    _ = checked(case.machine(), stretched(edit rng, case.request))
   }
 }
 
@@ -417,11 +414,8 @@ test "an alignment only pads a plan, however far its bytes are from the stack po
     case.request.spare_stack = 1 << 56
     if not case.has_usable_register() { case.widths.push(8) }
     request = stretched(edit rng, case.request, case.alignment)
-    machine = Machine.new(case.widths, case.kind, case.alignment)
-    made = plan(machine, request)
-    expect_right(machine, request, made)
-    expect made
-      == patched(plan(Machine.new(case.widths, case.kind), request), request, case.alignment)
+    unaligned = plan(Machine.new(case.widths, case.kind), request)
+    expect checked(case.machine(), request) == patched(unaligned, request, case.alignment)
   }
 }
 
@@ -434,5 +428,5 @@ test "a large area of odd sizes is shuffled" {
   }
 
   request = Request { moves, protected: [], old_stack: size + 3, new_stack: size }
-  _ = Case { widths: each([2], [8, 8, 16, 16, 16, 16]), request }.checked(edit rng)
+  _ = Case { widths: each([2], [8, 8, 16, 16, 16, 16]), request }.simulated(edit rng)
 }

@@ -4,9 +4,7 @@ import ../machine { Kind, Machine, Signedness, register, stack }
 import ../request { Move, Request, constant, move, widen }
 import ../shuffle { plan }
 import ../simulator { Simulator }
-import ./model { listing }
-
-fn four_words(kind: Kind) -> Machine { Machine.new([8, 8, 8, 8], kind) }
+import ./helpers { checked, four_words, listing }
 
 fn roomy(moves: [Move]) -> Request {
   Request { moves, protected: [], old_stack: 16, new_stack: 16, spare_stack: 32 }
@@ -21,7 +19,7 @@ test "only 1, 2 or 4 bytes can be widened, to a larger 2, 4 or 8" {
 test "an added zero agrees with a constant zero, and a sign doesn't" {
   machine = four_words(each(Kind.all))
   zero = constant(0, register(1, offset: 4), 4)
-  _ = listing(machine, roomy([widen(register(0), register(1), 4, 8, :unsigned), zero]))
+  _ = checked(machine, roomy([widen(register(0), register(1), 4, 8, :unsigned), zero]))
   expect plan(machine, roomy([
     widen(register(0), register(1), 4, 8, :signed),
     zero,
@@ -31,8 +29,8 @@ test "an added zero agrees with a constant zero, and a sign doesn't" {
 test "a sign agrees only with the sign of the same source byte" {
   machine = four_words(each(Kind.all))
   whole = widen(stack(8), stack(0), 2, 8, :signed)
-  _ = listing(machine, roomy([whole, widen(stack(9), stack(1), 1, 4, :signed)]))
-  _ = listing(machine, roomy([whole, widen(stack(8), stack(0), 2, 4, :signed)]))
+  _ = checked(machine, roomy([whole, widen(stack(9), stack(1), 1, 4, :signed)]))
+  _ = checked(machine, roomy([whole, widen(stack(8), stack(0), 2, 4, :signed)]))
   other = each(
     widen(stack(8), stack(0), 2, 4, :unsigned),
     widen(stack(8), stack(0), 1, 4, :signed),
@@ -54,7 +52,7 @@ test "a widening's larger width has to exist and be writable, even at its own so
   in_r0 = roomy([widen(register(0), register(0), 4, 8, :unsigned)])
   expect plan(machine, Request { ..in_r0, protected: [0] }) fails :writes_protected(0)
   expect plan(machine, Request { ..in_r0, max_moved_bytes: 7 }) fails :too_large
-  _ = listing(machine, Request { ..in_r0, max_moved_bytes: 8 })
+  _ = checked(machine, Request { ..in_r0, max_moved_bytes: 8 })
 
   expect plan(machine, roomy([
     widen(register(1), register(1), 4, 8, :signed),
@@ -62,17 +60,17 @@ test "a widening's larger width has to exist and be writable, even at its own so
   expect plan(machine, roomy([
     widen(register(2), register(0), 2, 8, :signed),
   ])) fails :outside_register(0)
-  _ = listing(machine, roomy([widen(register(2), register(0), 1, 8, :signed)]))
+  _ = checked(machine, roomy([widen(register(2), register(0), 1, 8, :signed)]))
 }
 
 test "a widening doesn't write the bytes that another move keeps in place" {
   signedness = each(Signedness.all)
   in_slot = [widen(stack(0), stack(0), 4, 8, signedness), move(stack(2), stack(2), each(1, 2))]
-  _ = listing(four_words(each(Kind.all)), roomy(in_slot))
+  _ = checked(four_words(each(Kind.all)), roomy(in_slot))
 
   in_r0 =
     roomy([widen(register(0), register(0), 4, 8, signedness), move(register(0), register(0), 4)])
-  _ = listing(four_words(:byte_addressed), in_r0)
+  _ = checked(four_words(:byte_addressed), in_r0)
   expect plan(four_words(:whole_register), in_r0) fails :destroys_argument(0)
 }
 
@@ -83,7 +81,7 @@ test "a register that's widened where it is can be the only one to carry the res
     widen(stack(8), stack(0), 4, 8, each(Signedness.all)),
   ]
 
-  _ = listing(four_words(each(Kind.all)), Request { ..roomy(moves), protected: [1, 2, 3] })
+  _ = checked(four_words(each(Kind.all)), Request { ..roomy(moves), protected: [1, 2, 3] })
 }
 
 test "two registers trade places and are both widened, in three instructions" {

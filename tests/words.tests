@@ -2,8 +2,8 @@
 
 import ../machine { Machine, Place, register, stack }
 import ../request { Request, move }
-import ../shuffle { plan }
-import ./model { expect_right }
+import ../shuffle
+import ./helpers { checked }
 
 // The first `registers` locations are registers, and the rest are stack slots.
 data Shuffle { sources: List<Int>, registers: Int }
@@ -64,9 +64,7 @@ fn Shuffle.planned_length(self) -> Int {
   size = 8 * (@sources.size - @registers)
   moves = List.filled_by(@sources.size, to => move(@place(@sources[to]), @place(to), 8))
   request = Request { moves, protected: [], old_stack: size, new_stack: size }
-  made = plan(machine, request)
-  expect_right(machine, request, made)
-  made.instructions.size
+  checked(machine, request).instructions.size
 }
 
 test "every shuffle of five words is as short as the textbook's" {
