@@ -11,8 +11,7 @@
 import crc
 import random { Rng }
 import ../request { Move }
-import ./scratch { scarce_case }
-import ./tangles { Case, pick, random_case, varied_case }
+import ./cases { Case, pick, random_case, scarce_case, varied_case }
 
 fn checksum(seed: u64, draw: fn(edit Rng) -> Case) -> u32 {
   // The simulator's bytes have their own source, so that an answer can't affect the later cases.

@@ -4,9 +4,9 @@
 import random { Rng }
 import ../machine { Machine, Place, Signedness, Width, register, stack }
 import ../request { Move, Request, constant, move, widen }
+import ./cases { Case, pick }
 import ./helpers { checked }
 import ./model { Cell, cell }
-import ./tangles { Case, pick }
 
 // The registers and slots of one layout, in a random order.
 fn homes(edit rng: Rng, registers: Size, slots: Size) -> List<Place> {

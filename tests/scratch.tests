@@ -1,12 +1,12 @@
 // More scratch space doesn't give a worse answer.
 
-import random { Rng }
+import random
 import ../machine { Kind, Machine, Place, Register, Width, register, stack }
-import ../request { Move, Request, constant, move, widen }
+import ../request { Request, constant, move, widen }
 import ../shuffle { Plan, Scratch, plan }
+import ./cases { Case, scarce_case }
 import ./helpers { checked, swap_of }
 import ./model { expect_right }
-import ./tangles { Case, Gap, pick, varied_case }
 
 test "a free 8-byte register doesn't spoil a swap of two 16-byte ones" {
   machine = Machine.new([16, 16, 8], :whole_register, stack_alignment: 16)
@@ -194,45 +194,6 @@ test "wide registers can lengthen a plan by being free" {
   expect narrow.instructions.size == 32 and narrow.scratch.registers == [0, 1, 2]
   wide = checked(Machine.new(general + List.filled(32, Width(64)), kind), request)
   expect wide.instructions.size == 56 and wide.scratch.registers == [16, 17, 18, 19]
-}
-
-// Whole registers, and a stack area that's cut into slots of up to 16 bytes.
-fn homes(edit rng: Rng, widths: [Width], stack_size: Size) -> List<Gap> {
-  var gaps = List.filled_by(widths.size, n => Gap { place: register(n), size: widths[n] })
-  var end = 0
-  while end < stack_size {
-    size = min(stack_size - end, 1 << rng.below(5))
-    gaps.push(Gap { place: stack(end), size })
-    end += size
-  }
-
-  gaps
-}
-
-// A few moves among a few registers. Unlike a crowded case, it can often do with little stack.
-fn small_case(edit rng: Rng) -> Case {
-  var widths = List<Width>(), moves = List<Move>()
-  for _ in 0..rng.between(1, 5) { widths.push(pick(edit rng, [1, 2, 4, 8, 8, 16])) }
-  size = 4 * rng.below(8)
-  sources = homes(edit rng, widths, size)
-  for to in homes(edit rng, widths, size) {
-    if rng.chance(if to.place is :stack(_) { 0.1 } else { 0.4 }) { continue }
-    fitting = sources.filter(from => from.size >= to.size and from.place != to.place)
-    if rng.choice(fitting) is some(from) { moves.push(move(from.place, to.place, to.size)) }
-  }
-
-  for _ in 0..rng.below(3) { widths.push(1 << rng.below(5)) }
-  request = Request { moves, protected: [], old_stack: size, new_stack: size }
-  Case { widths, request, kind: if rng.chance(0.8) { :whole_register } else { :byte_addressed } }
-}
-
-// A case that usually offers less stack than is called enough.
-pub fn scarce_case(edit rng: Rng) -> Case {
-  var case = if rng.chance(0.8) { small_case(edit rng) } else { varied_case(edit rng) }
-  if rng.chance(0.3) { case.align(edit rng) }
-  widest = case.widths.max() else 0
-  case.request.spare_stack = rng.below(pick(edit rng, [4, 2 * widest + 1, 5 * widest + 1]))
-  case
 }
 
 // A right plan for a request on the case's machine, or none if it lacks scratch space.
