@@ -1,7 +1,7 @@
 // Crowded requests, whose pieces have any width and overlap in any way.
 
 import random { Rng }
-import ../machine { Alignment, Instruction, Machine, Place, stack }
+import ../machine { Alignment, Instruction, Machine, Place, Width, stack }
 import ../request { Move, Request, move }
 import ../shuffle { Plan, Scratch, plan }
 import ./cases { Case, parts, pick, random_case, varied_case }
@@ -57,17 +57,9 @@ test "two bytes of stack are enough, if any register may be written" (seed: u64)
   }
 }
 
-test "however many registers are free, a tangle on the stack takes at most four" (seed: u64) {
-  var rng = random.new(seed)
-  for _ in 0..cases_per_seed {
-    var case = random_case(edit rng)
-    case.request.moves.retain(wanted => wanted.to is :stack(_) and wanted.from is :place(:stack(_)))
-    for width in [1, 4, 16, 64] { case.widths.grow_by(8, width) }
-    expect case.simulated(edit rng).scratch.registers.size <= 4
-  }
-}
-
-test "with free registers of any widths, it takes at most four and no stack" (seed: u64) {
+test "with free registers of any widths, a tangle on the stack takes at most four and no stack" (
+  seed: u64,
+) {
   var rng = random.new(seed)
   for _ in 0..cases_per_seed {
     var case = random_case(edit rng)
@@ -77,9 +69,12 @@ test "with free registers of any widths, it takes at most four and no stack" (se
     })
 
     case.request.spare_stack = pick(edit rng, [0, 256])
-    for _ in 0..rng.between(2, 12) { case.widths.push(1 << rng.below(7)) }
-    scratch = case.simulated(edit rng).scratch
-    expect scratch.registers.size <= 4 and scratch.stack_bytes == 0
+    few = List.filled_by(rng.between(2, 12), _ => Width(1 << rng.below(7)))
+    many = List.filled_by(32, n => Width(1 << (2 * (n / 8))))
+    for free in [few, many] {
+      scratch = Case { ..case, widths: case.widths + free }.simulated(edit rng).scratch
+      expect scratch.registers.size <= 4 and scratch.stack_bytes == 0
+    }
   }
 }
 
