@@ -1,3 +1,4 @@
+import ./bench/blocks { swapped_blocks }
 import ./machine { register, stack }
 import ./request { Move, constant, move }
 import ./tests/helpers { checked, listing, printed, swap_of }
@@ -109,7 +110,7 @@ test "two values in one register trade places" {
 test "two blocks of any sizes trade places, with two registers" {
   first = each(1..32)
   second = each(1..32)
-  moves = [move(stack(0), stack(second), first), move(stack(first), stack(0), second)]
+  moves = swapped_blocks(first, second)
   _ = checked(small, same_size(moves, protected: each([0, 1, 2], [0, 1, 4])))
 }
 

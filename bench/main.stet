@@ -4,6 +4,7 @@ import random { Rng }
 import ../machine { Kind, Machine, Place, Width, register, stack }
 import ../request { Move, Request, constant, move, widen }
 import ../shuffle
+import ./blocks { random_order, record_size, shuffled_records, swapped_blocks }
 
 const general = 16
 const argument_registers = 6
@@ -35,12 +36,6 @@ fn inserted(count: Size) -> Request {
   request_for(moves, stack_for(count), stack_for(count + 1))
 }
 
-fn random_order(edit rng: Rng, count: Size) -> List<Int> {
-  var order = List.filled_by(count, n => n)
-  rng.shuffle(edit order)
-  order
-}
-
 fn shuffled_words(edit rng: Rng, count: Size) -> Request {
   order = random_order(edit rng, count)
   moves = List.filled_by(count, n => move(word(order[n]), word(n), 8))
@@ -53,23 +48,15 @@ fn widened_words(edit rng: Rng, count: Size) -> Request {
   request_for(moves, stack_for(count), stack_for(count))
 }
 
-// Packed records on the stack, each of up to 48 bytes and a multiple of `grain`, in a new order.
-fn shuffled_records(edit rng: Rng, count: Size, grain: Size) -> Request {
-  var starts: List<Size> = [0]
-  for n in 0..count { starts.push(starts[n] + grain * (1 + rng.below(48 / grain))) }
-  var moves = List<Move>(), end = 0
-  for n in random_order(edit rng, count) {
-    width = starts[n + 1] - starts[n]
-    moves.push(move(stack(starts[n]), stack(end), width))
-    end += width
-  }
-
-  request_for(moves, end, end)
+// A request for moves that just fill the argument area.
+fn filling(take moves: List<Move>) -> Request {
+  size = moves.sum(wanted => wanted.width)
+  request_for(moves, size, size)
 }
 
-fn swapped_blocks(first: Size, second: Size) -> Request {
-  moves: List<Move> = [move(stack(0), stack(second), first), move(stack(first), stack(0), second)]
-  request_for(moves, first + second, first + second)
+fn packed_records(edit rng: Rng, count: Size, grain: Size) -> Request {
+  sizes = List.filled_by(count, _ => record_size(edit rng, grain))
+  filling(shuffled_records(edit rng, sizes))
 }
 
 fn report(name: Str, requests: [Request], kind: Kind = :byte_addressed) {
@@ -112,17 +99,17 @@ fn main() {
   for grain in [8, 4, 1] {
     report(
       "8 records of {grain}-byte units",
-      List.filled_by(500, _ => shuffled_records(edit rng, 8, grain)),
+      List.filled_by(500, _ => packed_records(edit rng, 8, grain)),
     )
   }
 
   report("1,000,000 words shuffled", [shuffled_words(edit rng, 1_000_000)])
   for grain in [8, 1] {
-    report("100,000 records of {grain}-byte units", [shuffled_records(edit rng, 100_000, grain)])
+    report("100,000 records of {grain}-byte units", [packed_records(edit rng, 100_000, grain)])
   }
 
-  report("3 bytes swapped with 1 MB", [swapped_blocks(3, 1_000_000)])
-  report("1 MB swapped with a byte more", [swapped_blocks(1_000_000, 1_000_001)])
+  report("3 bytes swapped with 1 MB", [filling(swapped_blocks(3, 1_000_000))])
+  report("1 MB swapped with a byte more", [filling(swapped_blocks(1_000_000, 1_000_001))])
 
   Console.print("with whole registers:")
   whole = Kind.whole_register
@@ -130,7 +117,7 @@ fn main() {
   report("12 shuffled and widened", List.filled_by(500, _ => widened_words(edit rng, 12)), whole)
   report(
     "8 records of 4-byte units",
-    List.filled_by(500, _ => shuffled_records(edit rng, 8, 4)),
+    List.filled_by(500, _ => packed_records(edit rng, 8, 4)),
     whole,
   )
   report("1,000,000 shuffled and widened", [widened_words(edit rng, 1_000_000)], whole)

@@ -7,30 +7,19 @@ import random
 import ../machine { Kind, Machine, Width, register, stack }
 import ../request { Move, Request, move, widen }
 import ../shuffle
+import ./blocks { record_size, shuffled_records, swapped_blocks }
 
 type Shape = equal_blocks | odd_blocks | records | pairs | widened_pairs | shared_bytes
 
-fn swapped_blocks(first: Size, second: Size) -> List<Move> {
-  [move(stack(0), stack(second), first), move(stack(first), stack(0), second)]
-}
-
-// Records of up to 48 bytes, in a random order.
-fn shuffled_records(size: Size) -> List<Move> {
-  var rng = random.new(1), records = List<(Size, Size)>(), end = 0
-  while end < size {
-    width = min(size - end, 1 + rng.below(48))
-    records.push((end, width))
-    end += width
+fn records_filling(size: Size) -> List<Move> {
+  var rng = random.new(1), sizes = List<Size>(), left = size
+  while left > 0 {
+    width = min(left, record_size(edit rng, grain: 1))
+    sizes.push(width)
+    left -= width
   }
 
-  rng.shuffle(edit records)
-  var moves = List<Move>()
-  for (start, width) in records {
-    end -= width
-    moves.push(move(stack(start), stack(end), width))
-  }
-
-  moves
+  shuffled_records(edit rng, sizes)
 }
 
 // Moves that add up to at most `size` bytes, in an area of that size.
@@ -39,7 +28,7 @@ fn moves_for(shape: Shape, size: Size) -> List<Move> {
   match shape {
     :equal_blocks => swapped_blocks(size / 2, size / 2)
     :odd_blocks => swapped_blocks(odd, size - odd)
-    :records => shuffled_records(size)
+    :records => records_filling(size)
     :pairs => List.filled_by(size, n => move(stack(n ^ 1), stack(n), 1))
     :widened_pairs =>
       List.filled_by(size / 2, n => widen(stack(2 * (n ^ 1) + 1), stack(2 * n), 1, 2, :signed))

@@ -2,32 +2,28 @@
 // here are what the planner achieves. Lower them if it gets better.
 
 import random
-import ../machine { Machine, Width, stack }
-import ../request { Move, Request, move }
+import ../bench/blocks { record_size, shuffled_records, swapped_blocks }
+import ../machine { Machine, Width }
+import ../request { Move, Request }
 import ./helpers { checked }
 
-// Puts adjacent blocks on the stack in a new order, with eight free registers of 8 bytes and eight
-// of 16. Returns how many instructions that takes.
-fn planned_length(sizes: [Size], order: [Int]) -> Int {
-  var moves = List<Move>(), end = 0
-  for block in order {
-    moves.push(move(stack(sizes[..block].sum()), stack(end), sizes[block]))
-    end += sizes[block]
-  }
-
+// Plans moves that just fill the argument area, with eight free registers of 8 bytes and eight
+// of 16.
+fn planned_length(moves: [Move]) -> Int {
+  size = moves.sum(wanted => wanted.width)
   machine = Machine.new(List.filled(8, Width(8)) + List.filled(8, Width(16)))
-  request = Request { moves, protected: [], old_stack: end, new_stack: end }
+  request = Request { moves, protected: [], old_stack: size, new_stack: size }
   checked(machine, request).instructions.size
 }
 
 test "two blocks whose sizes differ by two bytes trade places in whole registers" {
   // Copying them to somewhere else would take 40 and 264.
-  expect planned_length([129, 127], [1, 0]) <= 46
-  expect planned_length([1025, 1023], [1, 0]) <= 270
+  expect planned_length(swapped_blocks(129, 127)) <= 46
+  expect planned_length(swapped_blocks(1025, 1023)) <= 270
 }
 
 test "a long block slides past a short one in whole registers" {
-  expect planned_length(each([3, 1000], [1000, 3]), [1, 0]) <= 130
+  expect planned_length(each(swapped_blocks(3, 1000), swapped_blocks(1000, 3))) <= 130
 }
 
 test "eight records of up to 48 bytes are shuffled in few instructions" {
@@ -36,10 +32,8 @@ test "eight records of up to 48 bytes are shuffled in few instructions" {
   rounds = 300
   var rng = random.new(1), total = 0
   for _ in 0..rounds {
-    sizes = List.filled_by(8, _ => Size(grain * (1 + rng.below(48 / grain))))
-    var order = List.filled_by(8, block => block)
-    rng.shuffle(edit order)
-    total += planned_length(sizes, order)
+    sizes = List.filled_by(8, _ => record_size(edit rng, grain))
+    total += planned_length(shuffled_records(edit rng, sizes))
   }
 
   expect total <= limit * rounds

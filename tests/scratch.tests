@@ -1,6 +1,7 @@
 // More scratch space doesn't give a worse answer.
 
 import random
+import ../bench/blocks { swapped_blocks }
 import ../machine { Kind, Machine, Place, Register, Width, register, stack }
 import ../request { Request, constant, move, widen }
 import ../shuffle { Plan, Scratch, plan }
@@ -146,14 +147,14 @@ test "a smaller offer is only tried if it's a multiple of the alignment" {
 test "two blocks trade places in four registers at most, whatever their widths" {
   (widths, first, second): (List<Width>, Size, Size) =
     each(([8, 16, 16, 32, 32], 72, 144), ([1, 2, 4, 8, 16, 16], 23, 12))
-  moves = [move(stack(0), stack(second), first), move(stack(first), stack(0), second)]
+  moves = swapped_blocks(first, second)
   request = Request { moves, protected: [], old_stack: first + second, new_stack: first + second }
   expect checked(Machine.new(widths), request).scratch.registers.size <= 4
 }
 
 test "the limit of four registers is only for copies on a byte-addressed machine" {
   widths: List<Width> = [8, 16, 16, 32, 32]
-  copies = [move(stack(0), stack(144), 72), move(stack(72), stack(0), 144)]
+  copies = swapped_blocks(72, 144)
   request = Request { moves: copies, protected: [], old_stack: 224, new_stack: 224 }
 
   kept = checked(Machine.new(widths), Request {
