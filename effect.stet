@@ -36,7 +36,7 @@ pub spec fn cell(place: Place, stack_pointer: Int, byte: Int) -> Cell {
   }
 }
 
-// A constant is stored with its least significant byte first, and padded with zeros.
+// A constant is stored with its least significant byte first, and followed by zeros.
 pub spec fn byte_of(number: u64, byte: Int) -> Int {
   if 0 <= byte < 8 { (number >> (8 * byte)) & 0xff } else { 0 }
 }

@@ -1,8 +1,9 @@
 // The machine that plans are written for.
 //
 // It has registers of any mix of widths, and a stack that grows toward lower addresses. Both are
-// addressed by the byte and are little-endian, and only the stack pointer has to be aligned. As on
-// most real machines, a value can only get from one stack slot to another by way of a register.
+// little-endian. The stack is addressed by the byte, and only its pointer has to be aligned. How a
+// register is addressed depends on the machine's Kind. As on most real machines, a value can only
+// get from one stack slot to another by way of a register.
 
 pub module
 

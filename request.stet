@@ -5,7 +5,7 @@ pub module
 import ./machine { Place, Register, Signedness }
 
 // A constant is stored with its least significant byte first. It has to fit its move's width, and
-// is padded with zeros if that's more than eight bytes. A narrow integer is widened to its move's
+// is followed by zeros if that's more than eight bytes. A narrow integer is widened to its move's
 // width, and is never in place, even if it starts where it's going.
 pub type Source = place(Place) | constant(u64) | widened(Narrow)
 
@@ -29,7 +29,8 @@ pub data Request {
   // it with the same place as its source and its destination.
   moves: List<Move>,
 
-  // Any register that's neither protected nor a destination may be used as scratch space.
+  // These are never written. Any other register may be used as scratch space, even a source or a
+  // destination, unless it holds an argument in place.
   protected: List<Register>,
 
   // These have to differ by a multiple of the machine's stack alignment.

@@ -34,7 +34,7 @@ pub fn code_for(machine: Machine, job: Job, pool: Pool, relay_width: Width) -> C
       machine,
       job,
       pool,
-      draft(machine, whole.padded(machine, job), pool, relay_width),
+      draft(machine, whole.stretched(machine, job), pool, relay_width),
     )
   }
 }

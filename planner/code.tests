@@ -19,7 +19,7 @@ test "adjacent constants share an instruction" {
     == ["set.1 0x1 -> [sp+0]", "set.1 0x2 -> [sp+2]"]
 }
 
-test "constants are cut to the machine's widths, and padded with zeros" {
+test "constants are cut to the machine's widths, and filled out with zeros" {
   expect listing([constant(0xaa, stack(0), 1), constant(0x0807_0605_0403_0201, stack(1), 10)])
     == ["set.8 0x7060504030201aa -> [sp+0]", "set.2 0x8 -> [sp+8]", "set.1 0x0 -> [sp+10]"]
 }

@@ -13,13 +13,13 @@ import ./runs { Job, Run, are_apart, goal, goal_of_each_run }
 
 // A store goes from a register to the stack, and a relay from stack to stack, by way of a register.
 // A fill goes from anywhere to a register.
-pub type Kind = store | relay | fill
+pub type Route = store | relay | fill
 
 pub data Piece {
   from: Address,
   to: Address,
   width: Width,
-  kind: Kind,
+  route: Route,
 
   // If zeros or its sign come just after it, the width that takes those in too. They're written in
   // the same go if that can be done, and otherwise they're left until the copies are finished.
@@ -80,7 +80,7 @@ pub fn Piece.widening(self, from: Address) -> Step {
 pub fn Piece.first_unread(self, count: Int) -> Bits { span(@unread.trailing_zeros(), count) }
 
 // A fill that's in nobody's way is left until the end, so its register can be scratch till then.
-pub fn Piece.is_late(self) -> Bool { @kind == :fill and not @is_in_the_way }
+pub fn Piece.is_late(self) -> Bool { @route == :fill and not @is_in_the_way }
 
 pub type Graph {
   pub readonly runs: ProofOnly<List<Run>>,
@@ -90,7 +90,7 @@ pub type Graph {
 
   extra_readers: List<Int> = [],
 
-  // For each Kind, the start of a linked list of the pieces that are ready.
+  // For each route, the start of a linked list of the pieces that are ready.
   ready: [Int; 3] = [nobody; 3],
 
   // How far `first_in_the_way` has searched, among the relays and among all of the pieces.
@@ -141,7 +141,7 @@ fn cut(job: Job, relay_width: Width) -> List<Piece> {
     }
 
     proof stays_on_one_side(job, run, from)
-    kind: Kind = if is_register(run.to) {
+    route: Route = if is_register(run.to) {
       :fill
     } else if is_register(from) {
       :store
@@ -149,7 +149,7 @@ fn cut(job: Job, relay_width: Width) -> List<Piece> {
       :relay
     }
 
-    limit = if kind == :relay { relay_width } else { max_width }
+    limit = if route == :relay { relay_width } else { max_width }
     var done = 0
     while done < run.width {
       invariant are_cut_up_to(job.runs, pieces, run.to + done)
@@ -159,7 +159,7 @@ fn cut(job: Job, relay_width: Width) -> List<Piece> {
         from: from + done,
         to: run.to + done,
         width,
-        kind,
+        route: route,
         full_width: width,
         unread: span(0, width),
       })
@@ -408,7 +408,7 @@ fn Piece.has_copy_for(self, reader: Piece) -> Bool {
   require @unwritten() == 0
 
   // A store that read from the stack would become a relay, and need a register after all.
-  if reader.held != 0 or (reader.kind == :store and @kind != :fill) { return false }
+  if reader.held != 0 or (reader.route == :store and @route != :fill) { return false }
   @from <= reader.from and reader.from + reader.width <= @from + @width
 }
 
@@ -417,7 +417,7 @@ pub fn Graph.first_in_the_way(edit self) -> Int? {
   claim @is_as_far_as(old self)
 
   while @pieces.get(@relays_searched) is some(piece) {
-    if piece.kind == :relay and piece.is_in_the_way and piece.unread != 0 {
+    if piece.route == :relay and piece.is_in_the_way and piece.unread != 0 {
       return @relays_searched
     }
 
@@ -462,15 +462,15 @@ fn Graph.add_ready(edit self, index: Int) {
 
   edit piece = @pieces[index]
   if piece.is_late() { return }
-  piece.next_ready = @ready[Int(piece.kind)]
-  @ready[Int(piece.kind)] = index
+  piece.next_ready = @ready[Int(piece.route)]
+  @ready[Int(piece.route)] = index
 }
 
-pub fn Graph.pop_ready(edit self, kind: Kind) -> Int? {
+pub fn Graph.pop_ready(edit self, route: Route) -> Int? {
   claim @is_as_far_as(old self)
 
-  index = @ready[Int(kind)]
+  index = @ready[Int(route)]
   if index == nobody { return none }
-  @ready[Int(kind)] = @pieces[index].next_ready
+  @ready[Int(route)] = @pieces[index].next_ready
   index
 }

@@ -257,14 +257,14 @@ pub fn Mover.squeeze_in(edit self, width: Width, may_relay: Bool) -> Slot fails 
   claim if (old self).has_enough(false) { succeeds and @has_enough(may_relay) }
 
   prove @pool.holding == 0 and @half is none
-  whole = @pool.choose(@pool.free(), max_width) else return @hold_on_stack(width, may_relay)
-  @pool.hold(whole)
+  slot = @pool.choose(@pool.free(), max_width) else return @hold_on_stack(width, may_relay)
+  @pool.hold(slot)
 
   // If the bytes need more than half of the register, a loan is shorter than going round twice.
-  if whole.width == 1 or whole.width <= min(width, @stack_limit) { return whole }
-  half = whole.width / 2
-  @half = Slot { at: whole.at, width: half }
-  Slot { at: whole.at + half, width: min(half, width) }
+  if slot.width == 1 or slot.width <= min(width, @stack_limit) { return slot }
+  half = slot.width / 2
+  @half = Slot { at: slot.at, width: half }
+  Slot { at: slot.at + half, width: min(half, width) }
 }
 
 fn Mover.hold_on_stack(edit self, width: Width, may_relay: Bool) -> Slot {

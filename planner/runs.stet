@@ -324,14 +324,14 @@ fn Job.join_runs(edit self) {
         goal(@runs[..kept], at) == :unmoved or any run in given[..index] { run.covers(at) }
       }
 
-    whole = @runs[index]
-    if whole.to < furthest.end() and not agree(furthest, whole) {
-      fail Refusal.conflict(min(furthest.move, whole.move), max(furthest.move, whole.move))
+    next = @runs[index]
+    if next.to < furthest.end() and not agree(furthest, next) {
+      fail Refusal.conflict(min(furthest.move, next.move), max(furthest.move, next.move))
     }
 
-    if whole.end() <= furthest.end() { continue }
-    run = whole.starting_at(max(whole.to, furthest.end()))
-    furthest = whole
+    if next.end() <= furthest.end() { continue }
+    run = next.starting_at(max(next.to, furthest.end()))
+    furthest = next
     if not run.is_in_place() { kept = append(edit @runs, kept, run) }
   }
 

@@ -85,7 +85,7 @@ fn Scheduler.count_pieces(edit self) {
       @mover.pool.expect_fill(piece.to)
     }
 
-    if piece.kind == :relay {
+    if piece.route == :relay {
       @pending_relays += 1
       @mover.pool.expect_relay(piece.width)
     }
@@ -113,11 +113,11 @@ fn Scheduler.move_pieces(edit self) {
   @mover.end_loan()
   for index in 0..@graph.pieces.size {
     invariant every at, piece in @graph.progress() {
-      is_finished(piece) or (at >= index and piece.kind == :fill and not piece.is_in_the_way)
+      is_finished(piece) or (at >= index and piece.route == :fill and not piece.is_in_the_way)
     }
 
     proof fills_come_first(@graph)
-    if @graph.pieces[index].kind != :fill { break }
+    if @graph.pieces[index].route != :fill { break }
     proof when_a_piece_finishes(@graph.progress()[index], @graph.pieces[index].unwritten())
     if @graph.pieces[index].is_late() { @deliver(index, @graph.pieces[index].unwritten()) }
   }
@@ -139,7 +139,7 @@ fn Scheduler.write(edit self, index: Int, bytes: Bits) {
   claim if succeeds { @follows(old self) }
   claim if (old self).is_supplied() { succeeds and @is_supplied() }
 
-  kind = @graph.pieces[index].kind
+  route = @graph.pieces[index].route
   unwritten = @graph.pieces[index].unwritten()
   if bytes == 0 or @graph.pieces[index].is_late() { panic("a piece was written out of turn") }
   @deliver(index, bytes)
@@ -148,7 +148,7 @@ fn Scheduler.write(edit self, index: Int, bytes: Bits) {
   if bytes == unwritten {
     @graph.mark_finished(index)
     @pending -= 1
-    if kind == :relay { @pending_relays -= 1 }
+    if route == :relay { @pending_relays -= 1 }
   }
 
   proof if (old self).is_supplied() { writing_keeps_supplied(old self, self, index, bytes) }
@@ -239,12 +239,12 @@ inline fn Scheduler.copy_to_destination(edit self, index: Int, from: Address, by
   claim identical(self, Scheduler { ..old self, mover: @mover })
   claim if succeeds {
     has_put(@mover, old @mover, piece, from, bytes, result)
-      and if piece.kind == :fill { @mover.takes_no_loan(old @mover) }
+      and if piece.route == :fill { @mover.takes_no_loan(old @mover) }
   }
 
   claim if fails {
     not (old @mover).will_relay()
-      and piece.kind != :fill
+      and piece.route != :fill
       and any byte in 0..64 { has_bit(bytes, byte) and not in_register(from + byte) }
   }
 
@@ -307,7 +307,7 @@ fn Scheduler.use_copy(edit self, index: Int, copy_at: Address) {
       every byte in 0..reader.width {
         @graph.has_written(copy_at + byte)
           and @is_held(index, reader.from + byte, copy_at + byte)
-          and (reader.kind != :store or in_register(copy_at + byte))
+          and (reader.route != :store or in_register(copy_at + byte))
       }
     }
   } by {
@@ -331,7 +331,7 @@ fn Scheduler.next_to_park(edit self) -> Int? {
   if held < max_held { @graph.last_in_the_way() } else { none }
 }
 
-// Takes a whole free register for a piece, unless the relays would be left without one.
+// Takes all of a free register for a piece, unless the relays would be left without one.
 fn Scheduler.take_register(edit self, index: Int) -> Slot? {
   proved require @is_sound() and @counts_every_piece()
   claim if result is some(slot) {
@@ -342,7 +342,7 @@ fn Scheduler.take_register(edit self, index: Int) -> Slot? {
 
   slot = try @mover.pool.choose(@mover.pool.free(), @parkable_width(index))
   piece = @graph.pieces[index]
-  ends_a_relay = piece.kind == :relay and piece.unread == piece.first_unread(slot.width)
+  ends_a_relay = piece.route == :relay and piece.unread == piece.first_unread(slot.width)
   if not @mover.pool.can_spare(slot) and @pending_relays > Int(ends_a_relay) { return none }
   @mover.hold(slot)
   proof facts_of_piece(@graph, index)

@@ -19,7 +19,7 @@ import ./runs {
 }
 
 // The most bytes that one instruction can widen to.
-const widest = 8
+const max_widened = 8
 
 // `runs` are some of the job's, and include all whose bytes have yet to be written.
 pub fn write_signs(edit code: Code, job: ProofOnly<Job>, runs: [Run], pool: Pool) fails NoRoom {
@@ -57,7 +57,7 @@ fn spread_by_carrier(edit code: Code, run: Run, follows_run: Bool, pool: Pool) f
   claim if succeeds { has_carried(code, old code, run, follows_run, pool) }
   claim if can_carry_signs(old code, pool) { succeeds }
 
-  width = widest_within(min(run.width + 1, widest))
+  width = widest_within(min(run.width + 1, max_widened))
   carrier = choose(pool, pool.usable & ~pool.destinations, width)
     else choose(pool, pool.usable, width)
     else fail NoRoom {}
@@ -101,7 +101,7 @@ fn choose(pool: Pool, candidates: Bits, width: Width) -> Slot? {
 fn spread(edit code: Code, start: Address, end: Address, carrier: Slot?) {
   proved require code.kind == :byte_addressed and 0 < start <= end < address_limit
   proved require if carrier is some(slot) {
-    2 <= slot.width <= widest and (slot.at + slot.width < start or end <= slot.at)
+    2 <= slot.width <= max_widened and (slot.at + slot.width < start or end <= slot.at)
   }
 
   claim has_spread(code, old code, start, end, carrier)
@@ -110,7 +110,7 @@ fn spread(edit code: Code, start: Address, end: Address, carrier: Slot?) {
   while top + 1 < end {
     invariant start - 1 <= top < end and has_spread(code, old code, start, top + 1, carrier)
 
-    width = widest_within(min(end - top, carrier?.width else widest))
+    width = widest_within(min(end - top, carrier?.width else max_widened))
     code.add(sign_extension(top, carrier?.at else top, width))
     if carrier is some(slot) { code.transfer(slot.at, top, width) }
     top += width - 1

@@ -18,16 +18,16 @@ import ./mover { NoRoom }
 import ./pool { Pool, Slot }
 import ./runs { Job, Run, are_apart, goal, goal_of_each_run }
 
-// Pads each register's value to a width that one instruction can write, if it's all that goes
+// Stretches each register's value to a width that one instruction can write, if it's all that goes
 // there. The rest of the register is destroyed anyway.
-pub fn padded(machine: Machine, take job: Job) -> Job {
+pub fn stretched(machine: Machine, take job: Job) -> Job {
   proved require job.is_proper(machine) and machine.kind == :whole_register
-  claim pads(result, old job, machine)
+  claim stretches(result, old job, machine)
 
   // Where the value starts. Adjacent constants are written as one.
   var start = 0
   for index in 0..job.runs.size {
-    invariant pads(job, old job, machine)
+    invariant stretches(job, old job, machine)
     invariant 0 <= start and (index == 0 or start <= job.runs[index - 1].to)
 
     run = job.runs[index]
@@ -36,11 +36,11 @@ pub fn padded(machine: Machine, take job: Job) -> Job {
     if is_inside_register(start) { continue }
     if job.runs.get(index + 1) is some(next) and same_register(next.to, run.to) { continue }
     width = start + narrowest_holding(run.end() - start) - run.to
-    if not can_pad(machine, job, run, width) { continue }
+    if not can_stretch(machine, job, run, width) { continue }
     spec before = job
-    proof padding_fits(machine, job, index, start, width)
+    proof stretch_fits(machine, job, index, start, width)
     job.runs[index].width = width
-    proof padding_is_sound(machine, before, job, index, width)
+    proof stretch_is_sound(machine, before, job, index, width)
   }
 
   job
@@ -50,8 +50,8 @@ fn share_constant(run: Run, next: Run) -> Bool {
   run.from is :constant(_) and next.from is :constant(_) and next.to == run.end()
 }
 
-// The caller's own bytes may not even exist, so none of them is read as padding.
-fn can_pad(machine: Machine, job: Job, run: Run, width: Size) -> Bool {
+// The caller's own bytes may not even exist, so no value is stretched over them.
+fn can_stretch(machine: Machine, job: Job, run: Run, width: Size) -> Bool {
   match run.from {
     :address(from) if is_register(from) => machine.has(lane_at(from), width)
     :address(from) => from + width <= job.callers_stack

@@ -71,12 +71,12 @@ fn Gap.skip(self, count: Size) -> Gap {
 
 // Cuts the registers and an area of the stack at random, and shuffles the parts.
 pub fn parts(edit rng: Rng, widths: [Width], stack_size: Size, grain: Int) -> List<Gap> {
-  var wholes = List.filled_by(widths.size, n => Gap { place: register(n), size: widths[n] })
-  wholes.push(Gap { place: stack(0), size: stack_size })
+  var uncut = List.filled_by(widths.size, n => Gap { place: register(n), size: widths[n] })
+  uncut.push(Gap { place: stack(0), size: stack_size })
   longest = pick(edit rng, [2, 8, 40, 200])
   var gaps = List<Gap>()
-  for whole in wholes {
-    var rest = whole
+  for space in uncut {
+    var rest = space
     while rest.size > 0 {
       size = min(rest.size, (1 + rng.below(longest)).round_up(grain))
       gaps.push(Gap { place: rest.place, size })

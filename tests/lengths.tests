@@ -16,13 +16,13 @@ fn planned_length(moves: [Move]) -> Int {
   checked(machine, request).instructions.size
 }
 
-test "two blocks whose sizes differ by two bytes trade places in whole registers" {
+test "two blocks whose sizes differ by two bytes trade places, a register at a time" {
   // Copying them to somewhere else would take 40 and 264.
   expect planned_length(swapped_blocks(129, 127)) <= 46
   expect planned_length(swapped_blocks(1025, 1023)) <= 270
 }
 
-test "a long block slides past a short one in whole registers" {
+test "a long block slides past a short one, a register at a time" {
   expect planned_length(each(swapped_blocks(3, 1000), swapped_blocks(1000, 3))) <= 130
 }
 

@@ -142,7 +142,7 @@ fn raised(place: Place, bytes: Size) -> Place {
 }
 
 // Adds unused bytes to the start of each area: none, or about as many as a request can name.
-fn stretched(edit rng: Rng, take request: Request, alignment: Alignment = 1) -> Request {
+fn with_far_offsets(edit rng: Rng, take request: Request, alignment: Alignment = 1) -> Request {
   most = 1 << 56
   var old_end = request.old_stack
   for wanted in request.moves {
@@ -172,7 +172,7 @@ test "a request is met however far its bytes are from the stack pointers" (seed:
     var case = random_case(edit rng)
     case.request.spare_stack = pick(edit rng, [2, 1 << 56])
     if not case.has_usable_register() { case.widths.push(8) }
-    _ = checked(case.machine(), stretched(edit rng, case.request))
+    _ = checked(case.machine(), with_far_offsets(edit rng, case.request))
   }
 }
 
@@ -184,7 +184,7 @@ test "so is one that widens, on either kind of machine" (seed: u64) {
     if rng.chance(0.5) { case.make_whole() }
     case.request.spare_stack = 1 << 56
     if not case.has_usable_register() { case.widths.push(8) }
-    _ = checked(case.machine(), stretched(edit rng, case.request))
+    _ = checked(case.machine(), with_far_offsets(edit rng, case.request))
   }
 }
 
@@ -220,7 +220,7 @@ test "an alignment only pads a plan, however far its bytes are from the stack po
     case.align(edit rng)
     case.request.spare_stack = 1 << 56
     if not case.has_usable_register() { case.widths.push(8) }
-    request = stretched(edit rng, case.request, case.alignment)
+    request = with_far_offsets(edit rng, case.request, case.alignment)
     unaligned = plan(Machine.new(case.widths, case.kind), request)
     expect checked(case.machine(), request) == patched(unaligned, request, case.alignment)
   }

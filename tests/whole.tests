@@ -45,7 +45,7 @@ test "two values are packed into one register by way of the spare stack" {
   expect simulator.stack_pointer == 32
 }
 
-test "three bytes are stored without touching the slot's padding" {
+test "three bytes are stored without touching the rest of the slot" {
   machine = four_words(:whole_register)
   moves = [move(register(0), stack(0), 3)]
   request = Request { moves, protected: [0], old_stack: 8, new_stack: 8, spare_stack: 32 }
@@ -114,7 +114,7 @@ test "a load takes in the bytes after its source, as long as they're in an argum
   }) fails :not_enough_scratch
 }
 
-test "a value isn't padded past the end of the register that it comes from" {
+test "a value isn't stretched past the end of the register that it comes from" {
   machine = four_words(:whole_register)
   moves = [move(register(0, offset: 5), register(1), 3)]
   expect listing(machine, Request { moves, protected: [], spare_stack: 32 }).size > 1

@@ -28,16 +28,16 @@ test "an added zero agrees with a constant zero, and a sign doesn't" {
 
 test "a sign agrees only with the sign of the same source byte" {
   machine = four_words(each(Kind.all))
-  whole = widen(stack(8), stack(0), 2, 8, :signed)
-  _ = checked(machine, roomy([whole, widen(stack(9), stack(1), 1, 4, :signed)]))
-  _ = checked(machine, roomy([whole, widen(stack(8), stack(0), 2, 4, :signed)]))
+  first = widen(stack(8), stack(0), 2, 8, :signed)
+  _ = checked(machine, roomy([first, widen(stack(9), stack(1), 1, 4, :signed)]))
+  _ = checked(machine, roomy([first, widen(stack(8), stack(0), 2, 4, :signed)]))
   other = each(
     widen(stack(8), stack(0), 2, 4, :unsigned),
     widen(stack(8), stack(0), 1, 4, :signed),
     move(stack(9), stack(2), 1),
   )
 
-  expect plan(machine, roomy([whole, other])) fails :conflict(0, 1)
+  expect plan(machine, roomy([first, other])) fails :conflict(0, 1)
 }
 
 test "a widening's larger width has to exist and be writable, even at its own source" {

@@ -8,7 +8,7 @@ pub spec fn Piece.progress(self) -> Piece {
     from: @from,
     to: @to,
     width: @width,
-    kind: @kind,
+    route: @route,
     full_width: @full_width,
     signedness: @signedness,
     is_widened: @is_widened,
@@ -62,8 +62,8 @@ pub spec fn Piece.is_from(self, runs: [Run]) -> Bool {
     and 0 <= @to
     and @to + @full_width < address_limit
     and (@full_width == @width or can_widen(@width, @full_width))
-    and (@kind == :fill) == in_register(@to)
-    and (@kind == :relay) == (not in_register(@to) and not in_register(@from))
+    and (@route == :fill) == in_register(@to)
+    and (@route == :relay) == (not in_register(@to) and not in_register(@from))
     and (every at in @to..@to + @width { goal(runs, at) == :original(@from + (at - @to)) })
     and (every at in @to + @width..@to + @full_width {
       goal(runs, at) == content_above(:original(@from + @width - 1), @signedness)
@@ -202,7 +202,7 @@ pub proof fn fills_come_first(graph: Graph) {
   spec pieces = graph.progress()
   claim every j in 0..pieces.size {
     every i in 0..j {
-      if pieces[j].kind == :fill { pieces[i].kind == :fill }
+      if pieces[j].route == :fill { pieces[i].route == :fill }
     }
   }
 }
@@ -214,5 +214,5 @@ pub spec fn Piece.leaves_copy_for(self, reader: Piece, copy_at: Int) -> Bool {
     and @from <= reader.from
     and reader.from + reader.width <= @from + @width
     and copy_at == @to + reader.from - @from
-    and (reader.kind != :store or @kind == :fill)
+    and (reader.route != :store or @route == :fill)
 }

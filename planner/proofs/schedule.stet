@@ -98,10 +98,10 @@ spec fn Scheduler.is_held(self, index: Int, from: Int, at: Int) -> Bool {
 spec fn is_finished(piece: Piece) -> Bool { piece.unread == 0 and piece.held == 0 }
 
 spec fn is_pending(piece: Piece) -> Bool {
-  not is_finished(piece) and (piece.kind != :fill or piece.is_in_the_way)
+  not is_finished(piece) and (piece.route != :fill or piece.is_in_the_way)
 }
 
-spec fn is_pending_relay(piece: Piece) -> Bool { not is_finished(piece) and piece.kind == :relay }
+spec fn is_pending_relay(piece: Piece) -> Bool { not is_finished(piece) and piece.route == :relay }
 
 spec fn Scheduler.counts(self, pieces: [Piece]) -> Bool {
   @pending >= pieces.count(piece => is_pending(piece))
@@ -132,7 +132,7 @@ spec fn Scheduler.has_delivered(
     and @graph.progress().get(index) is some(now)
     and @graph.progress() == earlier.graph.progress()
       .with_item_at(index, Piece { ..piece, unread, held, is_widened: now.is_widened })
-    and (if piece.kind == :fill { @mover.takes_no_loan(earlier.mover) })
+    and (if piece.route == :fill { @mover.takes_no_loan(earlier.mover) })
     and if earlier.expects(piece) { @mover.has_as_much_as(earlier.mover) }
 }
 

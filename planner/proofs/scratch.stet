@@ -4,8 +4,8 @@
 part of schedule
 
 spec fn needs_relay(piece: Piece) -> Bool {
-  (piece.kind == :relay and piece.unread != 0)
-    or (piece.kind != :fill and any byte in 0..64 {
+  (piece.route == :relay and piece.unread != 0)
+    or (piece.route != :fill and any byte in 0..64 {
       has_bit(piece.held, byte) and not in_register(piece.held_at + byte)
     })
 }
@@ -18,7 +18,7 @@ spec fn Scheduler.expects(self, piece: Piece) -> Bool {
 // Whether the pool has been told of these pieces' registers, and of no others.
 spec fn Scheduler.has_noted(self, pieces: [Piece]) -> Bool {
   (every piece in pieces {
-    if piece.kind != :fill or piece.is_in_the_way { @expects(piece) }
+    if piece.route != :fill or piece.is_in_the_way { @expects(piece) }
   })
     and every number in 0..max_registers {
       if has_bit(@mover.pool.sources, number) or has_bit(@mover.pool.awaiting, number) {
@@ -31,8 +31,8 @@ spec fn Scheduler.has_noted(self, pieces: [Piece]) -> Bool {
 
 // A store is never held in a finished destination on the stack, which would make it a relay.
 spec fn Scheduler.is_foreseen(self, piece: Piece) -> Bool {
-  (if piece.kind != :fill or piece.is_in_the_way { @expects(piece) }) and every byte in 0..64 {
-    if piece.kind == :store and has_bit(piece.held, byte) { piece.held_at + byte < floor }
+  (if piece.route != :fill or piece.is_in_the_way { @expects(piece) }) and every byte in 0..64 {
+    if piece.route == :store and has_bit(piece.held, byte) { piece.held_at + byte < floor }
   }
 }
 
@@ -52,11 +52,11 @@ spec fn Scheduler.ends_the_relays(self, index: Int, slot: Slot) -> Bool {
   @graph.progress().get(index) is some(piece)
     and (every other, each in @graph.progress() { other == index or not needs_relay(each) })
     and if in_register(slot.at) {
-      piece.kind != :relay or every byte in 0..64 {
+      piece.route != :relay or every byte in 0..64 {
         if has_bit(piece.unread, byte) { byte < piece.unread.trailing_zeros() + slot.width }
       }
     } else {
-      piece.kind == :fill and in_register(piece.from)
+      piece.route == :fill and in_register(piece.from)
     }
 }
 

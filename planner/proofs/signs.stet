@@ -53,7 +53,7 @@ spec fn has_carried(code: Code, earlier: Code, run: Run, follows_run: Bool, pool
       }
     })
     and every at: Int {
-      is_ours = run.covers(at) or is_usable(pool, at) or floor - widest <= at < floor
+      is_ours = run.covers(at) or is_usable(pool, at) or floor - max_widened <= at < floor
       (if code.has_written(at) {
         earlier.has_written(at) or is_ours or (follows_run and at == run.to - 1)
       }) and if code.has_read(at) { earlier.has_read(at) or is_ours or at == run.to - 1 }

@@ -3,7 +3,7 @@
 part of whole
 
 // Whether a job does all that another does, and otherwise writes only that one's scratch registers.
-pub spec fn pads(job: Job, original: Job, machine: Machine) -> Bool {
+pub spec fn stretches(job: Job, original: Job, machine: Machine) -> Bool {
   job.is_proper(machine)
     and identical(job, Job { ..original, runs: job.runs })
     and job.runs.size == original.runs.size
@@ -17,14 +17,14 @@ pub spec fn pads(job: Job, original: Job, machine: Machine) -> Bool {
 }
 
 // A register's width is a power of two, so it has room for the narrowest one that holds its value.
-proof fn padding_fits(machine: Machine, job: Job, index: Int, start: Int, width: Size) {
+proof fn stretch_fits(machine: Machine, job: Job, index: Int, start: Int, width: Size) {
   spec run = job.runs[index]
-  spec whole = run.to + width - start
+  spec total = run.to + width - start
 
   require job.is_proper(machine), 0 <= index < job.runs.size, in_register(run.to)
   require 0 <= start <= run.to, offset_at(start) == 0
-  require whole is 1 | 2 | 4 | 8 | 16 | 32 | 64,
-    whole < 2 * (run.to + run.width - start),
+  require total is 1 | 2 | 4 | 8 | 16 | 32 | 64,
+    total < 2 * (run.to + run.width - start),
     width >= run.width
 
   claim machine.has(lane_at(run.to), width)
@@ -35,30 +35,30 @@ proof fn padding_fits(machine: Machine, job: Job, index: Int, start: Int, width:
   prove number_at(last) == number_at(start) and number_at(run.to) == number_at(start)
 }
 
-proof fn padding_is_sound(machine: Machine, before: Job, after: Job, index: Int, width: Size) {
+proof fn stretch_is_sound(machine: Machine, before: Job, after: Job, index: Int, width: Size) {
   spec run = before.runs[index]
 
   require before.is_proper(machine), machine.kind == :whole_register, 0 <= index < before.runs.size
   require identical(after, Job { ..before, runs: after.runs })
   require after.runs == before.runs.with_item_at(index, Run { ..run, width })
   require in_register(run.to), width >= run.width, machine.has(lane_at(run.to), width)
-  require can_pad(machine, before, run, width)
+  require can_stretch(machine, before, run, width)
   require if before.runs.get(index + 1) is some(next) { not same_register(next.to, run.to) }
 
-  claim pads(after, before, machine)
+  claim stretches(after, before, machine)
 
-  padded = after.runs[index]
+  stretched = after.runs[index]
   goal_of_each_run(before.runs)
   prove goal(before.runs, run.to) == run.content_at(run.to)
   prove are_apart(after.runs)
   goal_of_each_run(after.runs)
   prove every at: Int {
-    if padded.covers(at) and not run.covers(at) { goal(before.runs, at) == :unmoved }
+    if stretched.covers(at) and not run.covers(at) { goal(before.runs, at) == :unmoved }
   }
 
   prove every at: Int {
     goal(after.runs, at)
-      == if padded.covers(at) { padded.content_at(at) } else { goal(before.runs, at) }
+      == if stretched.covers(at) { stretched.content_at(at) } else { goal(before.runs, at) }
   }
 }
 
@@ -293,7 +293,7 @@ proof fn all_steps_are_made(rewriter: Rewriter, draft: Code) {
   prove draft.steps()[..draft.steps().size] == draft.steps()
 }
 
-proof fn parts_fit(whole: Width, part: Width, done: Int) {
-  require part <= whole, 0 <= done < whole, done % part == 0
-  claim done + part <= whole and (done + part) % part == 0
+proof fn parts_fit(total: Width, part: Width, done: Int) {
+  require part <= total, 0 <= done < total, done % part == 0
+  claim done + part <= total and (done + part) % part == 0
 }
