@@ -21,7 +21,7 @@ import ./planner/runs {
   target,
 }
 import ./planner/search { only_relays }
-import ./request { Move, Refusal, Request, is_permitted }
+import ./request { Move, Refusal, Request }
 
 // What a plan overwrites, apart from its destinations.
 pub data Scratch {
@@ -51,6 +51,8 @@ pub data Plan { instructions: List<Instruction>, scratch: Scratch }
 // Returns instructions that make all of the request's moves as if at once, and that leave the stack
 // pointer at the start of the new argument area.
 pub fn plan(machine: Machine, request: Request) -> Plan fails Refusal {
+  // What a plan achieves.
+
   // Every destination ends up with its source's original value, or its constant, and with the bytes
   // that a widening adds. That's so whatever a write leaves in the rest of a whole register.
   claim if succeeds {
@@ -62,6 +64,15 @@ pub fn plan(machine: Machine, request: Request) -> Plan fails Refusal {
     }
   }
 
+  // Each instruction names only register bytes that the machine has, and only first bytes if its
+  // registers are whole. Its constant fits, it widens only between the widths that it may, and it
+  // adjusts the stack pointer only by a multiple of the alignment.
+  claim if succeeds {
+    every instruction in result.instructions { can_run(machine, instruction) }
+  }
+
+  // What it leaves alone.
+
   // A protected register is never written, and nor is the caller's stack.
   claim if succeeds {
     every at: Cell {
@@ -69,12 +80,7 @@ pub fn plan(machine: Machine, request: Request) -> Plan fails Refusal {
     }
   }
 
-  claim if succeeds {
-    every move in request.moves { is_permitted(request, move) }
-  }
-
-  // An argument that's in place is never written, and nor is any byte of its register if a write
-  // would destroy the rest.
+  // An argument that's in place is never written.
   claim if succeeds {
     every move in request.moves {
       every byte in 0..move.width {
@@ -86,6 +92,7 @@ pub fn plan(machine: Machine, request: Request) -> Plan fails Refusal {
     }
   }
 
+  // Nor is any byte of its register, if a write would destroy the rest.
   claim if succeeds and machine.kind == :whole_register {
     every register in 0..max_registers {
       not (holds_argument_in_place(request, register)
@@ -93,25 +100,15 @@ pub fn plan(machine: Machine, request: Request) -> Plan fails Refusal {
     }
   }
 
-  // It only writes destinations and the scratch space that it reports, and takes no more stack than
-  // was offered.
+  // Its scratch space.
+
+  // It only writes destinations and the scratch space that it reports.
   claim if succeeds {
     every at: Cell {
       if is_written(result.instructions, at) {
         is_destination(request, at) or result.scratch.includes(request, at)
       }
     }
-  }
-
-  claim if succeeds { result.scratch.stack_bytes <= request.spare_stack }
-  claim if succeeds and not is_plain(machine, request) {
-    result.scratch.stack_bytes == 0 or any width in machine.widths {
-      result.scratch.stack_bytes <= max(4 * width, machine.stack_alignment)
-    }
-  }
-
-  claim if succeeds and machine.kind == :byte_addressed and only_copies_within_stack(request) {
-    result.scratch.registers.size <= 4
   }
 
   // Each register that it reports is one that it writes, and isn't a destination.
@@ -122,8 +119,28 @@ pub fn plan(machine: Machine, request: Request) -> Plan fails Refusal {
     }
   }
 
-  // The stack pointer covers just the stack that it reports, and ends at the start of the new
-  // argument area.
+  // On a byte-addressed machine, copies within the stack take four registers at most.
+  claim if succeeds and machine.kind == :byte_addressed and only_copies_within_stack(request) {
+    result.scratch.registers.size <= 4
+  }
+
+  // It takes no more stack than was offered, padding included.
+  claim if succeeds { result.scratch.stack_bytes <= request.spare_stack }
+
+  // If it widens or is for whole registers, it takes no more stack than four times the widest
+  // register, rounded up to the alignment.
+  claim if succeeds and not is_plain(machine, request) {
+    result.scratch.stack_bytes == 0 or any width in machine.widths {
+      result.scratch.stack_bytes <= max(4 * width, machine.stack_alignment)
+    }
+  }
+
+  // The stack that it reports is a multiple of the alignment.
+  claim if succeeds { result.scratch.stack_bytes % machine.stack_alignment == 0 }
+
+  // The stack pointer.
+
+  // It covers just the stack that's reported, and ends at the start of the new argument area.
   claim if succeeds {
     moves_stack_pointer(
       result.instructions,
@@ -139,20 +156,14 @@ pub fn plan(machine: Machine, request: Request) -> Plan fails Refusal {
     }
   }
 
-  claim if succeeds { result.scratch.stack_bytes % machine.stack_alignment == 0 }
+  // Refusals.
 
-  // Each instruction names only register bytes that the machine has, and only first bytes if its
-  // registers are whole. Its constant fits, it widens only between the widths that it may, and it
-  // adjusts the stack pointer only by a multiple of the alignment.
-  claim if succeeds {
-    every instruction in result.instructions { can_run(machine, instruction) }
-  }
-
-  // A request is refused if it has a fault, and is never blamed for one that it doesn't have.
+  // A request that has a fault never gets a plan.
   claim if succeeds {
     every refusal: Refusal { not has_fault(machine, request, refusal) }
   }
 
+  // A request is never blamed for a fault that it doesn't have.
   claim if fails refusal {
     refusal == :not_enough_scratch or has_fault(machine, request, refusal)
   }
