@@ -37,4 +37,5 @@
 - If a request has several faults, the refusal names one of them.
 - Areas that would misalign the stack are refused even if there are no moves.
 - On every machine, `not_enough_scratch` says "the plan needs more scratch space, such as more spare stack or another free register".
+- On a whole-register machine, the simulator leaves junk in the rest of a register that's written, and faults on an instruction that names any byte but the first. No fault changes anything.
 - If an adjustment is misaligned and would also leave the stack, the simulator's fault is `misaligned_stack`.

@@ -1,4 +1,4 @@
-// More scratch space doesn't give a worse answer.
+// What more scratch space can and can't do to an answer.
 
 import random
 import ../bench/blocks { swapped_blocks }
