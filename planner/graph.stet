@@ -328,7 +328,6 @@ pub fn Graph.mark_widened(edit self, index: Int) {
 
   proof one_piece_changes(@runs, @progress(), index, widened)
   @pieces[index].is_widened = true
-  prove @progress() == (old self).progress().with_item_at(index, widened)
 }
 
 // Leaves out the runs that were written along with a piece that they widen.

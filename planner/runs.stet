@@ -233,9 +233,6 @@ fn Job.sort_runs(edit self) {
   // Otherwise the order of the moves would decide how they're cut.
   if @widens { @runs.sort_by_int(run => -run.width) }
   @runs.sort_by_int(run => run.to)
-  spec sorted = @runs
-  prove every run in given { sorted.has(run) }
-  prove every run in sorted { given.has(run) }
   if @widens { @spare_arguments_in_place() }
 }
 

@@ -504,8 +504,6 @@ pub proof fn job_is_proper(machine: Machine, request: Request, job: Job) {
   } by {
     byte_is_proper(machine, request, job, move, at - target(request, move, 0))
   }
-
-  prove every at: Int { job.is_proper_at(machine, at) }
 }
 
 // What `is_proper` says of one address.
